@@ -1,0 +1,14 @@
+# Notes
+
+## Open questions about the spec
+- **What is a location?** The spec doesn't say. It's a 32-bit number here, such as a bin's, and any value is allowed.
+- **Does "between two shelf marks" include them?** `Range.between` includes both. `Range.half_open` leaves out the second.
+- **Does a cursor see a book that arrives while it's walking?** The spec only speaks of books that stayed. Here it sees one that arrives ahead of its last mark, and not one that arrives behind.
+
+## Rules that must always hold
+1. A lookup gives the location that the book was last put at, and nothing for a book that isn't there, even when one mark is a prefix of another.
+2. A scan gives exactly the books in its range or under its prefix, in order, in either direction.
+3. A cursor that outlives a change carries on from its last mark. It never repeats or skips a book that stayed.
+4. An index that was loaded in bulk answers like one that was filled a book at a time.
+5. A mark that's refused changes nothing.
+6. Memory follows the books that are there: nodes grow and shrink, no chain of single children is left, and freed nodes are used again.
