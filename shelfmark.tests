@@ -1,0 +1,21 @@
+test "a book is found where it was last put" {
+  var index = Index.new()
+  expect index.get("QA76 K53") is none
+  expect index.put("QA76 K53", 12) is none
+  expect index.put("QA76 K53", 40) == 12
+  expect index.get("QA76 K53") == 40 and index.size() == 1
+}
+
+test "a mark can be a prefix of another, whichever comes first" {
+  marks = ["", "QA", "QA\0", "QA76", "QA76 K53"]
+  var index = Index.new()
+  first = each(0..5)
+  stride = each(1..5)
+  for i in 0..5 {
+    n = (first + i * stride) % 5
+    index.put(marks[n], u32(n))
+  }
+
+  for n, mark in marks { expect index.get(mark) == u32(n) }
+  for absent in ["Q", "QA7", "QA76 ", "QA76 K53 ", "QA\0\0"] { expect index.get(absent) is none }
+}

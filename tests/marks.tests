@@ -1,0 +1,40 @@
+// Generated marks. They're made of a few pieces, so they often repeat, share a path or are prefixes
+// of each other.
+
+pub table Piece | spelling: Str {
+  zero          | "\0"
+  a             | "a"
+  b             | "b"
+  word          | "abba"
+  long          | "abbaabbaabbaabb"
+}
+
+pub type Pieces = List<Piece> where it.size <= 3
+
+// The last byte can be any, which fills the larger nodes.
+pub data Mark { pieces: Pieces, last: u8? }
+
+pub fn Mark.bytes(self) -> List<u8> {
+  var bytes = List<u8>()
+  for piece in @pieces { bytes.extend(piece.spelling) }
+  if @last is some(byte) { bytes.push(byte) }
+  bytes
+}
+
+// A run of marks that differ in their last byte, out of order.
+pub data Run { pieces: Pieces, first: u8, count: u8 }
+
+pub fn Run.marks(self) -> List<List<u8>> {
+  List.filled_by(@count, i => Mark { pieces: @pieces, last: u8.wrap(@first + i * 7) }.bytes())
+}
+
+// A mark, and others that a slip could confuse with it.
+pub fn near(mark: [u8]) -> List<List<u8>> {
+  var marks: List<List<u8>> = [mark, concat([mark, [0]]), concat([mark, [255]])]
+  if mark.last() is some(last) {
+    stem = mark[..mark.size - 1]
+    marks.append([stem, concat([stem, [last +% 1]]), mark[..mark.size / 2]])
+  }
+
+  marks
+}

@@ -1,0 +1,18 @@
+// The plain sorted list that the index has to agree with. It calls nothing of the package's.
+
+pub data Book { mark: List<u8>, location: u32 }
+pub data Shelf { books: List<Book> = [] }
+
+pub fn Shelf.get(self, mark: [u8]) -> u32? {
+  @books.first_where(book => book.mark == mark)?.location
+}
+
+pub fn Shelf.remove(edit self, mark: [u8]) -> u32? {
+  @books.remove(try @books.find_where(book => book.mark == mark)).location
+}
+
+pub fn Shelf.put(edit self, mark: [u8], location: u32) -> u32? {
+  previous = @remove(mark)
+  @books.insert(@books.count(book => book.mark[..] < mark), Book { mark, location })
+  previous
+}

@@ -1,0 +1,45 @@
+// A node that's out of the arena, in a form that's easy to edit.
+//
+// A node's block is no larger than it has to be. So any change to its size, such as growing or
+// splitting its path, opens it as a draft, edits that, and writes it back.
+
+import ./arena { Arena }
+import ./node { Branch, Node }
+
+// One draft is used again and again, so its lists soon stop allocating.
+pub type Draft {
+  pub path: List<u8> = [],
+  pub location: u32? = none,
+  pub branches: List<Branch> = [],
+  encoded: List<u8> = [],
+}
+
+pub fn Draft.new() -> Draft { Draft {} }
+
+// Starts a node that has no branches yet.
+pub fn Draft.start(edit self, path: [u8], location: u32?) {
+  @path.clear()
+  @path.extend(path)
+  @location = location
+  @branches.clear()
+}
+
+// Moves a node into the draft, and frees its block. Its parent's link has to be set again.
+pub fn Draft.open(edit self, edit arena: Arena, opened: Node) {
+  @start(opened.path(arena), opened.location(arena))
+  opened.each_branch(arena, (byte, link) => {
+    @branches.push(Branch { byte, child: arena.follow(link) })
+  })
+
+  arena.free(opened.at, opened.size())
+}
+
+pub fn Draft.add(edit self, branch: Branch) {
+  @branches.insert(@branches.partition_point(other => other.byte < branch.byte), branch)
+}
+
+// Stores the draft as the smallest kind of node that holds it, and returns its block.
+pub fn Draft.write(edit self, edit arena: Arena) -> Size {
+  node.encode(edit @encoded, @path, @location, @branches)
+  arena.store(@encoded)
+}

@@ -1,0 +1,93 @@
+// The radix tree's lookups and changes. Nothing here recurses, so a tree can be of any depth.
+
+import ./arena { Arena, no_block, root_link }
+import ./draft { Draft }
+import ./node { Branch, Node }
+
+// Every node has a location or at least two branches.
+pub type Tree { pub readonly arena: Arena, pub readonly size: Size, draft: Draft }
+
+pub fn Tree.new() -> Tree { Tree { arena: Arena.new(), size: 0, draft: Draft.new() } }
+
+// The last node on the way to a mark.
+data Stop {
+  node: Node,
+  link: Size,     // Where the link to the node is stored.
+  depth: Size,    // How much of the mark led to the node.
+  matched: Size,  // How much of the node's path the mark then follows.
+}
+
+// Whether the mark ends exactly where the node's path does.
+fn Stop.is_exact(self, mark: [u8]) -> Bool {
+  @matched == @node.path_size and @depth + @matched == mark.size
+}
+
+// Follows a mark as far as the tree has it. Returns none only if the tree is empty.
+inline fn Tree.descend(self, mark: [u8]) -> Stop? {
+  if @arena.follow(root_link) == no_block { return none }
+
+  var link: Size = root_link, depth: Size = 0
+  loop {
+    node = Node.at_block(@arena, @arena.follow(link))
+    matched = node.path(@arena).common_prefix(mark[depth..]).size
+    stop = Stop { node, link, depth, matched }
+    end = depth + matched
+    if matched < node.path_size or end == mark.size { return stop }
+
+    link = node.link_for(@arena, mark[end]) else return stop
+    depth = end + 1
+  }
+}
+
+pub fn Tree.get(self, mark: [u8]) -> u32? {
+  stop = try @descend(mark)
+  if stop.is_exact(mark) { stop.node.location(@arena) } else { none }
+}
+
+// Sets a mark's location, and returns the one that it had. If it had one, no node has moved.
+pub fn Tree.put(edit self, mark: [u8], location: u32) -> u32? {
+  if @descend(mark) is some(stop) {
+    if stop.is_exact(mark) and stop.node.location(@arena) is some(previous) {
+      stop.node.set_location(edit @arena, location)
+      return previous
+    }
+
+    @insert(stop, mark[stop.depth..], location)
+  } else {
+    @draft.start(mark, location)
+    @write_draft(root_link)
+  }
+
+  @size += 1
+  none
+}
+
+// Adds a new mark. `rest` is the part of it that starts with the stop's path.
+fn Tree.insert(edit self, stop: Stop, rest: [u8], location: u32) {
+  var branch: Branch? = none
+  if stop.matched < rest.size {
+    @draft.start(rest[stop.matched + 1..], location)
+    branch = Branch { byte: rest[stop.matched], child: @draft.write(edit @arena) }
+  }
+
+  splits = stop.matched < stop.node.path_size
+  if not splits and branch is some(new) and stop.node.try_add(edit @arena, new) { return }
+
+  @draft.open(edit @arena, stop.node)
+  if splits {
+    // The node keeps the end of its path, under a new parent that has the part they share.
+    byte = @draft.path[stop.matched]
+    @draft.path.remove_range(0, stop.matched + 1)
+    child = @draft.write(edit @arena)
+    @draft.start(rest[..stop.matched], none)
+    @draft.add(Branch { byte, child })
+  }
+
+  if branch is some(new) { @draft.add(new) } else { @draft.location = location }
+  @write_draft(stop.link)
+}
+
+fn Tree.write_draft(edit self, link: Size) {
+  block = @draft.write(edit @arena)
+  @arena.point(link, block)
+}
