@@ -23,3 +23,6 @@ pub fn Index.get(self, mark: [u8]) -> Location? { @tree.get(mark) }
 pub fn Index.put(edit self, mark: [u8], location: Location) -> ignorable Location? {
   @tree.put(mark, location)
 }
+
+// Withdraws a book. Returns where it was, if it was in the index.
+pub fn Index.remove(edit self, mark: [u8]) -> ignorable Location? { @tree.remove(mark) }

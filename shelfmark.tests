@@ -19,3 +19,15 @@ test "a mark can be a prefix of another, whichever comes first" {
   for n, mark in marks { expect index.get(mark) == u32(n) }
   for absent in ["Q", "QA7", "QA76 ", "QA76 K53 ", "QA\0\0"] { expect index.get(absent) is none }
 }
+
+test "withdrawing a book leaves the marks that extend it, and those that it extends" {
+  marks = ["", "QA", "QA76", "QA76 K53"]
+  var index = Index.new()
+  for n, mark in marks { index.put(mark, u32(n)) }
+  gone = each(0..4)
+  expect index.remove(marks[gone]) == u32(gone)
+  expect index.remove(marks[gone]) is none and index.remove("QA7") is none
+  for n, mark in marks {
+    expect index.get(mark) == if n == gone { none } else { some(u32(n)) }
+  }
+}

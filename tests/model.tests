@@ -4,7 +4,15 @@ import shelfmark { Index }
 import ./marks { Mark, Run, near }
 import ./plain { Shelf }
 
-pub type Change = put(Mark, u32) | put_run(Run)
+// `remove_shelved` and `thin` pick among the books that are there.
+pub type Change =
+  | put(Mark, u32)
+  | put_run(Run)
+  | remove(Mark)
+  | remove_run(Run)
+  | remove_shelved(u8)
+  | thin(u8)
+
 pub type Changes = List<Change> where it.size <= 12
 
 pub data Pair { index: Index = Index.new(), shelf: Shelf = Shelf {} }
@@ -13,10 +21,23 @@ pub fn Pair.put(edit self, mark: [u8], location: u32) {
   expect @index.put(mark, location) == @shelf.put(mark, location)
 }
 
+pub fn Pair.remove(edit self, mark: [u8]) {
+  expect @index.remove(mark) == @shelf.remove(mark)
+  expect @index.get(mark) is none
+}
+
 pub fn Pair.apply(edit self, change: Change) {
   match change {
     :put(mark, location) => @put(mark.bytes(), location)
     :put_run(run) => for i, mark in run.marks() { @put(mark, u32(i)) }
+    :remove(mark) => @remove(mark.bytes())
+    :remove_run(run) => for mark in run.marks() { @remove(mark) }
+    :remove_shelved(pick) => if not @shelf.books.is_empty() {
+      @remove(copy @shelf.books[Int(pick) % @shelf.books.size].mark)
+    }
+    :thin(gap) => for i, book in copy @shelf.books {
+      if i % (Int(gap) + 2) != 0 { @remove(book.mark) }
+    }
   }
 
   expect @index.size() == @shelf.books.size

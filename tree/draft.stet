@@ -26,7 +26,25 @@ pub fn Draft.start(edit self, path: [u8], location: u32?) {
 
 // Moves a node into the draft, and frees its block. Its parent's link has to be set again.
 pub fn Draft.open(edit self, edit arena: Arena, opened: Node) {
-  @start(opened.path(arena), opened.location(arena))
+  @path.clear()
+  @absorb(edit arena, opened)
+}
+
+// If the draft only leads to one child, merges the two.
+pub fn Draft.collapse(edit self, edit arena: Arena) {
+  if @location is not none or @branches.size != 1 { return }
+
+  only = @branches[0]
+  @path.push(only.byte)
+  child = Node.at_block(arena, only.child)
+  @absorb(edit arena, child)
+}
+
+// Adds a node's path to the draft's, takes over its location and branches, and frees it.
+fn Draft.absorb(edit self, edit arena: Arena, opened: Node) {
+  @path.extend(opened.path(arena))
+  @location = opened.location(arena)
+  @branches.clear()
   opened.each_branch(arena, (byte, link) => {
     @branches.push(Branch { byte, child: arena.follow(link) })
   })

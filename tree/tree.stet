@@ -12,7 +12,8 @@ pub fn Tree.new() -> Tree { Tree { arena: Arena.new(), size: 0, draft: Draft.new
 // The last node on the way to a mark.
 data Stop {
   node: Node,
-  link: Size,     // Where the link to the node is stored.
+  link: Size,  // Where the link to the node is stored.
+  parent_link: Size?,
   depth: Size,    // How much of the mark led to the node.
   matched: Size,  // How much of the node's path the mark then follows.
 }
@@ -26,14 +27,15 @@ fn Stop.is_exact(self, mark: [u8]) -> Bool {
 inline fn Tree.descend(self, mark: [u8]) -> Stop? {
   if @arena.follow(root_link) == no_block { return none }
 
-  var link: Size = root_link, depth: Size = 0
+  var link: Size = root_link, parent_link: Size? = none, depth: Size = 0
   loop {
     node = Node.at_block(@arena, @arena.follow(link))
     matched = node.path(@arena).common_prefix(mark[depth..]).size
-    stop = Stop { node, link, depth, matched }
+    stop = Stop { node, link, parent_link, depth, matched }
     end = depth + matched
     if matched < node.path_size or end == mark.size { return stop }
 
+    parent_link = link
     link = node.link_for(@arena, mark[end]) else return stop
     depth = end + 1
   }
@@ -87,7 +89,40 @@ fn Tree.insert(edit self, stop: Stop, rest: [u8], location: u32) {
   @write_draft(stop.link)
 }
 
+// Removes a mark, and returns its location. If it wasn't there, no node has moved.
+pub fn Tree.remove(edit self, mark: [u8]) -> u32? {
+  stop = try @descend(mark)
+  if not stop.is_exact(mark) { return none }
+  location = try stop.node.location(@arena)
+
+  if stop.node.kind == :leaf {
+    @arena.free(stop.node.at, stop.node.size())
+    if stop.parent_link is some(link) {
+      @remove_branch(link, mark[stop.depth - 1])
+    } else {
+      @arena.point(root_link, no_block)
+    }
+  } else {
+    @draft.open(edit @arena, stop.node)
+    @draft.location = none
+    @write_draft(stop.link)
+  }
+
+  @size -= 1
+  location
+}
+
+fn Tree.remove_branch(edit self, link: Size, byte: u8) {
+  parent = Node.at_block(@arena, @arena.follow(link))
+  if parent.try_remove(edit @arena, byte) { return }
+
+  @draft.open(edit @arena, parent)
+  @draft.branches.retain(branch => branch.byte != byte)
+  @write_draft(link)
+}
+
 fn Tree.write_draft(edit self, link: Size) {
+  @draft.collapse(edit @arena)
   block = @draft.write(edit @arena)
   @arena.point(link, block)
 }

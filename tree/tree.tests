@@ -1,3 +1,4 @@
+import random
 import ./node { Kind }
 
 fn Tree.root(self) -> Node { Node.at_block(@arena, @arena.follow(root_link)) }
@@ -46,4 +47,52 @@ test "what marks share is kept once, as a path" {
   _ = tree.put("QA9", 3)
   expect tree.root().path(tree.arena) == "QA"
   tree.expect_sound()
+}
+
+test "a node shrinks back through the four sizes" {
+  var tree = Tree.new(), changes = List<(Int, Kind)>()
+  for n in 1..=256 { _ = tree.put(['Q', u8.wrap(n * 7)], u32(n)) }
+  for n in reverse 1..=256 {
+    if changes.last()?.1 != tree.root().kind { changes.push((n, tree.root().kind)) }
+    expect tree.remove(['Q', u8.wrap(n * 7)]) == u32(n)
+    tree.expect_sound()
+  }
+
+  expect changes == [(256, :node256), (40, :node48), (12, :node16), (3, :node4), (1, :leaf)]
+}
+
+test "a node that's left with one child merges with it" {
+  var tree = Tree.new()
+  extra = each("QA9", "QA", "")
+  for mark in ["QA76.73 K53", "QA76.73 M12", extra] { _ = tree.put(mark, 1) }
+  _ = tree.remove(extra)
+  expect tree.root().path(tree.arena) == "QA76.73 "
+  tree.expect_sound()
+}
+
+test "books that come and go reuse the same nodes" {
+  var tree = Tree.new(), sizes = List<Size>()
+  for _ in 0..4 {
+    for n in 0..300 { _ = tree.put("QA{n * 7} K53", 1) }
+    for n in 0..300 { _ = tree.remove("QA{n * 7} K53") }
+    sizes.push(tree.arena.bytes.size)
+  }
+
+  expect sizes.all(size => size == sizes[0])
+}
+
+test "the tree stays sound as it fills and drains" (seed: u64, widest: u8) {
+  var tree = Tree.new(), rng = random.new(seed), marks = List<List<u8>>()
+  for arrivals in [0.9, 0.3, 0.7, 0.1] {
+    for _ in 0..150 {
+      if marks.is_empty() or rng.chance(arrivals) {
+        mark = List.filled_by(rng.below(5), _ => u8(rng.between(0, widest)))
+        if tree.put(mark, 1) is none { marks.push(mark) }
+      } else {
+        expect tree.remove(marks.swap_remove(rng.below(marks.size))) == 1
+      }
+    }
+
+    tree.expect_sound()
+  }
 }
