@@ -1,0 +1,103 @@
+// The stretch of shelf that a cursor walks through.
+
+// The marks from `start` up to, but not including, `end`. Without an end it has every later mark.
+pub type Range { pub readonly start: List<u8>, pub readonly end: List<u8>? }
+
+pub fn Range.all() -> Range {
+  claim every mark: [u8] { result.has(mark) }
+
+  Range { start: [], end: none }
+}
+
+// `first` and every mark after it.
+pub fn Range.starting_at(first: [u8]) -> Range {
+  claim every mark: [u8] { result.has(mark) == (first <= mark) }
+
+  Range { start: first, end: none }
+}
+
+// The marks from `first` up to, but not including, `end`.
+pub fn Range.half_open(first: [u8], end: [u8]) -> Range {
+  claim every mark: [u8] { result.has(mark) == (first <= mark and mark < end) }
+
+  Range { start: first, end }
+}
+
+// The marks from `first` to `last`, including both. It's empty if `last` comes before `first`.
+pub fn Range.between(first: [u8], last: [u8]) -> Range {
+  claim every mark: [u8] { result.has(mark) == (first <= mark and mark <= last) }
+
+  // No mark lies between `last` and `last` with a zero after it.
+  var end = copy last
+  end.push(0)
+  prove every mark: [u8] { (mark < end[..]) == (mark <= last) } by { next_mark(last, end, mark) }
+  Range { start: first, end }
+}
+
+// The marks that start with `prefix`, including the prefix itself.
+pub fn Range.prefix(prefix: [u8]) -> Range {
+  claim every mark: [u8] { result.has(mark) == mark.starts_with(prefix) }
+
+  // The range ends where the last byte that can be raised has been.
+  raised = prefix.find_last_where(byte => byte < 0xff) else {
+    prove every mark: [u8] { (prefix <= mark) == mark.starts_with(prefix) } by {
+      open_ended(prefix, mark)
+    }
+
+    return Range.starting_at(prefix)
+  }
+
+  var end = copy prefix[..raised + 1]
+  end[raised] += 1
+  prove every mark: [u8] {
+    (prefix <= mark and mark < end[..]) == mark.starts_with(prefix)
+  } by {
+    raised_end(prefix, end, raised, mark)
+  }
+
+  Range { start: prefix, end }
+}
+
+pub fn Range.has(self, mark: [u8]) -> Bool {
+  @start[..] <= mark and not (@end is some(end) and end[..] <= mark)
+}
+
+// Each of these lemmas looks at where a mark first differs from a bound.
+
+spec fn fork(a: [u8], b: [u8]) -> Int {
+  claim 0 <= result <= min(a.size, b.size), a[..result] == b[..result]
+  claim result == min(a.size, b.size) or a[result] != b[result]
+  decreases a.size
+
+  if a.size == 0 or b.size == 0 or a[0] != b[0] { 0 } else { 1 + fork(a[1..], b[1..]) }
+}
+
+proof fn next_mark(last: [u8], end: [u8], mark: [u8]) {
+  require end == last + [0]
+  claim (mark < end) == (mark <= last)
+
+  i = fork(mark, end)
+  less_past(mark, end, i)
+  less_past(last, mark, min(i, last.size))
+}
+
+proof fn open_ended(prefix: [u8], mark: [u8]) {
+  require every byte in prefix { byte == 0xff }
+  claim (prefix <= mark) == mark.starts_with(prefix)
+
+  less_past(mark, prefix, fork(mark, prefix))
+}
+
+proof fn raised_end(prefix: [u8], end: [u8], raised: Int, mark: [u8]) {
+  require 0 <= raised < prefix.size, end.size == raised + 1
+  require end[..raised] == prefix[..raised], end[raised] == prefix[raised] + 1
+  require every i in raised + 1..prefix.size { prefix[i] == 0xff }
+  claim (prefix <= mark and mark < end) == mark.starts_with(prefix)
+
+  i = fork(mark, prefix)
+  less_past(mark, prefix, i)
+  less_past(mark, end, min(i, raised))
+  if i >= raised and mark.size > raised and mark[raised] == end[raised] {
+    less_past(mark, end, raised + 1)
+  }
+}
