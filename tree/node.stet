@@ -202,6 +202,15 @@ pub fn Node.position_count(self, arena: Arena) -> Size {
   if @kind is :node48 | :node256 { 256 } else { @count(arena) }
 }
 
+// Returns the position that divides the branches below `byte` from the others.
+pub fn Node.position_of(self, arena: Arena, byte: u8) -> Size {
+  match @kind {
+    :leaf => 0
+    :node4 | :node16 => @first_key_where(arena, key => key >= byte)
+    :node48 | :node256 => byte
+  }
+}
+
 // Returns the byte of the branch at a position, and where its link is stored.
 pub inline fn Node.branch_at(self, arena: Arena, position: Size) -> (u8, Size)? {
   if @kind is :node48 | :node256 {
