@@ -5,7 +5,15 @@
 
 pub module
 
+part cursor
+
+import ./range
+import ./tree/arena { Arena }
 import ./tree/tree { Tree }
+import ./tree/version { Version }
+import ./tree/walker { Direction, Walker }
+
+pub type Range = range.Range
 
 // Where a book is, such as the number of its bin.
 pub type Location = u32

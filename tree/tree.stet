@@ -3,11 +3,18 @@
 import ./arena { Arena, no_block, root_link }
 import ./draft { Draft }
 import ./node { Branch, Node }
+import ./version { Version }
 
 // Every node has a location or at least two branches.
-pub type Tree { pub readonly arena: Arena, pub readonly size: Size, draft: Draft }
+pub type Tree {
+  pub readonly arena: Arena = Arena.new(),
+  pub readonly size: Size = 0,
+  // Changes whenever a node may have moved.
+  pub readonly version: Version = Version.initial(),
+  draft: Draft = Draft.new(),
+}
 
-pub fn Tree.new() -> Tree { Tree { arena: Arena.new(), size: 0, draft: Draft.new() } }
+pub fn Tree.new() -> Tree { Tree {} }
 
 // The last node on the way to a mark.
 data Stop {
@@ -61,6 +68,7 @@ pub fn Tree.put(edit self, mark: [u8], location: u32) -> u32? {
   }
 
   @size += 1
+  @version.record(:inserted, mark)
   none
 }
 
@@ -109,6 +117,7 @@ pub fn Tree.remove(edit self, mark: [u8]) -> u32? {
   }
 
   @size -= 1
+  @version.record(:removed, mark)
   location
 }
 

@@ -1,0 +1,73 @@
+part of shelfmark
+
+// What a cursor's next step starts from: the end of its range, a mark that it was told to seek,
+// which it may return, or the last mark that it returned, which it won't.
+type Anchor = unplaced | sought | returned
+
+// Walks through a range in either direction. It doesn't borrow the index, which is passed to each
+// step and can change between them.
+pub type Cursor {
+  range: Range,
+  anchor: Anchor = :unplaced,
+  // The mark that the cursor last returned or was told to seek. It's empty until then.
+  pub readonly mark: List<u8> = [],
+  // The walker only saves searching for the mark again. It's at the mark in this version, if any.
+  walker: Walker = Walker.new(),
+  walker_version: Version? = none,
+}
+
+// A new cursor's `next` returns the first book in the range, and its `previous` the last.
+pub fn Cursor.new(take range: Range = Range.all()) -> Cursor { Cursor { range } }
+
+// Moves to a mark, which needn't be in the index or the range. `next` then returns the first book
+// of the range at or after it, and `previous` the last at or before it.
+pub fn Cursor.seek(edit self, mark: [u8]) {
+  @anchor = :sought
+  @mark.clear()
+  @mark.extend(mark)
+  @walker_version = none
+}
+
+// Moves to the first book of the range that's after the cursor's mark, and returns its location. If
+// there is none, the cursor stays where it is, and a later call finds one that has arrived since.
+pub fn Cursor.next(edit self, index: Index) -> Location? { @step(index.tree, :forward) }
+
+// The same as `next`, in the other direction.
+pub fn Cursor.previous(edit self, index: Index) -> Location? { @step(index.tree, :backward) }
+
+fn Cursor.step(edit self, tree: Tree, direction: Direction) -> Location? {
+  // No book outside the range is ever returned, and finding nothing doesn't lose the place.
+  claim if result is none {
+    @mark == old @mark and @anchor == old @anchor
+  } else {
+    @range.has(@mark)
+  }
+
+  claim identical(@range, old @range)
+
+  if @walker_version != tree.version { @place_walker(tree.arena, direction) }
+  if @walker.step(tree.arena, direction) is some(location) and @range.has(@walker.mark) {
+    @anchor = :returned
+    @mark.clear()
+    @mark.extend(@walker.mark)
+    @walker_version = tree.version
+    return location
+  }
+
+  @walker_version = none
+  none
+}
+
+// Places the walker at the anchor, or at the edge of the range if the anchor is short of that.
+fn Cursor.place_walker(edit self, arena: Arena, direction: Direction) {
+  is_placed = @anchor != :unplaced
+  if direction == :forward and not (is_placed and @mark >= @range.start) {
+    @walker.seek(arena, @range.start, :forward, inclusive: true)
+  } else if direction == :backward and @range.end is some(end) and not (is_placed and @mark < end) {
+    @walker.seek(arena, end, :backward, inclusive: false)
+  } else if is_placed {
+    @walker.seek(arena, @mark, direction, inclusive: @anchor == :sought)
+  } else {
+    @walker.rewind(arena, direction)
+  }
+}

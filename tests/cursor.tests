@@ -1,0 +1,80 @@
+import shelfmark { Cursor, Index, Range }
+
+fn index_of(marks: [Str]) -> Index {
+  var index = Index.new()
+  for i, mark in marks { index.put(mark, u32(i)) }
+  index
+}
+
+fn next_mark(edit cursor: Cursor, index: Index) -> Text {
+  if cursor.next(index) is none { "none" } else { cursor.mark.utf8_lossy() }
+}
+
+fn previous_mark(edit cursor: Cursor, index: Index) -> Text {
+  if cursor.previous(index) is none { "none" } else { cursor.mark.utf8_lossy() }
+}
+
+fn rest(take cursor: Cursor, index: Index) -> List<Text> {
+  var marks = List<Text>()
+  while cursor.next(index) is not none { marks.push(cursor.mark.utf8_lossy()) }
+  marks
+}
+
+test "a cursor walks a range or a prefix" {
+  index = index_of(["QB1", "QA76", "Q", "QA", "QA76 K53", "QA9", ""])
+  expect rest(Cursor.new(), index) == ["", "Q", "QA", "QA76", "QA76 K53", "QA9", "QB1"]
+  expect rest(Cursor.new(Range.prefix("QA7")), index) == ["QA76", "QA76 K53"]
+  expect rest(Cursor.new(Range.between("QA", "QA76")), index) == ["QA", "QA76"]
+  expect rest(Cursor.new(Range.between("QB", "QA")), index) == []
+  expect rest(Cursor.new(), Index.new()) == []
+}
+
+test "a cursor turns around without repeating its last book" {
+  index = index_of(["A", "B", "C"])
+  var cursor = Cursor.new()
+  expect previous_mark(edit cursor, index) == "C"
+  expect previous_mark(edit cursor, index) == "B"
+  expect next_mark(edit cursor, index) == "C"
+  expect next_mark(edit cursor, index) == "none"
+  expect previous_mark(edit cursor, index) == "B"
+}
+
+test "a seek outside the range starts from its edge" {
+  index = index_of(["A", "B1", "B2", "C"])
+  var cursor = Cursor.new(Range.prefix("B"))
+  cursor.seek("A")
+  expect previous_mark(edit cursor, index) == "none"
+  expect next_mark(edit cursor, index) == "B1"
+  cursor.seek("C")
+  expect next_mark(edit cursor, index) == "none"
+  expect previous_mark(edit cursor, index) == "B2"
+  cursor.seek("B2")
+  expect previous_mark(edit cursor, index) == "B2"
+}
+
+test "a cursor resumes from its last mark, even if that book has gone" {
+  var index = index_of(["A", "B", "C", "D"]), cursor = Cursor.new()
+  cursor.seek("B")
+  expect next_mark(edit cursor, index) == "B"
+  index.remove("B")
+  index.remove("C")
+  index.put("AA", 7)
+  index.put("BB", 8)
+  expect rest(cursor, index) == ["BB", "D"]
+}
+
+test "a cursor sees a move, and a book that arrives after it ran out" {
+  var index = index_of(["A", "B"]), cursor = Cursor.new()
+  _ = cursor.next(index)
+  index.put("B", 99)
+  expect cursor.next(index) == 99
+  expect cursor.next(index) is none
+  index.put("C", 1)
+  expect rest(cursor, index) == ["C"]
+}
+
+test "a cursor resumes in another index that has had as many changes" {
+  var cursor = Cursor.new()
+  expect next_mark(edit cursor, index_of(["A", "B", "C"])) == "A"
+  expect rest(cursor, index_of(["AA long mark", "AB", "0"])) == ["AA long mark", "AB"]
+}

@@ -1,0 +1,22 @@
+// Tells a cursor whether the places that it holds in a tree are still good.
+
+import splitmix
+
+// Within one tree, the count of changes settles that. But a tree is a value, so a cursor can also
+// be handed a copy that has gone its own way, or a tree that was loaded afresh, with the same
+// count. The digest of the changes tells those apart. Equal changes give equal layouts.
+pub type Version { changes: Int, digest: u64 }
+
+pub type Change = inserted | removed
+
+pub fn Version.initial() -> Version { Version { changes: 0, digest: 0 } }
+
+pub fn Version.record(edit self, change: Change, mark: [u8]) {
+  @changes += 1
+  @fold((u64(mark.size) << 2) | u64(Int(change)))
+  for at in 0..mark.size by 8 { @fold(mark[at..].load_le64_padded()) }
+}
+
+fn Version.fold(edit self, word: u64) {
+  @digest = splitmix.mix(@digest +% splitmix.increment) ^ word
+}
