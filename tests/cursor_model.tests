@@ -1,0 +1,116 @@
+// Runs cursors beside a plain sorted list, while books come and go.
+
+import random
+import shelfmark { Cursor, Index, Range }
+import ./marks { Mark }
+import ./model { Change, Changes, Pair }
+import ./plain { Book }
+
+type Span = all | starting_at(Mark) | half_open(Mark, Mark) | between(Mark, Mark) | prefix(Mark)
+
+fn Span.range(self) -> Range {
+  match self {
+    :all => Range.all()
+    :starting_at(first) => Range.starting_at(first.bytes())
+    :half_open(first, end) => Range.half_open(first.bytes(), end.bytes())
+    :between(first, last) => Range.between(first.bytes(), last.bytes())
+    :prefix(prefix) => Range.prefix(prefix.bytes())
+  }
+}
+
+fn Span.select(self, books: [Book]) -> List<Book> {
+  books.filter(book => match self {
+    :all => true
+    :starting_at(first) => first.bytes() <= book.mark
+    :half_open(first, end) => first.bytes() <= book.mark and book.mark < end.bytes()
+    :between(first, last) => first.bytes() <= book.mark and book.mark <= last.bytes()
+    :prefix(prefix) => book.mark.starts_with(prefix.bytes())
+  })
+}
+
+fn step(edit cursor: Cursor, index: Index, forward: Bool) -> Book? {
+  location = try (if forward { cursor.next(index) } else { cursor.previous(index) })
+  Book { mark: cursor.mark, location }
+}
+
+test "scans agree with a sorted list" (changes: Changes, span: Span) {
+  pair = Pair.after(changes)
+  for scanned in [span, :all] {
+    expected = scanned.select(pair.shelf.books)
+    for forward in [true, false] {
+      var cursor = Cursor.new(scanned.range()), books = List<Book>()
+      while step(edit cursor, pair.index, forward) is some(book) { books.push(book) }
+      expect books == if forward { expected } else { expected.reversed() }
+    }
+  }
+}
+
+// A cursor in the plainest terms: a mark, and whether the next step may return it.
+type Finger { mark: List<u8>? = none, inclusive: Bool = false }
+
+fn Finger.step(edit self, books: [Book], forward: Bool) -> Book? {
+  beyond = books.filter(book => {
+    mark = @mark else return true
+    if book.mark == mark { @inclusive } else { (book.mark > mark) == forward }
+  })
+
+  book = try (if forward { beyond.first() } else { beyond.last() })
+  self = Finger { mark: book.mark }
+  book
+}
+
+type Steps = Int where 1 <= it <= 5
+type Action = change(Change) | seek(Mark) | walk(Bool, Steps) | remove_current
+type Actions = List<Action> where it.size <= 20
+
+test "a cursor agrees with a finger on a sorted list" (start: Changes, span: Span, all: Actions) {
+  var pair = Pair.after(start), cursor = Cursor.new(span.range()), finger = Finger {}
+  for action in all {
+    match action {
+      :change(change) => pair.apply(change)
+      :seek(mark) => {
+        cursor.seek(mark.bytes())
+        finger = Finger { mark: mark.bytes(), inclusive: true }
+      }
+      :walk(forward, steps) => {
+        books = span.select(pair.shelf.books)
+        for _ in 0..steps {
+          expect step(edit cursor, pair.index, forward) == finger.step(books, forward)
+        }
+      }
+      :remove_current => pair.remove(cursor.mark)
+    }
+  }
+}
+
+test "no cursor repeats or skips a book that stayed" (seed: u64, widest: u8) {
+  var rng = random.new(seed), index = Index.new()
+  marks = List.filled_by(300, _ => List.filled_by(rng.below(5), _ => u8(rng.between(0, widest))))
+  var stayed = Set.of(marks[..150])
+  for mark in stayed { index.put(mark, 1) }
+
+  // Two cursors go each way. They take turns at random, among arrivals and withdrawals.
+  var cursors = List.filled(4, Cursor.new()), seen = List.filled(4, List<List<u8>>())
+  var walking: List<Int> = [0, 1, 2, 3]
+  while rng.choice(walking) is some(n) {
+    mark = marks[rng.below(marks.size)]
+    match rng.below(8) {
+      0 => index.put(mark, 1)
+      1 => {
+        index.remove(mark)
+        _ = stayed.swap_remove(mark)
+      }
+      else => if step(edit cursors[n], index, n < 2) is some(book) {
+        expect index.get(book.mark) is not none
+        seen[n].push(book.mark)
+      } else {
+        walking.retain(other => other != n)
+      }
+    }
+  }
+
+  for n, walked in seen {
+    expect Set.of(walked).size == walked.size and Set.of(walked).has_all(stayed)
+    expect (if n < 2 { walked } else { walked.reversed() }).is_sorted()
+  }
+}
