@@ -5,10 +5,11 @@
 
 pub module
 
-part cursor
+part cursor, loader
 
 import ./range
 import ./tree/arena { Arena }
+import ./tree/builder { Builder }
 import ./tree/tree { Tree }
 import ./tree/version { Version }
 import ./tree/walker { Direction, Walker }

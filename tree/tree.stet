@@ -16,6 +16,11 @@ pub type Tree {
 
 pub fn Tree.new() -> Tree { Tree {} }
 
+// The tree that's already laid out in `nodes`, with `size` marks.
+pub fn Tree.of(take nodes: Arena, size: Size, version: Version) -> Tree {
+  Tree { arena: nodes, size, version }
+}
+
 // The last node on the way to a mark.
 data Stop {
   node: Node,

@@ -1,4 +1,6 @@
 import random
+import /tests/marks { Mark, Run }
+import ./builder { Builder }
 import ./node { Kind }
 
 fn Tree.root(self) -> Node { Node.at_block(@arena, @arena.follow(root_link)) }
@@ -95,4 +97,18 @@ test "the tree stays sound as it fills and drains" (seed: u64, widest: u8) {
 
     tree.expect_sound()
   }
+}
+
+test "a built tree is sound, and has the nodes that putting gives" (singles: List<Mark>, run: Run) {
+  var marks = (singles.map(mark => mark.bytes()) + run.marks()).sorted()
+  marks.dedup()
+  var builder = Builder.new(), filled = Tree.new()
+  for mark in marks {
+    builder.add(mark, 1)
+    _ = filled.put(mark, 1)
+  }
+
+  built = builder.finish()
+  built.expect_sound()
+  expect built.arena.free_size == 0 and built.arena.used_size() == filled.arena.used_size()
 }

@@ -1,0 +1,31 @@
+part of shelfmark
+
+// A mark didn't come after the one before it. `position` is how many had been accepted.
+pub data OutOfOrder { position: Size, is_repeat: Bool }
+
+OutOfOrder is Shown {
+  fn text(self) -> Text {
+    problem = if @is_repeat { "repeats" } else { "sorts before" }
+    "the mark at position {@position} {problem} the one before it"
+  }
+}
+
+// Builds an index straight from sorted marks. It takes them one at a time, so they needn't all be
+// in memory.
+pub type Loader { builder: Builder }
+
+pub fn Loader.new() -> Loader { Loader { builder: Builder.new() } }
+
+// Adds a mark that comes after all the earlier ones. If it's refused, loading can carry on.
+pub fn Loader.add(edit self, mark: [u8], location: Location) fails OutOfOrder {
+  claim fails == (old @builder.size > 0 and mark <= old @builder.latest[..])
+  claim if fails { identical(self, old self) } else { @builder.latest == mark }
+
+  if @builder.size > 0 and mark <= @builder.latest[..] {
+    fail OutOfOrder { position: @builder.size, is_repeat: mark == @builder.latest }
+  }
+
+  @builder.add(mark, location)
+}
+
+pub fn Loader.finish(take self) -> Index { Index { tree: (take @builder).finish() } }

@@ -1,0 +1,74 @@
+// Builds a tree from marks in rising order, from the leaves up.
+//
+// Only the nodes on the way to the latest mark can still get branches. The others are finished, so
+// each is written once, at its final size, and nothing is searched for or freed.
+
+import ./arena { Arena, root_link }
+import ./node { Branch }
+import ./tree { Tree }
+import ./version { Version }
+
+// An unfinished node. Its path ends `depth` bytes into the latest mark, and its finished children
+// are the builder's branches from `first_branch` on.
+data OpenNode { depth: Size, location: u32?, first_branch: Size }
+
+pub type Builder {
+  pub readonly arena: Arena = Arena.new(),
+  pub readonly size: Size = 0,
+  pub readonly latest: List<u8> = [],
+  version: Version = Version.initial(),
+  open_nodes: List<OpenNode> = [],
+  branches: List<Branch> = [],
+  encoded: List<u8> = [],
+}
+
+pub fn Builder.new() -> Builder { Builder {} }
+
+pub fn Builder.add(edit self, mark: [u8], location: u32) {
+  proved require @size == 0 or @latest[..] < mark
+
+  shared = @latest.common_prefix(mark).size
+  @close_below(shared)
+  @open_nodes.push(OpenNode { depth: mark.size, location, first_branch: @branches.size })
+  @latest.truncate(shared)
+  @latest.extend(mark[shared..])
+  @size += 1
+  @version.record(:loaded, mark)
+}
+
+pub fn Builder.finish(take self) -> Tree {
+  var builder = take self
+  if builder.open_nodes.first()?.depth is some(depth) {
+    builder.close_below(depth)
+    root = builder.write(builder.open_nodes[0], 0)
+    builder.arena.point(root_link, root)
+  }
+
+  Tree.of(take builder.arena, builder.size, builder.version)
+}
+
+// Finishes the nodes that reach past `depth`, and makes each a branch of the one above it.
+fn Builder.close_below(edit self, depth: Size) {
+  while @open_nodes.last() is some(last) and last.depth > depth {
+    closed = copy last
+    _ = @open_nodes.pop()
+    var fork = depth
+    if @open_nodes.last() is some(parent) and parent.depth >= depth {
+      fork = parent.depth
+    } else {
+      // The next mark leaves partway along this node's path, so a new parent goes there.
+      @open_nodes.push(OpenNode { depth, location: none, first_branch: closed.first_branch })
+    }
+
+    child = @write(closed, fork + 1)
+    @branches.push(Branch { byte: @latest[fork], child })
+  }
+}
+
+// Stores a node whose path starts at `start` in the latest mark, and uses up its branches.
+fn Builder.write(edit self, open: OpenNode, start: Size) -> Size {
+  path = @latest[start..open.depth]
+  node.encode(edit @encoded, path, open.location, @branches[open.first_branch..])
+  @branches.truncate(open.first_branch)
+  @arena.store(@encoded)
+}
