@@ -35,3 +35,14 @@ pub fn Index.put(edit self, mark: [u8], location: Location) -> ignorable Locatio
 
 // Withdraws a book. Returns where it was, if it was in the index.
 pub fn Index.remove(edit self, mark: [u8]) -> ignorable Location? { @tree.remove(mark) }
+
+// The bytes that hold the marks and locations, and those in freed nodes that are waiting for reuse.
+pub data Memory { used: Int, free: Int }
+
+pub fn Index.memory(self) -> Memory {
+  Memory { used: @tree.arena.used_size(), free: @tree.arena.free_size }
+}
+
+// Gives back the freed nodes' memory, and lays the others out in order, which suits scans. It
+// copies the whole index. `put` and `remove` do this themselves once over half of it is free.
+pub fn Index.compact(edit self) { @tree.compact() }

@@ -12,6 +12,7 @@ pub type Change =
   | remove_run(Run)
   | remove_shelved(u8)
   | thin(u8)
+  | compact
 
 pub type Changes = List<Change> where it.size <= 12
 
@@ -38,6 +39,7 @@ pub fn Pair.apply(edit self, change: Change) {
     :thin(gap) => for i, book in copy @shelf.books {
       if i % (Int(gap) + 2) != 0 { @remove(book.mark) }
     }
+    :compact => @index.compact()
   }
 
   expect @index.size() == @shelf.books.size

@@ -3,7 +3,10 @@
 import ./arena { Arena, no_block, root_link }
 import ./draft { Draft }
 import ./node { Branch, Node }
-import ./version { Version }
+import ./version { Change, Version }
+
+// A small tree may have this many free bytes without being compacted.
+const free_allowance = 64 << 10
 
 // Every node has a location or at least two branches.
 pub type Tree {
@@ -73,7 +76,7 @@ pub fn Tree.put(edit self, mark: [u8], location: u32) -> u32? {
   }
 
   @size += 1
-  @version.record(:inserted, mark)
+  @finish_change(:inserted, mark)
   none
 }
 
@@ -122,7 +125,7 @@ pub fn Tree.remove(edit self, mark: [u8]) -> u32? {
   }
 
   @size -= 1
-  @version.record(:removed, mark)
+  @finish_change(:removed, mark)
   location
 }
 
@@ -139,4 +142,37 @@ fn Tree.write_draft(edit self, link: Size) {
   @draft.collapse(edit @arena)
   block = @draft.write(edit @arena)
   @arena.point(link, block)
+}
+
+// A free block only serves its own size class, so free blocks pile up if books leave for good, or
+// if the sizes drift. Compacting copies fewer bytes than were freed, so its cost is amortized.
+fn Tree.finish_change(edit self, change: Change, mark: [u8]) {
+  claim @arena.free_size <= @arena.used_size() + free_allowance
+
+  @version.record(change, mark)
+  if @arena.free_size > @arena.used_size() + free_allowance { @compact() }
+}
+
+// Copies the nodes into a new arena with no gaps, each just before its children.
+pub fn Tree.compact(edit self) {
+  claim @arena.free_size == 0
+
+  var packed = Arena.new()
+  packed.bytes.reserve_exact(@arena.used_size())
+
+  // Each of these is a link in the new arena that still points into the old one.
+  var pending = List<Size>()
+  packed.point(root_link, @arena.follow(root_link))
+  if @arena.follow(root_link) != no_block { pending.push(root_link) }
+  while pending.pop() is some(link) {
+    node = Node.at_block(@arena, packed.follow(link))
+    block = packed.store(@arena.bytes[node.at..node.at + node.size()])
+    packed.point(link, block)
+    first = pending.size
+    node.each_branch(@arena, (_, child_link) => pending.push(block + (child_link - node.at)))
+    pending[first..].reverse()
+  }
+
+  @arena = packed
+  @version.record(:compacted, [])
 }

@@ -96,6 +96,10 @@ test "the tree stays sound as it fills and drains" (seed: u64, widest: u8) {
     }
 
     tree.expect_sound()
+    var packed = copy tree
+    packed.compact()
+    packed.expect_sound()
+    expect packed.arena.bytes.size == tree.arena.used_size()
   }
 }
 

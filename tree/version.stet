@@ -7,7 +7,7 @@ import splitmix
 // count. The digest of the changes tells those apart. Equal changes give equal layouts.
 pub type Version { changes: Int, digest: u64 }
 
-pub type Change = loaded | inserted | removed
+pub type Change = loaded | inserted | removed | compacted
 
 pub fn Version.initial() -> Version { Version { changes: 0, digest: 0 } }
 
