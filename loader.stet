@@ -12,20 +12,27 @@ OutOfOrder is Shown {
 
 // Builds an index straight from sorted marks. It takes them one at a time, so they needn't all be
 // in memory.
-pub type Loader { builder: Builder }
+pub type Loader { builder: Builder, max_bytes: MaxBytes }
 
-pub fn Loader.new() -> Loader { Loader { builder: Builder.new() } }
+// `max_bytes` applies while loading, and to the finished index.
+pub fn Loader.new(max_bytes: MaxBytes = most_bytes) -> Loader {
+  Loader { builder: Builder.new(), max_bytes }
+}
 
 // Adds a mark that comes after all the earlier ones. If it's refused, loading can carry on.
-pub fn Loader.add(edit self, mark: [u8], location: Location) fails OutOfOrder {
-  claim fails == (old @builder.size > 0 and mark <= old @builder.latest[..])
+pub fn Loader.add(edit self, mark: [u8], location: Location) fails OutOfOrder | Full {
+  claim (fails OutOfOrder(_)) == (old @builder.size > 0 and mark <= old @builder.latest[..])
+  claim if fails Full(_) { old @builder.used_size() + mark.size > @max_bytes }
   claim if fails { identical(self, old self) } else { @builder.latest == mark }
 
   if @builder.size > 0 and mark <= @builder.latest[..] {
     fail OutOfOrder { position: @builder.size, is_repeat: mark == @builder.latest }
   }
 
+  if @builder.used_size() + mark.size > @max_bytes { fail Full { max_bytes: @max_bytes } }
   @builder.add(mark, location)
 }
 
-pub fn Loader.finish(take self) -> Index { Index { tree: (take @builder).finish() } }
+pub fn Loader.finish(take self) -> Index {
+  Index { max_bytes: @max_bytes, tree: (take @builder).finish() }
+}

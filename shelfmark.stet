@@ -19,9 +19,26 @@ pub type Range = range.Range
 // Where a book is, such as the number of its bin.
 pub type Location = u32
 
-pub type Index { tree: Tree }
+// Links reach 16 GiB. Free nodes can take as much again as those in use, and one change can copy a
+// node that's nearly as large as the index. So below this limit, a withdrawal always has room.
+pub const most_bytes = 4 << 30
 
-pub fn Index.new() -> Index { Index { tree: Tree.new() } }
+// A new mark is refused if its size and the bytes in use add up to more than this.
+pub type MaxBytes = Int where 0 <= it <= most_bytes
+
+pub data Full { max_bytes: Int }
+
+Full is Shown {
+  fn text(self) -> Text {
+    "the index has no room for the mark within max_bytes ({@max_bytes})"
+  }
+}
+
+pub type Index { tree: Tree, max_bytes: MaxBytes }
+
+pub fn Index.new(max_bytes: MaxBytes = most_bytes) -> Index {
+  Index { tree: Tree.new(), max_bytes }
+}
 
 // The number of marks.
 pub fn Index.size(self) -> Size { @tree.size }
@@ -29,7 +46,15 @@ pub fn Index.size(self) -> Size { @tree.size }
 pub fn Index.get(self, mark: [u8]) -> Location? { @tree.get(mark) }
 
 // Records that a book has arrived or moved. Returns where it was before, if it was in the index.
-pub fn Index.put(edit self, mark: [u8], location: Location) -> ignorable Location? {
+pub fn Index.put(edit self, mark: [u8], location: Location) -> ignorable Location? fails Full {
+  // A book that's already there can always be moved.
+  claim fails == ((old self).get(mark) is none and old @memory().used + mark.size > @max_bytes)
+  claim if fails { identical(self, old self) }
+
+  if @memory().used + mark.size > @max_bytes and @get(mark) is none {
+    fail Full { max_bytes: @max_bytes }
+  }
+
   @tree.put(mark, location)
 }
 

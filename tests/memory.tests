@@ -1,4 +1,4 @@
-import shelfmark { Cursor, Index }
+import shelfmark { Cursor, Full, Index, Loader }
 
 fn padded(n: Int, size: Int) -> Text { "{n.zero_pad(3)} ".pad_end(size, 'x') }
 
@@ -32,3 +32,25 @@ test "a cursor carries on when a withdrawal compacts the index" {
 
   expect compactions > 0 and cursor.next(index) is none
 }
+
+test "a full index refuses arrivals, and still lets books move and leave" {
+  var index = Index.new(max_bytes: 1000)
+  for n in 0..4 { index.put(padded(n, 200), 1) }
+  before = index.memory()
+  expect index.put(padded(4, 200), 1) fails Full { max_bytes: 1000 }
+  expect index.size() == 4 and index.get(padded(4, 200)) is none and index.memory() == before
+  expect index.put(padded(3, 200), 2) == 1 and index.remove(padded(0, 200)) == 1
+  expect index.put(padded(4, 200), 1) is none
+}
+
+test "a loader keeps to its limit, and passes it on" {
+  var loader = Loader.new(max_bytes: 1000)
+  for n in 0..4 { loader.add(padded(n, 200), 1) }
+  expect loader.add(padded(4, 200), 1) fails Full { max_bytes: 1000 }
+  loader.add("004", 2)
+  var index = loader.finish()
+  expect index.size() == 5 and index.get("004") == 2
+  expect index.put(padded(5, 200), 1) fails Full { max_bytes: 1000 }
+}
+
+expect "{Full { max_bytes: 9 }}" == "the index has no room for the mark within max_bytes (9)"

@@ -13,7 +13,7 @@ import ./version { Version }
 data OpenNode { depth: Size, location: u32?, first_branch: Size }
 
 pub type Builder {
-  pub readonly arena: Arena = Arena.new(),
+  arena: Arena = Arena.new(),
   pub readonly size: Size = 0,
   pub readonly latest: List<u8> = [],
   version: Version = Version.initial(),
@@ -23,6 +23,9 @@ pub type Builder {
 }
 
 pub fn Builder.new() -> Builder { Builder {} }
+
+// The bytes in finished nodes, and in the paths of those that aren't.
+pub fn Builder.used_size(self) -> Int { @arena.used_size() + @latest.size }
 
 pub fn Builder.add(edit self, mark: [u8], location: u32) {
   proved require @size == 0 or @latest[..] < mark
