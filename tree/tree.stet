@@ -44,7 +44,9 @@ inline fn Tree.descend(self, mark: [u8]) -> Stop? {
 
   var link: Size = root_link, parent_link: Size? = none, depth: Size = 0
   loop {
-    node = Node.at_block(@arena, @arena.follow(link))
+    block = @arena.follow(link)
+    @prefetch_around(block)
+    node = Node.at_block(@arena, block)
     matched = node.path(@arena).common_prefix(mark[depth..]).size
     stop = Stop { node, link, parent_link, depth, matched }
     end = depth + matched
@@ -54,6 +56,12 @@ inline fn Tree.descend(self, mark: [u8]) -> Stop? {
     link = node.link_for(@arena, mark[end]) else return stop
     depth = end + 1
   }
+}
+
+// A descent mostly waits for memory. A node's links and its smallest subtrees tend to lie beside
+// its header, so these lines are fetched along with that one.
+inline fn Tree.prefetch_around(self, block: Size) {
+  for offset in [-128, -64, 64, 128, 256, 320] { @arena.bytes.prefetch(block + offset) }
 }
 
 pub fn Tree.get(self, mark: [u8]) -> u32? {
