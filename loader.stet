@@ -6,7 +6,7 @@ pub data OutOfOrder { position: Size, is_repeat: Bool }
 OutOfOrder is Shown {
   fn text(self) -> Text {
     problem = if @is_repeat { "repeats" } else { "sorts before" }
-    "the mark at position {@position} {problem} the one before it"
+    "the mark at position {@position} {problem} the previous one"
   }
 }
 

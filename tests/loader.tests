@@ -36,4 +36,7 @@ test "a mark that's out of order is refused, and loading carries on" {
 expect Loader.new().finish().size() == 0
 
 expect "{OutOfOrder { position: 2, is_repeat: true }}"
-  == "the mark at position 2 repeats the one before it"
+  == "the mark at position 2 repeats the previous one"
+
+expect "{OutOfOrder { position: 2, is_repeat: false }}"
+  == "the mark at position 2 sorts before the previous one"
