@@ -40,9 +40,7 @@ pub fn Range.prefix(prefix: [u8]) -> Range {
 
   // The range ends where the last byte that can be raised has been.
   raised = prefix.find_last_where(byte => byte < 0xff) else {
-    prove every mark: [u8] { (prefix <= mark) == mark.starts_with(prefix) } by {
-      open_ended(prefix, mark)
-    }
+    prove every mark: [u8] { (prefix <= mark) == mark.starts_with(prefix) }
 
     return Range.starting_at(prefix)
   }
@@ -62,8 +60,9 @@ pub fn Range.has(self, mark: [u8]) -> Bool {
   @start[..] <= mark and not (@end is some(end) and end[..] <= mark)
 }
 
-// Each of these lemmas looks at where a mark first differs from a bound.
+// The rest is only for the proofs above.
 
+// Where two marks first differ, or one of them ends.
 spec fn fork(a: [u8], b: [u8]) -> Int {
   claim 0 <= result <= min(a.size, b.size), a[..result] == b[..result]
   claim result == min(a.size, b.size) or a[result] != b[result]
@@ -75,17 +74,6 @@ spec fn fork(a: [u8], b: [u8]) -> Int {
 proof fn next_mark(last: [u8], end: [u8], mark: [u8]) {
   require end == last + [0]
   claim (mark < end) == (mark <= last)
-
-  i = fork(mark, end)
-  less_past(mark, end, i)
-  less_past(last, mark, min(i, last.size))
-}
-
-proof fn open_ended(prefix: [u8], mark: [u8]) {
-  require every byte in prefix { byte == 0xff }
-  claim (prefix <= mark) == mark.starts_with(prefix)
-
-  less_past(mark, prefix, fork(mark, prefix))
 }
 
 proof fn raised_end(prefix: [u8], end: [u8], raised: Int, mark: [u8]) {
