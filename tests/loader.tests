@@ -1,4 +1,4 @@
-import shelfmark { Cursor, Loader, OutOfOrder }
+import shelfmark { Cursor, Index, Loader, OutOfOrder }
 import ./marks { Mark, near }
 import ./model { Changes, Pair }
 
@@ -40,3 +40,17 @@ expect "{OutOfOrder { position: 2, is_repeat: true }}"
 
 expect "{OutOfOrder { position: 2, is_repeat: false }}"
   == "the mark at position 2 sorts before the previous one"
+
+fn loaded(marks: [Str]) -> Index {
+  var loader = Loader.new()
+  for i, mark in marks { loader.add(mark, u32(i)) }
+  loader.finish()
+}
+
+test "a cursor outlives a reload" {
+  var index = loaded(["A", "B", "C"]), cursor = Cursor.new()
+  expect cursor.next(index) == 0
+  index = loaded(["0 arrived behind", "A", "AB"])
+  expect cursor.next(index) == 2 and cursor.mark == "AB".bytes
+  expect cursor.next(index) is none
+}
