@@ -16,6 +16,8 @@ pub type Loader { builder: Builder, max_bytes: MaxBytes }
 
 // `max_bytes` applies while loading, and to the finished index.
 pub fn Loader.new(max_bytes: MaxBytes = most_bytes) -> Loader {
+  claim result.builder.size == 0
+
   Loader { builder: Builder.new(), max_bytes }
 }
 
@@ -23,7 +25,10 @@ pub fn Loader.new(max_bytes: MaxBytes = most_bytes) -> Loader {
 pub fn Loader.add(edit self, mark: [u8], location: Location) fails OutOfOrder | Full {
   claim (fails OutOfOrder(_)) == (old @builder.size > 0 and mark <= old @builder.latest[..])
   claim if fails Full(_) { old @builder.used_size() + mark.size > @max_bytes }
-  claim if fails { identical(self, old self) } else { @builder.latest == mark }
+  claim if fails { identical(self, old self) }
+  claim if succeeds {
+    @builder.latest == mark and @builder.size == old @builder.size + 1
+  }
 
   if @builder.size > 0 and mark <= @builder.latest[..] {
     fail OutOfOrder { position: @builder.size, is_repeat: mark == @builder.latest }
