@@ -12,3 +12,10 @@
 4. An index that was loaded in bulk answers like one that was filled a book at a time.
 5. A mark that's refused changes nothing.
 6. Memory follows the books that are there: nodes grow and shrink, no chain of single children is left, and freed nodes are used again.
+
+## Other rules that a user would notice
+- The empty string is a mark like any other.
+- A cursor that turns around doesn't return its last book again. That's so even after it has run off the end, since it stays at its last mark.
+- A cursor can be used with a copy of its index, or a reloaded one, and resumes from its last mark there too. It tells indexes apart by a 64-bit digest of their changes, which isn't meant to withstand marks crafted to collide.
+- A loader refuses a repeated mark, and doesn't choose between its locations. It can carry on after any refusal.
+- A full index still lets books move and leave. `max_bytes` is compared with the bytes in use plus the new mark's size, so node overhead can take an index a little past it, and freed nodes don't count.
