@@ -1,112 +1,126 @@
-// Loads made-up marks, then runs mixed lookups, arrivals, withdrawals and short scans at random
-// places. Every answer is checked against a plain list, and the times include that and making
-// marks.
-import random
-import shelfmark { Cursor, Index, Loader, Location }
+// A large library's busy day: a bulk load, mixed operations at random places, and a stocktake.
+//
+// The work comes in batches. Only the calls on the index are timed, and not making up a batch or
+// checking its answers, each of which is compared with a plain list's.
+import shelfmark { Cursor, Index, Loader, Range }
 import ./catalog
+import ./plan { Answers, Batch, Planner, scan_length }
 
-const scan_length = 10
+const batch_size = 200_000
 
-// The plain list has a place for every number in use, and about half of them hold a book.
-type Library { index: Index, plain: List<Location?> }
+data WrongAnswer { work: Text }
 
-data WrongAnswer { operation: Text, number: Int }
-
-fn Library.load(book_count: Size, edit rng: random.Rng) -> Library {
-  var loader = Loader.new(), plain = List<Location?>(), mark = List<u8>(), loaded = 0
-  while loaded < book_count {
-    var location: Location? = none
-    if rng.below(2) == 0 { location = u32.wrap(rng.next()) }
-    if location is some(bin) {
-      catalog.spell(edit mark, plain.size)
-      loader.add(mark, bin)
-      loaded += 1
+fn load(edit planner: Planner, book_count: Size) -> Index {
+  var loader = Loader.new(), spent = 0s
+  for done in 0..book_count by batch_size {
+    planner.plan_load(min(batch_size, book_count - done))
+    start = Clock.monotonic()
+    for request in planner.batch.requests {
+      loader.add(planner.batch.bytes[request.start..request.middle], request.location)
     }
 
-    plain.push(location)
+    spent += Clock.monotonic() - start
   }
 
-  Library { index: loader.finish(), plain }
+  start = Clock.monotonic()
+  index = loader.finish()
+  report("load", spent + (Clock.monotonic() - start), index)
+  index
 }
 
-// 60% lookups, 15% arrivals or moves, 15% withdrawals and 10% scans.
-fn Library.run_mixed(edit self, operation_count: Size, edit rng: random.Rng) {
-  var mark = List<u8>(), cursor = Cursor.new()
-  for _ in 0..operation_count {
-    number = rng.below(@plain.size)
-    @plain.prefetch(number)
-    catalog.spell(edit mark, number)
-    match rng.below(20) {
-      0..=11 => check(@index.get(mark) == @plain[number], "lookup", number)
-      12..=14 => {
-        bin = u32.wrap(rng.next())
-        check(@index.put(mark, bin) == replace(edit @plain[number], bin), "arrival", number)
+fn run_mixed(edit index: Index, edit planner: Planner, operation_count: Size) {
+  var answers = Answers {}, spent = 0s
+  for done in 0..operation_count by batch_size {
+    planner.plan_mixed(min(batch_size, operation_count - done))
+    answers.clear()
+    start = Clock.monotonic()
+    serve(edit index, planner.batch, edit answers)
+    spent += Clock.monotonic() - start
+    if answers != planner.batch.expected { fail WrongAnswer { work: "mixed operations" } }
+  }
+
+  report("{operation_count} mixed operations", spent, index)
+}
+
+fn serve(edit index: Index, batch: Batch, edit answers: Answers) {
+  var seeker = Cursor.new()
+  for request in batch.requests {
+    mark = batch.bytes[request.start..request.middle]
+    match request.action {
+      :look_up => answers.locations.push(index.get(mark))
+      :put => answers.locations.push(index.put(mark, request.location))
+      :remove => answers.locations.push(index.remove(mark))
+      :scan_from => {
+        seeker.seek(mark)
+        scan(edit seeker, index, request.forward, edit answers)
       }
-      15..=17 => check(@index.remove(mark) == @plain[number].take(), "withdrawal", number)
-      else => {
-        cursor.seek(mark)
-        @scan(edit cursor, number, rng.below(2) == 0, scan_length, edit mark)
+      :scan_between => {
+        var cursor = Cursor.new(Range.between(mark, batch.bytes[request.middle..request.end]))
+        scan(edit cursor, index, request.forward, edit answers)
+      }
+      :scan_prefix => {
+        var cursor = Cursor.new(Range.prefix(mark))
+        scan(edit cursor, index, request.forward, edit answers)
       }
     }
   }
 }
 
-// Checks up to `count` steps of a cursor that's at the mark of `start`.
-fn Library.scan(
-  self,
-  edit cursor: Cursor,
-  start: Int,
-  forward: Bool,
-  count: Int,
-  edit mark: List<u8>,
-) {
-  step = if forward { 1 } else { -1 }
-  var number = start
-  for _ in 0..count {
-    found = if forward { cursor.next(@index) } else { cursor.previous(@index) }
-    while 0 <= number < @plain.size and @plain[number] is none { number += step }
-    if not 0 <= number < @plain.size { return check(found is none, "scan", number) }
-
-    catalog.spell(edit mark, number)
-    check(found == @plain[number] and cursor.mark == mark, "scan", number)
-    number += step
+fn scan(edit cursor: Cursor, index: Index, forward: Bool, edit answers: Answers) {
+  for _ in 0..scan_length {
+    location = if forward { cursor.next(index) } else { cursor.previous(index) }
+    answers.locations.push(location)
+    if location is none { return }
+    answers.marks.extend(cursor.mark)
   }
 }
 
-fn check(is_right: Bool, operation: Str, number: Int) {
-  if not is_right { fail WrongAnswer { operation, number } }
+fn take_stock(edit index: Index, edit planner: Planner) {
+  book_count = planner.book_count()
+  var cursor = Cursor.new(), answers = Answers {}, next: Size = 0, spent = 0s
+  for done in 0..book_count by batch_size {
+    count = min(batch_size, book_count - done)
+    planner.plan_stocktake(edit next, count)
+    answers.clear()
+    start = Clock.monotonic()
+    for seen in 1..=count {
+      answers.locations.push(cursor.next(index))
+      answers.marks.extend(cursor.mark)
+      if seen % 10 == 0 { answers.locations.push(index.remove(cursor.mark)) }
+    }
+
+    spent += Clock.monotonic() - start
+    if answers != planner.batch.expected { fail WrongAnswer { work: "stocktake" } }
+  }
+
+  if cursor.next(index) is not none or index.size() != planner.book_count() {
+    fail WrongAnswer { work: "stocktake" }
+  }
+
+  report("stocktake", spent, index)
 }
 
-fn Library.report(self, work: Str, start: MonotonicTime) {
-  elapsed = (Clock.monotonic() - start).ms()
-  memory = @index.memory()
-  per_mark = F64(memory.used + memory.free) / F64(max(@index.size(), 1))
-  Console.print("{work}: {elapsed} ms, {@index.size()} marks, {per_mark.to_fixed(1)} bytes each")
+fn report(work: Str, spent: Duration, index: Index) {
+  memory = index.memory()
+  per_mark = F64(memory.used + memory.free) / F64(max(index.size(), 1))
+  Console.print("{work}: {spent.ms()} ms, {index.size()} marks, {per_mark.to_fixed(1)} bytes each")
 }
 
 fn run(book_count: Size, operation_count: Size) {
-  var rng = random.new(1), start = Clock.monotonic()
-  var library = Library.load(book_count, edit rng)
-  library.report("load", start)
+  var planner = Planner.new()
+  var index = load(edit planner, book_count)
+  run_mixed(edit index, edit planner, operation_count)
+  take_stock(edit index, edit planner)
 
   start = Clock.monotonic()
-  library.run_mixed(operation_count, edit rng)
-  library.report("{operation_count} mixed operations", start)
-
-  start = Clock.monotonic()
-  var cursor = Cursor.new(), mark = List<u8>()
-  library.scan(edit cursor, 0, true, library.index.size() + 1, edit mark)
-  library.report("full scan", start)
-
-  start = Clock.monotonic()
-  library.index.compact()
-  library.report("compact", start)
+  index.compact()
+  report("compact", Clock.monotonic() - start, index)
 }
 
 fn main() -> u8 {
   counts = Env.args().map(argument => argument.to_int())
   match counts {
-    [] => run(5_000_000, 3_000_000)
+    [] => run(5_000_000, 10_000_000)
     [some(books), some(operations)] if 1 <= books <= catalog.mark_count / 4 and operations >= 0 => {
       run(books, operations)
     }

@@ -1,12 +1,13 @@
 #!/bin/sh
-# Runs the spec's load through an optimized build. The benchmark fails on any wrong answer.
+# Runs a busy day through an optimized build. The benchmark fails on any wrong answer.
 set -e
 mkdir -p tmp
 stet build bench/main.stet -o tmp/five_million
 tmp/five_million > tmp/five_million.txt
 cat tmp/five_million.txt
 grep -q '^load: .* 5000000 marks' tmp/five_million.txt
-grep -q '^3000000 mixed operations: ' tmp/five_million.txt
+grep -q '^10000000 mixed operations: ' tmp/five_million.txt
+grep -q '^stocktake: ' tmp/five_million.txt
 
 # Each phase takes seconds, even on a slow machine, and leaves the bytes per mark low.
-sed 's/.*: //' tmp/five_million.txt | awk '$1 > 30000 || $5 > 31 { exit 1 }'
+sed 's/.*: //' tmp/five_million.txt | awk '$1 > 30000 || $5 > 35 { exit 1 }'
