@@ -4,19 +4,18 @@ test "a freed block is reused by the next one of its class" {
   _ = arena.store("another")
   size = arena.bytes.size
   arena.free(first, 7)
-  expect arena.free_size == 8
+  expect arena.free_size == 16
   expect arena.store("five!") == first
   expect arena.bytes.size == size and arena.free_size == 0
 }
 
-test "a link reaches the last word of 16 GiB" {
+test "a link reaches the last unit of 32 GiB" {
   var arena = Arena.new()
-  expect arena.follow(root_link) == no_block
-  arena.point(root_link, (16 << 30) - 4)
-  expect arena.follow(root_link) == (16 << 30) - 4
+  arena.set_link(0, link_to((32 << 30) - unit_size))
+  expect target_of(arena.link_at(0)) == (32 << 30) - unit_size
 }
 
-type BlockSize = Int where 1 <= it <= 300
+type BlockSize = Int where 1 <= it <= 1200
 type Step = store(BlockSize) | free(u8)
 
 test "blocks keep their contents as others come and go" (steps: List<Step>) {
@@ -39,5 +38,5 @@ test "blocks keep their contents as others come and go" (steps: List<Step>) {
     arena.free(at, contents.size)
   }
 
-  expect arena.used_size() == link_size
+  expect arena.used_size() == unit_size
 }

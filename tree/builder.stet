@@ -3,8 +3,8 @@
 // Only the nodes on the way to the latest mark can still get branches. The others are finished, so
 // each is written once, at its final size, and nothing is searched for or freed.
 
-import ./arena { Arena, root_link }
-import ./node { Branch }
+import ./arena { Arena, Link }
+import ./node { Branch, Node }
 import ./tree { Tree }
 import ./version { Version }
 
@@ -19,7 +19,6 @@ pub type Builder {
   version: Version = Version.initial(),
   open_nodes: List<OpenNode> = [],
   branches: List<Branch> = [],
-  encoded: List<u8> = [],
 }
 
 pub fn Builder.new() -> Builder { Builder {} }
@@ -41,13 +40,10 @@ pub fn Builder.add(edit self, mark: [u8], location: u32) {
 
 pub fn Builder.finish(take self) -> Tree {
   var builder = take self
-  if builder.open_nodes.first()?.depth is some(depth) {
-    builder.close_below(depth)
-    root = builder.write(builder.open_nodes[0], 0)
-    builder.arena.point(root_link, root)
-  }
-
-  Tree.of(take builder.arena, builder.size, builder.version)
+  depth = builder.open_nodes.first()?.depth else return Tree.new()
+  builder.close_below(depth)
+  root = builder.write(builder.open_nodes[0], 0)
+  Tree.of(take builder.arena, root, builder.size, builder.version)
 }
 
 // Finishes the nodes that reach past `depth`, and makes each a branch of the one above it.
@@ -63,15 +59,15 @@ fn Builder.close_below(edit self, depth: Size) {
       @open_nodes.push(OpenNode { depth, location: none, first_branch: closed.first_branch })
     }
 
-    child = @write(closed, fork + 1)
-    @branches.push(Branch { byte: @latest[fork], child })
+    child = @write(closed, fork)
+    @branches.push(Branch { key: @latest[fork], child })
   }
 }
 
 // Stores a node whose path starts at `start` in the latest mark, and uses up its branches.
-fn Builder.write(edit self, open: OpenNode, start: Size) -> Size {
+fn Builder.write(edit self, open: OpenNode, start: Size) -> Link {
   path = @latest[start..open.depth]
-  node.encode(edit @encoded, path, open.location, @branches[open.first_branch..])
+  written = Node.store(edit @arena, path, open.location, @branches[open.first_branch..])
   @branches.truncate(open.first_branch)
-  @arena.store(@encoded)
+  written.link()
 }

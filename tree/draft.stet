@@ -3,7 +3,7 @@
 // A node's block is no larger than it has to be. So any change to its size, such as growing or
 // splitting its path, opens it as a draft, edits that, and writes it back.
 
-import ./arena { Arena }
+import ./arena { Arena, Link }
 import ./node { Branch, Node }
 
 // One draft is used again and again, so its lists soon stop allocating.
@@ -11,7 +11,6 @@ pub type Draft {
   pub path: List<u8> = [],
   pub location: u32? = none,
   pub branches: List<Branch> = [],
-  encoded: List<u8> = [],
 }
 
 pub fn Draft.new() -> Draft { Draft {} }
@@ -34,10 +33,7 @@ pub fn Draft.open(edit self, edit arena: Arena, opened: Node) {
 pub fn Draft.collapse(edit self, edit arena: Arena) {
   if @location is not none or @branches.size != 1 { return }
 
-  only = @branches[0]
-  @path.push(only.byte)
-  child = Node.at_block(arena, only.child)
-  @absorb(edit arena, child)
+  @absorb(edit arena, Node.of(@branches[0].child))
 }
 
 // Adds a node's path to the draft's, takes over its location and branches, and frees it.
@@ -45,19 +41,15 @@ fn Draft.absorb(edit self, edit arena: Arena, opened: Node) {
   @path.extend(opened.path(arena))
   @location = opened.location(arena)
   @branches.clear()
-  opened.each_branch(arena, (byte, link) => {
-    @branches.push(Branch { byte, child: arena.follow(link) })
-  })
-
-  arena.free(opened.at, opened.size())
+  for slot in 0..opened.count(arena) { @branches.push(opened.branch(arena, slot)) }
+  arena.free(opened.at, opened.size(arena))
 }
 
 pub fn Draft.add(edit self, branch: Branch) {
-  @branches.insert(@branches.partition_point(other => other.byte < branch.byte), branch)
+  @branches.insert(@branches.partition_point(other => other.key < branch.key), branch)
 }
 
-// Stores the draft as the smallest kind of node that holds it, and returns its block.
-pub fn Draft.write(edit self, edit arena: Arena) -> Size {
-  node.encode(edit @encoded, @path, @location, @branches)
-  arena.store(@encoded)
+// Stores the draft as the smallest kind of node that holds it.
+pub fn Draft.write(self, edit arena: Arena) -> Link {
+  Node.store(edit arena, @path, @location, @branches).link()
 }

@@ -1,79 +1,89 @@
 // How a node is laid out in the arena, and how to search and edit its branches in place.
 //
-//   header     1 byte: the kind (3 bits), whether there's a location (1), and the path's size (4)
-//   path size  LEB128, only if it didn't fit in the header
-//   path       the bytes that every mark below shares, after the parent's branch byte
+//   header     4 bytes: where the links start, the last slot, the path's size, and the kind
+//   path       8 bytes: a short path itself, or a long one's size
+//   table      only in the kinds that have one: for each byte, the slot that covers it
+//   keys       1 byte for each slot, rising
+//   links      4 bytes for each slot
 //   location   4 bytes, only if a mark ends here
-//   count      1 byte: the number of branches, less one
-//   keys       see Kind
-//   links      4 bytes each
+//   long path  only if it didn't fit above
 //
-// A leaf stops after its location. No mark is stored whole: it's the paths and branch bytes from
-// the root down. A mark that's a prefix of others is a location on an inner node.
+// A node's path is the bytes that every mark below it shares, starting with its key in its parent.
+// No mark is stored whole: it's the paths from the root down. A mark that's a prefix of others is a
+// location on an inner node. All that a descent needs is at a fixed place, or one that's named in
+// the header.
+//
+// A branch covers the bytes from its key up to the next one's, and the first covers all lower ones
+// too. So every byte leads to a child, whose path then says whether the mark is there.
 
-import leb128
 import masks
-import ./arena { Arena, link_size, link_to, no_block }
+import ./arena { Arena, Link, link_size, link_to, reach, target_of }
+import ./words { common_bytes, word_at, word_size }
 
-// node4 and node16 keep sorted keys, with a link for each. node48's keys are a table from a byte to
-// the number of its link, counting from 1. node256 has a link for every byte.
-//
-// A node shrinks when it would have fewer than min_count branches. That's below what the smaller
-// kind holds, so that one book coming and going doesn't resize it each time.
-pub table Kind | capacity: Size | min_count: Size | keys_size: Size {
-  leaf         | 0              | 0               | 0
-  node4        | 4              | 1               | 4
-  node16       | 16             | 4               | 16
+// A tip has no branches. A node shrinks when it would have fewer than min_count. That's below what
+// the smaller kind holds, so that one book coming and going doesn't resize it each time.
+pub table Kind | capacity: Size | min_count: Size | table_size: Size {
+  tip          | 0              | 0               | 0
+  node4        | 4              | 1               | 0
+  node16       | 16             | 4               | 0
   node48       | 48             | 13              | 256
-  node256      | 256            | 41              | 0
+  node256      | 256            | 41              | 256
 }
 
-const kind_shift = 5
-const location_flag: u8 = 0x10
-const long_path: u8 = 0x0f
+fn Kind.links_offset(self) -> Size { keys_offset + @table_size + @capacity }
+
+// Each field's offset in the node. The first is counted in links.
+const links_field = 0
+const last_slot_field = 1
+const path_size_field = 2
+const kind_field = 3
+const path_field = 4
+const keys_offset = path_field + word_size
+
+const location_flag: u8 = 0x80
+const long_path: u8 = 0xff
 const location_size = 4
 
-// A node's header, decoded. It holds offsets into the arena, and is good until the node is freed.
-pub data Node { at: Size, kind: Kind, path_at: Size, path_size: Size, has_location: Bool }
+// The largest kind whose keys are searched as one vector has its links here.
+const vector_links = Kind.node16.links_offset() / link_size
+const tip_links = Kind.tip.links_offset() / link_size
 
-pub data Branch { byte: u8, child: Size }
+// The node that starts here in the arena.
+pub data Node { at: Size }
 
-pub inline fn Node.at_block(arena: Arena, at: Size) -> Node {
-  header = arena.bytes[at]
-  var path_at = at + 1, path_size = Int(header & long_path)
-  if path_size == long_path {
-    path_size = Int(leb128.read(arena.bytes, edit path_at) else panic("a node's header is whole"))
-  }
+pub data Branch { key: u8, child: Link }
 
-  kind = Kind.all[header >> kind_shift]
-  Node { at, kind, path_at, path_size, has_location: (header & location_flag) != 0 }
-}
+pub inline fn Node.of(link: Link) -> Node { Node { at: target_of(link) } }
 
-// Replaces `out` with the bytes of the smallest node that holds `branches`, which are in order.
-pub fn encode(edit out: List<u8>, path: [u8], location: u32?, branches: [Branch]) {
+pub fn Node.link(self) -> Link { link_to(@at) }
+
+// Stores the smallest node that holds `branches`, which are in order.
+pub fn Node.store(edit arena: Arena, path: [u8], location: u32?, branches: [Branch]) -> Node {
   kind = smallest_kind(branches.size)
-  flag = if location is none { 0 } else { location_flag }
-  out.clear()
-  out.push((u8(Int(kind)) << kind_shift) | flag | u8(min(path.size, long_path)))
-  if path.size >= long_path { leb128.put(edit out, u64(path.size)) }
-  out.extend(path)
-  if location is some(number) { out.put_le32(number) }
-  if kind == :leaf { return }
+  is_long = path.size > word_size
+  links = kind.links_offset()
+  path_at = links + kind.capacity * link_size + Int(location is not none) * location_size
+  node = Node { at: arena.allocate(path_at + (if is_long { path.size } else { 0 })) }
 
-  out.push(u8(branches.size - 1))
-  keys_at = out.size
-  links_at = keys_at + kind.keys_size
-  out.grow_by(kind.keys_size + kind.capacity * link_size, 0)
-  for i, branch in branches {
-    match kind {
-      :node4 | :node16 => out[keys_at + i] = branch.byte
-      :node48 => out[keys_at + branch.byte] = u8(i + 1)
-      :leaf | :node256 => {}
+  edit bytes = arena.bytes[node.at..]
+  bytes[links_field] = u8(links / link_size)
+  bytes[last_slot_field] = u8(max(branches.size - 1, 0))
+  bytes[path_size_field] = if is_long { long_path } else { u8(path.size) }
+  bytes[kind_field] = u8(Int(kind)) | (if location is none { 0 } else { location_flag })
+  bytes.store_le64(path_field, if is_long { u64(path.size) } else { path.load_le64_padded() })
+  if is_long { bytes[path_at..path_at + path.size].copy_from(path) }
+  if location is some(number) { bytes.store_le32(path_at - location_size, number) }
+  for slot, branch in branches {
+    bytes[keys_offset + kind.table_size + slot] = branch.key
+    bytes.store_le32(links + slot * link_size, branch.child)
+    if kind.table_size > 0 {
+      first = if slot == 0 { 0 } else { Int(branch.key) }
+      end = branches.get(slot + 1).map(next => Int(next.key)) else 256
+      bytes[keys_offset + first..keys_offset + end].fill(u8(slot))
     }
-
-    slot = if kind == :node256 { Int(branch.byte) } else { i }
-    out.store_le32(links_at + slot * link_size, link_to(branch.child))
   }
+
+  node
 }
 
 fn smallest_kind(count: Size) -> Kind {
@@ -84,7 +94,7 @@ fn smallest_kind(count: Size) -> Kind {
   }
 
   match count {
-    0 => :leaf
+    0 => :tip
     1..=4 => :node4
     5..=16 => :node16
     17..=48 => :node48
@@ -92,137 +102,139 @@ fn smallest_kind(count: Size) -> Kind {
   }
 }
 
+pub fn Node.kind(self, arena: Arena) -> Kind {
+  Kind.all[arena.bytes[@at + kind_field] & ~location_flag]
+}
+
+pub inline fn Node.is_tip(self, arena: Arena) -> Bool { @bytes(arena)[links_field] == tip_links }
+
+pub inline fn Node.count(self, arena: Arena) -> Size {
+  Int(@bytes(arena)[last_slot_field]) + Int(not @is_tip(arena))
+}
+
+pub fn Node.size(self, arena: Arena) -> Size {
+  is_long = arena.bytes[@at + path_size_field] == long_path
+  @long_path_at(arena) + (if is_long { @path(arena).size } else { 0 }) - @at
+}
+
 pub fn Node.path(self, arena: Arena) -> [u8] {
   from arena
 
-  arena.bytes[@path_at..@location_at()]
+  size = arena.bytes[@at + path_size_field]
+  if size != long_path { return arena.bytes[@at + path_field..][..size] }
+  arena.bytes[@long_path_at(arena)..][..Int(arena.bytes.load_le64(@at + path_field))]
+}
+
+// If the mark follows the whole path from `depth` on, returns the depth at which the path ends.
+pub inline fn Node.follow_path(self, arena: Arena, mark: [u8], depth: Size) -> Size? {
+  bytes = @bytes(arena)
+  size = bytes[path_size_field]
+  if size == long_path { return @follow_long_path(arena, mark, depth) }
+  end = depth + size
+  if end > mark.size or common_bytes(bytes.load_le64(path_field), word_at(mark, depth)) < size {
+    return none
+  }
+
+  end
+}
+
+fn Node.follow_long_path(self, arena: Arena, mark: [u8], depth: Size) -> Size? {
+  path = @path(arena)
+  if mark[depth..].starts_with(path) { depth + path.size } else { none }
+}
+
+pub fn Node.has_location(self, arena: Arena) -> Bool {
+  (arena.bytes[@at + kind_field] & location_flag) != 0
 }
 
 pub fn Node.location(self, arena: Arena) -> u32? {
-  if @has_location { arena.bytes.load_le32(@location_at()) } else { none }
+  if @has_location(arena) { arena.bytes.load_le32(@location_at(arena)) } else { none }
 }
 
 pub fn Node.set_location(self, edit arena: Arena, location: u32) {
-  require @has_location
+  require @has_location(arena)
 
-  arena.bytes.store_le32(@location_at(), location)
+  arena.bytes.store_le32(@location_at(arena), location)
 }
 
-pub fn Node.count(self, arena: Arena) -> Size {
-  if @kind == :leaf { 0 } else { Int(arena.bytes[@count_at()]) + 1 }
+inline fn Node.bytes(self, arena: Arena) -> [u8] {
+  from arena
+
+  arena.bytes[@at..@at + reach]
 }
 
-pub fn Node.size(self) -> Size {
-  (if @kind == :leaf { @count_at() } else { @link_at(@kind.capacity) }) - @at
+fn Node.key_at(self, arena: Arena, slot: Size) -> Size {
+  @at + keys_offset + @kind(arena).table_size + slot
 }
 
-fn Node.location_at(self) -> Size { @path_at + @path_size }
-fn Node.count_at(self) -> Size { @location_at() + Int(@has_location) * location_size }
-fn Node.keys_at(self) -> Size { @count_at() + 1 }
-fn Node.link_at(self, slot: Size) -> Size { @keys_at() + @kind.keys_size + slot * link_size }
-
-// Returns where the link to the child for `byte` is stored, if there is such a child.
-pub inline fn Node.link_for(self, arena: Arena, byte: u8) -> Size? {
-  match @kind {
-    :leaf => none
-    :node4 | :node16 => {
-      slot = @first_key_where(arena, key => key == byte)
-      if slot < @count(arena) { @link_at(slot) } else { none }
-    }
-    :node48 => {
-      number = arena.bytes[@keys_at() + byte]
-      if number != 0 { @link_at(number - 1) } else { none }
-    }
-    :node256 => if arena.follow(@link_at(byte)) != no_block { @link_at(byte) } else { none }
-  }
+// Returns where a slot's link is stored.
+pub inline fn Node.link_at(self, arena: Arena, slot: Size) -> Size {
+  @at + (@bytes(arena)[links_field] + slot) * link_size
 }
 
-// Tests 16 keys at once, and returns the slot of the first that passes, or else the count. A
-// node4's links fill out the 16 bytes, and the bit at the count keeps them from being chosen.
-inline fn Node.first_key_where(self, arena: Arena, passes: fn(u8) -> Bool) -> Size {
-  keys = arena.bytes[@keys_at()..@keys_at() + 16]
-  passed = masks.bitmask_x16(lane => passes(keys[lane]))
-  (u32(passed) | (u32(1) << @count(arena))).trailing_zeros()
+fn Node.location_at(self, arena: Arena) -> Size { @link_at(arena, @kind(arena).capacity) }
+
+fn Node.long_path_at(self, arena: Arena) -> Size {
+  @location_at(arena) + Int(@has_location(arena)) * location_size
 }
 
-// Adds a branch for a byte that has none. Returns false, and does nothing, if the node is full.
-pub fn Node.try_add(self, edit arena: Arena, branch: Branch) -> Bool {
+pub inline fn Node.child(self, arena: Arena, slot: Size) -> Link {
+  bytes = @bytes(arena)
+  bytes.load_le32((bytes[links_field] + slot) * link_size)
+}
+
+pub fn Node.branch(self, arena: Arena, slot: Size) -> Branch {
+  Branch { key: arena.bytes[@key_at(arena, slot)], child: @child(arena, slot) }
+}
+
+// Returns the slot of the branch that covers a byte. The node mustn't be a tip.
+pub inline fn Node.slot_for(self, arena: Arena, byte: u8) -> u8 {
+  bytes = @bytes(arena)
+  if bytes[links_field] > vector_links { return bytes[keys_offset + Int(byte)] }
+
+  // Lanes past the last key hold anything, and the bit at the last slot keeps them from counting.
+  above = masks.bitmask_x16(lane => bytes[keys_offset + 1 + lane] > byte)
+  u8((u32(above) | (u32(1) << bytes[last_slot_field])).trailing_zeros())
+}
+
+// Adds a branch at a slot, where its key is in order. Returns false, and does nothing, if the node
+// is full.
+pub fn Node.try_add(self, edit arena: Arena, slot: Size, branch: Branch) -> Bool {
   count = @count(arena)
-  if count == @kind.capacity { return false }
+  if count == @kind(arena).capacity { return false }
 
-  var slot = Int(branch.byte)
-  match @kind {
-    :node4 | :node16 => {
-      slot = @first_key_where(arena, key => key > branch.byte)
-      @move_slots(edit arena, slot, slot + 1, count - slot)
-      arena.bytes[@keys_at() + slot] = branch.byte
-    }
-    :node48 => {
-      slot = 0
-      while arena.follow(@link_at(slot)) != no_block { slot += 1 }
-      arena.bytes[@keys_at() + branch.byte] = u8(slot + 1)
-    }
-    :leaf | :node256 => {}
-  }
-
-  arena.point(@link_at(slot), branch.child)
-  arena.bytes[@count_at()] += 1
+  @move_slots(edit arena, slot, slot + 1, count - slot)
+  arena.bytes[@key_at(arena, slot)] = branch.key
+  arena.set_link(@link_at(arena, slot), branch.child)
+  arena.bytes[@at + last_slot_field] += 1
+  @renumber(edit arena, max(slot, 1), 1)
   true
 }
 
-// Removes the branch for a byte that has one. Returns false, and does nothing, if the node would
-// then have to shrink, or to merge with its only child.
-pub fn Node.try_remove(self, edit arena: Arena, byte: u8) -> Bool {
+// Removes the branch at a slot. Returns false, and does nothing, if the node would then have to
+// shrink, or to merge with its only child.
+pub fn Node.try_remove(self, edit arena: Arena, slot: Size) -> Bool {
   left = @count(arena) - 1
-  if left < @kind.min_count or (left == 1 and not @has_location) { return false }
+  if left < @kind(arena).min_count or (left == 1 and not @has_location(arena)) { return false }
 
-  link = @link_for(arena, byte) else panic("the caller found this branch")
-  arena.point(link, no_block)
-  match @kind {
-    :node4 | :node16 => {
-      slot = (link - @link_at(0)) / link_size
-      @move_slots(edit arena, slot + 1, slot, left - slot)
-    }
-    :node48 => arena.bytes[@keys_at() + byte] = 0
-    :leaf | :node256 => {}
-  }
-
-  arena.bytes[@count_at()] -= 1
+  @renumber(edit arena, max(slot, 1), -1)
+  @move_slots(edit arena, slot + 1, slot, left - slot)
+  arena.bytes[@at + last_slot_field] -= 1
   true
 }
 
 fn Node.move_slots(self, edit arena: Arena, source: Size, target: Size, count: Size) {
-  arena.bytes.copy_items(@keys_at() + source, @keys_at() + target, count)
-  arena.bytes.copy_items(@link_at(source), @link_at(target), count * link_size)
+  arena.bytes.copy_items(@key_at(arena, source), @key_at(arena, target), count)
+  arena.bytes.copy_items(@link_at(arena, source), @link_at(arena, target), count * link_size)
 }
 
-// A node's branches have positions that rise with their bytes. A position is a slot where the keys
-// are sorted, and otherwise the byte itself, so some positions are empty.
-pub fn Node.position_count(self, arena: Arena) -> Size {
-  if @kind is :node48 | :node256 { 256 } else { @count(arena) }
-}
+// Adds `change` to the table's slots, for the bytes from this slot's key on.
+fn Node.renumber(self, edit arena: Arena, slot: Size, change: Int) {
+  if @kind(arena).table_size == 0 { return }
 
-// Returns the position that divides the branches below `byte` from the others.
-pub fn Node.position_of(self, arena: Arena, byte: u8) -> Size {
-  match @kind {
-    :leaf => 0
-    :node4 | :node16 => @first_key_where(arena, key => key >= byte)
-    :node48 | :node256 => byte
-  }
-}
-
-// Returns the byte of the branch at a position, and where its link is stored.
-pub inline fn Node.branch_at(self, arena: Arena, position: Size) -> (u8, Size)? {
-  if @kind is :node48 | :node256 {
-    (u8(position), try @link_for(arena, u8(position)))
-  } else {
-    (arena.bytes[@keys_at() + position], @link_at(position))
-  }
-}
-
-// Calls `visit` with each branch's byte and where its link is stored, in order.
-pub fn Node.each_branch(self, arena: Arena, visit: fn(u8, Size)) {
-  for position in 0..@position_count(arena) {
-    if @branch_at(arena, position) is some((byte, link)) { visit(byte, link) }
+  first = arena.bytes[@key_at(arena, slot)]
+  edit slots = arena.bytes[@at + keys_offset..][..256]
+  for byte in 0..256 {
+    slots[byte] = slots[byte] +% (if u8(byte) >= first { u8.wrap(change) } else { 0 })
   }
 }

@@ -1,135 +1,145 @@
 // The radix tree's lookups and changes. Nothing here recurses, so a tree can be of any depth.
 
-import ./arena { Arena, no_block, root_link }
+import ./arena { Arena, Link }
 import ./draft { Draft }
 import ./node { Branch, Node }
 import ./version { Change, Version }
 
+// The link to the root is stored at the start of the arena.
+pub const root_link = 0
+
 // A small tree may have this many free bytes without being compacted.
 const free_allowance = 64 << 10
 
-// Every node has a location or at least two branches.
+// Every node has a location or at least two branches, except for the root of an empty tree.
 pub type Tree {
-  pub readonly arena: Arena = Arena.new(),
-  pub readonly size: Size = 0,
+  pub readonly arena: Arena,
+  pub readonly size: Size,
   // Changes whenever a node may have moved.
-  pub readonly version: Version = Version.initial(),
+  pub readonly version: Version,
   draft: Draft = Draft.new(),
 }
 
-pub fn Tree.new() -> Tree { Tree {} }
+pub fn Tree.new() -> Tree {
+  var nodes = Arena.new()
+  root = Node.store(edit nodes, [], none, [])
+  Tree.of(nodes, root.link(), 0, Version.initial())
+}
 
 // The tree that's already laid out in `nodes`, with `size` marks.
-pub fn Tree.of(take nodes: Arena, size: Size, version: Version) -> Tree {
-  Tree { arena: nodes, size, version }
+pub fn Tree.of(take nodes: Arena, root: Link, size: Size, version: Version) -> Tree {
+  var tree = Tree { arena: nodes, size, version }
+  tree.arena.set_link(root_link, root)
+  tree
 }
 
 // The last node on the way to a mark.
 data Stop {
   node: Node,
-  link: Size,  // Where the link to the node is stored.
-  parent_link: Size?,
-  depth: Size,    // How much of the mark led to the node.
-  matched: Size,  // How much of the node's path the mark then follows.
+  link: Size,      // Where the link to the node is stored.
+  depth: Size,     // How much of the mark led to the node.
+  is_exact: Bool,  // Whether the mark ends exactly where the node's path does.
 }
 
-// Whether the mark ends exactly where the node's path does.
-fn Stop.is_exact(self, mark: [u8]) -> Bool {
-  @matched == @node.path_size and @depth + @matched == mark.size
-}
-
-// Follows a mark as far as the tree has it. Returns none only if the tree is empty.
-inline fn Tree.descend(self, mark: [u8]) -> Stop? {
-  if @arena.follow(root_link) == no_block { return none }
-
-  var link: Size = root_link, parent_link: Size? = none, depth: Size = 0
+// Follows a mark as far as the tree has it.
+inline fn Tree.descend(self, mark: [u8]) -> Stop {
+  var link: Size = root_link, node = Node.of(@arena.link_at(root_link)), depth: Size = 0
   loop {
-    block = @arena.follow(link)
-    @prefetch_around(block)
-    node = Node.at_block(@arena, block)
-    matched = node.path(@arena).common_prefix(mark[depth..]).size
-    stop = Stop { node, link, parent_link, depth, matched }
-    end = depth + matched
-    if matched < node.path_size or end == mark.size { return stop }
+    @prefetch_around(node)
+    end = node.follow_path(@arena, mark, depth)
+      else return Stop { node, link, depth, is_exact: false }
+    if end == mark.size or node.is_tip(@arena) {
+      return Stop { node, link, depth, is_exact: end == mark.size }
+    }
 
-    parent_link = link
-    link = node.link_for(@arena, mark[end]) else return stop
-    depth = end + 1
+    slot = node.slot_for(@arena, mark[end])
+    (link, node, depth) = (node.link_at(@arena, slot), Node.of(node.child(@arena, slot)), end)
   }
 }
 
 // A descent mostly waits for memory. A node's links and its smallest subtrees tend to lie beside
 // its header, so these lines are fetched along with that one.
-inline fn Tree.prefetch_around(self, block: Size) {
-  for offset in [-128, -64, 64, 128, 256, 320] { @arena.bytes.prefetch(block + offset) }
+inline fn Tree.prefetch_around(self, node: Node) {
+  for offset in [-128, -64, 64, 128, 256, 320] { @arena.bytes.prefetch(node.at + offset) }
 }
 
-pub fn Tree.get(self, mark: [u8]) -> u32? {
-  stop = try @descend(mark)
-  if stop.is_exact(mark) { stop.node.location(@arena) } else { none }
+pub simd fn Tree.get(self, mark: [u8]) -> u32? {
+  stop = @descend(mark)
+  if stop.is_exact { stop.node.location(@arena) } else { none }
 }
 
 // Sets a mark's location, and returns the one that it had. If it had one, no node has moved.
-pub fn Tree.put(edit self, mark: [u8], location: u32) -> u32? {
-  if @descend(mark) is some(stop) {
-    if stop.is_exact(mark) and stop.node.location(@arena) is some(previous) {
-      stop.node.set_location(edit @arena, location)
-      return previous
-    }
-
-    @insert(stop, mark[stop.depth..], location)
-  } else {
-    @draft.start(mark, location)
-    @write_draft(root_link)
+pub simd fn Tree.put(edit self, mark: [u8], location: u32) -> u32? {
+  stop = @descend(mark)
+  if stop.is_exact and stop.node.location(@arena) is some(previous) {
+    stop.node.set_location(edit @arena, location)
+    return previous
   }
 
+  @insert(stop, mark, location)
   @size += 1
   @finish_change(:inserted, mark)
   none
 }
 
-// Adds a new mark. `rest` is the part of it that starts with the stop's path.
-fn Tree.insert(edit self, stop: Stop, rest: [u8], location: u32) {
-  var branch: Branch? = none
-  if stop.matched < rest.size {
-    @draft.start(rest[stop.matched + 1..], location)
-    branch = Branch { byte: rest[stop.matched], child: @draft.write(edit @arena) }
+fn Tree.insert(edit self, stop: Stop, mark: [u8], location: u32) {
+  rest = mark[stop.depth..]
+  matched = stop.node.path(@arena).common_prefix(rest).size
+  if matched == 0 and stop.link != root_link {
+    // The node's branch covers the mark's byte, but the node is for another.
+    @add_branch(@descend(mark[..stop.depth]), @new_branch(rest, location))
+    return
   }
-
-  splits = stop.matched < stop.node.path_size
-  if not splits and branch is some(new) and stop.node.try_add(edit @arena, new) { return }
 
   @draft.open(edit @arena, stop.node)
-  if splits {
+  if matched < @draft.path.size {
     // The node keeps the end of its path, under a new parent that has the part they share.
-    byte = @draft.path[stop.matched]
-    @draft.path.remove_range(0, stop.matched + 1)
-    child = @draft.write(edit @arena)
-    @draft.start(rest[..stop.matched], none)
-    @draft.add(Branch { byte, child })
+    @draft.path.remove_range(0, matched)
+    lower = Branch { key: @draft.path[0], child: @draft.write(edit @arena) }
+    @draft.start(rest[..matched], none)
+    @draft.add(lower)
   }
 
-  if branch is some(new) { @draft.add(new) } else { @draft.location = location }
+  if matched == rest.size {
+    @draft.location = location
+  } else {
+    branch = @new_branch(rest[matched..], location)
+    @draft.add(branch)
+  }
+
   @write_draft(stop.link)
 }
 
+// Returns a branch that leads to just one new mark, which ends with `rest`.
+fn Tree.new_branch(edit self, rest: [u8], location: u32) -> Branch {
+  Branch { key: rest[0], child: Node.store(edit @arena, rest, location, []).link() }
+}
+
+fn Tree.add_branch(edit self, parent: Stop, branch: Branch) {
+  nearest = parent.node.slot_for(@arena, branch.key)
+  slot = Int(nearest) + Int(parent.node.branch(@arena, nearest).key < branch.key)
+  if parent.node.try_add(edit @arena, slot, branch) { return }
+
+  @draft.open(edit @arena, parent.node)
+  @draft.add(branch)
+  @write_draft(parent.link)
+}
+
 // Removes a mark, and returns its location. If it wasn't there, no node has moved.
-pub fn Tree.remove(edit self, mark: [u8]) -> u32? {
-  stop = try @descend(mark)
-  if not stop.is_exact(mark) { return none }
+pub simd fn Tree.remove(edit self, mark: [u8]) -> u32? {
+  stop = @descend(mark)
+  if not stop.is_exact { return none }
   location = try stop.node.location(@arena)
 
-  if stop.node.kind == :leaf {
-    @arena.free(stop.node.at, stop.node.size())
-    if stop.parent_link is some(link) {
-      @remove_branch(link, mark[stop.depth - 1])
-    } else {
-      @arena.point(root_link, no_block)
-    }
-  } else {
-    @draft.open(edit @arena, stop.node)
-    @draft.location = none
+  @draft.open(edit @arena, stop.node)
+  @draft.location = none
+  if not @draft.branches.is_empty() {
     @write_draft(stop.link)
+  } else if stop.link == root_link {
+    @draft.path.clear()
+    @write_draft(root_link)
+  } else {
+    @remove_branch(@descend(mark[..stop.depth]), mark[stop.depth])
   }
 
   @size -= 1
@@ -137,25 +147,26 @@ pub fn Tree.remove(edit self, mark: [u8]) -> u32? {
   location
 }
 
-fn Tree.remove_branch(edit self, link: Size, byte: u8) {
-  parent = Node.at_block(@arena, @arena.follow(link))
-  if parent.try_remove(edit @arena, byte) { return }
+// Removes the branch that covers `byte`.
+fn Tree.remove_branch(edit self, parent: Stop, byte: u8) {
+  slot = parent.node.slot_for(@arena, byte)
+  if parent.node.try_remove(edit @arena, slot) { return }
 
-  @draft.open(edit @arena, parent)
-  @draft.branches.retain(branch => branch.byte != byte)
-  @write_draft(link)
+  @draft.open(edit @arena, parent.node)
+  @draft.branches.remove(slot)
+  @write_draft(parent.link)
 }
 
 fn Tree.write_draft(edit self, link: Size) {
   @draft.collapse(edit @arena)
-  block = @draft.write(edit @arena)
-  @arena.point(link, block)
+  written = @draft.write(edit @arena)
+  @arena.set_link(link, written)
 }
 
 // A free block only serves its own size class, so free blocks pile up if books leave for good, or
 // if the sizes drift. Compacting copies fewer bytes than were freed, so its cost is amortized.
 fn Tree.finish_change(edit self, change: Change, mark: [u8]) {
-  claim @arena.free_size <= @arena.used_size() + free_allowance
+  tested claim @arena.free_size <= @arena.used_size() + free_allowance
 
   @version.record(change, mark)
   if @arena.free_size > @arena.used_size() + free_allowance { @compact() }
@@ -163,22 +174,19 @@ fn Tree.finish_change(edit self, change: Change, mark: [u8]) {
 
 // Copies the nodes into a new arena with no gaps, each just before its children.
 pub fn Tree.compact(edit self) {
-  claim @arena.free_size == 0
+  tested claim @arena.free_size == 0
 
   var packed = Arena.new()
   packed.bytes.reserve_exact(@arena.used_size())
 
   // Each of these is a link in the new arena that still points into the old one.
-  var pending = List<Size>()
-  packed.point(root_link, @arena.follow(root_link))
-  if @arena.follow(root_link) != no_block { pending.push(root_link) }
+  var pending: List<Size> = [root_link]
+  packed.set_link(root_link, @arena.link_at(root_link))
   while pending.pop() is some(link) {
-    node = Node.at_block(@arena, packed.follow(link))
-    block = packed.store(@arena.bytes[node.at..node.at + node.size()])
-    packed.point(link, block)
-    first = pending.size
-    node.each_branch(@arena, (_, child_link) => pending.push(block + (child_link - node.at)))
-    pending[first..].reverse()
+    node = Node.of(packed.link_at(link))
+    moved = Node { at: packed.store(@arena.bytes[node.at..][..node.size(@arena)]) }
+    packed.set_link(link, moved.link())
+    for slot in reverse 0..moved.count(packed) { pending.push(moved.link_at(packed, slot)) }
   }
 
   @arena = packed

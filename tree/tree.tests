@@ -3,40 +3,40 @@ import /tests/marks { Mark, Run }
 import ./builder { Builder }
 import ./node { Kind }
 
-fn Tree.root(self) -> Node { Node.at_block(@arena, @arena.follow(root_link)) }
+fn Tree.root(self) -> Node { Node.of(@arena.link_at(root_link)) }
 
 // Checks that no chain is left uncompressed, that no node is too large for its branches, and that
 // the nodes in the tree are exactly the blocks in use.
 fn Tree.expect_sound(self) {
-  var pending = List<Size>(), marks = 0, unclaimed = copy @arena
-  if @arena.follow(root_link) != no_block { pending.push(root_link) }
-  while pending.pop() is some(link) {
-    node = Node.at_block(@arena, @arena.follow(link))
-    var bytes = List<u8>()
-    node.each_branch(@arena, (byte, child_link) => {
-      expect bytes.last() is none or bytes[bytes.size - 1] < byte
-      bytes.push(byte)
-      pending.push(child_link)
-    })
+  var pending: List<Node> = [@root()], marks = 0, unclaimed = copy @arena
+  while pending.pop() is some(node) {
+    count = node.count(@arena)
+    for slot in 0..count {
+      branch = node.branch(@arena, slot)
+      expect slot == 0 or node.branch(@arena, slot - 1).key < branch.key
+      expect Node.of(branch.child).path(@arena)[0] == branch.key
+      pending.push(Node.of(branch.child))
+    }
 
-    expect bytes.size == node.count(@arena)
-    expect node.kind.min_count <= bytes.size <= node.kind.capacity
-    expect node.has_location or bytes.size >= 2
-    marks += Int(node.has_location)
-    unclaimed.free(node.at, node.size())
+    expect node.kind(@arena).min_count <= count <= node.kind(@arena).capacity
+    expect node.has_location(@arena) or count >= 2 or @size == 0
+    marks += Int(node.has_location(@arena))
+    unclaimed.free(node.at, node.size(@arena))
   }
 
-  expect marks == @size and unclaimed.used_size() == arena.link_size
+  expect marks == @size and unclaimed.used_size() == arena.unit_size
 }
 
 test "a node grows through the four sizes" {
   var tree = Tree.new(), changes = List<(Int, Kind)>()
   for n in 1..=256 {
     _ = tree.put(['Q', u8.wrap(n * 7)], u32(n))
-    if changes.last()?.1 != tree.root().kind { changes.push((n, tree.root().kind)) }
+    if changes.last()?.1 != tree.root().kind(tree.arena) {
+      changes.push((n, tree.root().kind(tree.arena)))
+    }
   }
 
-  expect changes == [(1, :leaf), (2, :node4), (5, :node16), (17, :node48), (49, :node256)]
+  expect changes == [(1, :tip), (2, :node4), (5, :node16), (17, :node48), (49, :node256)]
   for n in 1..=256 { expect tree.get(['Q', u8.wrap(n * 7)]) == u32(n) }
   tree.expect_sound()
 }
@@ -55,12 +55,15 @@ test "a node shrinks back through the four sizes" {
   var tree = Tree.new(), changes = List<(Int, Kind)>()
   for n in 1..=256 { _ = tree.put(['Q', u8.wrap(n * 7)], u32(n)) }
   for n in reverse 1..=256 {
-    if changes.last()?.1 != tree.root().kind { changes.push((n, tree.root().kind)) }
+    if changes.last()?.1 != tree.root().kind(tree.arena) {
+      changes.push((n, tree.root().kind(tree.arena)))
+    }
+
     expect tree.remove(['Q', u8.wrap(n * 7)]) == u32(n)
     tree.expect_sound()
   }
 
-  expect changes == [(256, :node256), (40, :node48), (12, :node16), (3, :node4), (1, :leaf)]
+  expect changes == [(256, :node256), (40, :node48), (12, :node16), (3, :node4), (1, :tip)]
 }
 
 test "a node that's left with one child merges with it" {
@@ -99,7 +102,7 @@ test "the tree stays sound as it fills and drains" (seed: u64, widest: u8) {
     var packed = copy tree
     packed.compact()
     packed.expect_sound()
-    expect packed.arena.bytes.size == tree.arena.used_size()
+    expect packed.arena.free_size == 0 and packed.arena.used_size() == tree.arena.used_size()
   }
 }
 

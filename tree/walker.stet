@@ -3,8 +3,9 @@
 // A walker holds places in the arena. Once a node has moved, it has to be placed again by `seek`
 // or `rewind` before its next step.
 
-import ./arena { Arena, no_block, root_link }
+import ./arena { Arena, Link }
 import ./node { Node }
+import ./tree { root_link }
 
 pub table Direction | step: Int {
   forward           | 1
@@ -26,8 +27,7 @@ pub fn Walker.new() -> Walker { Walker { frames: [], mark: [] } }
 pub fn Walker.rewind(edit self, arena: Arena, direction: Direction) {
   @frames.clear()
   @mark.clear()
-  root = arena.follow(root_link)
-  if root != no_block { @enter(arena, root, direction) }
+  @enter(arena, arena.link_at(root_link), direction)
 }
 
 // Places the walker so that its next step in `direction` finds the nearest mark beyond `target`.
@@ -40,7 +40,7 @@ pub fn Walker.seek(edit self, arena: Arena, target: [u8], direction: Direction, 
     rest = target[frame.mark_size - path.size..]
     if not rest.starts_with(path) {
       // Every mark under this node is on the same side of the target.
-      frame.position = if rest < path { before_all } else { node.position_count(arena) }
+      frame.position = if rest < path { before_all } else { node.count(arena) }
       return
     }
 
@@ -49,16 +49,14 @@ pub fn Walker.seek(edit self, arena: Arena, target: [u8], direction: Direction, 
       return
     }
 
-    byte = rest[path.size]
-    frame.position = node.position_of(arena, byte)
-    link = node.link_for(arena, byte) else {
-      // The target falls in the gap before this position.
-      if direction == :forward { frame.position -= 1 }
+    if node.is_tip(arena) {
+      frame.position = 0
       return
     }
 
-    @mark.push(byte)
-    @enter(arena, arena.follow(link), direction)
+    slot = node.slot_for(arena, rest[path.size])
+    frame.position = slot
+    @enter(arena, node.child(arena, slot), direction)
   }
 }
 
@@ -73,23 +71,22 @@ pub fn Walker.step(edit self, arena: Arena, direction: Direction) -> u32? {
       return location
     }
 
-    if not 0 <= frame.position < frame.node.position_count(arena) {
+    if not 0 <= frame.position < frame.node.count(arena) {
       _ = @frames.pop()
       continue
     }
 
-    (byte, link) = frame.node.branch_at(arena, frame.position) else continue
+    child = frame.node.child(arena, frame.position)
     @mark.truncate(frame.mark_size)
-    @mark.push(byte)
-    @enter(arena, arena.follow(link), direction)
+    @enter(arena, child, direction)
   }
 
   none
 }
 
-fn Walker.enter(edit self, arena: Arena, block: Size, direction: Direction) {
-  node = Node.at_block(arena, block)
+fn Walker.enter(edit self, arena: Arena, link: Link, direction: Direction) {
+  node = Node.of(link)
   @mark.extend(node.path(arena))
-  position = if direction == :forward { before_all } else { node.position_count(arena) }
+  position = if direction == :forward { before_all } else { node.count(arena) }
   @frames.push(Frame { node, position, mark_size: @mark.size })
 }
