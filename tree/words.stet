@@ -12,3 +12,29 @@ pub inline fn word_at(bytes: [u8], at: Size) -> u64 {
 
 // How many bytes two words have in common before they first differ.
 pub inline fn common_bytes(a: u64, b: u64) -> Size { (a ^ b).trailing_zeros() >> 3 }
+
+// A hash of the whole mark. Its words overlap as needed, so that up to 32 bytes take no loop.
+pub inline fn hash_of(mark: [u8]) -> u64 {
+  seed = u64(mark.size) *% salts[0]
+  if mark.size < word_size {
+    return fold(mark.load_le64_padded() ^ salts[1], seed ^ salts[2])
+  }
+
+  last = mark.size - word_size
+  var hash = fold(mark.load_le64(0) ^ salts[1], mark.load_le64(min(8, last)) ^ seed)
+  for at in 24..last by 16 {
+    hash = fold(mark.load_le64(at) ^ salts[1], mark.load_le64(min(at + 8, last)) ^ hash)
+  }
+
+  hash ^ fold(mark.load_le64(min(16, last)) ^ salts[2], mark.load_le64(last) ^ salts[3])
+}
+
+// The first digits of pi's fraction, as numbers with no pattern.
+const salts: [u64; 4] = [
+  0x243f_6a88_85a3_08d3,
+  0x1319_8a2e_0370_7344,
+  0xa409_3822_299f_31d0,
+  0x082e_fa98_ec4e_6c89,
+]
+
+inline fn fold(a: u64, b: u64) -> u64 { (a *% b) ^ a.mul_high(b) }

@@ -10,3 +10,20 @@ test "words agree up to their first different byte" (word: u64) {
   expect common_bytes(word, word) == word_size
   for bit in 0..64 { expect common_bytes(word, word ^ (u64(1) << bit)) == bit / 8 }
 }
+
+test "a hash depends on a mark's size and on each of its bytes" {
+  var hashes = Set<u64>(), count = 0
+  for size in 0..80 {
+    zeros = List.filled(size, u8(0))
+    hashes.add(hash_of(zeros))
+    for at in 0..size {
+      var mark = copy zeros
+      mark[at] = 1
+      hashes.add(hash_of(mark))
+    }
+
+    count += size + 1
+  }
+
+  expect hashes.size == count
+}

@@ -1,0 +1,214 @@
+// A leaf holds up to 64 neighboring marks in one block, so that the last levels of the tree cost
+// one wait for memory.
+//
+//   count    1 byte
+//   room     1 byte: the size of the block, in units
+//   tags     1 byte for each mark, from its hash
+//   shared   1 byte for each mark: how many bytes it has in common with the one before
+//   starts   1 byte for each mark, and one more: how many bytes are in the tails before it
+//   records  for each mark, its tail and its location
+//
+// The marks are in order. Each is counted from the leaf's depth in the tree, and its tail is what
+// follows the shared bytes. No tail is empty, and the first mark shares nothing.
+
+import masks
+import ./arena { Arena, Link, block_size, link_to, reach, target_of, unit_size }
+import ./words { common_bytes, word_at, word_size }
+
+// A vector's worth of marks, and as many bytes of tails as `starts` can count.
+pub const max_count = 64
+pub const max_tails = 255
+
+pub const location_size = 4
+
+const count_field = 0
+const room_field = 1
+const tags_offset = 2
+
+// The lowest bit of a link says that it leads to a leaf.
+const leaf_flag: Link = 1
+
+pub inline fn is_leaf(link: Link) -> Bool { (link & leaf_flag) != 0 }
+
+// The leaf that starts here in the arena.
+pub data Leaf { at: Size }
+
+pub inline fn Leaf.of(link: Link) -> Leaf { Leaf { at: target_of(link & ~leaf_flag) } }
+
+pub fn Leaf.link(self) -> Link { link_to(@at) | leaf_flag }
+
+pub inline fn tag_of(hash: u64) -> u8 { u8(hash >> 56) }
+
+// What a leaf keeps about a mark, apart from its record. `shared` counts from the root.
+pub data Entry { shared: Size, tail_size: Size, tag: u8 }
+
+pub inline fn leaf_size(count: Size, tails: Size) -> Size {
+  tags_offset + 1 + (3 + location_size) * count + tails
+}
+
+// Stores a leaf, whose depth is what the first entry shares.
+pub fn Leaf.store(edit arena: Arena, entries: [Entry], records: [u8]) -> Leaf {
+  require 1 <= entries.size <= max_count
+
+  count = entries.size
+  size = leaf_size(count, records.size - count * location_size)
+  leaf = Leaf { at: arena.allocate(size) }
+  edit bytes = arena.bytes[leaf.at..leaf.at + reach]
+  bytes[count_field] = u8(count)
+  bytes[room_field] = u8(block_size(size) / unit_size)
+  var start = 0
+  for slot, entry in entries {
+    bytes[tags_offset + slot] = entry.tag
+    bytes[tags_offset + count + slot] = u8(entry.shared - entries[0].shared)
+    bytes[tags_offset + 2 * count + slot] = u8(start)
+    start += entry.tail_size
+  }
+
+  bytes[tags_offset + 3 * count] = u8(start)
+  bytes[size - records.size..size].copy_from(records)
+  leaf
+}
+
+pub type Slot = Int where 0 <= it <= max_count
+
+// A leaf's bytes, and whatever follows them, for reading.
+pub type View { bytes: [u8], pub readonly count: Slot } where bytes.size == reach
+
+pub inline fn Leaf.view(self, arena: Arena) -> View {
+  from arena
+
+  bytes = arena.bytes[@at..@at + reach]
+  View { bytes, count: bytes[count_field] }
+}
+
+pub inline fn View.tag(self, slot: Slot) -> u8 { @bytes[tags_offset + slot] }
+pub inline fn View.shared(self, slot: Slot) -> u8 { @bytes[tags_offset + @count + slot] }
+inline fn View.start(self, slot: Slot) -> u8 { @bytes[tags_offset + 2 * @count + slot] }
+
+// The bytes in all the tails.
+pub inline fn View.tails(self) -> Size { @start(@count) }
+
+pub inline fn View.size(self) -> Size { leaf_size(@count, @tails()) }
+
+pub inline fn View.tail_size(self, slot: Slot) -> u8 { @start(slot + 1) - @start(slot) }
+
+inline fn View.record_at(self, slot: Slot) -> Size {
+  tags_offset + 1 + 3 * @count + slot * location_size + @start(slot)
+}
+
+inline fn View.location_at(self, slot: Slot) -> Size { @record_at(slot + 1) - location_size }
+
+pub inline fn View.location(self, slot: Slot) -> u32 { @bytes.load_le32(@location_at(slot)) }
+
+pub fn View.records(self) -> [u8] { @bytes[@record_at(0)..@size()] }
+
+// A bit for each slot before this one.
+inline fn slots_before(slot: Slot) -> u64 {
+  if slot == max_count { u64.max_value() } else { (u64(1) << slot) - 1 }
+}
+
+// A bit for each slot whose mark shares no more than this. Bits past the count can be anything.
+inline fn View.sharing_at_most(self, size: u8) -> u64 {
+  masks.bitmask_x64(slot => @shared(slot) <= size)
+}
+
+// The nearest earlier mark that shares less than this one does. Its tail has the bytes just before
+// this one's tail.
+inline fn View.source_of(self, slot: Slot) -> Slot {
+  (@sharing_at_most(@shared(slot) - 1) & slots_before(slot)).bit_width() - 1
+}
+
+// How far a slot's tail agrees with the mark from `at` on, up to `limit` bytes.
+inline fn View.match_tail(self, slot: Slot, mark: [u8], at: Size, limit: Size) -> Size {
+  record = @record_at(slot)
+  var matched: Size = 0
+  loop {
+    same = common_bytes(@bytes.load_le64(record + matched), word_at(mark, at + matched))
+    matched += same
+    if matched >= limit { return limit }
+    if same < word_size { return matched }
+  }
+}
+
+// Returns a mark's slot, in a leaf at this depth. Most absent marks are ruled out by the tags.
+pub inline fn View.find(self, mark: [u8], depth: Size, tag: u8) -> Slot? {
+  var candidates = masks.bitmask_x64(slot => @tag(slot) == tag) & slots_before(@count)
+  while candidates != 0 {
+    slot = masks.first_set_bit(candidates)
+    if @holds(slot, mark, depth) { return slot }
+    candidates = masks.clear_first_set_bit(candidates)
+  }
+
+  none
+}
+
+// Compares the mark from its end, with the slot's tail and then with those that it shares.
+inline fn View.holds(self, slot: Slot, mark: [u8], depth: Size) -> Bool {
+  var source = slot, size: Size = @tail_size(slot)
+  if depth + @shared(slot) + size != mark.size { return false }
+  loop {
+    shared = @shared(source)
+    if @match_tail(source, mark, depth + shared, size) < size { return false }
+    if shared == 0 { return true }
+    source = @source_of(source)
+    size = shared - @shared(source)
+  }
+}
+
+// Where a mark belongs in a leaf.
+pub data Spot {
+  slot: Slot,      // The first one whose mark isn't less.
+  shared: Size,    // How many bytes the mark has in common with the slot before.
+  overlap: Size,   // How many more it has in common with this slot's tail.
+  is_exact: Bool,  // Whether it's this slot's mark.
+}
+
+// The mark has to be longer than the leaf's depth.
+pub inline fn View.search(self, mark: [u8], depth: Size) -> Spot {
+  // `matched` is what the mark shares with the latest one that's known to be less. Any that shares
+  // more than that with its own neighbor is less too, and is skipped.
+  var matched: u8 = 0, left = slots_before(@count)
+  loop {
+    at = depth + matched
+    byte = mark[at]
+    var forks = @sharing_at_most(matched) & left, slot: Slot = 0
+    loop {
+      slot = min(masks.first_set_bit(forks), @count)
+      if forks == 0 or @shared(slot) < matched or @bytes[@record_at(slot)] >= byte { break }
+      forks = masks.clear_first_set_bit(forks)
+    }
+
+    spot = Spot { slot, shared: matched, overlap: 0, is_exact: false }
+    if forks == 0 or @shared(slot) < matched { return spot }
+
+    size = @tail_size(slot)
+    overlap = @match_tail(slot, mark, at, min(size, mark.size - at))
+    if at + overlap == mark.size { return Spot { ..spot, overlap, is_exact: overlap == size } }
+    if overlap < size and @bytes[@record_at(slot) + overlap] > mark[at + overlap] {
+      return Spot { ..spot, overlap }
+    }
+
+    matched += u8(overlap)
+    left &= ~slots_before(slot + 1)
+  }
+}
+
+// Changes `mark` to a slot's, given that it already has the first `known` bytes past the depth.
+pub inline fn View.spell(self, slot: Slot, edit mark: List<u8>, depth: Size, known: Size) {
+  var sources = u64(1) << slot, source = slot
+  while @shared(source) > known {
+    source = @source_of(source)
+    sources |= u64(1) << source
+  }
+
+  while sources != 0 {
+    @spell_tail(masks.first_set_bit(sources), edit mark, depth)
+    sources = masks.clear_first_set_bit(sources)
+  }
+}
+
+// Changes `mark` to a slot's, given that it already has all the bytes before the tail.
+pub inline fn View.spell_tail(self, slot: Slot, edit mark: List<u8>, depth: Size) {
+  mark.truncate(depth + @shared(slot))
+  mark.extend(@bytes[@record_at(slot)..@location_at(slot)])
+}

@@ -1,0 +1,71 @@
+import /tests/marks { Mark, near }
+import ./words { hash_of }
+
+// Each mark here starts with this, which the nodes above a leaf would hold.
+const lead = "QA7"
+
+// Sorted marks that fit in one leaf.
+fn fitting(generated: [Mark]) -> List<List<u8>> {
+  var marks = generated.map(mark => concat([lead, mark.bytes()])).sorted()
+  marks.dedup()
+  marks.retain(mark => mark.size > lead.size)
+  if marks.is_empty() { marks.push(concat([lead, "6"])) }
+  while not fits(marks) { _ = marks.pop() }
+  marks
+}
+
+fn shared_by(marks: [List<u8>], slot: Size) -> Size {
+  if slot == 0 { lead.size } else { marks[slot - 1].common_prefix(marks[slot]).size }
+}
+
+fn fits(marks: [List<u8>]) -> Bool {
+  tails = List.filled_by(marks.size, slot => marks[slot].size - shared_by(marks, slot))
+  marks.size <= max_count and tails.sum() <= max_tails
+}
+
+// Tests give marks few tags, so that they often collide.
+fn weak_tag(mark: [u8]) -> u8 { tag_of(hash_of(mark)) % 3 }
+
+fn location_of(mark: [u8]) -> u32 { u32.wrap(hash_of(mark)) }
+
+fn stored(edit arena: Arena, marks: [List<u8>]) -> Leaf {
+  var entries = List<Entry>(), records = List<u8>()
+  for slot, mark in marks {
+    shared = shared_by(marks, slot)
+    entries.push(Entry { shared, tail_size: mark.size - shared, tag: weak_tag(mark) })
+    records.extend(mark[shared..])
+    records.put_le32(location_of(mark))
+  }
+
+  Leaf.store(edit arena, entries, records)
+}
+
+fn expect_answers(marks: [List<u8>]) {
+  var arena = Arena.new()
+  view = stored(edit arena, marks).view(arena)
+  for slot, mark in marks {
+    var spelled = copy lead.bytes
+    view.spell(slot, edit spelled, lead.size, known: 0)
+    expect spelled == mark and view.location(slot) == location_of(mark)
+    for probe in near(mark).filter(other => other.size > lead.size) {
+      expect view.find(probe, lead.size, weak_tag(probe)) == marks.find(probe)
+      spot = view.search(probe, lead.size)
+      expect spot.slot == marks.count(other => other < probe) and spot.is_exact == marks.has(probe)
+    }
+  }
+}
+
+test "a leaf finds, places and spells its marks" (generated: List<Mark>) {
+  expect_answers(fitting(generated))
+}
+
+test "a leaf can be full of marks, or of one mark's tail" {
+  expect_answers(List.filled_by(max_count, n => concat([lead, [u8(n * 4)]])))
+  expect_answers(List.filled_by(max_count, n => concat([lead, List.filled(n + 1, u8(0))])))
+  expect_answers([concat([lead, List.filled(max_tails, u8(255))])])
+}
+
+test "a link says whether it leads to a leaf" {
+  leaf = Leaf { at: each(16, (32 << 30) - 16) }
+  expect is_leaf(leaf.link()) and Leaf.of(leaf.link()) == leaf and not is_leaf(link_to(leaf.at))
+}
