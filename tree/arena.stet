@@ -67,6 +67,10 @@ pub fn Arena.free(edit self, at: Size, size: Size) {
   @free_size += block_size(size)
 }
 
+// A block's owner can leave the end of it unused, to grow into later. It has to take those bytes
+// back, by a negative change, before it frees the block.
+pub inline fn Arena.count_as_free(edit self, change: Int) { @free_size += change }
+
 // Returns the link that's stored at `at`.
 pub inline fn Arena.link_at(self, at: Size) -> Link { @bytes.load_le32(at) }
 

@@ -212,3 +212,113 @@ pub inline fn View.spell_tail(self, slot: Slot, edit mark: List<u8>, depth: Size
   mark.truncate(depth + @shared(slot))
   mark.extend(@bytes[@record_at(slot)..@location_at(slot)])
 }
+
+pub inline fn View.has_room(self, spot: Spot, rest_size: Size) -> Bool {
+  @count < max_count and @tails() + rest_size - spot.shared - spot.overlap <= max_tails
+}
+
+pub inline fn Leaf.set_location(self, edit arena: Arena, slot: Slot, location: u32) {
+  at = @at + @view(arena).location_at(slot)
+  arena.bytes.store_le32(at, location)
+}
+
+// Adds a mark that there's room for. `rest` is the part of it past the leaf's depth. Returns the
+// leaf, which has moved if it outgrew its block.
+pub inline fn Leaf.insert(
+  self,
+  edit arena: Arena,
+  spot: Spot,
+  rest: [u8],
+  tag: u8,
+  location: u32,
+) -> Leaf {
+  // The overlap stays where it is. It was the start of the next mark's tail, and is now this one's.
+  added = rest[spot.shared + spot.overlap..]
+  view = @view(arena)
+  (count, size, slot) = (view.count, view.size(), spot.slot)
+  (start, cut) = (view.start(slot), view.record_at(slot) + spot.overlap)
+  leaf = @resize(edit arena, size, leaf_size(count + 1, view.tails() + added.size))
+
+  // Each of the three arrays opens a gap for the slot, and then the records do.
+  edit bytes = arena.bytes[leaf.at..leaf.at + reach]
+  tag_at = tags_offset + slot
+  (shared_at, end_at) = (tag_at + count, tag_at + 2 * count + 1)
+  bytes.copy_items(cut, cut + 3 + added.size + location_size, size - cut)
+  bytes.copy_items(end_at, end_at + 3, cut - end_at)
+  bytes.copy_items(shared_at, shared_at + 2, count + 1)
+  bytes.copy_items(tag_at, tag_at + 1, count)
+
+  bytes[count_field] = u8(count + 1)
+  bytes[tag_at] = tag
+  bytes[shared_at + 1] = u8(spot.shared)
+  bytes[shared_at + 2] += u8(spot.overlap)
+  bytes[end_at + 2] = start + u8(spot.overlap + added.size)
+  shift_starts(edit bytes[end_at + 3..], count - slot, u8(added.size))
+  bytes[cut + 3..][..added.size].copy_from(added)
+  bytes.store_le32(cut + 3 + added.size, location)
+  leaf
+}
+
+// Removes a mark, which mustn't be the only one. The leaf keeps its block.
+pub inline fn Leaf.remove(self, edit arena: Arena, slot: Slot) {
+  // The next mark takes over as much of this one's tail as it shared.
+  view = @view(arena)
+  (count, size) = (view.count, view.size())
+  shares = max(view.shared(slot + 1), view.shared(slot)) - view.shared(slot)
+  kept = if slot + 1 < count { shares } else { 0 }
+  dropped = view.tail_size(slot) - kept
+  (cut, resume) = (view.record_at(slot) + kept, view.record_at(slot + 1))
+  _ = @resize(edit arena, size, leaf_size(count - 1, view.tails() - dropped))
+
+  edit bytes = arena.bytes[@at..@at + reach]
+  tag_at = tags_offset + slot
+  (shared_at, end_at) = (tag_at + count, tag_at + 2 * count + 1)
+  bytes[count_field] = u8(count - 1)
+  bytes[shared_at + 1] -= kept
+  shift_starts(edit bytes[end_at + 1..], count - slot - 1, u8.wrap(-Int(dropped)))
+
+  bytes.copy_items(tag_at + 1, tag_at, count - 1)
+  bytes.copy_items(shared_at + 1, shared_at - 1, count)
+  bytes.copy_items(end_at + 1, end_at - 2, cut - end_at - 1)
+  bytes.copy_items(resume, cut - 3, size - resume)
+}
+
+// Adds `change`, which wraps to subtract, to the first `count` bytes.
+inline fn shift_starts(edit starts: [u8], count: Slot, change: u8) {
+  edit lanes = starts[..max_count]
+  for lane in 0..max_count {
+    lanes[lane] = lanes[lane] +% (if u8(lane) < u8(count) { change } else { 0 })
+  }
+}
+
+inline fn Leaf.room(self, arena: Arena) -> Size { Int(arena.bytes[@at + room_field]) * unit_size }
+
+// Returns this leaf or a copy, in a block with room for `new_size`. What a leaf doesn't need of its
+// block counts as free.
+inline fn Leaf.resize(self, edit arena: Arena, size: Size, new_size: Size) -> Leaf {
+  if new_size > @room(arena) { return @move(edit arena, size, new_size) }
+  arena.count_as_free(block_size(size) - block_size(new_size))
+  self
+}
+
+fn Leaf.move(self, edit arena: Arena, size: Size, new_size: Size) -> Leaf {
+  moved = Leaf { at: arena.allocate(new_size) }
+  arena.bytes.copy_items(@at, moved.at, size)
+  arena.bytes[moved.at + room_field] = u8(block_size(new_size) / unit_size)
+  @free(edit arena)
+  moved
+}
+
+pub fn Leaf.free(self, edit arena: Arena) {
+  room = @room(arena)
+  arena.count_as_free(block_size(@view(arena).size()) - room)
+  arena.free(@at, room)
+}
+
+// Copies the leaf to a block of another arena that's no larger than it needs.
+pub fn Leaf.copy_to(self, arena: Arena, edit other: Arena) -> Leaf {
+  size = @view(arena).size()
+  copied = Leaf { at: other.store(arena.bytes[@at..@at + size]) }
+  other.bytes[copied.at + room_field] = u8(block_size(size) / unit_size)
+  copied
+}

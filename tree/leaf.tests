@@ -65,6 +65,53 @@ test "a leaf can be full of marks, or of one mark's tail" {
   expect_answers([concat([lead, List.filled(max_tails, u8(255))])])
 }
 
+// A leaf's bytes, apart from the size of its block.
+fn contents(arena: Arena, leaf: Leaf) -> List<u8> {
+  view = leaf.view(arena)
+  concat([[u8(view.count)], view.bytes[tags_offset..view.size()]])
+}
+
+// Adds each mark that's absent, if there's room, and removes each that's there.
+fn expect_edits(take marks: List<List<u8>>, toggles: [List<u8>]) {
+  var arena = Arena.new(), leaf = stored(edit arena, marks)
+  for mark in toggles.filter(toggle => toggle.size > lead.size) {
+    spot = leaf.view(arena).search(mark, lead.size)
+    if spot.is_exact {
+      if marks.size == 1 { continue }
+      marks.remove(spot.slot)
+      leaf.remove(edit arena, spot.slot)
+    } else {
+      marks.insert(spot.slot, mark)
+      expect leaf.view(arena).has_room(spot, mark.size - lead.size) == fits(marks)
+      if fits(marks) {
+        leaf = leaf.insert(edit arena, spot, mark[lead.size..], weak_tag(mark), location_of(mark))
+      } else {
+        marks.remove(spot.slot)
+      }
+    }
+
+    var fresh = Arena.new()
+    expected = stored(edit fresh, marks)
+    expect contents(arena, leaf) == contents(fresh, expected)
+    expect arena.used_size() == fresh.used_size()
+  }
+
+  leaf.free(edit arena)
+  expect arena.used_size() == unit_size
+}
+
+test "an edited leaf is the same as a new one" (first: List<Mark>, others: List<Mark>) {
+  marks = fitting(first)
+  toggles = others.map(mark => concat([lead, mark.bytes()]))
+  expect_edits(marks, toggles + marks + toggles)
+}
+
+test "a leaf fills up and empties" {
+  tail = List.filled(each(0, 3, 40), u8('x'))
+  toggles = List.filled_by(70, n => concat([lead, [u8.wrap(n * 37)], tail]))
+  expect_edits([concat([lead, "6"])], toggles + toggles)
+}
+
 test "a link says whether it leads to a leaf" {
   leaf = Leaf { at: each(16, (32 << 30) - 16) }
   expect is_leaf(leaf.link()) and Leaf.of(leaf.link()) == leaf and not is_leaf(link_to(leaf.at))
