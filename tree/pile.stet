@@ -1,0 +1,95 @@
+// Neighboring marks that are out of the arena, on their way into leaves.
+//
+// They're kept as a leaf keeps them, each as a tail on the one before, but there can be any number
+// of any size. So a leaf is split, or moved up or down the tree, by way of a pile.
+//
+// A pile's depth is what its first mark shares, and no other shares less. A *group* is a run of
+// marks that have the same byte at that depth. One branch has to cover a whole group.
+
+import ./arena { Arena }
+import ./leaf { Entry, Leaf, location_size }
+import ./node { Branch }
+
+// One pile is used again and again, so its lists soon stop allocating.
+pub type Pile { entries: List<Entry> = [], records: List<u8> = [] }
+
+pub fn Pile.new() -> Pile { Pile {} }
+
+pub fn Pile.count(self) -> Size { @entries.size }
+
+// The bytes in all the tails.
+pub fn Pile.tails(self) -> Int { @records.size - @entries.size * location_size }
+
+pub fn Pile.depth(self) -> Size { @entries[0].shared }
+
+// The first mark, from the pile's depth on.
+pub fn Pile.first_tail(self) -> [u8] { @records[..@entries[0].tail_size] }
+
+// Adds a mark that comes after the others, and has `shared` bytes in common with the last.
+pub inline fn Pile.push(edit self, shared: Size, tail: [u8], tag: u8, location: u32) {
+  @entries.push(Entry { shared, tail_size: tail.size, tag })
+  @records.extend(tail)
+  @records.put_le32(location)
+}
+
+// Adds the marks of a leaf at this depth, which come after the others, and frees it.
+pub fn Pile.absorb(edit self, edit arena: Arena, absorbed: Leaf, depth: Size) {
+  view = absorbed.view(arena)
+  for slot in 0..view.count {
+    @entries.push(Entry {
+      shared: depth + view.shared(slot),
+      tail_size: view.tail_size(slot),
+      tag: view.tag(slot),
+    })
+  }
+
+  @records.extend(view.records())
+  absorbed.free(edit arena)
+}
+
+// Moves the first `count` marks, which are whole groups, into a new leaf.
+pub fn Pile.store(edit self, edit arena: Arena, count: Size) -> Branch {
+  var size = @records.size
+  for entry in @entries[count..] { size -= entry.tail_size + location_size }
+  key = @records[0]
+  stored = Leaf.store(edit arena, @entries[..count], @records[..size])
+  @entries.remove_range(0, count)
+  @records.remove_range(0, size)
+  Branch { key, child: stored.link() }
+}
+
+// Returns the start of the group that's nearest to `target`, leaving out the first group.
+pub fn Pile.cut_near(self, target: Size) -> Size? {
+  var nearest: Size? = none
+  for at in 1..@entries.size {
+    if @entries[at].shared > @depth() { continue }
+    if nearest is some(earlier) and at - target >= target - earlier { break }
+    nearest = at
+  }
+
+  nearest
+}
+
+// How many bytes all the marks have in common.
+pub fn Pile.common_size(self) -> Size {
+  var common = @depth() + @entries[0].tail_size
+  for entry in @entries[1..] { common = min(common, entry.shared) }
+  common
+}
+
+// Moves the pile down to a depth of no more than its common size. If the first mark ends there,
+// takes it out and returns its location.
+pub fn Pile.lower(edit self, depth: Size) -> u32? {
+  skipped = depth - @depth()
+  if skipped < @entries[0].tail_size {
+    @entries[0].shared = depth
+    @entries[0].tail_size -= skipped
+    @records.remove_range(0, skipped)
+    return none
+  }
+
+  location = @records.load_le32(skipped)
+  @entries.remove(0)
+  @records.remove_range(0, skipped + location_size)
+  location
+}
