@@ -37,37 +37,41 @@ pub fn Cursor.previous(edit self, index: Index) -> Location? { @step(index.tree,
 
 fn Cursor.step(edit self, tree: Tree, direction: Direction) -> Location? {
   // No book outside the range is ever returned, and finding nothing doesn't lose the place.
-  claim if result is none {
+  tested claim if result is none {
     @mark == old @mark and @anchor == old @anchor
   } else {
     @range.has(@mark)
   }
 
-  claim identical(@range, old @range)
+  tested claim identical(@range, old @range)
 
-  if @walker_version != tree.version { @place_walker(tree.arena, direction) }
-  if @walker.step(tree.arena, direction) is some(location) and @range.has(@walker.mark) {
-    @anchor = :returned
-    @mark.clear()
-    @mark.extend(@walker.mark)
-    @walker_version = tree.version
-    return location
+  found = if @walker_version == tree.version {
+    @walker.step(tree, @mark, direction)
+  } else {
+    @place_walker(tree, direction)
   }
 
-  @walker_version = none
-  none
+  if found is none or not @range.has(@walker.mark) {
+    @walker_version = none
+    return none
+  }
+
+  @anchor = :returned
+  swap(edit @mark, edit @walker.mark)
+  @walker_version = tree.version
+  found
 }
 
-// Places the walker at the anchor, or at the edge of the range if the anchor is short of that.
-fn Cursor.place_walker(edit self, arena: Arena, direction: Direction) {
+// Finds the book beyond the anchor, or beyond the edge of the range if the anchor is short of that.
+fn Cursor.place_walker(edit self, tree: Tree, direction: Direction) -> Location? {
   is_placed = @anchor != :unplaced
   if direction == :forward and not (is_placed and @mark >= @range.start) {
-    @walker.seek(arena, @range.start, :forward, inclusive: true)
+    @walker.seek(tree, @range.start, :forward, inclusive: true)
   } else if direction == :backward and @range.end is some(end) and not (is_placed and @mark < end) {
-    @walker.seek(arena, end, :backward, inclusive: false)
+    @walker.seek(tree, end, :backward, inclusive: false)
   } else if is_placed {
-    @walker.seek(arena, @mark, direction, inclusive: @anchor == :sought)
+    @walker.seek(tree, @mark, direction, inclusive: @anchor == :sought)
   } else {
-    @walker.rewind(arena, direction)
+    @walker.rewind(tree, direction)
   }
 }

@@ -8,7 +8,6 @@ pub module
 part cursor, loader
 
 import ./range
-import ./tree/arena { Arena }
 import ./tree/builder { Builder }
 import ./tree/tree { Tree }
 import ./tree/version { Version }
@@ -19,7 +18,7 @@ pub type Range = range.Range
 // Where a book is, such as the number of its bin.
 pub type Location = u32
 
-// Links reach 16 GiB. Free nodes can take as much again as those in use, and one change can copy a
+// Links reach 32 GiB. Free nodes can take as much again as those in use, and one change can copy a
 // node that's nearly as large as the index. So below this limit, a withdrawal always has room.
 pub const most_bytes = 4 << 30
 
@@ -48,8 +47,9 @@ pub fn Index.get(self, mark: [u8]) -> Location? { @tree.get(mark) }
 // Records that a book has arrived or moved. Returns where it was before, if it was in the index.
 pub fn Index.put(edit self, mark: [u8], location: Location) -> ignorable Location? fails Full {
   // A book that's already there can always be moved.
-  claim fails == ((old self).get(mark) is none and old @memory().used + mark.size > @max_bytes)
-  claim if fails { identical(self, old self) }
+  tested claim fails
+    == ((old self).get(mark) is none and old @memory().used + mark.size > @max_bytes)
+  tested claim if fails { identical(self, old self) }
 
   if @memory().used + mark.size > @max_bytes and @get(mark) is none {
     fail Full { max_bytes: @max_bytes }
@@ -61,12 +61,10 @@ pub fn Index.put(edit self, mark: [u8], location: Location) -> ignorable Locatio
 // Withdraws a book. Returns where it was, if it was in the index.
 pub fn Index.remove(edit self, mark: [u8]) -> ignorable Location? { @tree.remove(mark) }
 
-// The bytes that hold the marks and locations, and those in freed nodes that are waiting for reuse.
+// The bytes that hold the marks and locations, and those that were freed and are waiting for reuse.
 pub data Memory { used: Int, free: Int }
 
-pub fn Index.memory(self) -> Memory {
-  Memory { used: @tree.arena.used_size(), free: @tree.arena.free_size }
-}
+pub fn Index.memory(self) -> Memory { Memory { used: @tree.used_size(), free: @tree.free_size() } }
 
 // Gives back the freed nodes' memory, and lays the others out in order, which suits scans. It
 // copies the whole index. `put` and `remove` do this themselves once over half of it is free.

@@ -1,12 +1,13 @@
 // Generated marks. They're made of a few pieces, so they often repeat, share a path or are prefixes
-// of each other.
+// of each other. Two of the page-long piece are too much for a leaf.
 
-pub table Piece | spelling: Str {
-  zero          | "\0"
-  a             | "a"
-  b             | "b"
-  word          | "abba"
-  long          | "abbaabbaabbaabb"
+pub table Piece | spelling: Str     | times: Int {
+  zero          | "\0"              | 1
+  a             | "a"               | 1
+  b             | "b"               | 1
+  word          | "abba"            | 1
+  long          | "abbaabbaabbaabb" | 1
+  page          | "abba"            | 32
 }
 
 pub type Pieces = List<Piece> where it.size <= 3
@@ -16,7 +17,7 @@ pub data Mark { pieces: Pieces, last: u8? }
 
 pub fn Mark.bytes(self) -> List<u8> {
   var bytes = List<u8>()
-  for piece in @pieces { bytes.extend(piece.spelling) }
+  for piece in @pieces { bytes.extend(piece.spelling.repeat(piece.times)) }
   if @last is some(byte) { bytes.push(byte) }
   bytes
 }

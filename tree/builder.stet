@@ -7,6 +7,7 @@ import ./arena { Arena, Link }
 import ./node { Branch, Node }
 import ./tree { Tree }
 import ./version { Version }
+import ./words { hash_of }
 
 // An unfinished node. Its path ends `depth` bytes into the latest mark, and its finished children
 // are the builder's branches from `first_branch` on.
@@ -35,7 +36,7 @@ pub fn Builder.add(edit self, mark: [u8], location: u32) {
   @latest.truncate(shared)
   @latest.extend(mark[shared..])
   @size += 1
-  @version.record(:loaded, mark)
+  @version.record(:loaded, hash_of(mark))
 }
 
 pub fn Builder.finish(take self) -> Tree {
@@ -43,7 +44,7 @@ pub fn Builder.finish(take self) -> Tree {
   depth = builder.open_nodes.first()?.depth else return Tree.new()
   builder.close_below(depth)
   root = builder.write(builder.open_nodes[0], 0)
-  Tree.of(take builder.arena, root, builder.size, builder.version)
+  Tree.of(take builder.arena, Arena.new(), root, builder.size, builder.version)
 }
 
 // Finishes the nodes that reach past `depth`, and makes each a branch of the one above it.

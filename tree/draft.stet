@@ -4,6 +4,7 @@
 // splitting its path, opens it as a draft, edits that, and writes it back.
 
 import ./arena { Arena, Link }
+import ./leaf { is_leaf }
 import ./node { Branch, Node }
 
 // One draft is used again and again, so its lists soon stop allocating.
@@ -29,9 +30,9 @@ pub fn Draft.open(edit self, edit arena: Arena, opened: Node) {
   @absorb(edit arena, opened)
 }
 
-// If the draft only leads to one child, merges the two.
+// If the draft only leads to one other node, merges the two.
 pub fn Draft.collapse(edit self, edit arena: Arena) {
-  if @location is not none or @branches.size != 1 { return }
+  if @location is not none or @branches.size != 1 or is_leaf(@branches[0].child) { return }
 
   @absorb(edit arena, Node.of(@branches[0].child))
 }

@@ -37,6 +37,11 @@ pub inline fn Leaf.of(link: Link) -> Leaf { Leaf { at: target_of(link & ~leaf_fl
 
 pub fn Leaf.link(self) -> Link { link_to(@at) | leaf_flag }
 
+// Fetches the rest of a typical leaf along with its first line, and not after it.
+pub inline fn Leaf.prefetch(self, arena: Arena) {
+  for line in 1..9 { arena.bytes.prefetch(@at + 64 * line) }
+}
+
 pub inline fn tag_of(hash: u64) -> u8 { u8(hash >> 56) }
 
 // What a leaf keeps about a mark, apart from its record. `shared` counts from the root.

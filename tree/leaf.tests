@@ -8,7 +8,7 @@ const lead = "QA7"
 fn fitting(generated: [Mark]) -> List<List<u8>> {
   var marks = generated.map(mark => concat([lead, mark.bytes()])).sorted()
   marks.dedup()
-  marks.retain(mark => mark.size > lead.size)
+  marks.retain(mark => lead.size < mark.size <= lead.size + max_tails)
   if marks.is_empty() { marks.push(concat([lead, "6"])) }
   while not fits(marks) { _ = marks.pop() }
   marks

@@ -9,15 +9,17 @@
 //   long path  only if it didn't fit above
 //
 // A node's path is the bytes that every mark below it shares, starting with its key in its parent.
-// No mark is stored whole: it's the paths from the root down. A mark that's a prefix of others is a
-// location on an inner node. All that a descent needs is at a fixed place, or one that's named in
+// No mark is stored whole: it's the paths from the root down, and then the rest of it in a leaf,
+// unless it ends at a node. All that a descent needs is at a fixed place, or one that's named in
 // the header.
 //
 // A branch covers the bytes from its key up to the next one's, and the first covers all lower ones
-// too. So every byte leads to a child, whose path then says whether the mark is there.
+// too. So every byte leads to a child. A leaf can have marks for any of the bytes that its branch
+// covers, and a node only has those for its key.
 
 import masks
 import ./arena { Arena, Link, link_size, link_to, reach, target_of }
+import ./leaf { is_leaf }
 import ./words { common_bytes, word_at, word_size }
 
 // A tip has no branches. A node shrinks when it would have fewer than min_count. That's below what
@@ -187,6 +189,23 @@ pub fn Node.branch(self, arena: Arena, slot: Size) -> Branch {
   Branch { key: arena.bytes[@key_at(arena, slot)], child: @child(arena, slot) }
 }
 
+// Whether the node has this slot, and a leaf in it.
+pub fn Node.leads_to_leaf(self, arena: Arena, slot: Int) -> Bool {
+  0 <= slot < @count(arena) and is_leaf(@child(arena, slot))
+}
+
+pub inline fn Node.set_child(self, edit arena: Arena, slot: Size, child: Link) {
+  arena.set_link(@link_at(arena, slot), child)
+}
+
+// Replaces the branch at a slot with one whose key is still in order.
+pub fn Node.set_branch(self, edit arena: Arena, slot: Size, branch: Branch) {
+  if slot > 0 { @renumber(edit arena, slot, -1) }
+  arena.bytes[@key_at(arena, slot)] = branch.key
+  @set_child(edit arena, slot, branch.child)
+  if slot > 0 { @renumber(edit arena, slot, 1) }
+}
+
 // Returns the slot of the branch that covers a byte. The node mustn't be a tip.
 pub inline fn Node.slot_for(self, arena: Arena, byte: u8) -> u8 {
   bytes = @bytes(arena)
@@ -205,7 +224,7 @@ pub fn Node.try_add(self, edit arena: Arena, slot: Size, branch: Branch) -> Bool
 
   @move_slots(edit arena, slot, slot + 1, count - slot)
   arena.bytes[@key_at(arena, slot)] = branch.key
-  arena.set_link(@link_at(arena, slot), branch.child)
+  @set_child(edit arena, slot, branch.child)
   arena.bytes[@at + last_slot_field] += 1
   @renumber(edit arena, max(slot, 1), 1)
   true

@@ -1,101 +1,216 @@
 // The radix tree's lookups and changes. Nothing here recurses, so a tree can be of any depth.
 
+import hint
 import ./arena { Arena, Link }
 import ./draft { Draft }
+import ./leaf { Leaf, Spot, is_leaf, max_tails, tag_of }
 import ./node { Branch, Node }
+import ./pile { Pile }
 import ./version { Change, Version }
+import ./words { hash_of }
 
-// The link to the root is stored at the start of the arena.
+// The link to the root is stored at the start of the nodes' arena.
 pub const root_link = 0
 
 // A small tree may have this many free bytes without being compacted.
 const free_allowance = 64 << 10
 
-// Every node has a location or at least two branches, except for the root of an empty tree.
+// The root is always a node. Every node has a location, two branches or a leaf, except for the root
+// of an empty tree.
 pub type Tree {
-  pub readonly arena: Arena,
+  // The nodes are kept apart from the leaves, so that they're dense enough to stay in the cache.
+  pub readonly nodes: Arena,
+  pub readonly leaves: Arena,
   pub readonly size: Size,
-  // Changes whenever a node may have moved.
+  // Changes whenever a mark may have moved.
   pub readonly version: Version,
   draft: Draft = Draft.new(),
+  pile: Pile = Pile.new(),
 }
 
 pub fn Tree.new() -> Tree {
   var nodes = Arena.new()
   root = Node.store(edit nodes, [], none, [])
-  Tree.of(nodes, root.link(), 0, Version.initial())
+  Tree.of(nodes, Arena.new(), root.link(), 0, Version.initial())
 }
 
-// The tree that's already laid out in `nodes`, with `size` marks.
-pub fn Tree.of(take nodes: Arena, root: Link, size: Size, version: Version) -> Tree {
-  var tree = Tree { arena: nodes, size, version }
-  tree.arena.set_link(root_link, root)
+// The tree that's already laid out in these arenas, with `size` marks.
+pub fn Tree.of(
+  take nodes: Arena,
+  take leaves: Arena,
+  root: Link,
+  size: Size,
+  version: Version,
+) -> Tree {
+  var tree = Tree { nodes, leaves, size, version }
+  tree.nodes.set_link(root_link, root)
   tree
 }
 
+pub fn Tree.used_size(self) -> Int { @nodes.used_size() + @leaves.used_size() }
+pub fn Tree.free_size(self) -> Int { @nodes.free_size + @leaves.free_size }
+
+// A branch that a descent took. `depth` is where its node's path ends.
+pub data Turn { node: Node, slot: Size, depth: Size }
+
+// A mark goes on into a leaf, ends exactly where a node's path does, or leaves the tree there.
+pub type Ending = leaf(Leaf, Turn) | exact | astray
+
 // The last node on the way to a mark.
-data Stop {
+pub data Stop {
   node: Node,
-  link: Size,      // Where the link to the node is stored.
-  depth: Size,     // How much of the mark led to the node.
-  is_exact: Bool,  // Whether the mark ends exactly where the node's path does.
+  link: Size,   // Where the link to the node is stored.
+  depth: Size,  // How much of the mark led to the node.
+  ending: Ending,
 }
 
-// Follows a mark as far as the tree has it.
-inline fn Tree.descend(self, mark: [u8]) -> Stop {
-  var link: Size = root_link, node = Node.of(@arena.link_at(root_link)), depth: Size = 0
+// Follows a mark as far as the nodes have it.
+pub inline fn Tree.descend(self, mark: [u8]) -> Stop {
+  @trace(mark, _ => {})
+}
+
+// The same as `descend`, and calls `visit` with each branch that it takes.
+pub inline fn Tree.trace(self, mark: [u8], visit: fn(Turn)) -> Stop {
+  var link: Size = root_link, node = Node.of(@nodes.link_at(root_link)), depth: Size = 0
   loop {
-    @prefetch_around(node)
-    end = node.follow_path(@arena, mark, depth)
-      else return Stop { node, link, depth, is_exact: false }
-    if end == mark.size or node.is_tip(@arena) {
-      return Stop { node, link, depth, is_exact: end == mark.size }
+    end = node.follow_path(@nodes, mark, depth)
+      else return Stop { node, link, depth, ending: :astray }
+    if end == mark.size { return Stop { node, link, depth, ending: :exact } }
+    if node.is_tip(@nodes) { return Stop { node, link, depth, ending: :astray } }
+
+    turn = Turn { node, slot: node.slot_for(@nodes, mark[end]), depth: end }
+    visit(turn)
+    child = node.child(@nodes, turn.slot)
+    if is_leaf(child) {
+      Leaf.of(child).prefetch(@leaves)
+      return Stop { node, link, depth, ending: :leaf(Leaf.of(child), turn) }
     }
 
-    slot = node.slot_for(@arena, mark[end])
-    (link, node, depth) = (node.link_at(@arena, slot), Node.of(node.child(@arena, slot)), end)
+    (link, node, depth) = (node.link_at(@nodes, turn.slot), Node.of(child), end)
   }
 }
 
-// A descent mostly waits for memory. A node's links and its smallest subtrees tend to lie beside
-// its header, so these lines are fetched along with that one.
-inline fn Tree.prefetch_around(self, node: Node) {
-  for offset in [-128, -64, 64, 128, 256, 320] { @arena.bytes.prefetch(node.at + offset) }
-}
+// The stop at the node above this one, which mustn't be the root.
+fn Tree.parent_of(self, stop: Stop, mark: [u8]) -> Stop { @descend(mark[..stop.depth]) }
 
 pub simd fn Tree.get(self, mark: [u8]) -> u32? {
   stop = @descend(mark)
-  if stop.is_exact { stop.node.location(@arena) } else { none }
+  match stop.ending {
+    :leaf(found, turn) => {
+      view = found.view(@leaves)
+      view.location(try view.find(mark, turn.depth, tag_of(hash_of(mark))))
+    }
+    :exact => stop.node.location(@nodes)
+    :astray => none
+  }
 }
 
-// Sets a mark's location, and returns the one that it had. If it had one, no node has moved.
+// Sets a mark's location, and returns the one that it had. If it had one, no mark has moved.
 pub simd fn Tree.put(edit self, mark: [u8], location: u32) -> u32? {
-  stop = @descend(mark)
-  if stop.is_exact and stop.node.location(@arena) is some(previous) {
-    stop.node.set_location(edit @arena, location)
-    return previous
+  loop {
+    stop = @descend(mark)
+    hash = hash_of(mark)
+    if stop.ending is :leaf(found, turn) {
+      view = found.view(@leaves)
+      if view.find(mark, turn.depth, tag_of(hash)) is some(slot) {
+        previous = view.location(slot)
+        found.set_location(edit @leaves, slot, location)
+        return previous
+      }
+
+      spot = view.search(mark, turn.depth)
+      rest = mark[turn.depth..]
+      if view.has_room(spot, rest.size) {
+        grown = found.insert(edit @leaves, spot, rest, tag_of(hash), location)
+        turn.node.set_child(edit @nodes, turn.slot, grown.link())
+      } else if not @insert_or_make_room(stop, turn, spot, mark, location) {
+        continue
+      }
+    } else if stop.ending == :exact and stop.node.location(@nodes) is some(previous) {
+      stop.node.set_location(edit @nodes, location)
+      return previous
+    } else if not @insert_at_node(stop, mark, location) {
+      continue
+    }
+
+    @size += 1
+    @finish_change(:inserted, hash)
+    return none
+  }
+}
+
+// Handles a leaf that has no room for a mark. Returns true if it added the mark, and false if it
+// only made the leaf smaller, so that the caller has to try again.
+fn Tree.insert_or_make_room(
+  edit self,
+  stop: Stop,
+  turn: Turn,
+  spot: Spot,
+  mark: [u8],
+  location: u32,
+) -> Bool {
+  hint.no_inline()
+  rest = mark[turn.depth..]
+  @pile.absorb(edit @leaves, Leaf.of(turn.node.child(@nodes, turn.slot)), turn.depth)
+
+  // A mark that would fill most of a leaf needs one of its own, so the cut goes beside it.
+  if @pile.cut_near(if rest.size > max_tails / 2 { spot.slot } else { @pile.count() / 2 })
+      is some(cut) {
+    turn.node.set_branch(edit @nodes, turn.slot, @pile.store(edit @leaves, cut))
+    @add_branch(stop, @pile.store(edit @leaves, @pile.count()))
+    return false
   }
 
-  @insert(stop, mark, location)
-  @size += 1
-  @finish_change(:inserted, mark)
-  none
+  matched = @pile.first_tail().common_prefix(rest).size
+  if matched == 0 {
+    turn.node.set_branch(edit @nodes, turn.slot, @pile.store(edit @leaves, @pile.count()))
+    @add_branch(stop, @new_branch(mark, turn.depth, location))
+    return true
+  }
+
+  // The leaf is one group, and the mark is part of it. What they all share becomes a node's path.
+  end = min(@pile.common_size(), turn.depth + matched)
+  @draft.start(mark[turn.depth..end], @pile.lower(end))
+  if @pile.count() > 0 { @draft.add(@pile.store(edit @leaves, @pile.count())) }
+  lower = Branch { key: rest[0], child: @draft.write(edit @nodes) }
+  turn.node.set_branch(edit @nodes, turn.slot, lower)
+  if turn.node.count(@nodes) == 1 {
+    // Writing the node again merges it with the new one, unless it has a location.
+    @draft.open(edit @nodes, turn.node)
+    @write_draft(stop.link)
+  }
+
+  false
 }
 
-fn Tree.insert(edit self, stop: Stop, mark: [u8], location: u32) {
+// Handles a new mark that doesn't lead to a leaf. Returns true if it added the mark, and false if
+// it only made a leaf cover it, so that the caller has to try again.
+fn Tree.insert_at_node(edit self, stop: Stop, mark: [u8], location: u32) -> Bool {
+  hint.no_inline()
   rest = mark[stop.depth..]
-  matched = stop.node.path(@arena).common_prefix(rest).size
+  matched = stop.node.path(@nodes).common_prefix(rest).size
   if matched == 0 and stop.link != root_link {
     // The node's branch covers the mark's byte, but the node is for another.
-    @add_branch(@descend(mark[..stop.depth]), @new_branch(rest, location))
-    return
+    parent = @parent_of(stop, mark)
+    next = Int(parent.node.slot_for(@nodes, rest[0])) + 1
+    if stop.node.path(@nodes)[0] < rest[0] and parent.node.leads_to_leaf(@nodes, next) {
+      parent.node.set_branch(edit @nodes, next, Branch {
+        key: rest[0],
+        child: parent.node.child(@nodes, next),
+      })
+
+      return false
+    }
+
+    @add_branch(parent, @new_branch(mark, stop.depth, location))
+    return true
   }
 
-  @draft.open(edit @arena, stop.node)
+  @draft.open(edit @nodes, stop.node)
   if matched < @draft.path.size {
     // The node keeps the end of its path, under a new parent that has the part they share.
     @draft.path.remove_range(0, matched)
-    lower = Branch { key: @draft.path[0], child: @draft.write(edit @arena) }
+    lower = Branch { key: @draft.path[0], child: @draft.write(edit @nodes) }
     @draft.start(rest[..matched], none)
     @draft.add(lower)
   }
@@ -103,92 +218,134 @@ fn Tree.insert(edit self, stop: Stop, mark: [u8], location: u32) {
   if matched == rest.size {
     @draft.location = location
   } else {
-    branch = @new_branch(rest[matched..], location)
+    branch = @new_branch(mark, stop.depth + matched, location)
     @draft.add(branch)
   }
 
   @write_draft(stop.link)
+  true
 }
 
-// Returns a branch that leads to just one new mark, which ends with `rest`.
-fn Tree.new_branch(edit self, rest: [u8], location: u32) -> Branch {
-  Branch { key: rest[0], child: Node.store(edit @arena, rest, location, []).link() }
+// Returns a branch at this depth that leads to just one new mark. It's in a leaf if it fits.
+fn Tree.new_branch(edit self, mark: [u8], depth: Size, location: u32) -> Branch {
+  rest = mark[depth..]
+  if rest.size > max_tails {
+    return Branch { key: rest[0], child: Node.store(edit @nodes, rest, location, []).link() }
+  }
+
+  @pile.push(depth, rest, tag_of(hash_of(mark)), location)
+  @pile.store(edit @leaves, 1)
 }
 
 fn Tree.add_branch(edit self, parent: Stop, branch: Branch) {
-  nearest = parent.node.slot_for(@arena, branch.key)
-  slot = Int(nearest) + Int(parent.node.branch(@arena, nearest).key < branch.key)
-  if parent.node.try_add(edit @arena, slot, branch) { return }
+  nearest = parent.node.slot_for(@nodes, branch.key)
+  slot = Int(nearest) + Int(parent.node.branch(@nodes, nearest).key < branch.key)
+  if parent.node.try_add(edit @nodes, slot, branch) { return }
 
-  @draft.open(edit @arena, parent.node)
+  @draft.open(edit @nodes, parent.node)
   @draft.add(branch)
   @write_draft(parent.link)
 }
 
-// Removes a mark, and returns its location. If it wasn't there, no node has moved.
+// Removes a mark, and returns its location. If it wasn't there, no mark has moved.
 pub simd fn Tree.remove(edit self, mark: [u8]) -> u32? {
   stop = @descend(mark)
-  if not stop.is_exact { return none }
-  location = try stop.node.location(@arena)
-
-  @draft.open(edit @arena, stop.node)
-  @draft.location = none
-  if not @draft.branches.is_empty() {
-    @write_draft(stop.link)
-  } else if stop.link == root_link {
-    @draft.path.clear()
-    @write_draft(root_link)
-  } else {
-    @remove_branch(@descend(mark[..stop.depth]), mark[stop.depth])
+  hash = hash_of(mark)
+  var location: u32 = 0
+  match stop.ending {
+    :leaf(found, turn) => {
+      view = found.view(@leaves)
+      slot = try view.find(mark, turn.depth, tag_of(hash))
+      location = view.location(slot)
+      if view.count > 1 {
+        found.remove(edit @leaves, slot)
+      } else {
+        found.free(edit @leaves)
+        @remove_branch(stop, turn.slot)
+        @tidy(mark)
+      }
+    }
+    :exact => {
+      location = try stop.node.location(@nodes)
+      @draft.open(edit @nodes, stop.node)
+      @draft.location = none
+      @write_draft(stop.link)
+      @tidy(mark)
+    }
+    :astray => return none
   }
 
   @size -= 1
-  @finish_change(:removed, mark)
+  @finish_change(:removed, hash)
   location
 }
 
-// Removes the branch that covers `byte`.
-fn Tree.remove_branch(edit self, parent: Stop, byte: u8) {
-  slot = parent.node.slot_for(@arena, byte)
-  if parent.node.try_remove(edit @arena, slot) { return }
+fn Tree.remove_branch(edit self, parent: Stop, slot: Size) {
+  if parent.node.try_remove(edit @nodes, slot) { return }
 
-  @draft.open(edit @arena, parent.node)
+  @draft.open(edit @nodes, parent.node)
   @draft.branches.remove(slot)
   @write_draft(parent.link)
 }
 
+// Takes out the node that a mark's removal has left empty, if there is one.
+fn Tree.tidy(edit self, mark: [u8]) {
+  hint.no_inline()
+  stop = @descend(mark)
+  if not stop.node.is_tip(@nodes) or stop.node.has_location(@nodes) { return }
+
+  @draft.open(edit @nodes, stop.node)
+  if stop.link == root_link {
+    @draft.path.clear()
+    @write_draft(root_link)
+  } else {
+    parent = @parent_of(stop, mark)
+    @remove_branch(parent, parent.node.slot_for(@nodes, mark[stop.depth]))
+  }
+}
+
 fn Tree.write_draft(edit self, link: Size) {
-  @draft.collapse(edit @arena)
-  written = @draft.write(edit @arena)
-  @arena.set_link(link, written)
+  @draft.collapse(edit @nodes)
+  written = @draft.write(edit @nodes)
+  @nodes.set_link(link, written)
 }
 
 // A free block only serves its own size class, so free blocks pile up if books leave for good, or
 // if the sizes drift. Compacting copies fewer bytes than were freed, so its cost is amortized.
-fn Tree.finish_change(edit self, change: Change, mark: [u8]) {
-  tested claim @arena.free_size <= @arena.used_size() + free_allowance
+fn Tree.finish_change(edit self, change: Change, hash: u64) {
+  tested claim @free_size() <= @used_size() + free_allowance
 
-  @version.record(change, mark)
-  if @arena.free_size > @arena.used_size() + free_allowance { @compact() }
+  @version.record(change, hash)
+  if @free_size() > @used_size() + free_allowance { @compact() }
 }
 
-// Copies the nodes into a new arena with no gaps, each just before its children.
+// Copies the tree into new arenas with no gaps. Each node comes just before its children, and the
+// leaves are in order.
 pub fn Tree.compact(edit self) {
-  tested claim @arena.free_size == 0
+  tested claim @free_size() == 0
 
-  var packed = Arena.new()
-  packed.bytes.reserve_exact(@arena.used_size())
+  hint.no_inline()
+  var nodes = Arena.new(), leaves = Arena.new()
+  nodes.bytes.reserve_exact(@nodes.used_size())
+  leaves.bytes.reserve_exact(@leaves.used_size())
 
-  // Each of these is a link in the new arena that still points into the old one.
+  // Each of these is where the new nodes have a link that still points into an old arena.
   var pending: List<Size> = [root_link]
-  packed.set_link(root_link, @arena.link_at(root_link))
-  while pending.pop() is some(link) {
-    node = Node.of(packed.link_at(link))
-    moved = Node { at: packed.store(@arena.bytes[node.at..][..node.size(@arena)]) }
-    packed.set_link(link, moved.link())
-    for slot in reverse 0..moved.count(packed) { pending.push(moved.link_at(packed, slot)) }
+  nodes.set_link(root_link, @nodes.link_at(root_link))
+  while pending.pop() is some(at) {
+    link = nodes.link_at(at)
+    if is_leaf(link) {
+      nodes.set_link(at, Leaf.of(link).copy_to(@leaves, edit leaves).link())
+      continue
+    }
+
+    node = Node.of(link)
+    moved = Node { at: nodes.store(@nodes.bytes[node.at..][..node.size(@nodes)]) }
+    nodes.set_link(at, moved.link())
+    for slot in reverse 0..moved.count(nodes) { pending.push(moved.link_at(nodes, slot)) }
   }
 
-  @arena = packed
-  @version.record(:compacted, [])
+  @nodes = nodes
+  @leaves = leaves
+  @version.record(:compacted, 0)
 }

@@ -3,63 +3,90 @@ import /tests/marks { Mark, Run }
 import ./builder { Builder }
 import ./node { Kind }
 
-fn Tree.root(self) -> Node { Node.of(@arena.link_at(root_link)) }
+fn Tree.root(self) -> Node { Node.of(@nodes.link_at(root_link)) }
 
-// Checks that no chain is left uncompressed, that no node is too large for its branches, and that
-// the nodes in the tree are exactly the blocks in use.
+// Checks that no chain is left uncompressed, that no node is too large for its branches, that each
+// branch covers its marks, and that the nodes and leaves are exactly the blocks in use.
 fn Tree.expect_sound(self) {
-  var pending: List<Node> = [@root()], marks = 0, unclaimed = copy @arena
+  var pending: List<Node> = [@root()], marks = 0, nodes = copy @nodes, leaves = copy @leaves
   while pending.pop() is some(node) {
-    count = node.count(@arena)
+    count = node.count(@nodes)
     for slot in 0..count {
-      branch = node.branch(@arena, slot)
-      expect slot == 0 or node.branch(@arena, slot - 1).key < branch.key
-      expect Node.of(branch.child).path(@arena)[0] == branch.key
-      pending.push(Node.of(branch.child))
+      branch = node.branch(@nodes, slot)
+      expect slot == 0 or node.branch(@nodes, slot - 1).key < branch.key
+      if is_leaf(branch.child) {
+        view = Leaf.of(branch.child).view(@leaves)
+        expect view.count > 0
+        for entry in [0, view.count - 1] {
+          var rest = List<u8>()
+          view.spell(entry, edit rest, 0, known: 0)
+          expect node.slot_for(@nodes, rest[0]) == slot
+        }
+
+        marks += view.count
+        Leaf.of(branch.child).free(edit leaves)
+      } else {
+        expect Node.of(branch.child).path(@nodes)[0] == branch.key
+        pending.push(Node.of(branch.child))
+      }
     }
 
-    expect node.kind(@arena).min_count <= count <= node.kind(@arena).capacity
-    expect node.has_location(@arena) or count >= 2 or @size == 0
-    marks += Int(node.has_location(@arena))
-    unclaimed.free(node.at, node.size(@arena))
+    expect node.kind(@nodes).min_count <= count <= node.kind(@nodes).capacity
+    expect node.has_location(@nodes) or count >= 2 or node.leads_to_leaf(@nodes, 0) or @size == 0
+    marks += Int(node.has_location(@nodes))
+    nodes.free(node.at, node.size(@nodes))
   }
 
-  expect marks == @size and unclaimed.used_size() == arena.unit_size
+  expect marks == @size
+  expect nodes.used_size() == arena.unit_size and leaves.used_size() == arena.unit_size
 }
 
+// A mark that's too long to share a leaf with another. It's too long for any if `size` is 300.
+fn lone(start: [u8], size: Size = 300) -> List<u8> { concat([start, List.filled(size, u8('x'))]) }
+
+fn numbered(n: Int, size: Size) -> List<u8> { lone(['Q', u8.wrap(n * 7)], size) }
+
 test "a node grows through the four sizes" {
+  size = each(200, 300)
   var tree = Tree.new(), changes = List<(Int, Kind)>()
   for n in 1..=256 {
-    _ = tree.put(['Q', u8.wrap(n * 7)], u32(n))
-    if changes.last()?.1 != tree.root().kind(tree.arena) {
-      changes.push((n, tree.root().kind(tree.arena)))
-    }
+    _ = tree.put(numbered(n, size), u32(n))
+    kind = tree.root().kind(tree.nodes)
+    if n > 1 and changes.last()?.1 != kind { changes.push((n, kind)) }
   }
 
-  expect changes == [(1, :tip), (2, :node4), (5, :node16), (17, :node48), (49, :node256)]
-  for n in 1..=256 { expect tree.get(['Q', u8.wrap(n * 7)]) == u32(n) }
+  expect changes == [(2, :node4), (5, :node16), (17, :node48), (49, :node256)]
+  for n in 1..=256 { expect tree.get(numbered(n, size)) == u32(n) }
   tree.expect_sound()
 }
 
 test "what marks share is kept once, as a path" {
   var tree = Tree.new()
-  _ = tree.put("QA76.73 K53", 1)
-  _ = tree.put("QA76.73 M12", 2)
-  expect tree.root().path(tree.arena) == "QA76.73 "
+  size = each(200, 300)
+  _ = tree.put(lone("QA76.73 K53", size), 1)
+  _ = tree.put(lone("QA76.73 M12", size), 2)
+  expect tree.root().path(tree.nodes) == "QA76.73 "
   _ = tree.put("QA9", 3)
-  expect tree.root().path(tree.arena) == "QA"
+  expect tree.root().path(tree.nodes) == "QA"
+  tree.expect_sound()
+}
+
+test "a full leaf goes under the path that its marks share, and is cut there" {
+  var tree = Tree.new()
+  for n in 0..64 { _ = tree.put("QA76.{n.zero_pad(2)}", 1) }
+  expect tree.root().path(tree.nodes).is_empty() and tree.root().count(tree.nodes) == 1
+  _ = tree.put("QA76.64", 1)
+  expect tree.root().path(tree.nodes) == "QA76." and tree.root().count(tree.nodes) == 2
   tree.expect_sound()
 }
 
 test "a node shrinks back through the four sizes" {
   var tree = Tree.new(), changes = List<(Int, Kind)>()
-  for n in 1..=256 { _ = tree.put(['Q', u8.wrap(n * 7)], u32(n)) }
+  for n in 1..=256 { _ = tree.put(numbered(n, 300), u32(n)) }
   for n in reverse 1..=256 {
-    if changes.last()?.1 != tree.root().kind(tree.arena) {
-      changes.push((n, tree.root().kind(tree.arena)))
-    }
-
-    expect tree.remove(['Q', u8.wrap(n * 7)]) == u32(n)
+    kind = tree.root().kind(tree.nodes)
+    if changes.last()?.1 != kind { changes.push((n, kind)) }
+    expect tree.remove(numbered(n, 300)) == u32(n)
     tree.expect_sound()
   }
 
@@ -69,9 +96,9 @@ test "a node shrinks back through the four sizes" {
 test "a node that's left with one child merges with it" {
   var tree = Tree.new()
   extra = each("QA9", "QA", "")
-  for mark in ["QA76.73 K53", "QA76.73 M12", extra] { _ = tree.put(mark, 1) }
+  for mark in [lone("QA76.73 K53"), lone("QA76.73 M12"), copy extra.bytes] { _ = tree.put(mark, 1) }
   _ = tree.remove(extra)
-  expect tree.root().path(tree.arena) == "QA76.73 "
+  expect tree.root().path(tree.nodes) == "QA76.73 "
   tree.expect_sound()
 }
 
@@ -80,18 +107,19 @@ test "books that come and go reuse the same nodes" {
   for _ in 0..4 {
     for n in 0..300 { _ = tree.put("QA{n * 7} K53", 1) }
     for n in 0..300 { _ = tree.remove("QA{n * 7} K53") }
-    sizes.push(tree.arena.bytes.size)
+    sizes.push(tree.nodes.bytes.size + tree.leaves.bytes.size)
   }
 
   expect sizes.all(size => size == sizes[0])
 }
 
-test "the tree stays sound as it fills and drains" (seed: u64, widest: u8) {
+test "the tree stays sound as it fills and drains" (seed: u64, widest: u8, longest: u8) {
   var tree = Tree.new(), rng = random.new(seed), marks = List<List<u8>>()
   for arrivals in [0.9, 0.3, 0.7, 0.1] {
     for _ in 0..150 {
       if marks.is_empty() or rng.chance(arrivals) {
-        mark = List.filled_by(rng.below(5), _ => u8(rng.between(0, widest)))
+        start = List.filled_by(rng.below(5), _ => u8(rng.between(0, widest)))
+        mark = lone(start, if rng.below(4) == 0 { rng.between(0, 2 * Int(longest)) } else { 0 })
         if tree.put(mark, 1) is none { marks.push(mark) }
       } else {
         expect tree.remove(marks.swap_remove(rng.below(marks.size))) == 1
@@ -102,20 +130,17 @@ test "the tree stays sound as it fills and drains" (seed: u64, widest: u8) {
     var packed = copy tree
     packed.compact()
     packed.expect_sound()
-    expect packed.arena.free_size == 0 and packed.arena.used_size() == tree.arena.used_size()
+    expect packed.free_size() == 0 and packed.used_size() == tree.used_size()
   }
 }
 
-test "a built tree is sound, and has the nodes that putting gives" (singles: List<Mark>, run: Run) {
+test "a built tree is sound, and has nothing free" (singles: List<Mark>, run: Run) {
   var marks = (singles.map(mark => mark.bytes()) + run.marks()).sorted()
   marks.dedup()
-  var builder = Builder.new(), filled = Tree.new()
-  for mark in marks {
-    builder.add(mark, 1)
-    _ = filled.put(mark, 1)
-  }
+  var builder = Builder.new()
+  for mark in marks { builder.add(mark, 1) }
 
   built = builder.finish()
   built.expect_sound()
-  expect built.arena.free_size == 0 and built.arena.used_size() == filled.arena.used_size()
+  expect built.free_size() == 0 and marks.all(mark => built.get(mark) == 1)
 }

@@ -11,12 +11,8 @@ pub type Change = loaded | inserted | removed | compacted
 
 pub fn Version.initial() -> Version { Version { changes: 0, digest: 0 } }
 
-pub fn Version.record(edit self, change: Change, mark: [u8]) {
+// `hash` is that of the mark that the change was about.
+pub fn Version.record(edit self, change: Change, hash: u64) {
   @changes += 1
-  @fold((u64(mark.size) << 2) | u64(Int(change)))
-  for at in 0..mark.size by 8 { @fold(mark[at..].load_le64_padded()) }
-}
-
-fn Version.fold(edit self, word: u64) {
-  @digest = splitmix.mix(@digest +% splitmix.increment) ^ word
+  @digest = splitmix.mix(@digest +% splitmix.increment +% u64(Int(change))) ^ hash
 }

@@ -1,92 +1,165 @@
-// Walks a tree in order, in either direction, and spells out each mark as it goes.
+// Finds the mark that's next in either direction, and spells it out.
 //
-// A walker holds places in the arena. Once a node has moved, it has to be placed again by `seek`
-// or `rewind` before its next step.
+// A walker keeps no stack. It remembers its place in a leaf and the branch to that leaf, and goes
+// down from the root again on the few steps that lead further away. Once a mark has moved, it has
+// to be placed again by `seek` or `rewind` before its next step.
 
-import ./arena { Arena, Link }
+import ./leaf { Leaf, Slot, is_leaf }
 import ./node { Node }
-import ./tree { root_link }
+import ./tree { Tree, Turn, root_link }
 
 pub table Direction | step: Int {
   forward           | 1
   backward          | -1
 }
 
-// Within a node, its own location comes first, and then its branches, from position 0.
-const before_all = -2
-const own_location = -1
+data Place { leaf: Leaf, slot: Slot, turn: Turn }
 
-// A node on the way down, and the position in it that the walk has reached.
-data Frame { node: Node, position: Int, mark_size: Size }
+// Each call that finds a mark returns its location, and leaves the mark here for the caller to
+// take. The walker has a place if that mark is in a leaf.
+pub type Walker { pub mark: List<u8> = [], place: Place? = none }
 
-pub type Walker { frames: List<Frame>, pub readonly mark: List<u8> }
+pub fn Walker.new() -> Walker { Walker {} }
 
-pub fn Walker.new() -> Walker { Walker { frames: [], mark: [] } }
-
-// Places the walker so that its next step in `direction` starts from that end of the tree.
-pub fn Walker.rewind(edit self, arena: Arena, direction: Direction) {
-  @frames.clear()
+// Finds the first mark in `direction`.
+pub fn Walker.rewind(edit self, tree: Tree, direction: Direction) -> u32? {
   @mark.clear()
-  @enter(arena, arena.link_at(root_link), direction)
+  @enter_node(tree, Node.of(tree.nodes.link_at(root_link)), direction)
 }
 
-// Places the walker so that its next step in `direction` finds the nearest mark beyond `target`.
-// If `inclusive` is true, that can be the target itself.
-pub fn Walker.seek(edit self, arena: Arena, target: [u8], direction: Direction, inclusive: Bool) {
-  @rewind(arena, direction)
-  while edit @frames.last() is some(frame) {
-    node = frame.node
-    path = node.path(arena)
-    rest = target[frame.mark_size - path.size..]
-    if not rest.starts_with(path) {
-      // Every mark under this node is on the same side of the target.
-      frame.position = if rest < path { before_all } else { node.count(arena) }
-      return
-    }
+// Finds the nearest mark beyond `target`. If `inclusive` is true, that can be the target itself.
+pub simd fn Walker.seek(
+  edit self,
+  tree: Tree,
+  target: [u8],
+  direction: Direction,
+  inclusive: Bool,
+) -> u32? {
+  stop = tree.descend(target)
+  @mark.clear()
+  @mark.extend(target)
+  is_forward = direction == :forward
+  match stop.ending {
+    :leaf(leaf, turn) => {
+      view = leaf.view(tree.leaves)
+      spot = view.search(target, turn.depth)
+      slot = if spot.is_exact and inclusive {
+        spot.slot
+      } else if is_forward {
+        spot.slot + Int(spot.is_exact)
+      } else {
+        spot.slot - 1
+      }
 
-    if rest.size == path.size {
-      frame.position = if inclusive { own_location - direction.step } else { own_location }
-      return
-    }
+      if not 0 <= slot < view.count { return @leave_leaf(tree, turn, direction) }
 
-    if node.is_tip(arena) {
-      frame.position = 0
-      return
+      // The marks from the spot on have nothing before their tails that the target doesn't.
+      known = if slot < spot.slot { spot.shared } else { view.shared(slot) }
+      view.spell(slot, edit @mark, turn.depth, known)
+      @place = Place { leaf, slot, turn }
+      return view.location(slot)
     }
+    :exact => {
+      if inclusive and stop.node.location(tree.nodes) is some(location) {
+        @place = none
+        return location
+      }
 
-    slot = node.slot_for(arena, rest[path.size])
-    frame.position = slot
-    @enter(arena, node.child(arena, slot), direction)
+      if is_forward and not stop.node.is_tip(tree.nodes) {
+        return @enter(tree, Turn { node: stop.node, slot: 0, depth: target.size }, direction)
+      }
+    }
+    // Every mark under the node is on the same side of the target.
+    :astray => if is_forward == (target[stop.depth..] < stop.node.path(tree.nodes)) {
+      @mark.truncate(stop.depth)
+      return @enter_node(tree, stop.node, direction)
+    }
+  }
+
+  @climb(tree, direction)
+}
+
+// Finds the mark beyond `current`, which is the last one that the walker found.
+pub simd fn Walker.step(edit self, tree: Tree, current: [u8], direction: Direction) -> u32? {
+  place = @place else return @seek(tree, current, direction, inclusive: false)
+  @mark.clear()
+  @mark.extend(current)
+  view = place.leaf.view(tree.leaves)
+  slot = place.slot + direction.step
+  if not 0 <= slot < view.count { return @leave_leaf(tree, place.turn, direction) }
+
+  view.spell(slot, edit @mark, place.turn.depth, known: view.shared(max(slot, place.slot)))
+  @place = Place { ..place, slot }
+  view.location(slot)
+}
+
+// Finds the first mark beyond the leaf that the walker's mark leads to, by this turn.
+fn Walker.leave_leaf(edit self, tree: Tree, turn: Turn, direction: Direction) -> u32? {
+  if has_more(tree, turn, direction) {
+    @pass(tree, turn, direction)
+  } else {
+    @climb(tree, direction)
   }
 }
 
-// Moves to the next mark in `direction` and returns its location. After it has returned none, the
-// walker has to be placed again.
-pub fn Walker.step(edit self, arena: Arena, direction: Direction) -> u32? {
-  while edit @frames.last() is some(frame) {
-    frame.position += direction.step
-    if frame.position == own_location {
-      location = frame.node.location(arena) else continue
-      @mark.truncate(frame.mark_size)
-      return location
-    }
-
-    if not 0 <= frame.position < frame.node.count(arena) {
-      _ = @frames.pop()
-      continue
-    }
-
-    child = frame.node.child(arena, frame.position)
-    @mark.truncate(frame.mark_size)
-    @enter(arena, child, direction)
-  }
-
-  none
+// Finds the first mark beyond the leaf or the node that the walker's mark leads to.
+simd fn Walker.climb(edit self, tree: Tree, direction: Direction) -> u32? {
+  var lowest: Turn? = none
+  _ = tree.trace(@mark, turn => if has_more(tree, turn, direction) { lowest = turn })
+  @pass(tree, try lowest, direction)
 }
 
-fn Walker.enter(edit self, arena: Arena, link: Link, direction: Direction) {
-  node = Node.of(link)
-  @mark.extend(node.path(arena))
-  position = if direction == :forward { before_all } else { node.count(arena) }
-  @frames.push(Frame { node, position, mark_size: @mark.size })
+// Whether a turn's node has a mark beyond that branch. Its own mark comes before all its branches.
+inline fn has_more(tree: Tree, turn: Turn, direction: Direction) -> Bool {
+  match direction {
+    :forward => turn.slot + 1 < turn.node.count(tree.nodes)
+    :backward => turn.slot > 0 or turn.node.has_location(tree.nodes)
+  }
+}
+
+// Finds the first mark beyond a turn's branch, given that its node has one.
+fn Walker.pass(edit self, tree: Tree, turn: Turn, direction: Direction) -> u32? {
+  @mark.truncate(turn.depth)
+  slot = turn.slot + direction.step
+  if slot >= 0 { return @enter(tree, Turn { ..turn, slot }, direction) }
+  @place = none
+  turn.node.location(tree.nodes)
+}
+
+// Finds the first mark of a node, whose path comes next in the walker's mark.
+fn Walker.enter_node(edit self, tree: Tree, node: Node, direction: Direction) -> u32? {
+  if @open(tree, node, direction) is some(turn) {
+    @enter(tree, turn, direction)
+  } else {
+    node.location(tree.nodes)
+  }
+}
+
+// Finds the first mark along a turn's branch. The walker's mark has to end at the turn's depth.
+simd fn Walker.enter(edit self, tree: Tree, first: Turn, direction: Direction) -> u32? {
+  var turn = first
+  loop {
+    child = turn.node.child(tree.nodes, turn.slot)
+    if is_leaf(child) {
+      leaf = Leaf.of(child)
+      leaf.prefetch(tree.leaves)
+      view = leaf.view(tree.leaves)
+      slot = if direction == :forward { 0 } else { view.count - 1 }
+      view.spell(slot, edit @mark, turn.depth, known: 0)
+      @place = Place { leaf, slot, turn }
+      return view.location(slot)
+    }
+
+    turn = @open(tree, Node.of(child), direction) else return Node.of(child).location(tree.nodes)
+  }
+}
+
+// Adds a node's path to the mark. Returns the branch that leads to the node's first mark, or none
+// if that's its own.
+fn Walker.open(edit self, tree: Tree, node: Node, direction: Direction) -> Turn? {
+  @mark.extend(node.path(tree.nodes))
+  @place = none
+  is_forward = direction == :forward
+  if node.is_tip(tree.nodes) or (is_forward and node.has_location(tree.nodes)) { return none }
+  Turn { node, slot: if is_forward { 0 } else { node.count(tree.nodes) - 1 }, depth: @mark.size }
 }

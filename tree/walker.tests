@@ -1,11 +1,12 @@
 import /tests/marks { Mark, Run, near }
-import ./tree { Tree }
 
-fn Walker.rest(edit self, tree: Tree, direction: Direction) -> List<List<u8>> {
-  var marks = List<List<u8>>()
-  while @step(tree.arena, direction) is some(location) {
-    expect tree.get(@mark) == location
+// The mark that was just found, if any, and all those beyond it.
+fn Walker.rest(edit self, tree: Tree, first: u32?, direction: Direction) -> List<List<u8>> {
+  var marks = List<List<u8>>(), found = first
+  while found is not none {
+    expect tree.get(@mark) == found
     marks.push(@mark)
+    found = @step(tree, marks[marks.size - 1], direction)
   }
 
   marks
@@ -17,20 +18,20 @@ test "a walk from any target finds the marks beyond it" (singles: List<Mark>, ru
   var tree = Tree.new(), walker = Walker.new()
   for i, mark in marks { _ = tree.put(mark, u32(i)) }
 
-  walker.rewind(tree.arena, :forward)
-  expect walker.rest(tree, :forward) == marks
-  walker.rewind(tree.arena, :backward)
-  expect walker.rest(tree, :backward) == marks.reversed()
+  var found = walker.rewind(tree, :forward)
+  expect walker.rest(tree, found, :forward) == marks
+  found = walker.rewind(tree, :backward)
+  expect walker.rest(tree, found, :backward) == marks.reversed()
 
   for target in near(aim.bytes()) {
     for inclusive in [false, true] {
-      walker.seek(tree.arena, target, :forward, inclusive)
+      found = walker.seek(tree, target, :forward, inclusive)
       after = marks.filter(mark => mark > target or (inclusive and mark == target))
-      expect walker.rest(tree, :forward) == after
+      expect walker.rest(tree, found, :forward) == after
 
-      walker.seek(tree.arena, target, :backward, inclusive)
+      found = walker.seek(tree, target, :backward, inclusive)
       before = marks.filter(mark => mark < target or (inclusive and mark == target))
-      expect walker.rest(tree, :backward) == before.reversed()
+      expect walker.rest(tree, found, :backward) == before.reversed()
     }
   }
 }
