@@ -1,74 +1,121 @@
 // Builds a tree from marks in rising order, from the leaves up.
 //
-// Only the nodes on the way to the latest mark can still get branches. The others are finished, so
-// each is written once, at its final size, and nothing is searched for or freed.
+// The latest marks wait in a pile. When they're too many for a leaf, those before the last group
+// become one, and if they're all one group, a node is opened above them. Only the nodes on the way
+// to the latest mark can still get branches. The others are finished, so each node and leaf is
+// written once, at its final size, and nothing is searched for or freed.
 
+import hint
 import ./arena { Arena, Link }
+import ./leaf { leaf_size, max_count, max_tails, tag_of }
 import ./node { Branch, Node }
+import ./pile { Pile }
 import ./tree { Tree }
 import ./version { Version }
 import ./words { hash_of }
 
+// Leaves get this full where there's a choice, so that the first arrivals don't split them all.
+const usual_count = max_count * 7 / 8
+const usual_tails = max_tails * 7 / 8
+
 // An unfinished node. Its path ends `depth` bytes into the latest mark, and its finished children
 // are the builder's branches from `first_branch` on.
-data OpenNode { depth: Size, location: u32?, first_branch: Size }
+data OpenNode { depth: Size, location: u32? = none, first_branch: Size }
 
 pub type Builder {
-  arena: Arena = Arena.new(),
+  nodes: Arena = Arena.new(),
+  leaves: Arena = Arena.new(),
   pub readonly size: Size = 0,
   pub readonly latest: List<u8> = [],
   version: Version = Version.initial(),
-  open_nodes: List<OpenNode> = [],
+  // The lowest open node, whose depth is the pile's, and the others from the root down.
+  lowest: OpenNode = OpenNode { depth: 0, first_branch: 0 },
+  higher: List<OpenNode> = [],
   branches: List<Branch> = [],
+  pile: Pile = Pile.new(),
+  last_group: Size = 0,  // Where the pile's last group starts.
 }
 
 pub fn Builder.new() -> Builder { Builder {} }
 
-// The bytes in finished nodes, and in the paths of those that aren't.
-pub fn Builder.used_size(self) -> Int { @arena.used_size() + @latest.size }
+// The bytes in finished nodes and leaves, in the pile, and in the paths of the open nodes.
+pub fn Builder.used_size(self) -> Int {
+  @nodes.used_size() + @leaves.used_size() + leaf_size(@pile.count(), @pile.tails()) + @lowest.depth
+}
 
-pub fn Builder.add(edit self, mark: [u8], location: u32) {
-  proved require @size == 0 or @latest[..] < mark
+pub inline fn Builder.add(edit self, mark: [u8], location: u32) {
+  require @size == 0 or @latest[..] < mark
+
+  hash = hash_of(mark)
+  @size += 1
+  @version.record(:loaded, hash)
+  if mark.is_empty() {
+    @lowest.location = location
+    return
+  }
 
   shared = @latest.common_prefix(mark).size
-  @close_below(shared)
-  @open_nodes.push(OpenNode { depth: mark.size, location, first_branch: @branches.size })
+  if shared < @lowest.depth { @close_below(shared) }
   @latest.truncate(shared)
   @latest.extend(mark[shared..])
-  @size += 1
-  @version.record(:loaded, hash_of(mark))
+  if shared == @lowest.depth { @last_group = @pile.count() }
+  @pile.push(shared, mark[shared..], tag_of(hash), location)
+  if @pile.exceeds(usual_count, usual_tails) { @relieve_pile() }
+}
+
+// Takes marks off the pile until the rest fit in a leaf. All but the last already did.
+fn Builder.relieve_pile(edit self) {
+  hint.no_inline()
+  loop {
+    if @last_group > 0 {
+      @branches.push(@pile.store(edit @leaves, @last_group))
+      @last_group = 0
+    }
+
+    if not @pile.exceeds(max_count, max_tails) { return }
+
+    depth = @pile.common_size()
+    @higher.push(@lowest)
+    @lowest = OpenNode { depth, location: @pile.lower(depth), first_branch: @branches.size }
+    @last_group = @pile.cut_near(@pile.count()) else 0
+  }
 }
 
 pub fn Builder.finish(take self) -> Tree {
   var builder = take self
-  depth = builder.open_nodes.first()?.depth else return Tree.new()
+
+  // A root that would only lead to another node is left out.
+  var depth: Size = 0
+  if builder.higher.first() is some(root) and root.location is none {
+    next = builder.higher.get(1) else builder.lowest
+    if next.first_branch == 0 { depth = next.depth }
+  }
+
   builder.close_below(depth)
-  root = builder.write(builder.open_nodes[0], 0)
-  Tree.of(take builder.arena, Arena.new(), root, builder.size, builder.version)
+  root = builder.write_lowest(0)
+  Tree.of(take builder.nodes, take builder.leaves, root, builder.size, builder.version)
 }
 
-// Finishes the nodes that reach past `depth`, and makes each a branch of the one above it.
+// Empties the pile. Then finishes the nodes that reach past `depth`, and makes each a branch of the
+// one above it.
 fn Builder.close_below(edit self, depth: Size) {
-  while @open_nodes.last() is some(last) and last.depth > depth {
-    closed = copy last
-    _ = @open_nodes.pop()
-    var fork = depth
-    if @open_nodes.last() is some(parent) and parent.depth >= depth {
-      fork = parent.depth
-    } else {
-      // The next mark leaves partway along this node's path, so a new parent goes there.
-      @open_nodes.push(OpenNode { depth, location: none, first_branch: closed.first_branch })
-    }
+  hint.no_inline()
+  if @pile.count() > 0 { @branches.push(@pile.store(edit @leaves, @pile.count())) }
+  while @lowest.depth > depth {
+    // If the next mark leaves partway along this node's path, a new parent goes there.
+    var parent = OpenNode { depth, first_branch: @lowest.first_branch }
+    if @higher[@higher.size - 1].depth >= depth { parent = @higher.remove(@higher.size - 1) }
 
-    child = @write(closed, fork)
-    @branches.push(Branch { key: @latest[fork], child })
+    child = @write_lowest(parent.depth)
+    @branches.push(Branch { key: @latest[parent.depth], child })
+    @lowest = parent
   }
 }
 
-// Stores a node whose path starts at `start` in the latest mark, and uses up its branches.
-fn Builder.write(edit self, open: OpenNode, start: Size) -> Link {
-  path = @latest[start..open.depth]
-  written = Node.store(edit @arena, path, open.location, @branches[open.first_branch..])
-  @branches.truncate(open.first_branch)
+// Stores the lowest node, with a path from `start` in the latest mark, and uses up its branches.
+fn Builder.write_lowest(edit self, start: Size) -> Link {
+  path = @latest[start..@lowest.depth]
+  written = Node.store(edit @nodes, path, @lowest.location, @branches[@lowest.first_branch..])
+  @branches.truncate(@lowest.first_branch)
   written.link()
 }

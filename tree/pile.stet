@@ -20,6 +20,8 @@ pub fn Pile.count(self) -> Size { @entries.size }
 // The bytes in all the tails.
 pub fn Pile.tails(self) -> Int { @records.size - @entries.size * location_size }
 
+pub fn Pile.exceeds(self, count: Size, tails: Size) -> Bool { @count() > count or @tails() > tails }
+
 pub fn Pile.depth(self) -> Size { @entries[0].shared }
 
 // The first mark, from the pile's depth on.
