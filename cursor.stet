@@ -14,6 +14,8 @@ pub type Cursor {
   // The walker only saves searching for the mark again. It's at the mark in this version, if any.
   walker: Walker = Walker.new(),
   walker_version: Version? = none,
+  // While the walker is at the mark, the range has any that shares this many bytes with it.
+  settling_size: Size = 0,
 }
 
 // A new cursor's `next` returns the first book in the range, and its `previous` the last.
@@ -33,9 +35,10 @@ pub fn Cursor.seek(edit self, mark: [u8]) {
 pub fn Cursor.next(edit self, index: Index) -> Location? { @step(index.tree, :forward) }
 
 // The same as `next`, in the other direction.
-pub fn Cursor.previous(edit self, index: Index) -> Location? { @step(index.tree, :backward) }
+pub simd fn Cursor.previous(edit self, index: Index) -> Location? { @step(index.tree, :backward) }
 
-fn Cursor.step(edit self, tree: Tree, direction: Direction) -> Location? {
+// Most steps go to a neighbor in the same leaf that's plainly in the range, and just edit the mark.
+inline fn Cursor.step(edit self, tree: Tree, direction: Direction) -> Location? {
   // No book outside the range is ever returned, and finding nothing doesn't lose the place.
   tested claim if result is none {
     @mark == old @mark and @anchor == old @anchor
@@ -45,17 +48,25 @@ fn Cursor.step(edit self, tree: Tree, direction: Direction) -> Location? {
 
   tested claim identical(@range, old @range)
 
+  if @walker_version == tree.version
+      and @walker.step_nearby(tree, edit @mark, direction, @settling_size) is some(location) {
+    return location
+  }
+
+  @step_and_check(tree, direction)
+}
+
+simd fn Cursor.step_and_check(edit self, tree: Tree, direction: Direction) -> Location? {
+  hint.no_inline()
   found = if @walker_version == tree.version {
     @walker.step(tree, @mark, direction)
   } else {
     @place_walker(tree, direction)
   }
 
-  if found is none or not @range.has(@walker.mark) {
-    @walker_version = none
-    return none
-  }
-
+  @walker_version = none
+  if found is none { return none }
+  @settling_size = try @range.settling_size(@walker.mark)
   @anchor = :returned
   swap(edit @mark, edit @walker.mark)
   @walker_version = tree.version

@@ -1,5 +1,7 @@
 // The stretch of shelf that a cursor walks through.
 
+import ./tree/words { common_size }
+
 // The marks from `start` up to, but not including, `end`. Without an end it has every later mark.
 pub type Range { pub readonly start: List<u8>, pub readonly end: List<u8>? }
 
@@ -58,6 +60,21 @@ pub fn Range.prefix(prefix: [u8]) -> Range {
 
 pub fn Range.has(self, mark: [u8]) -> Bool {
   @start[..] <= mark and not (@end is some(end) and end[..] <= mark)
+}
+
+// If the range has a mark, returns how many of its first bytes settle that: the range has every
+// mark that starts with them too. That can be one more than the mark has.
+pub fn Range.settling_size(self, mark: [u8]) -> Size? {
+  tested claim (result is not none) == @has(mark)
+
+  low = common_size(@start, mark)
+  if low < @start.size and (low == mark.size or mark[low] < @start[low]) { return none }
+  above_start = min(low + 1, @start.size)
+  end = @end else return above_start
+
+  high = common_size(end, mark)
+  if high == end.size or (high < mark.size and mark[high] > end[high]) { return none }
+  max(above_start, high + 1)
 }
 
 // The rest is only for the proofs above.

@@ -16,6 +16,19 @@ test "a prefix's range has just the marks that start with it" {
   }
 }
 
+test "a range has every mark that starts with the bytes that settle one of its own" {
+  marks = small_marks()
+  first = marks[each(0, 1, 4, 7, 20, 30)]
+  last = marks[each(0, 2, 8, 20, 31, 84)]
+  for range in [Range.starting_at(first), Range.half_open(first, last), Range.prefix(last)] {
+    for mark in marks {
+      expect (range.settling_size(mark) is not none) == range.has(mark)
+      size = range.settling_size(mark) else continue
+      expect marks.all(other => other.common_prefix(mark).size < size or range.has(other))
+    }
+  }
+}
+
 test "between includes its last mark, and nothing that extends it" {
   range = Range.between("QA1", "QA5")
   expect ["QA1", "QA10", "QA49", "QA5"].all(mark => range.has(mark))

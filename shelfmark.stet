@@ -7,6 +7,7 @@ pub module
 
 part cursor, loader
 
+import hint
 import ./range
 import ./tree/builder { Builder }
 import ./tree/tree { Tree }

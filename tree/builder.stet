@@ -12,7 +12,7 @@ import ./node { Branch, Node }
 import ./pile { Pile }
 import ./tree { Tree }
 import ./version { Version }
-import ./words { hash_of }
+import ./words { common_size, hash_of }
 
 // Leaves get this full where there's a choice, so that the first arrivals don't split them all.
 const usual_count = max_count * 7 / 8
@@ -54,7 +54,7 @@ pub inline fn Builder.add(edit self, mark: [u8], location: u32) {
     return
   }
 
-  shared = @latest.common_prefix(mark).size
+  shared = common_size(@latest, mark)
   if shared < @lowest.depth { @close_below(shared) }
   @latest.truncate(shared)
   @latest.extend(mark[shared..])

@@ -163,7 +163,7 @@ inline fn View.holds(self, slot: Slot, mark: [u8], depth: Size) -> Bool {
 // Where a mark belongs in a leaf.
 pub data Spot {
   slot: Slot,      // The first one whose mark isn't less.
-  shared: Size,    // How many bytes the mark has in common with the slot before.
+  shared: u8,      // How many bytes the mark has in common with the slot before.
   overlap: Size,   // How many more it has in common with this slot's tail.
   is_exact: Bool,  // Whether it's this slot's mark.
 }
@@ -198,24 +198,44 @@ pub inline fn View.search(self, mark: [u8], depth: Size) -> Spot {
   }
 }
 
+// A mark is spelled this many bytes at a time, and then cut to size.
+const row_size = 32
+
 // Changes `mark` to a slot's, given that it already has the first `known` bytes past the depth.
-pub inline fn View.spell(self, slot: Slot, edit mark: List<u8>, depth: Size, known: Size) {
-  var sources = u64(1) << slot, source = slot
-  while @shared(source) > known {
-    source = @source_of(source)
-    sources |= u64(1) << source
+pub inline fn View.spell(self, slot: Slot, edit mark: List<u8>, depth: Size, known: u8) {
+  size = @shared(slot) + @tail_size(slot)
+  mark.truncate(depth + known)
+  for first in Int(known)..size by row_size {
+    // Each source fills the lanes that come before the last one's tail.
+    var source = slot, row = [u8(0); row_size]
+    row.copy_from(@row_of(slot, first))
+    while @shared(source) > first {
+      end = u8(@shared(source) - first)
+      source = @source_of(source)
+      earlier = @row_of(source, first)
+      for lane in 0..row_size {
+        row[lane] = if u8(lane) < end { earlier[lane] } else { row[lane] }
+      }
+    }
+
+    mark.extend(row)
   }
 
-  while sources != 0 {
-    @spell_tail(masks.first_set_bit(sources), edit mark, depth)
-    sources = masks.clear_first_set_bit(sources)
-  }
+  mark.truncate(depth + size)
+}
+
+// The bytes that would be a slot's mark from `first` on, if its tail went on both ways.
+inline fn View.row_of(self, slot: Slot, first: Size) -> [u8] {
+  @bytes[@record_at(slot) - @shared(slot) + first..][..row_size]
 }
 
 // Changes `mark` to a slot's, given that it already has all the bytes before the tail.
 pub inline fn View.spell_tail(self, slot: Slot, edit mark: List<u8>, depth: Size) {
-  mark.truncate(depth + @shared(slot))
-  mark.extend(@bytes[@record_at(slot)..@location_at(slot)])
+  (start, size) = (depth + @shared(slot), @tail_size(slot))
+  tail = @bytes[@record_at(slot)..]
+  mark.truncate(start)
+  if size <= 16 { mark.extend(tail[..16]) } else { mark.extend(tail[..size]) }
+  mark.truncate(start + size)
 }
 
 pub inline fn View.has_room(self, spot: Spot, rest_size: Size) -> Bool {
@@ -255,7 +275,7 @@ pub inline fn Leaf.insert(
 
   bytes[count_field] = u8(count + 1)
   bytes[tag_at] = tag
-  bytes[shared_at + 1] = u8(spot.shared)
+  bytes[shared_at + 1] = spot.shared
   bytes[shared_at + 2] += u8(spot.overlap)
   bytes[end_at + 2] = start + u8(spot.overlap + added.size)
   shift_starts(edit bytes[end_at + 3..], count - slot, u8(added.size))

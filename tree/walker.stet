@@ -93,6 +93,31 @@ pub simd fn Walker.step(edit self, tree: Tree, current: [u8], direction: Directi
   view.location(slot)
 }
 
+// The same as `step`, but it edits `current`, and only goes to a mark in the same leaf that shares
+// at least `min_shared` bytes with it. Otherwise it returns none and stays where it is.
+pub inline fn Walker.step_nearby(
+  edit self,
+  tree: Tree,
+  edit current: List<u8>,
+  direction: Direction,
+  min_shared: Size,
+) -> u32? {
+  edit place = @place else return none
+  view = place.leaf.view(tree.leaves)
+  slot = place.slot + direction.step
+  if not 0 <= slot < view.count { return none }
+  shared = view.shared(max(slot, place.slot))
+  if place.turn.depth + shared < min_shared { return none }
+
+  match direction {
+    :forward => view.spell_tail(slot, edit current, place.turn.depth)
+    :backward => view.spell(slot, edit current, place.turn.depth, known: shared)
+  }
+
+  place.slot = slot
+  view.location(slot)
+}
+
 // Finds the first mark beyond the leaf that the walker's mark leads to, by this turn.
 fn Walker.leave_leaf(edit self, tree: Tree, turn: Turn, direction: Direction) -> u32? {
   if has_more(tree, turn, direction) {

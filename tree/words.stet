@@ -13,6 +13,19 @@ pub inline fn word_at(bytes: [u8], at: Size) -> u64 {
 // How many bytes two words have in common before they first differ.
 pub inline fn common_bytes(a: u64, b: u64) -> Size { (a ^ b).trailing_zeros() >> 3 }
 
+// How many bytes two marks have in common before they first differ, or one of them ends.
+pub inline fn common_size(a: [u8], b: [u8]) -> Size {
+  tested claim result == a.common_prefix(b).size
+
+  limit = min(a.size, b.size)
+  var size: Size = 0
+  loop {
+    same = common_bytes(word_at(a, size), word_at(b, size))
+    size += same
+    if (same < word_size) | (size >= limit) { return min(size, limit) }
+  }
+}
+
 // A hash of the whole mark. Its words overlap as needed, so that up to 32 bytes take no loop.
 pub inline fn hash_of(mark: [u8]) -> u64 {
   seed = u64(mark.size) *% salts[0]
