@@ -59,6 +59,12 @@ pub inline fn Node.of(link: Link) -> Node { Node { at: target_of(link) } }
 
 pub fn Node.link(self) -> Link { link_to(@at) }
 
+// A loader writes a node just after those below it. So when the lowest nodes have to come from
+// memory, this fetches them all at once, along with the rest of this one.
+pub inline fn Node.prefetch(self, arena: Arena) {
+  for offset in [-192, -128, -64, 64] { arena.bytes.prefetch(@at + offset) }
+}
+
 // Stores the smallest node that holds `branches`, which are in order.
 pub fn Node.store(edit arena: Arena, path: [u8], location: u32?, branches: [Branch]) -> Node {
   kind = smallest_kind(branches.size)

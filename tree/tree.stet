@@ -87,6 +87,7 @@ pub inline fn Tree.trace(self, mark: [u8], visit: fn(Turn)) -> Stop {
     }
 
     (link, node, depth) = (node.link_at(@nodes, turn.slot), Node.of(child), end)
+    node.prefetch(@nodes)
   }
 }
 
