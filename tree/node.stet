@@ -6,7 +6,7 @@
 //   keys       1 byte for each slot, rising
 //   links      4 bytes for each slot
 //   location   4 bytes, only if a mark ends here
-//   long path  only if it didn't fit above
+//   long path  only if it didn't fit above, or the node has no branches
 //
 // A node's path is the bytes that every mark below it shares, starting with its key in its parent.
 // No mark is stored whole: it's the paths from the root down, and then the rest of it in a leaf,
@@ -68,7 +68,7 @@ pub inline fn Node.prefetch(self, arena: Arena) {
 // Stores the smallest node that holds `branches`, which are in order.
 pub fn Node.store(edit arena: Arena, path: [u8], location: u32?, branches: [Branch]) -> Node {
   kind = smallest_kind(branches.size)
-  is_long = path.size > word_size
+  is_long = path.size > word_size or kind == :tip
   links = kind.links_offset()
   path_at = links + kind.capacity * link_size + Int(location is not none) * location_size
   node = Node { at: arena.allocate(path_at + (if is_long { path.size } else { 0 })) }
@@ -146,6 +146,12 @@ pub inline fn Node.follow_path(self, arena: Arena, mark: [u8], depth: Size) -> S
   end
 }
 
+// The size of a short path, or else 255. A tip's path always counts as long, so that one test
+// tells a descent whether a node is of the usual sort.
+pub inline fn Node.short_path_size(self, arena: Arena) -> u8 { @bytes(arena)[path_size_field] }
+
+pub inline fn Node.short_path(self, arena: Arena) -> u64 { @bytes(arena).load_le64(path_field) }
+
 fn Node.follow_long_path(self, arena: Arena, mark: [u8], depth: Size) -> Size? {
   path = @path(arena)
   if mark[depth..].starts_with(path) { depth + path.size } else { none }
@@ -213,13 +219,14 @@ pub fn Node.set_branch(self, edit arena: Arena, slot: Size, branch: Branch) {
 }
 
 // Returns the slot of the branch that covers a byte. The node mustn't be a tip.
-pub inline fn Node.slot_for(self, arena: Arena, byte: u8) -> u8 {
+pub inline fn Node.slot_for(self, arena: Arena, byte: u8) -> Size {
   bytes = @bytes(arena)
   if bytes[links_field] > vector_links { return bytes[keys_offset + Int(byte)] }
 
   // Lanes past the last key hold anything, and the bit at the last slot keeps them from counting.
-  above = masks.bitmask_x16(lane => bytes[keys_offset + 1 + lane] > byte)
-  u8((u32(above) | (u32(1) << bytes[last_slot_field])).trailing_zeros())
+  // That slot is under 16 here, and the mask only saves a guard.
+  reached = masks.bitmask_x16(lane => bytes[keys_offset + 1 + lane] <= byte)
+  (~u32(reached) | (u32(1) << (bytes[last_slot_field] & 15))).trailing_zeros()
 }
 
 // Adds a branch at a slot, where its key is in order. Returns false, and does nothing, if the node

@@ -30,7 +30,7 @@ test "a node reads back as it was written" {
 test "a mark has to follow the whole path" {
   var arena = Arena.new()
   path = List.filled(each(1, 7, 8, 9, 20), u8(0))
-  node = Node.store(edit arena, path, 7, [])
+  node = Node.store(edit arena, path, 7, spread(each(0, 1)))
   lead = each("", "QA", "QA76.73 K53")
   mark = concat([lead, path, each("", "\0", " K53 1998")])
   end = lead.size + path.size
@@ -43,9 +43,8 @@ test "a mark has to follow the whole path" {
   }
 }
 
-test "with a short path, a tip takes 16 bytes and a node4 takes 32" {
+test "with a short path, a node4 takes half a cache line" {
   var arena = Arena.new()
-  expect Node.store(edit arena, "K53 2019", 7, []).size(arena) == 16
   expect Node.store(edit arena, "K53 2019", none, spread(4)).size(arena) == 32
 }
 

@@ -7,7 +7,7 @@ import ./leaf { Leaf, Spot, is_leaf, max_tails, tag_of }
 import ./node { Branch, Node }
 import ./pile { Pile }
 import ./version { Change, Version }
-import ./words { hash_of }
+import ./words { hash_of, starts_alike, word_size }
 
 // The link to the root is stored at the start of the nodes' arena.
 pub const root_link = 0
@@ -64,8 +64,39 @@ pub data Stop {
   ending: Ending,
 }
 
+// The quick part of a descent goes this many bytes into a mark.
+const quick_depth = 56
+
 // Follows a mark as far as the nodes have it.
+//
+// Nearly every mark leads through short paths to a leaf. So this only collects the paths as it
+// goes, and compares them with the mark once, while the leaf is on its way from memory. In any
+// other case it starts again, and checks each node.
 pub inline fn Tree.descend(self, mark: [u8]) -> Stop {
+  var link: Size = root_link, node = Node.of(@nodes.link_at(root_link)), depth: Size = 0
+  var paths = [u8(0); quick_depth + word_size]
+  limit = min(mark.size, quick_depth + 1)
+  loop {
+    end = depth + node.short_path_size(@nodes)
+    if end >= limit { break }
+    paths.store_le64(depth, node.short_path(@nodes))
+    turn = Turn { node, slot: node.slot_for(@nodes, mark[end]), depth: end }
+    child = node.child(@nodes, turn.slot)
+    if is_leaf(child) {
+      Leaf.of(child).prefetch(@leaves)
+      if not starts_alike(paths, mark, end) { break }
+      return Stop { node, link, depth, ending: :leaf(Leaf.of(child), turn) }
+    }
+
+    (link, node, depth) = (node.link_at(@nodes, turn.slot), Node.of(child), end)
+    node.prefetch(@nodes)
+  }
+
+  @descend_carefully(mark)
+}
+
+simd fn Tree.descend_carefully(self, mark: [u8]) -> Stop {
+  hint.no_inline()
   @trace(mark, _ => {})
 }
 

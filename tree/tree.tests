@@ -80,6 +80,24 @@ test "a full leaf goes under the path that its marks share, and is cut there" {
   tree.expect_sound()
 }
 
+test "a mark that differs only in a path isn't found, at any depth" {
+  // Each of these steps is a node with a short path, and the last has a leaf.
+  var tree = Tree.new(), start = List<u8>()
+  for _ in 0..each(1, 2, 3, 4, 11, 12, 13) {
+    start.extend("QA76.")
+    _ = tree.put(lone(concat([start, "!"])), 1)
+  }
+
+  mark = concat([start, "K53"])
+  _ = tree.put(mark, 2)
+  expect tree.get(mark) == 2
+  for at in 0..mark.size {
+    var other = copy mark
+    other[at] += 1
+    expect tree.descend(other) == tree.trace(other, _ => {}) and tree.get(other) is none
+  }
+}
+
 test "a node shrinks back through the four sizes" {
   var tree = Tree.new(), changes = List<(Int, Kind)>()
   for n in 1..=256 { _ = tree.put(numbered(n, 300), u32(n)) }

@@ -26,6 +26,14 @@ pub inline fn common_size(a: [u8], b: [u8]) -> Size {
   }
 }
 
+// Whether the first `size` bytes are the same. `padded` has at least two words.
+pub inline fn starts_alike(padded: [u8], mark: [u8], size: Size) -> Bool {
+  if size > 2 * word_size { return padded[..size] == mark[..size] }
+  first = common_bytes(padded.load_le64(0), word_at(mark, 0))
+  second = common_bytes(padded.load_le64(word_size), word_at(mark, min(word_size, mark.size)))
+  first + first / word_size * second >= size
+}
+
 // A hash of the whole mark. Its words overlap as needed, so that up to 32 bytes take no loop.
 pub inline fn hash_of(mark: [u8]) -> u64 {
   seed = u64(mark.size) *% salts[0]

@@ -11,6 +11,20 @@ test "words agree up to their first different byte" (word: u64) {
   for bit in 0..64 { expect common_bytes(word, word ^ (u64(1) << bit)) == bit / 8 }
 }
 
+test "marks agree up to their first different byte" {
+  padded = List.filled_by(32, i => u8(i))
+  for size in 0..32 {
+    for changed in 0..=size {
+      var mark = copy padded[..size]
+      if changed < size { mark[changed] = 99 }
+      expect common_size(padded, mark) == changed and common_size(mark, padded) == changed
+      for start in 0..=size {
+        expect starts_alike(padded, mark, start) == (start <= changed)
+      }
+    }
+  }
+}
+
 test "a hash depends on a mark's size and on each of its bytes" {
   var hashes = Set<u64>(), count = 0
   for size in 0..80 {
