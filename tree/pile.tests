@@ -33,3 +33,11 @@ test "a pile that's lowered gives up a mark that ends there" {
   expect pile.lower(8) == 0 and pile.depth() == 8 and pile.first_tail() == " c2"
   expect pile.count() == 2 and pile.tails() == 5 and pile.common_size() == 9
 }
+
+test "raising a pile undoes lowering it" {
+  before = piled(["QA76 K53", "QA76 K53 c2", "QA76 M12"])
+  var pile = copy before
+  _ = pile.lower(5)
+  pile.raise("76 ")
+  expect pile == before
+}

@@ -3,7 +3,7 @@
 import hint
 import ./arena { Arena, Link }
 import ./draft { Draft }
-import ./leaf { Leaf, Spot, is_leaf, max_tails, tag_of }
+import ./leaf { Leaf, Spot, is_leaf, max_count, max_tails, tag_of }
 import ./node { Branch, Node }
 import ./pile { Pile }
 import ./version { Change, Version }
@@ -14,6 +14,9 @@ pub const root_link = 0
 
 // A small tree may have this many free bytes without being compacted.
 const free_allowance = 64 << 10
+
+// When a mark leaves a leaf of no more bytes than this, the leaf is joined to another if it can be.
+const sparse_size = 160
 
 // The root is always a node. Every node has a location, two branches or a leaf, except for the root
 // of an empty tree.
@@ -123,7 +126,7 @@ pub inline fn Tree.trace(self, mark: [u8], visit: fn(Turn)) -> Stop {
 }
 
 // The stop at the node above this one, which mustn't be the root.
-fn Tree.parent_of(self, stop: Stop, mark: [u8]) -> Stop { @descend(mark[..stop.depth]) }
+fn Tree.parent_of(self, stop: Stop, mark: [u8]) -> Stop { @descend_carefully(mark[..stop.depth]) }
 
 pub simd fn Tree.get(self, mark: [u8]) -> u32? {
   stop = @descend(mark)
@@ -290,7 +293,9 @@ pub simd fn Tree.remove(edit self, mark: [u8]) -> u32? {
       slot = try view.find(mark, turn.depth, tag_of(hash))
       location = view.location(slot)
       if view.count > 1 {
+        is_sparse = view.size() <= sparse_size
         found.remove(edit @leaves, slot)
+        if is_sparse { @tidy(mark) }
       } else {
         found.free(edit @leaves)
         @remove_branch(stop, turn.slot)
@@ -320,20 +325,86 @@ fn Tree.remove_branch(edit self, parent: Stop, slot: Size) {
   @write_draft(parent.link)
 }
 
-// Takes out the node that a mark's removal has left empty, if there is one.
+// After a mark has left, joins up what has become too small on the way to it, from the bottom up.
 fn Tree.tidy(edit self, mark: [u8]) {
   hint.no_inline()
-  stop = @descend(mark)
-  if not stop.node.is_tip(@nodes) or stop.node.has_location(@nodes) { return }
+  loop {
+    stop = @descend_carefully(mark)
+    if stop.ending is :leaf(_, turn) and @join_leaves(stop, turn) { continue }
 
-  @draft.open(edit @nodes, stop.node)
-  if stop.link == root_link {
-    @draft.path.clear()
-    @write_draft(root_link)
-  } else {
-    parent = @parent_of(stop, mark)
-    @remove_branch(parent, parent.node.slot_for(@nodes, mark[stop.depth]))
+    is_empty = stop.node.is_tip(@nodes) and not stop.node.has_location(@nodes)
+    if stop.link == root_link {
+      if is_empty {
+        @draft.open(edit @nodes, stop.node)
+        @draft.path.clear()
+        @write_draft(root_link)
+      }
+
+      return
+    }
+
+    if is_empty {
+      @draft.open(edit @nodes, stop.node)
+      parent = @parent_of(stop, mark)
+      @remove_branch(parent, parent.node.slot_for(@nodes, mark[stop.depth]))
+    } else if not @replace_with_leaf(stop, mark) {
+      return
+    }
   }
+}
+
+// Joins a leaf to one beside it. Returns false, and does nothing, if they'd be too large.
+fn Tree.join_leaves(edit self, stop: Stop, turn: Turn) -> Bool {
+  node = turn.node
+  for slot in max(turn.slot - 1, 0)..=turn.slot {
+    if not (node.leads_to_leaf(@nodes, slot) and node.leads_to_leaf(@nodes, slot + 1)) { continue }
+    (left, right) = (Leaf.of(node.child(@nodes, slot)), Leaf.of(node.child(@nodes, slot + 1)))
+    (low, high) = (left.view(@leaves), right.view(@leaves))
+    if not is_roomy(low.count + high.count, low.tails() + high.tails()) { continue }
+
+    @pile.absorb(edit @leaves, left, turn.depth)
+    @pile.absorb(edit @leaves, right, turn.depth)
+    node.set_child(edit @nodes, slot, @pile.store(edit @leaves, @pile.count()).child)
+    @remove_branch(stop, slot + 1)
+    return true
+  }
+
+  false
+}
+
+// Replaces a node and its only leaf, if it has one, with a leaf one level up. Returns false, and
+// does nothing, if the node has other branches or the leaf would be too large.
+fn Tree.replace_with_leaf(edit self, stop: Stop, mark: [u8]) -> Bool {
+  node = stop.node
+  only = if node.leads_to_leaf(@nodes, 0) { some(Leaf.of(node.child(@nodes, 0))) } else { none }
+  if node.count(@nodes) > Int(only is not none) { return false }
+
+  var count = Int(node.has_location(@nodes)), tails = node.path(@nodes).size
+  if only is some(found) {
+    count += found.view(@leaves).count
+    tails += found.view(@leaves).tails()
+  }
+
+  if not is_roomy(count, tails) { return false }
+
+  @draft.open(edit @nodes, node)
+  if @draft.location is some(location) {
+    own_mark = concat([mark[..stop.depth], @draft.path])
+    @pile.push(stop.depth, @draft.path, tag_of(hash_of(own_mark)), location)
+  }
+
+  if only is some(found) {
+    @pile.absorb(edit @leaves, found, stop.depth + @draft.path.size)
+  }
+
+  if @draft.location is none { @pile.raise(@draft.path) }
+  @nodes.set_link(stop.link, @pile.store(edit @leaves, count).child)
+  true
+}
+
+// Whether a leaf of this size has enough room left that it won't soon be cut again.
+fn is_roomy(count: Int, tails: Int) -> Bool {
+  count <= max_count * 3 / 4 and tails <= max_tails * 3 / 4
 }
 
 fn Tree.write_draft(edit self, link: Size) {

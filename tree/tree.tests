@@ -120,6 +120,24 @@ test "a node that's left with one child merges with it" {
   tree.expect_sound()
 }
 
+test "leaves join up as books leave, and the nodes above them go" {
+  var tree = Tree.new(), marks = List.filled_by(2000, n => "QA{n}")
+  for n, mark in marks { _ = tree.put(mark, u32(n)) }
+  expect tree.root().count(tree.nodes) >= 9 and not tree.root().leads_to_leaf(tree.nodes, 1)
+
+  // Some of those that stay are prefixes of others, and so were locations on nodes.
+  stays = [1, 10, 12, 120, 777, 1200, 1999]
+  stride = each(1, 7, 1999)
+  for i in 0..2000 {
+    n = i * stride % 2000
+    if not stays.has(n) { expect tree.remove(marks[n]) == u32(n) }
+  }
+
+  tree.expect_sound()
+  for n in stays { expect tree.get(marks[n]) == u32(n) }
+  expect tree.root().count(tree.nodes) == 1 and tree.root().leads_to_leaf(tree.nodes, 0)
+}
+
 test "books that come and go reuse the same nodes" {
   var tree = Tree.new(), sizes = List<Size>()
   for _ in 0..4 {
