@@ -30,12 +30,15 @@ pub fn Loader.add(edit self, mark: [u8], location: Location) fails OutOfOrder | 
     @builder.latest == mark and @builder.size == old @builder.size + 1
   }
 
-  if @builder.size > 0 and mark <= @builder.latest[..] {
-    fail OutOfOrder { position: @builder.size, is_repeat: mark == @builder.latest }
+  latest = @builder.latest[..]
+  shared = common_size(latest, mark)
+  rises = shared < mark.size and (shared == latest.size or latest[shared] < mark[shared])
+  if @builder.size > 0 and not rises {
+    fail OutOfOrder { position: @builder.size, is_repeat: mark == latest }
   }
 
   if @builder.used_size() + mark.size > @max_bytes { fail Full { max_bytes: @max_bytes } }
-  @builder.add(mark, location)
+  @builder.add(mark, shared, location)
 }
 
 pub fn Loader.finish(take self) -> Index {

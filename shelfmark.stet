@@ -13,6 +13,7 @@ import ./tree/builder { Builder }
 import ./tree/tree { Tree }
 import ./tree/version { Version }
 import ./tree/walker { Direction, Walker }
+import ./tree/words { common_size }
 
 pub type Range = range.Range
 

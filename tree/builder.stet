@@ -12,7 +12,7 @@ import ./node { Branch, Node }
 import ./pile { Pile }
 import ./tree { Tree }
 import ./version { Version }
-import ./words { common_size, hash_of }
+import ./words { hash_of }
 
 // Leaves get this full where there's a choice, so that the first arrivals don't split them all.
 const usual_count = max_count * 7 / 8
@@ -43,8 +43,10 @@ pub fn Builder.used_size(self) -> Int {
   @nodes.used_size() + @leaves.used_size() + leaf_size(@pile.count(), @pile.tails()) + @lowest.depth
 }
 
-pub inline fn Builder.add(edit self, mark: [u8], location: u32) {
-  require @size == 0 or @latest[..] < mark
+// Adds a mark that comes after the latest, and has exactly `shared` bytes in common with it.
+pub inline fn Builder.add(edit self, mark: [u8], shared: Size, location: u32) {
+  proved require shared == @latest.common_prefix(mark).size
+  proved require @size == 0 or @latest[..] < mark
 
   hash = hash_of(mark)
   @size += 1
@@ -54,12 +56,11 @@ pub inline fn Builder.add(edit self, mark: [u8], location: u32) {
     return
   }
 
-  shared = common_size(@latest, mark)
   if shared < @lowest.depth { @close_below(shared) }
-  @latest.truncate(shared)
-  @latest.extend(mark[shared..])
-  if shared == @lowest.depth { @last_group = @pile.count() }
-  @pile.push(shared, mark[shared..], tag_of(hash), location)
+  @latest.clear()
+  @latest.extend(mark)
+  @last_group = if shared == @lowest.depth { @pile.count() } else { @last_group }
+  @pile.push(mark, shared, tag_of(hash), location)
   if @pile.exceeds(usual_count, usual_tails) { @relieve_pile() }
 }
 

@@ -9,6 +9,7 @@
 import ./arena { Arena }
 import ./leaf { Entry, Leaf, location_size }
 import ./node { Branch }
+import ./words { add_rest }
 
 // One pile is used again and again, so its lists soon stop allocating.
 pub type Pile { entries: List<Entry> = [], records: List<u8> = [] }
@@ -28,9 +29,9 @@ pub fn Pile.depth(self) -> Size { @entries[0].shared }
 pub fn Pile.first_tail(self) -> [u8] { @records[..@entries[0].tail_size] }
 
 // Adds a mark that comes after the others, and has `shared` bytes in common with the last.
-pub inline fn Pile.push(edit self, shared: Size, tail: [u8], tag: u8, location: u32) {
-  @entries.push(Entry { shared, tail_size: tail.size, tag })
-  @records.extend(tail)
+pub inline fn Pile.push(edit self, mark: [u8], shared: Size, tag: u8, location: u32) {
+  @entries.push(Entry { shared, tail_size: mark.size - shared, tag })
+  add_rest(edit @records, mark, shared)
   @records.put_le32(location)
 }
 

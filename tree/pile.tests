@@ -3,7 +3,7 @@ fn piled(marks: [Str]) -> Pile {
   var pile = Pile.new()
   for i, mark in marks {
     shared = if i == 0 { 2 } else { marks[i - 1].common_prefix(mark).size }
-    pile.push(shared, mark[shared..], u8(i), u32(i))
+    pile.push(mark, shared, u8(i), u32(i))
   }
 
   pile

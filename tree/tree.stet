@@ -268,7 +268,7 @@ fn Tree.new_branch(edit self, mark: [u8], depth: Size, location: u32) -> Branch 
     return Branch { key: rest[0], child: Node.store(edit @nodes, rest, location, []).link() }
   }
 
-  @pile.push(depth, rest, tag_of(hash_of(mark)), location)
+  @pile.push(mark, depth, tag_of(hash_of(mark)), location)
   @pile.store(edit @leaves, 1)
 }
 
@@ -390,7 +390,7 @@ fn Tree.replace_with_leaf(edit self, stop: Stop, mark: [u8]) -> Bool {
   @draft.open(edit @nodes, node)
   if @draft.location is some(location) {
     own_mark = concat([mark[..stop.depth], @draft.path])
-    @pile.push(stop.depth, @draft.path, tag_of(hash_of(own_mark)), location)
+    @pile.push(own_mark, stop.depth, tag_of(hash_of(own_mark)), location)
   }
 
   if only is some(found) {

@@ -174,7 +174,9 @@ test "a built tree is sound, and has nothing free" (singles: List<Mark>, run: Ru
   var marks = (singles.map(mark => mark.bytes()) + run.marks()).sorted()
   marks.dedup()
   var builder = Builder.new()
-  for mark in marks { builder.add(mark, 1) }
+  for mark in marks {
+    builder.add(mark, builder.latest.common_prefix(mark).size, 1)
+  }
 
   built = builder.finish()
   built.expect_sound()

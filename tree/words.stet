@@ -1,6 +1,8 @@
 // Reads a mark eight bytes at a time. Marks vary in size, so a branch on that would be hard to
 // predict, and these only have one for marks of under eight bytes.
 
+import masks
+
 pub const word_size = 8
 
 // The eight bytes from `at`, with the first in the lowest bits. Those past the end can be anything.
@@ -18,12 +20,29 @@ pub inline fn common_size(a: [u8], b: [u8]) -> Size {
   tested claim result == a.common_prefix(b).size
 
   limit = min(a.size, b.size)
-  var size: Size = 0
-  loop {
-    same = common_bytes(word_at(a, size), word_at(b, size))
-    size += same
-    if (same < word_size) | (size >= limit) { return min(size, limit) }
-  }
+  if limit < 16 { return a.common_prefix(b).size }
+
+  // Two vectors, which may overlap, cover up to 32 bytes.
+  second = min(16, limit - 16)
+  differing = differing_bytes(a, b, 0) | (differing_bytes(a, b, second) << second)
+  size = (differing | (u64(1) << (second + 16))).trailing_zeros()
+  if size < 32 { size } else { size + a[size..].common_prefix(b[size..]).size }
+}
+
+inline fn differing_bytes(a: [u8], b: [u8], at: Size) -> u64 {
+  (left, right) = (a[at..at + 16], b[at..at + 16])
+  masks.bitmask_x16(lane => left[lane] != right[lane])
+}
+
+// Adds a mark's bytes from `at` on to a list.
+pub inline fn add_rest(edit list: List<u8>, mark: [u8], at: Size) {
+  size = mark.size - at
+  if size > 2 * word_size { return list.extend(mark[at..]) }
+
+  end = list.size + size
+  list.put_le64(word_at(mark, at))
+  list.put_le64(word_at(mark, min(at + word_size, mark.size)))
+  list.truncate(end)
 }
 
 // Whether the first `size` bytes are the same. `padded` has at least two words.

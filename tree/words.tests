@@ -1,8 +1,12 @@
-test "a word has the bytes from any place in a mark" {
+test "a mark's bytes can be read from any place in it" {
   mark = List.filled_by(each(0..20), i => u8(i + 1))
   for at in 0..=mark.size {
     size = min(mark.size - at, word_size)
     expect word_at(mark, at).le_bytes()[..size] == mark[at..at + size]
+
+    var list = copy "QA".bytes
+    add_rest(edit list, mark, at)
+    expect list == concat(["QA", mark[at..]])
   }
 }
 
@@ -12,8 +16,8 @@ test "words agree up to their first different byte" (word: u64) {
 }
 
 test "marks agree up to their first different byte" {
-  padded = List.filled_by(32, i => u8(i))
-  for size in 0..32 {
+  padded = List.filled_by(40, i => u8(i))
+  for size in 0..40 {
     for changed in 0..=size {
       var mark = copy padded[..size]
       if changed < size { mark[changed] = 99 }
