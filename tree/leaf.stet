@@ -37,9 +37,9 @@ pub inline fn Leaf.of(link: Link) -> Leaf { Leaf { at: target_of(link & ~leaf_fl
 
 pub fn Leaf.link(self) -> Link { link_to(@at) | leaf_flag }
 
-// Fetches the rest of even a full leaf along with its first line, and not after it.
+// Fetches all the lines of even a full leaf at once, and not one after another.
 pub inline fn Leaf.prefetch(self, arena: Arena) {
-  for line in 1..11 { arena.bytes.prefetch(@at + 64 * line) }
+  for line in 0..11 { arena.bytes.prefetch(@at + 64 * line) }
 }
 
 pub inline fn tag_of(hash: u64) -> u8 { u8(hash >> 56) }

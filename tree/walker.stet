@@ -13,6 +13,9 @@ pub table Direction | step: Int {
   backward          | -1
 }
 
+// About how many books a caller that seeks goes on to look at.
+const short_scan = 10
+
 data Place { leaf: Leaf, slot: Slot, turn: Turn }
 
 // Each call that finds a mark returns its location, and leaves the mark here for the caller to
@@ -36,8 +39,7 @@ pub simd fn Walker.seek(
   inclusive: Bool,
 ) -> u32? {
   stop = tree.descend(target)
-  @mark.clear()
-  @mark.extend(target)
+  @start_from(target)
   is_forward = direction == :forward
   match stop.ending {
     :leaf(leaf, turn) => {
@@ -52,6 +54,11 @@ pub simd fn Walker.seek(
       }
 
       if not 0 <= slot < view.count { return @leave_leaf(tree, turn, direction) }
+
+      // A scan that starts near the leaf's end will soon need the next one.
+      if not 0 <= slot + short_scan * direction.step < view.count {
+        prefetch_next(tree, turn, direction)
+      }
 
       // The marks from the spot on have nothing before their tails that the target doesn't.
       known = if slot < spot.slot { spot.shared } else { view.shared(slot) }
@@ -82,8 +89,7 @@ pub simd fn Walker.seek(
 // Finds the mark beyond `current`, which is the last one that the walker found.
 pub simd fn Walker.step(edit self, tree: Tree, current: [u8], direction: Direction) -> u32? {
   place = @place else return @seek(tree, current, direction, inclusive: false)
-  @mark.clear()
-  @mark.extend(current)
+  @start_from(current)
   view = place.leaf.view(tree.leaves)
   slot = place.slot + direction.step
   if not 0 <= slot < view.count { return @leave_leaf(tree, place.turn, direction) }
@@ -116,6 +122,20 @@ pub inline fn Walker.step_nearby(
 
   place.slot = slot
   view.location(slot)
+}
+
+inline fn prefetch_next(tree: Tree, turn: Turn, direction: Direction) {
+  slot = turn.slot + direction.step
+  if turn.node.leads_to_leaf(tree.nodes, slot) {
+    Leaf.of(turn.node.child(tree.nodes, slot)).prefetch(tree.leaves)
+  }
+}
+
+// The spare room is so that a new cursor's marks seldom have to grow as they're spelled.
+inline fn Walker.start_from(edit self, mark: [u8]) {
+  @mark.clear()
+  @mark.reserve(mark.size + 64)
+  @mark.extend(mark)
 }
 
 // Finds the first mark beyond the leaf that the walker's mark leads to, by this turn.
