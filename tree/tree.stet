@@ -157,7 +157,7 @@ pub simd fn Tree.put(edit self, mark: [u8], location: u32) -> u32? {
       rest = mark[turn.depth..]
       if view.has_room(spot, rest.size) {
         grown = found.insert(edit @leaves, spot, rest, tag_of(hash), location)
-        turn.node.set_child(edit @nodes, turn.slot, grown.link())
+        if grown != found { turn.node.set_child(edit @nodes, turn.slot, grown.link()) }
       } else if not @insert_or_make_room(stop, turn, spot, mark, location) {
         continue
       }
