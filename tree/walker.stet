@@ -1,8 +1,8 @@
 // Finds the mark that's next in either direction, and spells it out.
 //
-// A walker keeps no stack. It remembers its place in a leaf and the branch to that leaf, and goes
-// down from the root again on the few steps that lead further away. Once a mark has moved, it has
-// to be placed again by `seek` or `rewind` before its next step.
+// Most walks are short, so a seek remembers just its place in a leaf and the branch to that leaf.
+// The turns above are only looked up if a step leads further away. Once a mark has moved, the
+// walker has to be placed again by `seek` or `rewind` before its next step.
 
 import ./leaf { Leaf, Slot, is_leaf }
 import ./node { Node }
@@ -18,15 +18,22 @@ const short_scan = 10
 
 data Place { leaf: Leaf, slot: Slot, turn: Turn }
 
-// Each call that finds a mark returns its location, and leaves the mark here for the caller to
-// take. The walker has a place if that mark is in a leaf.
-pub type Walker { pub mark: List<u8> = [], place: Place? = none }
+pub type Walker {
+  // Each call that finds a mark returns its location, and leaves the mark here for the caller.
+  pub mark: List<u8> = [],
+  // That mark is in a leaf if there's a place, and otherwise ends at this node.
+  place: Place? = none,
+  node: Node = Node { at: 0 },
+  // The last few turns that lead to the walker's node, or to its leaf's. There may be none.
+  trail: List<Turn> = [],
+}
 
 pub fn Walker.new() -> Walker { Walker {} }
 
 // Finds the first mark in `direction`.
 pub fn Walker.rewind(edit self, tree: Tree, direction: Direction) -> u32? {
   @mark.clear()
+  @trail.clear()
   @enter_node(tree, Node.of(tree.nodes.link_at(root_link)), direction)
 }
 
@@ -40,6 +47,7 @@ pub simd fn Walker.seek(
 ) -> u32? {
   stop = tree.descend(target)
   @start_from(target)
+  @trail.clear()
   is_forward = direction == :forward
   match stop.ending {
     :leaf(leaf, turn) => {
@@ -67,14 +75,8 @@ pub simd fn Walker.seek(
       return view.location(slot)
     }
     :exact => {
-      if inclusive and stop.node.location(tree.nodes) is some(location) {
-        @place = none
-        return location
-      }
-
-      if is_forward and not stop.node.is_tip(tree.nodes) {
-        return @enter(tree, Turn { node: stop.node, slot: 0, depth: target.size }, direction)
-      }
+      if inclusive and stop.node.has_location(tree.nodes) { return @stop_at(tree, stop.node) }
+      return @leave_node(tree, stop.node, direction)
     }
     // Every mark under the node is on the same side of the target.
     :astray => if is_forward == (target[stop.depth..] < stop.node.path(tree.nodes)) {
@@ -88,8 +90,8 @@ pub simd fn Walker.seek(
 
 // Finds the mark beyond `current`, which is the last one that the walker found.
 pub simd fn Walker.step(edit self, tree: Tree, current: [u8], direction: Direction) -> u32? {
-  place = @place else return @seek(tree, current, direction, inclusive: false)
   @start_from(current)
+  place = @place else return @leave_node(tree, @node, direction)
   view = place.leaf.view(tree.leaves)
   slot = place.slot + direction.step
   if not 0 <= slot < view.count { return @leave_leaf(tree, place.turn, direction) }
@@ -147,11 +149,30 @@ fn Walker.leave_leaf(edit self, tree: Tree, turn: Turn, direction: Direction) ->
   }
 }
 
-// Finds the first mark beyond the leaf or the node that the walker's mark leads to.
+// Finds the first mark beyond the walker's, which ends where this node's path does.
+fn Walker.leave_node(edit self, tree: Tree, node: Node, direction: Direction) -> u32? {
+  if direction == :backward or node.is_tip(tree.nodes) { return @climb(tree, direction) }
+  @enter(tree, Turn { node, slot: 0, depth: @mark.size }, direction)
+}
+
+// Finds the first mark beyond the last node that the walker's mark leads to, which has no more.
 simd fn Walker.climb(edit self, tree: Tree, direction: Direction) -> u32? {
-  var lowest: Turn? = none
-  _ = tree.trace(@mark, turn => if has_more(tree, turn, direction) { lowest = turn })
-  @pass(tree, try lowest, direction)
+  turn = @retreat(tree, direction) else {
+    @trail.reserve(16)
+    _ = tree.trace(@mark, taken => @trail.push(taken))
+    return @pass(tree, try @retreat(tree, direction), direction)
+  }
+
+  @pass(tree, turn, direction)
+}
+
+// Goes back along the trail to the last turn that has more beyond it.
+fn Walker.retreat(edit self, tree: Tree, direction: Direction) -> Turn? {
+  while @trail.pop() is some(turn) {
+    if has_more(tree, turn, direction) { return turn }
+  }
+
+  none
 }
 
 // Whether a turn's node has a mark beyond that branch. Its own mark comes before all its branches.
@@ -166,9 +187,13 @@ inline fn has_more(tree: Tree, turn: Turn, direction: Direction) -> Bool {
 fn Walker.pass(edit self, tree: Tree, turn: Turn, direction: Direction) -> u32? {
   @mark.truncate(turn.depth)
   slot = turn.slot + direction.step
-  if slot >= 0 { return @enter(tree, Turn { ..turn, slot }, direction) }
+  if slot >= 0 { @enter(tree, Turn { ..turn, slot }, direction) } else { @stop_at(tree, turn.node) }
+}
+
+fn Walker.stop_at(edit self, tree: Tree, node: Node) -> u32? {
   @place = none
-  turn.node.location(tree.nodes)
+  @node = node
+  node.location(tree.nodes)
 }
 
 // Finds the first mark of a node, whose path comes next in the walker's mark.
@@ -176,7 +201,7 @@ fn Walker.enter_node(edit self, tree: Tree, node: Node, direction: Direction) ->
   if @open(tree, node, direction) is some(turn) {
     @enter(tree, turn, direction)
   } else {
-    node.location(tree.nodes)
+    @stop_at(tree, node)
   }
 }
 
@@ -195,7 +220,8 @@ simd fn Walker.enter(edit self, tree: Tree, first: Turn, direction: Direction) -
       return view.location(slot)
     }
 
-    turn = @open(tree, Node.of(child), direction) else return Node.of(child).location(tree.nodes)
+    @trail.push(turn)
+    turn = @open(tree, Node.of(child), direction) else return @stop_at(tree, Node.of(child))
   }
 }
 
@@ -203,7 +229,6 @@ simd fn Walker.enter(edit self, tree: Tree, first: Turn, direction: Direction) -
 // if that's its own.
 fn Walker.open(edit self, tree: Tree, node: Node, direction: Direction) -> Turn? {
   @mark.extend(node.path(tree.nodes))
-  @place = none
   is_forward = direction == :forward
   if node.is_tip(tree.nodes) or (is_forward and node.has_location(tree.nodes)) { return none }
   Turn { node, slot: if is_forward { 0 } else { node.count(tree.nodes) - 1 }, depth: @mark.size }
