@@ -422,8 +422,8 @@ fn Tree.finish_change(edit self, change: Change, hash: u64) {
   if @free_size() > @used_size() + free_allowance { @compact() }
 }
 
-// Copies the tree into new arenas with no gaps. Each node comes just before its children, and the
-// leaves are in order.
+// Copies the tree into new arenas with no gaps. The leaves are in order, and each node comes just
+// after those below it, as a loader would leave them.
 pub fn Tree.compact(edit self) {
   tested claim @free_size() == 0
 
@@ -432,22 +432,28 @@ pub fn Tree.compact(edit self) {
   nodes.bytes.reserve_exact(@nodes.used_size())
   leaves.bytes.reserve_exact(@leaves.used_size())
 
-  // Each of these is where the new nodes have a link that still points into an old arena.
-  var pending: List<Size> = [root_link]
-  nodes.set_link(root_link, @nodes.link_at(root_link))
-  while pending.pop() is some(at) {
-    link = nodes.link_at(at)
-    if is_leaf(link) {
-      nodes.set_link(at, Leaf.of(link).copy_to(@leaves, edit leaves).link())
-      continue
-    }
+  // The nodes on the way down, each with its next slot, and new links to their earlier children.
+  var open: List<(Node, Size)> = [(Node.of(@nodes.link_at(root_link)), 0)], links = List<Link>()
+  while open.pop() is some((node, slot)) {
+    if slot < node.count(@nodes) {
+      open.push((node, slot + 1))
+      child = node.child(@nodes, slot)
+      if is_leaf(child) {
+        links.push(Leaf.of(child).copy_to(@leaves, edit leaves).link())
+      } else {
+        open.push((Node.of(child), 0))
+      }
+    } else {
+      moved = Node { at: nodes.store(@nodes.bytes[node.at..][..node.size(@nodes)]) }
+      for earlier in reverse 0..slot {
+        moved.set_child(edit nodes, earlier, links.remove(links.size - 1))
+      }
 
-    node = Node.of(link)
-    moved = Node { at: nodes.store(@nodes.bytes[node.at..][..node.size(@nodes)]) }
-    nodes.set_link(at, moved.link())
-    for slot in reverse 0..moved.count(nodes) { pending.push(moved.link_at(nodes, slot)) }
+      links.push(moved.link())
+    }
   }
 
+  nodes.set_link(root_link, links[0])
   @nodes = nodes
   @leaves = leaves
   @version.record(:compacted, 0)

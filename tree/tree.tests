@@ -170,7 +170,7 @@ test "the tree stays sound as it fills and drains" (seed: u64, widest: u8, longe
   }
 }
 
-test "a built tree is sound, and has nothing free" (singles: List<Mark>, run: Run) {
+test "a built tree is sound, and already compact" (singles: List<Mark>, run: Run) {
   var marks = (singles.map(mark => mark.bytes()) + run.marks()).sorted()
   marks.dedup()
   var builder = Builder.new()
@@ -181,4 +181,8 @@ test "a built tree is sound, and has nothing free" (singles: List<Mark>, run: Ru
   built = builder.finish()
   built.expect_sound()
   expect built.free_size() == 0 and marks.all(mark => built.get(mark) == 1)
+
+  var packed = copy built
+  packed.compact()
+  expect packed.nodes.bytes == built.nodes.bytes and packed.leaves.bytes == built.leaves.bytes
 }
