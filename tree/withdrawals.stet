@@ -1,0 +1,131 @@
+// Removing marks, which joins leaves and paths again.
+
+part of tree
+
+// When a mark leaves a leaf of no more bytes than this, the leaf is joined to another if it can be.
+const sparse_size = 160
+
+// Removes a mark, and returns its location. If it wasn't there, no mark has moved.
+pub simd fn Tree.remove(edit self, mark: [u8]) -> u32? {
+  stop = @descend(mark)
+  hash = hash_of(mark)
+  var location: u32 = 0
+  match stop.ending {
+    :leaf(found, turn) => {
+      view = found.view(@leaves)
+      slot = try view.find(mark, turn.depth, tag_of(hash))
+      location = view.location(slot)
+      if view.count > 1 {
+        is_sparse = view.size() <= sparse_size
+        found.remove(edit @leaves, slot)
+        if is_sparse { @tidy(mark) }
+      } else {
+        found.free(edit @leaves)
+        @remove_branch(stop, turn.slot)
+        @tidy(mark)
+      }
+    }
+    :exact => {
+      location = try stop.node.location(@nodes)
+      @draft.open(edit @nodes, stop.node)
+      @draft.location = none
+      @write_draft(stop.link)
+      @tidy(mark)
+    }
+    :astray => return none
+  }
+
+  @size -= 1
+  @finish_change(:removed, hash)
+  location
+}
+
+fn Tree.remove_branch(edit self, parent: Stop, slot: Size) {
+  if parent.node.try_remove(edit @nodes, slot) { return }
+
+  @draft.open(edit @nodes, parent.node)
+  @draft.branches.remove(slot)
+  @write_draft(parent.link)
+}
+
+// After a mark has left, joins up what has become too small on the way to it, from the bottom up.
+fn Tree.tidy(edit self, mark: [u8]) {
+  hint.no_inline()
+  loop {
+    stop = @descend_carefully(mark)
+    if stop.ending is :leaf(_, turn) and @join_leaves(stop, turn) { continue }
+
+    is_empty = stop.node.is_tip(@nodes) and not stop.node.has_location(@nodes)
+    if stop.link == root_link {
+      if is_empty {
+        @draft.open(edit @nodes, stop.node)
+        @draft.path.clear()
+        @write_draft(root_link)
+      }
+
+      return
+    }
+
+    if is_empty {
+      @draft.open(edit @nodes, stop.node)
+      parent = @parent_of(stop, mark)
+      @remove_branch(parent, parent.node.slot_for(@nodes, mark[stop.depth]))
+    } else if not @replace_with_leaf(stop, mark) {
+      return
+    }
+  }
+}
+
+// Joins a leaf to one beside it. Returns false, and does nothing, if they'd be too large.
+fn Tree.join_leaves(edit self, stop: Stop, turn: Turn) -> Bool {
+  node = turn.node
+  for slot in max(turn.slot - 1, 0)..=turn.slot {
+    if not (node.leads_to_leaf(@nodes, slot) and node.leads_to_leaf(@nodes, slot + 1)) { continue }
+    (left, right) = (Leaf.of(node.child(@nodes, slot)), Leaf.of(node.child(@nodes, slot + 1)))
+    (low, high) = (left.view(@leaves), right.view(@leaves))
+    if not is_roomy(low.count + high.count, low.tails() + high.tails()) { continue }
+
+    @pile.absorb(edit @leaves, left, turn.depth)
+    @pile.absorb(edit @leaves, right, turn.depth)
+    node.set_child(edit @nodes, slot, @pile.store(edit @leaves, @pile.count()).child)
+    @remove_branch(stop, slot + 1)
+    return true
+  }
+
+  false
+}
+
+// Replaces a node and its only leaf, if it has one, with a leaf one level up. Returns false, and
+// does nothing, if the node has other branches or the leaf would be too large.
+fn Tree.replace_with_leaf(edit self, stop: Stop, mark: [u8]) -> Bool {
+  node = stop.node
+  only = if node.leads_to_leaf(@nodes, 0) { some(Leaf.of(node.child(@nodes, 0))) } else { none }
+  if node.count(@nodes) > Int(only is not none) { return false }
+
+  var count = Int(node.has_location(@nodes)), tails = node.path(@nodes).size
+  if only is some(found) {
+    count += found.view(@leaves).count
+    tails += found.view(@leaves).tails()
+  }
+
+  if not is_roomy(count, tails) { return false }
+
+  @draft.open(edit @nodes, node)
+  if @draft.location is some(location) {
+    own_mark = concat([mark[..stop.depth], @draft.path])
+    @pile.push(own_mark, stop.depth, tag_of(hash_of(own_mark)), location)
+  }
+
+  if only is some(found) {
+    @pile.absorb(edit @leaves, found, stop.depth + @draft.path.size)
+  }
+
+  if @draft.location is none { @pile.raise(@draft.path) }
+  @nodes.set_link(stop.link, @pile.store(edit @leaves, count).child)
+  true
+}
+
+// Whether a leaf of this size has enough room left that it won't soon be cut again.
+fn is_roomy(count: Int, tails: Int) -> Bool {
+  count <= max_count * 3 / 4 and tails <= max_tails * 3 / 4
+}
