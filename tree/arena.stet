@@ -53,6 +53,8 @@ pub fn Arena.allocate(edit self, size: Size) -> Size {
 
 // Copies `contents` into a block, and returns where that starts.
 pub fn Arena.store(edit self, contents: [u8]) -> Size {
+  require not contents.is_empty()
+
   at = @allocate(contents.size)
   @bytes[at..at + contents.size].copy_from(contents)
   at

@@ -48,6 +48,9 @@ pub inline fn Builder.add(edit self, mark: [u8], shared: Size, location: u32) {
   proved require shared == @latest.common_prefix(mark).size
   proved require @size == 0 or @latest[..] < mark
 
+  if shared < @lowest.depth { @close_below(shared) }
+  @latest.clear()
+  @latest.extend(mark)
   hash = hash_of(mark)
   @size += 1
   @version.record(:loaded, hash)
@@ -56,10 +59,7 @@ pub inline fn Builder.add(edit self, mark: [u8], shared: Size, location: u32) {
     return
   }
 
-  if shared < @lowest.depth { @close_below(shared) }
-  @latest.clear()
-  @latest.extend(mark)
-  @last_group = if shared == @lowest.depth { @pile.count() } else { @last_group }
+  if shared == @lowest.depth { @last_group = @pile.count() }
   @pile.push(mark, shared, tag_of(hash), location)
   if @pile.exceeds(usual_count, usual_tails) { @relieve_pile() }
 }

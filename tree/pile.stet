@@ -99,6 +99,8 @@ pub fn Pile.lower(edit self, depth: Size) -> u32? {
 
 // Moves the pile up, above a path that all its marks have just before its depth.
 pub fn Pile.raise(edit self, path: [u8]) {
+  require path.size <= @depth()
+
   @entries[0].shared -= path.size
   @entries[0].tail_size += path.size
   @records.replace_range(0, 0, path)
