@@ -40,13 +40,9 @@ pub simd fn Cursor.previous(edit self, index: Index) -> Location? { @step(index.
 // Most steps go to a neighbor in the same leaf that's plainly in the range, and just edit the mark.
 inline fn Cursor.step(edit self, tree: Tree, direction: Direction) -> Location? {
   // No book outside the range is ever returned, and finding nothing doesn't lose the place.
-  tested claim if result is none {
-    @mark == old @mark and @anchor == old @anchor
-  } else {
-    @range.has(@mark)
-  }
-
-  tested claim identical(@range, old @range)
+  tested claim if result is not none { @range.has(@mark) }
+  claim if result is none { @mark == old @mark and @anchor == old @anchor }
+  claim identical(@range, old @range)
 
   if @walker_version == tree.version
       and @walker.step_nearby(tree, edit @mark, direction, @settling_size) is some(location) {
@@ -57,6 +53,14 @@ inline fn Cursor.step(edit self, tree: Tree, direction: Direction) -> Location? 
 }
 
 simd fn Cursor.step_and_check(edit self, tree: Tree, direction: Direction) -> Location? {
+  claim if result is none {
+    @mark == old @mark and @anchor == old @anchor
+  } else {
+    @range.has(@mark)
+  }
+
+  claim identical(@range, old @range)
+
   hint.no_inline()
   found = if @walker_version == tree.version {
     @walker.step(tree, @mark, direction)

@@ -16,17 +16,17 @@ pub type Loader { builder: Builder, max_bytes: MaxBytes }
 
 // `max_bytes` applies while loading, and to the finished index.
 pub fn Loader.new(max_bytes: MaxBytes = most_bytes) -> Loader {
-  tested claim result.builder.size == 0
+  claim result.builder.size == 0
 
   Loader { builder: Builder.new(), max_bytes }
 }
 
 // Adds a mark that comes after all the earlier ones. If it's refused, loading can carry on.
 pub fn Loader.add(edit self, mark: [u8], location: Location) fails OutOfOrder | Full {
-  tested claim (fails OutOfOrder(_)) == (old @builder.size > 0 and mark <= old @builder.latest[..])
-  tested claim if fails Full(_) { old @builder.used_size() + mark.size > @max_bytes }
-  tested claim if fails { identical(self, old self) }
-  tested claim if succeeds {
+  claim (fails OutOfOrder(_)) == (old @builder.size > 0 and mark <= old @builder.latest[..])
+  claim if fails Full(_) { old @builder.used_size() + mark.size > @max_bytes }
+  claim if fails { identical(self, old self) }
+  claim if succeeds {
     @builder.latest == mark and @builder.size == old @builder.size + 1
   }
 

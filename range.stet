@@ -65,7 +65,7 @@ pub fn Range.has(self, mark: [u8]) -> Bool {
 // If the range has a mark, returns how many of its first bytes settle that: the range has every
 // mark that starts with them too. That can be one more than the mark has.
 pub fn Range.settling_size(self, mark: [u8]) -> Size? {
-  tested claim (result is not none) == @has(mark)
+  claim (result is not none) == @has(mark)
 
   low = common_size(@start, mark)
   if low < @start.size and (low == mark.size or mark[low] < @start[low]) { return none }

@@ -49,9 +49,8 @@ pub fn Index.get(self, mark: [u8]) -> Location? { @tree.get(mark) }
 // Records that a book has arrived or moved. Returns where it was before, if it was in the index.
 pub fn Index.put(edit self, mark: [u8], location: Location) -> ignorable Location? fails Full {
   // A book that's already there can always be moved.
-  tested claim fails
-    == ((old self).get(mark) is none and old @memory().used + mark.size > @max_bytes)
-  tested claim if fails { identical(self, old self) }
+  claim fails == ((old self).get(mark) is none and old @memory().used + mark.size > @max_bytes)
+  claim if fails { identical(self, old self) }
 
   if @memory().used + mark.size > @max_bytes and @get(mark) is none {
     fail Full { max_bytes: @max_bytes }

@@ -148,7 +148,7 @@ fn Tree.write_draft(edit self, link: Size) {
 // A free block only serves its own size class, so free blocks pile up if books leave for good, or
 // if the sizes drift. Compacting copies fewer bytes than were freed, so its cost is amortized.
 fn Tree.finish_change(edit self, change: Change, hash: u64) {
-  tested claim @free_size() <= @used_size() + free_allowance
+  claim @free_size() <= @used_size() + free_allowance
 
   @version.record(change, hash)
   if @free_size() > @used_size() + free_allowance { @compact() }
@@ -157,7 +157,7 @@ fn Tree.finish_change(edit self, change: Change, hash: u64) {
 // Copies the tree into new arenas with no gaps. The leaves are in order, and each node comes just
 // after those below it, as a loader would leave them.
 pub fn Tree.compact(edit self) {
-  tested claim @free_size() == 0
+  claim @free_size() == 0
 
   hint.no_inline()
   var nodes = Arena.new(), leaves = Arena.new()

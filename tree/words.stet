@@ -17,7 +17,7 @@ pub inline fn common_bytes(a: u64, b: u64) -> Size { (a ^ b).trailing_zeros() >>
 
 // How many bytes two marks have in common before they first differ, or one of them ends.
 pub inline fn common_size(a: [u8], b: [u8]) -> Size {
-  tested claim result == a.common_prefix(b).size
+  claim result == a.common_prefix(b).size
 
   limit = min(a.size, b.size)
   if limit < 16 { return a.common_prefix(b).size }
