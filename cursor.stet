@@ -61,7 +61,6 @@ simd fn Cursor.step_and_check(edit self, tree: Tree, direction: Direction) -> Lo
 
   claim identical(@range, old @range)
 
-  hint.no_inline()
   found = if @walker_version == tree.version {
     @walker.step(tree, @mark, direction)
   } else {

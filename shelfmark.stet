@@ -7,7 +7,6 @@ pub module
 
 part cursor, loader
 
-import hint
 import ./range
 import ./tree/builder { Builder }
 import ./tree/tree { Tree }

@@ -46,7 +46,6 @@ fn Tree.insert_or_make_room(
   mark: [u8],
   location: u32,
 ) -> Bool {
-  hint.no_inline()
   rest = mark[turn.depth..]
   @pile.absorb(edit @leaves, Leaf.of(turn.node.child(@nodes, turn.slot)), turn.depth)
 
@@ -83,7 +82,6 @@ fn Tree.insert_or_make_room(
 // Handles a new mark that doesn't lead to a leaf. Returns true if it added the mark, and false if
 // it only made a leaf cover it, so that the caller has to try again.
 fn Tree.insert_at_node(edit self, stop: Stop, mark: [u8], location: u32) -> Bool {
-  hint.no_inline()
   rest = mark[stop.depth..]
   matched = stop.node.path(@nodes).common_prefix(rest).size
   if matched == 0 and stop.link != root_link {

@@ -5,7 +5,6 @@
 // to the latest mark can still get branches. The others are finished, so each node and leaf is
 // written once, at its final size, and nothing is searched for or freed.
 
-import hint
 import ./arena { Arena, Link }
 import ./leaf { leaf_size, max_count, max_tails, tag_of }
 import ./node { Branch, Node }
@@ -66,7 +65,6 @@ pub inline fn Builder.add(edit self, mark: [u8], shared: Size, location: u32) {
 
 // Takes marks off the pile until the rest fit in a leaf. All but the last already did.
 fn Builder.relieve_pile(edit self) {
-  hint.no_inline()
   loop {
     if @last_group > 0 {
       @branches.push(@pile.store(edit @leaves, @last_group))
@@ -100,7 +98,6 @@ pub fn Builder.finish(take self) -> Tree {
 // Empties the pile. Then finishes the nodes that reach past `depth`, and makes each a branch of the
 // one above it.
 fn Builder.close_below(edit self, depth: Size) {
-  hint.no_inline()
   if @pile.count() > 0 { @branches.push(@pile.store(edit @leaves, @pile.count())) }
   while @lowest.depth > depth {
     // If the next mark leaves partway along this node's path, a new parent goes there.

@@ -2,7 +2,6 @@
 
 part arrivals, withdrawals
 
-import hint
 import ./arena { Arena, Link }
 import ./draft { Draft }
 import ./leaf { Leaf, Spot, is_leaf, max_count, max_tails, tag_of }
@@ -98,7 +97,6 @@ pub inline fn Tree.descend(self, mark: [u8]) -> Stop {
 }
 
 simd fn Tree.descend_carefully(self, mark: [u8]) -> Stop {
-  hint.no_inline()
   @trace(mark, _ => {})
 }
 
@@ -159,7 +157,6 @@ fn Tree.finish_change(edit self, change: Change, hash: u64) {
 pub fn Tree.compact(edit self) {
   claim @free_size() == 0
 
-  hint.no_inline()
   var nodes = Arena.new(), leaves = Arena.new()
   nodes.bytes.reserve_exact(@nodes.used_size())
   leaves.bytes.reserve_exact(@leaves.used_size())

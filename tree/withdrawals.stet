@@ -50,7 +50,6 @@ fn Tree.remove_branch(edit self, parent: Stop, slot: Size) {
 
 // After a mark has left, joins up what has become too small on the way to it, from the bottom up.
 fn Tree.tidy(edit self, mark: [u8]) {
-  hint.no_inline()
   loop {
     stop = @descend_carefully(mark)
     if stop.ending is :leaf(_, turn) and @join_leaves(stop, turn) { continue }
