@@ -4,6 +4,7 @@
 - **What is a location?** The spec doesn't say. It's a 32-bit number here, such as a bin's, and any value is allowed.
 - **Does "between two shelf marks" include them?** `Range.between` includes both. `Range.half_open` leaves out the second.
 - **Does a cursor see a book that arrives while it's walking?** The spec only speaks of books that stayed. Here it sees one that arrives ahead of its last mark, and not one that arrives behind.
+- **May a leaf hold more than one mark?** The spec leaves node layouts and how keys are stored to the builder. Here a leaf packs up to 64, under inner nodes of four sizes with compressed paths, so an index of a few books is one node and one leaf.
 
 ## Rules that must always hold
 1. A lookup gives the location that the book was last put at, and nothing for a book that isn't there, even when one mark is a prefix of another.
@@ -11,11 +12,12 @@
 3. A cursor that outlives a change carries on from its last mark. It never repeats or skips a book that stayed.
 4. An index that was loaded in bulk answers like one that was filled a book at a time.
 5. A mark that's refused changes nothing.
-6. Memory follows the books that are there: nodes grow and shrink, no chain of single children is left, and freed nodes are used again.
+6. Memory follows the books that are there: nodes grow and shrink, small leaves are joined, no chain of single children is left, and freed blocks are used again.
 
 ## Other rules that a user would notice
 - The empty string is a mark like any other.
 - A cursor that turns around doesn't return its last book again. That's so even after it has run off the end, since it stays at its last mark.
 - A cursor can be used with a copy of its index, or a reloaded one, and resumes from its last mark there too. It tells indexes apart by a 64-bit digest of their changes, which isn't meant to withstand marks crafted to collide.
 - A loader refuses a repeated mark, and doesn't choose between its locations. It can carry on after any refusal.
-- A full index still lets books move and leave. `max_bytes` is compared with the bytes in use plus the new mark's size, so node overhead can take an index a little past it, and freed nodes don't count.
+- A full index still lets books move and leave. `max_bytes` is compared with the bytes in use plus the new mark's size, so node overhead can take an index a little past it, and free bytes don't count.
+- `memory().free` includes the room that withdrawals have left inside leaves. Neither count includes a fixed 4 KiB or so that every index has.

@@ -10,4 +10,4 @@ grep -q '^10000000 mixed operations: ' tmp/five_million.txt
 grep -q '^stocktake: ' tmp/five_million.txt
 
 # Each phase takes seconds, even on a slow machine, and leaves the bytes per mark low.
-sed 's/.*: //' tmp/five_million.txt | awk '$1 > 30000 || $5 > 19 { exit 1 }'
+sed 's/.*: //' tmp/five_million.txt | awk '$1 > 30000 || $5 > 18 { exit 1 }'
