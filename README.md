@@ -60,10 +60,9 @@ The bytes include the mark itself, its location and what's free. `compact` bring
 **Proved,** for calls that return:
 - Each kind of range holds exactly the marks that it says, so a prefix's holds just those that start with it.
 - `put` refuses a mark exactly when `get` doesn't find it and its size and the bytes in use exceed `max_bytes`. A loader refuses a mark as out of order exactly when it doesn't come after the last one accepted. A refusal changes nothing.
-- A cursor's step that compares its mark with the range never returns one that's outside it. That leaves out the quick steps below.
-- A cursor's step that finds nothing leaves its mark as it was.
+- A cursor never returns a mark outside its range, and a step that finds nothing leaves its mark as it was.
 - A block's size class is large enough for it, and the kind chosen for a node is the smallest that holds its branches.
 
 **Checked on every call:** a change that leaves more free bytes than used ones, plus 64 KiB, compacts the index. Reads and writes in the lists of bytes are bounds-checked, so a bug there could panic.
 
-**Only tested:** the tree itself, and that a cursor's quick steps stay in its range. Those go to a neighbor in the same leaf that has enough of the last mark to need no comparison. Lookups, scans, loading and cursors that outlive changes are compared with a plain sorted list, over generated changes, and at five million marks by test/five_million.sh. Other tests check that nodes grow, shrink, merge and are reused, that leaves are cut and joined, and that no block is leaked.
+**Only tested:** the tree itself. Lookups, scans, loading and cursors that outlive changes are compared with a plain sorted list, over generated changes, and at five million marks by test/five_million.sh. Other tests check that nodes grow, shrink, merge and are reused, that leaves are cut and joined, and that no block is leaked.

@@ -17,6 +17,7 @@ pub type Cursor {
   // While the walker is at the mark, the range has any that shares this many bytes with it.
   settling_size: Size = 0,
 }
+  claim @walker_version is none or @range.settling_size(@mark) == @settling_size
 
 // A new cursor's `next` returns the first book in the range, and its `previous` the last.
 pub fn Cursor.new(take range: Range = Range.all()) -> Cursor { Cursor { range } }
@@ -40,12 +41,20 @@ pub simd fn Cursor.previous(edit self, index: Index) -> Location? { @step(index.
 // Most steps go to a neighbor in the same leaf that's plainly in the range, and just edit the mark.
 inline fn Cursor.step(edit self, tree: Tree, direction: Direction) -> Location? {
   // No book outside the range is ever returned, and finding nothing doesn't lose the place.
-  tested claim if result is not none { @range.has(@mark) }
-  claim if result is none { @mark == old @mark and @anchor == old @anchor }
+  claim if result is none {
+    @mark == old @mark and @anchor == old @anchor
+  } else {
+    @range.has(@mark)
+  }
+
   claim identical(@range, old @range)
 
   if @walker_version == tree.version
       and @walker.step_nearby(tree, edit @mark, direction, @settling_size) is some(location) {
+    prove @range.settling_size(@mark) == @settling_size and @range.has(@mark) by {
+      range.settles_alike(@range, old @mark, @mark, @settling_size)
+    }
+
     return location
   }
 

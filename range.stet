@@ -106,3 +106,20 @@ proof fn raised_end(prefix: [u8], end: [u8], raised: Int, mark: [u8]) {
     less_past(mark, end, raised + 1)
   }
 }
+
+// A mark that starts with the bytes that settle another is in the range too, by the same bytes.
+pub proof fn settles_alike(range: Range, mark: [u8], other: [u8], size: Size) {
+  require range.settling_size(mark) == size
+  require size <= mark.size, size <= other.size, other[..size] == mark[..size]
+  claim range.settling_size(other) == size, range.has(other)
+
+  forks_alike(range.start, mark, other, size)
+  if range.end is some(end) { forks_alike(end, mark, other, size) }
+}
+
+// Two marks that agree past where one of them leaves a bound, both leave it there.
+proof fn forks_alike(bound: [u8], mark: [u8], other: [u8], size: Size) {
+  require size <= mark.size, size <= other.size, other[..size] == mark[..size]
+  require min(bound.common_prefix(mark).size + 1, bound.size) <= size
+  claim bound.common_prefix(other).size == bound.common_prefix(mark).size
+}

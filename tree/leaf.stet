@@ -203,9 +203,16 @@ const row_size = 32
 
 // Changes `mark` to a slot's, given that it already has the first `known` bytes past the depth.
 pub inline fn View.spell(self, slot: Slot, edit mark: List<u8>, depth: Size, known: u8) {
+  spec kept = depth + known
+
+  require depth + known <= mark.size, known <= Int(@shared(slot)) + @tail_size(slot)
+  claim kept <= mark.size and mark[..kept] == (old mark)[..kept]
+
   size = @shared(slot) + @tail_size(slot)
   mark.truncate(depth + known)
   for first in Int(known)..size by row_size {
+    invariant kept <= mark.size and mark[..kept] == (old mark)[..kept]
+
     // Each source fills the lanes that come before the last one's tail.
     var source = slot, row = [u8(0); row_size]
     row.copy_from(@row_of(slot, first))
@@ -231,6 +238,11 @@ inline fn View.row_of(self, slot: Slot, first: Size) -> [u8] {
 
 // Changes `mark` to a slot's, given that it already has all the bytes before the tail.
 pub inline fn View.spell_tail(self, slot: Slot, edit mark: List<u8>, depth: Size) {
+  spec kept = depth + @shared(slot)
+
+  require depth + @shared(slot) <= mark.size
+  claim kept <= mark.size and mark[..kept] == (old mark)[..kept]
+
   (start, size) = (depth + @shared(slot), @tail_size(slot))
   tail = @bytes[@record_at(slot)..]
   mark.truncate(start)

@@ -110,6 +110,14 @@ pub inline fn Walker.step_nearby(
   direction: Direction,
   min_shared: Size,
 ) -> u32? {
+  claim if result is none {
+    current == old current
+  } else {
+    min_shared <= (old current).size
+      and min_shared <= current.size
+      and current[..min_shared] == (old current)[..min_shared]
+  }
+
   edit place = @place else return none
   view = place.leaf.view(tree.leaves)
   slot = place.slot + direction.step
