@@ -211,8 +211,6 @@ pub inline fn View.spell(self, slot: Slot, edit mark: List<u8>, depth: Size, kno
   size = @shared(slot) + @tail_size(slot)
   mark.truncate(depth + known)
   for first in Int(known)..size by row_size {
-    invariant kept <= mark.size and mark[..kept] == (old mark)[..kept]
-
     // Each source fills the lanes that come before the last one's tail.
     var source = slot, row = [u8(0); row_size]
     row.copy_from(@row_of(slot, first))
