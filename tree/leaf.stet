@@ -53,7 +53,7 @@ pub inline fn leaf_size(count: Size, tails: Size) -> Size {
 
 // Stores a leaf, whose depth is what the first entry shares.
 pub fn Leaf.store(edit arena: Arena, entries: [Entry], records: [u8]) -> Leaf {
-  require 1 <= entries.size <= max_count
+  require 1 <= entries.size <= max_count, records.size > entries.size * location_size
 
   count = entries.size
   size = leaf_size(count, records.size - count * location_size)
