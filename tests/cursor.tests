@@ -1,4 +1,4 @@
-import shelfmark { Cursor, Index, Range }
+import shelfmark { Cursor, Index, Loader, Range }
 
 fn index_of(marks: [Str]) -> Index {
   var index = Index.new()
@@ -77,4 +77,29 @@ test "a cursor resumes in another index that has had as many changes" {
   var cursor = Cursor.new()
   expect next_mark(edit cursor, index_of(["A", "B", "C"])) == "A"
   expect rest(cursor, index_of(["AA long mark", "AB", "0"])) == ["AA long mark", "AB"]
+}
+
+// These marks all have one hash, since their first word cancels a salt and so hides the second.
+fn colliding(letter: Str) -> List<u8> {
+  concat([[0x44, 0x73, 0x70, 0x03, 0x2e, 0x8a, 0x19, 0x13], letter.repeat(8), "zzzzzzzz"])
+}
+
+test "a cursor resumes in a copy whose marks have the same hashes" {
+  var index = Index.new(), cursor = Cursor.new()
+  index.put(colliding("c"), 3)
+  index.put(colliding("e"), 5)
+  var other = copy index
+  index.put(colliding("a"), 1)
+  other.put(colliding("f"), 6)
+  expect cursor.next(index) == 1 and cursor.next(index) == 3
+  expect cursor.next(other) == 5 and cursor.mark == colliding("e")
+}
+
+test "a cursor resumes in a loaded index whose marks have the same hashes" {
+  var first = Loader.new(), second = Loader.new(), cursor = Cursor.new()
+  for letter in ["a", "c", "e"] { first.add(colliding(letter), 1) }
+  for letter in ["c", "e", "f"] { second.add(colliding(letter), 1) }
+  (index, other) = (first.finish(), second.finish())
+  for _ in 0..2 { _ = cursor.next(index) }
+  expect cursor.next(other) == 1 and cursor.mark == colliding("e")
 }

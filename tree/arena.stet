@@ -31,6 +31,9 @@ pub type Arena {
 
 pub fn Arena.new() -> Arena { Arena {} }
 
+// All the blocks, whether they're free or not.
+pub fn Arena.blocks(self) -> [u8] { @bytes[..@bytes.size - reach] }
+
 pub fn Arena.used_size(self) -> Int { @bytes.size - reach - @free_size }
 
 // The size of the block that's given out for `size` bytes.

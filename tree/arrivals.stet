@@ -6,10 +6,10 @@ part of tree
 pub simd fn Tree.put(edit self, mark: [u8], location: u32) -> u32? {
   loop {
     stop = @descend(mark)
-    hash = hash_of(mark)
+    tag = tag_of(hash_of(mark))
     if stop.ending is :leaf(found, turn) {
       view = found.view(@leaves)
-      if view.find(mark, turn.depth, tag_of(hash)) is some(slot) {
+      if view.find(mark, turn.depth, tag) is some(slot) {
         previous = view.location(slot)
         found.set_location(edit @leaves, slot, location)
         return previous
@@ -18,7 +18,7 @@ pub simd fn Tree.put(edit self, mark: [u8], location: u32) -> u32? {
       spot = view.search(mark, turn.depth)
       rest = mark[turn.depth..]
       if view.has_room(spot, rest.size) {
-        grown = found.insert(edit @leaves, spot, rest, tag_of(hash), location)
+        grown = found.insert(edit @leaves, spot, rest, tag, location)
         if grown != found { turn.node.set_child(edit @nodes, turn.slot, grown.link()) }
       } else if not @insert_or_make_room(stop, turn, spot, mark, location) {
         continue
@@ -31,7 +31,7 @@ pub simd fn Tree.put(edit self, mark: [u8], location: u32) -> u32? {
     }
 
     @size += 1
-    @finish_change(:inserted, hash)
+    @finish_change(:inserted, mark)
     return none
   }
 }

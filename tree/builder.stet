@@ -10,7 +10,6 @@ import ./leaf { leaf_size, max_count, max_tails, tag_of }
 import ./node { Branch, Node }
 import ./pile { Pile }
 import ./tree { Tree }
-import ./version { Version }
 import ./words { hash_of }
 
 // Leaves get this full where there's a choice, so that the first arrivals don't split them all.
@@ -26,7 +25,6 @@ pub type Builder {
   leaves: Arena = Arena.new(),
   pub readonly size: Size = 0,
   pub readonly latest: List<u8> = [],
-  version: Version = Version.initial(),
   // The lowest open node, whose depth is the pile's, and the others from the root down.
   lowest: OpenNode = OpenNode { depth: 0, first_branch: 0 },
   higher: List<OpenNode> = [],
@@ -50,16 +48,14 @@ pub inline fn Builder.add(edit self, mark: [u8], shared: Size, location: u32) {
   if shared < @lowest.depth { @close_below(shared) }
   @latest.clear()
   @latest.extend(mark)
-  hash = hash_of(mark)
   @size += 1
-  @version.record(:loaded, hash)
   if mark.is_empty() {
     @lowest.location = location
     return
   }
 
   if shared == @lowest.depth { @last_group = @pile.count() }
-  @pile.push(mark, shared, tag_of(hash), location)
+  @pile.push(mark, shared, tag_of(hash_of(mark)), location)
   if @pile.exceeds(usual_count, usual_tails) { @relieve_pile() }
 }
 
@@ -92,7 +88,7 @@ pub fn Builder.finish(take self) -> Tree {
 
   builder.close_below(depth)
   root = builder.write_lowest(0)
-  Tree.of(take builder.nodes, take builder.leaves, root, builder.size, builder.version)
+  Tree.of(take builder.nodes, take builder.leaves, root, builder.size)
 }
 
 // Empties the pile. Then finishes the nodes that reach past `depth`, and makes each a branch of the

@@ -32,20 +32,14 @@ pub type Tree {
 pub fn Tree.new() -> Tree {
   var nodes = Arena.new()
   root = Node.store(edit nodes, [], none, [])
-  Tree.of(nodes, Arena.new(), root.link(), 0, Version.initial())
+  Tree.of(nodes, Arena.new(), root.link(), 0)
 }
 
 // The tree that's already laid out in these arenas, with `size` marks.
-pub fn Tree.of(
-  take nodes: Arena,
-  take leaves: Arena,
-  root: Link,
-  size: Size,
-  version: Version,
-) -> Tree {
-  var tree = Tree { nodes, leaves, size, version }
-  tree.nodes.set_link(root_link, root)
-  tree
+pub fn Tree.of(take nodes: Arena, take leaves: Arena, root: Link, size: Size) -> Tree {
+  nodes.set_link(root_link, root)
+  version = Version.of(nodes.blocks(), leaves.blocks())
+  Tree { nodes, leaves, size, version }
 }
 
 pub fn Tree.used_size(self) -> Int { @nodes.used_size() + @leaves.used_size() }
@@ -145,10 +139,10 @@ fn Tree.write_draft(edit self, link: Size) {
 
 // A free block only serves its own size class, so free blocks pile up if books leave for good, or
 // if the sizes drift. Compacting copies fewer bytes than were freed, so its cost is amortized.
-fn Tree.finish_change(edit self, change: Change, hash: u64) {
+fn Tree.finish_change(edit self, change: Change, mark: [u8]) {
   claim @free_size() <= @used_size() + free_allowance
 
-  @version.record(change, hash)
+  @version.record(change, mark)
   if @free_size() > @used_size() + free_allowance { @compact() }
 }
 
@@ -185,5 +179,5 @@ pub fn Tree.compact(edit self) {
   nodes.set_link(root_link, links[0])
   @nodes = nodes
   @leaves = leaves
-  @version.record(:compacted, 0)
+  @version.record(:compacted, [])
 }

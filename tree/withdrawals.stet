@@ -8,12 +8,12 @@ const sparse_size = 160
 // Removes a mark, and returns its location. If it wasn't there, no mark has moved.
 pub simd fn Tree.remove(edit self, mark: [u8]) -> u32? {
   stop = @descend(mark)
-  hash = hash_of(mark)
+  tag = tag_of(hash_of(mark))
   var location: u32 = 0
   match stop.ending {
     :leaf(found, turn) => {
       view = found.view(@leaves)
-      slot = try view.find(mark, turn.depth, tag_of(hash))
+      slot = try view.find(mark, turn.depth, tag)
       location = view.location(slot)
       if view.count > 1 {
         is_sparse = view.size() <= sparse_size
@@ -36,7 +36,7 @@ pub simd fn Tree.remove(edit self, mark: [u8]) -> u32? {
   }
 
   @size -= 1
-  @finish_change(:removed, hash)
+  @finish_change(:removed, mark)
   location
 }
 
