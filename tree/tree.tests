@@ -138,6 +138,27 @@ test "leaves join up as books leave, and the nodes above them go" {
   expect tree.root().count(tree.nodes) == 1 and tree.root().leads_to_leaf(tree.nodes, 0)
 }
 
+test "leaves are joined when long marks leave them nearly empty" {
+  var tree = Tree.new()
+  for mark in [copy "A".bytes, lone("A", 200), copy "B".bytes, lone("B", 200)] {
+    _ = tree.put(mark, 1)
+  }
+
+  expect tree.root().count(tree.nodes) == 2
+  for start in ["A", "B"] { expect tree.remove(lone(start, 200)) == 1 }
+  expect tree.root().count(tree.nodes) == 1
+  tree.expect_sound()
+}
+
+test "a chain of prefixes goes back into a leaf once that has room" {
+  var tree = Tree.new()
+  for size in 1..=80 { _ = tree.put(lone("", size), 1) }
+  expect not tree.root().leads_to_leaf(tree.nodes, 0)
+  for size in 41..=80 { expect tree.remove(lone("", size)) == 1 }
+  expect tree.root().leads_to_leaf(tree.nodes, 0)
+  tree.expect_sound()
+}
+
 test "books that come and go reuse the same nodes" {
   var tree = Tree.new(), sizes = List<Size>()
   for _ in 0..4 {

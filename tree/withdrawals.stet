@@ -2,7 +2,7 @@
 
 part of tree
 
-// When a mark leaves a leaf of no more bytes than this, the leaf is joined to another if it can be.
+// A leaf that a withdrawal leaves with no more bytes than this is joined to another, if it can be.
 const sparse_size = 160
 
 // Removes a mark, and returns its location. If it wasn't there, no mark has moved.
@@ -16,9 +16,11 @@ pub simd fn Tree.remove(edit self, mark: [u8]) -> u32? {
       slot = try view.find(mark, turn.depth, tag)
       location = view.location(slot)
       if view.count > 1 {
-        is_sparse = view.size() <= sparse_size
         found.remove(edit @leaves, slot)
-        if is_sparse { @tidy(mark) }
+
+        // A node that only has this leaf may now fit in it.
+        is_sparse = found.view(@leaves).size() <= sparse_size
+        if is_sparse or turn.node.count(@nodes) == 1 { @tidy(mark) }
       } else {
         found.free(edit @leaves)
         @remove_branch(stop, turn.slot)
