@@ -16,15 +16,18 @@ pub type Loader { builder: Builder, max_bytes: MaxBytes }
 
 // `max_bytes` applies while loading, and to the finished index.
 pub fn Loader.new(max_bytes: MaxBytes = most_bytes) -> Loader {
-  claim result.builder.size == 0
+  claim result.builder.size == 0, result.max_bytes == max_bytes
 
   Loader { builder: Builder.new(), max_bytes }
 }
 
 // Adds a mark that comes after all the earlier ones. If it's refused, loading can carry on.
 pub fn Loader.add(edit self, mark: [u8], location: Location) fails OutOfOrder | Full {
-  claim (fails OutOfOrder(_)) == (old @builder.size > 0 and mark <= old @builder.latest[..])
-  claim if fails Full(_) { old @builder.used_size() + mark.size > @max_bytes }
+  spec is_in_order = old @builder.size == 0 or old @builder.latest[..] < mark
+
+  claim (fails OutOfOrder(_)) == not is_in_order
+  claim (fails Full(_)) == (is_in_order and old @builder.used_size() + mark.size > @max_bytes)
+  claim @max_bytes == old @max_bytes
   claim if fails { identical(self, old self) }
   claim if succeeds {
     @builder.latest == mark and @builder.size == old @builder.size + 1
@@ -42,5 +45,7 @@ pub fn Loader.add(edit self, mark: [u8], location: Location) fails OutOfOrder | 
 }
 
 pub fn Loader.finish(take self) -> Index {
+  claim result.size() == old @builder.size, result.max_bytes == old @max_bytes
+
   Index { max_bytes: @max_bytes, tree: (take @builder).finish() }
 }

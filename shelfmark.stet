@@ -35,8 +35,11 @@ Full is Shown {
 }
 
 pub type Index { tree: Tree, max_bytes: MaxBytes }
+  claim every method { @max_bytes == old @max_bytes }
 
 pub fn Index.new(max_bytes: MaxBytes = most_bytes) -> Index {
+  claim result.size() == 0, result.max_bytes == max_bytes
+
   Index { tree: Tree.new(), max_bytes }
 }
 

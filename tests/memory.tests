@@ -54,3 +54,22 @@ test "a loader keeps to its limit, and passes it on" {
 }
 
 expect "{Full { max_bytes: 9 }}" == "the index has no room for the mark within max_bytes (9)"
+
+// A chain of prefixes is the hardest case, since each mark takes a node for just one more byte.
+test "a loader stops near its limit, whatever the marks are like" {
+  (max_bytes, kind) = (each(2000, 20_000), each(0..4))
+  var loader = Loader.new(max_bytes)
+  for n in 0..max_bytes {
+    mark = match kind {
+      0 => n.zero_pad(5)
+      1 => n.zero_pad(5).pad_end(300, 'x')
+      2 => "x".repeat(n)
+      else => "x".repeat(n) + "a"
+    }
+
+    loader.add(mark, 1) catch Full(_) { break }
+  }
+
+  // An unfinished node is counted as 48 bytes, and can turn out to take 32.
+  expect max_bytes * 2 / 3 <= loader.finish().memory().used <= max_bytes * 5 / 4
+}

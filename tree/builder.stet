@@ -16,6 +16,9 @@ import ./words { hash_of }
 const usual_count = max_count * 7 / 8
 const usual_tails = max_tails * 7 / 8
 
+// The block of a node with a location and up to four branches.
+const small_node_size = 48
+
 // An unfinished node. Its path ends `depth` bytes into the latest mark, and its finished children
 // are the builder's branches from `first_branch` on.
 data OpenNode { depth: Size, location: u32? = none, first_branch: Size }
@@ -35,9 +38,10 @@ pub type Builder {
 
 pub fn Builder.new() -> Builder { Builder {} }
 
-// The bytes in finished nodes and leaves, in the pile, and in the paths of the open nodes.
+// The bytes in finished nodes and leaves, and about as many as the pile and open nodes will take.
 pub fn Builder.used_size(self) -> Int {
-  @nodes.used_size() + @leaves.used_size() + leaf_size(@pile.count(), @pile.tails()) + @lowest.depth
+  open = @higher.size * small_node_size + @lowest.depth
+  @nodes.used_size() + @leaves.used_size() + leaf_size(@pile.count(), @pile.tails()) + open
 }
 
 // Adds a mark that comes after the latest, and has exactly `shared` bytes in common with it.
@@ -77,6 +81,8 @@ fn Builder.relieve_pile(edit self) {
 }
 
 pub fn Builder.finish(take self) -> Tree {
+  claim result.size == old @size
+
   var builder = take self
 
   // A root that would only lead to another node is left out.
