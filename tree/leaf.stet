@@ -13,7 +13,7 @@
 
 import masks
 import ./arena { Arena, Link, block_size, link_to, reach, target_of, unit_size }
-import ./words { common_bytes, word_at, word_size }
+import ./words { common_with, word_size }
 
 // A vector's worth of marks, and as many bytes of tails as `starts` can count.
 pub const max_count = 64
@@ -128,7 +128,7 @@ inline fn View.match_tail(self, slot: Slot, mark: [u8], at: Size, limit: Size) -
   record = @record_at(slot)
   var matched: Size = 0
   loop {
-    same = common_bytes(@bytes.load_le64(record + matched), word_at(mark, at + matched))
+    same = common_with(@bytes, record + matched, mark, at + matched)
     matched += same
     if matched >= limit { return limit }
     if same < word_size { return matched }

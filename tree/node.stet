@@ -20,7 +20,7 @@
 import masks
 import ./arena { Arena, Link, link_size, link_to, reach, target_of }
 import ./leaf { is_leaf }
-import ./words { common_bytes, word_at, word_size }
+import ./words { common_with, word_size }
 
 // A tip has no branches. A node shrinks when it would have fewer than min_count. That's below what
 // the smaller kind holds, so that one book coming and going doesn't resize it each time.
@@ -139,10 +139,7 @@ pub inline fn Node.follow_path(self, arena: Arena, mark: [u8], depth: Size) -> S
   size = bytes[path_size_field]
   if size == long_path { return @follow_long_path(arena, mark, depth) }
   end = depth + size
-  if end > mark.size or common_bytes(bytes.load_le64(path_field), word_at(mark, depth)) < size {
-    return none
-  }
-
+  if end > mark.size or common_with(bytes, path_field, mark, depth) < size { return none }
   end
 }
 

@@ -7,13 +7,53 @@ pub const word_size = 8
 
 // The eight bytes from `at`, with the first in the lowest bits. Those past the end can be anything.
 pub inline fn word_at(bytes: [u8], at: Size) -> u64 {
+  claim every k in 0..word_size {
+    if at + k < bytes.size { byte_of(result, k) == bytes[at + k] }
+  }
+
   if bytes.size < word_size { return bytes[at..].load_le64_padded() }
   start = min(at, bytes.size - word_size)
+  proof loaded_word_has_bytes(bytes, start)
+  proof if at - start < word_size { rotated_bytes(bytes.load_le64(start), at - start) }
   bytes.load_le64(start).rotate_right(8 * (at - start))
 }
 
+proof fn rotated_bytes(word: u64, count: Int) {
+  require 0 <= count < word_size
+  claim every k in 0..word_size - count {
+    byte_of(word.rotate_right(8 * count), k) == byte_of(word, count + k)
+  } by {
+    cases count
+  }
+}
+
 // How many bytes two words have in common before they first differ.
-pub inline fn common_bytes(a: u64, b: u64) -> Size { (a ^ b).trailing_zeros() >> 3 }
+pub inline fn common_bytes(a: u64, b: u64) -> Size {
+  claim result <= word_size
+  claim every k in 0..result { byte_of(a, k) == byte_of(b, k) }
+  claim result == word_size or byte_of(a, result) != byte_of(b, result)
+
+  (a ^ b).trailing_zeros() >> 3
+}
+
+// How many of the eight bytes from `start` agree with a mark from `at` on. Any that are past the
+// mark's end may or may not be counted.
+pub inline fn common_with(padded: [u8], start: Size, mark: [u8], at: Size) -> Size {
+  claim result <= word_size, start + word_size <= padded.size
+  claim every k in at..min(at + result, mark.size) { mark[k] == padded[start + k - at] }
+  claim if result < word_size and at + result < mark.size {
+    mark[at + result] != padded[start + result]
+  }
+
+  (left, right) = (padded.load_le64(start), word_at(mark, at))
+  proof loaded_word_has_bytes(padded, start)
+  same = common_bytes(left, right)
+  prove every k in at..min(at + same, mark.size) { mark[k] == padded[start + k - at] } by {
+    prove byte_of(left, k - at) == byte_of(right, k - at)
+  }
+
+  same
+}
 
 // How many bytes two marks have in common before they first differ, or one of them ends.
 pub inline fn common_size(a: [u8], b: [u8]) -> Size {
@@ -36,6 +76,9 @@ inline fn differing_bytes(a: [u8], b: [u8], at: Size) -> u64 {
 
 // Adds a mark's bytes from `at` on to a list.
 pub inline fn add_rest(edit list: List<u8>, mark: [u8], at: Size) {
+  require at <= mark.size
+  claim list == old list + mark[at..]
+
   size = mark.size - at
   if size > 2 * word_size { return list.extend(mark[at..]) }
 
@@ -47,9 +90,11 @@ pub inline fn add_rest(edit list: List<u8>, mark: [u8], at: Size) {
 
 // Whether the first `size` bytes are the same. `padded` has at least two words.
 pub inline fn starts_alike(padded: [u8], mark: [u8], size: Size) -> Bool {
+  claim if size <= mark.size { result == (padded[..size] == mark[..size]) }
+
   if size > 2 * word_size { return padded[..size] == mark[..size] }
-  first = common_bytes(padded.load_le64(0), word_at(mark, 0))
-  second = common_bytes(padded.load_le64(word_size), word_at(mark, min(word_size, mark.size)))
+  first = common_with(padded, 0, mark, 0)
+  second = common_with(padded, word_size, mark, min(word_size, mark.size))
   first + first / word_size * second >= size
 }
 
