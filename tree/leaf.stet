@@ -11,6 +11,8 @@
 // The marks are in order. Each is counted from the leaf's depth in the tree, and its tail is what
 // follows the shared bytes. No tail is empty, and the first mark shares nothing.
 
+part packing, proofs/reading
+
 import masks
 import ./arena { Arena, Link, block_size, link_to, reach, target_of, unit_size }
 import ./words { common_with, word_size }
@@ -78,6 +80,7 @@ pub type Slot = Int where 0 <= it <= max_count
 
 // A leaf's bytes, and whatever follows them, for reading.
 pub type View { bytes: [u8], pub readonly count: Slot } where bytes.size == reach
+  claim @count == @bytes[count_field]
 
 pub inline fn Leaf.view(self, arena: Arena) -> View {
   from arena
@@ -103,31 +106,67 @@ inline fn View.record_at(self, slot: Slot) -> Size {
 
 inline fn View.location_at(self, slot: Slot) -> Size { @record_at(slot + 1) - location_size }
 
-pub inline fn View.location(self, slot: Slot) -> u32 { @bytes.load_le32(@location_at(slot)) }
+pub inline fn View.location(self, slot: Slot) -> u32 {
+  claim if @is_sound() and slot < @count { result == @books()[slot].location }
+
+  @bytes.load_le32(@location_at(slot))
+}
 
 pub fn View.records(self) -> [u8] { @bytes[@record_at(0)..@size()] }
 
 // A bit for each slot before this one.
 inline fn slots_before(slot: Slot) -> u64 {
+  claim every k in 0..max_count { has_bit(result, k) == (k < slot) }
+
   if slot == max_count { u64.max_value() } else { (u64(1) << slot) - 1 }
 }
 
 // A bit for each slot whose mark shares no more than this. Bits past the count can be anything.
 inline fn View.sharing_at_most(self, size: u8) -> u64 {
+  claim every slot in 0..max_count { has_bit(result, slot) == (shared_in(@bytes, slot) <= size) }
+
   masks.bitmask_x64(slot => @shared(slot) <= size)
 }
 
 // The nearest earlier mark that shares less than this one does. Its tail has the bytes just before
 // this one's tail.
 inline fn View.source_of(self, slot: Slot) -> Slot {
-  (@sharing_at_most(@shared(slot) - 1) & slots_before(slot)).bit_width() - 1
+  claim result < slot, shared_in(@bytes, result) < shared_in(@bytes, slot)
+  claim every later in result + 1..slot + 1 { shared_in(@bytes, later) >= shared_in(@bytes, slot) }
+
+  last_set_bit(both(@sharing_at_most(@shared(slot) - 1), slots_before(slot)))
+}
+
+inline fn both(a: u64, b: u64) -> u64 {
+  claim every k in 0..64 { has_bit(result, k) == (has_bit(a, k) and has_bit(b, k)) }
+
+  a & b
+}
+
+inline fn last_set_bit(mask: u64) -> Slot {
+  claim has_bit(mask, result)
+  claim every k in result + 1..64 { not has_bit(mask, k) }
+
+  mask.bit_width() - 1
 }
 
 // How far a slot's tail agrees with the mark from `at` on, up to `limit` bytes.
 inline fn View.match_tail(self, slot: Slot, mark: [u8], at: Size, limit: Size) -> Size {
+  spec start = record_in(@bytes, slot)
+
+  claim result <= limit
+  claim if at + limit <= mark.size {
+    (every k in at..at + result { mark[k] == byte_in(@bytes, start + k - at) })
+      and (result == limit or mark[at + result] != byte_in(@bytes, start + result))
+  }
+
   record = @record_at(slot)
   var matched: Size = 0
   loop {
+    invariant every k in at..min(at + matched, mark.size) {
+      mark[k] == byte_in(@bytes, start + k - at)
+    }
+
     same = common_with(@bytes, record + matched, mark, at + matched)
     matched += same
     if matched >= limit { return limit }
@@ -137,8 +176,25 @@ inline fn View.match_tail(self, slot: Slot, mark: [u8], at: Size, limit: Size) -
 
 // Returns a mark's slot, in a leaf at this depth. Most absent marks are ruled out by the tags.
 pub inline fn View.find(self, mark: [u8], depth: Size, tag: u8) -> Slot? {
-  var candidates = masks.bitmask_x64(slot => @tag(slot) == tag) & slots_before(@count)
+  spec books = @books()
+
+  claim if @is_sound() and depth <= mark.size {
+    if result is some(slot) {
+      slot < @count and books[slot].rest == mark[depth..]
+    } else {
+      every slot in 0..@count { books[slot].tag != tag or books[slot].rest != mark[depth..] }
+    }
+  }
+
+  var candidates = both(masks.bitmask_x64(slot => @tag(slot) == tag), slots_before(@count))
   while candidates != 0 {
+    invariant every slot in @count..max_count { not has_bit(candidates, slot) }
+    invariant if @is_sound() and depth <= mark.size {
+      every slot in 0..@count {
+        has_bit(candidates, slot) or books[slot].tag != tag or books[slot].rest != mark[depth..]
+      }
+    }
+
     slot = masks.first_set_bit(candidates)
     if @holds(slot, mark, depth) { return slot }
     candidates = masks.clear_first_set_bit(candidates)
@@ -149,13 +205,30 @@ pub inline fn View.find(self, mark: [u8], depth: Size, tag: u8) -> Slot? {
 
 // Compares the mark from its end, with the slot's tail and then with those that it shares.
 inline fn View.holds(self, slot: Slot, mark: [u8], depth: Size) -> Bool {
+  spec books = @books()
+  spec applies = @is_sound() and slot < @count and depth <= mark.size
+
+  claim if applies { result == (books[slot].rest == mark[depth..]) }
+
   var source = slot, size: Size = @tail_size(slot)
   if depth + @shared(slot) + size != mark.size { return false }
   loop {
+    spec end = shared_in(@bytes, source) + size
+
+    invariant source <= slot
+    invariant if applies { books[slot].rest.size == mark.size - depth }
+    invariant if applies { agree(books[source].rest, books[slot].rest, end) }
+    invariant if applies {
+      every k in end..books[slot].rest.size { books[slot].rest[k] == mark[depth + k] }
+    }
+
+    prove if applies { has_book(@bytes, source, books[source]) }
     shared = @shared(source)
     if @match_tail(source, mark, depth + shared, size) < size { return false }
     if shared == 0 { return true }
+    spec later = source
     source = @source_of(source)
+    proof if applies { shares_between(@bytes, books, source, later, shared) }
     size = shared - @shared(source)
   }
 }
