@@ -121,6 +121,12 @@ inline fn slots_before(slot: Slot) -> u64 {
   if slot == max_count { u64.max_value() } else { (u64(1) << slot) - 1 }
 }
 
+inline fn slots_from(slot: Slot) -> u64 {
+  claim every k in 0..max_count { has_bit(result, k) == (k >= slot) }
+
+  ~slots_before(slot)
+}
+
 // A bit for each slot whose mark shares no more than this. Bits past the count can be anything.
 inline fn View.sharing_at_most(self, size: u8) -> u64 {
   claim every slot in 0..max_count { has_bit(result, slot) == (shared_in(@bytes, slot) <= size) }
@@ -243,17 +249,43 @@ pub data Spot {
 
 // The mark has to be longer than the leaf's depth.
 pub inline fn View.search(self, mark: [u8], depth: Size) -> Spot {
+  spec books = @books()
+  spec rest = mark[min(depth, mark.size)..]
+
+  claim depth < mark.size
+  claim if @is_sound() { is_spot(books, rest, result) }
+
   // `matched` is what the mark shares with the latest one that's known to be less. Any that shares
   // more than that with its own neighbor is less too, and is skipped.
   var matched: u8 = 0, left = slots_before(@count)
+  spec var passed = 0
   loop {
+    invariant 0 <= passed <= @count
+    invariant every k in 0..max_count { has_bit(left, k) == (passed <= k < @count) }
+    invariant if @is_sound() { follows(books, passed, rest, matched) }
+
     at = depth + matched
     byte = mark[at]
-    var forks = @sharing_at_most(matched) & left, slot: Slot = 0
+    var forks = both(@sharing_at_most(matched), left), slot: Slot = 0
+    spec var next = passed
     loop {
+      invariant passed <= next <= @count
+      invariant every k in 0..max_count {
+        has_bit(forks, k) == (next <= k < @count and shared_in(@bytes, k) <= matched)
+      }
+
+      invariant if @is_sound() { follows(books, next, rest, matched) }
+
       slot = min(masks.first_set_bit(forks), @count)
+      proof if @is_sound() { skips(@bytes, books, next, slot, rest, matched) }
+      prove if @is_sound() and slot < @count { has_book(@bytes, slot, books[slot]) }
+      prove if @is_sound() and 0 < slot < @count {
+        rises_at(books[slot - 1].rest, books[slot].rest, shared_in(@bytes, slot))
+      }
+
       if forks == 0 or @shared(slot) < matched or @bytes[@record_at(slot)] >= byte { break }
       forks = masks.clear_first_set_bit(forks)
+      spec next = slot + 1
     }
 
     spot = Spot { slot, shared: matched, overlap: 0, is_exact: false }
@@ -261,13 +293,15 @@ pub inline fn View.search(self, mark: [u8], depth: Size) -> Spot {
 
     size = @tail_size(slot)
     overlap = @match_tail(slot, mark, at, min(size, mark.size - at))
+    prove if @is_sound() { agree(books[slot].rest, rest, matched + overlap) }
     if at + overlap == mark.size { return Spot { ..spot, overlap, is_exact: overlap == size } }
     if overlap < size and @bytes[@record_at(slot) + overlap] > mark[at + overlap] {
       return Spot { ..spot, overlap }
     }
 
     matched += u8(overlap)
-    left &= ~slots_before(slot + 1)
+    left = both(left, slots_from(slot + 1))
+    spec passed = slot + 1
   }
 }
 
@@ -277,33 +311,91 @@ const row_size = 32
 // Changes `mark` to a slot's, given that it already has the first `known` bytes past the depth.
 pub inline fn View.spell(self, slot: Slot, edit mark: List<u8>, depth: Size, known: u8) {
   spec kept = depth + known
+  spec applies = @is_sound() and slot < @count
 
   require depth + known <= mark.size, known <= Int(@shared(slot)) + @tail_size(slot)
   claim kept <= mark.size and mark[..kept] == (old mark)[..kept]
+  claim if applies { mark == (old mark)[..kept] + @books()[slot].rest[known..] }
 
   size = @shared(slot) + @tail_size(slot)
   mark.truncate(depth + known)
-  for first in Int(known)..size by row_size {
-    // Each source fills the lanes that come before the last one's tail.
-    var source = slot, row = [u8(0); row_size]
-    row.copy_from(@row_of(slot, first))
-    while @shared(source) > first {
-      end = u8(@shared(source) - first)
-      source = @source_of(source)
-      earlier = @row_of(source, first)
-      for lane in 0..row_size {
-        row[lane] = if u8(lane) < end { earlier[lane] } else { row[lane] }
-      }
+  var first: Size = known
+  while first < size {
+    invariant known <= first and mark.size == depth + first
+    invariant mark[..kept] == (old mark)[..kept]
+    invariant if applies {
+      every k in known..min(first, size) { mark[depth + k] == @books()[slot].rest[k] }
     }
 
-    mark.extend(row)
+    mark.extend(@spell_row(slot, first))
+    first += row_size
   }
 
   mark.truncate(depth + size)
 }
 
+// A slot's mark from `first` on. Any bytes past its end can be anything.
+inline fn View.spell_row(self, slot: Slot, first: Size) -> [u8; row_size] {
+  spec books = @books()
+  spec applies = @is_sound() and slot < @count
+
+  claim if applies {
+    every k in first..min(first + row_size, books[slot].rest.size) {
+      books[slot].rest[k] == result[k - first]
+    }
+  }
+
+  // Each source fills the lanes that come before the last one's tail.
+  var source = slot, row = [u8(0); row_size]
+  row.copy_from(@row_of(slot, first))
+  while @shared(source) > first {
+    invariant source <= slot
+    invariant if applies {
+      agree(books[source].rest, books[slot].rest, shared_in(@bytes, source))
+    }
+
+    invariant if applies {
+      every k in max(first, shared_in(@bytes, source))..min(
+        first + row_size,
+        books[slot].rest.size,
+      ) {
+        books[slot].rest[k] == row[k - first]
+      }
+    }
+
+    end = u8(@shared(source) - first)
+    spec later = source
+    source = @source_of(source)
+    proof if applies {
+      shares_between(@bytes, books, source, later, shared_in(@bytes, later))
+    }
+
+    earlier = @row_of(source, first)
+    spec before = row
+    for lane in 0..row_size {
+      invariant every k in 0..row_size {
+        row[k] == if k < lane and k < end { earlier[k] } else { before[k] }
+      }
+
+      row[lane] = if u8(lane) < end { earlier[lane] } else { row[lane] }
+    }
+  }
+
+  row
+}
+
 // The bytes that would be a slot's mark from `first` on, if its tail went on both ways.
 inline fn View.row_of(self, slot: Slot, first: Size) -> [u8] {
+  claim result.size == row_size
+  claim if @is_sound() and slot < @count {
+    every k in max(first, shared_in(@bytes, slot))..min(
+      first + row_size,
+      @books()[slot].rest.size,
+    ) {
+      @books()[slot].rest[k] == result[k - first]
+    }
+  }
+
   @bytes[@record_at(slot) - @shared(slot) + first..][..row_size]
 }
 
@@ -313,6 +405,9 @@ pub inline fn View.spell_tail(self, slot: Slot, edit mark: List<u8>, depth: Size
 
   require depth + @shared(slot) <= mark.size
   claim kept <= mark.size and mark[..kept] == (old mark)[..kept]
+  claim if @is_sound() and slot < @count {
+    mark == (old mark)[..kept] + @books()[slot].rest[@shared(slot)..]
+  }
 
   (start, size) = (depth + @shared(slot), @tail_size(slot))
   tail = @bytes[@record_at(slot)..]

@@ -39,6 +39,24 @@ spec fn has_book(bytes: [u8], slot: Int, book: Book) -> Bool {
     and number_in(bytes, record + book.rest.size - shared) == book.location
 }
 
+// Whether `rest` comes after the book before this slot, and has `shared` bytes in common with it.
+pub spec fn follows(books: [Book], slot: Int, rest: [u8], shared: Int) -> Bool {
+  if slot == 0 { return shared == 0 }
+  0 < slot <= books.size and rises_at(books[slot - 1].rest, rest, shared)
+}
+
+// Whether `rest` belongs at this spot: after one book, and at or before the next.
+pub spec fn is_spot(books: [Book], rest: [u8], spot: Spot) -> Bool {
+  if rest.is_empty() or not follows(books, spot.slot, rest, spot.shared) { return false }
+  if spot.slot == books.size { return spot.overlap == 0 and not spot.is_exact }
+
+  next = books[spot.slot].rest
+  common = spot.shared + spot.overlap
+  if spot.is_exact { return rest == next and common == rest.size }
+  rises_at(rest, next, common)
+    or (spot.overlap == 0 and any fork in 0..spot.shared { rises_at(rest, next, fork) })
+}
+
 // The books that the bytes spell. If they pack any books, it's these.
 pub spec fn books_in(bytes: [u8]) -> List<Book> {
   opaque

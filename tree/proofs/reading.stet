@@ -51,3 +51,17 @@ proof fn in_order(bytes: [u8], books: [Book], low: Int, high: Int) {
   rising_is_less(books[high - 1].rest, books[high].rest, shared_in(bytes, high))
   if low < high - 1 { in_order(bytes, books, low, high - 1) }
 }
+
+// A mark that shares more with its neighbor than `rest` does is less than `rest` in the same way.
+proof fn skips(bytes: [u8], books: [Book], low: Int, high: Int, rest: [u8], shared: Int) {
+  require packs(bytes, books), 0 <= low <= high <= books.size, follows(books, low, rest, shared)
+  require every slot in low..high { shared_in(bytes, slot) > shared }
+  claim follows(books, high, rest, shared)
+  decreases high - low
+
+  if low < high {
+    skips(bytes, books, low, high - 1, rest, shared)
+    prove shared_in(bytes, high - 1) > shared
+    prove rises_at(books[high - 2].rest, books[high - 1].rest, shared_in(bytes, high - 1))
+  }
+}
