@@ -29,6 +29,35 @@ pub type Arena {
   pub readonly free_size: Size = 0,
 }
 
+pub spec data Block { start: Int, end: Int }
+
+pub spec fn Block.has(self, at: Int) -> Bool { @start <= at < @end }
+
+pub spec fn Block.is_apart(self, other: Block) -> Bool {
+  @end <= other.start or other.end <= @start
+}
+
+// Whether a block is in the arena, and clear of the first free block of every class.
+pub spec fn Arena.is_taken(self, block: Block) -> Bool {
+  block.end <= @bytes.size - reach
+    and (every class in 1..min(@free_lists.size, max_class + 1) {
+      start = Int(@free_lists[class]) * link_scale
+      start == no_block or block.is_apart(Block { start, end: start + units_in(class) * unit_size })
+    })
+}
+
+// The arena may have grown, but none of its bytes have changed outside the block.
+pub spec fn Arena.only_changed(self, before: Arena, block: Block) -> Bool {
+  @only_changed_two(before, block, block)
+}
+
+pub spec fn Arena.only_changed_two(self, before: Arena, first: Block, second: Block) -> Bool {
+  @bytes.size >= before.bytes.size
+    and (every at in 0..before.bytes.size {
+      first.has(at) or second.has(at) or @bytes[at] == before.bytes[at]
+    })
+}
+
 pub fn Arena.new() -> Arena { Arena {} }
 
 // All the blocks, whether they're free or not.
@@ -37,10 +66,21 @@ pub fn Arena.blocks(self) -> [u8] { @bytes[..@bytes.size - reach] }
 pub fn Arena.used_size(self) -> Int { @bytes.size - reach - @free_size }
 
 // The size of the block that's given out for `size` bytes.
-pub inline fn block_size(size: Size) -> Size { units_in(class_for(size)) * unit_size }
+pub inline fn block_size(size: Size) -> Size {
+  claim size <= result, result % unit_size == 0
+
+  units_in(class_for(size)) * unit_size
+}
 
 // Returns where a block for `size` bytes starts. It may hold anything.
 pub fn Arena.allocate(edit self, size: Size) -> Size {
+  claim (old @bytes).is_prefix_of(@bytes)
+  claim every taken: Block {
+    if (old self).is_taken(taken) {
+      taken.is_apart(Block { start: result, end: result + block_size(size) })
+    }
+  }
+
   class = class_for(size)
   if @free_lists.get(class) is some(first) and first != no_block {
     at = target_of(first)

@@ -11,10 +11,10 @@
 // The marks are in order. Each is counted from the leaf's depth in the tree, and its tail is what
 // follows the shared bytes. No tail is empty, and the first mark shares nothing.
 
-part packing, proofs/reading
+part packing, proofs/reading, proofs/editing
 
 import masks
-import ./arena { Arena, Link, block_size, link_to, reach, target_of, unit_size }
+import ./arena { Arena, Block, Link, block_size, link_to, reach, target_of, unit_size }
 import ./words { common_with, word_size }
 
 // A vector's worth of marks, and as many bytes of tails as `starts` can count.
@@ -85,7 +85,12 @@ pub type View { bytes: [u8], pub readonly count: Slot } where bytes.size == reac
 pub inline fn Leaf.view(self, arena: Arena) -> View {
   from arena
 
-  bytes = arena.bytes[@at..@at + reach]
+  View.of(arena.bytes[@at..@at + reach])
+}
+
+inline fn View.of(bytes: [u8]) -> View {
+  from bytes
+
   View { bytes, count: bytes[count_field] }
 }
 
@@ -417,12 +422,33 @@ pub inline fn View.spell_tail(self, slot: Slot, edit mark: List<u8>, depth: Size
 }
 
 pub inline fn View.has_room(self, spot: Spot, rest_size: Size) -> Bool {
+  claim every rest: [u8] {
+    if @is_sound()
+        and rest.size == rest_size
+        and is_spot(@books(), rest, spot)
+        and not spot.is_exact {
+      result == can_take(@bytes, @books(), spot, rest)
+    }
+  }
+
   @count < max_count and @tails() + rest_size - spot.shared - spot.overlap <= max_tails
 }
 
 pub inline fn Leaf.set_location(self, edit arena: Arena, slot: Slot, location: u32) {
+  spec books = @books(old arena)
+
+  claim if @is_sound(old arena) and slot < books.size {
+    @has(arena, books.with_item_at(slot, Book { ..books[slot], location }))
+      and @block(arena) == @block(old arena)
+      and arena.only_changed(old arena, @block(arena))
+  }
+
   at = @at + @view(arena).location_at(slot)
   arena.bytes.store_le32(at, location)
+  proof if @is_sound(old arena) and slot < books.size {
+    prove has_book(@window(old arena), slot, books[slot])
+    relocated_packs(@window(old arena), @window(arena), books, slot, location)
+  }
 }
 
 // Adds a mark that there's room for. `rest` is the part of it past the leaf's depth. Returns the
@@ -435,15 +461,50 @@ pub inline fn Leaf.insert(
   tag: u8,
   location: u32,
 ) -> Leaf {
+  spec books = @books(old arena)
+  spec block = @block(old arena)
+  spec is_sound = @is_sound(old arena) and (old arena).is_taken(block)
+
+  claim if is_sound and can_take(@window(old arena), books, spot, rest) {
+    result.has(arena, with_book(books, spot.slot, Book { rest, tag, location }))
+      and arena.only_changed_two(old arena, block, result.block(arena))
+  }
+
+  view = @view(arena)
+  (count, size) = (view.count, view.size())
+  added = rest.size - spot.shared - spot.overlap
+  leaf = @resize(edit arena, size, leaf_size(count + 1, view.tails() + added))
+  proof if is_sound and leaf.at + reach <= arena.bytes.size {
+    packs_alike(@window(old arena), leaf.window(arena), books)
+    packs_only(leaf.window(arena), books)
+  }
+
+  insert_book(edit arena.bytes[leaf.at..leaf.at + reach], spot, rest, tag, location)
+  leaf
+}
+
+// Adds a book to the leaf that these bytes start with.
+inline fn insert_book(edit bytes: [u8], spot: Spot, rest: [u8], tag: u8, location: u32) {
+  spec books = books_in(old bytes)
+  spec book = Book { rest, tag, location }
+  spec applies = packs(old bytes, books) and can_take(old bytes, books, spot, rest)
+
+  require bytes.size == reach
+  claim if applies { packs(bytes, with_book(books, spot.slot, book)) }
+  claim if applies {
+    size_in(bytes) == size_in(old bytes) + 7 + rest.size - spot.shared - spot.overlap
+  }
+
+  claim if applies { only_edits_leaf(old bytes, bytes, size_in(bytes)) }
+
   // The overlap stays where it is. It was the start of the next mark's tail, and is now this one's.
   added = rest[spot.shared + spot.overlap..]
-  view = @view(arena)
+  view = View.of(bytes)
   (count, size, slot) = (view.count, view.size(), spot.slot)
   (start, cut) = (view.start(slot), view.record_at(slot) + spot.overlap)
-  leaf = @resize(edit arena, size, leaf_size(count + 1, view.tails() + added.size))
+  proof if applies { spot_in_bytes(bytes, books, spot, rest) }
 
   // Each of the three arrays opens a gap for the slot, and then the records do.
-  edit bytes = arena.bytes[leaf.at..leaf.at + reach]
   tag_at = tags_offset + slot
   (shared_at, end_at) = (tag_at + count, tag_at + 2 * count + 1)
   bytes.copy_items(cut, cut + 3 + added.size + location_size, size - cut)
@@ -456,39 +517,82 @@ pub inline fn Leaf.insert(
   bytes[shared_at + 1] = spot.shared
   bytes[shared_at + 2] += u8(spot.overlap)
   bytes[end_at + 2] = start + u8(spot.overlap + added.size)
-  shift_starts(edit bytes[end_at + 3..], count - slot, u8(added.size))
+  shift_starts(edit bytes, end_at + 3, count - slot, u8(added.size))
   bytes[cut + 3..][..added.size].copy_from(added)
   bytes.store_le32(cut + 3 + added.size, location)
-  leaf
+
+  prove if applies { count_in(bytes) == count + 1 }
+  prove if applies { opened_tags(old bytes, bytes, slot, tag) }
+  prove if applies { opened_shared(old bytes, bytes, spot) }
+  prove if applies { opened_starts(old bytes, bytes, spot, added.size) }
+  prove if applies { opened_records(old bytes, bytes, spot, added, location) }
+  proof if applies { opened_packs(old bytes, bytes, books, spot, book) }
 }
 
 // Removes a mark, which mustn't be the only one. The leaf keeps its block.
 pub inline fn Leaf.remove(self, edit arena: Arena, slot: Slot) {
+  spec books = @books(old arena)
+
+  claim if @is_sound(old arena) and slot < books.size and books.size > 1 {
+    @has(arena, books.without(slot))
+      and @block(arena) == @block(old arena)
+      and arena.only_changed(old arena, @block(arena))
+  }
+
+  size = @view(arena).size()
+  remove_book(edit arena.bytes[@at..@at + reach], slot)
+  arena.count_as_free(block_size(size) - block_size(@view(arena).size()))
+}
+
+// Removes a book from the leaf that these bytes start with.
+inline fn remove_book(edit bytes: [u8], slot: Slot) {
+  spec books = books_in(old bytes)
+  spec applies = packs(old bytes, books) and slot < books.size and books.size > 1
+
+  require bytes.size == reach
+  claim if applies { packs(bytes, books.without(slot)) }
+  claim if applies { size_in(bytes) < size_in(old bytes) }
+  claim if applies { only_edits_leaf(old bytes, bytes, size_in(old bytes)) }
+
   // The next mark takes over as much of this one's tail as it shared.
-  view = @view(arena)
+  view = View.of(bytes)
   (count, size) = (view.count, view.size())
   shares = max(view.shared(slot + 1), view.shared(slot)) - view.shared(slot)
   kept = if slot + 1 < count { shares } else { 0 }
   dropped = view.tail_size(slot) - kept
   (cut, resume) = (view.record_at(slot) + kept, view.record_at(slot + 1))
-  _ = @resize(edit arena, size, leaf_size(count - 1, view.tails() - dropped))
+  proof if applies { starts_rise(bytes, books) }
 
-  edit bytes = arena.bytes[@at..@at + reach]
   tag_at = tags_offset + slot
   (shared_at, end_at) = (tag_at + count, tag_at + 2 * count + 1)
   bytes[count_field] = u8(count - 1)
   bytes[shared_at + 1] -= kept
-  shift_starts(edit bytes[end_at + 1..], count - slot - 1, u8.wrap(-Int(dropped)))
+  shift_starts(edit bytes, end_at + 1, count - slot - 1, u8.wrap(-Int(dropped)))
 
   bytes.copy_items(tag_at + 1, tag_at, count - 1)
   bytes.copy_items(shared_at + 1, shared_at - 1, count)
   bytes.copy_items(end_at + 1, end_at - 2, cut - end_at - 1)
   bytes.copy_items(resume, cut - 3, size - resume)
+
+  prove if applies {
+    count_in(bytes) == count - 1 and kept == kept_by_next(old bytes, slot)
+  }
+
+  prove if applies { closed_tags(old bytes, bytes, slot) }
+  prove if applies { closed_shared(old bytes, bytes, slot) }
+  prove if applies { closed_starts(old bytes, bytes, slot) }
+  prove if applies { closed_records(old bytes, bytes, slot) }
+  proof if applies { closed_packs(old bytes, bytes, books, slot) }
 }
 
-// Adds `change`, which wraps to subtract, to the first `count` bytes.
-inline fn shift_starts(edit starts: [u8], count: Slot, change: u8) {
-  edit lanes = starts[..max_count]
+// Adds `change`, which wraps to subtract, to `count` bytes from `first` on.
+inline fn shift_starts(edit bytes: [u8], first: Size, count: Slot, change: u8) {
+  claim every at in 0..bytes.size {
+    bytes[at]
+      == if first <= at < first + count { (old bytes)[at] +% change } else { (old bytes)[at] }
+  }
+
+  edit lanes = bytes[first..][..max_count]
   for lane in 0..max_count {
     lanes[lane] = lanes[lane] +% (if u8(lane) < u8(count) { change } else { 0 })
   }
@@ -499,12 +603,26 @@ inline fn Leaf.room(self, arena: Arena) -> Size { Int(arena.bytes[@at + room_fie
 // Returns this leaf or a copy, in a block with room for `new_size`. What a leaf doesn't need of its
 // block counts as free.
 inline fn Leaf.resize(self, edit arena: Arena, size: Size, new_size: Size) -> Leaf {
+  spec block = @block(old arena)
+
+  claim if (old arena).is_taken(block) and 2 <= size <= new_size and @at + size <= block.end {
+    has_moved(old arena, arena, self, result, size)
+      and result.at + new_size <= result.block(arena).end
+  }
+
   if new_size > @room(arena) { return @move(edit arena, size, new_size) }
   arena.count_as_free(block_size(size) - block_size(new_size))
   self
 }
 
 fn Leaf.move(self, edit arena: Arena, size: Size, new_size: Size) -> Leaf {
+  spec block = @block(old arena)
+
+  claim if (old arena).is_taken(block) and 2 <= size <= new_size and @at + size <= block.end {
+    has_moved(old arena, arena, self, result, size)
+      and result.at + new_size <= result.block(arena).end
+  }
+
   moved = Leaf { at: arena.allocate(new_size) }
   arena.bytes.copy_items(@at, moved.at, size)
   arena.bytes[moved.at + room_field] = u8(block_size(new_size) / unit_size)
@@ -513,6 +631,8 @@ fn Leaf.move(self, edit arena: Arena, size: Size, new_size: Size) -> Leaf {
 }
 
 pub fn Leaf.free(self, edit arena: Arena) {
+  claim arena.only_changed(old arena, @block(old arena))
+
   room = @room(arena)
   arena.count_as_free(block_size(@view(arena).size()) - room)
   arena.free(@at, room)
@@ -520,8 +640,18 @@ pub fn Leaf.free(self, edit arena: Arena) {
 
 // Copies the leaf to a block of another arena that's no larger than it needs.
 pub fn Leaf.copy_to(self, arena: Arena, edit other: Arena) -> Leaf {
+  claim if @is_sound(arena) and result.at + reach <= other.bytes.size {
+    result.has(other, @books(arena))
+  }
+
+  claim other.only_changed(old other, result.block(other))
+
   size = @view(arena).size()
   copied = Leaf { at: other.store(arena.bytes[@at..@at + size]) }
   other.bytes[copied.at + room_field] = u8(block_size(size) / unit_size)
+  proof if @is_sound(arena) and copied.at + reach <= other.bytes.size {
+    packs_alike(@window(arena), copied.window(other), @books(arena))
+  }
+
   copied
 }

@@ -32,7 +32,8 @@ pub spec fn packs(bytes: [u8], books: [Book]) -> Bool {
 spec fn has_book(bytes: [u8], slot: Int, book: Book) -> Bool {
   shared = shared_in(bytes, slot)
   record = record_in(bytes, slot)
-  shared < book.rest.size <= start_in(bytes, slot + 1) <= start_in(bytes, count_in(bytes))
+  shared < book.rest.size
+    and start_in(bytes, slot + 1) <= start_in(bytes, count_in(bytes))
     and start_in(bytes, slot + 1) == start_in(bytes, slot) + book.rest.size - shared
     and tag_in(bytes, slot) == book.tag
     and (every k in shared..book.rest.size { book.rest[k] == byte_in(bytes, record + k - shared) })
@@ -55,6 +56,28 @@ pub spec fn is_spot(books: [Book], rest: [u8], spot: Spot) -> Bool {
   if spot.is_exact { return rest == next and common == rest.size }
   rises_at(rest, next, common)
     or (spot.overlap == 0 and any fork in 0..spot.shared { rises_at(rest, next, fork) })
+}
+
+// Whether `rest` is a new mark that belongs at this spot, and that the leaf has room for.
+spec fn can_take(bytes: [u8], books: [Book], spot: Spot, rest: [u8]) -> Bool {
+  added = rest.size - spot.shared - spot.overlap
+  is_spot(books, rest, spot)
+    and not spot.is_exact
+    and books.size < max_count
+    and start_in(bytes, books.size) + added <= max_tails
+}
+
+pub spec fn with_book(books: [Book], slot: Int, book: Book) -> List<Book> {
+  require 0 <= slot <= books.size
+
+  books[..slot] + [book] + books[slot..]
+}
+
+// Nothing has changed past the first `size` bytes, and nor has the size of the leaf's block.
+spec fn only_edits_leaf(before: [u8], after: [u8], size: Int) -> Bool {
+  after.size == before.size
+    and byte_in(after, 1) == byte_in(before, 1)
+    and (every at in max(size, 0)..after.size { after[at] == before[at] })
 }
 
 // The books that the bytes spell. If they pack any books, it's these.
@@ -82,6 +105,55 @@ spec fn book_in(bytes: [u8], slot: Int) -> Book {
 pub spec fn View.books(self) -> List<Book> { books_in(@bytes) }
 
 pub spec fn View.is_sound(self) -> Bool { packs(@bytes, @books()) }
+
+// What a view of the leaf has: its own bytes, and whatever follows them.
+spec fn Leaf.window(self, arena: Arena) -> [u8] {
+  if @at + reach <= arena.bytes.size { arena.bytes[@at..@at + reach] } else { [] }
+}
+
+pub spec fn Leaf.books(self, arena: Arena) -> List<Book> { books_in(@window(arena)) }
+
+pub spec fn Leaf.block(self, arena: Arena) -> Block {
+  Block { start: @at, end: @at + byte_in(arena.bytes, @at + 1) * unit_size }
+}
+
+// Whether the leaf has exactly these books, and all of it is inside its block.
+pub spec fn Leaf.has(self, arena: Arena, books: [Book]) -> Bool {
+  packs(@window(arena), books) and @at + size_in(@window(arena)) <= @block(arena).end
+}
+
+pub spec fn Leaf.is_sound(self, arena: Arena) -> Bool { @has(arena, @books(arena)) }
+
+// The first `size` bytes of one leaf are now another's, apart from the size of its block.
+spec fn has_moved(before: Arena, after: Arena, source: Leaf, target: Leaf, size: Int) -> Bool {
+  after.only_changed_two(before, source.block(before), target.block(after))
+    and (every k in 0..size {
+      k == 1 or byte_in(after.bytes, target.at + k) == byte_in(before.bytes, source.at + k)
+    })
+}
+
+// So the next call finds a leaf as the last one left it, with its books in order.
+pub proof fn has_only(leaf: Leaf, arena: Arena, books: [Book]) {
+  require leaf.has(arena, books)
+  claim leaf.is_sound(arena), leaf.books(arena) == books
+  claim every high in 0..books.size {
+    every low in 0..high { books[low].rest < books[high].rest }
+  } by {
+    in_order(leaf.window(arena), books, low, high)
+  }
+
+  packs_only(leaf.window(arena), books)
+}
+
+// A leaf is read through a window that's larger than its block, but what's there doesn't matter. So
+// an edit that stays in other blocks leaves this leaf's books as they were.
+pub proof fn is_undisturbed(leaf: Leaf, before: Arena, after: Arena, first: Block, second: Block) {
+  require leaf.is_sound(before), after.only_changed_two(before, first, second)
+  require leaf.block(before).is_apart(first), leaf.block(before).is_apart(second)
+  claim leaf.has(after, leaf.books(before))
+
+  packs_alike(leaf.window(before), leaf.window(after), leaf.books(before))
+}
 
 spec fn byte_in(bytes: [u8], at: Int) -> u8 {
   if 0 <= at < bytes.size { bytes[at] } else { 0 }
