@@ -56,15 +56,38 @@ pub inline fn leaf_size(count: Size, tails: Size) -> Size {
 // Stores a leaf, whose depth is what the first entry shares.
 pub fn Leaf.store(edit arena: Arena, entries: [Entry], records: [u8]) -> Leaf {
   require 1 <= entries.size <= max_count, records.size > entries.size * location_size
+  claim every books: [Book] {
+    if lists(entries, records, books) { result.has(arena, books) }
+  }
+
+  claim arena.only_changed(old arena, result.block(arena))
+
+  size = leaf_size(entries.size, records.size - entries.size * location_size)
+  leaf = Leaf { at: arena.allocate(size) }
+  write_books(edit arena.bytes[leaf.at..leaf.at + reach], entries, records)
+  arena.bytes[leaf.at + room_field] = u8(block_size(size) / unit_size)
+  prove every books: [Book] {
+    if lists(entries, records, books) { leaf.has(arena, books) }
+  } by {
+    written_packs(leaf.window(arena), entries, records, books)
+  }
+
+  leaf
+}
+
+inline fn write_books(edit bytes: [u8], entries: [Entry], records: [u8]) {
+  require bytes.size == reach, 1 <= entries.size <= max_count
+  claim written(bytes, entries, records)
+  claim only_edits_leaf(old bytes, bytes, 3 + 3 * entries.size + records.size)
 
   count = entries.size
-  size = leaf_size(count, records.size - count * location_size)
-  leaf = Leaf { at: arena.allocate(size) }
-  edit bytes = arena.bytes[leaf.at..leaf.at + reach]
   bytes[count_field] = u8(count)
-  bytes[room_field] = u8(block_size(size) / unit_size)
   var start = 0
   for slot, entry in entries {
+    invariant start == record_of(entries, slot) - location_size * slot
+    invariant bytes[count_field] == count and only_edits_leaf(old bytes, bytes, 2 + 3 * count)
+    invariant every k in 0..slot { written_entry(bytes, entries, k) }
+
     bytes[tags_offset + slot] = entry.tag
     bytes[tags_offset + count + slot] = u8(entry.shared - entries[0].shared)
     bytes[tags_offset + 2 * count + slot] = u8(start)
@@ -72,8 +95,7 @@ pub fn Leaf.store(edit arena: Arena, entries: [Entry], records: [u8]) -> Leaf {
   }
 
   bytes[tags_offset + 3 * count] = u8(start)
-  bytes[size - records.size..size].copy_from(records)
-  leaf
+  bytes[tags_offset + 3 * count + 1..][..records.size].copy_from(records)
 }
 
 pub type Slot = Int where 0 <= it <= max_count

@@ -80,6 +80,43 @@ spec fn only_edits_leaf(before: [u8], after: [u8], size: Int) -> Bool {
     and (every at in max(size, 0)..after.size { after[at] == before[at] })
 }
 
+// Whether a pile's entries and records are exactly these books, in rising order.
+pub spec fn lists(entries: [Entry], records: [u8], books: [Book]) -> Bool {
+  entries.size == books.size
+    and records.size == record_of(entries, entries.size)
+    and (every slot in 0..books.size { lists_book(entries, records, slot, books[slot]) })
+    and (every slot in 1..books.size {
+      rises_at(books[slot - 1].rest, books[slot].rest, entries[slot].shared - entries[0].shared)
+    })
+}
+
+pub spec fn lists_book(entries: [Entry], records: [u8], slot: Int, book: Book) -> Bool {
+  require 0 <= slot < entries.size
+
+  shared = entries[slot].shared - entries[0].shared
+  record = record_of(entries, slot)
+  0 <= shared < book.rest.size
+    and entries[slot].tail_size == book.rest.size - shared
+    and record + entries[slot].tail_size + location_size <= records.size
+    and entries[slot].tag == book.tag
+    and (every k in shared..book.rest.size {
+      book.rest[k] == byte_in(records, record + k - shared)
+    })
+    and number_in(records, record + entries[slot].tail_size) == book.location
+}
+
+// Where a slot's record starts in a pile.
+pub spec fn record_of(entries: [Entry], slot: Int) -> Int {
+  require 0 <= slot <= entries.size
+  claim result >= location_size * slot
+
+  if slot == 0 {
+    0
+  } else {
+    record_of(entries, slot - 1) + entries[slot - 1].tail_size + location_size
+  }
+}
+
 // The books that the bytes spell. If they pack any books, it's these.
 pub spec fn books_in(bytes: [u8]) -> List<Book> {
   opaque

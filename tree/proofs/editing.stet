@@ -343,3 +343,42 @@ proof fn relocated_packs(before: [u8], after: [u8], books: [Book], slot: Int, lo
     if k != slot { moved_book(before, after, k, k, books[k]) }
   }
 }
+
+spec fn written_entry(bytes: [u8], entries: [Entry], slot: Int) -> Bool {
+  require 0 <= slot < entries.size
+
+  tag_in(bytes, slot) == entries[slot].tag
+    and shared_in(bytes, slot) == entries[slot].shared - entries[0].shared
+    and start_in(bytes, slot) == record_of(entries, slot) - location_size * slot
+}
+
+// The leaf has the same entries and records as a pile.
+pub spec fn written(bytes: [u8], entries: [Entry], records: [u8]) -> Bool {
+  count = entries.size
+  count_in(bytes) == count
+    and (every slot in 0..count { written_entry(bytes, entries, slot) })
+    and start_in(bytes, count) == record_of(entries, count) - location_size * count
+    and moved(records, bytes, 0, records.size, 3 + 3 * count)
+}
+
+proof fn written_packs(bytes: [u8], entries: [Entry], records: [u8], books: [Book]) {
+  require written(bytes, entries, records), lists(entries, records, books)
+  require 1 <= books.size <= max_count
+  claim packs(bytes, books), size_in(bytes) == 3 + 3 * books.size + records.size
+
+  prove written_entry(bytes, entries, 0)
+  prove every slot in 0..books.size { has_book(bytes, slot, books[slot]) } by {
+    prove lists_book(entries, records, slot, books[slot]), written_entry(bytes, entries, slot)
+    if slot + 1 < books.size { prove written_entry(bytes, entries, slot + 1) }
+    record_is_earlier(entries, slot + 1, books.size)
+    moved_number(records, bytes, record_of(entries, slot + 1) - location_size, 3 + 3 * books.size)
+  }
+}
+
+pub proof fn record_is_earlier(entries: [Entry], low: Int, high: Int) {
+  require 0 <= low <= high <= entries.size
+  claim record_of(entries, low) + location_size * (high - low) <= record_of(entries, high)
+  decreases high - low
+
+  if low < high { record_is_earlier(entries, low, high - 1) }
+}
