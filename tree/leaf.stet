@@ -37,7 +37,12 @@ pub data Leaf { at: Size }
 
 pub inline fn Leaf.of(link: Link) -> Leaf { Leaf { at: target_of(link & ~leaf_flag) } }
 
-pub fn Leaf.link(self) -> Link { link_to(@at) | leaf_flag }
+pub fn Leaf.link(self) -> Link {
+  claim is_leaf(result)
+  claim if @at % unit_size == 0 { Leaf.of(result) == self }
+
+  link_to(@at) | leaf_flag
+}
 
 // Fetches all the lines of even a full leaf at once, and not one after another.
 pub inline fn Leaf.prefetch(self, arena: Arena) {

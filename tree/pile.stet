@@ -6,8 +6,10 @@
 // A pile's depth is what its first mark shares, and no other shares less. A *group* is a run of
 // marks that have the same byte at that depth. One branch has to cover a whole group.
 
+part proofs/piling
+
 import ./arena { Arena }
-import ./leaf { Entry, Leaf, location_size }
+import ./leaf { Book, Entry, Leaf, follows, lists, lists_book, location_size, record_of, rises_at }
 import ./node { Branch }
 import ./words { add_rest }
 
@@ -15,6 +17,9 @@ import ./words { add_rest }
 pub type Pile { entries: List<Entry> = [], records: List<u8> = [] }
 
 pub fn Pile.new() -> Pile { Pile {} }
+
+// Whether the pile has exactly these books, counted from its depth.
+pub spec fn Pile.has(self, books: [Book]) -> Bool { lists(@entries, @records, books) }
 
 pub fn Pile.count(self) -> Size { @entries.size }
 
@@ -30,6 +35,18 @@ pub fn Pile.first_tail(self) -> [u8] { @records[..@entries[0].tail_size] }
 
 // Adds a mark that comes after the others, and has `shared` bytes in common with the last.
 pub inline fn Pile.push(edit self, mark: [u8], shared: Size, tag: u8, location: u32) {
+  spec depth = old @entries.first()?.shared else shared
+
+  claim every books: [Book] {
+    if (old self).has(books)
+        and depth <= shared < mark.size
+        and follows(books, books.size, mark[depth..], shared - depth) {
+      @has(books + [Book { rest: mark[depth..], tag, location }])
+    }
+  } by {
+    pushed(old self, self, books, Book { rest: mark[depth..], tag, location }, shared - depth)
+  }
+
   @entries.push(Entry { shared, tail_size: mark.size - shared, tag })
   add_rest(edit @records, mark, shared)
   @records.put_le32(location)
@@ -52,8 +69,31 @@ pub fn Pile.absorb(edit self, edit arena: Arena, absorbed: Leaf, depth: Size) {
 
 // Moves the first `count` marks, which are whole groups, into a new leaf.
 pub fn Pile.store(edit self, edit arena: Arena, count: Size) -> Branch {
+  spec is_between_groups =
+    count >= old @entries.size or old @entries[count].shared == old @entries[0].shared
+
+  require 1 <= count <= @entries.size
+  claim every books: [Book] {
+    if (old self).has(books) and is_between_groups {
+      (any stored: Leaf {
+        stored.link() == result.child and stored.has(arena, books[..count])
+      })
+        and @has(books[count..])
+        and result.key == books[0].rest[0]
+    }
+  } by {
+    prove lists_book(old @entries, old @records, 0, books[0])
+    keeps_first(old @entries, old @records, books, count)
+    keeps_last(old @entries, old @records, books, count)
+  }
+
   var size = @records.size
-  for entry in @entries[count..] { size -= entry.tail_size + location_size }
+  for slot in count..@entries.size {
+    invariant size == @records.size - record_of(@entries, slot) + record_of(@entries, count)
+
+    size -= @entries[slot].tail_size + location_size
+  }
+
   key = @records[0]
   stored = Leaf.store(edit arena, @entries[..count], @records[..size])
   @entries.remove_range(0, count)

@@ -24,14 +24,14 @@ proof fn start_is_earlier(bytes: [u8], books: [Book], low: Int, high: Int) {
 }
 
 // The bytes from `start` to `end` are now `shift` further on.
-spec fn moved(before: [u8], after: [u8], start: Int, end: Int, shift: Int) -> Bool {
+pub spec fn moved(before: [u8], after: [u8], start: Int, end: Int, shift: Int) -> Bool {
   0 <= start <= end <= before.size
     and 0 <= start + shift
     and end + shift <= after.size
     and (every at in start..end { before[at] == after[at + shift] })
 }
 
-proof fn moved_number(before: [u8], after: [u8], at: Int, shift: Int) {
+pub proof fn moved_number(before: [u8], after: [u8], at: Int, shift: Int) {
   require moved(before, after, at, at + location_size, shift)
   claim number_in(after, at + shift) == number_in(before, at)
 
