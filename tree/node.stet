@@ -17,6 +17,8 @@
 // too. So every byte leads to a child. A leaf can have marks for any of the bytes that its branch
 // covers, and a node only has those for its key.
 
+part shape
+
 import masks
 import ./arena { Arena, Link, link_size, link_to, reach, target_of }
 import ./leaf { is_leaf }
@@ -114,9 +116,15 @@ pub fn Node.kind(self, arena: Arena) -> Kind {
   Kind.all[arena.bytes[@at + kind_field] & ~location_flag]
 }
 
-pub inline fn Node.is_tip(self, arena: Arena) -> Bool { @bytes(arena)[links_field] == tip_links }
+pub inline fn Node.is_tip(self, arena: Arena) -> Bool {
+  claim result == (@shape(arena).children.size == 0)
+
+  @bytes(arena)[links_field] == tip_links
+}
 
 pub inline fn Node.count(self, arena: Arena) -> Size {
+  claim if @is_sound(arena) { result == @shape(arena).children.size }
+
   Int(@bytes(arena)[last_slot_field]) + Int(not @is_tip(arena))
 }
 
@@ -128,6 +136,8 @@ pub fn Node.size(self, arena: Arena) -> Size {
 pub fn Node.path(self, arena: Arena) -> [u8] {
   from arena
 
+  claim if @is_sound(arena) { result == @shape(arena).path }
+
   size = arena.bytes[@at + path_size_field]
   if size != long_path { return arena.bytes[@at + path_field..][..size] }
   arena.bytes[@long_path_at(arena)..][..Int(arena.bytes.load_le64(@at + path_field))]
@@ -135,6 +145,13 @@ pub fn Node.path(self, arena: Arena) -> [u8] {
 
 // If the mark follows the whole path from `depth` on, returns the depth at which the path ends.
 pub inline fn Node.follow_path(self, arena: Arena, mark: [u8], depth: Size) -> Size? {
+  spec path = @shape(arena).path
+
+  claim if @is_sound(arena) {
+    (result is not none) == has_at(mark, depth, path)
+      and (result is none or result == depth + path.size)
+  }
+
   bytes = @bytes(arena)
   size = bytes[path_size_field]
   if size == long_path { return @follow_long_path(arena, mark, depth) }
@@ -145,9 +162,26 @@ pub inline fn Node.follow_path(self, arena: Arena, mark: [u8], depth: Size) -> S
 
 // The size of a short path, or else 255. A tip's path always counts as long, so that one test
 // tells a descent whether a node is of the usual sort.
-pub inline fn Node.short_path_size(self, arena: Arena) -> u8 { @bytes(arena)[path_size_field] }
+pub inline fn Node.short_path_size(self, arena: Arena) -> u8 {
+  spec shape = @shape(arena)
 
-pub inline fn Node.short_path(self, arena: Arena) -> u64 { @bytes(arena).load_le64(path_field) }
+  claim if @is_sound(arena) and result != 255 {
+    result == shape.path.size and result <= word_size and shape.children.size > 0
+  }
+
+  @bytes(arena)[path_size_field]
+}
+
+pub inline fn Node.short_path(self, arena: Arena) -> u64 {
+  spec path = @shape(arena).path
+
+  claim if @is_sound(arena) and @short_path_size(arena) != 255 {
+    every k in 0..path.size { byte_of(result, k) == path[k] }
+  }
+
+  proof loaded_word_has_bytes(@bytes(arena), path_field)
+  @bytes(arena).load_le64(path_field)
+}
 
 fn Node.follow_long_path(self, arena: Arena, mark: [u8], depth: Size) -> Size? {
   path = @path(arena)
@@ -155,10 +189,14 @@ fn Node.follow_long_path(self, arena: Arena, mark: [u8], depth: Size) -> Size? {
 }
 
 pub fn Node.has_location(self, arena: Arena) -> Bool {
+  claim result == (@shape(arena).location is not none)
+
   (arena.bytes[@at + kind_field] & location_flag) != 0
 }
 
 pub fn Node.location(self, arena: Arena) -> u32? {
+  claim if @is_sound(arena) { result == @shape(arena).location }
+
   if @has_location(arena) { arena.bytes.load_le32(@location_at(arena)) } else { none }
 }
 
@@ -190,6 +228,10 @@ fn Node.long_path_at(self, arena: Arena) -> Size {
 }
 
 pub inline fn Node.child(self, arena: Arena, slot: Size) -> Link {
+  spec children = @shape(arena).children
+
+  claim if slot < children.size { result == children[slot] }
+
   bytes = @bytes(arena)
   bytes.load_le32((bytes[links_field] + slot) * link_size)
 }
@@ -217,13 +259,40 @@ pub fn Node.set_branch(self, edit arena: Arena, slot: Size, branch: Branch) {
 
 // Returns the slot of the branch that covers a byte. The node mustn't be a tip.
 pub inline fn Node.slot_for(self, arena: Arena, byte: u8) -> Size {
+  spec shape = @shape(arena)
+
+  claim if @is_sound(arena) and shape.children.size > 0 { result == shape.slot_of(byte) }
+
   bytes = @bytes(arena)
   if bytes[links_field] > vector_links { return bytes[keys_offset + Int(byte)] }
 
-  // Lanes past the last key hold anything, and the bit at the last slot keeps them from counting.
-  // That slot is under 16 here, and the mask only saves a guard.
+  // Lanes past the last key hold anything, so they mustn't count.
   reached = masks.bitmask_x16(lane => bytes[keys_offset + 1 + lane] <= byte)
-  (~u32(reached) | (u32(1) << (bytes[last_slot_field] & 15))).trailing_zeros()
+  slot = run_of_ones(u32(reached), bytes[last_slot_field])
+  prove if @is_sound(arena) and shape.children.size > 0 {
+    bytes[last_slot_field] == shape.keys.size - 1
+      and shape.keys.size <= 16
+      and (every k in 1..shape.keys.size { has_bit(reached, k - 1) == (shape.keys[k] <= byte) })
+  }
+
+  prove if @is_sound(arena) and shape.children.size > 0 {
+    slot < shape.keys.size
+      and (slot == 0 or shape.keys[slot] <= byte)
+      and (slot + 1 == shape.keys.size or shape.keys[slot + 1] > byte)
+  }
+
+  slot
+}
+
+// How many of the lowest bits are set, up to a limit. That's under 16, and the mask saves a guard.
+inline fn run_of_ones(bits: u32, limit: u8) -> Size {
+  claim if limit < 16 {
+    result <= limit
+      and (result == 0 or has_bit(bits, result - 1))
+      and (result == limit or not has_bit(bits, result))
+  }
+
+  (~bits | (u32(1) << (limit & 15))).trailing_zeros()
 }
 
 // Adds a branch at a slot, where its key is in order. Returns false, and does nothing, if the node

@@ -1,0 +1,87 @@
+// What a node's bytes mean. The claims in node.stet are stated in these terms.
+
+part of node
+
+// There's a key for each child.
+pub spec data Shape { path: List<u8>, location: u32?, keys: List<u8>, children: List<Link> }
+
+// The slot of the last key that isn't above a byte, or else the first slot.
+pub spec fn Shape.slot_of(self, byte: u8) -> Int {
+  claim 0 <= result, result == 0 or (result < @keys.size and @keys[result] <= byte)
+  claim every later in result + 1..@keys.size { @keys[later] > byte }
+
+  @keys.find_last_where(key => key <= byte) else 0
+}
+
+// Whether a mark has all of `path` from `depth` on.
+pub spec fn has_at(mark: [u8], depth: Int, path: [u8]) -> Bool {
+  0 <= depth <= mark.size - path.size
+    and (every at in depth..depth + path.size { mark[at] == path[at - depth] })
+}
+
+pub spec fn Node.shape(self, arena: Arena) -> Shape {
+  opaque
+
+  claim result.keys.size == result.children.size
+
+  slots = range_list(0, @count_in(arena))
+  keys = keys_offset + @kind_in(arena).table_size
+  Shape {
+    path: @path_in(arena),
+    location: if @is_located_in(arena) { @number_in(arena, @links_end_in(arena)) } else { none },
+    keys: slots.map(slot => @byte_in(arena, keys + slot)),
+    children: slots.map(
+      slot => @number_in(arena, (@byte_in(arena, links_field) + slot) * link_size)
+    ),
+  }
+}
+
+// Whether the header agrees with the kind, the keys rise, and any table agrees with the keys.
+pub spec fn Node.is_sound(self, arena: Arena) -> Bool {
+  opaque
+
+  (kind, shape) = (@kind_in(arena), @shape(arena))
+  size = @byte_in(arena, path_size_field)
+  @byte_in(arena, links_field) * link_size == keys_offset + kind.table_size + kind.capacity
+    and Int(@byte_in(arena, last_slot_field)) < max(kind.capacity, 1)
+    and (size == long_path or (size <= word_size and kind != :tip))
+    and (every high in 0..shape.keys.size {
+      every low in 0..high { shape.keys[low] < shape.keys[high] }
+    })
+    and (every byte in 0..kind.table_size {
+      @byte_in(arena, keys_offset + byte) == shape.slot_of(u8(byte))
+    })
+}
+
+spec fn Node.byte_in(self, arena: Arena, offset: Int) -> u8 { arena.bytes.get(@at + offset) else 0 }
+
+spec fn Node.number_in(self, arena: Arena, offset: Int) -> u32 {
+  if 0 <= @at + offset <= arena.bytes.size - 4 { arena.bytes.load_le32(@at + offset) } else { 0 }
+}
+
+spec fn Node.kind_in(self, arena: Arena) -> Kind {
+  Kind.all.get(@byte_in(arena, kind_field) % location_flag) else :tip
+}
+
+spec fn Node.is_located_in(self, arena: Arena) -> Bool {
+  @byte_in(arena, kind_field) >= location_flag
+}
+
+spec fn Node.count_in(self, arena: Arena) -> Int {
+  if @byte_in(arena, links_field) == tip_links { 0 } else { @byte_in(arena, last_slot_field) + 1 }
+}
+
+spec fn Node.links_end_in(self, arena: Arena) -> Int {
+  (@byte_in(arena, links_field) + @kind_in(arena).capacity) * link_size
+}
+
+spec fn Node.path_in(self, arena: Arena) -> List<u8> {
+  var start = path_field, size: Int = @byte_in(arena, path_size_field)
+  if size == long_path and @at + keys_offset <= arena.bytes.size {
+    start = @links_end_in(arena) + Int(@is_located_in(arena)) * location_size
+    size = arena.bytes.load_le64(@at + path_field)
+  }
+
+  if @at + start + size > arena.bytes.size { return [] }
+  arena.bytes[@at + start..@at + start + size]
+}
