@@ -46,7 +46,11 @@ pub fn Index.new(max_bytes: MaxBytes = most_bytes) -> Index {
 // The number of marks.
 pub fn Index.size(self) -> Size { @tree.size }
 
-pub fn Index.get(self, mark: [u8]) -> Location? { @tree.get(mark) }
+pub fn Index.get(self, mark: [u8]) -> Location? {
+  claim if @tree.is_sound() { result == @tree.location_of(mark) }
+
+  @tree.get(mark)
+}
 
 // Records that a book has arrived or moved. Returns where it was before, if it was in the index.
 pub fn Index.put(edit self, mark: [u8], location: Location) -> ignorable Location? fails Full {

@@ -13,6 +13,23 @@ pub spec fn Shape.slot_of(self, byte: u8) -> Int {
   @keys.find_last_where(key => key <= byte) else 0
 }
 
+pub spec fn Shape.is_empty(self) -> Bool { @location is none and @children.size == 0 }
+
+// Whether a mark has a byte at `at`, and this slot's branch covers it.
+pub spec fn Shape.covers(self, slot: Int, mark: [u8], at: Int) -> Bool {
+  0 <= at < mark.size and slot < @children.size and @slot_of(mark[at]) == slot
+}
+
+// The child that a mark goes on to, if it follows the path from `depth` on and is longer.
+pub spec fn Shape.child_for(self, mark: [u8], depth: Int) -> Link? {
+  end = depth + @path.size
+  if has_at(mark, depth, @path) and end < mark.size {
+    @children.get(@slot_of(mark[end]))
+  } else {
+    none
+  }
+}
+
 // Whether a mark has all of `path` from `depth` on.
 pub spec fn has_at(mark: [u8], depth: Int, path: [u8]) -> Bool {
   0 <= depth <= mark.size - path.size

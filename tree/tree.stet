@@ -1,11 +1,11 @@
 // The radix tree's lookups and changes. Nothing here recurses, so a tree can be of any depth.
 
-part arrivals, withdrawals
+part arrivals, withdrawals, meaning, proofs/descending
 
 import ./arena { Arena, Link }
 import ./draft { Draft }
-import ./leaf { Leaf, Spot, is_leaf, max_count, max_tails, tag_of }
-import ./node { Branch, Node }
+import ./leaf { Book, Leaf, Spot, agree, is_leaf, max_count, max_tails, tag_of }
+import ./node { Branch, Node, Shape, has_at }
 import ./pile { Pile }
 import ./version { Change, Version }
 import ./words { hash_of, starts_alike, word_size }
@@ -68,14 +68,31 @@ const quick_depth = 56
 // goes, and compares them with the mark once, while the leaf is on its way from memory. In any
 // other case it starts again, and checks each node.
 pub inline fn Tree.descend(self, mark: [u8]) -> Stop {
+  claim if @is_sound() { @is_stop(mark, result) }
+
   var link: Size = root_link, node = Node.of(@nodes.link_at(root_link)), depth: Size = 0
   var paths = [u8(0); quick_depth + word_size]
   limit = min(mark.size, quick_depth + 1)
+  proof if @is_sound() { reaches_top(self, mark) }
   loop {
+    invariant if @is_sound() { @is_sound_below(node) }
+    invariant if @is_sound() and agree(paths, mark, depth) {
+      @reaches(mark, depth, node) and @halt(mark) == @halt_below(node, mark, depth)
+    }
+
+    proof if @is_sound() { sound_here(self, node) }
     end = depth + node.short_path_size(@nodes)
     if end >= limit { break }
+    spec earlier = paths
     paths.store_le64(depth, node.short_path(@nodes))
     turn = Turn { node, slot: node.slot_for(@nodes, mark[end]), depth: end }
+    proof if @is_sound() { sound_branch(self, node, turn.slot) }
+    proof if @is_sound() and agree(paths, mark, end) {
+      loaded_word_has_bytes(paths, depth)
+      prove agree(earlier, mark, depth), has_at(mark, depth, @shape(node).path)
+      goes_on(self, mark, turn)
+    }
+
     child = node.child(@nodes, turn.slot)
     if is_leaf(child) {
       Leaf.of(child).prefetch(@leaves)
@@ -91,19 +108,30 @@ pub inline fn Tree.descend(self, mark: [u8]) -> Stop {
 }
 
 simd fn Tree.descend_carefully(self, mark: [u8]) -> Stop {
+  claim if @is_sound() { @is_stop(mark, result) }
+
   @trace(mark, _ => {})
 }
 
 // The same as `descend`, and calls `visit` with each branch that it takes.
 pub inline fn Tree.trace(self, mark: [u8], visit: fn(Turn)) -> Stop {
+  claim if @is_sound() { @is_stop(mark, result) }
+
   var link: Size = root_link, node = Node.of(@nodes.link_at(root_link)), depth: Size = 0
+  proof if @is_sound() { reaches_top(self, mark) }
   loop {
+    invariant if @is_sound() {
+      @reaches(mark, depth, node) and @halt(mark) == @halt_below(node, mark, depth)
+    }
+
+    proof if @is_sound() { reaches_sound(self, mark, depth, node) }
     end = node.follow_path(@nodes, mark, depth)
       else return Stop { node, link, depth, ending: :astray }
     if end == mark.size { return Stop { node, link, depth, ending: :exact } }
     if node.is_tip(@nodes) { return Stop { node, link, depth, ending: :astray } }
 
     turn = Turn { node, slot: node.slot_for(@nodes, mark[end]), depth: end }
+    proof if @is_sound() { goes_on(self, mark, turn) }
     visit(turn)
     child = node.child(@nodes, turn.slot)
     if is_leaf(child) {
@@ -120,7 +148,10 @@ pub inline fn Tree.trace(self, mark: [u8], visit: fn(Turn)) -> Stop {
 fn Tree.parent_of(self, stop: Stop, mark: [u8]) -> Stop { @descend_carefully(mark[..stop.depth]) }
 
 pub simd fn Tree.get(self, mark: [u8]) -> u32? {
+  claim if @is_sound() { result == @location_of(mark) }
+
   stop = @descend(mark)
+  proof if @is_sound() { located_at_stop(self, mark, stop) }
   match stop.ending {
     :leaf(found, turn) => {
       view = found.view(@leaves)
