@@ -3,24 +3,9 @@
 
 import random
 import shelfmark { Cursor, Loader, Range }
+import ./marks { similar_marks }
 import ./model { Pair }
 import ./plain { Book, Shelf }
-
-// Each mark extends the start of an earlier one, usually by a little.
-fn similar_marks(edit rng: random.Rng) -> List<List<u8>> {
-  (widest, longest) = (rng.choice([1, 3, 20, 255]) else 1, rng.choice([3, 12, 60, 400]) else 3)
-  var marks: List<List<u8>> = [[]]
-  for _ in 0..300 {
-    earlier = marks[rng.below(marks.size)]
-    added = rng.between(1, if rng.below(8) == 0 { longest } else { 3 })
-    ending = List.filled_by(added, _ => u8(rng.between(0, widest)))
-    marks.push(concat([earlier[..max(earlier.size - rng.below(6), 0)], ending]))
-  }
-
-  marks.sort()
-  marks.dedup()
-  marks
-}
 
 // Takes a few steps one way, and then some back, which may run off either end.
 fn expect_scan(pair: Pair, take cursor: Cursor, books: [Book], first: Int, step: Int) {
@@ -43,7 +28,7 @@ fn expect_scan(pair: Pair, take cursor: Cursor, books: [Book], first: Int, step:
 test "a crowded index agrees with a sorted list as it drains and fills" (seed: u64) {
   set_time_limit(120s)
   var rng = random.new(seed), loader = Loader.new(), shelf = Shelf {}
-  marks = similar_marks(edit rng)
+  marks = similar_marks(edit rng, 300)
   for i, mark in marks {
     loader.add(mark, u32(i))
     shelf.books.push(Book { mark, location: u32(i) })

@@ -1,6 +1,8 @@
 // Generated marks. They're made of a few pieces, so they often repeat, share a path or are prefixes
 // of each other. Two of the page-long piece are too much for a leaf.
 
+import random
+
 pub table Piece | spelling: Str     | times: Int {
   zero          | "\0"              | 1
   a             | "a"               | 1
@@ -37,5 +39,21 @@ pub fn near(mark: [u8]) -> List<List<u8>> {
     marks.append([stem, concat([stem, [last +% 1]]), mark[..mark.size / 2]])
   }
 
+  marks
+}
+
+// Sorted marks, each of which extends the start of an earlier one, usually by a little.
+pub fn similar_marks(edit rng: random.Rng, count: Size) -> List<List<u8>> {
+  (widest, longest) = (rng.choice([1, 3, 20, 255]) else 1, rng.choice([3, 12, 60, 400]) else 3)
+  var marks: List<List<u8>> = [[]]
+  for _ in 0..count {
+    earlier = marks[rng.below(marks.size)]
+    added = rng.between(1, if rng.below(8) == 0 { longest } else { 3 })
+    ending = List.filled_by(added, _ => u8(rng.between(0, widest)))
+    marks.push(concat([earlier[..max(earlier.size - rng.below(6), 0)], ending]))
+  }
+
+  marks.sort()
+  marks.dedup()
   marks
 }

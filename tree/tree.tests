@@ -1,44 +1,82 @@
 import random
-import /tests/marks { Mark, Run }
+import /tests/marks { Mark, Run, similar_marks }
 import ./builder { Builder }
 import ./node { Kind }
 
 fn Tree.root(self) -> Node { Node.of(@nodes.link_at(root_link)) }
 
+// Every node, with the mark that ends where its path does.
+fn Tree.all_nodes(self) -> List<(Node, List<u8>)> {
+  var pending: List<(Node, List<u8>)> = [(@root(), [])], all = List<(Node, List<u8>)>()
+  while pending.pop() is some((node, above)) {
+    mark = concat([above, node.path(@nodes)])
+    for slot in 0..node.count(@nodes) {
+      child = node.child(@nodes, slot)
+      if not is_leaf(child) { pending.push((Node.of(child), mark)) }
+    }
+
+    all.push((node, mark))
+  }
+
+  all
+}
+
 // Checks that no chain is left uncompressed, that no node is too large for its branches, that each
 // branch covers its marks, and that the nodes and leaves are exactly the blocks in use.
 fn Tree.expect_sound(self) {
-  var pending: List<Node> = [@root()], marks = 0, nodes = copy @nodes, leaves = copy @leaves
-  while pending.pop() is some(node) {
+  var marks = 0, nodes = copy @nodes, leaves = copy @leaves
+  var node_blocks = List<(Int, Int)>(), leaf_blocks = List<(Int, Int)>()
+  for (node, mark) in @all_nodes() {
     count = node.count(@nodes)
     for slot in 0..count {
       branch = node.branch(@nodes, slot)
       expect slot == 0 or node.branch(@nodes, slot - 1).key < branch.key
       if is_leaf(branch.child) {
-        view = Leaf.of(branch.child).view(@leaves)
-        expect view.count > 0
-        for entry in [0, view.count - 1] {
-          var rest = List<u8>()
-          view.spell(entry, edit rest, 0, known: 0)
-          expect node.slot_for(@nodes, rest[0]) == slot
-        }
-
-        marks += view.count
-        Leaf.of(branch.child).free(edit leaves)
+        found = Leaf.of(branch.child)
+        @expect_sound_leaf(Turn { node, slot, depth: mark.size }, mark)
+        marks += found.view(@leaves).count
+        leaf_blocks.push((found.at, found.view(@leaves).size()))
+        found.free(edit leaves)
       } else {
         expect Node.of(branch.child).path(@nodes)[0] == branch.key
-        pending.push(Node.of(branch.child))
+        expect node.slot_for(@nodes, branch.key) == slot
       }
     }
 
     expect node.kind(@nodes).min_count <= count <= node.kind(@nodes).capacity
     expect node.has_location(@nodes) or count >= 2 or node.leads_to_leaf(@nodes, 0) or @size == 0
     marks += Int(node.has_location(@nodes))
+    node_blocks.push((node.at, node.size(@nodes)))
     nodes.free(node.at, node.size(@nodes))
   }
 
   expect marks == @size
   expect nodes.used_size() == arena.unit_size and leaves.used_size() == arena.unit_size
+  expect_apart(node_blocks)
+  expect_apart(leaf_blocks)
+}
+
+// The leaf's marks rise, its branch covers them, and each has the tag of its whole mark.
+fn Tree.expect_sound_leaf(self, turn: Turn, above: [u8]) {
+  view = Leaf.of(turn.node.child(@nodes, turn.slot)).view(@leaves)
+  expect view.count > 0
+  var mark = copy above
+  for slot in 0..view.count {
+    earlier = copy mark
+    view.spell_tail(slot, edit mark, turn.depth)
+    expect earlier < mark and earlier.common_prefix(mark).size == turn.depth + view.shared(slot)
+    expect turn.node.slot_for(@nodes, mark[turn.depth]) == turn.slot
+    expect view.tag(slot) == tag_of(hash_of(mark))
+  }
+}
+
+// Each block is given by its start and its size.
+fn expect_apart(blocks: [(Int, Int)]) {
+  var end = arena.unit_size
+  for (start, size) in blocks.sorted() {
+    expect start >= end
+    end = start + size
+  }
 }
 
 // A mark that's too long to share a leaf with another. It's too long for any if `size` is 300.
@@ -206,4 +244,38 @@ test "a built tree is sound, and already compact" (singles: List<Mark>, run: Run
   var packed = copy built
   packed.compact()
   expect packed.nodes.bytes == built.nodes.bytes and packed.leaves.bytes == built.leaves.bytes
+}
+
+// This tries the proofs' own definitions, so that they can't suppose what no real tree has.
+fn Tree.expect_as_supposed(self, nodes: [Node], marks: [List<u8>]) {
+  tested claim every node in nodes { @is_sound_at(node) }
+  tested claim every node in nodes {
+    every child in @shape(node).children {
+      not is_leaf(child) or @leaves.is_taken(Leaf.of(child).block(@leaves))
+    }
+  }
+
+  tested claim every mark in marks { @location_of(mark) == @get(mark) }
+}
+
+test "a loaded tree is as the proofs suppose, as it drains and fills" (seed: u64) {
+  set_time_limit(120s)
+  var rng = random.new(seed), builder = Builder.new()
+  var marks = similar_marks(edit rng, 120)
+  for i, mark in marks {
+    builder.add(mark, builder.latest.common_prefix(mark).size, u32(i))
+  }
+
+  var tree = builder.finish()
+  for arrives in [false, true] {
+    rng.shuffle(edit marks)
+    for i, mark in marks {
+      if i % 60 == 0 {
+        tree.expect_as_supposed(tree.all_nodes().map(pair => pair.0), [mark])
+      }
+
+      _ = if arrives { tree.put(mark, u32(i)) } else { tree.remove(mark) }
+      tree.expect_sound()
+    }
+  }
 }
