@@ -122,7 +122,17 @@ inline fn View.of(bytes: [u8]) -> View {
 }
 
 pub inline fn View.tag(self, slot: Slot) -> u8 { @bytes[tags_offset + slot] }
-pub inline fn View.shared(self, slot: Slot) -> u8 { @bytes[tags_offset + @count + slot] }
+
+pub inline fn View.shared(self, slot: Slot) -> u8 {
+  spec books = @books()
+
+  claim if @is_sound() and 0 < slot < @count {
+    agree(books[slot - 1].rest, books[slot].rest, result)
+  }
+
+  @bytes[tags_offset + @count + slot]
+}
+
 inline fn View.start(self, slot: Slot) -> u8 { @bytes[tags_offset + 2 * @count + slot] }
 
 // The bytes in all the tails.

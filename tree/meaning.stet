@@ -115,6 +115,10 @@ pub spec fn Tree.child_of(self, turn: Turn) -> Link {
   @shape(turn.node).children.get(turn.slot) else 0
 }
 
+pub spec fn Tree.leads_to(self, turn: Turn, node: Node) -> Bool {
+  not is_leaf(@child_of(turn)) and Node.of(@child_of(turn)) == node
+}
+
 // Whether a descent for this mark should end this way.
 pub spec fn Tree.is_stop(self, mark: [u8], stop: Stop) -> Bool {
   shape = @shape(stop.node)

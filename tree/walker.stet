@@ -4,9 +4,11 @@
 // The turns above are only looked up if a step leads further away. Once a mark has moved, the
 // walker has to be placed again by `seek` or `rewind` before its next step.
 
-import ./leaf { Leaf, Slot, is_leaf }
-import ./node { Node }
-import ./tree { Tree, Turn, root_link }
+part nearest, proofs/ordering, proofs/stepping
+
+import ./leaf { Book, Leaf, Slot, agree, is_leaf }
+import ./node { Node, Shape }
+import ./tree { Tree, Turn, located_in_leaf, passes_alike, reaches_child, root_link }
 
 pub table Direction | step: Int {
   forward           | 1
@@ -110,6 +112,13 @@ pub inline fn Walker.step_nearby(
   direction: Direction,
   min_shared: Size,
 ) -> u32? {
+  spec applies = (old self).is_at(tree, old current)
+
+  claim if applies { @is_at(tree, current) }
+  claim if applies and result is not none {
+    is_nearest(tree, past(old current, direction), result, current)
+  }
+
   claim if result is none {
     current == old current
   } else {
@@ -118,6 +127,7 @@ pub inline fn Walker.step_nearby(
       and current[..min_shared] == (old current)[..min_shared]
   }
 
+  proof if applies and @place is some(start) { starts_beside(tree, current, start, direction) }
   edit place = @place else return none
   view = place.leaf.view(tree.leaves)
   slot = place.slot + direction.step
@@ -128,6 +138,10 @@ pub inline fn Walker.step_nearby(
   match direction {
     :forward => view.spell_tail(slot, edit current, place.turn.depth)
     :backward => view.spell(slot, edit current, place.turn.depth, known: shared)
+  }
+
+  proof if applies {
+    steps_in_leaf(tree, old current, current, old @trail, place, direction, shared)
   }
 
   place.slot = slot
