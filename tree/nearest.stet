@@ -31,6 +31,11 @@ pub spec fn is_nearest(tree: Tree, way: Way, found: u32?, mark: [u8]) -> Bool {
     })
 }
 
+// Whether the walker has found the first book along this way, and is ready to step on from it.
+pub spec fn Walker.has_found(self, tree: Tree, way: Way, found: u32?) -> Bool {
+  is_nearest(tree, way, found, @mark) and (found is none or @is_at(tree, @mark))
+}
+
 // Whether the walker's place and trail are those of this mark.
 pub spec fn Walker.is_at(self, tree: Tree, mark: [u8]) -> Bool {
   if @place is some(place) {
@@ -61,4 +66,59 @@ spec fn is_trail(tree: Tree, mark: [u8], turns: [Turn], node: Node, end: Int) ->
     and turn.depth < end
     and end == turn.depth + tree.shape(node).path.size
     and is_trail(tree, mark, turns[..turns.size - 1], turn.node, turn.depth)
+}
+
+// The mark ends where a turn's node does, and the trail leads there.
+spec fn can_enter(tree: Tree, mark: [u8], trail: [Turn], turn: Turn) -> Bool {
+  mark.size == turn.depth
+    and tree.passes(mark, turn.depth, turn.node)
+    and turn.slot < tree.shape(turn.node).children.size
+    and is_trail(tree, mark, trail, turn.node, turn.depth)
+}
+
+// Whether `other` starts as the mark does, up to a turn, and then goes along that branch.
+spec fn is_along(tree: Tree, other: [u8], mark: [u8], turn: Turn) -> Bool {
+  agree(other, mark, turn.depth) and tree.shape(turn.node).covers(turn.slot, other, turn.depth)
+}
+
+// Whether `other` has the mark's first `depth` bytes, and then a node's path.
+spec fn is_under(tree: Tree, other: [u8], mark: [u8], depth: Int, node: Node) -> Bool {
+  agree(other, mark, depth) and has_at(other, depth, tree.shape(node).path)
+}
+
+// Whether `first` is along a branch that leaves from the mark, and no book there comes before it.
+spec fn begins_branch(
+  tree: Tree,
+  first: [u8],
+  mark: [u8],
+  turn: Turn,
+  direction: Direction,
+) -> Bool {
+  opaque
+
+  is_along(tree, first, mark, turn)
+    and (every other: [u8] {
+      if is_along(tree, other, mark, turn) and tree.location_of(other) is not none {
+        not direction.is_beyond(first, other)
+      }
+    })
+}
+
+// The same, for a node whose path follows the mark.
+spec fn begins_node(tree: Tree, first: [u8], mark: [u8], node: Node, direction: Direction) -> Bool {
+  opaque
+
+  is_under(tree, first, mark, mark.size, node)
+    and (every other: [u8] {
+      if is_under(tree, other, mark, mark.size, node) and tree.location_of(other) is not none {
+        not direction.is_beyond(first, other)
+      }
+    })
+}
+
+// The slot of the branch that has a node's first mark, or none if that's its own.
+spec fn first_slot(shape: Shape, direction: Direction) -> Int? {
+  if shape.children.size == 0 { return none }
+  if direction == :backward { return shape.children.size - 1 }
+  if shape.location is none { 0 } else { none }
 }

@@ -4,11 +4,14 @@
 // The turns above are only looked up if a step leads further away. Once a mark has moved, the
 // walker has to be placed again by `seek` or `rewind` before its next step.
 
-part nearest, proofs/ordering, proofs/stepping
+part nearest, proofs/ordering, proofs/stepping, proofs/entering
 
 import ./leaf { Book, Leaf, Slot, agree, is_leaf }
-import ./node { Node, Shape }
-import ./tree { Tree, Turn, located_in_leaf, passes_alike, reaches_child, root_link }
+import ./node { Node, Shape, has_at }
+import ./tree {
+  Tree, Turn, goes_on, located_in_leaf, passes_alike, reaches_alike, reaches_child, reaches_sound,
+  reaches_top, root_link,
+}
 
 pub table Direction | step: Int {
   forward           | 1
@@ -34,8 +37,15 @@ pub fn Walker.new() -> Walker { Walker {} }
 
 // Finds the first mark in `direction`.
 pub fn Walker.rewind(edit self, tree: Tree, direction: Direction) -> u32? {
+  spec way = Way { direction, base: none, inclusive: false }
+
+  claim if tree.is_sound() { @has_found(tree, way, result) } by {
+    nearest_of_all(tree, result, @mark, direction)
+  }
+
   @mark.clear()
   @trail.clear()
+  proof if tree.is_sound() { reaches_top(tree, @mark) }
   @enter_node(tree, Node.of(tree.nodes.link_at(root_link)), direction)
 }
 
@@ -220,17 +230,46 @@ fn Walker.stop_at(edit self, tree: Tree, node: Node) -> u32? {
 
 // Finds the first mark of a node, whose path comes next in the walker's mark.
 fn Walker.enter_node(edit self, tree: Tree, node: Node, direction: Direction) -> u32? {
-  if @open(tree, node, direction) is some(turn) {
-    @enter(tree, turn, direction)
-  } else {
-    @stop_at(tree, node)
+  spec start = old @mark
+  spec applies = tree.reaches(start, start.size, node) and (old @trail).is_empty()
+
+  claim if applies {
+    begins_node(tree, @mark, start, node, direction)
+      and result == tree.location_of(@mark)
+      and (result is not none or tree.shape(node).is_empty())
+      and @is_at(tree, @mark)
   }
+
+  turn = @open(tree, node, direction) else return @stop_at(tree, node)
+  spec own = @mark
+  found = @enter(tree, turn, direction)
+  proof if applies { begins_with_branch(tree, @mark, start, own, turn, direction) }
+  found
 }
 
 // Finds the first mark along a turn's branch. The walker's mark has to end at the turn's depth.
 simd fn Walker.enter(edit self, tree: Tree, first: Turn, direction: Direction) -> u32? {
+  spec applies = can_enter(tree, old @mark, old @trail, first)
+
+  claim if applies {
+    begins_branch(tree, @mark, old @mark, first, direction)
+      and result is not none
+      and result == tree.location_of(@mark)
+      and @is_at(tree, @mark)
+  }
+
   var turn = first
   loop {
+    invariant if applies { can_enter(tree, @mark, @trail, turn) }
+    invariant every found: [u8] {
+      if applies and begins_branch(tree, found, @mark, turn, direction) {
+        begins_branch(tree, found, old @mark, first, direction)
+      }
+    }
+
+    spec start = @mark
+    spec trail = @trail
+    proof if applies { reaches_child(tree, start, turn) }
     child = turn.node.child(tree.nodes, turn.slot)
     if is_leaf(child) {
       leaf = Leaf.of(child)
@@ -239,17 +278,60 @@ simd fn Walker.enter(edit self, tree: Tree, first: Turn, direction: Direction) -
       slot = if direction == :forward { 0 } else { view.count - 1 }
       view.spell(slot, edit @mark, turn.depth, known: 0)
       @place = Place { leaf, slot, turn }
+      proof if applies {
+        begins_with_leaf(tree, @mark, start, trail, Place { leaf, slot, turn }, direction)
+      }
+
       return view.location(slot)
     }
 
     @trail.push(turn)
-    turn = @open(tree, Node.of(child), direction) else return @stop_at(tree, Node.of(child))
+    node = Node.of(child)
+    next = @open(tree, node, direction)
+    proof if applies { trail_grows(tree, start, @mark, trail, turn, node) }
+    prove every found: [u8] {
+      if applies
+          and (if next is some(lower) {
+            begins_branch(tree, found, @mark, lower, direction)
+          } else {
+            found == @mark
+          }) {
+        begins_branch(tree, found, start, turn, direction)
+      }
+    } by {
+      if next is some(lower) {
+        begins_with_branch(tree, found, start, @mark, lower, direction)
+      }
+
+      begins_with_child(tree, found, start, turn, node, direction)
+    }
+
+    turn = next else return @stop_at(tree, node)
   }
 }
 
 // Adds a node's path to the mark. Returns the branch that leads to the node's first mark, or none
 // if that's its own.
 fn Walker.open(edit self, tree: Tree, node: Node, direction: Direction) -> Turn? {
+  spec start = old @mark
+  spec shape = tree.shape(node)
+
+  claim identical(@trail, old @trail)
+  claim if tree.reaches(start, start.size, node) {
+    @mark == start + shape.path
+      and tree.passes(@mark, @mark.size, node)
+      and if result is some(turn) {
+        turn.node == node and turn.depth == @mark.size and first_slot(shape, direction) == turn.slot
+      } else {
+        first_slot(shape, direction) is none
+          and begins_node(tree, @mark, start, node, direction)
+          and tree.location_of(@mark) == shape.location
+      }
+  } by {
+    opens_node(tree, start, @mark, node)
+    if result is none { begins_with_own(tree, start, @mark, node, direction) }
+  }
+
   @mark.extend(node.path(tree.nodes))
   is_forward = direction == :forward
   if node.is_tip(tree.nodes) or (is_forward and node.has_location(tree.nodes)) { return none }

@@ -36,7 +36,10 @@ proof fn sound_branch(tree: Tree, node: Node, slot: Int) {
 }
 
 pub proof fn reaches_sound(tree: Tree, mark: [u8], depth: Int, node: Node) {
+  about tree.reaches(mark, depth, node)
+
   require tree.reaches(mark, depth, node)
+
   claim 0 <= depth <= mark.size, tree.is_sound_below(node), node.is_sound(tree.nodes)
 
   sound_here(tree, node)

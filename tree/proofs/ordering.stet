@@ -2,11 +2,6 @@
 
 part of walker
 
-// Whether `other` starts as the mark does, up to a turn, and then goes along that branch.
-spec fn is_along(tree: Tree, other: [u8], mark: [u8], turn: Turn) -> Bool {
-  agree(other, mark, turn.depth) and tree.shape(turn.node).covers(turn.slot, other, turn.depth)
-}
-
 // Whether `other` comes before both marks, or after both.
 spec fn is_outside(other: [u8], a: [u8], b: [u8]) -> Bool {
   (other < a and other < b) or (a < other and b < other)
