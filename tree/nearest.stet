@@ -122,3 +122,69 @@ spec fn first_slot(shape: Shape, direction: Direction) -> Int? {
   if direction == :backward { return shape.children.size - 1 }
   if shape.location is none { 0 } else { none }
 }
+
+// No book is beyond the mark among those that take this turn too.
+spec fn ends_branch(tree: Tree, mark: [u8], turn: Turn, direction: Direction) -> Bool {
+  opaque
+
+  every other: [u8] {
+    if is_along(tree, other, mark, turn) and tree.location_of(other) is not none {
+      not direction.is_beyond(other, mark)
+    }
+  }
+}
+
+// The same, among those under a node that the mark reaches at this depth.
+spec fn ends_node(tree: Tree, mark: [u8], halt: Halt, direction: Direction) -> Bool {
+  opaque
+
+  every other: [u8] {
+    if is_under(tree, other, mark, halt.depth, halt.node) and tree.location_of(other) is not none {
+      not direction.is_beyond(other, mark)
+    }
+  }
+}
+
+// The trail leads to a node that has no book beyond the mark.
+spec fn can_leave_node(
+  tree: Tree,
+  mark: [u8],
+  trail: [Turn],
+  halt: Halt,
+  direction: Direction,
+) -> Bool {
+  is_trail(tree, mark, trail, halt.node, halt.depth + tree.shape(halt.node).path.size)
+    and ends_node(tree, mark, halt, direction)
+}
+
+// The trail leads to a turn whose branch has no book beyond the mark.
+spec fn can_leave_branch(
+  tree: Tree,
+  mark: [u8],
+  trail: [Turn],
+  turn: Turn,
+  direction: Direction,
+) -> Bool {
+  tree.takes(mark, turn)
+    and is_trail(tree, mark, trail, turn.node, turn.depth)
+    and ends_branch(tree, mark, turn, direction)
+}
+
+// Whether a node has a branch or a mark of its own that's beyond this slot.
+spec fn goes_beyond(shape: Shape, slot: Int, direction: Direction) -> Bool {
+  if direction == :forward {
+    slot + 1 < shape.children.size
+  } else {
+    slot > 0 or shape.location is not none
+  }
+}
+
+// The node at which a turn is taken, and where its path starts.
+spec fn halt_at(tree: Tree, turn: Turn) -> Halt {
+  Halt { node: turn.node, depth: turn.depth - tree.shape(turn.node).path.size }
+}
+
+// The highest node of a trail that leads to `halt`.
+spec fn head_of(tree: Tree, trail: [Turn], halt: Halt) -> Halt {
+  if trail.is_empty() { halt } else { halt_at(tree, trail[0]) }
+}

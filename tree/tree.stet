@@ -110,13 +110,6 @@ pub inline fn Tree.descend(self, mark: [u8]) -> Stop {
 simd fn Tree.descend_carefully(self, mark: [u8]) -> Stop {
   claim if @is_sound() { @is_stop(mark, result) }
 
-  @trace(mark, _ => {})
-}
-
-// The same as `descend`, and calls `visit` with each branch that it takes.
-pub inline fn Tree.trace(self, mark: [u8], visit: fn(Turn)) -> Stop {
-  claim if @is_sound() { @is_stop(mark, result) }
-
   var link: Size = root_link, node = Node.of(@nodes.link_at(root_link)), depth: Size = 0
   proof if @is_sound() { reaches_top(self, mark) }
   loop {
@@ -132,7 +125,6 @@ pub inline fn Tree.trace(self, mark: [u8], visit: fn(Turn)) -> Stop {
 
     turn = Turn { node, slot: node.slot_for(@nodes, mark[end]), depth: end }
     proof if @is_sound() { goes_on(self, mark, turn) }
-    visit(turn)
     child = node.child(@nodes, turn.slot)
     if is_leaf(child) {
       Leaf.of(child).prefetch(@leaves)

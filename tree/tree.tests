@@ -132,7 +132,7 @@ test "a mark that differs only in a path isn't found, at any depth" {
   for at in 0..mark.size {
     var other = copy mark
     other[at] += 1
-    expect tree.descend(other) == tree.trace(other, _ => {}) and tree.get(other) is none
+    expect tree.descend(other) == tree.descend_carefully(other) and tree.get(other) is none
   }
 }
 

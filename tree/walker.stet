@@ -4,13 +4,13 @@
 // The turns above are only looked up if a step leads further away. Once a mark has moved, the
 // walker has to be placed again by `seek` or `rewind` before its next step.
 
-part nearest, proofs/ordering, proofs/stepping, proofs/entering
+part nearest, proofs/ordering, proofs/stepping, proofs/entering, proofs/climbing
 
 import ./leaf { Book, Leaf, Slot, agree, is_leaf }
 import ./node { Node, Shape, has_at }
 import ./tree {
-  Tree, Turn, goes_on, located_in_leaf, passes_alike, reaches_alike, reaches_child, reaches_sound,
-  reaches_top, root_link,
+  Halt, Tree, Turn, goes_on, located_in_leaf, passes_alike, reaches_alike, reaches_child,
+  reaches_sound, reaches_top, root_link,
 }
 
 pub table Direction | step: Int {
@@ -102,13 +102,29 @@ pub simd fn Walker.seek(
 
 // Finds the mark beyond `current`, which is the last one that the walker found.
 pub simd fn Walker.step(edit self, tree: Tree, current: [u8], direction: Direction) -> u32? {
+  spec applies = tree.is_sound() and (old self).is_at(tree, current)
+
+  claim if applies { @has_found(tree, past(current, direction), result) }
+
   @start_from(current)
   place = @place else return @leave_node(tree, @node, direction)
+  proof if applies { starts_beside(tree, current, place, direction) }
   view = place.leaf.view(tree.leaves)
   slot = place.slot + direction.step
-  if not 0 <= slot < view.count { return @leave_leaf(tree, place.turn, direction) }
+  if not 0 <= slot < view.count {
+    proof if applies {
+      ends_with_leaf(tree, past(current, direction), current, place.turn, place.leaf, slot)
+    }
 
-  view.spell(slot, edit @mark, place.turn.depth, known: view.shared(max(slot, place.slot)))
+    return @leave_leaf(tree, place.turn, direction)
+  }
+
+  shared = view.shared(max(slot, place.slot))
+  view.spell(slot, edit @mark, place.turn.depth, known: shared)
+  proof if applies {
+    steps_in_leaf(tree, current, @mark, @trail, place, direction, shared)
+  }
+
   @place = Place { ..place, slot }
   view.location(slot)
 }
@@ -174,34 +190,120 @@ inline fn Walker.start_from(edit self, mark: [u8]) {
 
 // Finds the first mark beyond the leaf that the walker's mark leads to, by this turn.
 fn Walker.leave_leaf(edit self, tree: Tree, turn: Turn, direction: Direction) -> u32? {
-  if has_more(tree, turn, direction) {
-    @pass(tree, turn, direction)
-  } else {
-    @climb(tree, direction)
+  spec base = old @mark
+  spec applies = tree.is_sound()
+    and is_leaf(tree.child_of(turn))
+    and can_leave_branch(tree, base, old @trail, turn, direction)
+
+  claim if applies { @has_found(tree, past(base, direction), result) }
+
+  if has_more(tree, turn, direction) { return @pass(tree, turn, direction) }
+  proof if applies {
+    goes_on(tree, base, turn)
+    ends_with_branch(tree, base, turn, direction)
   }
+
+  @climb(tree, direction)
 }
 
 // Finds the first mark beyond the walker's, which ends where this node's path does.
 fn Walker.leave_node(edit self, tree: Tree, node: Node, direction: Direction) -> u32? {
-  if direction == :backward or node.is_tip(tree.nodes) { return @climb(tree, direction) }
-  @enter(tree, Turn { node, slot: 0, depth: @mark.size }, direction)
+  spec base = old @mark
+  spec applies = tree.is_sound()
+    and tree.passes(base, base.size, node)
+    and is_trail(tree, base, old @trail, node, base.size)
+
+  claim if applies { @has_found(tree, past(base, direction), result) }
+
+  if direction == :backward or node.is_tip(tree.nodes) {
+    proof if applies { ends_with_own(tree, base, node, direction) }
+    return @climb(tree, direction)
+  }
+
+  found = @enter(tree, Turn { node, slot: 0, depth: @mark.size }, direction)
+  proof if applies { nearest_below(tree, base, node, @mark) }
+  found
 }
 
 // Finds the first mark beyond the last node that the walker's mark leads to, which has no more.
 simd fn Walker.climb(edit self, tree: Tree, direction: Direction) -> u32? {
-  turn = @retreat(tree, direction) else {
-    @trail.reserve(16)
-    _ = tree.trace(@mark, taken => @trail.push(taken))
-    return @pass(tree, try @retreat(tree, direction), direction)
+  spec base = old @mark
+  spec applies =
+    tree.is_sound() and can_leave_node(tree, base, old @trail, tree.halt(base), direction)
+
+  claim if applies { @has_found(tree, past(base, direction), result) }
+
+  if @retreat(tree, direction) is some(turn) { return @pass(tree, turn, direction) }
+  @retrace(tree)
+  if @retreat(tree, direction) is some(turn) { return @pass(tree, turn, direction) }
+  proof if applies { nearest_is_none(tree, base, direction) }
+  none
+}
+
+// Fills an empty trail with all the turns from the root to the last node that the mark leads to.
+inline fn Walker.retrace(edit self, tree: Tree) {
+  spec halt = tree.halt(old @mark)
+  spec top = Halt { node: tree.top(), depth: 0 }
+  spec applies = tree.is_sound() and (old @trail).is_empty()
+
+  claim @mark == old @mark
+  claim if applies {
+    is_trail(tree, @mark, @trail, halt.node, halt.depth + tree.shape(halt.node).path.size)
+      and head_of(tree, @trail, halt) == top
   }
 
-  @pass(tree, turn, direction)
+  @trail.reserve(16)
+  var node = Node.of(tree.nodes.link_at(root_link)), depth: Size = 0
+  proof if applies { reaches_top(tree, @mark) }
+  loop {
+    invariant if applies {
+      tree.reaches(@mark, depth, node)
+        and halt == tree.halt_below(node, @mark, depth)
+        and is_trail(tree, @mark, @trail, node, depth + tree.shape(node).path.size)
+        and head_of(tree, @trail, Halt { node, depth }) == top
+    }
+
+    end = node.follow_path(tree.nodes, @mark, depth) else return
+    if end == @mark.size or node.is_tip(tree.nodes) { return }
+    turn = Turn { node, slot: node.slot_for(tree.nodes, @mark[end]), depth: end }
+    child = node.child(tree.nodes, turn.slot)
+    proof if applies {
+      reaches_child(tree, @mark, turn)
+      goes_on(tree, @mark, turn)
+    }
+
+    if is_leaf(child) { return }
+    prove (@trail + [turn])[..@trail.size] == @trail
+    @trail.push(turn)
+    (node, depth) = (Node.of(child), end)
+  }
 }
 
 // Goes back along the trail to the last turn that has more beyond it.
 fn Walker.retreat(edit self, tree: Tree, direction: Direction) -> Turn? {
+  spec halt = tree.halt(old @mark)
+  spec applies = can_leave_node(tree, old @mark, old @trail, halt, direction)
+
+  claim @mark == old @mark
+  claim result is not none or @trail.is_empty()
+  claim if applies {
+    if result is some(turn) {
+      can_leave_branch(tree, @mark, @trail, turn, direction)
+        and goes_beyond(tree.shape(turn.node), turn.slot, direction)
+    } else {
+      ends_node(tree, @mark, head_of(tree, old @trail, halt), direction)
+    }
+  }
+
+  spec var left = halt
   while @trail.pop() is some(turn) {
+    invariant if applies { can_leave_node(tree, @mark, @trail, left, direction) }
+    invariant head_of(tree, @trail, left) == head_of(tree, old @trail, halt)
+
+    proof if applies { ends_with_child(tree, @mark, turn, left, direction) }
     if has_more(tree, turn, direction) { return turn }
+    proof if applies { ends_with_branch(tree, @mark, turn, direction) }
+    spec left = halt_at(tree, turn)
   }
 
   none
@@ -209,6 +311,10 @@ fn Walker.retreat(edit self, tree: Tree, direction: Direction) -> Turn? {
 
 // Whether a turn's node has a mark beyond that branch. Its own mark comes before all its branches.
 inline fn has_more(tree: Tree, turn: Turn, direction: Direction) -> Bool {
+  claim if turn.node.is_sound(tree.nodes) {
+    result == goes_beyond(tree.shape(turn.node), turn.slot, direction)
+  }
+
   match direction {
     :forward => turn.slot + 1 < turn.node.count(tree.nodes)
     :backward => turn.slot > 0 or turn.node.has_location(tree.nodes)
@@ -217,7 +323,21 @@ inline fn has_more(tree: Tree, turn: Turn, direction: Direction) -> Bool {
 
 // Finds the first mark beyond a turn's branch, given that its node has one.
 fn Walker.pass(edit self, tree: Tree, turn: Turn, direction: Direction) -> u32? {
+  spec base = old @mark
+  spec applies = can_leave_branch(tree, base, old @trail, turn, direction)
+    and goes_beyond(tree.shape(turn.node), turn.slot, direction)
+
+  claim if applies { @has_found(tree, past(base, direction), result) } by {
+    nearest_beside(tree, base, turn, @mark, direction)
+  }
+
   @mark.truncate(turn.depth)
+  proof if applies {
+    passes_alike(tree, base, @mark, turn.depth, turn.node)
+    trail_alike(tree, base, @mark, @trail, turn.node, turn.depth)
+    located_at_node(tree, base, @mark, turn.depth, turn.node)
+  }
+
   slot = turn.slot + direction.step
   if slot >= 0 { @enter(tree, Turn { ..turn, slot }, direction) } else { @stop_at(tree, turn.node) }
 }
