@@ -119,12 +119,24 @@ pub spec fn Tree.leads_to(self, turn: Turn, node: Node) -> Bool {
   not is_leaf(@child_of(turn)) and Node.of(@child_of(turn)) == node
 }
 
+// Whether this is the turn that brings the mark to a node.
+pub spec fn Tree.comes_by(self, mark: [u8], turn: Turn, halt: Halt) -> Bool {
+  @takes(mark, turn) and @leads_to(turn, halt.node) and turn.depth == halt.depth
+}
+
+// A descent for the mark is at this node, and is on its way to the right one.
+pub spec fn Tree.is_midway(self, mark: [u8], halt: Halt) -> Bool {
+  @reaches(mark, halt.depth, halt.node)
+    and @halt(mark) == @halt_below(halt.node, mark, halt.depth)
+    and (halt == Halt { node: @top(), depth: 0 } or any turn: Turn { @comes_by(mark, turn, halt) })
+}
+
 // Whether a descent for this mark should end this way.
 pub spec fn Tree.is_stop(self, mark: [u8], stop: Stop) -> Bool {
   shape = @shape(stop.node)
   end = stop.depth + shape.path.size
   @halt(mark) == Halt { node: stop.node, depth: stop.depth }
-    and @reaches(mark, stop.depth, stop.node)
+    and @is_midway(mark, @halt(mark))
     and match stop.ending {
       :leaf(found, turn) => turn.node == stop.node
         and turn.depth == end

@@ -77,7 +77,7 @@ pub inline fn Tree.descend(self, mark: [u8]) -> Stop {
   loop {
     invariant if @is_sound() { @is_sound_below(node) }
     invariant if @is_sound() and agree(paths, mark, depth) {
-      @reaches(mark, depth, node) and @halt(mark) == @halt_below(node, mark, depth)
+      @is_midway(mark, Halt { node, depth })
     }
 
     proof if @is_sound() { sound_here(self, node) }
@@ -113,9 +113,7 @@ simd fn Tree.descend_carefully(self, mark: [u8]) -> Stop {
   var link: Size = root_link, node = Node.of(@nodes.link_at(root_link)), depth: Size = 0
   proof if @is_sound() { reaches_top(self, mark) }
   loop {
-    invariant if @is_sound() {
-      @reaches(mark, depth, node) and @halt(mark) == @halt_below(node, mark, depth)
-    }
+    invariant if @is_sound() { @is_midway(mark, Halt { node, depth }) }
 
     proof if @is_sound() { reaches_sound(self, mark, depth, node) }
     end = node.follow_path(@nodes, mark, depth)

@@ -4,13 +4,13 @@
 // The turns above are only looked up if a step leads further away. Once a mark has moved, the
 // walker has to be placed again by `seek` or `rewind` before its next step.
 
-part nearest, proofs/ordering, proofs/stepping, proofs/entering, proofs/climbing
+part nearest, proofs/ordering, proofs/stepping, proofs/entering, proofs/climbing, proofs/seeking
 
-import ./leaf { Book, Leaf, Slot, agree, is_leaf }
+import ./leaf { Book, Leaf, Slot, agree, is_leaf, spot_parts }
 import ./node { Node, Shape, has_at }
 import ./tree {
-  Halt, Tree, Turn, goes_on, located_in_leaf, passes_alike, reaches_alike, reaches_child,
-  reaches_sound, reaches_top, root_link,
+  Halt, Stop, located_at_stop, Tree, Turn, goes_on, located_in_leaf, passes_alike, reaches_alike,
+  reaches_child, reaches_sound, reaches_top, root_link,
 }
 
 pub table Direction | step: Int {
@@ -57,7 +57,16 @@ pub simd fn Walker.seek(
   direction: Direction,
   inclusive: Bool,
 ) -> u32? {
+  spec way = Way { direction, base: target, inclusive }
+
+  claim if tree.is_sound() { @has_found(tree, way, result) } by {
+    if not is_nearest(tree, way, result, @mark) {
+      nearest_from_base(tree, way, target, result, @mark)
+    }
+  }
+
   stop = tree.descend(target)
+  proof if tree.is_sound() { located_at_stop(tree, target, stop) }
   @start_from(target)
   @trail.clear()
   is_forward = direction == :forward
@@ -73,7 +82,15 @@ pub simd fn Walker.seek(
         spot.slot - 1
       }
 
-      if not 0 <= slot < view.count { return @leave_leaf(tree, turn, direction) }
+      proof if tree.is_sound() { spot_parts(view, target[turn.depth..], spot) }
+      prove if tree.is_sound() {
+        starts_at(view.books(), Way { ..way, base: target[turn.depth..] }, slot)
+      }
+
+      if not 0 <= slot < view.count {
+        proof if tree.is_sound() { ends_with_leaf(tree, way, target, turn, leaf, slot) }
+        return @leave_leaf(tree, turn, direction)
+      }
 
       // A scan that starts near the leaf's end will soon need the next one.
       if not 0 <= slot + short_scan * direction.step < view.count {
@@ -84,6 +101,11 @@ pub simd fn Walker.seek(
       known = if slot < spot.slot { spot.shared } else { view.shared(slot) }
       view.spell(slot, edit @mark, turn.depth, known)
       @place = Place { leaf, slot, turn }
+      proof if tree.is_sound() {
+        prove agree(view.books()[slot].rest, target[turn.depth..], known)
+        nearest_in_leaf(tree, way, target, @trail, Place { leaf, slot, turn }, @mark)
+      }
+
       return view.location(slot)
     }
     :exact => {
@@ -93,10 +115,14 @@ pub simd fn Walker.seek(
     // Every mark under the node is on the same side of the target.
     :astray => if is_forward == (target[stop.depth..] < stop.node.path(tree.nodes)) {
       @mark.truncate(stop.depth)
-      return @enter_node(tree, stop.node, direction)
+      proof if tree.is_sound() { reaches_alike(tree, target, @mark, stop.depth, stop.node) }
+      found = @enter_node(tree, stop.node, direction)
+      proof if tree.is_sound() { nearest_to_stray(tree, target, stop, @mark, direction) }
+      return found
     }
   }
 
+  proof if tree.is_sound() { ends_with_stray(tree, target, stop, direction) }
   @climb(tree, direction)
 }
 

@@ -81,13 +81,14 @@ pub proof fn goes_on(tree: Tree, mark: [u8], turn: Turn) {
   claim if is_leaf(child) {
     tree.halt(mark) == Halt { node: turn.node, depth: start }
   } else {
-    tree.reaches(mark, turn.depth, Node.of(child))
-      and tree.halt(mark) == tree.halt_below(Node.of(child), mark, turn.depth)
+    tree.is_midway(mark, Halt { node: Node.of(child), depth: turn.depth })
   }
 
   reaches_child(tree, mark, turn)
   passes_alike(tree, mark, mark, turn.depth, turn.node)
   prove tree.shape(turn.node).child_for(mark, start) == child
+  prove is_leaf(child)
+    or tree.comes_by(mark, turn, Halt { node: Node.of(child), depth: turn.depth })
 }
 
 // Only the start of a mark decides which nodes it reaches.

@@ -65,3 +65,31 @@ proof fn skips(bytes: [u8], books: [Book], low: Int, high: Int, rest: [u8], shar
     prove rises_at(books[high - 2].rest, books[high - 1].rest, shared_in(bytes, high - 1))
   }
 }
+
+// A spot parts the books that are less than a mark from the others.
+pub proof fn spot_parts(view: View, rest: [u8], spot: Spot) {
+  spec books = view.books()
+
+  require view.is_sound(), is_spot(books, rest, spot)
+
+  claim spot.slot <= books.size
+  claim every k in 0..books.size {
+    (books[k].rest < rest) == (k < spot.slot)
+      and (books[k].rest == rest) == (spot.is_exact and k == spot.slot)
+  } by {
+    if k < spot.slot {
+      rising_is_less(books[spot.slot - 1].rest, rest, spot.shared)
+      if k < spot.slot - 1 { in_order(view.bytes, books, k, spot.slot - 1) }
+    } else {
+      if k > spot.slot { in_order(view.bytes, books, spot.slot, k) }
+      if not spot.is_exact {
+        rising_is_less(rest, books[spot.slot].rest, shared_in(view.bytes, spot.slot) + spot.overlap)
+      }
+    }
+  }
+
+  claim spot.slot == books.size or agree(books[spot.slot].rest, rest, view.shared(spot.slot))
+
+  if not spot.is_exact { spot_in_bytes(view.bytes, books, spot, rest) }
+  if spot.slot < books.size { prove has_book(view.bytes, spot.slot, books[spot.slot]) }
+}
