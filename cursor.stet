@@ -18,13 +18,56 @@ pub type Cursor {
   settling_size: Size = 0,
 }
   claim @walker_version is none or @range.settling_size(@mark) == @settling_size
+  claim @walker_version is none or @anchor == :returned
+
+// Whether a step in this direction may return a mark, if the range has it.
+spec fn Cursor.is_ahead(self, mark: [u8], direction: Direction) -> Bool {
+  @anchor == :unplaced or direction.is_beyond(mark, @mark) or (@anchor == :sought and mark == @mark)
+}
+
+// Whether the cursor has moved to the nearest book of its range that was ahead of it, and `found`
+// is that book's location. It can only be none if there was no such book.
+spec fn Cursor.has_stepped(
+  self,
+  before: Cursor,
+  tree: Tree,
+  direction: Direction,
+  found: Location?,
+) -> Bool {
+  (found is none
+      or (@anchor == :returned
+        and before.range.has(@mark)
+        and before.is_ahead(@mark, direction)
+        and tree.location_of(@mark) == found))
+    and (every other: [u8] {
+      if before.range.has(other)
+          and before.is_ahead(other, direction)
+          and tree.location_of(other) is not none {
+        found is not none and not direction.is_beyond(@mark, other)
+      }
+    })
+}
+
+// Any place that the cursor holds for this version of the tree is still good. A step leaves it so,
+// and it's so for any other version.
+spec fn Cursor.suits(self, tree: Tree) -> Bool {
+  @walker_version != tree.version or @walker.is_at(tree, @mark)
+}
 
 // A new cursor's `next` returns the first book in the range, and its `previous` the last.
-pub fn Cursor.new(take range: Range = Range.all()) -> Cursor { Cursor { range } }
+pub fn Cursor.new(take range: Range = Range.all()) -> Cursor {
+  claim result.anchor == :unplaced,
+    result.walker_version is none,
+    identical(result.range, old range)
+
+  Cursor { range }
+}
 
 // Moves to a mark, which needn't be in the index or the range. `next` then returns the first book
 // of the range at or after it, and `previous` the last at or before it.
 pub fn Cursor.seek(edit self, mark: [u8]) {
+  claim @anchor == :sought, @mark == mark, @walker_version is none, identical(@range, old @range)
+
   @anchor = :sought
   @mark.clear()
   @mark.extend(mark)
@@ -33,10 +76,22 @@ pub fn Cursor.seek(edit self, mark: [u8]) {
 
 // Moves to the first book of the range that's after the cursor's mark, and returns its location. If
 // there is none, the cursor stays where it is, and a later call finds one that has arrived since.
-pub fn Cursor.next(edit self, index: Index) -> Location? { @step(index.tree, :forward) }
+pub fn Cursor.next(edit self, index: Index) -> Location? {
+  claim if index.tree.is_sound() and (old self).suits(index.tree) {
+    @has_stepped(old self, index.tree, :forward, result) and @suits(index.tree)
+  }
+
+  @step(index.tree, :forward)
+}
 
 // The same as `next`, in the other direction.
-pub simd fn Cursor.previous(edit self, index: Index) -> Location? { @step(index.tree, :backward) }
+pub simd fn Cursor.previous(edit self, index: Index) -> Location? {
+  claim if index.tree.is_sound() and (old self).suits(index.tree) {
+    @has_stepped(old self, index.tree, :backward, result) and @suits(index.tree)
+  }
+
+  @step(index.tree, :backward)
+}
 
 // Most steps go to a neighbor in the same leaf that's plainly in the range, and just edit the mark.
 inline fn Cursor.step(edit self, tree: Tree, direction: Direction) -> Location? {
@@ -48,6 +103,9 @@ inline fn Cursor.step(edit self, tree: Tree, direction: Direction) -> Location? 
   }
 
   claim identical(@range, old @range)
+  claim if tree.is_sound() and (old self).suits(tree) {
+    @has_stepped(old self, tree, direction, result) and @suits(tree)
+  }
 
   if @walker_version == tree.version
       and @walker.step_nearby(tree, edit @mark, direction, @settling_size) is some(location) {
@@ -69,11 +127,18 @@ simd fn Cursor.step_and_check(edit self, tree: Tree, direction: Direction) -> Lo
   }
 
   claim identical(@range, old @range)
+  claim if tree.is_sound() and (old self).suits(tree) {
+    @has_stepped(old self, tree, direction, result) and @suits(tree)
+  }
 
   found = if @walker_version == tree.version {
     @walker.step(tree, @mark, direction)
   } else {
     @place_walker(tree, direction)
+  }
+
+  prove if tree.is_sound() and (old self).suits(tree) {
+    is_nearest(tree, (old self).way(direction), found, @walker.mark)
   }
 
   @walker_version = none
@@ -87,6 +152,9 @@ simd fn Cursor.step_and_check(edit self, tree: Tree, direction: Direction) -> Lo
 
 // Finds the book beyond the anchor, or beyond the edge of the range if the anchor is short of that.
 fn Cursor.place_walker(edit self, tree: Tree, direction: Direction) -> Location? {
+  claim identical(self, Cursor { ..old self, walker: @walker })
+  claim if tree.is_sound() { @walker.has_found(tree, @way(direction), result) }
+
   is_placed = @anchor != :unplaced
   if direction == :forward and not (is_placed and @mark >= @range.start) {
     @walker.seek(tree, @range.start, :forward, inclusive: true)
@@ -97,4 +165,20 @@ fn Cursor.place_walker(edit self, tree: Tree, direction: Direction) -> Location?
   } else {
     @walker.rewind(tree, direction)
   }
+}
+
+// Where a step has to look: beyond the anchor, or from the range's edge if that's further.
+spec fn Cursor.way(self, direction: Direction) -> Way {
+  if direction == :forward and not (@anchor != :unplaced and @mark >= @range.start) {
+    return Way { direction, base: @range.start, inclusive: true }
+  }
+
+  if direction == :backward
+      and @range.end is some(end)
+      and not (@anchor != :unplaced and @mark < end) {
+    return past(end, direction)
+  }
+
+  if @anchor == :unplaced { return Way { direction, base: none, inclusive: false } }
+  Way { direction, base: @mark, inclusive: @anchor == :sought }
 }
