@@ -57,6 +57,10 @@ pub fn Index.put(edit self, mark: [u8], location: Location) -> ignorable Locatio
   // A book that's already there can always be moved.
   claim fails == ((old self).get(mark) is none and old @memory().used + mark.size > @max_bytes)
   claim if fails { identical(self, old self) }
+  claim if succeeds { @size() == (old self).size() + Int(result is none) }
+  claim if (old @tree).is_sound() and (old self).get(mark) is some(previous) {
+    succeeds and result == previous
+  }
 
   if @memory().used + mark.size > @max_bytes and @get(mark) is none {
     fail Full { max_bytes: @max_bytes }
@@ -66,7 +70,12 @@ pub fn Index.put(edit self, mark: [u8], location: Location) -> ignorable Locatio
 }
 
 // Withdraws a book. Returns where it was, if it was in the index.
-pub fn Index.remove(edit self, mark: [u8]) -> ignorable Location? { @tree.remove(mark) }
+pub fn Index.remove(edit self, mark: [u8]) -> ignorable Location? {
+  claim if (old @tree).is_sound() { result == (old self).get(mark) }
+  claim if result is none { identical(self, old self) } else { @size() == (old self).size() - 1 }
+
+  @tree.remove(mark)
+}
 
 // The bytes that hold the marks and locations, and those that were freed and are waiting for reuse.
 pub data Memory { used: Int, free: Int }

@@ -4,8 +4,17 @@ part of tree
 
 // Sets a mark's location, and returns the one that it had. If it had one, no mark has moved.
 pub simd fn Tree.put(edit self, mark: [u8], location: u32) -> u32? {
+  spec is_there = (old self).is_sound() and (old self).location_of(mark) is not none
+
+  claim if is_there { result == (old self).location_of(mark) }
+  claim @size == old @size + Int(result is none)
+  claim if result is none { @version.changes > old @version.changes }
+
   loop {
+    invariant if is_there { identical(self, old self) }
+
     stop = @descend(mark)
+    proof if is_there { located_at_stop(self, mark, stop) }
     tag = tag_of(hash_of(mark))
     if stop.ending is :leaf(found, turn) {
       view = found.view(@leaves)

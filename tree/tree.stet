@@ -162,6 +162,7 @@ fn Tree.write_draft(edit self, link: Size) {
 // if the sizes drift. Compacting copies fewer bytes than were freed, so its cost is amortized.
 fn Tree.finish_change(edit self, change: Change, mark: [u8]) {
   claim @free_size() <= @used_size() + free_allowance
+  claim @version.changes > old @version.changes
 
   @version.record(change, mark)
   if @free_size() > @used_size() + free_allowance { @compact() }
@@ -170,7 +171,7 @@ fn Tree.finish_change(edit self, change: Change, mark: [u8]) {
 // Copies the tree into new arenas with no gaps. The leaves are in order, and each node comes just
 // after those below it, as a loader would leave them.
 pub fn Tree.compact(edit self) {
-  claim @free_size() == 0
+  claim @free_size() == 0, @version.changes > old @version.changes
 
   var nodes = Arena.new(), leaves = Arena.new()
   nodes.bytes.reserve_exact(@nodes.used_size())

@@ -7,7 +7,15 @@ const sparse_size = 160
 
 // Removes a mark, and returns its location. If it wasn't there, no mark has moved.
 pub simd fn Tree.remove(edit self, mark: [u8]) -> u32? {
+  claim if (old self).is_sound() { result == (old self).location_of(mark) }
+  claim if result is none {
+    identical(self, old self)
+  } else {
+    @size == old @size - 1 and @version.changes > old @version.changes
+  }
+
   stop = @descend(mark)
+  proof if @is_sound() { located_at_stop(self, mark, stop) }
   tag = tag_of(hash_of(mark))
   var location: u32 = 0
   match stop.ending {
