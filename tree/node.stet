@@ -17,10 +17,10 @@
 // too. So every byte leads to a child. A leaf can have marks for any of the bytes that its branch
 // covers, and a node only has those for its key.
 
-part shape
+part shape, proofs/branching
 
 import masks
-import ./arena { Arena, Link, link_size, link_to, reach, target_of }
+import ./arena { Arena, Block, Link, link_size, link_to, reach, target_of }
 import ./leaf { is_leaf }
 import ./words { common_with, word_size }
 
@@ -69,6 +69,9 @@ pub inline fn Node.prefetch(self, arena: Arena) {
 
 // Stores the smallest node that holds `branches`, which are in order.
 pub fn Node.store(edit arena: Arena, path: [u8], location: u32?, branches: [Branch]) -> Node {
+  claim if are_in_order(branches) { result.has(arena, path, location, branches) }
+  claim arena.only_changed(old arena, result.block(arena))
+
   kind = smallest_kind(branches.size)
   is_long = path.size > word_size or kind == :tip
   links = kind.links_offset()
@@ -83,17 +86,33 @@ pub fn Node.store(edit arena: Arena, path: [u8], location: u32?, branches: [Bran
   bytes.store_le64(path_field, if is_long { u64(path.size) } else { path.load_le64_padded() })
   if is_long { bytes[path_at..path_at + path.size].copy_from(path) }
   if location is some(number) { bytes.store_le32(path_at - location_size, number) }
-  for slot, branch in branches {
-    bytes[keys_offset + kind.table_size + slot] = branch.key
-    bytes.store_le32(links + slot * link_size, branch.child)
-    if kind.table_size > 0 {
-      first = if slot == 0 { 0 } else { Int(branch.key) }
-      end = branches.get(slot + 1).map(next => Int(next.key)) else 256
-      bytes[keys_offset + first..keys_offset + end].fill(u8(slot))
-    }
+  write_branches(edit bytes, kind, branches)
+  node
+}
+
+inline fn write_branches(edit bytes: [u8], kind: Kind, branches: [Branch]) {
+  require branches.size <= kind.capacity
+  claim only_edits_branches(old bytes, bytes, kind)
+  claim every slot in 0..branches.size { has_branch(bytes, kind, slot, branches[slot]) }
+  claim if are_in_order(branches) and branches.size > 0 {
+    has_table(bytes, branches, kind.table_size)
   }
 
-  node
+  for slot, branch in branches {
+    invariant only_edits_branches(old bytes, bytes, kind)
+    invariant every k in 0..slot { has_branch(bytes, kind, k, branches[k]) }
+    invariant if are_in_order(branches) and slot > 0 {
+      has_table(bytes, branches, min(first_byte(branches, slot), kind.table_size))
+    }
+
+    bytes[keys_offset + kind.table_size + slot] = branch.key
+    bytes.store_le32(kind.links_offset() + slot * link_size, branch.child)
+    if kind.table_size > 0 {
+      first = if slot == 0 { 0 } else { Int(branch.key) }
+      next = branches.get(slot + 1).map(later => Int(later.key)) else 256
+      bytes[keys_offset + first..keys_offset + next].fill(u8(slot))
+    }
+  }
 }
 
 fn smallest_kind(count: Size) -> Kind {

@@ -70,6 +70,31 @@ pub spec fn Node.is_sound(self, arena: Arena) -> Bool {
     })
 }
 
+pub spec fn are_in_order(branches: [Branch]) -> Bool {
+  every high in 0..branches.size {
+    every low in 0..high { branches[low].key < branches[high].key }
+  }
+}
+
+// Whether the node is sound, and has exactly these parts.
+pub spec fn Node.has(self, arena: Arena, path: [u8], location: u32?, branches: [Branch]) -> Bool {
+  shape = @shape(arena)
+  @is_sound(arena)
+    and shape.path == path
+    and shape.location == location
+    and shape.keys.size == branches.size
+    and (every slot, branch in branches {
+      shape.keys[slot] == branch.key and shape.children[slot] == branch.child
+    })
+}
+
+// The bytes that the node's header says are its own.
+pub spec fn Node.block(self, arena: Arena) -> Block {
+  size = @links_end_in(arena) + Int(@is_located_in(arena)) * location_size
+  is_long = @byte_in(arena, path_size_field) == long_path
+  Block { start: @at, end: @at + size + if is_long { @path_in(arena).size } else { 0 } }
+}
+
 spec fn Node.byte_in(self, arena: Arena, offset: Int) -> u8 { arena.bytes.get(@at + offset) else 0 }
 
 spec fn Node.number_in(self, arena: Arena, offset: Int) -> u32 {
