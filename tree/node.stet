@@ -221,8 +221,13 @@ pub fn Node.location(self, arena: Arena) -> u32? {
 
 pub fn Node.set_location(self, edit arena: Arena, location: u32) {
   require @has_location(arena)
+  claim if @is_sound(old arena) {
+    @has(arena, @shape(old arena).path, location, @branches(old arena))
+      and arena.only_changed(old arena, @block(old arena))
+  }
 
   arena.bytes.store_le32(@location_at(arena), location)
+  proof if @is_sound(old arena) { relocated(self, old arena, arena, location) }
 }
 
 inline fn Node.bytes(self, arena: Arena) -> [u8] {
@@ -265,11 +270,30 @@ pub fn Node.leads_to_leaf(self, arena: Arena, slot: Int) -> Bool {
 }
 
 pub inline fn Node.set_child(self, edit arena: Arena, slot: Size, child: Link) {
+  spec branches = @branches(old arena)
+
+  claim if slot < branches.size {
+    @was_given(old arena, arena, branches.with_item_at(slot, Branch { ..branches[slot], child }))
+  } by {
+    relinked(self, old arena, arena, slot, child)
+  }
+
   arena.set_link(@link_at(arena, slot), child)
 }
 
 // Replaces the branch at a slot with one whose key is still in order.
 pub fn Node.set_branch(self, edit arena: Arena, slot: Size, branch: Branch) {
+  spec branches = @branches(old arena)
+
+  claim if slot < branches.size {
+    @was_given(old arena, arena, branches.with_item_at(slot, branch))
+  } by {
+    if @is_sound(old arena) and are_in_order(branches.with_item_at(slot, branch)) {
+      read_back(self, old arena)
+      edited(self, old arena, arena, branches.with_item_at(slot, branch))
+    }
+  }
+
   if slot > 0 { @renumber(edit arena, slot, -1) }
   arena.bytes[@key_at(arena, slot)] = branch.key
   @set_child(edit arena, slot, branch.child)
@@ -317,6 +341,18 @@ inline fn run_of_ones(bits: u32, limit: u8) -> Size {
 // Adds a branch at a slot, where its key is in order. Returns false, and does nothing, if the node
 // is full.
 pub fn Node.try_add(self, edit arena: Arena, slot: Size, branch: Branch) -> Bool {
+  spec branches = @branches(old arena)
+
+  claim result or identical(arena, old arena)
+  claim if result and slot <= branches.size {
+    @was_given(old arena, arena, branches[..slot] + [branch] + branches[slot..])
+  } by {
+    if @is_sound(old arena) and are_in_order(branches[..slot] + [branch] + branches[slot..]) {
+      read_back(self, old arena)
+      edited(self, old arena, arena, branches[..slot] + [branch] + branches[slot..])
+    }
+  }
+
   count = @count(arena)
   if count == @kind(arena).capacity { return false }
 
@@ -331,6 +367,18 @@ pub fn Node.try_add(self, edit arena: Arena, slot: Size, branch: Branch) -> Bool
 // Removes the branch at a slot. Returns false, and does nothing, if the node would then have to
 // shrink, or to merge with its only child.
 pub fn Node.try_remove(self, edit arena: Arena, slot: Size) -> Bool {
+  spec branches = @branches(old arena)
+
+  claim result or identical(arena, old arena)
+  claim if result and slot < branches.size {
+    @was_given(old arena, arena, branches.without(slot))
+  } by {
+    if @is_sound(old arena) {
+      read_back(self, old arena)
+      edited(self, old arena, arena, branches.without(slot))
+    }
+  }
+
   left = @count(arena) - 1
   if left < @kind(arena).min_count or (left == 1 and not @has_location(arena)) { return false }
 
@@ -347,6 +395,20 @@ fn Node.move_slots(self, edit arena: Arena, source: Size, target: Size, count: S
 
 // Adds `change` to the table's slots, for the bytes from this slot's key on.
 fn Node.renumber(self, edit arena: Arena, slot: Size, change: Int) {
+  spec table = @at + keys_offset
+  spec size = @kind_in(old arena).table_size
+  spec key = @byte_in(old arena, keys_offset + size + slot)
+
+  claim arena.bytes.size == old arena.bytes.size
+  claim every at in 0..arena.bytes.size {
+    arena.bytes[at]
+      == if table + key <= at < table + size {
+        (old arena.bytes)[at] +% u8.wrap(change)
+      } else {
+        (old arena.bytes)[at]
+      }
+  }
+
   if @kind(arena).table_size == 0 { return }
 
   first = arena.bytes[@key_at(arena, slot)]

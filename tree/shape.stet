@@ -88,6 +88,21 @@ pub spec fn Node.has(self, arena: Arena, path: [u8], location: u32?, branches: [
     })
 }
 
+pub spec fn Node.branches(self, arena: Arena) -> List<Branch> {
+  shape = @shape(arena)
+  range_list(0, shape.keys.size)
+    .map(slot => Branch { key: shape.keys[slot], child: shape.children[slot] })
+}
+
+// If the node was sound and these branches are in order, it now has them. Nothing else has changed,
+// in the node or outside it.
+pub spec fn Node.was_given(self, before: Arena, after: Arena, branches: [Branch]) -> Bool {
+  shape = @shape(before)
+  not (@is_sound(before) and are_in_order(branches))
+    or (@has(after, shape.path, shape.location, branches)
+      and after.only_changed(before, @block(before)))
+}
+
 // The bytes that the node's header says are its own.
 pub spec fn Node.block(self, arena: Arena) -> Block {
   size = @links_end_in(arena) + Int(@is_located_in(arena)) * location_size
