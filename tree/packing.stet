@@ -143,6 +143,13 @@ pub spec fn View.books(self) -> List<Book> { books_in(@bytes) }
 
 pub spec fn View.is_sound(self) -> Bool { packs(@bytes, @books()) }
 
+// Whether a pile's entry says what this slot does, for a leaf at this depth.
+pub spec fn View.has_entry(self, slot: Int, depth: Int, entry: Entry) -> Bool {
+  entry.tag == tag_in(@bytes, slot)
+    and entry.shared == depth + shared_in(@bytes, slot)
+    and entry.tail_size == start_in(@bytes, slot + 1) - start_in(@bytes, slot)
+}
+
 // What a view of the leaf has: its own bytes, and whatever follows them.
 spec fn Leaf.window(self, arena: Arena) -> [u8] {
   if @at + reach <= arena.bytes.size { arena.bytes[@at..@at + reach] } else { [] }

@@ -21,6 +21,22 @@ pub fn Pile.new() -> Pile { Pile {} }
 // Whether the pile has exactly these books, counted from its depth.
 pub spec fn Pile.has(self, books: [Book]) -> Bool { lists(@entries, @records, books) }
 
+// Whether all the marks have their first `size` bytes in common, and that's at least the depth.
+pub spec fn Pile.all_share(self, size: Int) -> Bool {
+  @entries.size > 0
+    and @entries[0].shared <= size <= @entries[0].shared + @entries[0].tail_size
+    and (every slot in 1..@entries.size { size <= @entries[slot].shared })
+}
+
+// The same books, counted from further down.
+pub spec fn lowered(books: [Book], gone: Int) -> List<Book> {
+  books.map(book => Book { ..book, rest: book.rest[gone.clamp(0, book.rest.size)..] })
+}
+
+pub spec fn raised(books: [Book], path: [u8]) -> List<Book> {
+  books.map(book => Book { ..book, rest: path + book.rest })
+}
+
 pub fn Pile.count(self) -> Size { @entries.size }
 
 // The bytes in all the tails.
@@ -54,8 +70,30 @@ pub inline fn Pile.push(edit self, mark: [u8], shared: Size, tag: u8, location: 
 
 // Adds the marks of a leaf at this depth, which come after the others, and frees it.
 pub fn Pile.absorb(edit self, edit arena: Arena, absorbed: Leaf, depth: Size) {
+  spec count = old @entries.size
+  spec added = absorbed.books(old arena)
+
+  // `lead` is what the leaf's marks have between the pile's depth and their own.
+  claim every books: [Book] {
+    every lead: [u8] {
+      if (old self).has(books)
+          and absorbed.is_sound(old arena)
+          and depth == @entries[0].shared + lead.size
+          and follows(books, count, lead + added[0].rest, lead.size) {
+        @has(books + raised(added, lead))
+      }
+    }
+  } by {
+    joined(old self, self, books, added, lead)
+  }
+
+  claim arena.only_changed(old arena, absorbed.block(old arena))
+
   view = absorbed.view(arena)
   for slot in 0..view.count {
+    invariant @entries.size == count + slot and @entries[..count] == old @entries
+    invariant every k in 0..slot { view.has_entry(k, depth, @entries[count + k]) }
+
     @entries.push(Entry {
       shared: depth + view.shared(slot),
       tail_size: view.tail_size(slot),
@@ -64,6 +102,10 @@ pub fn Pile.absorb(edit self, edit arena: Arena, absorbed: Leaf, depth: Size) {
   }
 
   @records.extend(view.records())
+  proof if view.is_sound() {
+    leaf.unpacked(view, depth, @entries[count..], @records[old @records.size..])
+  }
+
   absorbed.free(edit arena)
 }
 
@@ -115,6 +157,9 @@ pub fn Pile.cut_near(self, target: Size) -> Size? {
 
 // How many bytes all the marks have in common.
 pub fn Pile.common_size(self) -> Size {
+  claim if @all_share(@depth()) { @all_share(result) }
+  claim not @all_share(result + 1)
+
   var common = @depth() + @entries[0].tail_size
   for entry in @entries[1..] { common = min(common, entry.shared) }
   common
@@ -123,6 +168,20 @@ pub fn Pile.common_size(self) -> Size {
 // Moves the pile down to a depth of no more than its common size. If the first mark ends there,
 // takes it out and returns its location.
 pub fn Pile.lower(edit self, depth: Size) -> u32? {
+  spec gone = depth - old @entries[0].shared
+
+  claim every books: [Book] {
+    if (old self).has(books) and (old self).all_share(depth) {
+      if books[0].rest.size == gone {
+        result == books[0].location and @has(lowered(books[1..], gone))
+      } else {
+        result is none and @has(lowered(books, gone))
+      }
+    }
+  } by {
+    lowers(old self, self, books, depth)
+  }
+
   skipped = depth - @depth()
   if skipped < @entries[0].tail_size {
     @entries[0].shared = depth
@@ -140,6 +199,11 @@ pub fn Pile.lower(edit self, depth: Size) -> u32? {
 // Moves the pile up, above a path that all its marks have just before its depth.
 pub fn Pile.raise(edit self, path: [u8]) {
   require path.size <= @depth()
+  claim every books: [Book] {
+    if (old self).has(books) { @has(raised(books, path)) }
+  } by {
+    raises(old self, self, books, path)
+  }
 
   @entries[0].shared -= path.size
   @entries[0].tail_size += path.size

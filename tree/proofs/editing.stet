@@ -382,3 +382,32 @@ pub proof fn record_is_earlier(entries: [Entry], low: Int, high: Int) {
 
   if low < high { record_is_earlier(entries, low, high - 1) }
 }
+
+// A leaf's entries and records list its books.
+pub proof fn unpacked(view: View, depth: Int, entries: [Entry], records: [u8]) {
+  spec books = view.books()
+  spec first = record_in(view.bytes, 0)
+
+  require view.is_sound(), entries.size == books.size
+  require every slot in 0..entries.size { view.has_entry(slot, depth, entries[slot]) }
+  require records == view.bytes[first..size_in(view.bytes)]
+
+  claim lists(entries, records, books), entries[0].shared == depth
+
+  prove view.has_entry(0, depth, entries[0])
+  records_in_step(view, depth, entries, books.size)
+  prove every slot in 0..books.size { lists_book(entries, records, slot, books[slot]) } by {
+    prove has_book(view.bytes, slot, books[slot]), view.has_entry(slot, depth, entries[slot])
+    records_in_step(view, depth, entries, slot)
+    moved_number(view.bytes, records, record_in(view.bytes, slot + 1) - location_size, -first)
+  }
+}
+
+proof fn records_in_step(view: View, depth: Int, entries: [Entry], count: Int) {
+  require 0 <= count <= entries.size
+  require every slot in 0..entries.size { view.has_entry(slot, depth, entries[slot]) }
+  claim record_of(entries, count) == record_in(view.bytes, count) - record_in(view.bytes, 0)
+  decreases count
+
+  if count > 0 { records_in_step(view, depth, entries, count - 1) }
+}
