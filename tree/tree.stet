@@ -30,9 +30,14 @@ pub type Tree {
 }
 
 pub fn Tree.new() -> Tree {
+  claim result.is_sound()
+  claim every mark: [u8] { result.location_of(mark) is none }
+
   var nodes = Arena.new()
   root = Node.store(edit nodes, [], none, [])
-  Tree.of(nodes, Arena.new(), root.link(), 0)
+  tree = Tree.of(nodes, Arena.new(), root.link(), 0)
+  prove tree.top() == root, root.has(tree.nodes, [], none, [])
+  tree
 }
 
 // The tree that's already laid out in these arenas, with `size` marks.
