@@ -166,6 +166,7 @@ pub fn Node.path(self, arena: Arena) -> [u8] {
 pub inline fn Node.follow_path(self, arena: Arena, mark: [u8], depth: Size) -> Size? {
   spec path = @shape(arena).path
 
+  require depth <= mark.size
   claim if @is_sound(arena) {
     (result is not none) == has_at(mark, depth, path)
       and (result is none or result == depth + path.size)

@@ -53,6 +53,7 @@ pub fn Pile.first_tail(self) -> [u8] { @records[..@entries[0].tail_size] }
 pub inline fn Pile.push(edit self, mark: [u8], shared: Size, tag: u8, location: u32) {
   spec depth = old @entries.first()?.shared else shared
 
+  require shared <= mark.size
   claim every books: [Book] {
     if (old self).has(books)
         and depth <= shared < mark.size

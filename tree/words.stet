@@ -7,6 +7,7 @@ pub const word_size = 8
 
 // The eight bytes from `at`, with the first in the lowest bits. Those past the end can be anything.
 pub inline fn word_at(bytes: [u8], at: Size) -> u64 {
+  require at <= bytes.size
   claim every k in 0..word_size {
     if at + k < bytes.size { byte_of(result, k) == bytes[at + k] }
   }
