@@ -103,3 +103,36 @@ test "a cursor resumes in a loaded index whose marks have the same hashes" {
   for _ in 0..2 { _ = cursor.next(index) }
   expect cursor.next(other) == 1 and cursor.mark == colliding("e")
 }
+
+// Puts each of these marks if it's absent, and otherwise removes it.
+fn toggled(take index: Index, marks: [Str]) -> Index {
+  for mark in marks {
+    if index.remove(mark) is none { index.put(mark, 1) }
+  }
+
+  index
+}
+
+// A cursor takes two steps in one index, and then has to find what a new one would in the other.
+fn expect_resumes(index: Index, other: Index) {
+  var cursor = Cursor.new()
+  for _ in 0..2 { _ = cursor.next(index) }
+  expect rest(cursor, other) == rest(Cursor.new(), other).filter(mark => mark.bytes > cursor.mark)
+}
+
+test "a cursor resumes in any copy that has had two other changes" {
+  marks = ["A", "B", "C", "D", "E", "F"]
+  start = index_of(["B", "C", "E", "F"])
+  copies = marks.flat_map(first => marks.map(second => toggled(start, [first, second])))
+  for index in copies {
+    for other in copies { expect_resumes(index, other) }
+  }
+}
+
+test "a cursor resumes in a loaded index that only differs in its nodes" {
+  // These marks are too long for leaves.
+  var first = Loader.new(), second = Loader.new()
+  for letter in ["A", "C", "E"] { first.add(letter.repeat(300), 1) }
+  for letter in ["C", "E", "F"] { second.add(letter.repeat(300), 1) }
+  expect_resumes(first.finish(), second.finish())
+}

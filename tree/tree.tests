@@ -118,6 +118,21 @@ test "a full leaf goes under the path that its marks share, and is cut there" {
   tree.expect_sound()
 }
 
+test "a mark that falls between a node and a leaf joins the leaf" {
+  var tree = Tree.new()
+  for mark in [lone("A"), copy "C".bytes, copy "B".bytes] { _ = tree.put(mark, 1) }
+  expect tree.root().count(tree.nodes) == 2 and tree.get("B") == 1
+  tree.expect_sound()
+}
+
+test "a full leaf is cut beside a long mark, and not in half" {
+  var tree = Tree.new()
+  for n in 0..20 { _ = tree.put(numbered(n, 10)[1..], 1) }
+  _ = tree.put(lone([255], 250), 1)
+  expect Leaf.of(tree.root().child(tree.nodes, 0)).view(tree.leaves).count >= 19
+  tree.expect_sound()
+}
+
 test "a mark that differs only in a path isn't found, at any depth" {
   // Each of these steps is a node with a short path, and the last has a leaf.
   var tree = Tree.new(), start = List<u8>()
