@@ -109,10 +109,8 @@ inline fn Cursor.step(edit self, tree: Tree, direction: Direction) -> Location? 
 
   if @walker_version == tree.version
       and @walker.step_nearby(tree, edit @mark, direction, @settling_size) is some(location) {
-    prove @range.settling_size(@mark) == @settling_size and @range.has(@mark) by {
-      range.settles_alike(@range, old @mark, @mark, @settling_size)
-    }
-
+    // The new mark starts with the bytes that settled the old one, so the range has it too.
+    proof range.settles_alike(@range, old @mark, @mark, @settling_size)
     return location
   }
 

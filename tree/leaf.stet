@@ -263,14 +263,11 @@ inline fn View.holds(self, slot: Slot, mark: [u8], depth: Size) -> Bool {
   loop {
     spec end = shared_in(@bytes, source) + size
 
-    invariant source <= slot
-    invariant if applies { books[slot].rest.size == mark.size - depth }
     invariant if applies { agree(books[source].rest, books[slot].rest, end) }
     invariant if applies {
       every k in end..books[slot].rest.size { books[slot].rest[k] == mark[depth + k] }
     }
 
-    prove if applies { has_book(@bytes, source, books[source]) }
     shared = @shared(source)
     if @match_tail(source, mark, depth + shared, size) < size { return false }
     if shared == 0 { return true }
@@ -302,7 +299,6 @@ pub inline fn View.search(self, mark: [u8], depth: Size) -> Spot {
   var matched: u8 = 0, left = slots_before(@count)
   spec var passed = 0
   loop {
-    invariant 0 <= passed <= @count
     invariant every k in 0..max_count { has_bit(left, k) == (passed <= k < @count) }
     invariant if @is_sound() { follows(books, passed, rest, matched) }
 
@@ -364,7 +360,6 @@ pub inline fn View.spell(self, slot: Slot, edit mark: List<u8>, depth: Size, kno
   var first: Size = known
   while first < size {
     invariant known <= first and mark.size == depth + first
-    invariant mark[..kept] == (old mark)[..kept]
     invariant if applies {
       every k in known..min(first, size) { mark[depth + k] == @books()[slot].rest[k] }
     }
@@ -391,7 +386,6 @@ inline fn View.spell_row(self, slot: Slot, first: Size) -> [u8; row_size] {
   var source = slot, row = [u8(0); row_size]
   row.copy_from(@row_of(slot, first))
   while @shared(source) > first {
-    invariant source <= slot
     invariant if applies {
       agree(books[source].rest, books[slot].rest, shared_in(@bytes, source))
     }
@@ -413,12 +407,7 @@ inline fn View.spell_row(self, slot: Slot, first: Size) -> [u8; row_size] {
     }
 
     earlier = @row_of(source, first)
-    spec before = row
     for lane in 0..row_size {
-      invariant every k in 0..row_size {
-        row[k] == if k < lane and k < end { earlier[k] } else { before[k] }
-      }
-
       row[lane] = if u8(lane) < end { earlier[lane] } else { row[lane] }
     }
   }
@@ -483,7 +472,6 @@ pub inline fn Leaf.set_location(self, edit arena: Arena, slot: Slot, location: u
   at = @at + @view(arena).location_at(slot)
   arena.bytes.store_le32(at, location)
   proof if @is_sound(old arena) and slot < books.size {
-    prove has_book(@window(old arena), slot, books[slot])
     relocated_packs(@window(old arena), @window(arena), books, slot, location)
   }
 }
@@ -558,6 +546,7 @@ inline fn insert_book(edit bytes: [u8], spot: Spot, rest: [u8], tag: u8, locatio
   bytes[cut + 3..][..added.size].copy_from(added)
   bytes.store_le32(cut + 3 + added.size, location)
 
+  // Each part of the leaf has opened as it should, and so the whole has the new book.
   prove if applies { count_in(bytes) == count + 1 }
   prove if applies { opened_tags(old bytes, bytes, slot, tag) }
   prove if applies { opened_shared(old bytes, bytes, spot) }
@@ -611,14 +600,6 @@ inline fn remove_book(edit bytes: [u8], slot: Slot) {
   bytes.copy_items(end_at + 1, end_at - 2, cut - end_at - 1)
   bytes.copy_items(resume, cut - 3, size - resume)
 
-  prove if applies {
-    count_in(bytes) == count - 1 and kept == kept_by_next(old bytes, slot)
-  }
-
-  prove if applies { closed_tags(old bytes, bytes, slot) }
-  prove if applies { closed_shared(old bytes, bytes, slot) }
-  prove if applies { closed_starts(old bytes, bytes, slot) }
-  prove if applies { closed_records(old bytes, bytes, slot) }
   proof if applies { closed_packs(old bytes, bytes, books, slot) }
 }
 

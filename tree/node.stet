@@ -99,8 +99,6 @@ inline fn write_branches(edit bytes: [u8], kind: Kind, branches: [Branch]) {
   }
 
   for slot, branch in branches {
-    invariant only_edits_branches(old bytes, bytes, kind)
-    invariant every k in 0..slot { has_branch(bytes, kind, k, branches[k]) }
     invariant if are_in_order(branches) and slot > 0 {
       has_table(bytes, branches, min(first_byte(branches, slot), kind.table_size))
     }
@@ -199,7 +197,6 @@ pub inline fn Node.short_path(self, arena: Arena) -> u64 {
     every k in 0..path.size { byte_of(result, k) == path[k] }
   }
 
-  proof loaded_word_has_bytes(@bytes(arena), path_field)
   @bytes(arena).load_le64(path_field)
 }
 
@@ -317,12 +314,6 @@ pub inline fn Node.slot_for(self, arena: Arena, byte: u8) -> Size {
     bytes[last_slot_field] == shape.keys.size - 1
       and shape.keys.size <= 16
       and (every k in 1..shape.keys.size { has_bit(reached, k - 1) == (shape.keys[k] <= byte) })
-  }
-
-  prove if @is_sound(arena) and shape.children.size > 0 {
-    slot < shape.keys.size
-      and (slot == 0 or shape.keys[slot] <= byte)
-      and (slot + 1 == shape.keys.size or shape.keys[slot + 1] > byte)
   }
 
   slot

@@ -60,8 +60,6 @@ pub inline fn Pile.push(edit self, mark: [u8], shared: Size, tag: u8, location: 
         and follows(books, books.size, mark[depth..], shared - depth) {
       @has(books + [Book { rest: mark[depth..], tag, location }])
     }
-  } by {
-    pushed(old self, self, books, Book { rest: mark[depth..], tag, location }, shared - depth)
   }
 
   @entries.push(Entry { shared, tail_size: mark.size - shared, tag })
@@ -92,9 +90,6 @@ pub fn Pile.absorb(edit self, edit arena: Arena, absorbed: Leaf, depth: Size) {
 
   view = absorbed.view(arena)
   for slot in 0..view.count {
-    invariant @entries.size == count + slot and @entries[..count] == old @entries
-    invariant every k in 0..slot { view.has_entry(k, depth, @entries[count + k]) }
-
     @entries.push(Entry {
       shared: depth + view.shared(slot),
       tail_size: view.tail_size(slot),

@@ -78,7 +78,6 @@ pub inline fn Tree.descend(self, mark: [u8]) -> Stop {
   var link: Size = root_link, node = Node.of(@nodes.link_at(root_link)), depth: Size = 0
   var paths = [u8(0); quick_depth + word_size]
   limit = min(mark.size, quick_depth + 1)
-  proof if @is_sound() { reaches_top(self, mark) }
   loop {
     invariant if @is_sound() { @is_sound_below(node) }
     invariant if @is_sound() and agree(paths, mark, depth) {
@@ -116,7 +115,6 @@ simd fn Tree.descend_carefully(self, mark: [u8]) -> Stop {
   claim if @is_sound() { @is_stop(mark, result) }
 
   var link: Size = root_link, node = Node.of(@nodes.link_at(root_link)), depth: Size = 0
-  proof if @is_sound() { reaches_top(self, mark) }
   loop {
     invariant if @is_sound() { @is_midway(mark, Halt { node, depth }) }
 

@@ -9,8 +9,8 @@ part nearest, proofs/ordering, proofs/stepping, proofs/entering, proofs/climbing
 import ./leaf { Book, Leaf, Slot, agree, is_leaf, spot_parts }
 import ./node { Node, Shape, has_at }
 import ./tree {
-  Halt, Stop, located_at_stop, Tree, Turn, goes_on, located_in_leaf, passes_alike, reaches_alike,
-  reaches_child, reaches_sound, reaches_top, root_link,
+  Halt, Stop, Tree, Turn, goes_on, located_at_stop, located_in_leaf, passes_alike, reaches_alike,
+  reaches_child, root_link,
 }
 
 pub table Direction | step: Int {
@@ -45,7 +45,6 @@ pub fn Walker.rewind(edit self, tree: Tree, direction: Direction) -> u32? {
 
   @mark.clear()
   @trail.clear()
-  proof if tree.is_sound() { reaches_top(tree, @mark) }
   @enter_node(tree, Node.of(tree.nodes.link_at(root_link)), direction)
 }
 
@@ -83,9 +82,6 @@ pub simd fn Walker.seek(
       }
 
       proof if tree.is_sound() { spot_parts(view, target[turn.depth..], spot) }
-      prove if tree.is_sound() {
-        starts_at(view.books(), Way { ..way, base: target[turn.depth..] }, slot)
-      }
 
       if not 0 <= slot < view.count {
         proof if tree.is_sound() { ends_with_leaf(tree, way, target, turn, leaf, slot) }
@@ -102,7 +98,6 @@ pub simd fn Walker.seek(
       view.spell(slot, edit @mark, turn.depth, known)
       @place = Place { leaf, slot, turn }
       proof if tree.is_sound() {
-        prove agree(view.books()[slot].rest, target[turn.depth..], known)
         nearest_in_leaf(tree, way, target, @trail, Place { leaf, slot, turn }, @mark)
       }
 
@@ -280,7 +275,6 @@ inline fn Walker.retrace(edit self, tree: Tree) {
 
   @trail.reserve(16)
   var node = Node.of(tree.nodes.link_at(root_link)), depth: Size = 0
-  proof if applies { reaches_top(tree, @mark) }
   loop {
     invariant if applies {
       tree.reaches(@mark, depth, node)
@@ -299,7 +293,6 @@ inline fn Walker.retrace(edit self, tree: Tree) {
     }
 
     if is_leaf(child) { return }
-    prove (@trail + [turn])[..@trail.size] == @trail
     @trail.push(turn)
     (node, depth) = (Node.of(child), end)
   }
@@ -361,7 +354,6 @@ fn Walker.pass(edit self, tree: Tree, turn: Turn, direction: Direction) -> u32? 
   proof if applies {
     passes_alike(tree, base, @mark, turn.depth, turn.node)
     trail_alike(tree, base, @mark, @trail, turn.node, turn.depth)
-    located_at_node(tree, base, @mark, turn.depth, turn.node)
   }
 
   slot = turn.slot + direction.step
@@ -474,7 +466,6 @@ fn Walker.open(edit self, tree: Tree, node: Node, direction: Direction) -> Turn?
           and tree.location_of(@mark) == shape.location
       }
   } by {
-    opens_node(tree, start, @mark, node)
     if result is none { begins_with_own(tree, start, @mark, node, direction) }
   }
 

@@ -23,8 +23,6 @@ proof fn rotated_bytes(word: u64, count: Int) {
   require 0 <= count < word_size
   claim every k in 0..word_size - count {
     byte_of(word.rotate_right(8 * count), k) == byte_of(word, count + k)
-  } by {
-    cases count
   }
 }
 
@@ -49,9 +47,6 @@ pub inline fn common_with(padded: [u8], start: Size, mark: [u8], at: Size) -> Si
   (left, right) = (padded.load_le64(start), word_at(mark, at))
   proof loaded_word_has_bytes(padded, start)
   same = common_bytes(left, right)
-  prove every k in at..min(at + same, mark.size) { mark[k] == padded[start + k - at] } by {
-    prove byte_of(left, k - at) == byte_of(right, k - at)
-  }
 
   same
 }

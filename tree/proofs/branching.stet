@@ -79,11 +79,6 @@ proof fn edited(node: Node, before: Arena, after: Arena, branches: [Branch]) {
   claim node.has(after, shape.path, shape.location, branches),
     after.only_changed(before, node.block(before))
 
-  prove node.kind_in(after) == node.kind_in(before), node.count_in(after) == branches.size
-  prove node.links_end_in(after) == node.links_end_in(before)
-  prove node.path_in(after) == node.path_in(before)
-  prove node.number_in(after, node.links_end_in(before))
-    == node.number_in(before, node.links_end_in(before))
   prove every slot, branch in branches {
     node.shape(after).keys[slot] == branch.key and node.shape(after).children[slot] == branch.child
   }

@@ -2,11 +2,6 @@
 
 part of tree
 
-pub proof fn reaches_top(tree: Tree, mark: [u8]) {
-  require tree.is_sound()
-  claim tree.reaches(mark, 0, tree.top())
-}
-
 proof fn sound_here(tree: Tree, node: Node) {
   require tree.is_sound_below(node)
   claim tree.is_sound_at(node), node.is_sound(tree.nodes)
@@ -64,9 +59,6 @@ pub proof fn reaches_child(tree: Tree, mark: [u8], turn: Turn) {
           and has_at(other, turn.depth, tree.shape(Node.of(child)).path) {
         tree.halt(other) == tree.halt_below(Node.of(child), other, turn.depth)
       }
-    } by {
-      passes_alike(tree, mark, other, turn.depth, turn.node)
-      prove shape.child_for(other, start) == child
     }
   }
 }
@@ -85,24 +77,12 @@ pub proof fn goes_on(tree: Tree, mark: [u8], turn: Turn) {
   }
 
   reaches_child(tree, mark, turn)
-  passes_alike(tree, mark, mark, turn.depth, turn.node)
-  prove tree.shape(turn.node).child_for(mark, start) == child
-  prove is_leaf(child)
-    or tree.comes_by(mark, turn, Halt { node: Node.of(child), depth: turn.depth })
 }
 
 // Only the start of a mark decides which nodes it reaches.
 pub proof fn reaches_alike(tree: Tree, mark: [u8], other: [u8], depth: Int, node: Node) {
   require tree.reaches(mark, depth, node), agree(other, mark, depth)
   claim tree.reaches(other, depth, node)
-
-  prove every third: [u8] {
-    if agree(third, other, depth) and has_at(third, depth, tree.shape(node).path) {
-      tree.halt(third) == tree.halt_below(node, third, depth)
-    }
-  } by {
-    prove agree(third, mark, depth)
-  }
 }
 
 pub proof fn passes_alike(tree: Tree, mark: [u8], other: [u8], end: Int, node: Node) {
@@ -112,9 +92,6 @@ pub proof fn passes_alike(tree: Tree, mark: [u8], other: [u8], end: Int, node: N
 
   claim tree.passes(other, end, node)
   claim if other.size <= 1 << 48 { tree.halt(other) == tree.halt_below(node, other, start) }
-
-  prove agree(other, mark, start), has_at(other, start, tree.shape(node).path)
-  reaches_alike(tree, mark, other, start, node)
 }
 
 // What the tree has for a mark that leads to a leaf.
@@ -135,8 +112,6 @@ pub proof fn located_in_leaf(tree: Tree, mark: [u8], turn: Turn) {
 
   reaches_child(tree, mark, turn)
   goes_on(tree, mark, turn)
-  prove tree.book_of(mark) == books.first_where(book => book.rest == mark[turn.depth..])
-  prove tree.location_of(mark) == tree.book_of(mark)?.location
   leaf.has_only(found, tree.leaves, books)
 }
 

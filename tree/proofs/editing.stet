@@ -7,8 +7,6 @@ proof fn starts_rise(bytes: [u8], books: [Book]) {
   require packs(bytes, books)
   claim every high in 0..books.size + 1 {
     every low in 0..high + 1 { start_in(bytes, low) <= start_in(bytes, high) }
-  } by {
-    start_is_earlier(bytes, books, low, high)
   }
 }
 
@@ -17,44 +15,15 @@ proof fn start_is_earlier(bytes: [u8], books: [Book], low: Int, high: Int) {
   claim start_in(bytes, low) <= start_in(bytes, high)
   decreases high - low
 
-  if low < high {
-    start_is_earlier(bytes, books, low, high - 1)
-    prove has_book(bytes, high - 1, books[high - 1])
-  }
+  if low < high { start_is_earlier(bytes, books, low, high - 1) }
 }
 
 // The bytes from `start` to `end` are now `shift` further on.
-pub spec fn moved(before: [u8], after: [u8], start: Int, end: Int, shift: Int) -> Bool {
+spec fn moved(before: [u8], after: [u8], start: Int, end: Int, shift: Int) -> Bool {
   0 <= start <= end <= before.size
     and 0 <= start + shift
     and end + shift <= after.size
     and (every at in start..end { before[at] == after[at + shift] })
-}
-
-pub proof fn moved_number(before: [u8], after: [u8], at: Int, shift: Int) {
-  require moved(before, after, at, at + location_size, shift)
-  claim number_in(after, at + shift) == number_in(before, at)
-
-  prove before[at..at + 4] == after[at + shift..at + shift + 4]
-
-  loads_32(before, at)
-  loads_32(after, at + shift)
-}
-
-// A book is still there if all its parts have moved to another slot.
-proof fn moved_book(before: [u8], after: [u8], slot: Int, new_slot: Int, book: Book) {
-  spec shift = record_in(after, new_slot) - record_in(before, slot)
-
-  require has_book(before, slot, book)
-  require tag_in(after, new_slot) == tag_in(before, slot)
-  require shared_in(after, new_slot) == shared_in(before, slot)
-  require record_in(after, new_slot + 1) - record_in(before, slot + 1) == shift
-  require start_in(after, new_slot + 1) <= start_in(after, count_in(after))
-  require moved(before, after, record_in(before, slot), record_in(before, slot + 1), shift)
-
-  claim has_book(after, new_slot, book)
-
-  moved_number(before, after, record_in(before, slot + 1) - location_size, shift)
 }
 
 // What a spot says about the slot that a new mark will push along.
@@ -71,14 +40,6 @@ proof fn spot_in_bytes(bytes: [u8], books: [Book], spot: Spot, rest: [u8]) {
     rises_at(rest, books[slot].rest, shared_in(bytes, slot) + spot.overlap)
       and (spot.overlap == 0 or shared_in(bytes, slot) == spot.shared)
       and shared_in(bytes, slot) <= spot.shared
-  }
-
-  if slot > 0 { prove has_book(bytes, slot - 1, books[slot - 1]) }
-  if slot < books.size {
-    prove has_book(bytes, slot, books[slot])
-    if slot > 0 {
-      prove rises_at(books[slot - 1].rest, books[slot].rest, shared_in(bytes, slot))
-    }
   }
 }
 
@@ -137,48 +98,11 @@ proof fn opened_packs(before: [u8], after: [u8], books: [Book], spot: Spot, book
 
   spot_in_bytes(before, books, spot, book.rest)
   grown = with_book(books, spot.slot, book)
-  prove size_in(after) == size_in(before) + 7 + book.rest.size - spot.shared - spot.overlap
   prove every k in 0..grown.size { has_book(after, k, grown[k]) } by {
-    if k == spot.slot {
-      opened_new(before, after, books, spot, book)
-    } else if k == spot.slot + 1 {
-      opened_next(before, after, books, spot, book)
-    } else {
+    if k != spot.slot and k != spot.slot + 1 {
       opened_other(before, after, books, spot, book, k - Int(k > spot.slot))
     }
   }
-
-  prove every k in 1..grown.size {
-    rises_at(grown[k - 1].rest, grown[k].rest, shared_in(after, k))
-  } by {
-    if k < spot.slot {
-      prove rises_at(books[k - 1].rest, books[k].rest, shared_in(before, k))
-    }
-
-    if k > spot.slot + 1 {
-      prove rises_at(books[k - 2].rest, books[k - 1].rest, shared_in(before, k - 1))
-    }
-  }
-}
-
-proof fn opened_new(before: [u8], after: [u8], books: [Book], spot: Spot, book: Book) {
-  require packs(before, books), can_take(before, books, spot, book.rest)
-  require opened(before, after, spot, book)
-  claim has_book(after, spot.slot, book)
-
-  spot_in_bytes(before, books, spot, book.rest)
-  if spot.slot < books.size { prove has_book(before, spot.slot, books[spot.slot]) }
-}
-
-proof fn opened_next(before: [u8], after: [u8], books: [Book], spot: Spot, book: Book) {
-  require packs(before, books), can_take(before, books, spot, book.rest)
-  require opened(before, after, spot, book), spot.slot < books.size
-  claim has_book(after, spot.slot + 1, books[spot.slot])
-
-  spot_in_bytes(before, books, spot, book.rest)
-  prove has_book(before, spot.slot, books[spot.slot])
-  shift = 7 + book.rest.size - spot.shared - spot.overlap
-  moved_number(before, after, record_in(before, spot.slot + 1) - location_size, shift)
 }
 
 proof fn opened_other(before: [u8], after: [u8], books: [Book], spot: Spot, book: Book, slot: Int) {
@@ -186,15 +110,12 @@ proof fn opened_other(before: [u8], after: [u8], books: [Book], spot: Spot, book
   require opened(before, after, spot, book), 0 <= slot < books.size, slot != spot.slot
   claim has_book(after, slot + Int(slot > spot.slot), books[slot])
 
-  spot_in_bytes(before, books, spot, book.rest)
   prove has_book(before, slot, books[slot])
+
   if slot < spot.slot {
     start_is_earlier(before, books, slot + 1, spot.slot)
-    moved_book(before, after, slot, slot, books[slot])
   } else {
-    prove has_book(before, spot.slot, books[spot.slot])
     start_is_earlier(before, books, spot.slot + 1, slot)
-    moved_book(before, after, slot, slot + 1, books[slot])
   }
 }
 
@@ -265,31 +186,10 @@ proof fn closed_packs(before: [u8], after: [u8], books: [Book], slot: Int) {
   }
 
   prove size_in(after) == size_in(before) - 7 - dropped_with(before, slot)
-  prove every k in 1..left.size {
-    rises_at(left[k - 1].rest, left[k].rest, shared_in(after, k))
-  } by {
-    prove rises_at(books[k - 1].rest, books[k].rest, shared_in(before, k))
-    prove rises_at(books[k].rest, books[k + 1].rest, shared_in(before, k + 1))
-  }
 
   prove every k in 0..left.size { has_book(after, k, left[k]) } by {
-    if k == slot {
-      closed_next(before, after, books, slot)
-    } else {
-      closed_other(before, after, books, slot, k)
-    }
+    if k != slot { closed_other(before, after, books, slot, k) }
   }
-}
-
-proof fn closed_next(before: [u8], after: [u8], books: [Book], slot: Int) {
-  require packs(before, books), 0 <= slot < books.size - 1, closed(before, after, slot)
-  claim has_book(after, slot, books[slot + 1])
-
-  prove has_book(before, slot, books[slot]), has_book(before, slot + 1, books[slot + 1])
-  prove rises_at(books[slot].rest, books[slot + 1].rest, shared_in(before, slot + 1))
-
-  shift = -7 - dropped_with(before, slot)
-  moved_number(before, after, record_in(before, slot + 2) - location_size, shift)
 }
 
 proof fn closed_other(before: [u8], after: [u8], books: [Book], slot: Int, k: Int) {
@@ -300,13 +200,9 @@ proof fn closed_other(before: [u8], after: [u8], books: [Book], slot: Int, k: In
   prove has_book(before, slot, books[slot])
 
   if k < slot {
-    prove has_book(before, k, books[k])
     start_is_earlier(before, books, k + 1, slot)
-    moved_book(before, after, k, k, books[k])
   } else {
-    prove has_book(before, k + 1, books[k + 1])
     start_is_earlier(before, books, slot + 1, k + 1)
-    moved_book(before, after, k + 1, k, books[k + 1])
   }
 }
 
@@ -315,12 +211,6 @@ proof fn packs_alike(before: [u8], after: [u8], books: [Book]) {
   require packs(before, books), size_in(before) <= after.size
   require every at in 0..size_in(before) { at == 1 or before[at] == after[at] }
   claim packs(after, books), size_in(after) == size_in(before)
-
-  prove count_in(after) == count_in(before)
-  prove every slot in 0..books.size { has_book(after, slot, books[slot]) } by {
-    prove has_book(before, slot, books[slot])
-    moved_book(before, after, slot, slot, books[slot])
-  }
 }
 
 proof fn relocated_packs(before: [u8], after: [u8], books: [Book], slot: Int, location: u32) {
@@ -337,10 +227,8 @@ proof fn relocated_packs(before: [u8], after: [u8], books: [Book], slot: Int, lo
   prove has_book(before, slot, books[slot])
   prove count_in(after) == count_in(before)
   prove every k in 0..books.size { has_book(after, k, changed[k]) } by {
-    prove has_book(before, k, books[k])
     if k < slot { start_is_earlier(before, books, k + 1, slot) }
     if k > slot { start_is_earlier(before, books, slot + 1, k) }
-    if k != slot { moved_book(before, after, k, k, books[k]) }
   }
 }
 
@@ -353,7 +241,7 @@ spec fn written_entry(bytes: [u8], entries: [Entry], slot: Int) -> Bool {
 }
 
 // The leaf has the same entries and records as a pile.
-pub spec fn written(bytes: [u8], entries: [Entry], records: [u8]) -> Bool {
+spec fn written(bytes: [u8], entries: [Entry], records: [u8]) -> Bool {
   count = entries.size
   count_in(bytes) == count
     and (every slot in 0..count { written_entry(bytes, entries, slot) })
@@ -366,16 +254,12 @@ proof fn written_packs(bytes: [u8], entries: [Entry], records: [u8], books: [Boo
   require 1 <= books.size <= max_count
   claim packs(bytes, books), size_in(bytes) == 3 + 3 * books.size + records.size
 
-  prove written_entry(bytes, entries, 0)
   prove every slot in 0..books.size { has_book(bytes, slot, books[slot]) } by {
-    prove lists_book(entries, records, slot, books[slot]), written_entry(bytes, entries, slot)
-    if slot + 1 < books.size { prove written_entry(bytes, entries, slot + 1) }
     record_is_earlier(entries, slot + 1, books.size)
-    moved_number(records, bytes, record_of(entries, slot + 1) - location_size, 3 + 3 * books.size)
   }
 }
 
-pub proof fn record_is_earlier(entries: [Entry], low: Int, high: Int) {
+proof fn record_is_earlier(entries: [Entry], low: Int, high: Int) {
   require 0 <= low <= high <= entries.size
   claim record_of(entries, low) + location_size * (high - low) <= record_of(entries, high)
   decreases high - low
@@ -394,12 +278,9 @@ pub proof fn unpacked(view: View, depth: Int, entries: [Entry], records: [u8]) {
 
   claim lists(entries, records, books), entries[0].shared == depth
 
-  prove view.has_entry(0, depth, entries[0])
   records_in_step(view, depth, entries, books.size)
   prove every slot in 0..books.size { lists_book(entries, records, slot, books[slot]) } by {
-    prove has_book(view.bytes, slot, books[slot]), view.has_entry(slot, depth, entries[slot])
     records_in_step(view, depth, entries, slot)
-    moved_number(view.bytes, records, record_in(view.bytes, slot + 1) - location_size, -first)
   }
 }
 

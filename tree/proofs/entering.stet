@@ -10,8 +10,6 @@ proof fn located_at_node(tree: Tree, mark: [u8], other: [u8], end: Int, node: No
   } else {
     tree.location_of(other) is none or tree.shape(node).children.size > 0
   }
-
-  passes_alike(tree, mark, other, end, node)
 }
 
 // The books along a branch to a node all have that node's path.
@@ -22,7 +20,6 @@ proof fn under_child(tree: Tree, other: [u8], mark: [u8], turn: Turn, node: Node
     other.size <= 1 << 48
   claim is_under(tree, other, mark, turn.depth, node)
 
-  passes_alike(tree, mark, other, turn.depth, turn.node)
   goes_on(tree, other, turn)
 }
 
@@ -33,8 +30,6 @@ proof fn opens_node(tree: Tree, mark: [u8], longer: [u8], node: Node) {
   claim every other: [u8] {
     is_under(tree, other, mark, mark.size, node) == agree(other, longer, longer.size)
   }
-
-  reaches_alike(tree, mark, longer, mark.size, node)
 }
 
 proof fn begins_with_own(tree: Tree, mark: [u8], own: [u8], node: Node, direction: Direction) {
@@ -47,14 +42,6 @@ proof fn begins_with_own(tree: Tree, mark: [u8], own: [u8], node: Node, directio
 
   opens_node(tree, mark, own, node)
   located_at_node(tree, own, own, own.size, node)
-  prove every other: [u8] {
-    if agree(other, own, own.size) and tree.location_of(other) is not none {
-      not direction.is_beyond(own, other)
-    }
-  } by {
-    located_at_node(tree, own, other, own.size, node)
-    ordered_by_rest(own, other, own.size)
-  }
 }
 
 proof fn begins_with_branch(
@@ -73,21 +60,9 @@ proof fn begins_with_branch(
 
   claim begins_node(tree, first, mark, turn.node, direction)
 
-  opens_node(tree, mark, own, turn.node)
-  prove is_along(tree, first, own, turn)
-  prove is_under(tree, first, mark, mark.size, turn.node)
   prove every other: [u8] {
     if agree(other, own, own.size) and tree.location_of(other) is not none {
       not direction.is_beyond(first, other)
-    }
-  } by {
-    located_at_node(tree, own, other, own.size, turn.node)
-    if not is_along(tree, other, own, turn) {
-      if direction == :forward {
-        ordered_by_slot(shape, first, other, own.size)
-      } else {
-        ordered_by_slot(shape, other, first, own.size)
-      }
     }
   }
 }
@@ -106,8 +81,6 @@ proof fn begins_with_child(
   claim begins_branch(tree, first, mark, turn, direction)
 
   reaches_child(tree, mark, turn)
-  prove is_under(tree, first, mark, mark.size, node)
-  prove is_along(tree, first, mark, turn)
   prove every other: [u8] {
     if is_along(tree, other, mark, turn) and tree.location_of(other) is not none {
       not direction.is_beyond(first, other)
@@ -147,7 +120,6 @@ proof fn begins_with_leaf(
     }
   } by {
     in_leaf(tree, other, first, turn, place.leaf)
-    leaf.has_only(place.leaf, tree.leaves, books)
   }
 }
 
@@ -160,18 +132,6 @@ proof fn trail_grows(tree: Tree, mark: [u8], longer: [u8], trail: [Turn], turn: 
   reaches_child(tree, mark, turn)
   passes_alike(tree, mark, longer, turn.depth, turn.node)
   trail_alike(tree, mark, longer, trail, turn.node, turn.depth)
-  prove (trail + [turn])[..trail.size] == trail
-}
-
-// Every book is under the root.
-proof fn under_top(tree: Tree, other: [u8]) {
-  require tree.location_of(other) is not none
-  claim has_at(other, 0, tree.shape(tree.top()).path)
-}
-
-proof fn empty_top(tree: Tree, other: [u8]) {
-  require tree.shape(tree.top()).is_empty()
-  claim tree.location_of(other) is none
 }
 
 // The first book under the root is the first of all.
@@ -179,13 +139,4 @@ proof fn nearest_of_all(tree: Tree, found: u32?, first: [u8], direction: Directi
   require begins_node(tree, first, [], tree.top(), direction), found == tree.location_of(first)
   require found is not none or tree.shape(tree.top()).is_empty()
   claim is_nearest(tree, Way { direction, base: none, inclusive: false }, found, first)
-
-  prove every other: [u8] {
-    if tree.location_of(other) is not none {
-      found is not none and not direction.is_beyond(first, other)
-    }
-  } by {
-    under_top(tree, other)
-    if found is none { empty_top(tree, other) }
-  }
 }

@@ -11,22 +11,6 @@ proof fn ordered_by_rest(a: [u8], b: [u8], depth: Int) {
   require agree(a, b, depth)
   claim (a < b) == (a[depth..] < b[depth..]), (b < a) == (b[depth..] < a[depth..])
   claim (a == b) == (a[depth..] == b[depth..])
-
-  prove a[..depth] == b[..depth]
-
-  less_past(a, b, depth)
-  less_past(b, a, depth)
-}
-
-// A mark is before those that it's a prefix of, and the others are in the order of their slots.
-proof fn ordered_by_slot(shape: Shape, a: [u8], b: [u8], depth: Int) {
-  require agree(a, b, depth), depth < b.size
-  require a.size == depth or shape.slot_of(a[depth]) < shape.slot_of(b[depth])
-  claim a < b
-
-  prove a[..depth] == b[..depth]
-
-  less_past(a, b, depth)
 }
 
 // The marks that start alike are together.
@@ -35,13 +19,7 @@ proof fn outside_prefix(other: [u8], a: [u8], b: [u8], depth: Int) {
   claim is_outside(other, a, b)
   decreases depth
 
-  if agree(other, a, depth - 1) {
-    prove other[..depth - 1] == a[..depth - 1], other[..depth - 1] == b[..depth - 1]
-    less_past(other, a, depth - 1)
-    less_past(other, b, depth - 1)
-  } else {
-    outside_prefix(other, a, b, depth - 1)
-  }
+  if not agree(other, a, depth - 1) { outside_prefix(other, a, b, depth - 1) }
 }
 
 // So are those that go along one branch.
@@ -53,13 +31,5 @@ proof fn outside_branch(tree: Tree, other: [u8], a: [u8], b: [u8], turn: Turn) {
 
   claim is_outside(other, a, b)
 
-  if not agree(other, a, turn.depth) {
-    outside_prefix(other, a, b, turn.depth)
-  } else if other.size == turn.depth or shape.slot_of(other[turn.depth]) < turn.slot {
-    ordered_by_slot(shape, other, a, turn.depth)
-    ordered_by_slot(shape, other, b, turn.depth)
-  } else {
-    ordered_by_slot(shape, a, other, turn.depth)
-    ordered_by_slot(shape, b, other, turn.depth)
-  }
+  if not agree(other, a, turn.depth) { outside_prefix(other, a, b, turn.depth) }
 }

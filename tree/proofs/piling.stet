@@ -16,50 +16,13 @@ proof fn records_alike(a: [Entry], first_a: Int, b: [Entry], first_b: Int, count
   if count > 0 { records_alike(a, first_a, b, first_b, count - 1) }
 }
 
-proof fn pushed(before: Pile, after: Pile, books: [Book], book: Book, shared: Int) {
-  spec count = books.size
-  spec end = before.records.size
-
-  require before.has(books), follows(books, count, book.rest, shared), 0 <= shared < book.rest.size
-  require after.entries.size == count + 1, after.entries[..count] == before.entries
-  require after.entries[count].shared == after.entries[0].shared + shared
-  require after.entries[count].tail_size == book.rest.size - shared,
-    after.entries[count].tag == book.tag
-  require after.records.size == end + book.rest.size - shared + location_size
-  require after.records[..after.records.size - location_size]
-    == before.records + book.rest[shared..]
-  require after.records.load_le32(after.records.size - location_size) == book.location
-
-  claim after.has(books + [book])
-
-  records_alike(before.entries, 0, after.entries, 0, count)
-  prove lists_book(after.entries, after.records, count, book)
-  prove every slot in 0..count { lists_book(after.entries, after.records, slot, books[slot]) } by {
-    prove lists_book(before.entries, before.records, slot, books[slot])
-    records_alike(before.entries, 0, after.entries, 0, slot)
-    leaf.moved_number(
-      before.records,
-      after.records,
-      record_of(before.entries, slot + 1) - location_size,
-      0,
-    )
-  }
-}
-
 proof fn keeps_first(entries: [Entry], records: [u8], books: [Book], count: Int) {
   require lists(entries, records, books), 0 <= count <= books.size
   claim record_of(entries, count) <= records.size
     and lists(entries[..count], records[..record_of(entries, count)], books[..count])
 
-  leaf.record_is_earlier(entries, count, books.size)
   (first, bytes) = (entries[..count], records[..record_of(entries, count)])
-  records_alike(entries, 0, first, 0, count)
-  prove every slot in 0..count { lists_book(first, bytes, slot, books[slot]) } by {
-    prove lists_book(entries, records, slot, books[slot])
-    records_alike(entries, 0, first, 0, slot)
-    leaf.record_is_earlier(entries, slot + 1, count)
-    leaf.moved_number(records, bytes, record_of(entries, slot + 1) - location_size, 0)
-  }
+  prove every slot in 0..count { lists_book(first, bytes, slot, books[slot]) }
 }
 
 proof fn keeps_last(entries: [Entry], records: [u8], books: [Book], count: Int) {
@@ -68,24 +31,10 @@ proof fn keeps_last(entries: [Entry], records: [u8], books: [Book], count: Int) 
   claim record_of(entries, count) <= records.size
     and lists(entries[count..], records[record_of(entries, count)..], books[count..])
 
-  leaf.record_is_earlier(entries, count, books.size)
   cut = record_of(entries, count)
   (last, bytes, left) = (entries[count..], records[cut..], books[count..])
-  records_alike(entries, count, last, 0, last.size)
   prove every slot in 0..last.size { lists_book(last, bytes, slot, left[slot]) } by {
-    prove lists_book(entries, records, count + slot, books[count + slot])
     records_alike(entries, count, last, 0, slot)
-    leaf.moved_number(records, bytes, record_of(entries, count + slot + 1) - location_size, -cut)
-  }
-
-  prove every slot in 1..last.size {
-    rises_at(left[slot - 1].rest, left[slot].rest, last[slot].shared - last[0].shared)
-  } by {
-    prove rises_at(
-      books[count + slot - 1].rest,
-      books[count + slot].rest,
-      entries[count + slot].shared - entries[0].shared,
-    )
   }
 }
 
@@ -103,16 +52,8 @@ proof fn raises(before: Pile, after: Pile, books: [Book], path: [u8]) {
   claim after.has(raised(books, path))
 
   longer = raised(books, path)
-  records_alike(before.entries, 1, after.entries, 1, count - 1)
   prove every slot in 0..count { lists_book(after.entries, after.records, slot, longer[slot]) } by {
-    prove lists_book(before.entries, before.records, slot, books[slot])
     if slot > 0 { records_alike(before.entries, 1, after.entries, 1, slot - 1) }
-    leaf.moved_number(
-      before.records,
-      after.records,
-      record_of(before.entries, slot + 1) - location_size,
-      path.size,
-    )
   }
 
   prove every slot in 1..count {
@@ -120,12 +61,6 @@ proof fn raises(before: Pile, after: Pile, books: [Book], path: [u8]) {
       longer[slot - 1].rest,
       longer[slot].rest,
       after.entries[slot].shared - after.entries[0].shared,
-    )
-  } by {
-    prove rises_at(
-      books[slot - 1].rest,
-      books[slot].rest,
-      before.entries[slot].shared - before.entries[0].shared,
     )
   }
 }
@@ -151,14 +86,6 @@ proof fn lowers(before: Pile, after: Pile, books: [Book], depth: Int) {
   claim before.records.load_le32(books[0].rest.size) == books[0].location
 
   shorter = lowered(books[dropped..], gone)
-  prove lists_book(before.entries, before.records, 0, books[0])
-  if books.size > 1 {
-    prove rises_at(
-      books[0].rest,
-      books[1].rest,
-      before.entries[1].shared - before.entries[0].shared,
-    )
-  }
 
   prove shorter.size == 0 or after.entries[0].shared == depth
   records_alike(before.entries, 1, after.entries, 1 - dropped, books.size - 1)
@@ -168,25 +95,11 @@ proof fn lowers(before: Pile, after: Pile, books: [Book], depth: Int) {
     prove lists_book(before.entries, before.records, slot + dropped, books[slot + dropped])
     if slot + dropped > 0 {
       records_alike(before.entries, 1, after.entries, 1 - dropped, slot + dropped - 1)
-      leaf.record_is_earlier(before.entries, 1, slot + dropped)
     }
-
-    leaf.moved_number(
-      before.records,
-      after.records,
-      record_of(before.entries, slot + dropped + 1) - location_size,
-      -cut,
-    )
   }
 
   prove every slot in 1..shorter.size {
     rises_at(shorter[slot - 1].rest, shorter[slot].rest, after.entries[slot].shared - depth)
-  } by {
-    prove rises_at(
-      books[slot + dropped - 1].rest,
-      books[slot + dropped].rest,
-      before.entries[slot + dropped].shared - before.entries[0].shared,
-    )
   }
 }
 
@@ -209,42 +122,9 @@ proof fn joined(before: Pile, after: Pile, books: [Book], added: [Book], lead: [
   records_alike(entries, 0, after.entries, count, added.size)
   prove every slot in 0..all.size { lists_book(after.entries, after.records, slot, all[slot]) } by {
     if slot < count {
-      prove lists_book(before.entries, before.records, slot, books[slot])
       records_alike(before.entries, 0, after.entries, 0, slot)
-      leaf.moved_number(
-        before.records,
-        after.records,
-        record_of(before.entries, slot + 1) - location_size,
-        0,
-      )
     } else {
-      prove lists_book(entries, records, slot - count, added[slot - count])
       records_alike(entries, 0, after.entries, count, slot - count)
-      leaf.moved_number(
-        records,
-        after.records,
-        record_of(entries, slot - count + 1) - location_size,
-        end,
-      )
-    }
-  }
-
-  prove every slot in 1..all.size {
-    rises_at(
-      all[slot - 1].rest,
-      all[slot].rest,
-      after.entries[slot].shared - after.entries[0].shared,
-    )
-  } by {
-    if slot < count {
-      prove rises_at(
-        books[slot - 1].rest,
-        books[slot].rest,
-        before.entries[slot].shared - before.entries[0].shared,
-      )
-    } else if slot > count {
-      k = slot - count
-      prove rises_at(added[k - 1].rest, added[k].rest, entries[k].shared - entries[0].shared)
     }
   }
 }

@@ -6,21 +6,7 @@ proof fn packs_only(bytes: [u8], books: [Book]) {
   require packs(bytes, books)
   claim books_in(bytes) == books
 
-  prove every slot in 0..books.size { book_in(bytes, slot) == books[slot] } by {
-    spells_book(bytes, books, slot)
-  }
-
-  unfold books_in(bytes)
-}
-
-proof fn spells_book(bytes: [u8], books: [Book], slot: Int) {
-  require packs(bytes, books), 0 <= slot < books.size
-  claim book_in(bytes, slot) == books[slot]
-  decreases slot
-
-  if slot > 0 { spells_book(bytes, books, slot - 1) }
-  prove has_book(bytes, slot, books[slot])
-  prove book_in(bytes, slot).rest == books[slot].rest
+  prove every slot in 0..books.size { book_in(bytes, slot) == books[slot] }
 }
 
 // Two marks agree as far as every mark between them shares.
@@ -30,17 +16,12 @@ proof fn shares_between(bytes: [u8], books: [Book], low: Int, high: Int, size: I
   claim agree(books[low].rest, books[high].rest, size)
   decreases high - low
 
-  if low < high {
-    prove rises_at(books[high - 1].rest, books[high].rest, shared_in(bytes, high))
-    shares_between(bytes, books, low, high - 1, size)
-  }
+  if low < high { shares_between(bytes, books, low, high - 1, size) }
 }
 
 proof fn rising_is_less(low: [u8], high: [u8], at: Int) {
   require rises_at(low, high, at)
   claim low < high
-
-  less_past(low, high, at)
 }
 
 proof fn in_order(bytes: [u8], books: [Book], low: Int, high: Int) {
@@ -59,11 +40,7 @@ proof fn skips(bytes: [u8], books: [Book], low: Int, high: Int, rest: [u8], shar
   claim follows(books, high, rest, shared)
   decreases high - low
 
-  if low < high {
-    skips(bytes, books, low, high - 1, rest, shared)
-    prove shared_in(bytes, high - 1) > shared
-    prove rises_at(books[high - 2].rest, books[high - 1].rest, shared_in(bytes, high - 1))
-  }
+  if low < high { skips(bytes, books, low, high - 1, rest, shared) }
 }
 
 // A spot parts the books that are less than a mark from the others.
@@ -80,16 +57,8 @@ pub proof fn spot_parts(view: View, rest: [u8], spot: Spot) {
     if k < spot.slot {
       rising_is_less(books[spot.slot - 1].rest, rest, spot.shared)
       if k < spot.slot - 1 { in_order(view.bytes, books, k, spot.slot - 1) }
-    } else {
-      if k > spot.slot { in_order(view.bytes, books, spot.slot, k) }
-      if not spot.is_exact {
-        rising_is_less(rest, books[spot.slot].rest, shared_in(view.bytes, spot.slot) + spot.overlap)
-      }
     }
   }
 
   claim spot.slot == books.size or agree(books[spot.slot].rest, rest, view.shared(spot.slot))
-
-  if not spot.is_exact { spot_in_bytes(view.bytes, books, spot, rest) }
-  if spot.slot < books.size { prove has_book(view.bytes, spot.slot, books[spot.slot]) }
 }

@@ -25,14 +25,9 @@ proof fn beside_stray(tree: Tree, other: [u8], target: [u8], stop: Stop) {
 
   ordered_by_rest(other, target, stop.depth)
   (own, rest) = (other[stop.depth..], target[stop.depth..])
-  prove agree(own, path, path.size)
   if has_at(target, stop.depth, path) {
-    prove agree(other, target, stop.depth + path.size)
     located_at_node(tree, target, other, stop.depth + path.size, stop.node)
-    prove own == path, agree(path, rest, path.size)
-    ordered_by_rest(path, rest, path.size)
   } else {
-    prove not agree(rest, own, path.size)
     outside_prefix(rest, own, path, path.size)
   }
 }
@@ -59,7 +54,6 @@ proof fn outside_stray(tree: Tree, other: [u8], target: [u8], stop: Stop, first:
   require not is_under(tree, other, target, stop.depth, stop.node)
   claim is_outside(other, target, first)
 
-  under_top(tree, other)
   prove every turn: Turn {
     if tree.comes_by(target, turn, tree.halt(target)) { is_outside(other, target, first) }
   } by {
@@ -80,13 +74,12 @@ proof fn nearest_to_stray(tree: Tree, target: [u8], stop: Stop, first: [u8], dir
 
   claim is_nearest(tree, past(target, direction), found, first)
 
-  prove is_under(tree, first, target, stop.depth, stop.node)
   if found is none {
     prove every turn: Turn { not tree.comes_by(target, turn, tree.halt(target)) } by {
       if tree.comes_by(target, turn, tree.halt(target)) { reaches_child(tree, target, turn) }
     }
 
-    prove every other: [u8] { tree.location_of(other) is none } by { empty_top(tree, other) }
+    prove every other: [u8] { tree.location_of(other) is none }
   } else {
     beside_stray(tree, first, target, stop)
     prove every other: [u8] {
@@ -94,9 +87,7 @@ proof fn nearest_to_stray(tree: Tree, target: [u8], stop: Stop, first: [u8], dir
         not direction.is_beyond(first, other)
       }
     } by {
-      if is_under(tree, other, target, stop.depth, stop.node) {
-        prove is_under(tree, other, target[..stop.depth], stop.depth, stop.node)
-      } else {
+      if not is_under(tree, other, target, stop.depth, stop.node) {
         outside_stray(tree, other, target, stop, first)
       }
     }

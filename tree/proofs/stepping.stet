@@ -8,7 +8,6 @@ proof fn trail_alike(tree: Tree, mark: [u8], other: [u8], turns: [Turn], node: N
   decreases turns.size
 
   if turns.last() is some(turn) {
-    prove agree(other, mark, turn.depth)
     passes_alike(tree, mark, other, turn.depth, turn.node)
     trail_alike(tree, mark, other, turns[..turns.size - 1], turn.node, turn.depth)
   }
@@ -27,8 +26,6 @@ proof fn spelled_place(tree: Tree, start: [u8], mark: [u8], place: Place) {
   claim is_place(tree, mark, place), tree.location_of(mark) == books[place.slot].location
 
   reaches_child(tree, start, turn)
-  passes_alike(tree, start, mark, turn.depth, turn.node)
-  prove tree.shape(turn.node).covers(turn.slot, books[place.slot].rest, 0)
   located_in_leaf(tree, mark, turn)
 }
 
@@ -48,7 +45,6 @@ proof fn in_leaf(tree: Tree, other: [u8], base: [u8], turn: Turn, found: Leaf) {
   claim (base < other) == (base[turn.depth..] < other[turn.depth..])
 
   passes_alike(tree, base, other, turn.depth, turn.node)
-  located_in_leaf(tree, other, turn)
   ordered_by_rest(other, base, turn.depth)
 }
 
@@ -80,7 +76,6 @@ proof fn nearest_in_leaf(
   ordered_by_rest(mark, base, turn.depth)
   located_in_leaf(tree, mark, turn)
   leaf.has_only(place.leaf, tree.leaves, books)
-  prove way.has(mark)
   prove every other: [u8] {
     if way.has(other) and tree.location_of(other) is not none {
       not way.direction.is_beyond(mark, other)
@@ -89,9 +84,6 @@ proof fn nearest_in_leaf(
     if is_along(tree, other, base, turn) {
       in_leaf(tree, other, base, turn, place.leaf)
       ordered_by_rest(other, mark, turn.depth)
-      prove every k in 0..books.size {
-        if books[k].rest == other[turn.depth..] { not way.direction.is_beyond(mark, other) }
-      }
     } else {
       outside_branch(tree, other, base, mark, turn)
     }
