@@ -335,6 +335,7 @@ inline fn run_of_ones(bits: u32, limit: u8) -> Size {
 pub fn Node.try_add(self, edit arena: Arena, slot: Size, branch: Branch) -> Bool {
   spec branches = @branches(old arena)
 
+  claim if @is_sound(old arena) { result == (branches.size < @kind_in(old arena).capacity) }
   claim result or identical(arena, old arena)
   claim if result and slot <= branches.size {
     @was_given(old arena, arena, branches[..slot] + [branch] + branches[slot..])
@@ -360,6 +361,12 @@ pub fn Node.try_add(self, edit arena: Arena, slot: Size, branch: Branch) -> Bool
 // shrink, or to merge with its only child.
 pub fn Node.try_remove(self, edit arena: Arena, slot: Size) -> Bool {
   spec branches = @branches(old arena)
+
+  claim if @is_sound(old arena) {
+    result
+      == (branches.size > @kind_in(old arena).min_count
+        and (branches.size != 2 or @shape(old arena).location is not none))
+  }
 
   claim result or identical(arena, old arena)
   claim if result and slot < branches.size {
