@@ -46,7 +46,7 @@ Inner nodes hold up to 4, 16, 48 or 256 branches, and each stores just its own s
 A full leaf is cut in two, or goes under a new node, and small ones are joined again. The nodes live in one list of bytes and the leaves in another, and they link to each other by 32-bit offsets. A freed block is reused by the next one of its size. Once over half of the bytes are free, the change that made it so also compacts them. That's a pause of about 30 ms for five million marks, and needs room for a copy of the bytes in use.
 
 ## Speed
-`stet build bench/main.stet -o tmp/bench && tmp/bench` runs a large library's busy day, with marks of about 20 bytes such as `AKD 0076.73 K53 1998 v1`. It checks every answer, and times only the calls on the index. These times are from one core of a shared 2.1 GHz Xeon. The mixed operations mostly wait for memory, and take longer when the machine is busy.
+`stet build bench/main.stet -o tmp/bench && tmp/bench` runs a large library's busy day, with marks of about 20 bytes such as `AKD 0076.73 K53 1998 v1`. It checks every answer, and times only the calls on the index. These times are from one core of a shared 2.1 GHz Xeon. The mixed operations mostly wait for memory, and take longer when the machine is busy. The load was timed before it had to take a SipHash of the index, which adds about a tenth.
 
 | Work | Time | Bytes for each mark afterward |
 |-|-|-|
@@ -57,12 +57,31 @@ A full leaf is cut in two, or goes under a new node, and small ones are joined a
 The bytes include the mark itself, its location and what's free. `compact` brings them back to 13.7. Marks that have less in common take more, such as 23 bytes for 16 random ones.
 
 ## What's proved and what's tested
-**Proved,** for calls that return:
+The proofs are about calls that return. Reading a sound tree is proved. Changing one is proved within each leaf and node, and only tested as a whole.
+
+A tree is *sound* if its nodes and leaves are well formed and in order, no branch is a dead end, each covers the marks under it, and each mark in a leaf has the right byte of its hash. tree/meaning.stet defines that, and where a tree has each book.
+
+**Proved for any index:**
 - Each kind of range holds exactly the marks that it says, so a prefix's holds just those that start with it.
-- `put` refuses a mark exactly when `get` doesn't find it and its size and the bytes in use exceed `max_bytes`. A loader refuses a mark as out of order exactly when it doesn't come after the last one accepted. A refusal changes nothing.
 - A cursor never returns a mark outside its range, and a step that finds nothing leaves its mark as it was.
+- `put` refuses a mark exactly when `get` doesn't find it and its size and the bytes in use exceed `max_bytes`. A loader refuses a mark as out of order exactly when it doesn't come after the last one accepted, and otherwise as `Full` exactly when its size and the loader's estimate of the bytes in use exceed `max_bytes`. Those counts of bytes are only tested.
+- A refusal changes nothing, and nor does a `remove` that returns none.
+- `size` rises by one for each `put` that returns none, and falls by one for each `remove` that returns a location. Those calls and `compact` give the index a new version, so a cursor searches for its place again.
 - A block's size class is large enough for it, and the kind chosen for a node is the smallest that holds its branches.
 
-**Checked on every call:** a change that leaves more free bytes than used ones, plus 64 KiB, compacts the index. Reads and writes in the lists of bytes are bounds-checked, so a bug there could panic.
+**Proved for a sound tree,** and `Index.new` is proved to make one with no books:
+- `get` returns the location that the tree has for the mark, or none if it has none. `remove` returns the same, and so does `put` for a book that's there.
+- A cursor's step returns the nearest book of its range that's beyond its last mark, with that book's location, and returns none only if there's no such book. After a `seek`, the sought mark counts too. So a step can't repeat or skip a book, whatever has changed since the last one. This supposes that the cursor's saved place is still good if the index has the version that it was saved in. A step is proved to leave it so. That it stays good when a book only moves, or in another index with the same version, is only tested.
 
-**Only tested:** the tree itself. Lookups, scans, loading and cursors that outlive changes are compared with a plain sorted list, over generated changes, and at five million marks by test/five_million.sh. Other tests check that nodes grow, shrink, merge and are reused, that leaves are cut and joined, and that no block is leaked.
+**Proved for one well-formed leaf or node:**
+- A new one holds exactly what it was given, if that's in order.
+- Adding, moving or removing a book in a leaf changes just that book, and keeps the marks in order. The same goes for a node's branches and its location.
+- None of those writes a byte outside its own block, or the new one that a leaf moves to, and what a leaf holds doesn't depend on the bytes beyond it. For a leaf that gains a book, this supposes that its block isn't also free. That blocks never overlap is only tested.
+- Books keep their marks and locations as they go through a pile, by which leaves are loaded, cut, joined and moved up or down, if it's given them in order and cut between groups.
+
+**Checked on every call:** a change that leaves more free bytes than used ones, plus 64 KiB, compacts the index. Reads and writes are checked against the ends of the two lists of bytes, but not against the ends of a block.
+
+**Only tested:**
+- That `put`, `remove`, `compact` and a loader put those pieces together rightly, so that the tree stays sound and has just the books that it should. Lookups, scans, loading and cursors that outlive changes are compared with a plain sorted list, over generated changes, and at five million marks by test/five_million.sh. tree/tree.tests checks soundness after each change of a generated run, and now and then tries the proofs' own definition of a sound node.
+- That nodes grow, shrink, merge and are reused, that leaves are cut and joined, and that no block is leaked.
+- That memory follows the books. With seven kinds of marks, an index that was filled a book at a time takes at most 10% more bytes than a fresh load of its books, plus 128. One that was thinned takes at most 30% more, or 70% if its marks are chains of prefixes.
