@@ -76,7 +76,7 @@ A tree is *sound* if its nodes and leaves are well formed and in order, no branc
 **Proved for one well-formed leaf or node:**
 - A new one holds exactly what it was given, if that's in order.
 - Adding, moving or removing a book in a leaf changes just that book, and keeps the marks in order. The same goes for a node's branches and its location.
-- None of those writes a byte outside its own block, or the new one that a leaf moves to, and what a leaf holds doesn't depend on the bytes beyond it. For a leaf that gains a book, this supposes that its block isn't also free. That blocks never overlap is only tested.
+- None of those writes a byte outside its own block, or the new one that a leaf moves to, and what a leaf holds doesn't depend on the bytes beyond it. For a leaf that gains a book, this supposes that its block isn't also free. A block's size here is the one that its header gives. That so much was allocated, and that blocks never overlap, is only tested.
 - Books keep their marks and locations as they go through a pile, by which leaves are loaded, cut, joined and moved up or down, if it's given them in order and cut between groups.
 
 **Checked on every call:** a change that leaves more free bytes than used ones, plus 64 KiB, compacts the index. Reads and writes are checked against the ends of the two lists of bytes, but not against the ends of a block.

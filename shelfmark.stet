@@ -39,6 +39,8 @@ pub type Index { tree: Tree, max_bytes: MaxBytes }
 
 pub fn Index.new(max_bytes: MaxBytes = most_bytes) -> Index {
   claim result.size() == 0, result.max_bytes == max_bytes
+  claim result.tree.is_sound()
+  claim every mark: [u8] { result.get(mark) is none }
 
   Index { tree: Tree.new(), max_bytes }
 }
@@ -58,6 +60,7 @@ pub fn Index.put(edit self, mark: [u8], location: Location) -> ignorable Locatio
   claim fails == ((old self).get(mark) is none and old @memory().used + mark.size > @max_bytes)
   claim if fails { identical(self, old self) }
   claim if succeeds { @size() == (old self).size() + Int(result is none) }
+  claim if succeeds and result is none { @is_newer_than(old self) }
   claim if (old @tree).is_sound() and (old self).get(mark) is some(previous) {
     succeeds and result == previous
   }
@@ -72,7 +75,11 @@ pub fn Index.put(edit self, mark: [u8], location: Location) -> ignorable Locatio
 // Withdraws a book. Returns where it was, if it was in the index.
 pub fn Index.remove(edit self, mark: [u8]) -> ignorable Location? {
   claim if (old @tree).is_sound() { result == (old self).get(mark) }
-  claim if result is none { identical(self, old self) } else { @size() == (old self).size() - 1 }
+  claim if result is none {
+    identical(self, old self)
+  } else {
+    @size() == (old self).size() - 1 and @is_newer_than(old self)
+  }
 
   @tree.remove(mark)
 }
@@ -84,4 +91,13 @@ pub fn Index.memory(self) -> Memory { Memory { used: @tree.used_size(), free: @t
 
 // Gives back the freed nodes' memory, and lays the others out in order, which suits scans. It
 // copies the whole index. `put` and `remove` do this themselves once over half of it is free.
-pub fn Index.compact(edit self) { @tree.compact() }
+pub fn Index.compact(edit self) {
+  claim @is_newer_than(old self)
+
+  @tree.compact()
+}
+
+// If so, no cursor will keep a place that it saved in the earlier one.
+spec fn Index.is_newer_than(self, earlier: Index) -> Bool {
+  @tree.version.changes > earlier.tree.version.changes
+}
