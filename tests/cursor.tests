@@ -136,3 +136,10 @@ test "a cursor resumes in a loaded index that only differs in its nodes" {
   for letter in ["C", "E", "F"] { second.add(letter.repeat(300), 1) }
   expect_resumes(first.finish(), second.finish())
 }
+
+test "a cursor resumes in an index whose changes have the same 64-bit SipHash" {
+  var index = Index.new(), other = Index.new()
+  index.put([0x32, 0xc7, 0x64, 0x46, 0x0a, 0xac, 0x51, 0x81], 1)
+  other.put([0xf2, 0xfb, 0xd2, 0x5e, 0x97, 0x74, 0xff, 0x98], 1)
+  expect_resumes(toggled(index, ["A", "B", "C"]), toggled(other, ["A", "B", "C"]))
+}
