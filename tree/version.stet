@@ -9,13 +9,16 @@ import siphash { siphash13 }
 //
 // The digest has to read the marks themselves. Their quick `hash_of` is the same for whole families
 // of marks, which only slows a lookup, but would make a cursor skip books.
-pub type Version { pub readonly changes: Int, digest: u64 }
+pub type Version { pub readonly changes: Int, digest: Digest }
+
+// Nothing here is secret, so only its width stops a search for two histories with one digest.
+type Digest = [u8; 16]
 
 pub type Change = inserted | removed | compacted
 
 // The version of a new tree, whose arenas have these bytes.
 pub fn Version.of(nodes: [u8], leaves: [u8]) -> Version {
-  Version { changes: 0, digest: siphash13(key, siphash13(key, 0, nodes), leaves) }
+  Version { changes: 0, digest: extended(extended([0; 16], 0, nodes), 0, leaves) }
 }
 
 pub fn Version.record(edit self, change: Change, mark: [u8]) {
@@ -23,8 +26,15 @@ pub fn Version.record(edit self, change: Change, mark: [u8]) {
   claim @changes == old @changes + 1
 
   @changes += 1
-  @digest = siphash13(key, @digest +% u64(Int(change)), mark)
+  @digest = extended(@digest, u8(Int(change)), mark)
 }
 
-// It needn't be secret, since the digest is only meant to rule out accidents.
-const key: [u8; 16] = [0; 16]
+// Each half is keyed by all of the earlier digest, so the halves can't be matched one at a time.
+fn extended(earlier: Digest, label: u8, bytes: [u8]) -> Digest {
+  var digest: Digest = [0; 16]
+  for half in 0..2 {
+    digest.store_le64(8 * half, siphash13(earlier, u64(2 * Int(label) + half), bytes))
+  }
+
+  digest
+}
