@@ -75,14 +75,14 @@ fn Tree.insert_or_make_room(
 
   // The leaf is one group, and the mark is part of it. What they all share becomes a node's path.
   end = min(@pile.common_size(), turn.depth + matched)
-  @draft.start(mark[turn.depth..end], @pile.lower(end))
-  if @pile.count() > 0 { @draft.add(@pile.store(edit @leaves, @pile.count())) }
-  lower = Branch { key: rest[0], child: @draft.write(edit @nodes) }
+  var draft = Draft { path: mark[turn.depth..end], location: @pile.lower(end) }
+  if @pile.count() > 0 { draft.add(@pile.store(edit @leaves, @pile.count())) }
+  lower = Branch { key: rest[0], child: draft.write(edit @nodes) }
   turn.node.set_branch(edit @nodes, turn.slot, lower)
   if turn.node.count(@nodes) == 1 {
     // Writing the node again merges it with the new one, unless it has a location.
-    @draft.open(edit @nodes, turn.node)
-    @write_draft(stop.link)
+    upper = Draft.open(edit @nodes, turn.node)
+    @write_draft(stop.link, upper)
   }
 
   false
@@ -107,23 +107,22 @@ fn Tree.insert_at_node(edit self, stop: Stop, mark: [u8], location: u32) -> Bool
     return true
   }
 
-  @draft.open(edit @nodes, stop.node)
-  if matched < @draft.path.size {
+  var draft = Draft.open(edit @nodes, stop.node)
+  if matched < draft.path.size {
     // The node keeps the end of its path, under a new parent that has the part they share.
-    @draft.path.remove_range(0, matched)
-    lower = Branch { key: @draft.path[0], child: @draft.write(edit @nodes) }
-    @draft.start(rest[..matched], none)
-    @draft.add(lower)
+    draft.path.remove_range(0, matched)
+    lower = Branch { key: draft.path[0], child: draft.write(edit @nodes) }
+    draft = Draft { path: rest[..matched], branches: [lower] }
   }
 
   if matched == rest.size {
-    @draft.location = location
+    draft.location = location
   } else {
     branch = @new_branch(mark, stop.depth + matched, location)
-    @draft.add(branch)
+    draft.add(branch)
   }
 
-  @write_draft(stop.link)
+  @write_draft(stop.link, draft)
   true
 }
 
@@ -143,7 +142,7 @@ fn Tree.add_branch(edit self, parent: Stop, branch: Branch) {
   slot = Int(nearest) + Int(parent.node.branch(@nodes, nearest).key < branch.key)
   if parent.node.try_add(edit @nodes, slot, branch) { return }
 
-  @draft.open(edit @nodes, parent.node)
-  @draft.add(branch)
-  @write_draft(parent.link)
+  var draft = Draft.open(edit @nodes, parent.node)
+  draft.add(branch)
+  @write_draft(parent.link, draft)
 }

@@ -150,6 +150,8 @@ pub fn Node.size(self, arena: Arena) -> Size {
   @long_path_at(arena) + (if is_long { @path(arena).size } else { 0 }) - @at
 }
 
+pub fn Node.free(self, edit arena: Arena) { arena.free(@at, @size(arena)) }
+
 pub fn Node.path(self, arena: Arena) -> [u8] {
   from arena
 

@@ -25,7 +25,6 @@ pub type Tree {
   pub readonly size: Size,
   // Changes whenever a mark may have moved.
   pub readonly version: Version,
-  draft: Draft = Draft.new(),
   pile: Pile = Pile.new(),
 }
 
@@ -155,9 +154,9 @@ pub simd fn Tree.get(self, mark: [u8]) -> u32? {
   }
 }
 
-fn Tree.write_draft(edit self, link: Size) {
-  @draft.collapse(edit @nodes)
-  written = @draft.write(edit @nodes)
+fn Tree.write_draft(edit self, link: Size, take draft: Draft) {
+  draft.collapse(edit @nodes)
+  written = draft.write(edit @nodes)
   @nodes.set_link(link, written)
 }
 

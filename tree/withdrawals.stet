@@ -37,9 +37,9 @@ pub simd fn Tree.remove(edit self, mark: [u8]) -> u32? {
     }
     :exact => {
       location = try stop.node.location(@nodes)
-      @draft.open(edit @nodes, stop.node)
-      @draft.location = none
-      @write_draft(stop.link)
+      var draft = Draft.open(edit @nodes, stop.node)
+      draft.location = none
+      @write_draft(stop.link, draft)
       @tidy(mark)
     }
     :astray => return none
@@ -53,9 +53,9 @@ pub simd fn Tree.remove(edit self, mark: [u8]) -> u32? {
 fn Tree.remove_branch(edit self, parent: Stop, slot: Size) {
   if parent.node.try_remove(edit @nodes, slot) { return }
 
-  @draft.open(edit @nodes, parent.node)
-  @draft.branches.remove(slot)
-  @write_draft(parent.link)
+  var draft = Draft.open(edit @nodes, parent.node)
+  draft.branches.remove(slot)
+  @write_draft(parent.link, draft)
 }
 
 // After a mark has left, joins up what has become too small on the way to it, from the bottom up.
@@ -67,16 +67,15 @@ fn Tree.tidy(edit self, mark: [u8]) {
     is_empty = stop.node.is_tip(@nodes) and not stop.node.has_location(@nodes)
     if stop.link == root_link {
       if is_empty {
-        @draft.open(edit @nodes, stop.node)
-        @draft.path.clear()
-        @write_draft(root_link)
+        stop.node.free(edit @nodes)
+        @write_draft(root_link, Draft { path: [] })
       }
 
       return
     }
 
     if is_empty {
-      @draft.open(edit @nodes, stop.node)
+      stop.node.free(edit @nodes)
       parent = @parent_of(stop, mark)
       @remove_branch(parent, parent.node.slot_for(@nodes, mark[stop.depth]))
     } else if not @replace_with_leaf(stop, mark) {
@@ -119,17 +118,17 @@ fn Tree.replace_with_leaf(edit self, stop: Stop, mark: [u8]) -> Bool {
 
   if not is_roomy(count, tails) { return false }
 
-  @draft.open(edit @nodes, node)
-  if @draft.location is some(location) {
-    own_mark = concat([mark[..stop.depth], @draft.path])
+  draft = Draft.open(edit @nodes, node)
+  if draft.location is some(location) {
+    own_mark = concat([mark[..stop.depth], draft.path])
     @pile.push(own_mark, stop.depth, tag_of(hash_of(own_mark)), location)
   }
 
   if only is some(found) {
-    @pile.absorb(edit @leaves, found, stop.depth + @draft.path.size)
+    @pile.absorb(edit @leaves, found, stop.depth + draft.path.size)
   }
 
-  if @draft.location is none { @pile.raise(@draft.path) }
+  if draft.location is none { @pile.raise(draft.path) }
   @nodes.set_link(stop.link, @pile.store(edit @leaves, count).child)
   true
 }
