@@ -73,3 +73,14 @@ test "a loader stops near its limit, whatever the marks are like" {
   // An unfinished node is counted as 48 bytes, and can turn out to take 32.
   expect max_bytes * 2 / 3 <= loader.finish().memory().used <= max_bytes * 5 / 4
 }
+
+test "a loader stops near its limit when many large nodes are unfinished" {
+  var loader = Loader.new(max_bytes: 100_000)
+  for n in 0..1000 {
+    // Each level has 49 leaves and then the next level, so its node is of the largest kind.
+    mark = concat(["z".repeat(n / 49), [u8(n % 49)], "x".repeat(111)])
+    loader.add(mark, 1) catch Full(_) { break }
+  }
+
+  expect 99_000 <= loader.finish().memory().used <= 102_000
+}
