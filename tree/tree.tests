@@ -261,6 +261,18 @@ test "a built tree is sound, and already compact" (singles: List<Mark>, run: Run
   expect packed.nodes.bytes == built.nodes.bytes and packed.leaves.bytes == built.leaves.bytes
 }
 
+test "a builder always knows the size of the tree that it would finish" (seed: u64, run: Run) {
+  var rng = random.new(seed), builder = Builder.new()
+  var marks = (similar_marks(edit rng, 100) + run.marks().map(mark => lone(mark, 120))).sorted()
+  marks.dedup()
+  for mark in marks[rng.below(2)..] {
+    builder.add(mark, builder.latest.common_prefix(mark).size, 1)
+
+    // The count includes a root of 32 bytes, even if that will be left out.
+    expect builder.used_size() - (copy builder).finish().used_size() is 0 | 32
+  }
+}
+
 // This tries the proofs' own definitions, so that they can't suppose what no real tree has.
 fn Tree.expect_as_supposed(self, nodes: [Node], marks: [List<u8>]) {
   tested claim every node in nodes { @is_sound_at(node) }
