@@ -64,7 +64,7 @@ A tree is *sound* if its nodes and leaves are well formed and in order, no branc
 **Proved for any index:**
 - Each kind of range holds exactly the marks that it says, so a prefix's holds just those that start with it.
 - A cursor never returns a mark outside its range, and a step that finds nothing leaves its mark as it was.
-- `put` refuses a mark exactly when `get` doesn't find it and its size and the bytes in use exceed `max_bytes`. A loader refuses a mark as out of order exactly when it doesn't come after the last one accepted, and otherwise as `Full` exactly when its size and the loader's estimate of the bytes in use exceed `max_bytes`. Those counts of bytes are only tested.
+- `put` refuses a mark exactly when `get` doesn't find it and its size and the bytes in use exceed `max_bytes`. A loader refuses a mark as out of order exactly when it doesn't come after the last one accepted, and otherwise as `Full` exactly when its size and the loader's count of the bytes in use exceed `max_bytes`. Those counts of bytes are only tested.
 - A refusal changes nothing, and nor does a `remove` that returns none.
 - `size` rises by one for each `put` that returns none, and falls by one for each `remove` that returns a location. Those calls and `compact` give the index a new version, so a cursor searches for its place again.
 - A block's size class is large enough for it, and the kind chosen for a node is the smallest that holds its branches.

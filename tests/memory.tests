@@ -70,8 +70,8 @@ test "a loader stops near its limit, whatever the marks are like" {
     loader.add(mark, 1) catch Full(_) { break }
   }
 
-  // An unfinished node is counted as 48 bytes, and can turn out to take 32.
-  expect max_bytes * 2 / 3 <= loader.finish().memory().used <= max_bytes * 5 / 4
+  // The mark that's refused can have some 600 bytes.
+  expect max_bytes - 600 <= loader.finish().memory().used <= max_bytes + 100
 }
 
 test "a loader stops near its limit when many large nodes are unfinished" {

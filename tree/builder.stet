@@ -5,9 +5,9 @@
 // to the latest mark can still get branches. The others are finished, so each node and leaf is
 // written once, at its final size, and nothing is searched for or freed.
 
-import ./arena { Arena, Link }
+import ./arena { Arena, Link, block_size }
 import ./leaf { leaf_size, max_count, max_tails, tag_of }
-import ./node { Branch, Node }
+import ./node { Branch, Node, node_size }
 import ./pile { Pile }
 import ./tree { Tree }
 import ./words { hash_of }
@@ -16,12 +16,9 @@ import ./words { hash_of }
 const usual_count = max_count * 7 / 8
 const usual_tails = max_tails * 7 / 8
 
-// The block of a node with a location and up to four branches.
-const small_node_size = 48
-
 // An unfinished node. Its path ends `depth` bytes into the latest mark, and its finished children
-// are the builder's branches from `first_branch` on.
-data OpenNode { depth: Size, location: u32? = none, first_branch: Size }
+// are the builder's branches from `first_branch` on. The open nodes above it take `size_above`.
+data OpenNode { depth: Size, location: u32? = none, first_branch: Size, size_above: Size }
 
 pub type Builder {
   nodes: Arena = Arena.new(),
@@ -29,7 +26,7 @@ pub type Builder {
   pub readonly size: Size = 0,
   pub readonly latest: List<u8> = [],
   // The lowest open node, whose depth is the pile's, and the others from the root down.
-  lowest: OpenNode = OpenNode { depth: 0, first_branch: 0 },
+  lowest: OpenNode = OpenNode { depth: 0, first_branch: 0, size_above: 0 },
   higher: List<OpenNode> = [],
   branches: List<Branch> = [],
   pile: Pile = Pile.new(),
@@ -38,10 +35,17 @@ pub type Builder {
 
 pub fn Builder.new() -> Builder { Builder {} }
 
-// The bytes in finished nodes and leaves, and about as many as the pile and open nodes will take.
+// The bytes that the tree would use if it were finished now, with its root.
 pub fn Builder.used_size(self) -> Int {
-  open = @higher.size * small_node_size + @lowest.depth
-  @nodes.used_size() + @leaves.used_size() + leaf_size(@pile.count(), @pile.tails()) + open
+  piled = if @pile.count() > 0 { block_size(leaf_size(@pile.count(), @pile.tails())) } else { 0 }
+  @nodes.used_size() + @leaves.used_size() + piled + @open_size()
+}
+
+// The bytes that the open nodes would take, if the pile became one more branch of the lowest.
+inline fn Builder.open_size(self) -> Size {
+  path_size = @lowest.depth - (@higher.last()?.depth else 0)
+  count = @branches.size - @lowest.first_branch + Int(@pile.count() > 0)
+  @lowest.size_above + block_size(node_size(path_size, @lowest.location is not none, count))
 }
 
 // Adds a mark that comes after the latest, and has exactly `shared` bytes in common with it.
@@ -73,9 +77,10 @@ fn Builder.relieve_pile(edit self) {
 
     if not @pile.exceeds(max_count, max_tails) { return }
 
-    depth = @pile.common_size()
+    (depth, size_above) = (@pile.common_size(), @open_size())
+    location = @pile.lower(depth)
     @higher.push(@lowest)
-    @lowest = OpenNode { depth, location: @pile.lower(depth), first_branch: @branches.size }
+    @lowest = OpenNode { depth, location, first_branch: @branches.size, size_above }
     @last_group = @pile.cut_near(@pile.count()) else 0
   }
 }
@@ -103,7 +108,7 @@ fn Builder.close_below(edit self, depth: Size) {
   if @pile.count() > 0 { @branches.push(@pile.store(edit @leaves, @pile.count())) }
   while @lowest.depth > depth {
     // If the next mark leaves partway along this node's path, a new parent goes there.
-    var parent = OpenNode { depth, first_branch: @lowest.first_branch }
+    var parent = OpenNode { ..@lowest, depth, location: none }
     if @higher[@higher.size - 1].depth >= depth { parent = @higher.remove(@higher.size - 1) }
 
     child = @write_lowest(parent.depth)

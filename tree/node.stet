@@ -36,6 +36,12 @@ pub table Kind | capacity: Size | min_count: Size | table_size: Size {
 
 fn Kind.links_offset(self) -> Size { keys_offset + @table_size + @capacity }
 
+fn Kind.long_path_offset(self, has_location: Bool) -> Size {
+  @links_offset() + @capacity * link_size + Int(has_location) * location_size
+}
+
+fn Kind.is_long(self, path_size: Size) -> Bool { path_size > word_size or self == :tip }
+
 // Each field's offset in the node. The first is counted in links.
 const links_field = 0
 const last_slot_field = 1
@@ -67,16 +73,22 @@ pub inline fn Node.prefetch(self, arena: Arena) {
   for offset in [-192, -128, -64, 64] { arena.bytes.prefetch(@at + offset) }
 }
 
+// The size of the smallest node with these parts.
+pub inline fn node_size(path_size: Size, has_location: Bool, count: Size) -> Size {
+  kind = smallest_kind(count)
+  kind.long_path_offset(has_location) + (if kind.is_long(path_size) { path_size } else { 0 })
+}
+
 // Stores the smallest node that holds `branches`, which are in order.
 pub fn Node.store(edit arena: Arena, path: [u8], location: u32?, branches: [Branch]) -> Node {
   claim if are_in_order(branches) { result.has(arena, path, location, branches) }
   claim arena.only_changed(old arena, result.block(arena))
 
   kind = smallest_kind(branches.size)
-  is_long = path.size > word_size or kind == :tip
+  is_long = kind.is_long(path.size)
   links = kind.links_offset()
-  path_at = links + kind.capacity * link_size + Int(location is not none) * location_size
-  node = Node { at: arena.allocate(path_at + (if is_long { path.size } else { 0 })) }
+  path_at = kind.long_path_offset(location is not none)
+  node = Node { at: arena.allocate(node_size(path.size, location is not none, branches.size)) }
 
   edit bytes = arena.bytes[node.at..]
   bytes[links_field] = u8(links / link_size)
