@@ -66,7 +66,8 @@ A tree is *sound* if its nodes and leaves are well formed and in order, no branc
 - A cursor never returns a mark outside its range, and a step that finds nothing leaves its mark as it was.
 - `put` refuses a mark exactly when `get` doesn't find it and its size and the bytes in use exceed `max_bytes`. A loader refuses a mark as out of order exactly when it doesn't come after the last one accepted, and otherwise as `Full` exactly when its size and the loader's count of the bytes in use exceed `max_bytes`. Those counts of bytes are only tested.
 - A refusal changes nothing, and nor does a `remove` that returns none.
-- `size` rises by one for each `put` that returns none, and falls by one for each `remove` that returns a location. Those calls and `compact` give the index a new version, so a cursor searches for its place again.
+- `size` rises by one for each `put` that returns none, and falls by one for each `remove` that returns a location. Nothing else changes it. Those calls and `compact` give the index a new version, so a cursor searches for its place again, and no call brings an old version back.
+- After an arrival or a withdrawal, `memory().free` is at most `memory().used` plus 64 KiB. After `compact` it's 0.
 - A block's size class is large enough for it, and the kind chosen for a node is the smallest that holds its branches.
 
 **Proved for a sound tree,** and `Index.new` is proved to make one with no books:
@@ -79,7 +80,7 @@ A tree is *sound* if its nodes and leaves are well formed and in order, no branc
 - None of those writes a byte outside its own block, or the new one that a leaf moves to, and what a leaf holds doesn't depend on the bytes beyond it. For a leaf that gains a book, this supposes that its block isn't also free. A block's size here is the one that its header gives. That so much was allocated, and that blocks never overlap, is only tested.
 - Books keep their marks and locations as they go through a pile, by which leaves are loaded, cut, joined and moved up or down, if it's given them in order and cut between groups.
 
-**Checked on every call:** a change that leaves more free bytes than used ones, plus 64 KiB, compacts the index. Reads and writes are checked against the ends of the two lists of bytes, but not against the ends of a block.
+**Checked on every call:** reads and writes are checked against the ends of the two lists of bytes, but not against the ends of a block.
 
 **Only tested:**
 - That `put`, `remove`, `compact` and a loader put those pieces together rightly, so that the tree stays sound and has just the books that it should. Lookups, scans, loading and cursors that outlive changes are compared with a plain sorted list, over generated changes, and at five million marks by test/five_million.sh. tree/tree.tests checks soundness after each change of a generated run, and now and then tries the proofs' own definition of a sound node.

@@ -48,6 +48,16 @@ spec fn Cursor.has_stepped(
     })
 }
 
+// No book outside the range is ever returned, and finding nothing doesn't lose the place.
+spec fn Cursor.keeps_to_range(self, before: Cursor, found: Location?) -> Bool {
+  identical(@range, before.range)
+    and if found is none {
+      @mark == before.mark and @anchor == before.anchor
+    } else {
+      @range.has(@mark)
+    }
+}
+
 // Any place that the cursor holds for this version of the tree is still good. A step leaves it so,
 // and it's so for any other version.
 spec fn Cursor.suits(self, tree: Tree) -> Bool {
@@ -77,6 +87,7 @@ pub fn Cursor.seek(edit self, mark: [u8]) {
 // Moves to the first book of the range that's after the cursor's mark, and returns its location. If
 // there is none, the cursor stays where it is, and a later call finds one that has arrived since.
 pub fn Cursor.next(edit self, index: Index) -> Location? {
+  claim @keeps_to_range(old self, result)
   claim if index.tree.is_sound() and (old self).suits(index.tree) {
     @has_stepped(old self, index.tree, :forward, result) and @suits(index.tree)
   }
@@ -86,6 +97,7 @@ pub fn Cursor.next(edit self, index: Index) -> Location? {
 
 // The same as `next`, in the other direction.
 pub simd fn Cursor.previous(edit self, index: Index) -> Location? {
+  claim @keeps_to_range(old self, result)
   claim if index.tree.is_sound() and (old self).suits(index.tree) {
     @has_stepped(old self, index.tree, :backward, result) and @suits(index.tree)
   }
@@ -95,14 +107,7 @@ pub simd fn Cursor.previous(edit self, index: Index) -> Location? {
 
 // Most steps go to a neighbor in the same leaf that's plainly in the range, and just edit the mark.
 inline fn Cursor.step(edit self, tree: Tree, direction: Direction) -> Location? {
-  // No book outside the range is ever returned, and finding nothing doesn't lose the place.
-  claim if result is none {
-    @mark == old @mark and @anchor == old @anchor
-  } else {
-    @range.has(@mark)
-  }
-
-  claim identical(@range, old @range)
+  claim @keeps_to_range(old self, result)
   claim if tree.is_sound() and (old self).suits(tree) {
     @has_stepped(old self, tree, direction, result) and @suits(tree)
   }
@@ -118,13 +123,7 @@ inline fn Cursor.step(edit self, tree: Tree, direction: Direction) -> Location? 
 }
 
 simd fn Cursor.step_and_check(edit self, tree: Tree, direction: Direction) -> Location? {
-  claim if result is none {
-    @mark == old @mark and @anchor == old @anchor
-  } else {
-    @range.has(@mark)
-  }
-
-  claim identical(@range, old @range)
+  claim @keeps_to_range(old self, result)
   claim if tree.is_sound() and (old self).suits(tree) {
     @has_stepped(old self, tree, direction, result) and @suits(tree)
   }

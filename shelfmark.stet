@@ -36,6 +36,9 @@ Full is Shown {
 
 pub type Index { tree: Tree, max_bytes: MaxBytes }
   claim every method { @max_bytes == old @max_bytes }
+  claim every method {
+    @tree.version == old @tree.version or @is_newer_than(old self)
+  }
 
 pub fn Index.new(max_bytes: MaxBytes = most_bytes) -> Index {
   claim result.size() == 0, result.max_bytes == max_bytes
@@ -60,7 +63,7 @@ pub fn Index.put(edit self, mark: [u8], location: Location) -> ignorable Locatio
   claim fails == ((old self).get(mark) is none and old @memory().used + mark.size > @max_bytes)
   claim if fails { identical(self, old self) }
   claim if succeeds { @size() == (old self).size() + Int(result is none) }
-  claim if succeeds and result is none { @is_newer_than(old self) }
+  claim if succeeds and result is none { @is_newer_than(old self) and @tree.is_dense() }
   claim if (old @tree).is_sound() and (old self).get(mark) is some(previous) {
     succeeds and result == previous
   }
@@ -78,7 +81,7 @@ pub fn Index.remove(edit self, mark: [u8]) -> ignorable Location? {
   claim if result is none {
     identical(self, old self)
   } else {
-    @size() == (old self).size() - 1 and @is_newer_than(old self)
+    @size() == (old self).size() - 1 and @is_newer_than(old self) and @tree.is_dense()
   }
 
   @tree.remove(mark)
@@ -92,7 +95,7 @@ pub fn Index.memory(self) -> Memory { Memory { used: @tree.used_size(), free: @t
 // Gives back the freed nodes' memory, and lays the others out in order, which suits scans. It
 // copies the whole index. `put` and `remove` do this themselves once over half of it is free.
 pub fn Index.compact(edit self) {
-  claim @is_newer_than(old self)
+  claim @size() == (old self).size(), @memory().free == 0, @is_newer_than(old self)
 
   @tree.compact()
 }

@@ -8,7 +8,7 @@ pub simd fn Tree.put(edit self, mark: [u8], location: u32) -> u32? {
 
   claim if is_there { result == (old self).location_of(mark) }
   claim @size == old @size + Int(result is none)
-  claim if result is none { @version.changes > old @version.changes }
+  claim if result is none { @version.changes > old @version.changes and @is_dense() }
 
   loop {
     invariant if is_there { identical(self, old self) }

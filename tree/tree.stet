@@ -49,6 +49,9 @@ pub fn Tree.of(take nodes: Arena, take leaves: Arena, root: Link, size: Size) ->
 pub fn Tree.used_size(self) -> Int { @nodes.used_size() + @leaves.used_size() }
 pub fn Tree.free_size(self) -> Int { @nodes.free_size + @leaves.free_size }
 
+// No more than half of the bytes are free, apart from 64 KiB.
+pub spec fn Tree.is_dense(self) -> Bool { @free_size() <= @used_size() + (64 << 10) }
+
 // A branch that a descent took. `depth` is where its node's path ends.
 pub data Turn { node: Node, slot: Size, depth: Size }
 
@@ -163,7 +166,7 @@ fn Tree.write_draft(edit self, link: Size, take draft: Draft) {
 // A free block only serves its own size class, so free blocks pile up if books leave for good, or
 // if the sizes drift. Compacting copies fewer bytes than were freed, so its cost is amortized.
 fn Tree.finish_change(edit self, change: Change, mark: [u8]) {
-  claim @free_size() <= @used_size() + free_allowance
+  claim @is_dense()
   claim @version.changes > old @version.changes
 
   @version.record(change, mark)

@@ -11,7 +11,7 @@ pub simd fn Tree.remove(edit self, mark: [u8]) -> u32? {
   claim if result is none {
     identical(self, old self)
   } else {
-    @size == old @size - 1 and @version.changes > old @version.changes
+    @size == old @size - 1 and @version.changes > old @version.changes and @is_dense()
   }
 
   stop = @descend(mark)
