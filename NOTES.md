@@ -5,6 +5,8 @@
 - **Does "between two shelf marks" include them?** `Range.between` includes both. `Range.half_open` leaves out the second.
 - **Does a cursor see a book that arrives while it's walking?** The spec only speaks of books that stayed. Here it sees one that arrives ahead of its last mark, and not one that arrives behind.
 - **May a leaf hold more than one mark?** The spec leaves node layouts and how keys are stored to the builder. Here a leaf packs up to 64, under inner nodes of four sizes with compressed paths, so an index of a few books is one node and one leaf.
+- **How low must the bytes per mark stay after withdrawals?** Leaves are only joined, or moved up, if that leaves a quarter of their room, so that a book that comes and goes doesn't rebuild them each time. So a thinned chain of prefixes can keep 48 bytes a mark where a fresh load takes 13, even after `compact`. The alternative is for `compact` to load the books afresh, which would be slower.
+- **Can a mark be very long?** Any size is accepted, and a path is stored in one piece. So an arrival or a withdrawal that splits or joins a path copies all of it, even if its own mark is short: about 0.3 ms beside a mark of a megabyte. The alternatives are a limit on a mark's size, or paths in pieces.
 
 ## Rules that must always hold
 1. A lookup gives the location that the book was last put at, and nothing for a book that isn't there, even when one mark is a prefix of another.

@@ -46,7 +46,7 @@ Inner nodes hold up to 4, 16, 48 or 256 branches, and each stores just its own s
 A full leaf is cut in two, or goes under a new node, and small ones are joined again. The nodes live in one list of bytes and the leaves in another, and they link to each other by 32-bit offsets. A freed block is reused by the next one of its size. Once over half of the bytes are free, the change that made it so also compacts them. That's a pause of about 30 ms for five million marks, and needs room for a copy of the bytes in use.
 
 ## Speed
-`stet build bench/main.stet -o tmp/bench && tmp/bench` runs a large library's busy day, with marks of about 20 bytes such as `AKD 0076.73 K53 1998 v1`. It checks every answer, and times only the calls on the index. These times are from one core of a shared 2.1 GHz Xeon. The mixed operations mostly wait for memory, and take longer when the machine is busy. The load was timed before it had to take a SipHash of the index, which adds about a tenth.
+`stet build bench/main.stet -o tmp/bench && tmp/bench` runs a large library's busy day, with marks of about 20 bytes such as `AKD 0076.73 K53 1998 v1`. It checks every answer, and times only the calls on the index. These times are from one core of a shared 2.1 GHz Xeon. The mixed operations mostly wait for memory, and take longer when the machine is busy. The load's time leaves out its digest of the index and its exact count of bytes, which add about a third.
 
 | Work | Time | Bytes for each mark afterward |
 |-|-|-|
@@ -85,4 +85,4 @@ A tree is *sound* if its nodes and leaves are well formed and in order, no branc
 **Only tested:**
 - That `put`, `remove`, `compact` and a loader put those pieces together rightly, so that the tree stays sound and has just the books that it should. Lookups, scans, loading and cursors that outlive changes are compared with a plain sorted list, over generated changes, and at five million marks by test/five_million.sh. tree/tree.tests checks soundness after each change of a generated run, and now and then tries the proofs' own definition of a sound node.
 - That nodes grow, shrink, merge and are reused, that leaves are cut and joined, and that no block is leaked.
-- That memory follows the books. With seven kinds of marks, an index that was filled a book at a time takes at most 10% more bytes than a fresh load of its books, plus 128. One that was thinned takes at most 30% more, or 70% if its marks are chains of prefixes.
+- That memory follows the books. With seven kinds of marks, an index that was filled a book at a time takes at most 10% more bytes than a fresh load of its books, plus 128. One that was thinned evenly, at random or of its long marks takes at most 30% more, or 70% if its marks are chains of prefixes. Those aren't limits for every way of thinning: a chain of prefixes can be left at four times a fresh load, with a node of 48 bytes for each mark.

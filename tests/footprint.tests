@@ -82,3 +82,12 @@ test "so is one that's filled and thinned at random" (scheme: Scheme, seed: u64)
   set_time_limit(120s)
   expect_memory_follows_books(:shuffled, scheme, seed)
 }
+
+// This is the worst case that's known. The long mark keeps the leaf too full to move back up.
+test "a thinned chain of prefixes takes no more than a small node for each mark" {
+  var index = Index.new()
+  for size in 1..200 { index.put("b".repeat(size), 1) }
+  index.put("b".repeat(50) + "a".repeat(192), 1)
+  for size in 50..200 { index.remove("b".repeat(size)) }
+  expect index.memory().used <= reloaded(index).memory().used + 48 * index.size()
+}
