@@ -22,6 +22,6 @@ None.
 - A cursor that turns around doesn't return its last book again. That's so even after it has run off the end, since it stays at its last mark.
 - A cursor can be used with a copy of its index, or a reloaded one, and resumes from its last mark there too. It tells such indexes apart by a 128-bit digest of their contents and changes, made of two SipHashes. A cursor could skip books if two had the same one, which takes a search of some 2^64 tries to arrange. Within one index, it doesn't rely on that.
 - A loader refuses a repeated mark, and doesn't choose between its locations. It can carry on after any refusal.
-- A full index still lets books move and leave. `max_bytes` is compared with the bytes in use plus the new mark's size, and free bytes don't count. So the last mark's nodes can take an index past it, by a few KiB and a sixteenth of that mark. A loader counts what its index would use if it were finished, or 32 bytes more.
+- A full index still lets books move and leave. `max_bytes` is compared with the bytes in use plus the new mark's size, and free bytes don't count. So the last mark's nodes can take an index past it, by a few KiB and a sixteenth of that mark. A loader counts what its index would use if it were finished, or 48 bytes more.
 - Leaves are only joined, or moved up, if that leaves a quarter of their room, and `compact` doesn't reload the books. So a thinned chain of prefixes can keep a small node for each mark.
 - `memory().free` includes the room that withdrawals have left inside leaves. Neither count includes a few KiB that every index has, or the room that its two lists of bytes keep to grow into, which `compact` gives back.

@@ -39,6 +39,7 @@ pub simd fn Tree.put(edit self, mark: [u8], location: u32) -> u32? {
       continue
     }
 
+    @recount(mark, 1)
     @size += 1
     @finish_change(:inserted, mark)
     return none
@@ -75,7 +76,8 @@ fn Tree.insert_or_make_room(
 
   // The leaf is one group, and the mark is part of it. What they all share becomes a node's path.
   end = min(@pile.common_size(), turn.depth + matched)
-  var draft = Draft { path: mark[turn.depth..end], location: @pile.lower(end) }
+  total = @pile.count()
+  var draft = Draft { path: mark[turn.depth..end], location: @pile.lower(end), total }
   if @pile.count() > 0 { draft.add(@pile.store(edit @leaves, @pile.count())) }
   lower = Branch { key: rest[0], child: draft.write(edit @nodes) }
   turn.node.set_branch(edit @nodes, turn.slot, lower)
@@ -112,7 +114,7 @@ fn Tree.insert_at_node(edit self, stop: Stop, mark: [u8], location: u32) -> Bool
     // The node keeps the end of its path, under a new parent that has the part they share.
     draft.path.remove_range(0, matched)
     lower = Branch { key: draft.path[0], child: draft.write(edit @nodes) }
-    draft = Draft { path: rest[..matched], branches: [lower] }
+    draft = Draft { path: rest[..matched], total: draft.total, branches: [lower] }
   }
 
   if matched == rest.size {
@@ -130,7 +132,7 @@ fn Tree.insert_at_node(edit self, stop: Stop, mark: [u8], location: u32) -> Bool
 fn Tree.new_branch(edit self, mark: [u8], depth: Size, location: u32) -> Branch {
   rest = mark[depth..]
   if rest.size > max_tails {
-    return Branch { key: rest[0], child: Node.store(edit @nodes, rest, location, []).link() }
+    return Branch { key: rest[0], child: Node.store(edit @nodes, rest, location, 0, []).link() }
   }
 
   @pile.push(mark, depth, tag_of(hash_of(mark)), location)

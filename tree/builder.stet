@@ -18,7 +18,13 @@ const usual_tails = max_tails * 7 / 8
 
 // An unfinished node. Its path ends `depth` bytes into the latest mark, and its finished children
 // are the builder's branches from `first_branch` on. The open nodes above it take `size_above`.
-data OpenNode { depth: Size, location: u32? = none, first_branch: Size, size_above: Size }
+data OpenNode {
+  depth: Size,
+  location: u32? = none,
+  first_branch: Size,
+  size_above: Size,
+  books_before: Size,
+}
 
 pub type Builder {
   nodes: Arena = Arena.new(),
@@ -26,7 +32,7 @@ pub type Builder {
   pub readonly size: Size = 0,
   pub readonly latest: List<u8> = [],
   // The lowest open node, whose depth is the pile's, and the others from the root down.
-  lowest: OpenNode = OpenNode { depth: 0, first_branch: 0, size_above: 0 },
+  lowest: OpenNode = OpenNode { depth: 0, first_branch: 0, size_above: 0, books_before: 0 },
   higher: List<OpenNode> = [],
   branches: List<Branch> = [],
   pile: Pile = Pile.new(),
@@ -78,9 +84,10 @@ fn Builder.relieve_pile(edit self) {
     if not @pile.exceeds(max_count, max_tails) { return }
 
     (depth, size_above) = (@pile.common_size(), @open_size())
+    books_before = @size - @pile.count()
     location = @pile.lower(depth)
     @higher.push(@lowest)
-    @lowest = OpenNode { depth, location, first_branch: @branches.size, size_above }
+    @lowest = OpenNode { depth, location, first_branch: @branches.size, size_above, books_before }
     @last_group = @pile.cut_near(@pile.count()) else 0
   }
 }
@@ -120,7 +127,8 @@ fn Builder.close_below(edit self, depth: Size) {
 // Stores the lowest node, with a path from `start` in the latest mark, and uses up its branches.
 fn Builder.write_lowest(edit self, start: Size) -> Link {
   path = @latest[start..@lowest.depth]
-  written = Node.store(edit @nodes, path, @lowest.location, @branches[@lowest.first_branch..])
+  (total, branches) = (@size - @lowest.books_before, @branches[@lowest.first_branch..])
+  written = Node.store(edit @nodes, path, @lowest.location, total, branches)
   @branches.truncate(@lowest.first_branch)
   written.link()
 }

@@ -8,13 +8,14 @@ import ./leaf { is_leaf }
 import ./node { Branch, Node }
 
 // A path can be as long as a mark, so a draft isn't kept from one change to the next.
-pub data Draft { path: List<u8>, location: u32? = none, branches: List<Branch> = [] }
+pub data Draft { path: List<u8>, location: u32? = none, total: Size, branches: List<Branch> = [] }
 
 // Moves a node into a draft, and frees its block. Its parent's link has to be set again.
 pub fn Draft.open(edit arena: Arena, opened: Node) -> Draft {
   draft = Draft {
     path: opened.path(arena),
     location: opened.location(arena),
+    total: opened.total(arena),
     branches: List.filled_by(opened.count(arena), slot => opened.branch(arena, slot)),
   }
 
@@ -38,5 +39,5 @@ pub fn Draft.add(edit self, branch: Branch) {
 
 // Stores the draft as the smallest kind of node that holds it.
 pub fn Draft.write(self, edit arena: Arena) -> Link {
-  Node.store(edit arena, @path, @location, @branches).link()
+  Node.store(edit arena, @path, @location, @total, @branches).link()
 }

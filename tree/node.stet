@@ -2,6 +2,7 @@
 //
 //   header     4 bytes: where the links start, the last slot, the path's size, and the kind
 //   path       8 bytes: a short path itself, or a long one's size
+//   total      4 bytes: how many books are at or below the node
 //   table      only in the kinds that have one: for each byte, the slot that covers it
 //   keys       1 byte for each slot, rising
 //   links      4 bytes for each slot
@@ -48,11 +49,15 @@ const last_slot_field = 1
 const path_size_field = 2
 const kind_field = 3
 const path_field = 4
-const keys_offset = path_field + word_size
+const total_field = path_field + word_size
+const keys_offset = total_field + total_size
 
 const location_flag: u8 = 0x80
 const long_path: u8 = 0xff
 const location_size = 4
+
+// A book takes at least 8 bytes, so even a full index has fewer than 2^30.
+const total_size = 4
 
 // The largest kind whose keys are searched as one vector has its links here.
 const vector_links = Kind.node16.links_offset() / link_size
@@ -80,8 +85,14 @@ pub inline fn node_size(path_size: Size, has_location: Bool, count: Size) -> Siz
 }
 
 // Stores the smallest node that holds `branches`, which are in order.
-pub fn Node.store(edit arena: Arena, path: [u8], location: u32?, branches: [Branch]) -> Node {
-  claim if are_in_order(branches) { result.has(arena, path, location, branches) }
+pub fn Node.store(
+  edit arena: Arena,
+  path: [u8],
+  location: u32?,
+  total: Size,
+  branches: [Branch],
+) -> Node {
+  claim if are_in_order(branches) { result.has(arena, path, location, total, branches) }
   claim arena.only_changed(old arena, result.block(arena))
 
   kind = smallest_kind(branches.size)
@@ -96,6 +107,7 @@ pub fn Node.store(edit arena: Arena, path: [u8], location: u32?, branches: [Bran
   bytes[path_size_field] = if is_long { long_path } else { u8(path.size) }
   bytes[kind_field] = u8(Int(kind)) | (if location is none { 0 } else { location_flag })
   bytes.store_le64(path_field, if is_long { u64(path.size) } else { path.load_le64_padded() })
+  bytes.store_le32(total_field, u32(total))
   if is_long { bytes[path_at..path_at + path.size].copy_from(path) }
   if location is some(number) { bytes.store_le32(path_at - location_size, number) }
   write_branches(edit bytes, kind, branches)
@@ -232,14 +244,34 @@ pub fn Node.location(self, arena: Arena) -> u32? {
 }
 
 pub fn Node.set_location(self, edit arena: Arena, location: u32) {
+  spec shape = @shape(old arena)
+
   require @has_location(arena)
   claim if @is_sound(old arena) {
-    @has(arena, @shape(old arena).path, location, @branches(old arena))
+    @has(arena, shape.path, location, shape.total, @branches(old arena))
       and arena.only_changed(old arena, @block(old arena))
   }
 
   arena.bytes.store_le32(@location_at(arena), location)
   proof if @is_sound(old arena) { relocated(self, old arena, arena, location) }
+}
+
+// How many books are at or below the node.
+pub inline fn Node.total(self, arena: Arena) -> Size {
+  claim result == @shape(arena).total
+
+  arena.bytes.load_le32(@at + total_field)
+}
+
+pub inline fn Node.set_total(self, edit arena: Arena, total: Size) {
+  spec shape = @shape(old arena)
+
+  claim if @is_sound(old arena) {
+    @has(arena, shape.path, shape.location, total, @branches(old arena))
+      and arena.only_changed(old arena, @block(old arena))
+  }
+
+  arena.bytes.store_le32(@at + total_field, u32(total))
 }
 
 inline fn Node.bytes(self, arena: Arena) -> [u8] {

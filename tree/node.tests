@@ -20,8 +20,9 @@ test "a node reads back as it was written" {
   path = List.filled(each(0, 8, 9, 255, 70_000), u8(0xff))
   location = each(none, some(u32(0)), some(u32.max_value()))
   branches = spread(each(0, 1, 4, 5, 16, 17, 48, 49, 256))
-  node = Node.store(edit arena, path, location, branches)
+  node = Node.store(edit arena, path, location, 1 << 30, branches)
   expect node.path(arena) == path and node.location(arena) == location
+  expect node.total(arena) == 1 << 30
   expect_branches(arena, node, branches)
   arena.free(node.at, node.size(arena))
   expect arena.used_size() == Arena.new().used_size()
@@ -30,7 +31,7 @@ test "a node reads back as it was written" {
 test "a mark has to follow the whole path" {
   var arena = Arena.new()
   path = List.filled(each(1, 7, 8, 9, 20), u8(0))
-  node = Node.store(edit arena, path, 7, spread(each(0, 1)))
+  node = Node.store(edit arena, path, 7, 1, spread(each(0, 1)))
   lead = each("", "QA", "QA76.73 K53")
   mark = concat([lead, path, each("", "\0", " K53 1998")])
   end = lead.size + path.size
@@ -43,14 +44,14 @@ test "a mark has to follow the whole path" {
   }
 }
 
-test "with a short path, a node4 takes half a cache line" {
+test "with a short path, a node4 takes half a cache line and its total" {
   var arena = Arena.new()
-  expect Node.store(edit arena, "K53 2019", none, spread(4)).size(arena) == 32
+  expect Node.store(edit arena, "K53 2019", none, 4, spread(4)).size(arena) == 32 + 4
 }
 
 test "branches come and go in place, within the limits of the kind" (toggles: List<u8>) {
   var arena = Arena.new(), model = spread(each(2, 4, 5, 15, 17, 47, 49, 256))
-  node = Node.store(edit arena, "QA", 7, model)
+  node = Node.store(edit arena, "QA", 7, 900, model)
   for key in toggles {
     slot = model.partition_point(branch => branch.key < key)
     if model.has(branch_for(key)) {
@@ -65,11 +66,11 @@ test "branches come and go in place, within the limits of the kind" (toggles: Li
   }
 
   expect_branches(arena, node, model)
-  expect node.path(arena) == "QA" and node.location(arena) == 7
+  expect node.path(arena) == "QA" and node.location(arena) == 7 and node.total(arena) == 900
 }
 
 test "a node without a location isn't left with one branch" {
   var arena = Arena.new()
-  node = Node.store(edit arena, "", none, spread(2))
+  node = Node.store(edit arena, "", none, 2, spread(2))
   expect not node.try_remove(edit arena, 0)
 }

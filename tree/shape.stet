@@ -3,7 +3,13 @@
 part of node
 
 // There's a key for each child.
-pub spec data Shape { path: List<u8>, location: u32?, keys: List<u8>, children: List<Link> }
+pub spec data Shape {
+  path: List<u8>,
+  location: u32?,
+  total: u32,
+  keys: List<u8>,
+  children: List<Link>,
+}
 
 // The slot of the last key that isn't above a byte, or else the first slot.
 pub spec fn Shape.slot_of(self, byte: u8) -> Int {
@@ -46,6 +52,7 @@ pub spec fn Node.shape(self, arena: Arena) -> Shape {
   Shape {
     path: @path_in(arena),
     location: if @is_located_in(arena) { @number_in(arena, @links_end_in(arena)) } else { none },
+    total: @number_in(arena, total_field),
     keys: slots.map(slot => @byte_in(arena, keys + slot)),
     children: slots.map(
       slot => @number_in(arena, (@byte_in(arena, links_field) + slot) * link_size)
@@ -77,11 +84,19 @@ pub spec fn are_in_order(branches: [Branch]) -> Bool {
 }
 
 // Whether the node is sound, and has exactly these parts.
-pub spec fn Node.has(self, arena: Arena, path: [u8], location: u32?, branches: [Branch]) -> Bool {
+pub spec fn Node.has(
+  self,
+  arena: Arena,
+  path: [u8],
+  location: u32?,
+  total: Int,
+  branches: [Branch],
+) -> Bool {
   shape = @shape(arena)
   @is_sound(arena)
     and shape.path == path
     and shape.location == location
+    and shape.total == total
     and shape.keys.size == branches.size
     and (every slot, branch in branches {
       shape.keys[slot] == branch.key and shape.children[slot] == branch.child
@@ -99,7 +114,7 @@ pub spec fn Node.branches(self, arena: Arena) -> List<Branch> {
 pub spec fn Node.was_given(self, before: Arena, after: Arena, branches: [Branch]) -> Bool {
   shape = @shape(before)
   not (@is_sound(before) and are_in_order(branches))
-    or (@has(after, shape.path, shape.location, branches)
+    or (@has(after, shape.path, shape.location, shape.total, branches)
       and after.only_changed(before, @block(before)))
 }
 

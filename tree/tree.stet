@@ -33,9 +33,9 @@ pub fn Tree.new() -> Tree {
   claim every mark: [u8] { result.location_of(mark) is none }
 
   var nodes = Arena.new()
-  root = Node.store(edit nodes, [], none, [])
+  root = Node.store(edit nodes, [], none, 0, [])
   tree = Tree.of(nodes, Arena.new(), root.link(), 0)
-  prove tree.top() == root, root.has(tree.nodes, [], none, [])
+  prove tree.top() == root, root.has(tree.nodes, [], none, 0, [])
   tree
 }
 
@@ -154,6 +154,19 @@ pub simd fn Tree.get(self, mark: [u8]) -> u32? {
     }
     :exact => stop.node.location(@nodes)
     :astray => none
+  }
+}
+
+// Adds `change` to the total of each node on the way to a book that's in the tree. Reshaping keeps
+// the totals as they are, so this comes after a book is added, and before one is taken out.
+simd fn Tree.recount(edit self, mark: [u8], change: Int) {
+  var child = @nodes.link_at(root_link), depth: Size = 0
+  while not is_leaf(child) {
+    node = Node.of(child)
+    node.set_total(edit @nodes, node.total(@nodes) + change)
+    depth += node.path(@nodes).size
+    if depth == mark.size { return }
+    child = node.child(@nodes, node.slot_for(@nodes, mark[depth]))
   }
 }
 

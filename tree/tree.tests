@@ -22,12 +22,14 @@ fn Tree.all_nodes(self) -> List<(Node, List<u8>)> {
 }
 
 // Checks that no chain is left uncompressed, that no node is too large for its branches, that each
-// branch covers its marks, and that the nodes and leaves are exactly the blocks in use.
+// branch covers its marks, that the totals add up, and that the nodes and leaves are exactly the
+// blocks in use.
 fn Tree.expect_sound(self) {
   var marks = 0, nodes = copy @nodes, leaves = copy @leaves
   var node_blocks = List<(Int, Int)>(), leaf_blocks = List<(Int, Int)>()
   for (node, mark) in @all_nodes() {
     count = node.count(@nodes)
+    var total = Int(node.has_location(@nodes))
     for slot in 0..count {
       branch = node.branch(@nodes, slot)
       expect slot == 0 or node.branch(@nodes, slot - 1).key < branch.key
@@ -35,14 +37,17 @@ fn Tree.expect_sound(self) {
         found = Leaf.of(branch.child)
         @expect_sound_leaf(Turn { node, slot, depth: mark.size }, mark)
         marks += found.view(@leaves).count
+        total += found.view(@leaves).count
         leaf_blocks.push((found.at, found.view(@leaves).size()))
         found.free(edit leaves)
       } else {
         expect Node.of(branch.child).path(@nodes)[0] == branch.key
         expect node.slot_for(@nodes, branch.key) == slot
+        total += Node.of(branch.child).total(@nodes)
       }
     }
 
+    expect node.total(@nodes) == total
     expect node.kind(@nodes).min_count <= count <= node.kind(@nodes).capacity
     expect node.has_location(@nodes) or count >= 2 or node.leads_to_leaf(@nodes, 0) or @size == 0
     marks += Int(node.has_location(@nodes))
@@ -268,8 +273,8 @@ test "a builder always knows the size of the tree that it would finish" (seed: u
   for mark in marks[rng.below(2)..] {
     builder.add(mark, builder.latest.common_prefix(mark).size, 1)
 
-    // The count includes a root of 32 bytes, even if that will be left out.
-    expect builder.used_size() - (copy builder).finish().used_size() is 0 | 32
+    // The count includes a root of 48 bytes, even if that will be left out.
+    expect builder.used_size() - (copy builder).finish().used_size() is 0 | 48
   }
 }
 

@@ -23,7 +23,9 @@ pub simd fn Tree.remove(edit self, mark: [u8]) -> u32? {
       view = found.view(@leaves)
       slot = try view.find(mark, turn.depth, tag)
       location = view.location(slot)
-      if view.count > 1 {
+      is_alone = view.count == 1
+      @recount(mark, -1)
+      if not is_alone {
         found.remove(edit @leaves, slot)
 
         // A node that only has this leaf may now fit in it.
@@ -37,6 +39,7 @@ pub simd fn Tree.remove(edit self, mark: [u8]) -> u32? {
     }
     :exact => {
       location = try stop.node.location(@nodes)
+      @recount(mark, -1)
       var draft = Draft.open(edit @nodes, stop.node)
       draft.location = none
       @write_draft(stop.link, draft)
@@ -68,7 +71,7 @@ fn Tree.tidy(edit self, mark: [u8]) {
     if stop.link == root_link {
       if is_empty {
         stop.node.free(edit @nodes)
-        @write_draft(root_link, Draft { path: [] })
+        @write_draft(root_link, Draft { path: [], total: 0 })
       }
 
       return

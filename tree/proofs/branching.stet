@@ -76,7 +76,7 @@ proof fn edited(node: Node, before: Arena, after: Arena, branches: [Branch]) {
       or after.bytes[at] == before.bytes[at]
   }
 
-  claim node.has(after, shape.path, shape.location, branches),
+  claim node.has(after, shape.path, shape.location, shape.total, branches),
     after.only_changed(before, node.block(before))
 
   prove every slot, branch in branches {
@@ -106,6 +106,7 @@ proof fn relinked(node: Node, before: Arena, after: Arena, slot: Int, child: Lin
 }
 
 proof fn relocated(node: Node, before: Arena, after: Arena, location: u32) {
+  spec shape = node.shape(before)
   spec end = node.links_end_in(before)
 
   require node.is_sound(before), node.is_located_in(before), node.number_in(after, end) == location
@@ -114,7 +115,7 @@ proof fn relocated(node: Node, before: Arena, after: Arena, location: u32) {
     node.at + end <= at < node.at + end + location_size or after.bytes[at] == before.bytes[at]
   }
 
-  claim node.has(after, node.shape(before).path, location, node.branches(before))
+  claim node.has(after, shape.path, location, shape.total, node.branches(before))
 
   read_back(node, before)
   prove node.links_end_in(after) == end, node.count_in(after) == node.count_in(before)
