@@ -57,6 +57,17 @@ pub fn Index.get(self, mark: [u8]) -> Location? {
   @tree.get(mark)
 }
 
+// How many books come strictly before a mark, which needn't be in the index.
+pub fn Index.position(self, mark: [u8]) -> Size { @tree.position(mark) }
+
+// How many books are in a range.
+pub fn Index.count(self, range: Range) -> Size {
+  end = if range.end is some(mark) { @position(mark) } else { @size() }
+
+  // A reversed range ends before it starts.
+  max(end - @position(range.start), 0)
+}
+
 // Records that a book has arrived or moved. Returns where it was before, if it was in the index.
 pub fn Index.put(edit self, mark: [u8], location: Location) -> ignorable Location? fails Full {
   // A book that's already there can always be moved.

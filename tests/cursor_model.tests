@@ -1,32 +1,11 @@
 // Runs cursors beside a plain sorted list, while books come and go.
 
 import random
-import shelfmark { Cursor, Index, Range }
+import shelfmark { Cursor, Index }
 import ./marks { Mark }
 import ./model { Change, Changes, Pair }
 import ./plain { Book }
-
-type Span = all | starting_at(Mark) | half_open(Mark, Mark) | between(Mark, Mark) | prefix(Mark)
-
-fn Span.range(self) -> Range {
-  match self {
-    :all => Range.all()
-    :starting_at(first) => Range.starting_at(first.bytes())
-    :half_open(first, end) => Range.half_open(first.bytes(), end.bytes())
-    :between(first, last) => Range.between(first.bytes(), last.bytes())
-    :prefix(prefix) => Range.prefix(prefix.bytes())
-  }
-}
-
-fn Span.select(self, books: [Book]) -> List<Book> {
-  books.filter(book => match self {
-    :all => true
-    :starting_at(first) => first.bytes() <= book.mark
-    :half_open(first, end) => first.bytes() <= book.mark and book.mark < end.bytes()
-    :between(first, last) => first.bytes() <= book.mark and book.mark <= last.bytes()
-    :prefix(prefix) => book.mark.starts_with(prefix.bytes())
-  })
-}
+import ./spans { Span }
 
 fn step(edit cursor: Cursor, index: Index, forward: Bool) -> Book? {
   location = try (if forward { cursor.next(index) } else { cursor.previous(index) })

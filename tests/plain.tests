@@ -7,12 +7,14 @@ pub fn Shelf.get(self, mark: [u8]) -> u32? {
   @books.first_where(book => book.mark == mark)?.location
 }
 
+pub fn Shelf.position(self, mark: [u8]) -> Size { @books.count(book => book.mark[..] < mark) }
+
 pub fn Shelf.remove(edit self, mark: [u8]) -> u32? {
   @books.remove(try @books.find_where(book => book.mark == mark)).location
 }
 
 pub fn Shelf.put(edit self, mark: [u8], location: u32) -> u32? {
   previous = @remove(mark)
-  @books.insert(@books.count(book => book.mark[..] < mark), Book { mark, location })
+  @books.insert(@position(mark), Book { mark, location })
   previous
 }

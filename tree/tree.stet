@@ -1,6 +1,6 @@
 // The radix tree's lookups and changes. Nothing here recurses, so a tree can be of any depth.
 
-part arrivals, withdrawals, meaning, proofs/descending
+part arrivals, withdrawals, numbering, meaning, proofs/descending
 
 import ./arena { Arena, Link }
 import ./draft { Draft }

@@ -1,0 +1,40 @@
+// Worked examples of counting, numbering and withdrawing stretches of shelf.
+
+import shelfmark { Index, Loader, Range }
+
+// Each mark's location is one more than its number.
+fn shelved(marks: [List<u8>], is_loaded: Bool) -> Index {
+  var loader = Loader.new(), filled = Index.new()
+  for i, mark in marks {
+    loader.add(mark, u32(i + 1))
+    filled.put(mark, u32(i + 1))
+  }
+
+  if is_loaded { loader.finish() } else { filled }
+}
+
+fn eight_books(is_loaded: Bool) -> Index {
+  marks = ["", "QA", "QA76", "QA76 K53", "QA76 K53 c2", "QA9", "QB44", "R"]
+  shelved(marks.map(mark => copy mark.bytes), is_loaded)
+}
+
+test "any kind of range can be counted" {
+  index = eight_books(each(false, true))
+  expect index.count(Range.all()) == 8 and Index.new().count(Range.all()) == 0
+  expect ["QA", "QA7", "Z"].map(prefix => index.count(Range.prefix(prefix))) == [5, 3, 0]
+  expect index.count(Range.between("QA76", "QA9")) == 4
+  expect index.count(Range.half_open("QA76", "QA9")) == 3
+  expect index.count(Range.starting_at("QA8")) == 3
+  expect index.count(Range.between("", "")) == 1 and index.count(Range.half_open("", "")) == 0
+  expect index.count(Range.between("R", "QA")) == 0
+}
+
+test "a mark's position changes with arrivals, and not with moves" {
+  var index = eight_books(each(false, true))
+  marks = ["", "A", "QA76", "QA76 K53 c1", "R", "Z"]
+  expect marks.map(mark => index.position(mark)) == [0, 1, 2, 4, 7, 8]
+  index.put("QA9", 60)
+  expect index.position("R") == 7
+  index.put("B", 9)
+  expect index.position("R") == 8
+}
