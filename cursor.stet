@@ -105,6 +105,21 @@ pub simd fn Cursor.previous(edit self, index: Index) -> Location? {
   @step(index.tree, :backward)
 }
 
+// Moves to the book that has this number, counting from 0 at the start of the range, and returns
+// its location. The next step goes on from there. If there's no such book, the cursor stays as it
+// was.
+pub fn Cursor.jump(edit self, index: Index, number: Int) -> Location? {
+  first = index.position(@range.start)
+  if not 0 <= number < index.size() - first { return none }
+  (mark, location) = index.tree.book_at(first + number)
+  if not @range.has(mark) { return none }
+
+  @walker_version = none
+  @anchor = :returned
+  @mark = mark
+  location
+}
+
 // Most steps go to a neighbor in the same leaf that's plainly in the range, and just edit the mark.
 inline fn Cursor.step(edit self, tree: Tree, direction: Direction) -> Location? {
   claim @keeps_to_range(old self, result)

@@ -38,8 +38,14 @@ fn Finger.step(edit self, books: [Book], forward: Bool) -> Book? {
   book
 }
 
+fn Finger.jump(edit self, books: [Book], number: Int) -> u32? {
+  book = try books.get(number)
+  self = Finger { mark: book.mark }
+  book.location
+}
+
 type Steps = Int where 1 <= it <= 5
-type Action = change(Change) | seek(Mark) | walk(Bool, Steps) | remove_current
+type Action = change(Change) | seek(Mark) | walk(Bool, Steps) | jump(u16) | remove_current
 type Actions = List<Action> where it.size <= 20
 
 test "a cursor agrees with a finger on a sorted list" (start: Changes, span: Span, all: Actions) {
@@ -56,6 +62,13 @@ test "a cursor agrees with a finger on a sorted list" (start: Changes, span: Spa
         for _ in 0..steps {
           expect step(edit cursor, pair.index, forward) == finger.step(books, forward)
         }
+      }
+      :jump(pick) => {
+        // The number may be just outside the range, at either end.
+        books = span.select(pair.shelf.books)
+        number = Int(pick) % (books.size + 2) - 1
+        expect cursor.jump(pair.index, number) == finger.jump(books, number)
+        expect cursor.mark == (finger.mark else [])
       }
       :remove_current => pair.remove(cursor.mark)
     }

@@ -1,6 +1,6 @@
 // Worked examples of counting, numbering and withdrawing stretches of shelf.
 
-import shelfmark { Index, Loader, Range }
+import shelfmark { Cursor, Index, Loader, Range }
 
 // Each mark's location is one more than its number.
 fn shelved(marks: [List<u8>], is_loaded: Bool) -> Index {
@@ -37,4 +37,26 @@ test "a mark's position changes with arrivals, and not with moves" {
   expect index.position("R") == 7
   index.put("B", 9)
   expect index.position("R") == 8
+}
+
+test "a cursor steps on from the book that it jumped to" {
+  index = eight_books(each(false, true))
+  var cursor = Cursor.new(Range.prefix("QA"))
+  expect cursor.jump(index, 2) == 4 and cursor.mark == "QA76 K53".bytes
+  expect cursor.next(index) == 5
+  expect cursor.jump(index, 2) == 4 and cursor.previous(index) == 3
+  expect cursor.jump(index, 0) == 2 and cursor.previous(index) is none
+  expect cursor.jump(index, 4) == 6
+}
+
+test "a jump that finds no book leaves the cursor as it was" {
+  index = eight_books(each(false, true))
+  number = each(5, 7, 1 << 32, Int.max_value(), -1, Int.min_value())
+  var cursor = Cursor.new(Range.prefix("QA"))
+  expect cursor.jump(index, number) is none
+  expect cursor.previous(index) == 6 and cursor.mark == "QA9".bytes
+  cursor.seek("QA76")
+  expect cursor.jump(index, number) is none
+  expect cursor.next(index) == 3 and cursor.mark == "QA76".bytes
+  expect cursor.jump(index, number) is none and cursor.next(index) == 4
 }

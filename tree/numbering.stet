@@ -25,6 +25,41 @@ pub simd fn Tree.position(self, mark: [u8]) -> Size {
   }
 }
 
+// The mark and the location of the book at a position.
+pub simd fn Tree.book_at(self, position: Size) -> (List<u8>, u32) {
+  require position < @size
+
+  // `left` is how many of the node's books come before that one.
+  var node = Node.of(@nodes.link_at(root_link)), left = position, mark = List<u8>()
+  loop {
+    mark.extend(node.path(@nodes))
+    if left == 0 and node.location(@nodes) is some(location) { return (mark, location) }
+
+    (slot, within) = @branch_at(node, left)
+    child = node.child(@nodes, slot)
+    if is_leaf(child) {
+      view = Leaf.of(child).view(@leaves)
+      view.spell(within, edit mark, mark.size, known: 0)
+      return (mark, view.location(within))
+    }
+
+    (node, left) = (Node.of(child), within)
+  }
+}
+
+// Finds one of a node's books, other than its own, by how many come before it. Returns the slot of
+// its branch, and how many of that branch's come before it.
+fn Tree.branch_at(self, node: Node, number: Size) -> (Size, Size) {
+  var left: Size = number - Int(node.has_location(@nodes))
+  for slot in 0..node.count(@nodes) {
+    count = @count_under(node.child(@nodes, slot))
+    if left < count { return (slot, left) }
+    left -= count
+  }
+
+  panic("a node has fewer books than its total")
+}
+
 // How many of a node's books come before a slot's. Its own comes before all its branches.
 fn Tree.count_before(self, node: Node, slot: Size) -> Size {
   var count: Size = Int(node.has_location(@nodes))
