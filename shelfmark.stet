@@ -98,13 +98,27 @@ pub fn Index.remove(edit self, mark: [u8]) -> ignorable Location? {
   @tree.remove(mark)
 }
 
+// Withdraws all the books in a range, and returns how many there were.
+pub fn Index.remove_range(edit self, range: Range) -> ignorable Size {
+  claim result == (old self).count(range), @size() == (old self).size() - result
+  claim if result == 0 {
+    identical(self, old self)
+  } else {
+    @is_newer_than(old self) and @tree.is_dense()
+  }
+
+  count = @count(range)
+  if count > 0 { @tree.remove_stretch(@position(range.start), count) }
+  count
+}
+
 // The bytes that hold the marks and locations, and those that were freed and are waiting for reuse.
 pub data Memory { used: Int, free: Int }
 
 pub fn Index.memory(self) -> Memory { Memory { used: @tree.used_size(), free: @tree.free_size() } }
 
 // Gives back the freed nodes' memory, and lays the others out in order, which suits scans. It
-// copies the whole index. `put` and `remove` do this themselves once over half of it is free.
+// copies the whole index. Arrivals and withdrawals do this too, once over half of it is free.
 pub fn Index.compact(edit self) {
   claim @size() == (old self).size(), @memory().free == 0, @is_newer_than(old self)
 

@@ -1,16 +1,19 @@
 // Runs the index beside a plain sorted list.
 
-import shelfmark { Index }
+import shelfmark { Index, Range }
 import ./marks { Mark, Run, near }
-import ./plain { Shelf }
+import ./plain { Book, Shelf }
+import ./spans { Span }
 
-// `remove_shelved` and `thin` pick among the books that are there.
+// `remove_shelved`, `remove_between` and `thin` pick among the books that are there.
 pub type Change =
   | put(Mark, u32)
   | put_run(Run)
   | remove(Mark)
   | remove_run(Run)
   | remove_shelved(u8)
+  | remove_span(Span)
+  | remove_between(u16, u16)
   | thin(u8)
   | compact
 
@@ -27,6 +30,14 @@ pub fn Pair.remove(edit self, mark: [u8]) {
   expect @index.get(mark) is none
 }
 
+// The list withdraws each of the range's books in turn.
+pub fn Pair.remove_range(edit self, range: Range, books: [Book]) {
+  expect @index.remove_range(range) == books.size
+  for book in books {
+    expect @shelf.remove(book.mark) == book.location and @index.get(book.mark) is none
+  }
+}
+
 pub fn Pair.apply(edit self, change: Change) {
   match change {
     :put(mark, location) => @put(mark.bytes(), location)
@@ -35,6 +46,12 @@ pub fn Pair.apply(edit self, change: Change) {
     :remove_run(run) => for mark in run.marks() { @remove(mark) }
     :remove_shelved(pick) => if not @shelf.books.is_empty() {
       @remove(copy @shelf.books[Int(pick) % @shelf.books.size].mark)
+    }
+    :remove_span(span) => @remove_range(span.range(), span.select(@shelf.books))
+    :remove_between(a, b) => if not @shelf.books.is_empty() {
+      (one, other) = (Int(a) % @shelf.books.size, Int(b) % @shelf.books.size)
+      books = copy @shelf.books[min(one, other)..max(one, other) + 1]
+      @remove_range(Range.between(books[0].mark, books[books.size - 1].mark), books)
     }
     :thin(gap) => for i, book in copy @shelf.books {
       if i % (Int(gap) + 2) != 0 { @remove(book.mark) }

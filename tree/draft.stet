@@ -23,9 +23,14 @@ pub fn Draft.open(edit arena: Arena, opened: Node) -> Draft {
   draft
 }
 
-// If the draft only leads to one other node, merges the two.
+// Whether the draft only leads to one other node.
+pub fn Draft.is_chain(self) -> Bool {
+  @location is none and @branches.size == 1 and not is_leaf(@branches[0].child)
+}
+
+// If the draft is a chain, merges it with the node that it leads to.
 pub fn Draft.collapse(edit self, edit arena: Arena) {
-  if @location is not none or @branches.size != 1 or is_leaf(@branches[0].child) { return }
+  if not @is_chain() { return }
 
   lower = Draft.open(edit arena, Node.of(@branches[0].child))
   @path.extend(lower.path)

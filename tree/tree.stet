@@ -1,6 +1,6 @@
 // The radix tree's lookups and changes. Nothing here recurses, so a tree can be of any depth.
 
-part arrivals, withdrawals, numbering, meaning, proofs/descending
+part arrivals, withdrawals, numbering, stretches, meaning, proofs/descending
 
 import ./arena { Arena, Link }
 import ./draft { Draft }
@@ -178,11 +178,11 @@ fn Tree.write_draft(edit self, link: Size, take draft: Draft) {
 
 // A free block only serves its own size class, so free blocks pile up if books leave for good, or
 // if the sizes drift. Compacting copies fewer bytes than were freed, so its cost is amortized.
-fn Tree.finish_change(edit self, change: Change, mark: [u8]) {
+fn Tree.finish_change(edit self, change: Change, subject: [u8]) {
   claim @is_dense()
   claim @version.changes > old @version.changes
 
-  @version.record(change, mark)
+  @version.record(change, subject)
   if @free_size() > @used_size() + free_allowance { @compact() }
 }
 

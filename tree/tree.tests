@@ -249,6 +249,25 @@ test "the tree stays sound as it fills and drains" (seed: u64, widest: u8, longe
   }
 }
 
+test "the tree stays sound, with the right books, as stretches leave" (seed: u64, run: Run) {
+  var rng = random.new(seed), tree = Tree.new()
+  var marks = (similar_marks(edit rng, 200) + run.marks().map(mark => lone(mark, 120))).sorted()
+  marks.dedup()
+  for i, mark in marks { _ = tree.put(mark, u32(i)) }
+
+  var stayed = List.filled_by(marks.size, i => i)
+  while not stayed.is_empty() {
+    first = rng.below(stayed.size)
+    count = rng.between(1, stayed.size - first)
+    tree.remove_stretch(first, count)
+    stayed.remove_range(first, first + count)
+    tree.expect_sound()
+    expect tree.size == stayed.size and stayed.all(i => tree.get(marks[i]) == u32(i))
+  }
+
+  expect tree.used_size() == Tree.new().used_size()
+}
+
 test "a built tree is sound, and already compact" (singles: List<Mark>, run: Run) {
   var marks = (singles.map(mark => mark.bytes()) + run.marks()).sorted()
   marks.dedup()

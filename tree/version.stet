@@ -14,19 +14,20 @@ pub type Version { pub readonly changes: Int, digest: Digest }
 // Nothing here is secret, so only its width stops a search for two histories with one digest.
 type Digest = [u8; 16]
 
-pub type Change = inserted | removed | compacted
+pub type Change = inserted | removed | compacted | removed_stretch
 
 // The version of a new tree, whose arenas have these bytes.
 pub fn Version.of(nodes: [u8], leaves: [u8]) -> Version {
   Version { changes: 0, digest: extended(extended([0; 16], 0, nodes), 0, leaves) }
 }
 
-pub fn Version.record(edit self, change: Change, mark: [u8]) {
+// `subject` says which books changed: it's a book's mark, or a stretch's position and size.
+pub fn Version.record(edit self, change: Change, subject: [u8]) {
   // No earlier version of this tree can come back, whatever the digest is.
   claim @changes == old @changes + 1
 
   @changes += 1
-  @digest = extended(@digest, u8(Int(change)), mark)
+  @digest = extended(@digest, u8(Int(change)), subject)
 }
 
 // Each half is keyed by all of the earlier digest, so the halves can't be matched one at a time.

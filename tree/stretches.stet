@@ -1,0 +1,98 @@
+// Removing a stretch of neighboring books at once.
+//
+// A branch that's wholly inside the stretch is freed without reading its marks. Only the nodes and
+// leaves on the way to its two edges are edited.
+
+part of tree
+
+// Some of the books of a node or a leaf, which numbers its own from 0. `end` isn't included.
+data Stretch { first: Size, end: Size }
+
+fn Stretch.size(self) -> Size { @end - @first }
+
+// The part that's among the `count` books from `start` on, numbered from there.
+fn Stretch.within(self, start: Size, count: Size) -> Stretch {
+  Stretch { first: (@first - start).clamp(0, count), end: (@end - start).clamp(0, count) }
+}
+
+// The node at this slot has yet to lose some of its books, but not all.
+data Edge { slot: Size, stretch: Stretch }
+
+// Removes `count` books, from the position `first` on.
+pub fn Tree.remove_stretch(edit self, first: Size, count: Size) {
+  require count > 0, first + count <= @size
+  claim @size == old @size - count, @version.changes > old @version.changes, @is_dense()
+
+  @cut_out(Stretch { first, end: first + count })
+  @size -= count
+
+  // Whatever has become too small is on the way to one of the two books beside the gap.
+  for position in max(first - 1, 0)..min(first + 1, @size) { @tidy(@book_at(position).0) }
+  @finish_change(:removed_stretch, concat([u64(first).le_bytes(), u64(count).le_bytes()]))
+}
+
+// Writes each node that loses some of its books again, from the root down.
+fn Tree.cut_out(edit self, whole: Stretch) {
+  var pending: List<(Size, Stretch)> = [(root_link, whole)]
+  while pending.pop() is some((link, stretch)) {
+    var draft = Draft.open(edit @nodes, Node.of(@nodes.link_at(link)))
+    var edges = @trim(edit draft, stretch)
+
+    // A node that's left with one child merges with it, and so has to lose its books too.
+    while draft.is_chain() and edges is [only] {
+      draft.collapse(edit @nodes)
+      edges = @trim(edit draft, only.stretch)
+    }
+
+    // Only the root can be left with no books.
+    draft.total -= stretch.size()
+    if draft.total == 0 { draft.path.clear() }
+    @write_draft(link, draft)
+
+    written = Node.of(@nodes.link_at(link))
+    for edge in edges {
+      pending.push((written.link_at(@nodes, edge.slot), edge.stretch))
+    }
+  }
+}
+
+// Takes a stretch out of a draft and its leaves. Returns what's left to do in the nodes below.
+fn Tree.trim(edit self, edit draft: Draft, stretch: Stretch) -> List<Edge> {
+  var passed: Size = Int(draft.location is not none), edges = List<Edge>()
+  if stretch.first == 0 { draft.location = none }
+  for branch in replace(edit draft.branches, []) {
+    count = @count_under(branch.child)
+    leaving = stretch.within(passed, count)
+    passed += count
+    if leaving.size() == count {
+      @free_all(branch.child)
+      continue
+    }
+
+    if is_leaf(branch.child) {
+      for slot in reverse leaving.first..leaving.end {
+        Leaf.of(branch.child).remove(edit @leaves, slot)
+      }
+    } else if leaving.size() > 0 {
+      edges.push(Edge { slot: draft.branches.size, stretch: leaving })
+    }
+
+    draft.branches.push(branch)
+  }
+
+  edges
+}
+
+// Frees a leaf, or a node and all that's below it.
+fn Tree.free_all(edit self, top: Link) {
+  var pending: List<Link> = [top]
+  while pending.pop() is some(child) {
+    if is_leaf(child) {
+      Leaf.of(child).free(edit @leaves)
+    } else {
+      node = Node.of(child)
+      for slot in 0..node.count(@nodes) { pending.push(node.child(@nodes, slot)) }
+      node.free(edit @nodes)
+    }
+  }
+}
