@@ -45,6 +45,7 @@ test "a crowded index agrees with a sorted list as it drains and fills" (seed: u
       probe = marks[rng.below(marks.size)]
       books = pair.shelf.books[..]
       expect pair.index.get(probe) == pair.shelf.get(probe) and pair.index.size() == books.size
+      expect pair.index.position(probe) == pair.shelf.position(probe)
 
       var sought = Cursor.new()
       sought.seek(probe)
@@ -53,6 +54,7 @@ test "a crowded index agrees with a sorted list as it drains and fills" (seed: u
 
       prefix = probe[..rng.between(0, probe.size)]
       under = books.filter(book => book.mark.starts_with(prefix))
+      expect pair.index.count(Range.prefix(prefix)) == under.size
       expect_scan(pair, Cursor.new(Range.prefix(prefix)), under, 0, 1)
       expect_scan(pair, Cursor.new(Range.prefix(prefix)), under, under.size - 1, -1)
     }

@@ -129,6 +129,22 @@ test "a cursor resumes in any copy that has had two other changes" {
   }
 }
 
+test "a cursor resumes in a copy that has lost another range" {
+  marks = ["A", "B", "C", "D", "E", "F"]
+  var copies = List<Index>()
+  for first in 0..4 {
+    for last in first..first + 3 {
+      var index = index_of(marks)
+      index.remove_range(Range.between(marks[first], marks[last]))
+      copies.push(index)
+    }
+  }
+
+  for index in copies {
+    for other in copies { expect_resumes(index, other) }
+  }
+}
+
 test "a cursor resumes in a loaded index that only differs in its nodes" {
   // These marks are too long for leaves.
   var first = Loader.new(), second = Loader.new()

@@ -1,7 +1,7 @@
 // Runs cursors beside a plain sorted list, while books come and go.
 
 import random
-import shelfmark { Cursor, Index }
+import shelfmark { Cursor, Index, Range }
 import ./marks { Mark }
 import ./model { Change, Changes, Pair }
 import ./plain { Book }
@@ -91,6 +91,10 @@ test "no cursor repeats or skips a book that stayed" (seed: u64, widest: u8) {
       1 => {
         index.remove(mark)
         _ = stayed.swap_remove(mark)
+      }
+      2 if mark.size >= 2 => {
+        index.remove_range(Range.prefix(mark))
+        stayed.retain(other => not other.starts_with(mark))
       }
       else => if step(edit cursors[n], index, n < 2) is some(book) {
         expect index.get(book.mark) is not none

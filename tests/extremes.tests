@@ -28,3 +28,17 @@ test "every mark can be a prefix of the next, a thousand deep" {
   for size in 0..1000 { expect index.remove(longest[..size]) == u32(size) }
   expect index.get(longest) == 1000 and index.size() == 1
 }
+
+test "any stretch of a chain of a thousand prefixes can be counted, withdrawn and jumped over" {
+  longest = List.filled(1000, each(u8(0), u8(255)))
+  (first, end) = (each(0, 1, 400), each(401, 990, 1000))
+  var loader = Loader.new()
+  for size in 0..=1000 { loader.add(longest[..size], u32(size)) }
+
+  var index = loader.finish(), cursor = Cursor.new()
+  range = Range.half_open(longest[..first], longest[..end])
+  expect index.count(range) == end - first and index.remove_range(range) == end - first
+  expect cursor.jump(index, first) == u32(end) and cursor.mark.size == end
+  expect cursor.previous(index) == u32.of(first - 1)
+  expect index.position(longest) == 1000 - (end - first) and index.get(longest) == 1000
+}

@@ -1,7 +1,7 @@
 // Compares the memory of an index that changed a book at a time with a fresh load of its books.
 
 import random
-import shelfmark { Cursor, Index, Loader }
+import shelfmark { Cursor, Index, Loader, Range }
 
 // The last has a long mark beside each short one, so that one withdrawal can nearly empty a leaf.
 type Scheme = shelved | counted | binary | scattered | prefixes | long | mixed
@@ -16,6 +16,12 @@ fn Scheme.mark(self, n: Size, edit rng: random.Rng) -> List<u8> {
     :long => List.filled_by(rng.between(100, 400), _ => u8(rng.below(4)))
     :mixed => concat(["{n / 2}", List.filled(n % 2 * rng.between(100, 300), u8('x'))])
   }
+}
+
+// How many percent larger a thinned index may be. A mark that's a prefix of many others takes a
+// whole node until their leaf has plenty of room, where a loader fills that leaf.
+fn Scheme.thinning_allowance(self) -> Int {
+  if self == :prefixes { 70 } else { 30 }
 }
 
 type Order = rising | falling | shuffled
@@ -52,9 +58,7 @@ fn expect_memory_follows_books(order: Order, scheme: Scheme, seed: u64) {
   for mark in marks { filled.put(mark, 1) }
   expect_near_fresh(filled, percent_more: 10)
 
-  // A mark that's a prefix of many others takes a whole node until their leaf has plenty of room,
-  // where a loader fills that leaf.
-  percent_more = if scheme == :prefixes { 70 } else { 30 }
+  percent_more = scheme.thinning_allowance()
   for full in [reloaded(filled), filled] {
     var thinned = copy full
     for kept in [2, 4, 16, 64, 256] {
@@ -81,6 +85,27 @@ test "a filled or thinned index is about the size of a loaded one" {
 test "so is one that's filled and thinned at random" (scheme: Scheme, seed: u64) {
   set_time_limit(120s)
   expect_memory_follows_books(:shuffled, scheme, seed)
+}
+
+test "so is one that's thinned by withdrawing ranges" {
+  scheme = each(Scheme.all)
+  var filled = Index.new()
+  for mark in marks_in(:shuffled, scheme, 1) { filled.put(mark, 1) }
+
+  marks = marks_in(:rising, scheme, 1)
+  for full in [reloaded(filled), filled] {
+    for gap in [2, 4, 16, 64, 256] {
+      var thinned = copy full
+      for first in 1..marks.size by gap {
+        thinned.remove_range(
+          Range.between(marks[first], marks[min(first + gap - 2, marks.size - 1)])
+        )
+      }
+
+      expect thinned.size() == marks.size.ceil_div(gap)
+      expect_near_fresh(thinned, scheme.thinning_allowance())
+    }
+  }
 }
 
 // This is the worst case that's known. The long mark keeps the leaf too full to move back up.

@@ -1,6 +1,6 @@
 // Checks `memory()` against the heap, by keeping many indexes under a limit that the runtime sets.
 
-import shelfmark { Full, Index, Loader, OutOfOrder }
+import shelfmark { Full, Index, Loader, OutOfOrder, Range }
 import tasks
 
 const index_count = 30
@@ -42,6 +42,17 @@ test "no way of splitting or joining a long path leaves memory behind" {
     var index = loader.finish()
     for n in [first, 1 - first] { index.put(marks[n], 2) }
     for n in [first, 1 - first] { index.remove(marks[n]) }
+    index
+  })
+}
+
+test "withdrawing a range beside or around a long mark leaves no memory behind" {
+  long = "x".repeat(long_size)
+  expect_holds_what_it_reports(() => {
+    var index = Index.new()
+    for mark in ["x", long[..], "xy"] { index.put(mark, 1) }
+    index.remove_range(Range.prefix("xy"))
+    index.remove_range(Range.prefix("xx"))
     index
   })
 }

@@ -1,4 +1,4 @@
-import shelfmark { Cursor, Full, Index, Loader }
+import shelfmark { Cursor, Full, Index, Loader, Range }
 
 fn padded(n: Int, size: Int) -> Text { "{n.zero_pad(3)} ".pad_end(size, 'x') }
 
@@ -41,6 +41,22 @@ test "a full index refuses arrivals, and still lets books move and leave" {
   expect index.size() == 4 and index.get(padded(4, 200)) is none and index.memory() == before
   expect index.put(padded(3, 200), 2) == 1 and index.remove(padded(0, 200)) == 1
   expect index.put(padded(4, 200), 1) is none
+}
+
+test "a full index lets a range leave, and arrivals take its room" {
+  var index = Index.new(max_bytes: 1000)
+  for n in 0..4 { index.put(padded(n, 200), 1) }
+  expect index.put(padded(4, 200), 1) fails Full { max_bytes: 1000 }
+  expect index.remove_range(Range.half_open("001", "003")) == 2
+  for n in 4..6 { expect index.put(padded(n, 200), 1) is none }
+}
+
+test "withdrawing a range compacts the index once over half of it is free" {
+  var index = Index.new()
+  for n in 0..200 { index.put(padded(n, 1000), u32(n)) }
+  expect index.remove_range(Range.half_open("010", "090")) == 80 and index.memory().free > 80_000
+  expect index.remove_range(Range.prefix("1")) == 100 and index.memory().free == 0
+  expect index.count(Range.prefix("09")) == 10
 }
 
 test "a loader keeps to its limit, and passes it on" {

@@ -196,6 +196,15 @@ test "leaves join up as books leave, and the nodes above them go" {
   expect tree.root().count(tree.nodes) == 1 and tree.root().leads_to_leaf(tree.nodes, 0)
 }
 
+test "the leaves on both sides of a stretch that leaves are moved up and joined" {
+  var tree = Tree.new()
+  for n in 0..2000 { _ = tree.put("QA{n}", 1) }
+  (before, after) = (each(0, 1, 20), each(0, 1, 20))
+  tree.remove_stretch(before, 2000 - before - after)
+  tree.expect_sound()
+  expect tree.all_nodes().size == 1 and tree.root().count(tree.nodes) <= 1
+}
+
 test "leaves are joined when long marks leave them nearly empty" {
   var tree = Tree.new()
   for mark in [copy "A".bytes, lone("A", 200), copy "B".bytes, lone("B", 200)] {
