@@ -62,6 +62,16 @@ fn Tree.branch_at(self, node: Node, number: Size) -> (Size, Size) {
 
 // How many of a node's books come before a slot's. Its own comes before all its branches.
 fn Tree.count_before(self, node: Node, slot: Size) -> Size {
+  // Each child may have to come from memory, so this reads those on the side that has fewer.
+  if 2 * slot > node.count(@nodes) {
+    var left = node.total(@nodes)
+    for later in reverse slot..node.count(@nodes) {
+      left -= @count_under(node.child(@nodes, later))
+    }
+
+    return left
+  }
+
   var count: Size = Int(node.has_location(@nodes))
   for earlier in 0..slot { count += @count_under(node.child(@nodes, earlier)) }
   count
