@@ -62,6 +62,10 @@ pub fn Range.has(self, mark: [u8]) -> Bool {
   @start[..] <= mark and not (@end is some(end) and end[..] <= mark)
 }
 
+pub spec fn Range.select(self, marks: [List<u8>]) -> List<List<u8>> {
+  marks.filter(mark => @has(mark))
+}
+
 // If the range has a mark, returns how many of its first bytes settle that: the range has every
 // mark that starts with them too. That can be one more than the mark has.
 pub fn Range.settling_size(self, mark: [u8]) -> Size? {
@@ -122,4 +126,16 @@ proof fn forks_alike(bound: [u8], mark: [u8], other: [u8], size: Size) {
   require size <= mark.size, size <= other.size, other[..size] == mark[..size]
   require min(bound.common_prefix(mark).size + 1, bound.size) <= size
   claim bound.common_prefix(other).size == bound.common_prefix(mark).size
+}
+
+pub proof fn selects_run(range: Range, marks: [List<u8>], first: Int, end: Int) {
+  require 0 <= first <= end <= marks.size
+  require every i in 0..marks.size { range.has(marks[i]) == (first <= i < end) }
+  claim range.select(marks) == marks[first..end]
+  decreases marks.size
+
+  last = marks.size - 1
+  if last >= 0 {
+    selects_run(range, marks[..last], min(first, last), min(end, last))
+  }
 }

@@ -9,7 +9,7 @@ part cursor, loader
 
 import ./range
 import ./tree/builder { Builder }
-import ./tree/tree { Tree }
+import ./tree/tree { Tree, rank_parts }
 import ./tree/version { Version }
 import ./tree/walker { Direction, Walker, Way, is_nearest, past }
 import ./tree/words { common_size }
@@ -58,10 +58,24 @@ pub fn Index.get(self, mark: [u8]) -> Location? {
 }
 
 // How many books come strictly before a mark, which needn't be in the index.
-pub fn Index.position(self, mark: [u8]) -> Size { @tree.position(mark) }
+pub fn Index.position(self, mark: [u8]) -> Size {
+  claim every scan: [List<u8>] {
+    if @tree.numbers(scan) { result == scan.count(other => other < mark) }
+  } by {
+    rank_parts(@tree, scan, mark)
+  }
+
+  @tree.position(mark)
+}
 
 // How many books are in a range.
 pub fn Index.count(self, range: Range) -> Size {
+  claim every scan: [List<u8>] {
+    if @tree.numbers(scan) { result == range.select(scan).size }
+  } by {
+    ranks_bound(@tree, scan, range)
+  }
+
   end = if range.end is some(mark) { @position(mark) } else { @size() }
 
   // A reversed range ends before it starts.
@@ -128,4 +142,19 @@ pub fn Index.compact(edit self) {
 // If so, no cursor will keep a place that it saved in the earlier one.
 spec fn Index.is_newer_than(self, earlier: Index) -> Bool {
   @tree.version.changes > earlier.tree.version.changes
+}
+
+// A range's books are those between the ranks of its two ends.
+proof fn ranks_bound(tree: Tree, scan: [List<u8>], bounds: Range) {
+  spec first = tree.rank(bounds.start)
+  spec end = if bounds.end is some(mark) { max(tree.rank(mark), first) } else { scan.size }
+
+  require tree.numbers(scan), every mark in scan { mark.size <= 1 << 48 }
+
+  claim 0 <= first <= end <= scan.size and bounds.select(scan) == scan[first..end]
+  claim every i in 0..scan.size { bounds.has(scan[i]) == (first <= i < end) }
+
+  rank_parts(tree, scan, bounds.start)
+  if bounds.end is some(mark) { rank_parts(tree, scan, mark) }
+  range.selects_run(bounds, scan, first, end)
 }

@@ -1,6 +1,13 @@
 // The radix tree's lookups and changes. Nothing here recurses, so a tree can be of any depth.
 
-part arrivals, withdrawals, numbering, stretches, meaning, proofs/descending
+part arrivals
+part withdrawals
+part numbering
+part stretches
+part meaning
+part ranking
+part proofs/descending
+part proofs/counting
 
 import ./arena { Arena, Link }
 import ./draft { Draft }

@@ -308,7 +308,8 @@ test "a builder always knows the size of the tree that it would finish" (seed: u
 
 // This tries the proofs' own definitions, so that they can't suppose what no real tree has.
 fn Tree.expect_as_supposed(self, nodes: [Node], marks: [List<u8>]) {
-  tested claim every node in nodes { @is_sound_at(node) }
+  tested claim every node in nodes { @is_sound_at(node) and @adds_up_at(node) }
+  tested claim @size == @shape(@top()).total
   tested claim every node in nodes {
     every child in @shape(node).children {
       not is_leaf(child) or @leaves.is_taken(Leaf.of(child).block(@leaves))
