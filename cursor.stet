@@ -109,9 +109,34 @@ pub simd fn Cursor.previous(edit self, index: Index) -> Location? {
 // its location. The next step goes on from there. If there's no such book, the cursor stays as it
 // was.
 pub fn Cursor.jump(edit self, index: Index, number: Int) -> Location? {
+  claim @keeps_to_range(old self, result)
+  claim if result is none {
+    identical(self, old self)
+  } else {
+    @anchor == :returned and @walker_version is none
+  }
+
+  claim every scan: [List<u8>] {
+    if index.tree.numbers(scan) {
+      if @range.select(scan).get(number) is some(chosen) {
+        @mark == chosen and result is not none and result == index.tree.location_of(chosen)
+      } else {
+        result is none
+      }
+    }
+  } by {
+    ranks_bound(index.tree, scan, @range)
+  }
+
   first = index.position(@range.start)
   if not 0 <= number < index.size() - first { return none }
   (mark, location) = index.tree.book_at(first + number)
+  prove every scan: [List<u8>] {
+    if index.tree.numbers(scan) { scan.get(first + number) == mark }
+  } by {
+    rank_parts(index.tree, scan, mark)
+  }
+
   if not @range.has(mark) { return none }
 
   @walker_version = none

@@ -42,7 +42,7 @@ pub type Index { tree: Tree, max_bytes: MaxBytes }
 
 pub fn Index.new(max_bytes: MaxBytes = most_bytes) -> Index {
   claim result.size() == 0, result.max_bytes == max_bytes
-  claim result.tree.is_sound()
+  claim result.tree.is_sound(), result.tree.numbers([])
   claim every mark: [u8] { result.get(mark) is none }
 
   Index { tree: Tree.new(), max_bytes }

@@ -54,18 +54,32 @@ pub simd fn Tree.position(self, mark: [u8]) -> Size {
 // The mark and the location of the book at a position.
 pub simd fn Tree.book_at(self, position: Size) -> (List<u8>, u32) {
   require position < @size
+  claim if @is_counted() {
+    @rank(result.0) == position and @location_of(result.0) == result.1
+  }
 
   // `left` is how many of the node's books come before that one.
   var node = Node.of(@nodes.link_at(root_link)), left = position, mark = List<u8>()
   loop {
+    invariant if @is_counted() { @ranks_from(mark, node, position - left) }
+
+    spec start = mark
     mark.extend(node.path(@nodes))
+    spec own = mark
+    proof if @is_counted() { ranks_own(self, start, own, node, position - left) }
     if left == 0 and node.location(@nodes) is some(location) { return (mark, location) }
 
     (slot, within) = @branch_at(node, left)
+    spec turn = Turn { node, slot, depth: own.size }
+    proof if @is_counted() { ranks_child(self, start, own, turn, position - left) }
     child = node.child(@nodes, slot)
     if is_leaf(child) {
       view = Leaf.of(child).view(@leaves)
       view.spell(within, edit mark, mark.size, known: 0)
+      proof if @is_counted() {
+        ranks_book(self, start, own, mark, turn, within, position - left)
+      }
+
       return (mark, view.location(within))
     }
 
@@ -76,8 +90,16 @@ pub simd fn Tree.book_at(self, position: Size) -> (List<u8>, u32) {
 // Finds one of a node's books, other than its own, by how many come before it. Returns the slot of
 // its branch, and how many of that branch's come before it.
 fn Tree.branch_at(self, node: Node, number: Size) -> (Size, Size) {
+  claim if node.is_sound(@nodes) {
+    result.0 < @shape(node).children.size
+      and number == @total_before(node, result.0) + result.1
+      and result.1 < @total_of(@shape(node).children[result.0])
+  }
+
   var left: Size = number - Int(node.has_location(@nodes))
   for slot in 0..node.count(@nodes) {
+    invariant if node.is_sound(@nodes) { number == @total_before(node, slot) + left }
+
     count = @count_under(node.child(@nodes, slot))
     if left < count { return (slot, left) }
     left -= count

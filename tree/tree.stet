@@ -1,13 +1,7 @@
 // The radix tree's lookups and changes. Nothing here recurses, so a tree can be of any depth.
 
-part arrivals
-part withdrawals
-part numbering
-part stretches
-part meaning
-part ranking
-part proofs/descending
-part proofs/counting
+part arrivals, withdrawals, numbering, stretches, meaning, ranking
+part proofs/descending, proofs/counting, proofs/jumping
 
 import ./arena { Arena, Link }
 import ./draft { Draft }
@@ -36,13 +30,14 @@ pub type Tree {
 }
 
 pub fn Tree.new() -> Tree {
-  claim result.is_sound()
+  claim result.is_sound(), result.is_counted()
   claim every mark: [u8] { result.location_of(mark) is none }
 
   var nodes = Arena.new()
   root = Node.store(edit nodes, [], none, 0, [])
   tree = Tree.of(nodes, Arena.new(), root.link(), 0)
   prove tree.top() == root, root.has(tree.nodes, [], none, 0, [])
+  proof empty_adds_up(tree, root)
   tree
 }
 

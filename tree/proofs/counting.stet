@@ -1,6 +1,5 @@
 // Lemmas on why a mark's rank is the number of books before it. Each book raises the rank of the
-// marks after it, and no rank passes the tree's size, so the books' ranks have to be 0, 1, 2 and
-// on.
+// marks after it, and no rank passes the tree's size. So the books' ranks are 0, 1, 2 and so on.
 
 part of tree
 
@@ -31,6 +30,11 @@ proof fn adds_up_branch(tree: Tree, node: Node, slot: Int) {
       adds_up_to(tree, node, Levels { count: levels.count + 1 })
     }
   }
+}
+
+proof fn empty_adds_up(tree: Tree, node: Node) {
+  require tree.shape(node).is_empty(), tree.shape(node).total == 0
+  claim tree.adds_up_below(node)
 }
 
 proof fn totals_rise(tree: Tree, node: Node, low: Int, high: Int) {

@@ -1,0 +1,85 @@
+// Lemmas for going down to the book at a position, while spelling its mark.
+
+part of tree
+
+// The node's path comes next after `start`, and the totals put `passed` books before its own.
+spec fn Tree.ranks_from(self, start: [u8], node: Node, passed: Int) -> Bool {
+  opaque
+
+  @reaches(start, start.size, node)
+    and @adds_up_below(node)
+    and (every other: [u8] {
+      if agree(other, start, start.size) and has_at(other, start.size, @shape(node).path) {
+        @rank(other) == passed + @rank_below(node, other, start.size)
+      }
+    })
+}
+
+// `own` is the mark that ends where the node's path does.
+proof fn ranks_own(tree: Tree, start: [u8], own: [u8], node: Node, passed: Int) {
+  require tree.ranks_from(start, node, passed),
+    own == start + tree.shape(node).path,
+    own.size <= 1 << 48
+  claim tree.passes(own, own.size, node), node.is_sound(tree.nodes)
+  claim tree.rank(own) == passed, tree.location_of(own) == tree.shape(node).location
+
+  reaches_alike(tree, start, own, start.size, node)
+  passes_alike(tree, own, own, own.size, node)
+}
+
+proof fn ranks_child(tree: Tree, start: [u8], own: [u8], turn: Turn, passed: Int) {
+  spec child = tree.child_of(turn)
+  spec before = passed + tree.total_before(turn.node, turn.slot)
+
+  require tree.ranks_from(start, turn.node, passed), own == start + tree.shape(turn.node).path
+  require turn.depth == own.size <= 1 << 48, turn.slot < tree.shape(turn.node).children.size
+
+  claim if is_leaf(child) {
+    Leaf.of(child).is_sound(tree.leaves)
+  } else {
+    tree.ranks_from(own, Node.of(child), before)
+  }
+
+  ranks_own(tree, start, own, turn.node, passed)
+  reaches_child(tree, own, turn)
+  adds_up_branch(tree, turn.node, turn.slot)
+  if not is_leaf(child) {
+    prove every other: [u8] {
+      if agree(other, own, own.size) and has_at(other, own.size, tree.shape(Node.of(child)).path) {
+        tree.rank(other) == before + tree.rank_below(Node.of(child), other, own.size)
+      }
+    } by {
+      prove agree(other, start, start.size), has_at(other, start.size, tree.shape(turn.node).path)
+      prove tree.shape(turn.node).covers(turn.slot, other, own.size)
+    }
+  }
+}
+
+proof fn ranks_book(
+  tree: Tree,
+  start: [u8],
+  own: [u8],
+  mark: [u8],
+  turn: Turn,
+  slot: Int,
+  passed: Int,
+) {
+  spec books = Leaf.of(tree.child_of(turn)).books(tree.leaves)
+
+  require tree.ranks_from(start, turn.node, passed), own == start + tree.shape(turn.node).path
+  require turn.depth == own.size, turn.slot < tree.shape(turn.node).children.size
+  require is_leaf(tree.child_of(turn)), 0 <= slot < books.size
+  require mark == own + books[slot].rest, mark.size <= 1 << 48
+
+  claim tree.rank(mark) == passed + tree.total_before(turn.node, turn.slot) + slot
+  claim tree.location_of(mark) == books[slot].location
+
+  ranks_own(tree, start, own, turn.node, passed)
+  reaches_child(tree, own, turn)
+  passes_alike(tree, own, mark, own.size, turn.node)
+  prove mark[own.size..] == books[slot].rest
+  located_in_leaf(tree, mark, turn)
+  leaf.has_only(Leaf.of(tree.child_of(turn)), tree.leaves, books)
+  ranked_at(books, mark[own.size..], slot)
+  prove agree(mark, start, start.size)
+}
