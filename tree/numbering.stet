@@ -98,8 +98,6 @@ fn Tree.branch_at(self, node: Node, number: Size) -> (Size, Size) {
 
   var left: Size = number - Int(node.has_location(@nodes))
   for slot in 0..node.count(@nodes) {
-    invariant if node.is_sound(@nodes) { number == @total_before(node, slot) + left }
-
     count = @count_under(node.child(@nodes, slot))
     if left < count { return (slot, left) }
     left -= count
@@ -118,8 +116,6 @@ fn Tree.count_before(self, node: Node, slot: Size) -> Size {
   if 2 * slot > node.count(@nodes) {
     var left = node.total(@nodes)
     for later in reverse slot..node.count(@nodes) {
-      invariant if applies { left == @total_before(node, later) }
-
       left -= @count_under(node.child(@nodes, later))
     }
 
@@ -127,12 +123,7 @@ fn Tree.count_before(self, node: Node, slot: Size) -> Size {
   }
 
   var count: Size = Int(node.has_location(@nodes))
-  for earlier in 0..slot {
-    invariant if applies { count == @total_before(node, earlier) }
-
-    count += @count_under(node.child(@nodes, earlier))
-  }
-
+  for earlier in 0..slot { count += @count_under(node.child(@nodes, earlier)) }
   count
 }
 

@@ -96,11 +96,9 @@ proof fn rank_is_bounded(tree: Tree, node: Node, mark: [u8], depth: Int) {
 
   adds_up_here(tree, node)
   if shape.child_for(mark, depth) is some(child) {
-    reaches_sound(tree, mark, depth, node)
     turn = Turn { node, slot: shape.slot_of(mark[end]), depth: end }
     adds_up_branch(tree, node, turn.slot)
     reaches_child(tree, mark, turn)
-    goes_on(tree, mark, turn)
     if is_leaf(child) {
       located_in_leaf(tree, mark, turn)
       bounded_among(Leaf.of(child).books(tree.leaves), mark[end..])
@@ -124,11 +122,11 @@ proof fn rank_rises(tree: Tree, node: Node, low: [u8], high: [u8], depth: Int) {
 
   rank_is_bounded(tree, node, low, depth)
   rank_is_bounded(tree, node, high, depth)
-  adds_up_here(tree, node)
   ordered_around(low, high, depth, shape.path)
   if shape.child_for(low, depth) is some(child) and has_at(high, depth, shape.path) {
     turn = Turn { node, slot: shape.slot_of(low[end]), depth: end }
     if turn.slot != shape.slot_of(high[end]) {
+      // The whole of the lower mark's branch comes before the higher one's.
       totals_rise(tree, node, turn.slot + 1, shape.slot_of(high[end]))
     } else if is_leaf(child) {
       located_in_leaf(tree, low, turn)
@@ -136,7 +134,6 @@ proof fn rank_rises(tree: Tree, node: Node, low: [u8], high: [u8], depth: Int) {
     } else {
       adds_up_branch(tree, node, turn.slot)
       reaches_child(tree, low, turn)
-      goes_on(tree, low, turn)
       goes_on(tree, high, turn)
       rank_rises(tree, Node.of(child), low, high, end)
     }
@@ -158,10 +155,6 @@ proof fn ordered_around(low: [u8], high: [u8], depth: Int, path: [u8]) {
     (not has_at(low, depth, path) and low[depth..] < path)
       or (not has_at(high, depth, path) and not high[depth..] < path)
   }
-
-  prove low[depth..] < high[depth..]
-  prove has_at(low, depth, path) == low[depth..].starts_with(path)
-  prove has_at(high, depth, path) == high[depth..].starts_with(path)
 }
 
 proof fn ranks_in_order(tree: Tree, low: [u8], high: [u8]) {

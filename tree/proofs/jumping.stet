@@ -23,7 +23,6 @@ proof fn ranks_own(tree: Tree, start: [u8], own: [u8], node: Node, passed: Int) 
   claim tree.passes(own, own.size, node), node.is_sound(tree.nodes)
   claim tree.rank(own) == passed, tree.location_of(own) == tree.shape(node).location
 
-  reaches_alike(tree, start, own, start.size, node)
   passes_alike(tree, own, own, own.size, node)
 }
 
@@ -40,7 +39,6 @@ proof fn ranks_child(tree: Tree, start: [u8], own: [u8], turn: Turn, passed: Int
     tree.ranks_from(own, Node.of(child), before)
   }
 
-  ranks_own(tree, start, own, turn.node, passed)
   reaches_child(tree, own, turn)
   adds_up_branch(tree, turn.node, turn.slot)
   if not is_leaf(child) {
@@ -49,7 +47,6 @@ proof fn ranks_child(tree: Tree, start: [u8], own: [u8], turn: Turn, passed: Int
         tree.rank(other) == before + tree.rank_below(Node.of(child), other, own.size)
       }
     } by {
-      prove agree(other, start, start.size), has_at(other, start.size, tree.shape(turn.node).path)
       prove tree.shape(turn.node).covers(turn.slot, other, own.size)
     }
   }
@@ -74,7 +71,6 @@ proof fn ranks_book(
   claim tree.rank(mark) == passed + tree.total_before(turn.node, turn.slot) + slot
   claim tree.location_of(mark) == books[slot].location
 
-  ranks_own(tree, start, own, turn.node, passed)
   reaches_child(tree, own, turn)
   passes_alike(tree, own, mark, own.size, turn.node)
   prove mark[own.size..] == books[slot].rest
