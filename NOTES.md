@@ -1,7 +1,7 @@
 # Notes
 
 ## Open questions about the spec
-None.
+- **Should a range withdrawal put off compacting, to stay five times as fast?** It compacts once over half of the bytes are free, as single withdrawals do (rule 6). If hundreds of megabytes remain, that copy is most of its time, and a range of a million long marks can be only three times as fast as withdrawing them one by one. Here the rule on memory wins.
 
 ## Rules that must always hold
 1. A lookup gives the location that the book was last put at, and nothing for a book that isn't there, even when one mark is a prefix of another.

@@ -31,42 +31,78 @@ demo/main.stet is a longer example. Build and run it with `stet build demo/main.
 | `index.get(mark)`, `index.size()` | Return a book's location, or none, and the number of books. |
 | `index.put(mark, location)` | Adds or moves a book, and returns where it was. Fails with `Full`. |
 | `index.remove(mark)` | Withdraws a book, and returns where it was. |
+| `index.remove_range(range)` | Withdraws all the books in a range, and returns how many there were. |
+| `index.count(range)`, `index.position(mark)` | Return how many books are in a range, and how many come strictly before a mark. |
 | `index.memory()`, `index.compact()` | Count the bytes that are in use and those that were freed, and give the freed ones back. |
 | `Loader.new()`, `add(mark, location)`, `finish()` | Build an index from rising marks. `add` fails with `OutOfOrder` or `Full`. |
-| `Range.all()`, `starting_at(a)`, `between(a, b)`, `half_open(a, b)`, `prefix(p)` | Say what a cursor covers. `between` includes `b`, and `half_open` doesn't. |
+| `Range.all()`, `starting_at(a)`, `between(a, b)`, `half_open(a, b)`, `prefix(p)` | Say what a cursor, a count or a withdrawal covers. `between` includes `b`, and `half_open` doesn't. |
 | `Cursor.new(range)` | Makes a cursor that starts from either end of the range. |
 | `cursor.next(index)`, `previous(index)` | Move to the nearest book after or before the last one, and return its location, or none. Its mark is `cursor.mark`. |
 | `cursor.seek(mark)` | Makes the next step, in either direction, start at that mark and include it. |
+| `cursor.jump(index, number)` | Steps to the book with that number in the range, from 0, and returns its location. If there's none, the cursor stays as it was. |
 
 An index holds up to 4 GiB, which is about 300 million marks like those below. `Index.new` and `Loader.new` take a lower `max_bytes`.
+
+## Dividing a range among robots
+Count its books, and jump to the first and the last of each robot's share. The shares differ by at most one book, and each robot can walk its own with `Cursor.new(share)`.
+
+```stet
+import library/shelfmark { Cursor, Index, Range }
+
+fn divide(index: Index, range: Range, robot_count: Size) -> List<Range> {
+  count = index.count(range)
+  var cursor = Cursor.new(range), shares = List<Range>()
+  for robot in 0..robot_count {
+    (first, end) = (count * robot / robot_count, count * (robot + 1) / robot_count)
+    if first == end { continue }  // There are more robots than books.
+
+    _ = cursor.jump(index, first)
+    first_mark = copy cursor.mark
+    _ = cursor.jump(index, end - 1)
+    shares.push(Range.between(first_mark, cursor.mark))
+  }
+
+  shares
+}
+```
+
+These are shares of the books that are there now. One that arrives later may fall between two.
 
 ## How it works
 Inner nodes hold up to 4, 16, 48 or 256 branches, and each stores just its own stretch of the marks, so a shared prefix is kept once. A leaf packs up to 64 neighboring marks, each as what it adds to the one before, and a branch to a leaf can cover several bytes. A lookup finds its mark in the leaf by a byte of its hash, and then compares it in full. tree/node.stet and tree/leaf.stet have the layouts.
 
-A full leaf is cut in two, or goes under a new node, and small ones are joined again. The nodes live in one list of bytes and the leaves in another, and they link to each other by 32-bit offsets. A freed block is reused by the next one of its size. Once over half of the bytes are free, the change that made it so also compacts them. That's a pause of about 30 ms for five million marks, and needs room for a copy of the bytes in use.
+Each node keeps the total of the books at or below it, so a count, a position or a jump only adds up the branches beside a descent or two. Withdrawing a range frees the branches inside it whole, and edits just the nodes and leaves at its two edges.
+
+A full leaf is cut in two, or goes under a new node, and small ones are joined again. The nodes live in one list of bytes and the leaves in another, and they link to each other by 32-bit offsets. A freed block is reused by the next one of its size. Once over half of the bytes are free, the change that made it so also compacts them. That's a pause of about 40 ms for five million marks, and needs room for a copy of the bytes in use.
 
 ## Speed
-`stet build bench/main.stet -o tmp/bench && tmp/bench` runs a large library's busy day, with marks of about 20 bytes such as `AKD 0076.73 K53 1998 v1`. It checks every answer, and times only the calls on the index. These times are from one core of a shared 2.1 GHz Xeon. The mixed operations mostly wait for memory, and take longer when the machine is busy. The load's time leaves out its digest of the index and its exact count of bytes, which add about a third.
+`stet build bench/main.stet -o tmp/bench && tmp/bench` runs a large library's busy day, with marks of about 20 bytes such as `AKD 0076.73 K53 1998 v1`. It checks every answer, and times only the calls on the index. These times are the medians of 21 runs on one core of a shared 2.1 GHz Xeon. The mixed operations mostly wait for memory, and take longer when the machine is busy. The first three rows follow each other, and each of the others starts from the loaded index.
 
 | Work | Time | Bytes for each mark afterward |
 |-|-|-|
-| Loading 5,000,000 marks | 0.15 s | 13.3 |
-| 10,000,000 lookups, arrivals, withdrawals and scans of ten, at random places | 2.8 s | 16.0 |
-| A stocktake that walks every mark and withdraws one in ten | 0.2 s | 17.8 |
+| Loading 5,000,000 marks | 0.29 s | 13.6 |
+| 10,000,000 lookups, arrivals, withdrawals and scans of ten, at random places | 4.8 s | 16.3 |
+| A stocktake that walks every mark and withdraws one in ten | 0.33 s | 18.1 |
+| 1,000,000 counts, positions and jumps over random ranges, with an arrival or a withdrawal before each | 2.3 s | 15.8 |
+| Withdrawing 1,000,000 neighboring books one by one | 0.23 s | 17.0 |
+| Withdrawing the same books as one range | 0.003 s | 17.0 |
+| Withdrawing 100,000 ranges of about five books | 0.41 s | 15.1 |
 
-The bytes include the mark itself, its location and what's free. `compact` brings them back to 13.7. Marks that have less in common take more, such as 23 bytes for 16 random ones.
+The bytes include the mark itself, its location and what's free. After the stocktake, `compact` brings them back to 14.0. Marks that have less in common take more, such as 23 bytes for 16 random ones.
+
+A withdrawal that leaves over half of the bytes free also compacts the rest, whether its books leave as a range or one by one. If hundreds of megabytes remain, that's most of the time: with marks of 150 bytes or more, such a range of a million was only about three times as fast.
 
 ## What's proved and what's tested
 The proofs are about calls that return. Reading a sound tree is proved. Changing one is proved within each leaf and node, and only tested as a whole.
 
-A tree is *sound* if its nodes and leaves are well formed and in order, no branch is a dead end, each covers the marks under it, and each mark in a leaf has the right byte of its hash. tree/meaning.stet defines that, and where a tree has each book.
+A tree is *sound* if its nodes and leaves are well formed and in order, no branch is a dead end, each covers the marks under it, and each mark in a leaf has the right byte of its hash. tree/meaning.stet defines that, and where a tree has each book. It's *counted* if, as well, each node's total is its own book plus those of its branches, and the root's is `size`. tree/ranking.stet defines that.
 
 **Proved for any index:**
 - Each kind of range holds exactly the marks that it says, so a prefix's holds just those that start with it.
-- A cursor never returns a mark outside its range, and a step that finds nothing leaves its mark as it was.
+- A cursor never returns a mark outside its range, and a step that finds nothing leaves its mark as it was. A jump that finds nothing changes nothing, and after one that finds a book, the next step goes on from there.
 - `put` refuses a mark exactly when `get` doesn't find it and its size and the bytes in use exceed `max_bytes`. A loader refuses a mark as out of order exactly when it doesn't come after the last one accepted, and otherwise as `Full` exactly when its size and the loader's count of the bytes in use exceed `max_bytes`. Those counts of bytes are only tested.
-- A refusal changes nothing, and nor does a `remove` that returns none.
-- `size` rises by one for each `put` that returns none, and falls by one for each `remove` that returns a location. Nothing else changes it. Those calls and `compact` give the index a new version, so a cursor searches for its place again, and no call brings an old version back.
+- A refusal changes nothing, and nor does a `remove` that returns none or a `remove_range` that returns 0. `remove_range` is never refused, and returns what `count` gave just before it.
+- `size` rises by one for each `put` that returns none, falls by one for each `remove` that returns a location, and falls by what `remove_range` returns, if that isn't 0. Nothing else changes it. Those calls and `compact` give the index a new version, so a cursor searches for its place again, and no call brings an old version back.
 - After an arrival or a withdrawal, `memory().free` is at most `memory().used` plus 64 KiB. After `compact` it's 0.
 - A block's size class is large enough for it, and the kind chosen for a node is the smallest that holds its branches.
 
@@ -74,15 +110,19 @@ A tree is *sound* if its nodes and leaves are well formed and in order, no branc
 - `get` returns the location that the tree has for the mark, or none if it has none. `remove` returns the same, and so does `put` for a book that's there.
 - A cursor's step returns the nearest book of its range that's beyond its last mark, with that book's location, and returns none only if there's no such book. After a `seek`, the sought mark counts too. So a step can't repeat or skip a book, whatever has changed since the last one. This supposes that the cursor's saved place is still good if the index has the version that it was saved in. A step is proved to leave it so. That it stays good when a book only moves, or in another index with the same version, is only tested.
 
+**Proved for a counted tree,** against a rising list of its `size` books, and `Index.new` is proved to make one:
+- `position` is how many of them come before the mark, and `count` is how many the range has.
+- A jump returns the range's book with that number, with its mark and location, and returns none only if there's no such book.
+
 **Proved for one well-formed leaf or node:**
 - A new one holds exactly what it was given, if that's in order.
-- Adding, moving or removing a book in a leaf changes just that book, and keeps the marks in order. The same goes for a node's branches and its location.
+- Adding, moving or removing a book in a leaf changes just that book, and keeps the marks in order. The same goes for a node's branches, its location and its total.
 - None of those writes a byte outside its own block, or the new one that a leaf moves to, and what a leaf holds doesn't depend on the bytes beyond it. For a leaf that gains a book, this supposes that its block isn't also free. A block's size here is the one that its header gives. That so much was allocated, and that blocks never overlap, is only tested.
 - Books keep their marks and locations as they go through a pile, by which leaves are loaded, cut, joined and moved up or down, if it's given them in order and cut between groups.
 
 **Checked on every call:** reads and writes are checked against the ends of the two lists of bytes, but not against the ends of a block.
 
 **Only tested:**
-- That `put`, `remove`, `compact` and a loader put those pieces together rightly, so that the tree stays sound and has just the books that it should. Lookups, scans, loading and cursors that outlive changes are compared with a plain sorted list, over generated changes, and at five million marks by test/five_million.sh. tree/tree.tests checks soundness after each change of a generated run, and now and then tries the proofs' own definition of a sound node.
+- That `put`, `remove`, `remove_range`, `compact` and a loader put those pieces together rightly, so that the tree stays sound and counted, and has just the `size` books that it should. Lookups, scans, counts, positions, jumps, range withdrawals, loading and cursors that outlive changes are compared with a plain sorted list, over generated changes, and at five million marks by test/five_million.sh, which also checks the times. tree/tree.tests checks soundness and the totals after each change of a generated run, and now and then tries the proofs' own definitions of both.
 - That nodes grow, shrink, merge and are reused, that leaves are cut and joined, and that no block is leaked.
-- That memory follows the books. With seven kinds of marks, an index that was filled a book at a time takes at most 10% more bytes than a fresh load of its books, plus 128. One that was thinned evenly, at random or of its long marks takes at most 30% more, or 70% if its marks are chains of prefixes. Those aren't limits for every way of thinning: a chain of prefixes can be left at four times a fresh load, with a node of 48 bytes for each mark.
+- That memory follows the books. With seven kinds of marks, an index that was filled a book at a time takes at most 10% more bytes than a fresh load of its books, plus 128. One that was thinned evenly, at random, by ranges or of its long marks takes at most 30% more, or 70% if its marks are chains of prefixes. Those aren't limits for every way of thinning: a chain of prefixes can be left at four times a fresh load, with a node of 48 bytes for each mark.
