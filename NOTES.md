@@ -1,27 +1,31 @@
 # Notes
 
 ## Open questions about the spec
-- **Should a range withdrawal put off compacting, to stay five times as fast?** It compacts once over half of the bytes are free, as single withdrawals do (rule 6). If hundreds of megabytes remain, that copy is most of its time, and a range of a million long marks can be only three times as fast as withdrawing them one by one. Here the rule on memory wins.
+- **Should a full index refuse a relabelling?** The ticket doesn't mention `max_bytes`, but says that the new mark arrives like any other, after the old one is withdrawn. So it's refused as `Full` if that arrival would be, and by rule 5 the book then keeps its old mark. A withdrawal may free no bytes, so a full index can refuse even a shorter mark.
 
 ## Rules that must always hold
 1. A lookup gives the location that the book was last put at, and nothing for a book that isn't there, even when one mark is a prefix of another.
 2. A scan gives exactly the books in its range or under its prefix, in order, in either direction.
 3. A cursor that outlives a change carries on from its last mark. Its steps never repeat or skip a book that stayed, whatever was withdrawn around it.
 4. An index that was loaded in bulk answers like one that was filled a book at a time.
-5. A mark that's refused changes nothing.
+5. A mark that's refused changes nothing. So a book whose new mark is taken, or has no room, keeps its old one.
 6. Memory follows the books that are there: nodes grow and shrink, small leaves are joined, no chain of single children is left, and freed blocks are used again. That's so whether they leave singly or by the range.
 7. After any changes, counts, positions and jumps agree exactly with a scan made at that moment. They don't change the index, or walk the books that they pass over.
 8. A jump that finds a book counts as a step that returned it. One that finds none leaves the cursor as it was.
 9. Withdrawing a range leaves the same books, at the same locations, as withdrawing each of its books in turn. It's never refused, and changes nothing if the range has no books.
+10. After a book is relabelled, lookups, scans, counts, positions, jumps and cursors answer as if it had been withdrawn and had arrived under its new mark, at the same location.
+11. Relabelling a book never changes another book's mark or location. It changes nothing at all if no book has the old mark, or the two marks are the same.
 
 ## Other rules that a user would notice
 - The empty string is a mark like any other.
 - A mark can be of any size, and a path is stored in one piece. So an arrival or a withdrawal that splits or joins a path copies all of it, even if its own mark is short: about 0.3 ms beside a mark of a megabyte.
-- A cursor sees a book that arrives ahead of its last mark, and not one that arrives behind.
+- A cursor sees a book that arrives ahead of its last mark, and not one that arrives behind. A relabelled book has left and arrived, so a cursor can meet it under both marks.
 - No book has a negative number, so a jump to one returns none.
 - A cursor that turns around doesn't return its last book again. That's so even after it has run off the end, since it stays at its last mark.
 - A cursor can be used with a copy of its index, or a reloaded one, and resumes from its last mark there too. It tells such indexes apart by a 128-bit digest of their contents and changes, made of two SipHashes. A cursor could skip books if two had the same one, which takes a search of some 2^64 tries to arrange. Within one index, it doesn't rely on that.
 - A loader refuses a repeated mark, and doesn't choose between its locations. It can carry on after any refusal.
 - A full index still lets books move and leave. `max_bytes` is compared with the bytes in use plus the new mark's size, and free bytes don't count. So the last mark's nodes can take an index past it, by a few KiB and a sixteenth of that mark. A loader counts what its index would use if it were finished, or 48 bytes more.
+- A relabelling looks for the old mark first, then at whether the new one is the same or taken, and last for room. The bytes that the withdrawal would free count as room.
+- A range withdrawal doesn't put off compacting, even where that leaves it less than five times as fast as single withdrawals.
 - Leaves are only joined, or moved up, if that leaves a quarter of their room, and `compact` doesn't reload the books. So a thinned chain of prefixes can keep a small node for each mark.
 - `memory().free` includes the room that withdrawals have left inside leaves. Neither count includes a few KiB that every index has, or the room that its two lists of bytes keep to grow into, which `compact` gives back.
