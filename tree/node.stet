@@ -176,6 +176,11 @@ pub fn Node.size(self, arena: Arena) -> Size {
 
 pub fn Node.free(self, edit arena: Arena) { arena.free(@at, @size(arena)) }
 
+// Copies the node to another arena. Its links have to be set again.
+pub fn Node.copy_to(self, arena: Arena, edit other: Arena) -> Node {
+  Node { at: other.store(arena.bytes[@at..][..@size(arena)]) }
+}
+
 pub fn Node.path(self, arena: Arena) -> [u8] {
   from arena
 

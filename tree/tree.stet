@@ -1,6 +1,6 @@
 // The radix tree's lookups and changes. Nothing here recurses, so a tree can be of any depth.
 
-part arrivals, withdrawals, numbering, stretches, meaning, ranking
+part arrivals, withdrawals, trials, numbering, stretches, meaning, ranking
 part proofs/descending, proofs/counting, proofs/jumping
 
 import ./arena { Arena, Link }
@@ -209,7 +209,7 @@ pub fn Tree.compact(edit self) {
         open.push((Node.of(child), 0))
       }
     } else {
-      moved = Node { at: nodes.store(@nodes.bytes[node.at..][..node.size(@nodes)]) }
+      moved = node.copy_to(@nodes, edit nodes)
       for earlier in reverse 0..slot {
         moved.set_child(edit nodes, earlier, links.remove(links.size - 1))
       }

@@ -277,6 +277,48 @@ test "the tree stays sound, with the right books, as stretches leave" (seed: u64
   expect tree.used_size() == Tree.new().used_size()
 }
 
+// Withdraws a book, and checks the bytes in use against what was foretold.
+fn Tree.remove_as_tried(edit self, mark: [u8]) {
+  (foretold, most) = (@used_size_without(mark), @most_used_after_removal())
+  expect @remove(mark) is not none
+  expect @used_size() == foretold and foretold <= most
+}
+
+test "a trial finds the bytes that a withdrawal leaves in use" (seed: u64, run: Run, size: u8) {
+  var rng = random.new(seed), builder = Builder.new()
+  var marks = (similar_marks(edit rng, 200) + run.marks().map(mark => lone(mark, size))).sorted()
+  marks.dedup()
+  for mark in marks {
+    builder.add(mark, builder.latest.common_prefix(mark).size, 1)
+  }
+
+  // It's drained as it was loaded, and again after being filled a book at a time.
+  var tree = builder.finish()
+  for is_filled in [false, true] {
+    if is_filled {
+      for mark in marks { _ = tree.put(mark, 1) }
+    }
+
+    rng.shuffle(edit marks)
+    for mark in marks { tree.remove_as_tried(mark) }
+  }
+}
+
+test "a trial foresees that joining two long paths takes more bytes" {
+  var tree = Tree.new()
+  (short, long) = (lone("", 400), lone("", 400 + (1 << 20) - 20))
+  for mark in [short, long] { _ = tree.put(mark, 1) }
+  before = tree.used_size()
+  tree.remove_as_tried(short)
+  expect tree.used_size() > before + 60_000
+}
+
+test "a trial copies little of a large tree" {
+  var tree = Tree.new()
+  for n in 0..20_000 { _ = tree.put("QA{n}", 1) }
+  for n in 0..20_000 by 7 { expect tree.excerpt("QA{n}").used_size() < 2000 }
+}
+
 test "a built tree is sound, and already compact" (singles: List<Mark>, run: Run) {
   var marks = (singles.map(mark => mark.bytes()) + run.marks()).sorted()
   marks.dedup()
