@@ -34,6 +34,13 @@ Full is Shown {
   }
 }
 
+// Another book, which is at `location`, has the mark that a book was to be relabelled with.
+pub data Taken { location: Location }
+
+Taken is Shown {
+  fn text(self) -> Text { "the mark is taken by the book at location {@location}" }
+}
+
 pub type Index { tree: Tree, max_bytes: MaxBytes }
   claim every method { @max_bytes == old @max_bytes }
   claim every method {
@@ -110,6 +117,39 @@ pub fn Index.remove(edit self, mark: [u8]) -> ignorable Location? {
   }
 
   @tree.remove(mark)
+}
+
+// Withdraws a book, and has it arrive under a new mark at the same location. Returns that location,
+// or none if no book has the old mark. If the new one is refused, the book keeps the old one.
+pub fn Index.relabel(edit self, old_mark: [u8], new_mark: [u8]) -> ignorable Location?
+    fails Taken | Full {
+  spec is_change = (old self).get(old_mark) is not none and new_mark != old_mark
+  spec is_taken = (old self).get(new_mark) is not none
+
+  claim (fails Taken(_)) == (is_change and is_taken)
+  claim (fails Full(_))
+    == (is_change and not is_taken and not (old self).has_room_without(old_mark, new_mark.size))
+  claim if succeeds { result == (old self).get(old_mark) }
+
+  // A refusal never loses the book, or overwrites another.
+  claim if fails or not is_change { identical(self, old self) }
+  claim if succeeds and is_change and (old @tree).is_sound() { @is_newer_than(old self) }
+
+  location = try @get(old_mark)
+  if new_mark == old_mark { return location }
+  if @get(new_mark) is some(other) { fail Taken { location: other } }
+  if not @has_room_without(old_mark, new_mark.size) { fail Full { max_bytes: @max_bytes } }
+
+  _ = @tree.remove(old_mark)
+  _ = @tree.put(new_mark, location)
+  location
+}
+
+// Whether `put` would accept a new mark of this size, once a book that's here had been withdrawn.
+fn Index.has_room_without(self, mark: [u8], size: Size) -> Bool {
+  // Only an index that's near its limit needs to try the withdrawal.
+  @tree.most_used_after_removal() + size <= @max_bytes
+    or @tree.used_size_without(mark) + size <= @max_bytes
 }
 
 // Withdraws all the books in a range, and returns how many there were.

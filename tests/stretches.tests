@@ -13,7 +13,7 @@ fn shelved(marks: [List<u8>], is_loaded: Bool) -> Index {
   if is_loaded { loader.finish() } else { filled }
 }
 
-fn eight_books(is_loaded: Bool) -> Index {
+pub fn eight_books(is_loaded: Bool) -> Index {
   marks = ["", "QA", "QA76", "QA76 K53", "QA76 K53 c2", "QA9", "QB44", "R"]
   shelved(marks.map(mark => copy mark.bytes), is_loaded)
 }

@@ -1,0 +1,108 @@
+// Worked examples of relabelling a book.
+
+import shelfmark { Cursor, Full, Index, Range, Taken }
+import ./stretches { eight_books }
+
+fn walk(edit cursor: Cursor, index: Index) -> List<u32> {
+  var locations = List<u32>()
+  while cursor.next(index) is some(location) { locations.push(location) }
+  locations
+}
+
+fn scan(index: Index, range: Range = Range.all()) -> List<u32> {
+  var cursor = Cursor.new(range)
+  walk(edit cursor, index)
+}
+
+fn expect_eight_books(index: Index) {
+  marks = ["", "QA", "QA76", "QA76 K53", "QA76 K53 c2", "QA9", "QB44", "R"]
+  for i, mark in marks { expect index.get(mark) == u32(i + 1) }
+  expect index.size() == 8 and scan(index) == [1, 2, 3, 4, 5, 6, 7, 8]
+}
+
+test "a relabelled book is found, counted and scanned under its new mark" {
+  var index = eight_books(each(false, true))
+  expect index.relabel("QA9", "QC1") == 6
+  expect index.get("QA9") is none and index.get("QC1") == 6 and index.size() == 8
+  expect index.count(Range.prefix("QA")) == 4 and index.position("QC1") == 6
+  expect scan(index) == [1, 2, 3, 4, 5, 7, 6, 8]
+}
+
+test "either mark can be a prefix of the other" {
+  var index = eight_books(each(false, true))
+  expect index.relabel("QA76", "QA76 K53 c1") == 3
+  expect scan(index, Range.prefix("QA76")) == [4, 3, 5]
+  expect index.relabel("QA76 K53 c2", "QA76") == 5
+  expect scan(index, Range.prefix("QA76")) == [5, 4, 3]
+}
+
+test "either mark can be empty" {
+  var index = eight_books(each(false, true)), cursor = Cursor.new()
+  expect index.relabel("", "S") == 1 and index.relabel("R", "") == 8
+  expect scan(index) == [8, 2, 3, 4, 5, 6, 7, 1]
+  expect cursor.jump(index, 7) == 1 and cursor.mark == "S".bytes
+}
+
+test "nothing changes if the book isn't there, or already has the mark" {
+  var index = eight_books(each(false, true))
+  for new_mark in ["Z", "R", "QA7"] { expect index.relabel("QA7", new_mark) is none }
+  expect index.relabel("R", "R") == 8
+  expect_eight_books(index)
+}
+
+test "a mark that's taken is refused, and both books stay" {
+  var index = eight_books(each(false, true))
+  expect index.relabel("QA9", "QB44") fails Taken { location: 7 }
+  expect_eight_books(index)
+}
+
+expect "{Taken { location: 7 }}" == "the mark is taken by the book at location 7"
+
+test "a cursor meets a new mark that's ahead of it, and not one that's behind" {
+  var index = eight_books(each(false, true)), cursor = Cursor.new()
+  for _ in 0..3 { _ = cursor.next(index) }
+  expect cursor.mark == "QA76".bytes
+  expect index.relabel("QA76", "QB1") == 3 and index.relabel("R", "A") == 8
+  expect walk(edit cursor, index) == [4, 5, 6, 3, 7]
+}
+
+test "relabelling a book leaves a copy of the index alone" {
+  var index = eight_books(each(false, true))
+  other = copy index
+  expect index.relabel("QB44", "B") == 7 and index.position("QA") == 2
+  expect other.get("QB44") == 7 and other.get("B") is none and other.position("QA") == 1
+}
+
+// It has "aaa…" to "ddd…" at 1 to 4, and no room for a fifth mark of that size.
+fn full_index() -> Index {
+  var index = Index.new(max_bytes: 1000)
+  for i, letter in ["a", "b", "c", "d"] { index.put(letter.repeat(200), u32(i + 1)) }
+  expect index.put("e".repeat(200), 5) fails Full { max_bytes: 1000 }
+  index
+}
+
+test "in a full index, a new mark can take the room of the old one" {
+  var index = full_index()
+  expect index.relabel("a".repeat(200), "e".repeat(200)) == 1
+  expect scan(index) == [2, 3, 4, 1]
+}
+
+test "a book keeps its old mark if there's no room for the new one" {
+  var index = full_index()
+  (old_mark, new_mark, before) = ("a".repeat(200), "e".repeat(400), index.memory())
+  expect index.relabel(old_mark, new_mark) fails Full { max_bytes: 1000 }
+  expect index.get(old_mark) == 1 and index.get(new_mark) is none
+  expect scan(index) == [1, 2, 3, 4] and index.memory() == before
+}
+
+test "room doesn't matter if the book isn't there, or the new mark is the same or taken" {
+  // The long mark's node takes the index past its limit. With "a2" in its leaf, "a" frees little.
+  var index = Index.new(max_bytes: 1000)
+  index.put("a", 1)
+  index.put("a2", 3)
+  long = "b".repeat(1000 - index.memory().used)
+  index.put(long, 2)
+  expect index.relabel("a", "c") fails Full { max_bytes: 1000 }
+  expect index.relabel("c", long + "c") is none and index.relabel("a", "a") == 1
+  expect index.relabel("a", long) fails Taken { location: 2 }
+}
