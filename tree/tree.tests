@@ -313,6 +313,13 @@ test "a trial foresees that joining two long paths takes more bytes" {
   expect tree.used_size() > before + 60_000
 }
 
+test "a trial of a mark that isn't there frees nothing" {
+  var tree = Tree.new()
+  for size in [400, 800] { _ = tree.put(lone("", size), 1) }
+  absent = each(lone("", 0), lone("", 600), lone("", 900), lone("A"))
+  expect tree.used_size_without(absent) == tree.used_size()
+}
+
 test "a trial copies little of a large tree" {
   var tree = Tree.new()
   for n in 0..20_000 { _ = tree.put("QA{n}", 1) }

@@ -9,8 +9,10 @@ part of tree
 // rounded up to a larger size class, but by less than a sixteenth.
 pub fn Tree.most_used_after_removal(self) -> Int { @used_size() + @used_size() / 16 }
 
-// The bytes that would be in use after withdrawing a book that's in the tree.
+// The bytes that would be in use after withdrawing a mark.
 pub fn Tree.used_size_without(self, mark: [u8]) -> Int {
+  if @get(mark) is none { return @used_size() }
+
   var excerpt = @excerpt(mark)
   elsewhere = @used_size() - excerpt.used_size()
   _ = excerpt.take_out(mark)
@@ -19,6 +21,8 @@ pub fn Tree.used_size_without(self, mark: [u8]) -> Int {
 
 // Copies the way to a book, and the branches beside it that could be joined once it has left.
 fn Tree.excerpt(self, mark: [u8]) -> Tree {
+  require @get(mark) is not none
+
   var excerpt = Tree { nodes: Arena.new(), leaves: Arena.new(), size: @size, version: @version }
   var node = Node.of(@nodes.link_at(root_link)), link: Size = root_link, depth: Size = 0
   excerpt.copy_child(self, node.link(), link)
