@@ -45,7 +45,15 @@ fn Finger.jump(edit self, books: [Book], number: Int) -> u32? {
 }
 
 type Steps = Int where 1 <= it <= 5
-type Action = change(Change) | seek(Mark) | walk(Bool, Steps) | jump(u16) | remove_current
+
+type Action =
+  | change(Change)
+  | seek(Mark)
+  | walk(Bool, Steps)
+  | jump(u16)
+  | remove_current
+  | relabel_current(Mark)
+
 type Actions = List<Action> where it.size <= 20
 
 test "a cursor agrees with a finger on a sorted list" (start: Changes, span: Span, all: Actions) {
@@ -71,6 +79,7 @@ test "a cursor agrees with a finger on a sorted list" (start: Changes, span: Spa
         expect cursor.mark == (finger.mark else [])
       }
       :remove_current => pair.remove(cursor.mark)
+      :relabel_current(mark) => pair.relabel(cursor.mark, mark.bytes())
     }
   }
 }

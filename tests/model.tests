@@ -1,11 +1,12 @@
 // Runs the index beside a plain sorted list.
 
-import shelfmark { Index, Range }
+import shelfmark { Index, Range, Taken }
 import ./marks { Mark, Run, near }
 import ./plain { Book, Shelf }
 import ./spans { Span }
 
-// `remove_shelved`, `remove_between` and `thin` pick among the books that are there.
+// `remove_shelved`, `remove_between`, `thin` and `relabel_shelved` pick among the books that are
+// there.
 pub type Change =
   | put(Mark, u32)
   | put_run(Run)
@@ -15,6 +16,8 @@ pub type Change =
   | remove_span(Span)
   | remove_between(u16, u16)
   | thin(u8)
+  | relabel(Mark, Mark)
+  | relabel_shelved(u8, Mark)
   | compact
 
 pub type Changes = List<Change> where it.size <= 12
@@ -38,6 +41,16 @@ pub fn Pair.remove_range(edit self, range: Range, books: [Book]) {
   }
 }
 
+pub fn Pair.relabel(edit self, old_mark: [u8], new_mark: [u8]) {
+  expected = @shelf.relabel(old_mark, new_mark) catch clash {
+    expect @index.relabel(old_mark, new_mark) fails Taken { location: clash.location }
+    return
+  }
+
+  expect @index.relabel(old_mark, new_mark) == expected
+  for mark in [old_mark, new_mark] { expect @index.get(mark) == @shelf.get(mark) }
+}
+
 pub fn Pair.apply(edit self, change: Change) {
   match change {
     :put(mark, location) => @put(mark.bytes(), location)
@@ -55,6 +68,10 @@ pub fn Pair.apply(edit self, change: Change) {
     }
     :thin(gap) => for i, book in copy @shelf.books {
       if i % (Int(gap) + 2) != 0 { @remove(book.mark) }
+    }
+    :relabel(old_mark, new_mark) => @relabel(old_mark.bytes(), new_mark.bytes())
+    :relabel_shelved(pick, new_mark) => if not @shelf.books.is_empty() {
+      @relabel(copy @shelf.books[Int(pick) % @shelf.books.size].mark, new_mark.bytes())
     }
     :compact => @index.compact()
   }

@@ -18,3 +18,14 @@ pub fn Shelf.put(edit self, mark: [u8], location: u32) -> u32? {
   @books.insert(@position(mark), Book { mark, location })
   previous
 }
+
+// `location` is the other book's.
+pub data Clash { location: u32 }
+
+pub fn Shelf.relabel(edit self, old_mark: [u8], new_mark: [u8]) -> u32? {
+  location = try @get(old_mark)
+  if new_mark != old_mark and @get(new_mark) is some(other) { fail Clash { location: other } }
+  _ = @remove(old_mark)
+  _ = @put(new_mark, location)
+  location
+}
