@@ -570,6 +570,17 @@ pub inline fn Leaf.remove(self, edit arena: Arena, slot: Slot) {
   arena.count_as_free(block_size(size) - block_size(@view(arena).size()))
 }
 
+// The size that the leaf would have once a book had left it.
+pub fn View.size_without(self, slot: Slot) -> Size {
+  leaf_size(@count - 1, @tails() - @tail_size(slot) + @handed_on(slot))
+}
+
+// When a mark leaves, the next one takes over as much of its tail as it shared.
+inline fn View.handed_on(self, slot: Slot) -> u8 {
+  shares = max(@shared(slot + 1), @shared(slot)) - @shared(slot)
+  if slot + 1 < @count { shares } else { 0 }
+}
+
 // Removes a book from the leaf that these bytes start with.
 inline fn remove_book(edit bytes: [u8], slot: Slot) {
   spec books = books_in(old bytes)
@@ -580,11 +591,9 @@ inline fn remove_book(edit bytes: [u8], slot: Slot) {
   claim if applies { size_in(bytes) < size_in(old bytes) }
   claim if applies { only_edits_leaf(old bytes, bytes, size_in(old bytes)) }
 
-  // The next mark takes over as much of this one's tail as it shared.
   view = View.of(bytes)
   (count, size) = (view.count, view.size())
-  shares = max(view.shared(slot + 1), view.shared(slot)) - view.shared(slot)
-  kept = if slot + 1 < count { shares } else { 0 }
+  kept = view.handed_on(slot)
   dropped = view.tail_size(slot) - kept
   (cut, resume) = (view.record_at(slot) + kept, view.record_at(slot + 1))
   proof if applies { starts_rise(bytes, books) }

@@ -3,7 +3,7 @@
 part arrivals, withdrawals, trials, numbering, stretches, meaning, ranking
 part proofs/descending, proofs/counting, proofs/jumping
 
-import ./arena { Arena, Link }
+import ./arena { Arena, Link, block_size }
 import ./draft { Draft }
 import ./leaf { Book, Leaf, Spot, agree, is_leaf, max_count, max_tails, tag_of }
 import ./node { Branch, Node, Shape, has_at }

@@ -10,7 +10,17 @@ part of tree
 pub fn Tree.most_used_after_removal(self) -> Int { @used_size() + @used_size() / 16 }
 
 // The bytes that would be in use after withdrawing a mark.
-pub fn Tree.used_size_without(self, mark: [u8]) -> Int {
+pub simd fn Tree.used_size_without(self, mark: [u8]) -> Int {
+  // Most withdrawals just shrink a leaf, and need no trial.
+  if @descend(mark).ending is :leaf(found, turn) {
+    view = found.view(@leaves)
+    slot = view.find(mark, turn.depth, tag_of(hash_of(mark))) else return @used_size()
+    size = view.size_without(slot)
+    if view.count > 1 and not @needs_tidying(turn, size) {
+      return @used_size() - block_size(view.size()) + block_size(size)
+    }
+  }
+
   if @get(mark) is none { return @used_size() }
 
   var excerpt = @excerpt(mark)

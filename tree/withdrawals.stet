@@ -39,10 +39,7 @@ inline fn Tree.take_out(edit self, mark: [u8]) -> u32? {
       @recount(mark, -1)
       if not is_alone {
         found.remove(edit @leaves, slot)
-
-        // A node that only has this leaf may now fit in it.
-        is_sparse = found.view(@leaves).size() <= sparse_size
-        if is_sparse or turn.node.count(@nodes) == 1 { @tidy(mark) }
+        if @needs_tidying(turn, found.view(@leaves).size()) { @tidy(mark) }
       } else {
         found.free(edit @leaves)
         @remove_branch(stop, turn.slot)
@@ -61,6 +58,12 @@ inline fn Tree.take_out(edit self, mark: [u8]) -> u32? {
   }
 
   location
+}
+
+// Whether a leaf that has shrunk to this size might be joined to another. A node that only has this
+// leaf may now fit in it, too.
+inline fn Tree.needs_tidying(self, turn: Turn, size: Size) -> Bool {
+  size <= sparse_size or turn.node.count(@nodes) == 1
 }
 
 fn Tree.remove_branch(edit self, parent: Stop, slot: Size) {
