@@ -323,7 +323,9 @@ test "a trial of a mark that isn't there frees nothing" {
 test "a trial copies little of a large tree" {
   var tree = Tree.new()
   for n in 0..20_000 { _ = tree.put("QA{n}", 1) }
-  for n in 0..20_000 by 7 { expect tree.excerpt("QA{n}").used_size() < 2000 }
+  for n in 0..20_000 by 7 {
+    expect tree.excerpt("QA{n}") is some(excerpt) and excerpt.used_size() < 2000
+  }
 }
 
 test "a built tree is sound, and already compact" (singles: List<Mark>, run: Run) {

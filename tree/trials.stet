@@ -21,17 +21,16 @@ pub simd fn Tree.used_size_without(self, mark: [u8]) -> Int {
     }
   }
 
-  if @get(mark) is none { return @used_size() }
-
-  var excerpt = @excerpt(mark)
+  var excerpt = @excerpt(mark) else return @used_size()
   elsewhere = @used_size() - excerpt.used_size()
   _ = excerpt.take_out(mark)
   elsewhere + excerpt.used_size()
 }
 
 // Copies the way to a book, and the branches beside it that could be joined once it has left.
-fn Tree.excerpt(self, mark: [u8]) -> Tree {
-  require @get(mark) is not none
+// Returns none if no book has the mark.
+fn Tree.excerpt(self, mark: [u8]) -> Tree? {
+  if @get(mark) is none { return none }
 
   var excerpt = Tree { nodes: Arena.new(), leaves: Arena.new(), size: @size, version: @version }
   var node = Node.of(@nodes.link_at(root_link)), link: Size = root_link, depth: Size = 0
