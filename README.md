@@ -31,6 +31,7 @@ demo/main.stet is a longer example. Build and run it with `stet build demo/main.
 | `index.get(mark)`, `index.size()` | Return a book's location, or none, and the number of books. |
 | `index.put(mark, location)` | Adds or moves a book, and returns where it was. Fails with `Full`. |
 | `index.remove(mark)` | Withdraws a book, and returns where it was. |
+| `index.relabel(old_mark, new_mark)` | Gives a book a new mark, and returns its location, or none if no book has the old one. Fails with `Taken` if another book has the new one, or with `Full`, and then changes nothing. |
 | `index.remove_range(range)` | Withdraws all the books in a range, and returns how many there were. |
 | `index.count(range)`, `index.position(mark)` | Return how many books are in a range, and how many come strictly before a mark. |
 | `index.memory()`, `index.compact()` | Count the bytes that are in use and those that were freed, and give the freed ones back. |
@@ -73,6 +74,8 @@ Inner nodes hold up to 4, 16, 48 or 256 branches, and each stores just its own s
 
 Each node keeps the total of the books at or below it, so a count, a position or a jump only adds up the branches beside a descent or two. Withdrawing a range frees the branches inside it whole, and edits just the nodes and leaves at its two edges.
 
+A relabelling is a withdrawal and then an arrival, and a cursor sees it as those. It checks first that the arrival won't be refused. Near `max_bytes`, that can mean trying the withdrawal on a copy of the few blocks that it touches (tree/trials.stet).
+
 A full leaf is cut in two, or goes under a new node, and small ones are joined again. The nodes live in one list of bytes and the leaves in another, and they link to each other by 32-bit offsets. A freed block is reused by the next one of its size. Once over half of the bytes are free, the change that made it so also compacts them. That's a pause of about 40 ms for five million marks, and needs room for a copy of the bytes in use.
 
 ## Speed
@@ -92,6 +95,8 @@ The bytes include the mark itself, its location and what's free. After the stock
 
 A withdrawal that leaves over half of the bytes free also compacts the rest, whether its books leave as a range or one by one. If hundreds of megabytes remain, that's most of the time: with marks of 150 bytes or more, such a range of a million was only about three times as fast.
 
+A relabelling takes as long as the two lookups, the withdrawal and the arrival that it replaces: 0.6 to 1.0 s for a million of five million numbered marks. Within a sixteenth of `max_bytes`, those took 1.2 to 1.5 times as long.
+
 ## What's proved and what's tested
 The proofs are about calls that return. Reading a sound tree is proved. Changing one is proved within each leaf and node, and only tested as a whole.
 
@@ -101,13 +106,15 @@ A tree is *sound* if its nodes and leaves are well formed and in order, no branc
 - Each kind of range holds exactly the marks that it says, so a prefix's holds just those that start with it.
 - A cursor never returns a mark outside its range, and a step that finds nothing leaves its mark as it was. A jump that finds nothing changes nothing, and after one that finds a book, the next step goes on from there.
 - `put` refuses a mark exactly when `get` doesn't find it and its size and the bytes in use exceed `max_bytes`. A loader refuses a mark as out of order exactly when it doesn't come after the last one accepted, and otherwise as `Full` exactly when its size and the loader's count of the bytes in use exceed `max_bytes`. Those counts of bytes are only tested.
+- `relabel` fails with `Taken` exactly when the marks differ and `get` finds both. It only fails with `Full` when `get` finds the old mark and not the new one. Otherwise it returns what `get` gave for the old mark, and it changes nothing if that's none or the marks are the same. Whether it has room is only tested.
 - A refusal changes nothing, and nor does a `remove` that returns none or a `remove_range` that returns 0. `remove_range` is never refused, and returns what `count` gave just before it.
-- `size` rises by one for each `put` that returns none, falls by one for each `remove` that returns a location, and falls by what `remove_range` returns, if that isn't 0. Nothing else changes it. Those calls and `compact` give the index a new version, so a cursor searches for its place again, and no call brings an old version back.
-- After an arrival or a withdrawal, `memory().free` is at most `memory().used` plus 64 KiB. After `compact` it's 0.
+- `size` rises by one for each `put` that returns none, falls by one for each `remove` that returns a location, and falls by what `remove_range` returns, if that isn't 0. Nothing else changes it, though for a relabelling that's only tested. Those calls and `compact` give the index a new version, so a cursor searches for its place again, and no call brings an old version back.
+- After an arrival by `put`, or a withdrawal by `remove` or `remove_range`, `memory().free` is at most `memory().used` plus 64 KiB. After `compact` it's 0.
 - A block's size class is large enough for it, and the kind chosen for a node is the smallest that holds its branches.
 
 **Proved for a sound tree,** and `Index.new` is proved to make one with no books:
 - `get` returns the location that the tree has for the mark, or none if it has none. `remove` returns the same, and so does `put` for a book that's there.
+- Giving a book a different mark gives the index a new version.
 - A cursor's step returns the nearest book of its range that's beyond its last mark, with that book's location, and returns none only if there's no such book. After a `seek`, the sought mark counts too. So a step can't repeat or skip a book, whatever has changed since the last one. This supposes that the cursor's saved place is still good if the index has the version that it was saved in. A step is proved to leave it so. That it stays good when a book only moves, or in another index with the same version, is only tested.
 
 **Proved for a counted tree,** against a rising list of its `size` books, and `Index.new` is proved to make one:
@@ -123,6 +130,7 @@ A tree is *sound* if its nodes and leaves are well formed and in order, no branc
 **Checked on every call:** reads and writes are checked against the ends of the two lists of bytes, but not against the ends of a block.
 
 **Only tested:**
-- That `put`, `remove`, `remove_range`, `compact` and a loader put those pieces together rightly, so that the tree stays sound and counted, and has just the `size` books that it should. Lookups, scans, counts, positions, jumps, range withdrawals, loading and cursors that outlive changes are compared with a plain sorted list, over generated changes, and at five million marks by test/five_million.sh, which also checks that a range of a million leaves five times as fast. tree/tree.tests checks soundness and the totals after each change of a generated run, and now and then tries the proofs' own definitions of both.
+- That `put`, `remove`, `relabel`, `remove_range`, `compact` and a loader put those pieces together rightly, so that the tree stays sound and counted, and has just the `size` books that it should. Lookups, scans, counts, positions, jumps, range withdrawals, loading and cursors that outlive changes are compared with a plain sorted list, over generated changes, and at five million marks by test/five_million.sh, which also checks that a range of a million leaves five times as fast. tree/tree.tests checks soundness and the totals after each change of a generated run, and now and then tries the proofs' own definitions of both.
+- That a relabelled book is under its new mark alone, and that no other book's mark or location changes. Relabellings are among those generated changes, and test/relabelled.stet makes a million. In nearly full indexes, they're compared with a `remove` and a `put` on a copy, and have to be refused as `Full` just when that `put` is.
 - That nodes grow, shrink, merge and are reused, that leaves are cut and joined, and that no block is leaked.
 - That memory follows the books. With seven kinds of marks, an index that was filled a book at a time takes at most 10% more bytes than a fresh load of its books, plus 128. One that was thinned evenly, at random, by ranges or of its long marks takes at most 30% more, or 70% if its marks are chains of prefixes. Those aren't limits for every way of thinning: a chain of prefixes can be left at four times a fresh load, with a node of 48 bytes for each mark.

@@ -1,7 +1,8 @@
 // Finds what a withdrawal would free, without making it.
 //
 // That depends on which leaves and paths it joins, and putting the book back wouldn't part them
-// again. So the withdrawal is tried on an *excerpt*: a copy of just the blocks that it can reach.
+// again. So a withdrawal that might join some is tried on an *excerpt*: a copy of just the blocks
+// that it can reach.
 
 part of tree
 
