@@ -95,7 +95,7 @@ The bytes include the mark itself, its location and what's free. After the stock
 
 A withdrawal that leaves over half of the bytes free also compacts the rest, whether its books leave as a range or one by one. If hundreds of megabytes remain, that's most of the time: with marks of 150 bytes or more, such a range of a million was only about three times as fast.
 
-A relabelling takes as long as the two lookups, the withdrawal and the arrival that it replaces: 0.6 to 1.0 s for a million of five million numbered marks. Within a sixteenth of `max_bytes`, those took 1.2 to 1.5 times as long.
+A relabelling takes as long as the two lookups, the withdrawal and the arrival that it replaces: 0.6 to 1.0 s for a million of five million numbered marks. In an index within a sixteenth of `max_bytes`, that million took 1.2 to 1.5 times as long.
 
 ## What's proved and what's tested
 The proofs are about calls that return. Reading a sound tree is proved. Changing one is proved within each leaf and node, and only tested as a whole.
