@@ -98,39 +98,45 @@ A withdrawal that leaves over half of the bytes free also compacts the rest, whe
 A relabelling takes as long as the two lookups, the withdrawal and the arrival that it replaces: 0.6 to 1.0 s for a million of five million numbered marks. In an index within a sixteenth of `max_bytes`, that million took 1.2 to 1.5 times as long.
 
 ## What's proved and what's tested
-The proofs are about calls that return. Reading a sound tree is proved. Changing one is proved within each leaf and node, and only tested as a whole.
+Reading an index is proved right if its tree is in good order, and a new, empty one is proved to be. That loading and changes keep it so, with the right books, is only tested.
 
-A tree is *sound* if its nodes and leaves are well formed and in order, no branch is a dead end, each covers the marks under it, and each mark in a leaf has the right byte of its hash. tree/meaning.stet defines that, and where a tree has each book. It's *counted* if, as well, each node's total is its own book plus those of its branches, and the root's is `size`. tree/ranking.stet defines that.
+Good order has two parts. A tree is *sound* if its nodes and leaves are well formed and sorted, no branch is a dead end, each branch covers the marks under it, and each mark in a leaf has the right byte of its hash (tree/meaning.stet). It's *counted* if, as well, each node's total of books adds up, and the root's is `size` (tree/ranking.stet).
+
+Two gaps apply to all the rules below. The proofs are about calls that return, so they don't rule out a panic or a hang. And a rule about the bytes that are in use or free is proved for the index's or the loader's own count of them. That those counts are true is only tested.
 
 **Proved for any index:**
 - Each kind of range holds exactly the marks that it says, so a prefix's holds just those that start with it.
-- A cursor never returns a mark outside its range, and a step that finds nothing leaves its mark as it was. A jump that finds nothing changes nothing, and after one that finds a book, the next step goes on from there.
-- `put` refuses a mark exactly when `get` doesn't find it and its size and the bytes in use exceed `max_bytes`. A loader refuses a mark as out of order exactly when it doesn't come after the last one accepted, and otherwise as `Full` exactly when its size and the loader's count of the bytes in use exceed `max_bytes`. Those counts of bytes are only tested.
-- `relabel` fails with `Taken` exactly when the marks differ and `get` finds both. It only fails with `Full` when `get` finds the old mark and not the new one. Otherwise it returns what `get` gave for the old mark, and it changes nothing if that's none or the marks are the same. Whether it has room is only tested.
-- A refusal changes nothing, and nor does a `remove` that returns none or a `remove_range` that returns 0. `remove_range` is never refused, and returns what `count` gave just before it.
-- `size` rises by one for each `put` that returns none, falls by one for each `remove` that returns a location, and falls by what `remove_range` returns, if that isn't 0. Nothing else changes it, though for a relabelling that's only tested. Those calls and `compact` give the index a new version, so a cursor searches for its place again, and no call brings an old version back.
-- After an arrival by `put`, or a withdrawal by `remove` or `remove_range`, `memory().free` is at most `memory().used` plus 64 KiB. After `compact` it's 0.
-- A block's size class is large enough for it, and the kind chosen for a node is the smallest that holds its branches.
+- A cursor never returns a mark outside its range. A step or a jump that finds nothing leaves the cursor at its mark, and a jump that finds a book counts as a step that returned it.
+- `put` fails with `Full` exactly when `get` doesn't find the mark, and the mark's size plus the bytes in use is over `max_bytes`.
+- A loader fails with `OutOfOrder` exactly when a mark doesn't come after the last one accepted. Otherwise it fails with `Full` exactly when the mark's size plus the bytes in use is over `max_bytes`.
+- `relabel` fails with `Taken` exactly when the marks differ and `get` finds both. It can only fail with `Full` if `get` finds the old mark and not the new one. If it doesn't fail, it returns what `get` gave for the old mark.
+- A refused call changes nothing. Nor does a `remove` or a `relabel` that returns none, a `relabel` to the same mark, or a `remove_range` that returns 0.
+- `remove_range` is never refused, and returns what `count` gave just before it.
+- `size` rises by one for a `put` that returns none, falls by one for a `remove` that returns a location, and falls by what `remove_range` returns. Moving a book and compacting leave it alone. That relabelling does too is only tested.
+- An index has a *version*, which tells a cursor when to search for its place again. An arrival by `put`, a withdrawal by `remove` or `remove_range`, and `compact` each give it a new one. No call brings an old one back.
+- After such an arrival or withdrawal, `memory().free` is at most `memory().used` plus 64 KiB. After `compact` it's 0.
 
-**Proved for a sound tree,** and `Index.new` is proved to make one with no books:
+**Proved for a sound tree:**
 - `get` returns the location that the tree has for the mark, or none if it has none. `remove` returns the same, and so does `put` for a book that's there.
-- Giving a book a different mark gives the index a new version.
-- A cursor's step returns the nearest book of its range that's beyond its last mark, with that book's location, and returns none only if there's no such book. After a `seek`, the sought mark counts too. So a step can't repeat or skip a book, whatever has changed since the last one. This supposes that the cursor's saved place is still good if the index has the version that it was saved in. A step is proved to leave it so. That it stays good when a book only moves, or in another index with the same version, is only tested.
+- Relabelling a book with a different mark gives the index a new version.
+- A cursor's step returns the nearest book of its range that's beyond its last mark, with that book's location, and returns none only if there's no such book. After a `seek`, the sought mark counts too. So a step can't repeat or skip a book, whatever has arrived or left since the last one. Two cases are only tested, since the cursor trusts the place that it saved: a step after books have only moved, and a step in another index that has the same version.
 
-**Proved for a counted tree,** against a rising list of its `size` books, and `Index.new` is proved to make one:
+**Proved for a counted tree,** against a sorted list of its `size` books:
 - `position` is how many of them come before the mark, and `count` is how many the range has.
 - A jump returns the range's book with that number, with its mark and location, and returns none only if there's no such book.
 
 **Proved for one well-formed leaf or node:**
-- A new one holds exactly what it was given, if that's in order.
-- Adding, moving or removing a book in a leaf changes just that book, and keeps the marks in order. The same goes for a node's branches, its location and its total.
-- None of those writes a byte outside its own block, or the new one that a leaf moves to, and what a leaf holds doesn't depend on the bytes beyond it. For a leaf that gains a book, this supposes that its block isn't also free. A block's size here is the one that its header gives. That so much was allocated, and that blocks never overlap, is only tested.
-- Books keep their marks and locations as they go through a pile, by which leaves are loaded, cut, joined and moved up or down, if it's given them in order and cut between groups.
+- A new one holds exactly what it was given, if that's in order. The rule for choosing a node's kind gives the smallest that holds its branches.
+- Adding, moving or removing a book in a leaf changes just that book, and keeps the marks in order.
+- Editing a node in place changes just that branch, location or total, if the branches are still in order afterward. Edits that rewrite the node are only tested: growing or shrinking it, splitting or merging its path, adding or removing its own book, and cutting a range out of it.
+- The proved edits write only inside their own block, or the new one that a leaf moves to, and what a leaf holds doesn't depend on the bytes beyond it. A block's size class is large enough for it. That each block really has the room that its header gives, isn't also free, and never overlaps another, is only tested.
+- Leaves are loaded, cut, joined and moved by way of a list of their books (tree/pile.stet). Each step on that list keeps the books' marks and locations, if it's given them in order and cut where a branch can start.
 
 **Checked on every call:** reads and writes are checked against the ends of the two lists of bytes, but not against the ends of a block.
 
 **Only tested:**
 - That `put`, `remove`, `relabel`, `remove_range`, `compact` and a loader put those pieces together rightly, so that the tree stays sound and counted, and has just the `size` books that it should. Lookups, scans, counts, positions, jumps, range withdrawals, loading and cursors that outlive changes are compared with a plain sorted list, over generated changes, and at five million marks by test/five_million.sh, which also checks that a range of a million leaves five times as fast. tree/tree.tests checks soundness and the totals after each change of a generated run, and now and then tries the proofs' own definitions of both.
-- That a relabelled book is under its new mark alone, and that no other book's mark or location changes. Relabellings are among those generated changes, and test/relabelled.stet makes a million. In nearly full indexes, they're compared with a `remove` and a `put` on a copy, and have to be refused as `Full` just when that `put` is.
+- That a relabelled book is under its new mark alone, and that no other book's mark or location changes. Relabellings are among those generated changes, and test/relabelled.stet makes a million.
+- That a relabelling is refused as `Full` just when its arrival would be. In nearly full indexes, it's compared with a `remove` and a `put` on a copy.
 - That nodes grow, shrink, merge and are reused, that leaves are cut and joined, and that no block is leaked.
 - That memory follows the books. With seven kinds of marks, an index that was filled a book at a time takes at most 10% more bytes than a fresh load of its books, plus 128. One that was thinned evenly, at random, by ranges or of its long marks takes at most 30% more, or 70% if its marks are chains of prefixes. Those aren't limits for every way of thinning: a chain of prefixes can be left at four times a fresh load, with a node of 48 bytes for each mark.
