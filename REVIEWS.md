@@ -23,3 +23,19 @@ README.md, NOTES.md or the ticket allows each of these, but they could hurt a us
 2. **`max_bytes` doesn't cap the program's memory.** The run at the 4 GiB limit peaked at 9.3 GiB, with its free bytes and compacting's copy. A withdrawal can also pass the limit: in `Index.new(1_050_000)`, put 400 "x"s and 1,048,956 "x"s, and remove the first, and 1,114,144 bytes are in use. Should README.md say how much memory to allow?
 3. **A loop that relabels what a cursor returns may never end.** Walk the prefix "QA", and add " x" to each mark. The cursor meets the first book again at every step, and I stopped it at 5,000. The ticket asks for this, but it's the obvious way to correct a whole shelf. Should README.md warn of it?
 4. **A cursor that turns around at the end misses the last book.** Over a range with one book, `next` returns it, `next` returns none, and then `previous` returns none too. A robot that sweeps out and back sees that book only once. Is that wanted?
+
+## 2027-01-07, at d845e95
+A second look, where the review above didn't go. I found no new bug. The code hasn't changed, so its bug and its questions still stand.
+
+### What I tried
+All of it ran in a caller that added the package with `stet add`.
+- 42,000 random histories beside a plain list, with other marks: ones that all have the same quick hash, ones that differ by a bit around the 56th byte, UTF-8 cut at any byte, and sizes around a word, a vector and a block. Along the way the index was reloaded under its cursors, loaders were refused and copied partway, cursors were copied, and jumps went to the least and greatest Int. NOTES.md's bounds on a loader's count, and on passing `max_bytes` by an arrival, held.
+- Other builds: 2,000 of those histories gave the same answers and counts of bytes in a plain build, a release, `--dev`, `--min` and `--no-avx512`. I didn't try JavaScript, Wasm or another processor.
+- The two steps that README.md calls only tested: after the next book has moved, and back and forth between two indexes with the same version but different locations.
+- Eight tasks that share one index, each walking all of it while they put, relabel, withdraw ranges and compact. None skipped or repeated a book.
+- Four to five million marks of each of eight kinds, such as UUIDs, binary numbers and long Cyrillic paths: loaded, filled in four orders, walked backward, thinned, and used as a queue. A count or a jump took under 5 µs, and withdrawing a range of one book at most 21 µs.
+- 1,600 indexes thinned by ranges. They used under 2% more bytes than after single withdrawals, and at most 20% more than a fresh load.
+
+### For the owner to decide
+5. **A full index may not fit in a new one with the same `max_bytes`.** Scanning into a loader is the way to restore an index, since it can't be saved, but the bytes depend on the order of arrival. I put random marks like "QA 0076 K53 1998" in `Index.new(50_000_000)` until one was refused, which left 4,208,037 books. `Loader.new(50_000_000)` then refused 8,218 of them as `Full`, and putting them in a new index in order refused 77,777. NOTES.md's rule on `max_bytes` allows it. Should README.md say to leave room for a reload?
+6. **A very long mark slows calls on the range next to it.** Put "A1", "A2", a mark of 1,048,576 "M"s, and "Z". Then 100,000 scans of the prefix "A" take 7.0 s, against 0.02 s with 20 "M"s. As many jumps past that range's end take 6.7 s, against 0.01 s, and withdrawing the prefix "A2" and putting it back takes 12 s, against 0.06 s. NOTES.md only gives such a cost for splitting or joining a path. I don't count it as a bug, since with 4,096 "M"s each takes under 0.1 s. Should NOTES.md name these calls too?
