@@ -1,0 +1,77 @@
+// Near `max_bytes`, a relabelling takes at most twice as long as the calls that it replaces.
+import random
+import shelfmark { Cursor, Full, Index, Loader, Taken, most_bytes }
+import ./support/checks { check, compare }
+
+const turn_count = 100
+
+fn relabel_by_hand(edit index: Index, old_mark: [u8], new_mark: [u8]) -> u32? fails Taken | Full {
+  location = try index.get(old_mark)
+  if index.get(new_mark) is some(other) { fail Taken { location: other } }
+  index.remove(old_mark)
+  index.put(new_mark, location)
+  location
+}
+
+fn beside_long_mark() {
+  var index = Index.new(max_bytes: 1_150_000)
+  for i, mark in ["A", "M".repeat(1 << 20), "Z"] { index.put(mark, u32(i + 1)) }
+
+  var twin = copy index
+  compare(
+    "beside a long mark",
+    2,
+    turn_count,
+    _ => {
+      for _ in 0..500_000 / turn_count {
+        check("there and back", index.relabel("A", "B") == 1 and index.relabel("B", "A") == 1)
+      }
+    },
+    _ => {
+      for _ in 0..500_000 / turn_count {
+        check("there", relabel_by_hand(edit twin, "A", "B") == 1)
+        check("back", relabel_by_hand(edit twin, "B", "A") == 1)
+      }
+    },
+  )
+
+  check("refusal", (index.relabel("A", "B".repeat(200_000)) catch Full(_) { none }) is none)
+  var cursor = Cursor.new()
+  check("scan", List.filled_by(4, _ => cursor.next(index)) == [1, 2, 3, none])
+}
+
+fn load(marks: [List<u8>], max_bytes: Int) -> Index {
+  var loader = Loader.new(max_bytes)
+  for i, mark in marks { loader.add(mark, u32(i)) }
+  loader.finish()
+}
+
+fn among_ordinary_marks() {
+  var rng = random.new(1)
+  marks = List.filled_by(1_000_000, _ => List.filled_by(150, _ => u8(rng.below(256)))).sorted()
+  changed = marks[..100_000].map(mark => concat([mark[..149], [mark[149] ^ 1]]))
+  used = load(marks, most_bytes).memory().used
+
+  var index = load(marks, used + used / 20), twin = copy index
+  size = changed.size / turn_count
+  compare(
+    "marks of 150 bytes",
+    2,
+    turn_count,
+    turn => {
+      for i in turn * size..(turn + 1) * size {
+        check("relabelling", index.relabel(marks[i], changed[i]) == u32(i))
+      }
+    },
+    turn => {
+      for i in turn * size..(turn + 1) * size {
+        check("by hand", relabel_by_hand(edit twin, marks[i], changed[i]) == u32(i))
+      }
+    },
+  )
+}
+
+fn main() {
+  among_ordinary_marks()
+  beside_long_mark()
+}
