@@ -147,6 +147,9 @@ pub fn Index.relabel(edit self, old_mark: [u8], new_mark: [u8]) -> ignorable Loc
 
 // Whether `put` would accept a new mark of this size, once a book that's here had been withdrawn.
 fn Index.has_room_without(self, mark: [u8], size: Size) -> Bool {
+  // It copies no part of the tree, so it can't pay for copying a long mark that's nearby.
+  claim never allocates
+
   // Only an index that's near its limit needs to try the withdrawal.
   @tree.most_used_after_removal() + size <= @max_bytes
     or @tree.used_size_without(mark) + size <= @max_bytes
