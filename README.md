@@ -74,7 +74,7 @@ Inner nodes hold up to 4, 16, 48 or 256 branches, and each stores just its own s
 
 Each node keeps the total of the books at or below it, so a count, a position or a jump only adds up the branches beside a descent or two. Withdrawing a range frees the branches inside it whole, and edits just the nodes and leaves at its two edges.
 
-A relabelling is a withdrawal and then an arrival, and a cursor sees it as those. It checks first that the arrival won't be refused. Near `max_bytes`, that can mean trying the withdrawal on a copy of the few blocks that it touches (tree/trials.stet).
+A relabelling is a withdrawal and then an arrival, and a cursor sees it as those. It checks first that the arrival won't be refused. Near `max_bytes`, that means working out what the withdrawal would free, from the sizes of the blocks that it would touch (tree/forecast.stet).
 
 A full leaf is cut in two, or goes under a new node, and small ones are joined again. The nodes live in one list of bytes and the leaves in another, and they link to each other by 32-bit offsets. A freed block is reused by the next one of its size. Once over half of the bytes are free, the change that made it so also compacts them. That's a pause of about 40 ms for five million marks, and needs room for a copy of the bytes in use.
 

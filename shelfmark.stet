@@ -150,7 +150,7 @@ fn Index.has_room_without(self, mark: [u8], size: Size) -> Bool {
   // It copies no part of the tree, so it can't pay for copying a long mark that's nearby.
   claim never allocates
 
-  // Only an index that's near its limit needs to try the withdrawal.
+  // Only an index that's near its limit needs to know what the withdrawal would free.
   @tree.most_used_after_removal() + size <= @max_bytes
     or @tree.used_size_without(mark) + size <= @max_bytes
 }

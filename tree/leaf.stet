@@ -570,9 +570,9 @@ pub inline fn Leaf.remove(self, edit arena: Arena, slot: Slot) {
   arena.count_as_free(block_size(size) - block_size(@view(arena).size()))
 }
 
-// The size that the leaf would have once a book had left it.
-pub fn View.size_without(self, slot: Slot) -> Size {
-  leaf_size(@count - 1, @tails() - @tail_size(slot) + @handed_on(slot))
+// The bytes that would be in the tails once a book had left.
+pub fn View.tails_without(self, slot: Slot) -> Size {
+  @tails() - @tail_size(slot) + @handed_on(slot)
 }
 
 // When a mark leaves, the next one takes over as much of its tail as it shared.

@@ -43,6 +43,10 @@ fn Kind.long_path_offset(self, has_location: Bool) -> Size {
 
 fn Kind.is_long(self, path_size: Size) -> Bool { path_size > word_size or self == :tip }
 
+pub inline fn Kind.node_size(self, path_size: Size, has_location: Bool) -> Size {
+  @long_path_offset(has_location) + (if @is_long(path_size) { path_size } else { 0 })
+}
+
 // Each field's offset in the node. The first is counted in links.
 const links_field = 0
 const last_slot_field = 1
@@ -80,8 +84,7 @@ pub inline fn Node.prefetch(self, arena: Arena) {
 
 // The size of the smallest node with these parts.
 pub inline fn node_size(path_size: Size, has_location: Bool, count: Size) -> Size {
-  kind = smallest_kind(count)
-  kind.long_path_offset(has_location) + (if kind.is_long(path_size) { path_size } else { 0 })
+  smallest_kind(count).node_size(path_size, has_location)
 }
 
 // Stores the smallest node that holds `branches`, which are in order.
@@ -137,7 +140,7 @@ inline fn write_branches(edit bytes: [u8], kind: Kind, branches: [Branch]) {
   }
 }
 
-fn smallest_kind(count: Size) -> Kind {
+pub fn smallest_kind(count: Size) -> Kind {
   require count <= 256
   claim count <= result.capacity
   claim every other: Kind {

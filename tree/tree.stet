@@ -1,12 +1,12 @@
 // The radix tree's lookups and changes. Nothing here recurses, so a tree can be of any depth.
 
-part arrivals, withdrawals, trials, numbering, stretches, meaning, ranking
+part arrivals, withdrawals, forecast, numbering, stretches, meaning, ranking
 part proofs/descending, proofs/counting, proofs/jumping
 
 import ./arena { Arena, Link, block_size }
 import ./draft { Draft }
-import ./leaf { Book, Leaf, Spot, agree, is_leaf, max_count, max_tails, tag_of }
-import ./node { Branch, Node, Shape, has_at }
+import ./leaf { Book, Leaf, Spot, agree, is_leaf, leaf_size, max_count, max_tails, tag_of }
+import ./node { Branch, Kind, Node, Shape, has_at, smallest_kind }
 import ./pile { Pile }
 import ./version { Change, Version }
 import ./words { hash_of, starts_alike, word_size }

@@ -1,4 +1,4 @@
-// Removing marks, which joins leaves and paths again.
+// Removing marks, which joins leaves and paths again. forecast.stet has to take the same steps.
 
 part of tree
 
@@ -13,18 +13,6 @@ pub simd fn Tree.remove(edit self, mark: [u8]) -> u32? {
   } else {
     @size == old @size - 1 and @version.changes > old @version.changes and @is_dense()
   }
-
-  location = try @take_out(mark)
-  @size -= 1
-  @finish_change(:removed, mark)
-  location
-}
-
-// The part of a withdrawal that edits the nodes and leaves. Whatever it can read has to be in an
-// excerpt (trials.stet).
-inline fn Tree.take_out(edit self, mark: [u8]) -> u32? {
-  claim if (old self).is_sound() { result == (old self).location_of(mark) }
-  claim if result is none { identical(self, old self) }
 
   stop = @descend(mark)
   proof if @is_sound() { located_at_stop(self, mark, stop) }
@@ -57,6 +45,8 @@ inline fn Tree.take_out(edit self, mark: [u8]) -> u32? {
     :astray => return none
   }
 
+  @size -= 1
+  @finish_change(:removed, mark)
   location
 }
 

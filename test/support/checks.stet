@@ -7,8 +7,9 @@ pub fn check(question: Str, is_right: Bool) {
   if not is_right { fail WrongAnswer { question } }
 }
 
-// Fails if `tried` takes over `factor` times as long as `usual`. Other scripts run at the same time,
-// so the two take turns, and only the best turn of each counts. Each is given the turn's number.
+// Fails if `tried` takes over `factor` times as long as `usual`. Other scripts run at the same
+// time, so the two take turns, and only the best turn of each counts. Each is given the turn's
+// number.
 pub fn compare<E>(
   work: Str,
   factor: Int,
