@@ -1,4 +1,4 @@
-// Calls on a range take about as long beside a mark of a megabyte as beside one of 20 bytes.
+// Calls on a range take about as long beside a very long mark as beside a short one.
 import shelfmark { Cursor, Full, Index, Range }
 import ./support/checks { WrongAnswer, check, compare }
 
@@ -14,7 +14,7 @@ fn shelved(middle: [Text]) -> Index {
   index
 }
 
-type Work = scan | backward_scan | jump | withdrawal
+type Work = scan | backward_scan | jump | withdrawal | withdrawal_after
 
 fn Work.run(self, edit index: Index) fails WrongAnswer | Full {
   match self {
@@ -35,6 +35,10 @@ fn Work.run(self, edit index: Index) fails WrongAnswer | Full {
       check("withdrawal", index.remove_range(Range.prefix("A2")) == 1)
       check("arrival", index.put("A2", 2) is none)
     }
+    :withdrawal_after => {
+      check("withdrawal", index.remove_range(Range.prefix("Z")) == 1)
+      check("arrival", index.put("Z", 4) is none)
+    }
   }
 }
 
@@ -42,12 +46,55 @@ fn Work.run_turn(self, edit index: Index) {
   for _ in 0..rounds_per_turn { @run(edit index) }
 }
 
+fn forked(size: Size) -> List<Text> { ["M".repeat(size) + "a", "M".repeat(size) + "b"] }
+
+// Each byte of the first mark and of the last is a node of its own.
+fn chain(size: Size) -> List<Text> {
+  List.filled_by(size, n => "M".repeat(n + 1) + "N") + List.filled_by(size, n => "N".repeat(n + 1))
+}
+
+fn compare_all(shape: Str, edit long: Index, edit short: Index) {
+  for work in Work.all {
+    compare(
+      "{work} beside {shape}",
+      2,
+      turn_count,
+      _ => work.run_turn(edit long),
+      _ => work.run_turn(edit short),
+    )
+  }
+}
+
+// The range's end is long too, but its first byte already puts the long mark outside.
+fn up_to_long_end(long: Index, short: Index) {
+  var cursor = Cursor.new(Range.half_open("A", "B".repeat(1 << 20)))
+  var twin = copy cursor
+  compare(
+    "a long end",
+    2,
+    turn_count,
+    _ => look_past_end(edit cursor, long),
+    _ => look_past_end(edit twin, short),
+  )
+}
+
+fn look_past_end(edit cursor: Cursor, index: Index) {
+  for _ in 0..rounds_per_turn {
+    check("last book", cursor.jump(index, 1) == 2)
+    check("past it", cursor.next(index) is none and cursor.jump(index, 2) is none)
+  }
+}
+
 fn main() {
   var long = shelved(["M".repeat(1 << 20)]), short = shelved(["M".repeat(20)])
-  for work in Work.all {
-    compare("{work}", 2, turn_count, _ => work.run_turn(edit long), _ => work.run_turn(edit short))
-  }
-
+  compare_all("a long mark", edit long, edit short)
   var cursor = Cursor.new()
   check("last scan", List.filled_by(5, _ => cursor.next(long)) == [1, 2, 3, 4, none])
+  up_to_long_end(long, short)
+
+  (long, short) = (shelved(forked(1 << 20)), shelved(forked(300)))
+  compare_all("a long path that forks", edit long, edit short)
+
+  (long, short) = (shelved(chain(4000)), shelved(chain(300)))
+  compare_all("a chain of nodes", edit long, edit short)
 }

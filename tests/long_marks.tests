@@ -1,0 +1,95 @@
+// Ranges beside, around and up to very long marks.
+
+import random
+import shelfmark { Cursor, Index, Range }
+import tasks
+import ./plain { Shelf }
+
+fn scan(index: Index, range: Range, forward: Bool = true) -> List<u32> {
+  var cursor = Cursor.new(range), locations = List<u32>()
+  while (if forward { cursor.next(index) } else { cursor.previous(index) }) is some(location) {
+    locations.push(location)
+  }
+
+  locations
+}
+
+fn jump(index: Index, range: Range, number: Int) -> u32? {
+  var cursor = Cursor.new(range)
+  cursor.jump(index, number)
+}
+
+test "a range's edge can be as near to a long mark as it likes" {
+  (long, nearly) = ("M".repeat(1 << 20), "M".repeat((1 << 20) - 1))
+  var index = Index.new(), cursor = Cursor.new(Range.prefix("M"))
+  for i, mark in ["A1", "A2", long[..], "Z"] { index.put(mark, u32(i + 1)) }
+  expect cursor.next(index) == 3 and cursor.mark == long.bytes and cursor.next(index) is none
+
+  for range in [Range.between("A2", long), Range.half_open("A2", nearly + "N")] {
+    expect scan(index, range) == [2, 3] and jump(index, range, 1) == 3
+  }
+
+  for range in [Range.half_open("A2", long), Range.between("A2", nearly)] {
+    expect scan(index, range) == [2] and jump(index, range, 1) is none
+  }
+}
+
+const long_size = 50_000
+
+// A few letters, perhaps on both sides of a long run. So a long path can end a mark or lead to
+// more.
+fn draw_mark(edit rng: random.Rng) -> List<u8> {
+  var mark = List.filled_by(rng.below(3), _ => u8(rng.between('L', 'N')))
+  if rng.below(3) == 0 {
+    mark.grow_by(long_size, 'M')
+    for _ in 0..rng.below(3) { mark.push(u8(rng.between('L', 'N'))) }
+  }
+
+  mark
+}
+
+// Unless a call has to handle a long mark, this gives it too little memory to copy one.
+fn limits_for(handled: [List<u8>]) -> tasks.Limits {
+  if handled.any(mark => mark.size >= long_size) { return tasks.Limits {} }
+  tasks.Limits { memory: long_size / 2 }
+}
+
+test "calls cover just their range, and copy no long mark from outside it" (seed: u64) {
+  var rng = random.new(seed), index = Index.new(), shelf = Shelf {}
+  for location in 0..rng.between(1, 12) {
+    mark = draw_mark(edit rng)
+    expect index.put(mark, u32(location)) == shelf.put(mark, u32(location))
+  }
+
+  for _ in 0..8 {
+    (first, end, sought) = (draw_mark(edit rng), draw_mark(edit rng), draw_mark(edit rng))
+    range = Range.half_open(first, end)
+    books = shelf.books.filter(book => first <= book.mark and book.mark < end)
+    locations = books.map(book => book.location)
+    limits = limits_for(books.map(book => book.mark) + [first, end, sought])
+    expect tasks.isolated(limits: limits, () => scan(index, range)) == locations
+    expect tasks.isolated(limits: limits, () => scan(index, range, forward: false))
+      == locations.reversed()
+    for number in 0..=shelf.books.size {
+      expect tasks.isolated(limits: limits, () => jump(index, range, number))
+        == locations.get(number)
+    }
+
+    // The sought mark may be far outside the range.
+    (after, before) = tasks.isolated(limits: limits, () => {
+      var cursor = Cursor.new(range)
+      cursor.seek(sought)
+      next = cursor.next(index)
+      cursor.seek(sought)
+      (next, cursor.previous(index))
+    })
+
+    expect after == books.first_where(book => book.mark >= sought)?.location
+    expect before == books.last_where(book => book.mark <= sought)?.location
+
+    var rest = copy index
+    expect rest.remove_range(range) == books.size
+    expect scan(rest, Range.all())
+      == shelf.books.map(book => book.location).filter(location => not locations.has(location))
+  }
+}
