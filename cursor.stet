@@ -130,7 +130,7 @@ pub fn Cursor.jump(edit self, index: Index, number: Int) -> Location? {
 
   first = index.position(@range.start)
   if not 0 <= number < index.size() - first { return none }
-  (mark, location) = index.tree.book_at(first + number)
+  (mark, location) = try index.tree.book_at(first + number, @range.end)
   prove every scan: [List<u8>] {
     if index.tree.numbers(scan) { scan.get(first + number) == mark }
   } by {
@@ -169,13 +169,13 @@ simd fn Cursor.step_and_check(edit self, tree: Tree, direction: Direction) -> Lo
   }
 
   found = if @walker_version == tree.version {
-    @walker.step(tree, @mark, direction)
+    @walker.step(tree, @range, @mark, direction)
   } else {
     @place_walker(tree, direction)
   }
 
   prove if tree.is_sound() and (old self).suits(tree) {
-    is_nearest(tree, (old self).way(direction), found, @walker.mark)
+    @walker.has_found(tree, @range, (old self).way(direction), found)
   }
 
   @walker_version = none
@@ -190,17 +190,17 @@ simd fn Cursor.step_and_check(edit self, tree: Tree, direction: Direction) -> Lo
 // Finds the book beyond the anchor, or beyond the edge of the range if the anchor is short of that.
 fn Cursor.place_walker(edit self, tree: Tree, direction: Direction) -> Location? {
   claim identical(self, Cursor { ..old self, walker: @walker })
-  claim if tree.is_sound() { @walker.has_found(tree, @way(direction), result) }
+  claim if tree.is_sound() { @walker.has_found(tree, @range, @way(direction), result) }
 
   is_placed = @anchor != :unplaced
   if direction == :forward and not (is_placed and @mark >= @range.start) {
-    @walker.seek(tree, @range.start, :forward, inclusive: true)
+    @walker.seek(tree, @range, @range.start, :forward, inclusive: true)
   } else if direction == :backward and @range.end is some(end) and not (is_placed and @mark < end) {
-    @walker.seek(tree, end, :backward, inclusive: false)
+    @walker.seek(tree, @range, end, :backward, inclusive: false)
   } else if is_placed {
-    @walker.seek(tree, @mark, direction, inclusive: @anchor == :sought)
+    @walker.seek(tree, @range, @mark, direction, inclusive: @anchor == :sought)
   } else {
-    @walker.rewind(tree, direction)
+    @walker.rewind(tree, @range, direction)
   }
 }
 

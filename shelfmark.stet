@@ -11,7 +11,7 @@ import ./range
 import ./tree/builder { Builder }
 import ./tree/tree { Tree, rank_parts }
 import ./tree/version { Version }
-import ./tree/walker { Direction, Walker, Way, is_nearest, past }
+import ./tree/walker { Direction, Walker, Way, past }
 import ./tree/words { common_size }
 
 pub type Range = range.Range

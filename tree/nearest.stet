@@ -31,9 +31,20 @@ pub spec fn is_nearest(tree: Tree, way: Way, found: u32?, mark: [u8]) -> Bool {
     })
 }
 
-// Whether the walker has found the first book along this way, and is ready to step on from it.
-pub spec fn Walker.has_found(self, tree: Tree, way: Way, found: u32?) -> Bool {
-  is_nearest(tree, way, found, @mark) and (found is none or @is_at(tree, @mark))
+// Whether the range has no book along this way.
+pub spec fn runs_out(tree: Tree, range: Range, way: Way) -> Bool {
+  opaque
+
+  every other: [u8] {
+    if way.has(other) and tree.location_of(other) is not none { not range.has(other) }
+  }
+}
+
+// Whether the walker has found the first book along this way, and is ready to step on from it. If
+// the range has none there, it needn't find one.
+pub spec fn Walker.has_found(self, tree: Tree, range: Range, way: Way, found: u32?) -> Bool {
+  (is_nearest(tree, way, found, @mark) and (found is none or @is_at(tree, @mark)))
+    or (found is none and runs_out(tree, range, way))
 }
 
 // Whether the walker's place and trail are those of this mark.

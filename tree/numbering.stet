@@ -51,20 +51,34 @@ pub simd fn Tree.position(self, mark: [u8]) -> Size {
   }
 }
 
-// The mark and the location of the book at a position.
-pub simd fn Tree.book_at(self, position: Size) -> (List<u8>, u32) {
+// The mark and the location of the book at a position. If the paths to it already reach `end`, this
+// returns none and doesn't copy them, since they can be of any length.
+pub simd fn Tree.book_at(self, position: Size, end: [u8]? = none) -> (List<u8>, u32)? {
   require position < @size
   claim if @is_counted() {
-    @rank(result.0) == position and @location_of(result.0) == result.1
+    if result is some((found, location)) {
+      @rank(found) == position and @location_of(found) == location
+    } else {
+      end is some(edge) and any reached: [u8] { edge <= reached and @rank(reached) <= position }
+    }
   }
 
   // `left` is how many of the node's books come before that one.
   var node = Node.of(@nodes.link_at(root_link)), left = position, mark = List<u8>()
+
+  // What `end` has after the mark, for as long as it starts with the mark.
+  var end_rest = end
   loop {
     invariant if @is_counted() { @ranks_from(mark, node, position - left) }
 
+    path = node.path(@nodes)
+    if end_rest is some(rest) {
+      if rest <= path { return none }
+      end_rest = rest.strip_prefix(path)
+    }
+
     spec start = mark
-    mark.extend(node.path(@nodes))
+    mark.extend(path)
     spec own = mark
     proof if @is_counted() { ranks_own(self, start, own, node, position - left) }
     if left == 0 and node.location(@nodes) is some(location) { return (mark, location) }

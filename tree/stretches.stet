@@ -27,7 +27,10 @@ pub fn Tree.remove_stretch(edit self, first: Size, count: Size) {
   @size -= count
 
   // Whatever has become too small is on the way to one of the two books beside the gap.
-  for position in max(first - 1, 0)..min(first + 1, @size) { @tidy(@book_at(position).0) }
+  for position in max(first - 1, 0)..min(first + 1, @size) {
+    if @book_at(position) is some((mark, _)) { @tidy(mark) }
+  }
+
   @finish_change(:removed_stretch, concat([u64(first).le_bytes(), u64(count).le_bytes()]))
 }
 

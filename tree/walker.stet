@@ -3,9 +3,14 @@
 // Most walks are short, so a seek remembers just its place in a leaf and the branch to that leaf.
 // The turns above are only looked up if a step leads further away. Once a mark has moved, the
 // walker has to be placed again by `seek` or `rewind` before its next step.
+//
+// Paths can be of any length, so a walker doesn't go into a node whose paths lead past the end of
+// its range, and finds nothing instead. It doesn't check the marks that it does find.
 
 part nearest, proofs/ordering, proofs/stepping, proofs/entering, proofs/climbing, proofs/seeking
 
+import /range { Range }
+import ./arena { Link }
 import ./leaf { Book, Leaf, Slot, agree, is_leaf, spot_parts }
 import ./node { Node, Shape, has_at }
 import ./tree {
@@ -36,29 +41,32 @@ pub type Walker {
 pub fn Walker.new() -> Walker { Walker {} }
 
 // Finds the first mark in `direction`.
-pub fn Walker.rewind(edit self, tree: Tree, direction: Direction) -> u32? {
+pub fn Walker.rewind(edit self, tree: Tree, range: Range, direction: Direction) -> u32? {
   spec way = Way { direction, base: none, inclusive: false }
 
-  claim if tree.is_sound() { @has_found(tree, way, result) } by {
+  claim if tree.is_sound() { @has_found(tree, range, way, result) } by {
     nearest_of_all(tree, result, @mark, direction)
   }
 
   @mark.clear()
   @trail.clear()
-  @enter_node(tree, Node.of(tree.nodes.link_at(root_link)), direction)
+  root = tree.nodes.link_at(root_link)
+  if leads_past(tree, range, @mark, root, direction) { return none }
+  @enter_node(tree, Node.of(root), direction)
 }
 
 // Finds the nearest mark beyond `target`. If `inclusive` is true, that can be the target itself.
 pub simd fn Walker.seek(
   edit self,
   tree: Tree,
+  range: Range,
   target: [u8],
   direction: Direction,
   inclusive: Bool,
 ) -> u32? {
   spec way = Way { direction, base: target, inclusive }
 
-  claim if tree.is_sound() { @has_found(tree, way, result) } by {
+  claim if tree.is_sound() { @has_found(tree, range, way, result) } by {
     if not is_nearest(tree, way, result, @mark) {
       nearest_from_base(tree, way, target, result, @mark)
     }
@@ -85,7 +93,7 @@ pub simd fn Walker.seek(
 
       if not 0 <= slot < view.count {
         proof if tree.is_sound() { ends_with_leaf(tree, way, target, turn, leaf, slot) }
-        return @leave_leaf(tree, turn, direction)
+        return @leave_leaf(tree, range, turn, direction)
       }
 
       // A scan that starts near the leaf's end will soon need the next one.
@@ -105,12 +113,13 @@ pub simd fn Walker.seek(
     }
     :exact => {
       if inclusive and stop.node.has_location(tree.nodes) { return @stop_at(tree, stop.node) }
-      return @leave_node(tree, stop.node, direction)
+      return @leave_node(tree, range, stop.node, direction)
     }
     // Every mark under the node is on the same side of the target.
     :astray => if is_forward == (target[stop.depth..] < stop.node.path(tree.nodes)) {
       @mark.truncate(stop.depth)
       proof if tree.is_sound() { reaches_alike(tree, target, @mark, stop.depth, stop.node) }
+      if leads_past(tree, range, @mark, stop.node.link(), direction) { return none }
       found = @enter_node(tree, stop.node, direction)
       proof if tree.is_sound() { nearest_to_stray(tree, target, stop, @mark, direction) }
       return found
@@ -118,17 +127,23 @@ pub simd fn Walker.seek(
   }
 
   proof if tree.is_sound() { ends_with_stray(tree, target, stop, direction) }
-  @climb(tree, direction)
+  @climb(tree, range, direction)
 }
 
 // Finds the mark beyond `current`, which is the last one that the walker found.
-pub simd fn Walker.step(edit self, tree: Tree, current: [u8], direction: Direction) -> u32? {
+pub simd fn Walker.step(
+  edit self,
+  tree: Tree,
+  range: Range,
+  current: [u8],
+  direction: Direction,
+) -> u32? {
   spec applies = tree.is_sound() and (old self).is_at(tree, current)
 
-  claim if applies { @has_found(tree, past(current, direction), result) }
+  claim if applies { @has_found(tree, range, past(current, direction), result) }
 
   @start_from(current)
-  place = @place else return @leave_node(tree, @node, direction)
+  place = @place else return @leave_node(tree, range, @node, direction)
   proof if applies { starts_beside(tree, current, place, direction) }
   view = place.leaf.view(tree.leaves)
   slot = place.slot + direction.step
@@ -137,7 +152,7 @@ pub simd fn Walker.step(edit self, tree: Tree, current: [u8], direction: Directi
       ends_with_leaf(tree, past(current, direction), current, place.turn, place.leaf, slot)
     }
 
-    return @leave_leaf(tree, place.turn, direction)
+    return @leave_leaf(tree, range, place.turn, direction)
   }
 
   shared = view.shared(max(slot, place.slot))
@@ -210,53 +225,66 @@ inline fn Walker.start_from(edit self, mark: [u8]) {
 }
 
 // Finds the first mark beyond the leaf that the walker's mark leads to, by this turn.
-fn Walker.leave_leaf(edit self, tree: Tree, turn: Turn, direction: Direction) -> u32? {
+fn Walker.leave_leaf(
+  edit self,
+  tree: Tree,
+  range: Range,
+  turn: Turn,
+  direction: Direction,
+) -> u32? {
   spec base = old @mark
   spec applies = tree.is_sound()
     and is_leaf(tree.child_of(turn))
     and can_leave_branch(tree, base, old @trail, turn, direction)
 
-  claim if applies { @has_found(tree, past(base, direction), result) }
+  claim if applies { @has_found(tree, range, past(base, direction), result) }
 
-  if has_more(tree, turn, direction) { return @pass(tree, turn, direction) }
+  if has_more(tree, turn, direction) { return @pass(tree, range, turn, direction) }
   proof if applies {
     goes_on(tree, base, turn)
     ends_with_branch(tree, base, turn, direction)
   }
 
-  @climb(tree, direction)
+  @climb(tree, range, direction)
 }
 
 // Finds the first mark beyond the walker's, which ends where this node's path does.
-fn Walker.leave_node(edit self, tree: Tree, node: Node, direction: Direction) -> u32? {
+fn Walker.leave_node(
+  edit self,
+  tree: Tree,
+  range: Range,
+  node: Node,
+  direction: Direction,
+) -> u32? {
   spec base = old @mark
   spec applies = tree.is_sound()
     and tree.passes(base, base.size, node)
     and is_trail(tree, base, old @trail, node, base.size)
 
-  claim if applies { @has_found(tree, past(base, direction), result) }
+  claim if applies { @has_found(tree, range, past(base, direction), result) }
 
   if direction == :backward or node.is_tip(tree.nodes) {
     proof if applies { ends_with_own(tree, base, node, direction) }
-    return @climb(tree, direction)
+    return @climb(tree, range, direction)
   }
 
+  if leads_past(tree, range, @mark, node.child(tree.nodes, 0), direction) { return none }
   found = @enter(tree, Turn { node, slot: 0, depth: @mark.size }, direction)
   proof if applies { nearest_below(tree, base, node, @mark) }
   found
 }
 
 // Finds the first mark beyond the last node that the walker's mark leads to, which has no more.
-simd fn Walker.climb(edit self, tree: Tree, direction: Direction) -> u32? {
+simd fn Walker.climb(edit self, tree: Tree, range: Range, direction: Direction) -> u32? {
   spec base = old @mark
   spec applies =
     tree.is_sound() and can_leave_node(tree, base, old @trail, tree.halt(base), direction)
 
-  claim if applies { @has_found(tree, past(base, direction), result) }
+  claim if applies { @has_found(tree, range, past(base, direction), result) }
 
-  if @retreat(tree, direction) is some(turn) { return @pass(tree, turn, direction) }
+  if @retreat(tree, direction) is some(turn) { return @pass(tree, range, turn, direction) }
   @retrace(tree)
-  if @retreat(tree, direction) is some(turn) { return @pass(tree, turn, direction) }
+  if @retreat(tree, direction) is some(turn) { return @pass(tree, range, turn, direction) }
   proof if applies { nearest_is_none(tree, base, direction) }
   none
 }
@@ -341,12 +369,12 @@ inline fn has_more(tree: Tree, turn: Turn, direction: Direction) -> Bool {
 }
 
 // Finds the first mark beyond a turn's branch, given that its node has one.
-fn Walker.pass(edit self, tree: Tree, turn: Turn, direction: Direction) -> u32? {
+fn Walker.pass(edit self, tree: Tree, range: Range, turn: Turn, direction: Direction) -> u32? {
   spec base = old @mark
   spec applies = can_leave_branch(tree, base, old @trail, turn, direction)
     and goes_beyond(tree.shape(turn.node), turn.slot, direction)
 
-  claim if applies { @has_found(tree, past(base, direction), result) } by {
+  claim if applies { @has_found(tree, range, past(base, direction), result) } by {
     nearest_beside(tree, base, turn, @mark, direction)
   }
 
@@ -357,7 +385,31 @@ fn Walker.pass(edit self, tree: Tree, turn: Turn, direction: Direction) -> u32? 
   }
 
   slot = turn.slot + direction.step
-  if slot >= 0 { @enter(tree, Turn { ..turn, slot }, direction) } else { @stop_at(tree, turn.node) }
+  if slot < 0 { return @stop_at(tree, turn.node) }
+  if leads_past(tree, range, @mark, turn.node.child(tree.nodes, slot), direction) { return none }
+  @enter(tree, Turn { ..turn, slot }, direction)
+}
+
+// Whether the paths to a child's first mark already put that past the range, given the bytes that
+// lead to the child. It reads no more of them than they have in common with the range's edge.
+fn leads_past(tree: Tree, range: Range, start: [u8], child: Link, direction: Direction) -> Bool {
+  claim never allocates
+
+  if is_leaf(child) { return false }
+  is_forward = direction == :forward
+  edge = if is_forward { range.end else return false } else { range.start }
+
+  var node = Node.of(child)
+  var rest = edge.strip_prefix(start) else return is_forward == (edge[..] < start)
+  loop {
+    path = node.path(tree.nodes)
+    if rest <= path { return is_forward }
+    rest = rest.strip_prefix(path) else return not is_forward
+
+    first = node.child(tree.nodes, slot_of_first(tree, node, direction) else return false)
+    if is_leaf(first) { return false }
+    node = Node.of(first)
+  }
 }
 
 fn Walker.stop_at(edit self, tree: Tree, node: Node) -> u32? {
@@ -470,7 +522,12 @@ fn Walker.open(edit self, tree: Tree, node: Node, direction: Direction) -> Turn?
   }
 
   @mark.extend(node.path(tree.nodes))
+  Turn { node, slot: try slot_of_first(tree, node, direction), depth: @mark.size }
+}
+
+// The slot of the branch that has a node's first mark, or none if that's its own.
+inline fn slot_of_first(tree: Tree, node: Node, direction: Direction) -> Size? {
   is_forward = direction == :forward
   if node.is_tip(tree.nodes) or (is_forward and node.has_location(tree.nodes)) { return none }
-  Turn { node, slot: if is_forward { 0 } else { node.count(tree.nodes) - 1 }, depth: @mark.size }
+  if is_forward { 0 } else { node.count(tree.nodes) - 1 }
 }
