@@ -47,20 +47,10 @@ pub simd fn Tree.used_size_without(self, mark: [u8]) -> Int {
   @used_size() + sketch.growth()
 }
 
-// How full a leaf is. If it has no books, there's no leaf.
-data Filling { count: Size = 0, tails: Size = 0 }
-
 fn Filling.size(self) -> Size { leaf_size(@count, @tails) }
 
 fn Filling.used_size(self) -> Size {
   if @count == 0 { 0 } else { block_size(@size()) }
-}
-
-// It's empty if the node has no leaf in this slot.
-fn Tree.filling_at(self, node: Node, slot: Int) -> Filling {
-  if not node.leads_to_leaf(@nodes, slot) { return Filling {} }
-  view = Leaf.of(node.child(@nodes, slot)).view(@leaves)
-  Filling { count: view.count, tails: view.tails() }
 }
 
 // A node as a withdrawal would leave it. `leaf` stands for the branches from `first` to `last`,
@@ -106,8 +96,8 @@ fn Sketch.is_chain(self) -> Bool { @count == 1 and @leaf.count == 0 and not @has
 fn Sketch.as_leaf(self) -> Filling? {
   if @is_empty() { return Filling {} }
   if @count > Int(@leaf.count > 0) { return none }
-  raised = Filling { count: @leaf.count + Int(@has_location), tails: @leaf.tails + @path_size }
-  if is_roomy(raised.count, raised.tails) { raised } else { none }
+  raised = @leaf.raised(@path_size, @has_location)
+  if raised.is_roomy() { raised } else { none }
 }
 
 // Drops the leaf if it's empty, and joins whichever leaf the mark then leads to with its neighbors.
@@ -134,14 +124,14 @@ fn Sketch.tidy(edit self, tree: Tree) {
 // Returns false, and does nothing, if the slot has no leaf or the two would be too large.
 fn Sketch.join(edit self, tree: Tree, slot: Int) -> Bool {
   other = tree.filling_at(@node, slot)
-  can_join = other.count > 0 and is_roomy(@leaf.count + other.count, @leaf.tails + other.tails)
-  if can_join { @extend_to(slot, other) }
-  can_join
+  if not @leaf.can_join(other) { return false }
+  @extend_to(slot, other)
+  true
 }
 
 fn Sketch.extend_to(edit self, slot: Size, other: Filling) {
   (@first, @last) = (min(@first, slot), max(@last, slot))
-  @leaf = Filling { count: @leaf.count + other.count, tails: @leaf.tails + other.tails }
+  @leaf = @leaf.joined(other)
   @old_size += other.used_size()
 }
 

@@ -93,36 +93,26 @@ fn Tree.tidy(edit self, mark: [u8]) {
 // Joins a leaf to one beside it. Returns false, and does nothing, if they'd be too large.
 fn Tree.join_leaves(edit self, stop: Stop, turn: Turn) -> Bool {
   node = turn.node
-  for slot in max(turn.slot - 1, 0)..=turn.slot {
-    if not (node.leads_to_leaf(@nodes, slot) and node.leads_to_leaf(@nodes, slot + 1)) { continue }
-    (left, right) = (Leaf.of(node.child(@nodes, slot)), Leaf.of(node.child(@nodes, slot + 1)))
-    (low, high) = (left.view(@leaves), right.view(@leaves))
-    if not is_roomy(low.count + high.count, low.tails() + high.tails()) { continue }
+  slot = @joinable_pair(node, turn.slot) else return false
+  @pile.absorb(edit @leaves, Leaf.of(node.child(@nodes, slot)), turn.depth)
+  @pile.absorb(edit @leaves, Leaf.of(node.child(@nodes, slot + 1)), turn.depth)
+  node.set_child(edit @nodes, slot, @pile.store(edit @leaves, @pile.count()).child)
+  @remove_branch(stop, slot + 1)
+  true
+}
 
-    @pile.absorb(edit @leaves, left, turn.depth)
-    @pile.absorb(edit @leaves, right, turn.depth)
-    node.set_child(edit @nodes, slot, @pile.store(edit @leaves, @pile.count()).child)
-    @remove_branch(stop, slot + 1)
-    return true
-  }
-
-  false
+// If the leaf in this slot can be joined to one beside it, returns the slot of the lower one.
+fn Tree.joinable_pair(self, node: Node, slot: Size) -> Size? {
+  own = @filling_at(node, slot)
+  if own.can_join(@filling_at(node, slot - 1)) { return slot - 1 }
+  if own.can_join(@filling_at(node, slot + 1)) { slot } else { none }
 }
 
 // Replaces a node and its only leaf, if it has one, with a leaf one level up. Returns false, and
 // does nothing, if the node has other branches or the leaf would be too large.
 fn Tree.replace_with_leaf(edit self, stop: Stop, mark: [u8]) -> Bool {
   node = stop.node
-  only = if node.leads_to_leaf(@nodes, 0) { some(Leaf.of(node.child(@nodes, 0))) } else { none }
-  if node.count(@nodes) > Int(only is not none) { return false }
-
-  var count = Int(node.has_location(@nodes)), tails = node.path(@nodes).size
-  if only is some(found) {
-    count += found.view(@leaves).count
-    tails += found.view(@leaves).tails()
-  }
-
-  if not is_roomy(count, tails) { return false }
+  if not @fits_in_leaf(node) { return false }
 
   draft = Draft.open(edit @nodes, node)
   if draft.location is some(location) {
@@ -130,16 +120,41 @@ fn Tree.replace_with_leaf(edit self, stop: Stop, mark: [u8]) -> Bool {
     @pile.push(own_mark, stop.depth, tag_of(hash_of(own_mark)), location)
   }
 
-  if only is some(found) {
-    @pile.absorb(edit @leaves, found, stop.depth + draft.path.size)
+  if draft.branches is [only] {
+    @pile.absorb(edit @leaves, Leaf.of(only.child), stop.depth + draft.path.size)
   }
 
   if draft.location is none { @pile.raise(draft.path) }
-  @nodes.set_link(stop.link, @pile.store(edit @leaves, count).child)
+  @nodes.set_link(stop.link, @pile.store(edit @leaves, @pile.count()).child)
   true
 }
 
-// Whether a leaf of this size has enough room left that it won't soon be cut again.
-fn is_roomy(count: Int, tails: Int) -> Bool {
-  count <= max_count * 3 / 4 and tails <= max_tails * 3 / 4
+// Whether a node has at most one branch, to a leaf, and the two would make a leaf with room left.
+fn Tree.fits_in_leaf(self, node: Node) -> Bool {
+  if node.count(@nodes) > Int(node.leads_to_leaf(@nodes, 0)) { return false }
+  @filling_at(node, 0).raised(node.path(@nodes).size, node.has_location(@nodes)).is_roomy()
+}
+
+// How full a leaf is. If it has no books, there's no leaf.
+data Filling { count: Size = 0, tails: Size = 0 }
+
+// It's empty if the node has no leaf in this slot.
+inline fn Tree.filling_at(self, node: Node, slot: Int) -> Filling {
+  if not node.leads_to_leaf(@nodes, slot) { return Filling {} }
+  view = Leaf.of(node.child(@nodes, slot)).view(@leaves)
+  Filling { count: view.count, tails: view.tails() }
+}
+
+// Whether the leaf has enough room left that it won't soon be cut again.
+fn Filling.is_roomy(self) -> Bool { @count <= max_count * 3 / 4 and @tails <= max_tails * 3 / 4 }
+
+fn Filling.joined(self, other: Filling) -> Filling {
+  Filling { count: @count + other.count, tails: @tails + other.tails }
+}
+
+fn Filling.can_join(self, other: Filling) -> Bool { other.count > 0 and @joined(other).is_roomy() }
+
+// The leaf once it has taken in its node's path and book.
+fn Filling.raised(self, path_size: Size, has_location: Bool) -> Filling {
+  Filling { count: @count + Int(has_location), tails: @tails + path_size }
 }
