@@ -53,8 +53,8 @@ fn chain(size: Size) -> List<Text> {
   List.filled_by(size, n => "M".repeat(n + 1) + "N") + List.filled_by(size, n => "N".repeat(n + 1))
 }
 
-fn compare_all(shape: Str, edit long: Index, edit short: Index) {
-  for work in Work.all {
+fn compare_each(works: [Work], shape: Str, edit long: Index, edit short: Index) {
+  for work in works {
     compare(
       "{work} beside {shape}",
       2,
@@ -87,14 +87,15 @@ fn look_past_end(edit cursor: Cursor, index: Index) {
 
 fn main() {
   var long = shelved(["M".repeat(1 << 20)]), short = shelved(["M".repeat(20)])
-  compare_all("a long mark", edit long, edit short)
+  compare_each(Work.all, "a long mark", edit long, edit short)
   var cursor = Cursor.new()
   check("last scan", List.filled_by(5, _ => cursor.next(long)) == [1, 2, 3, 4, none])
   up_to_long_end(long, short)
 
   (long, short) = (shelved(forked(1 << 20)), shelved(forked(300)))
-  compare_all("a long path that forks", edit long, edit short)
+  compare_each(Work.all, "a long path that forks", edit long, edit short)
 
+  // A withdrawal does take a step for each node on the way to the books beside it (NOTES.md).
   (long, short) = (shelved(chain(4000)), shelved(chain(300)))
-  compare_all("a chain of nodes", edit long, edit short)
+  compare_each([:scan, :backward_scan, :jump], "a chain of nodes", edit long, edit short)
 }

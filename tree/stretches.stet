@@ -26,12 +26,32 @@ pub fn Tree.remove_stretch(edit self, first: Size, count: Size) {
   @cut_out(Stretch { first, end: first + count })
   @size -= count
 
-  // Whatever has become too small is on the way to one of the two books beside the gap.
+  // Whatever has become too small is on the way to one of the two books beside the gap. Their marks
+  // can be of any length, so one is only spelled if there's something to tidy.
   for position in max(first - 1, 0)..min(first + 1, @size) {
-    if @book_at(position) is some((mark, _)) { @tidy(mark) }
+    if @is_untidy_at(position) and @book_at(position) is some((mark, _)) { @tidy(mark) }
   }
 
   @finish_change(:removed_stretch, concat([u64(first).le_bytes(), u64(count).le_bytes()]))
+}
+
+// Whether `tidy` would change anything for the book at a position. It reads no paths.
+fn Tree.is_untidy_at(self, position: Size) -> Bool {
+  claim never allocates
+
+  root = Node.of(@nodes.link_at(root_link))
+  var node = root, left = position
+  while left > 0 or not node.has_location(@nodes) {
+    (slot, within) = @branch_at(node, left)
+    if node.leads_to_leaf(@nodes, slot) {
+      if @joinable_pair(node, slot) is not none { return true }
+      break
+    }
+
+    (node, left) = (Node.of(node.child(@nodes, slot)), within)
+  }
+
+  node != root and @fits_in_leaf(node)
 }
 
 // Writes each node that loses some of its books again, from the root down.
