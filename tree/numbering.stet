@@ -59,7 +59,7 @@ pub simd fn Tree.book_at(self, position: Size, end: [u8]? = none) -> (List<u8>, 
     if result is some((found, location)) {
       @rank(found) == position and @location_of(found) == location
     } else {
-      end is some(edge) and any reached: [u8] { edge <= reached and @rank(reached) <= position }
+      end is some(edge) and @rank(edge) <= position
     }
   }
 
@@ -68,8 +68,14 @@ pub simd fn Tree.book_at(self, position: Size, end: [u8]? = none) -> (List<u8>, 
 
   // What `end` has after the mark, for as long as it starts with the mark.
   var end_rest = end
+  proof if end is some(edge) { ranks_first(self, node, edge, 0) }
   loop {
     invariant if @is_counted() { @ranks_from(mark, node, position - left) }
+    invariant if @is_counted() and end_rest is some(rest) {
+      end is some(edge)
+        and edge == mark + rest
+        and (@shape(node).path < rest or @rank(edge) <= position - left)
+    }
 
     path = node.path(@nodes)
     if end_rest is some(rest) {
@@ -95,6 +101,10 @@ pub simd fn Tree.book_at(self, position: Size, end: [u8]? = none) -> (List<u8>, 
       }
 
       return (mark, view.location(within))
+    }
+
+    proof if @is_counted() and end_rest is not none and end is some(edge) {
+      ranks_before_child(self, start, own, edge, turn, position - left)
     }
 
     (node, left) = (Node.of(child), within)

@@ -8,9 +8,9 @@
 // its range, and finds nothing instead. It doesn't check the marks that it does find.
 
 part nearest, proofs/ordering, proofs/stepping, proofs/entering, proofs/climbing, proofs/seeking
+part proofs/stopping
 
 import /range { Range }
-import ./arena { Link }
 import ./leaf { Book, Leaf, Slot, agree, is_leaf, spot_parts }
 import ./node { Node, Shape, has_at }
 import ./tree {
@@ -45,14 +45,20 @@ pub fn Walker.rewind(edit self, tree: Tree, range: Range, direction: Direction) 
   spec way = Way { direction, base: none, inclusive: false }
 
   claim if tree.is_sound() { @has_found(tree, range, way, result) } by {
-    nearest_of_all(tree, result, @mark, direction)
+    if result is not none or not runs_out(tree, range, way) {
+      nearest_of_all(tree, result, @mark, direction)
+    }
   }
 
   @mark.clear()
   @trail.clear()
-  root = tree.nodes.link_at(root_link)
-  if leads_past(tree, range, @mark, root, direction) { return none }
-  @enter_node(tree, Node.of(root), direction)
+  root = Node.of(tree.nodes.link_at(root_link))
+  if starts_past(tree, range, @mark, root, direction) {
+    proof if tree.is_sound() { runs_out_at_root(tree, range, direction) }
+    return none
+  }
+
+  @enter_node(tree, root, direction)
 }
 
 // Finds the nearest mark beyond `target`. If `inclusive` is true, that can be the target itself.
@@ -67,7 +73,11 @@ pub simd fn Walker.seek(
   spec way = Way { direction, base: target, inclusive }
 
   claim if tree.is_sound() { @has_found(tree, range, way, result) } by {
-    if not is_nearest(tree, way, result, @mark) {
+    if result is none
+        and runs_out(tree, range, past(target, direction))
+        and not (inclusive and tree.location_of(target) is not none) {
+      runs_out_from_base(tree, range, way, target)
+    } else if not is_nearest(tree, way, result, @mark) {
       nearest_from_base(tree, way, target, result, @mark)
     }
   }
@@ -119,7 +129,11 @@ pub simd fn Walker.seek(
     :astray => if is_forward == (target[stop.depth..] < stop.node.path(tree.nodes)) {
       @mark.truncate(stop.depth)
       proof if tree.is_sound() { reaches_alike(tree, target, @mark, stop.depth, stop.node) }
-      if leads_past(tree, range, @mark, stop.node.link(), direction) { return none }
+      if starts_past(tree, range, @mark, stop.node, direction) {
+        proof if tree.is_sound() { runs_out_at_stray(tree, range, target, stop, direction) }
+        return none
+      }
+
       found = @enter_node(tree, stop.node, direction)
       proof if tree.is_sound() { nearest_to_stray(tree, target, stop, @mark, direction) }
       return found
@@ -268,8 +282,13 @@ fn Walker.leave_node(
     return @climb(tree, range, direction)
   }
 
-  if leads_past(tree, range, @mark, node.child(tree.nodes, 0), direction) { return none }
-  found = @enter(tree, Turn { node, slot: 0, depth: @mark.size }, direction)
+  turn = Turn { node, slot: 0, depth: @mark.size }
+  if leads_past(tree, range, @mark, turn, direction) {
+    proof if applies { runs_out_below(tree, range, base, turn) }
+    return none
+  }
+
+  found = @enter(tree, turn, direction)
   proof if applies { nearest_below(tree, base, node, @mark) }
   found
 }
@@ -375,7 +394,7 @@ fn Walker.pass(edit self, tree: Tree, range: Range, turn: Turn, direction: Direc
     and goes_beyond(tree.shape(turn.node), turn.slot, direction)
 
   claim if applies { @has_found(tree, range, past(base, direction), result) } by {
-    nearest_beside(tree, base, turn, @mark, direction)
+    if result is not none { nearest_beside(tree, base, turn, @mark, direction) }
   }
 
   @mark.truncate(turn.depth)
@@ -386,29 +405,79 @@ fn Walker.pass(edit self, tree: Tree, range: Range, turn: Turn, direction: Direc
 
   slot = turn.slot + direction.step
   if slot < 0 { return @stop_at(tree, turn.node) }
-  if leads_past(tree, range, @mark, turn.node.child(tree.nodes, slot), direction) { return none }
+  if leads_past(tree, range, @mark, Turn { ..turn, slot }, direction) {
+    proof if applies { runs_out_beside(tree, range, base, turn, direction) }
+    return none
+  }
+
   @enter(tree, Turn { ..turn, slot }, direction)
 }
 
-// Whether the paths to a child's first mark already put that past the range, given the bytes that
-// lead to the child. It reads no more of them than they have in common with the range's edge.
-fn leads_past(tree: Tree, range: Range, start: [u8], child: Link, direction: Direction) -> Bool {
+// Whether a turn's branch leads to a node that starts past the range. `own` ends at the turn.
+inline fn leads_past(
+  tree: Tree,
+  range: Range,
+  own: [u8],
+  turn: Turn,
+  direction: Direction,
+) -> Bool {
+  spec applies = own.size == turn.depth
+    and tree.passes(own, turn.depth, turn.node)
+    and turn.slot < tree.shape(turn.node).children.size
+
+  claim if applies and result { ends_before_branch(tree, range, own, turn, direction) }
+
+  proof if applies { reaches_child(tree, own, turn) }
+  child = turn.node.child(tree.nodes, turn.slot)
+  not is_leaf(child) and starts_past(tree, range, own, Node.of(child), direction)
+}
+
+// Whether the paths to a node's first mark already put that past the range. `start` leads to the
+// node. It reads no more of the paths than they have in common with the range's edge.
+fn starts_past(tree: Tree, range: Range, start: [u8], top: Node, direction: Direction) -> Bool {
+  spec applies = tree.reaches(start, start.size, top)
+  spec lead = start + tree.shape(top).path
+
+  claim if applies and result { ends_before(tree, range, lead, direction) }
   claim never allocates
 
-  if is_leaf(child) { return false }
   is_forward = direction == :forward
   edge = if is_forward { range.end else return false } else { range.start }
+  var rest = edge.strip_prefix(start) else {
+    proof ends_at_fork(tree, range, edge, start, lead, direction)
+    return is_forward == (edge[..] < start)
+  }
 
-  var node = Node.of(child)
-  var rest = edge.strip_prefix(start) else return is_forward == (edge[..] < start)
+  var node = top
+  spec var above: List<u8> = start
   loop {
+    spec own = above + tree.shape(node).path
+
+    invariant if applies {
+      tree.reaches(above, above.size, node) and edge == above + rest
+    }
+
+    invariant if applies and ends_before(tree, range, own, direction) {
+      ends_before(tree, range, lead, direction)
+    }
+
+    proof if applies {
+      ends_at_path(tree, range, edge, above, rest, tree.shape(node).path, direction)
+    }
+
     path = node.path(tree.nodes)
     if rest <= path { return is_forward }
     rest = rest.strip_prefix(path) else return not is_forward
 
-    first = node.child(tree.nodes, slot_of_first(tree, node, direction) else return false)
-    if is_leaf(first) { return false }
-    node = Node.of(first)
+    slot = slot_of_first(tree, node, direction) else return false
+    child = node.child(tree.nodes, slot)
+    if is_leaf(child) { return false }
+    proof if applies {
+      ends_with_first(tree, range, above, Turn { node, slot, depth: own.size }, direction)
+    }
+
+    node = Node.of(child)
+    spec above = own
   }
 }
 
@@ -527,6 +596,8 @@ fn Walker.open(edit self, tree: Tree, node: Node, direction: Direction) -> Turn?
 
 // The slot of the branch that has a node's first mark, or none if that's its own.
 inline fn slot_of_first(tree: Tree, node: Node, direction: Direction) -> Size? {
+  claim if node.is_sound(tree.nodes) { result == first_slot(tree.shape(node), direction) }
+
   is_forward = direction == :forward
   if node.is_tip(tree.nodes) or (is_forward and node.has_location(tree.nodes)) { return none }
   if is_forward { 0 } else { node.count(tree.nodes) - 1 }

@@ -52,6 +52,49 @@ proof fn ranks_child(tree: Tree, start: [u8], own: [u8], turn: Turn, passed: Int
   }
 }
 
+// A mark that doesn't go past a node's path comes before all of its books.
+proof fn ranks_first(tree: Tree, node: Node, mark: [u8], depth: Int) {
+  require 0 <= depth <= mark.size
+  claim if mark[depth..] <= tree.shape(node).path { tree.rank_below(node, mark, depth) == 0 }
+
+  path = tree.shape(node).path
+  if has_at(mark, depth, path) { less_past(path, mark[depth..], path.size) }
+}
+
+// So in the node's parent, it ranks no later than the node's branch.
+proof fn ranks_before_child(
+  tree: Tree,
+  start: [u8],
+  own: [u8],
+  mark: [u8],
+  turn: Turn,
+  passed: Int,
+) {
+  spec shape = tree.shape(turn.node)
+  spec child = Node.of(tree.child_of(turn))
+
+  require tree.ranks_from(start, turn.node, passed), own == start + shape.path
+  require turn.depth == own.size, turn.slot < shape.children.size, tree.leads_to(turn, child)
+  require agree(mark, own, own.size), mark.size <= 1 << 48
+
+  claim if mark[own.size..] <= tree.shape(child).path {
+    tree.rank(mark) <= passed + tree.total_before(turn.node, turn.slot)
+  }
+
+  reaches_child(tree, own, turn)
+  prove agree(mark, start, start.size), has_at(mark, start.size, shape.path)
+  reaches_alike(tree, start, mark, start.size, turn.node)
+  rank_is_bounded(tree, turn.node, mark, start.size)
+  ranks_first(tree, child, mark, own.size)
+  prove if mark.size > own.size and mark[own.size..] <= tree.shape(child).path {
+    shape.slot_of(mark[own.size]) <= turn.slot
+  }
+
+  if mark.size > own.size and shape.slot_of(mark[own.size]) < turn.slot {
+    totals_rise(tree, turn.node, shape.slot_of(mark[own.size]) + 1, turn.slot)
+  }
+}
+
 proof fn ranks_book(
   tree: Tree,
   start: [u8],
