@@ -82,14 +82,9 @@ proof fn ranks_before_child(
   }
 
   reaches_child(tree, own, turn)
-  prove agree(mark, start, start.size), has_at(mark, start.size, shape.path)
   reaches_alike(tree, start, mark, start.size, turn.node)
   rank_is_bounded(tree, turn.node, mark, start.size)
   ranks_first(tree, child, mark, own.size)
-  prove if mark.size > own.size and mark[own.size..] <= tree.shape(child).path {
-    shape.slot_of(mark[own.size]) <= turn.slot
-  }
-
   if mark.size > own.size and shape.slot_of(mark[own.size]) < turn.slot {
     totals_rise(tree, turn.node, shape.slot_of(mark[own.size]) + 1, turn.slot)
   }

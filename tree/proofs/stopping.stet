@@ -79,10 +79,7 @@ proof fn ends_at_path(
     ends_before(tree, range, lead, direction)
   }
 
-  ordered_by_rest(edge, lead, above.size)
-  prove edge[above.size..] == rest, lead[above.size..] == path
   if agree(edge, lead, lead.size) {
-    prove agree(rest, path, path.size)
     prove every other: [u8] {
       if agree(other, lead, lead.size) { lead <= other }
     } by {
@@ -119,8 +116,6 @@ proof fn from_branch(tree: Tree, other: [u8], own: [u8], turn: Turn, direction: 
     outside_prefix(other, own, lead, own.size)
   } else if is_along(tree, other, own, turn) {
     under_child(tree, other, own, turn, child)
-  } else {
-    ordered_by_rest(other, lead, own.size)
   }
 }
 
@@ -137,7 +132,6 @@ proof fn ends_with_first(tree: Tree, range: Range, above: [u8], turn: Turn, dire
     ends_before(tree, range, own, direction)
   }
 
-  opens_node(tree, above, own, turn.node)
   reaches_child(tree, own, turn)
   prove every other: [u8] {
     if is_from(other, own, direction) and tree.location_of(other) is not none {
@@ -177,18 +171,12 @@ proof fn runs_out_beside(tree: Tree, range: Range, base: [u8], turn: Turn, direc
   claim runs_out(tree, range, past(base, direction))
 
   own = base[..turn.depth]
-  passes_alike(tree, base, own, turn.depth, turn.node)
   prove every other: [u8] {
     if direction.is_beyond(other, base) and tree.location_of(other) is not none {
       not range.has(other)
     }
   } by {
-    if agree(other, base, turn.depth) {
-      ordered_by_rest(other, base, turn.depth)
-    } else {
-      outside_prefix(other, base, own, turn.depth)
-    }
-
+    if not agree(other, base, turn.depth) { outside_prefix(other, base, own, turn.depth) }
     from_branch(tree, other, own, Turn { ..turn, slot }, direction)
   }
 }
@@ -209,8 +197,6 @@ proof fn runs_out_at_stray(
   claim runs_out(tree, range, past(target, direction))
 
   lead = target[..stop.depth] + path
-  ordered_by_rest(lead, target, stop.depth)
-  prove lead[stop.depth..] == path
   prove every other: [u8] {
     if direction.is_beyond(other, target) and tree.location_of(other) is not none {
       is_from(other, lead, direction)
