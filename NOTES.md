@@ -1,7 +1,7 @@
 # Notes
 
 ## Open questions about the spec
-- **Should a full index refuse a relabelling?** The ticket doesn't mention `max_bytes`, but says that the new mark arrives like any other, after the old one is withdrawn. So it's refused as `Full` if that arrival would be, and by rule 5 the book then keeps its old mark. A withdrawal may free no bytes, so a full index can refuse even a shorter mark.
+None.
 
 ## Rules that must always hold
 1. A lookup gives the location that the book was last put at, and nothing for a book that isn't there, even when one mark is a prefix of another.
@@ -15,6 +15,8 @@
 9. Withdrawing a range leaves the same books, at the same locations, as withdrawing each of its books in turn. It's never refused, and changes nothing if the range has no books.
 10. After a book is relabelled, lookups, scans, counts, positions, jumps and cursors answer as if it had been withdrawn and had arrived under its new mark, at the same location.
 11. Relabelling a book never changes another book's mark or location. It changes nothing at all if no book has the old mark, or the two marks are the same.
+12. A relabelling is refused for lack of room exactly when a withdrawal and then an arrival would be, even if the new mark is shorter. The book then keeps its old mark.
+13. A withdrawal is never refused, even if it takes the index past `max_bytes`. A full index may refuse the same book when it comes back.
 
 ## Other rules that a user would notice
 - The empty string is a mark like any other.
@@ -24,7 +26,7 @@
 - A cursor that turns around doesn't return its last book again. That's so even after it has run off the end, since it stays at its last mark.
 - A cursor can be used with a copy of its index, or a reloaded one, and resumes from its last mark there too. It tells such indexes apart by a 128-bit digest of their contents and changes, made of two SipHashes. A cursor could skip books if two had the same one, which takes a search of some 2^64 tries to arrange. Within one index, it doesn't rely on that.
 - A loader refuses a repeated mark, and doesn't choose between its locations. It can carry on after any refusal.
-- A full index still lets books move and leave. `max_bytes` is compared with the bytes in use plus the new mark's size, and free bytes don't count. So the last mark's nodes can take an index past it, by a few KiB and a sixteenth of that mark. A loader counts what its index would use if it were finished, or 48 bytes more.
+- For `max_bytes`, a loader counts what its index would use if it were finished, or 48 bytes more.
 - A relabelling looks for the old mark first, then at whether the new one is the same or taken, and last for room. The bytes that the withdrawal would free count as room.
 - A range withdrawal doesn't put off compacting, even where that leaves it less than five times as fast as single withdrawals.
 - Leaves are only joined, or moved up, if that leaves a quarter of their room, and `compact` doesn't reload the books. So a thinned chain of prefixes can keep a small node for each mark.

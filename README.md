@@ -44,6 +44,20 @@ demo/main.stet is a longer example. Build and run it with `stet build demo/main.
 
 An index holds up to 4 GiB, which is about 300 million marks like those below. `Index.new` and `Loader.new` take a lower `max_bytes`.
 
+## The byte limit
+`max_bytes` decides when a new mark is refused, and isn't a cap on memory. It counts `memory().used`, the nodes and leaves that hold the books. A new mark is refused as `Full` if that plus its own size is over the limit. Freed bytes don't count, and nor do copies, cursors or the room that's kept to grow into. Moving or withdrawing a book is never refused.
+
+**A full index can refuse what seems to need no room,** since a withdrawal may free no bytes.
+- It refuses a relabelling whenever it would refuse the arrival after the withdrawal, even for a shorter mark. The book keeps its old mark.
+- It may refuse a book that has just left, so you can't count on undoing a withdrawal.
+
+**The bytes in use can pass the limit.**
+- An arrival can pass it by a sixteenth of its mark's size, plus 8 KiB.
+- A withdrawal that joins two long paths can add up to a sixteenth of the bytes in use, since a large block is rounded up. With a limit of 1,050,000, put 400 "x"s and 1,048,956 "x"s and withdraw the first. That leaves 1,114,144 bytes in use, and 1,049,472 free besides.
+- Whatever the changes, they stay within a sixteenth over `max_bytes`, plus 8 KiB.
+
+**Allow 3.5 times `max_bytes` of memory in all, plus four times the longest mark and 256 KiB.** Free bytes can be as many as those in use, plus 64 KiB. Compacting then copies those in use, and an arrival or a withdrawal can start that by itself. Splitting or joining a path copies it too. On Linux, full indexes of 70 to 130 MB peaked at about three times their limit. Allow twice as much under a limit that also counts memory that's reserved but untouched, such as a `tasks.Limits`, since a list doubles its room as it grows. Each copy of the index needs its own allowance, and each cursor can hold two marks and its range.
+
 ## Dividing a range among robots
 Count its books, and jump to the first and the last of each robot's share. The shares differ by at most one book, and each robot can walk its own with `Cursor.new(share)`.
 
