@@ -58,6 +58,8 @@ An index holds up to 4 GiB, which is about 300 million marks like those below. `
 
 **Allow 3.5 times `max_bytes` of memory in all, plus four times the longest mark and 256 KiB.** Free bytes can be as many as those in use, plus 64 KiB. Compacting then copies those in use, and an arrival or a withdrawal can start that by itself. Splitting or joining a path copies it too. On Linux, full indexes of 70 to 130 MB peaked at about three times their limit. Allow twice as much under a limit that also counts memory that's reserved but untouched, such as a `tasks.Limits`, since a list doubles its room as it grows. Each copy of the index needs its own allowance, and each cursor can hold two marks and its range.
 
+**Leave room for a reload: 5% more, plus the longest mark and 8 KiB.** The bytes that books take depend on the order in which they arrived. So if you scan a full index into a loader with the same limit, the loader may refuse some with `Full`. That was measured for random marks like "QA 0076 K53 1998", with limits from 100 KB to 250 MB, and they needed up to 2.2% more. Marks of 4 to 300 random bytes needed up to 3.5% more, except that those of 120 to 128 bytes needed up to 10%. For other marks, load them once with no limit, and look at `memory().used`.
+
 ## Dividing a range among robots
 Count its books, and jump to the first and the last of each robot's share. The shares differ by at most one book, and each robot can walk its own with `Cursor.new(share)`.
 

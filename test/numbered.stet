@@ -1,11 +1,6 @@
 // Counts, withdraws and jumps among five million marks, each of which is at its own number.
 import shelfmark { Cursor, Loader, Range }
-
-data WrongAnswer { question: Text }
-
-fn check(question: Str, is_right: Bool) {
-  if not is_right { fail WrongAnswer { question } }
-}
+import ./support/checks { check }
 
 fn main() {
   var loader = Loader.new()

@@ -1,11 +1,6 @@
 // Relabels a million of five million marks, each of which is at its own number.
 import shelfmark { Index, Loader, Range, most_bytes }
-
-data WrongAnswer { question: Text }
-
-fn check(question: Str, is_right: Bool) {
-  if not is_right { fail WrongAnswer { question } }
-}
+import ./support/checks { check }
 
 fn load(max_bytes: Int) -> Index {
   var loader = Loader.new(max_bytes)
