@@ -10,7 +10,7 @@
 part nearest, proofs/ordering, proofs/stepping, proofs/entering, proofs/climbing, proofs/seeking
 part proofs/stopping
 
-import /range { Range }
+import ../range { Range }
 import ./leaf { Book, Leaf, Slot, agree, is_leaf, spot_parts }
 import ./node { Node, Shape, has_at }
 import ./tree {
