@@ -23,7 +23,7 @@ None.
 - A mark can be of any size, and a path is stored in one piece. So an arrival or a withdrawal that splits or joins a path copies all of it, even if its own mark is short: about 0.3 ms beside a mark of a megabyte.
 - A cursor sees a book that arrives ahead of its last mark, and not one that arrives behind. A relabelled book has left and arrived, so a cursor can meet it under both marks.
 - No book has a negative number, so a jump to one returns none.
-- A cursor that turns around doesn't return its last book again. That's so even after it has run off the end, since it stays at its last mark.
+- A cursor that turns around doesn't return its last book again. That's so even after it has run off the end, since it stays at its last mark. Seeking to that mark first includes the book.
 - A cursor can be used with a copy of its index, or a reloaded one, and resumes from its last mark there too. It tells such indexes apart by a 128-bit digest of their contents and changes, made of two SipHashes. A cursor could skip books if two had the same one, which takes a search of some 2^64 tries to arrange. Within one index, it doesn't rely on that.
 - A loader refuses a repeated mark, and doesn't choose between its locations. It can carry on after any refusal.
 - For `max_bytes`, a loader counts what its index would use if it were finished, or 48 bytes more.

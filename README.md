@@ -38,7 +38,7 @@ demo/main.stet is a longer example. Build and run it with `stet build demo/main.
 | `Loader.new()`, `add(mark, location)`, `finish()` | Build an index from rising marks. `add` fails with `OutOfOrder` or `Full`. |
 | `Range.all()`, `starting_at(a)`, `between(a, b)`, `half_open(a, b)`, `prefix(p)` | Say what a cursor, a count or a withdrawal covers. `between` includes `b`, and `half_open` doesn't. |
 | `Cursor.new(range)` | Makes a cursor that starts from either end of the range. |
-| `cursor.next(index)`, `previous(index)` | Move to the nearest book after or before the last one, and return its location, or none. Its mark is `cursor.mark`. |
+| `cursor.next(index)`, `previous(index)` | Move to the nearest book after or before the last one, and return its location, or none. Its mark is `cursor.mark`. A cursor that turns around doesn't return its last book again, even after running off the end, unless it first seeks to that mark. |
 | `cursor.seek(mark)` | Makes the next step, in either direction, start at that mark and include it. |
 | `cursor.jump(index, number)` | Steps to the book with that number in the range, from 0, and returns its location. If there's none, the cursor stays as it was. |
 
@@ -59,6 +59,30 @@ An index holds up to 4 GiB, which is about 300 million marks like those below. `
 **Allow 3.5 times `max_bytes` of memory in all, plus four times the longest mark and 256 KiB.** Free bytes can be as many as those in use, plus 64 KiB. Compacting then copies those in use, and an arrival or a withdrawal can start that by itself. Splitting or joining a path copies it too. On Linux, full indexes of 70 to 130 MB peaked at about three times their limit. Allow twice as much under a limit that also counts memory that's reserved but untouched, such as a `tasks.Limits`, since a list doubles its room as it grows. Each copy of the index needs its own allowance, and each cursor can hold two marks and its range.
 
 **Leave room for a reload: 5% more, plus the longest mark and 8 KiB.** The bytes that books take depend on the order in which they arrived. So if you scan a full index into a loader with the same limit, the loader may refuse some with `Full`. That was measured for random marks like "QA 0076 K53 1998", with limits from 100 KB to 250 MB, and they needed up to 2.2% more. Marks of 4 to 300 random bytes needed up to 3.5% more, except that those of 120 to 128 bytes needed up to 10%. For other marks, load them once with no limit, and look at `memory().used`.
+
+## Relabelling a whole shelf
+**Don't relabel books as a cursor returns them.** A cursor meets a book again if its new mark is ahead, so a loop that adds " x" to each mark that `next` returns never ends. Collect the marks first, and each book is relabelled exactly once.
+
+```stet
+import library/shelfmark { Cursor, Index, Range }
+
+fn add_suffix(edit index: Index, range: Range, suffix: [u8]) {
+  var cursor = Cursor.new(range), marks = List<List<u8>>()
+  while cursor.previous(index) is not none { marks.push(cursor.mark) }
+  for mark in marks { index.relabel(mark, concat([mark, suffix])) }
+}
+
+fn main() {
+  var index = Index.new(), cursor = Cursor.new()
+  for i, mark in ["QA1", "QA2", "QB1"] { index.put(mark, u32(i + 1)) }
+  add_suffix(edit index, Range.prefix("QA"), " x")
+
+  // This prints "QA1 x" at 1, "QA2 x" at 2 and "QB1" at 3.
+  while cursor.next(index) is some(bin) { Console.print("{cursor.mark.utf8_lossy()} at {bin}") }
+}
+```
+
+It goes from the last mark to the first, so that a book that's already at "QA1 x" has moved on before "QA1" needs that mark. If the new marks come before the old ones, collect them with `next`. A refusal, as `Taken` or `Full`, stops the loop, and the books that were already relabelled stay so.
 
 ## Dividing a range among robots
 Count its books, and jump to the first and the last of each robot's share. The shares differ by at most one book, and each robot can walk its own with `Cursor.new(share)`.

@@ -39,6 +39,14 @@ test "a cursor turns around without repeating its last book" {
   expect previous_mark(edit cursor, index) == "B"
 }
 
+test "a cursor that has run off the end only returns its last book again after a seek" {
+  var index = Index.new(), cursor = Cursor.new(Range.prefix("QA"))
+  index.put("QA1", 1)
+  expect cursor.next(index) == 1 and cursor.next(index) is none and cursor.previous(index) is none
+  cursor.seek("QA1")
+  expect cursor.previous(index) == 1
+}
+
 test "a seek outside the range starts from its edge" {
   index = index_of(["A", "B1", "B2", "C"])
   var cursor = Cursor.new(Range.prefix("B"))

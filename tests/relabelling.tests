@@ -66,6 +66,29 @@ test "a cursor meets a new mark that's ahead of it, and not one that's behind" {
   expect walk(edit cursor, index) == [4, 5, 6, 3, 7]
 }
 
+// This is README.md's example.
+fn add_suffix(edit index: Index, range: Range, suffix: [u8]) {
+  var cursor = Cursor.new(range), marks = List<List<u8>>()
+  while cursor.previous(index) is not none { marks.push(cursor.mark) }
+  for mark in marks { index.relabel(mark, concat([mark, suffix])) }
+}
+
+test "a whole shelf is relabelled, each book once" {
+  var index = Index.new()
+  for i, mark in ["QA1", "QA2", "QB1"] { index.put(mark, u32(i + 1)) }
+  add_suffix(edit index, Range.prefix("QA"), " x")
+  for i, mark in ["QA1 x", "QA2 x", "QB1"] { expect index.get(mark) == u32(i + 1) }
+  expect index.size() == 3
+}
+
+test "that's so even if one book's new mark is another's old one" {
+  var index = Index.new()
+  for i, mark in ["QA1", "QA1 x", "QA1 x x"] { index.put(mark, u32(i + 1)) }
+  add_suffix(edit index, Range.prefix("QA"), " x")
+  for i, mark in ["QA1 x", "QA1 x x", "QA1 x x x"] { expect index.get(mark) == u32(i + 1) }
+  expect index.size() == 3
+}
+
 test "relabelling a book leaves a copy of the index alone" {
   var index = eight_books(each(false, true))
   other = copy index
