@@ -1,7 +1,7 @@
 # Notes
 
 ## Open questions about the spec
-None.
+- **May a range withdrawal leave slightly different bytes in use, to be faster beside a deep chain of prefixes?** It goes down to the book on each side of its gap, to tidy there. That reads no paths, but takes a step for each node, so it's slower if thousands of marks branch off that book's. Stopping short would now and then change `memory()`, and so which marks a full index refuses. The ticket keeps every answer as it is, so it goes all the way.
 
 ## Rules that must always hold
 1. A lookup gives the location that the book was last put at, and nothing for a book that isn't there, even when one mark is a prefix of another.
@@ -17,10 +17,13 @@ None.
 11. Relabelling a book never changes another book's mark or location. It changes nothing at all if no book has the old mark, or the two marks are the same.
 12. A relabelling is refused for lack of room exactly when a withdrawal and then an arrival would be, even if the new mark is shorter. The book then keeps its old mark.
 13. A withdrawal is never refused, even if it takes the index past `max_bytes`. A full index may refuse the same book when it comes back.
+14. Scans, jumps and range withdrawals cover exactly the books in their range, however long the marks at its edges are.
+15. A call doesn't pay for the length of a mark that it neither returns nor changes, unless it splits or joins that mark's path, or compacts the index. A relabelling costs about as much as the calls that it replaces, however full the index is.
 
 ## Other rules that a user would notice
 - The empty string is a mark like any other.
 - A mark can be of any size, and a path is stored in one piece. So an arrival or a withdrawal that splits or joins a path copies all of it, even if its own mark is short: about 0.3 ms beside a mark of a megabyte.
+- A cursor's own mark and its range's edges count as a step's arguments. So each step from a very long mark reads it, even one that finds nothing.
 - A cursor sees a book that arrives ahead of its last mark, and not one that arrives behind. A relabelled book has left and arrived, so a cursor can meet it under both marks.
 - No book has a negative number, so a jump to one returns none.
 - A cursor that turns around doesn't return its last book again. That's so even after it has run off the end, since it stays at its last mark. Seeking to that mark first includes the book.

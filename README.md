@@ -112,7 +112,7 @@ These are shares of the books that are there now. One that arrives later may fal
 ## How it works
 Inner nodes hold up to 4, 16, 48 or 256 branches, and each stores just its own stretch of the marks, so a shared prefix is kept once. A leaf packs up to 64 neighboring marks, each as what it adds to the one before, and a branch to a leaf can cover several bytes. A lookup finds its mark in the leaf by a byte of its hash, and then compares it in full. tree/node.stet and tree/leaf.stet have the layouts.
 
-Each node keeps the total of the books at or below it, so a count, a position or a jump only adds up the branches beside a descent or two. Withdrawing a range frees the branches inside it whole, and edits just the nodes and leaves at its two edges.
+Each node keeps the total of the books at or below it, so a count, a position or a jump only adds up the branches beside a descent or two. Withdrawing a range frees the branches inside it whole, and edits just the nodes and leaves at its two edges. A step or a jump compares each path with the range's edge before it copies it, and stops if the path leads outside.
 
 A relabelling is a withdrawal and then an arrival, and a cursor sees it as those. It checks first that the arrival won't be refused. Near `max_bytes`, that means working out what the withdrawal would free, from the sizes of the blocks that it would touch (tree/forecast.stet).
 
@@ -135,7 +135,9 @@ The bytes include the mark itself, its location and what's free. After the stock
 
 A withdrawal that leaves over half of the bytes free also compacts the rest, whether its books leave as a range or one by one. If hundreds of megabytes remain, that's most of the time: with marks of 150 bytes or more, such a range of a million was only about three times as fast.
 
-A relabelling takes as long as the two lookups, the withdrawal and the arrival that it replaces: 0.6 to 1.0 s for a million of five million numbered marks. In an index within a sixteenth of `max_bytes`, that million took 1.2 to 1.5 times as long.
+A relabelling takes as long as the two lookups, the withdrawal and the arrival that it replaces: 0.6 to 1.0 s for a million of five million numbered marks. Within a sixteenth of `max_bytes` it takes 1.1 to 1.4 times as long as they do, even in a full index or beside a mark of a megabyte.
+
+A scan, a jump or a range withdrawal takes no longer for a very long mark beside its range. Splitting or joining a long path does copy it.
 
 ## What's proved and what's tested
 Reading an index is proved right if its tree is in good order, and a new, empty one is proved to be. That loading and changes keep it so, with the right books, is only tested.
@@ -177,6 +179,8 @@ Two gaps apply to all the rules below. The proofs are about calls that return, s
 **Only tested:**
 - That `put`, `remove`, `relabel`, `remove_range`, `compact` and a loader put those pieces together rightly, so that the tree stays sound and counted, and has just the `size` books that it should. Lookups, scans, counts, positions, jumps, range withdrawals, loading and cursors that outlive changes are compared with a plain sorted list, over generated changes, and at five million marks by test/five_million.sh, which also checks that a range of a million leaves five times as fast. tree/tree.tests checks soundness and the totals after each change of a generated run, and now and then tries the proofs' own definitions of both.
 - That a relabelled book is under its new mark alone, and that no other book's mark or location changes. Relabellings are among those generated changes, and test/relabelled.stet makes a million.
-- That a relabelling is refused as `Full` just when its arrival would be. In nearly full indexes, it's compared with a `remove` and a `put` on a copy.
+- That a relabelling is refused as `Full` just when its arrival would be. In nearly full indexes, it's compared with a `remove` and a `put` on a copy, and tree/tree.tests compares the bytes that it expects to free with a real withdrawal.
+- That a long mark or a near limit doesn't slow a call. test/long_mark.stet and test/near_limit.stet time them, and tests/long_marks.tests leaves scans and jumps too little memory to copy a mark from outside their range.
+- The figures under "The byte limit", by tests/limit.tests and test/reloaded.stet. The peak on Linux, and reloads at other limits and of other marks, were measured by hand.
 - That nodes grow, shrink, merge and are reused, that leaves are cut and joined, and that no block is leaked.
 - That memory follows the books. With seven kinds of marks, an index that was filled a book at a time takes at most 10% more bytes than a fresh load of its books, plus 128. One that was thinned evenly, at random, by ranges or of its long marks takes at most 30% more, or 70% if its marks are chains of prefixes. Those aren't limits for every way of thinning: a chain of prefixes can be left at four times a fresh load, with a node of 48 bytes for each mark.
