@@ -135,7 +135,7 @@ The bytes include the mark itself, its location and what's free. After the stock
 
 A withdrawal that leaves over half of the bytes free also compacts the rest, whether its books leave as a range or one by one. If hundreds of megabytes remain, that's most of the time: with marks of 150 bytes or more, such a range of a million was only about three times as fast.
 
-A relabelling takes as long as the two lookups, the withdrawal and the arrival that it replaces: 0.6 to 1.0 s for a million of five million numbered marks. Within a sixteenth of `max_bytes` it takes 1.1 to 1.4 times as long as they do, even in a full index or beside a mark of a megabyte.
+A relabelling takes as long as the two lookups, the withdrawal and the arrival that it replaces: 0.6 to 1.0 s for a million of five million numbered marks. Within a sixteenth of `max_bytes` it takes 1.1 to 1.6 times as long as they do, even in a full index or beside a mark of a megabyte.
 
 A scan, a jump or a range withdrawal takes no longer for a very long mark beside its range. Splitting or joining a long path does copy it.
 

@@ -3,7 +3,7 @@ import random
 import shelfmark { Cursor, Full, Index, Loader, Taken, most_bytes }
 import ./support/checks { check, compare }
 
-const turn_count = 100
+const turn_count = 1000
 
 fn relabel_by_hand(edit index: Index, old_mark: [u8], new_mark: [u8]) -> u32? fails Taken | Full {
   location = try index.get(old_mark)
@@ -102,15 +102,15 @@ fn there_and_back(scheme: Scheme, percent_spare: Int) {
   compare(
     "{scheme}, {percent_spare}% spare",
     2,
-    20,
-    _ => {
-      for (mark, changed) in pairs {
+    turn_count,
+    turn => {
+      for (mark, changed) in pairs[turn * 20 % pairs.size..].first_items(20) {
         _ = index.relabel(mark, changed) catch Full(_) { none }
         _ = index.relabel(changed, mark) catch Full(_) { none }
       }
     },
-    _ => {
-      for (mark, changed) in pairs {
+    turn => {
+      for (mark, changed) in pairs[turn * 20 % pairs.size..].first_items(20) {
         _ = relabel_by_hand(edit twin, mark, changed)
         _ = relabel_by_hand(edit twin, changed, mark)
       }

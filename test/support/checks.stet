@@ -7,9 +7,9 @@ pub fn check(question: Str, is_right: Bool) {
   if not is_right { fail WrongAnswer { question } }
 }
 
-// Fails if `tried` takes over `factor` times as long as `usual`. Other scripts run at the same
-// time, so the two take turns, and only the best turn of each counts. Each is given the turn's
-// number.
+// Fails if `tried` takes over `factor` times as long as `usual`. Each is given the turn's number.
+// Other scripts run at the same time, so the two take turns, and it's the median ratio that counts.
+// Keep a turn well under a millisecond, so that the scheduler seldom interrupts one.
 pub fn compare<E>(
   work: Str,
   factor: Int,
@@ -17,16 +17,16 @@ pub fn compare<E>(
   tried: fn(Size) fails E,
   usual: fn(Size) fails E,
 ) {
-  var best_tried = forever, best_usual = forever
+  var ratios = List<F64>()
   for turn in 0..turn_count {
     start = Clock.monotonic()
     tried(turn)
     middle = Clock.monotonic()
     usual(turn)
-    best_usual = min(best_usual, Clock.monotonic() - middle)
-    best_tried = min(best_tried, middle - start)
+    ratios.push((middle - start).float_seconds() / (Clock.monotonic() - middle).float_seconds())
   }
 
-  Console.print("{work}: {best_tried.micros()} µs against {best_usual.micros()} µs")
-  if best_tried > best_usual * factor { fail TooSlow { work } }
+  ratio = ratios.sorted_by(each => each)[turn_count / 2]
+  Console.print("{work}: {ratio.to_fixed(2)} times as long")
+  if ratio > F64(factor) { fail TooSlow { work } }
 }
