@@ -137,7 +137,7 @@ A withdrawal that leaves over half of the bytes free also compacts the rest, whe
 
 A relabelling takes as long as the two lookups, the withdrawal and the arrival that it replaces: 0.6 to 1.0 s for a million of five million numbered marks. Within a sixteenth of `max_bytes` it takes 1.1 to 1.6 times as long as they do, even in a full index or beside a mark of a megabyte.
 
-A scan, a jump or a range withdrawal takes no longer for a very long mark beside its range. Splitting or joining a long path does copy it.
+A scan, a jump or a range withdrawal takes no longer for a very long mark beside its range. Splitting or joining a long path does copy it. A range withdrawal may be slower beside a deep chain of prefixes, since it goes all the way down to the book on each side of its gap to free what it can there.
 
 ## What's proved and what's tested
 Reading an index is proved right if its tree is in good order, and a new, empty one is proved to be. That loading and changes keep it so, with the right books, is only tested.

@@ -95,7 +95,7 @@ fn main() {
   (long, short) = (shelved(forked(1 << 20)), shelved(forked(300)))
   compare_each(Work.all, "a long path that forks", edit long, edit short)
 
-  // A withdrawal does take a step for each node on the way to the books beside it (NOTES.md).
+  // A withdrawal does take a step for each node on the way to the books beside it (README.md).
   (long, short) = (shelved(chain(4000)), shelved(chain(300)))
   compare_each([:scan, :backward_scan, :jump], "a chain of nodes", edit long, edit short)
 }
