@@ -184,3 +184,8 @@ Two gaps apply to all the rules below. The proofs are about calls that return, s
 - The figures under "The byte limit", by tests/limit.tests and test/reloaded.stet. The peak on Linux, and reloads at other limits and of other marks, were measured by hand.
 - That nodes grow, shrink, merge and are reused, that leaves are cut and joined, and that no block is leaked.
 - That memory follows the books. With seven kinds of marks, an index that was filled a book at a time takes at most 10% more bytes than a fresh load of its books, plus 128. One that was thinned evenly, at random, by ranges or of its long marks takes at most 30% more, or 70% if its marks are chains of prefixes. Those aren't limits for every way of thinning: a chain of prefixes can be left at four times a fresh load, with a node of 48 bytes for each mark.
+
+## Where the tests are
+- **tests/** tests the public calls, with one file for each subject. `stet test` runs these. The plain sorted list and the other shared helpers are in tests/support/.
+- **test/** has scripts, for what only a built program shows, such as speed and millions of marks. `stet test --scripts` runs these too.
+- A module's insides are tested beside it, as tree/leaf.stet is by tree/leaf.tests.

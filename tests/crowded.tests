@@ -3,9 +3,9 @@
 
 import random
 import shelfmark { Cursor, Loader, Range }
-import ./marks { similar_marks }
-import ./model { Pair }
-import ./plain { Book, Shelf }
+import ./support/marks { similar_marks }
+import ./support/pair { Pair }
+import ./support/plain { Book, Shelf }
 
 // Takes a few steps one way, and then some back, which may run off either end.
 fn expect_scan(pair: Pair, take cursor: Cursor, books: [Book], first: Int, step: Int) {

@@ -2,10 +2,10 @@
 
 import random
 import shelfmark { Cursor, Index, Range }
-import ./marks { Mark }
-import ./model { Change, Changes, Pair }
-import ./plain { Book }
-import ./spans { Span }
+import ./support/marks { Mark }
+import ./support/pair { Change, Changes, Pair }
+import ./support/plain { Book }
+import ./support/spans { Span }
 
 fn step(edit cursor: Cursor, index: Index, forward: Bool) -> Book? {
   location = try (if forward { cursor.next(index) } else { cursor.previous(index) })

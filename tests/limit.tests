@@ -3,7 +3,7 @@
 import random
 import shelfmark { Full, Index, Range }
 import tasks
-import ./marks { similar_marks }
+import ./support/marks { similar_marks }
 
 const few_nodes = 8 << 10
 

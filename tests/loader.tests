@@ -1,6 +1,6 @@
 import shelfmark { Cursor, Index, Loader, OutOfOrder }
-import ./marks { Mark, near }
-import ./model { Changes, Pair }
+import ./support/marks { Mark, near }
+import ./support/pair { Changes, Pair }
 
 test "a loaded index agrees with a sorted list" (before: Changes, after: Changes, probe: Mark) {
   shelf = Pair.after(before).shelf

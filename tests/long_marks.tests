@@ -3,7 +3,7 @@
 import random
 import shelfmark { Cursor, Index, Range }
 import tasks
-import ./plain { Shelf }
+import ./support/plain { Shelf }
 
 fn scan(index: Index, range: Range, forward: Bool = true) -> List<u32> {
   var cursor = Cursor.new(range), locations = List<u32>()

@@ -2,9 +2,9 @@
 
 import random
 import shelfmark { Cursor, Full, Index, Range }
-import ./marks { similar_marks }
-import ./model { Pair }
-import ./plain { Book }
+import ./support/marks { similar_marks }
+import ./support/pair { Pair }
+import ./support/plain { Book }
 
 fn all_books(index: Index) -> List<Book> {
   var cursor = Cursor.new(), books = List<Book>()

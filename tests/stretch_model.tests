@@ -1,9 +1,9 @@
 // Counts, numbers and withdraws stretches of shelf, beside a plain sorted list.
 
 import shelfmark { Cursor, Index, Range }
-import ./marks { Mark, near }
-import ./model { Changes, Pair }
-import ./spans { Span }
+import ./support/marks { Mark, near }
+import ./support/pair { Changes, Pair }
+import ./support/spans { Span }
 
 test "counts and positions agree with a sorted list" (changes: Changes, span: Span, probe: Mark) {
   pair = Pair.after(changes)

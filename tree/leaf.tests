@@ -1,4 +1,4 @@
-import /tests/marks { Mark, near }
+import /tests/support/marks { Mark, near }
 import ./words { hash_of }
 
 // Each mark here starts with this, which the nodes above a leaf would hold.

@@ -1,5 +1,5 @@
 import random
-import /tests/marks { Mark, Run, similar_marks }
+import /tests/support/marks { Mark, Run, similar_marks }
 import ./builder { Builder }
 import ./node { Kind }
 

@@ -1,4 +1,4 @@
-import /tests/marks { Mark, Run, near }
+import /tests/support/marks { Mark, Run, near }
 
 // The mark that was just found, if any, and all those beyond it.
 fn Walker.rest(edit self, tree: Tree, first: u32?, direction: Direction) -> List<List<u8>> {

@@ -1,7 +1,7 @@
 // Runs the index beside a plain sorted list.
 
 import shelfmark { Index, Range, Taken }
-import ./marks { Mark, Run, near }
+import ./marks { Mark, Run }
 import ./plain { Book, Shelf }
 import ./spans { Span }
 
@@ -83,10 +83,4 @@ pub fn Pair.after(changes: [Change]) -> Pair {
   var pair = Pair {}
   for change in changes { pair.apply(change) }
   pair
-}
-
-test "lookups agree with a sorted list" (changes: Changes, probe: Mark) {
-  pair = Pair.after(changes)
-  for book in pair.shelf.books { expect pair.index.get(book.mark) == book.location }
-  for mark in near(probe.bytes()) { expect pair.index.get(mark) == pair.shelf.get(mark) }
 }

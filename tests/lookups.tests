@@ -1,3 +1,9 @@
+// Putting, finding and withdrawing single books.
+
+import shelfmark { Index }
+import ./support/marks { Mark, near }
+import ./support/pair { Changes, Pair }
+
 test "a book is found where it was last put" {
   var index = Index.new()
   expect index.get("QA76 K53") is none
@@ -30,4 +36,10 @@ test "withdrawing a book leaves the marks that extend it, and those that it exte
   for n, mark in marks {
     expect index.get(mark) == if n == gone { none } else { some(u32(n)) }
   }
+}
+
+test "lookups agree with a sorted list" (changes: Changes, probe: Mark) {
+  pair = Pair.after(changes)
+  for book in pair.shelf.books { expect pair.index.get(book.mark) == book.location }
+  for mark in near(probe.bytes()) { expect pair.index.get(mark) == pair.shelf.get(mark) }
 }
