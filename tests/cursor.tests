@@ -1,10 +1,6 @@
-import shelfmark { Cursor, Index, Loader, Range }
-
-fn index_of(marks: [Str]) -> Index {
-  var index = Index.new()
-  for i, mark in marks { index.put(mark, u32(i)) }
-  index
-}
+import shelfmark { Cursor, Index, Range }
+import ./support/indexes { index_of }
+import ./support/scans { scan, scan_on }
 
 fn next_mark(edit cursor: Cursor, index: Index) -> Text {
   if cursor.next(index) is none { "none" } else { cursor.mark.utf8_lossy() }
@@ -14,19 +10,13 @@ fn previous_mark(edit cursor: Cursor, index: Index) -> Text {
   if cursor.previous(index) is none { "none" } else { cursor.mark.utf8_lossy() }
 }
 
-fn rest(take cursor: Cursor, index: Index) -> List<Text> {
-  var marks = List<Text>()
-  while cursor.next(index) is not none { marks.push(cursor.mark.utf8_lossy()) }
-  marks
-}
-
 test "a cursor walks a range or a prefix" {
   index = index_of(["QB1", "QA76", "Q", "QA", "QA76 K53", "QA9", ""])
-  expect rest(Cursor.new(), index) == ["", "Q", "QA", "QA76", "QA76 K53", "QA9", "QB1"]
-  expect rest(Cursor.new(Range.prefix("QA7")), index) == ["QA76", "QA76 K53"]
-  expect rest(Cursor.new(Range.between("QA", "QA76")), index) == ["QA", "QA76"]
-  expect rest(Cursor.new(Range.between("QB", "QA")), index) == []
-  expect rest(Cursor.new(), Index.new()) == []
+  expect scan(index).marks() == ["", "Q", "QA", "QA76", "QA76 K53", "QA9", "QB1"]
+  expect scan(index, Range.prefix("QA7")).marks() == ["QA76", "QA76 K53"]
+  expect scan(index, Range.between("QA", "QA76")).marks() == ["QA", "QA76"]
+  expect scan(index, Range.between("QB", "QA")).marks() == []
+  expect scan(Index.new()).marks() == []
 }
 
 test "a cursor turns around without repeating its last book" {
@@ -40,8 +30,8 @@ test "a cursor turns around without repeating its last book" {
 }
 
 test "a cursor that has run off the end only returns its last book again after a seek" {
-  var index = Index.new(), cursor = Cursor.new(Range.prefix("QA"))
-  index.put("QA1", 1)
+  index = index_of(["QA1"])
+  var cursor = Cursor.new(Range.prefix("QA"))
   expect cursor.next(index) == 1 and cursor.next(index) is none and cursor.previous(index) is none
   cursor.seek("QA1")
   expect cursor.previous(index) == 1
@@ -68,7 +58,7 @@ test "a cursor resumes from its last mark, even if that book has gone" {
   index.remove("C")
   index.put("AA", 7)
   index.put("BB", 8)
-  expect rest(cursor, index) == ["BB", "D"]
+  expect scan_on(cursor, index).marks() == ["BB", "D"]
 }
 
 test "a cursor sees a move, and a book that arrives after it ran out" {
@@ -78,13 +68,13 @@ test "a cursor sees a move, and a book that arrives after it ran out" {
   expect cursor.next(index) == 99
   expect cursor.next(index) is none
   index.put("C", 1)
-  expect rest(cursor, index) == ["C"]
+  expect scan_on(cursor, index).marks() == ["C"]
 }
 
 test "a cursor resumes in another index that has had as many changes" {
   var cursor = Cursor.new()
   expect next_mark(edit cursor, index_of(["A", "B", "C"])) == "A"
-  expect rest(cursor, index_of(["AA long mark", "AB", "0"])) == ["AA long mark", "AB"]
+  expect scan_on(cursor, index_of(["AA long mark", "AB", "0"])).marks() == ["AA long mark", "AB"]
 }
 
 // These marks all have one hash, since their first word cancels a salt and so hides the second.
@@ -104,12 +94,11 @@ test "a cursor resumes in a copy whose marks have the same hashes" {
 }
 
 test "a cursor resumes in a loaded index whose marks have the same hashes" {
-  var first = Loader.new(), second = Loader.new(), cursor = Cursor.new()
-  for letter in ["a", "c", "e"] { first.add(colliding(letter), 1) }
-  for letter in ["c", "e", "f"] { second.add(colliding(letter), 1) }
-  (index, other) = (first.finish(), second.finish())
+  index = index_of([colliding("a"), colliding("c"), colliding("e")], is_loaded: true)
+  other = index_of([colliding("c"), colliding("e"), colliding("f")], is_loaded: true)
+  var cursor = Cursor.new()
   for _ in 0..2 { _ = cursor.next(index) }
-  expect cursor.next(other) == 1 and cursor.mark == colliding("e")
+  expect cursor.next(other) == 2 and cursor.mark == colliding("e")
 }
 
 // Puts each of these marks if it's absent, and otherwise removes it.
@@ -125,7 +114,8 @@ fn toggled(take index: Index, marks: [Str]) -> Index {
 fn expect_resumes(index: Index, other: Index) {
   var cursor = Cursor.new()
   for _ in 0..2 { _ = cursor.next(index) }
-  expect rest(cursor, other) == rest(Cursor.new(), other).filter(mark => mark.bytes > cursor.mark)
+  expect scan_on(cursor, other).marks()
+    == scan(other).marks().filter(mark => mark.bytes > cursor.mark)
 }
 
 test "a cursor resumes in any copy that has had two other changes" {
@@ -142,7 +132,7 @@ test "a cursor resumes in a copy that has lost another range" {
   var copies = List<Index>()
   for first in 0..4 {
     for last in first..first + 3 {
-      var index = index_of(marks)
+      var index = index_of(marks.map(mark => mark.bytes))
       index.remove_range(Range.between(marks[first], marks[last]))
       copies.push(index)
     }
@@ -155,10 +145,8 @@ test "a cursor resumes in a copy that has lost another range" {
 
 test "a cursor resumes in a loaded index that only differs in its nodes" {
   // These marks are too long for leaves.
-  var first = Loader.new(), second = Loader.new()
-  for letter in ["A", "C", "E"] { first.add(letter.repeat(300), 1) }
-  for letter in ["C", "E", "F"] { second.add(letter.repeat(300), 1) }
-  expect_resumes(first.finish(), second.finish())
+  (a, c, e, f) = ("A".repeat(300), "C".repeat(300), "E".repeat(300), "F".repeat(300))
+  expect_resumes(index_of([a, c, e], is_loaded: true), index_of([c, e, f], is_loaded: true))
 }
 
 test "a cursor resumes in an index whose changes have the same 64-bit SipHash" {

@@ -5,22 +5,15 @@ import shelfmark { Cursor, Index, Range }
 import ./support/marks { Mark }
 import ./support/pair { Change, Changes, Pair }
 import ./support/plain { Book }
+import ./support/scans { scan, step }
 import ./support/spans { Span }
-
-fn step(edit cursor: Cursor, index: Index, forward: Bool) -> Book? {
-  location = try (if forward { cursor.next(index) } else { cursor.previous(index) })
-  Book { mark: cursor.mark, location }
-}
 
 test "scans agree with a sorted list" (changes: Changes, span: Span) {
   pair = Pair.after(changes)
   for scanned in [span, :all] {
     expected = scanned.select(pair.shelf.books)
-    for forward in [true, false] {
-      var cursor = Cursor.new(scanned.range()), books = List<Book>()
-      while step(edit cursor, pair.index, forward) is some(book) { books.push(book) }
-      expect books == if forward { expected } else { expected.reversed() }
-    }
+    expect scan(pair.index, scanned.range()).books == expected
+    expect scan(pair.index, scanned.range(), forward: false).books == expected.reversed()
   }
 }
 

@@ -1,7 +1,8 @@
 // Compares the memory of an index that changed a book at a time with a fresh load of its books.
 
 import random
-import shelfmark { Cursor, Index, Loader, Range }
+import shelfmark { Index, Range }
+import ./support/indexes { reloaded }
 
 // The last has a long mark beside each short one, so that one withdrawal can nearly empty a leaf.
 type Scheme = shelved | counted | binary | scattered | prefixes | long | mixed
@@ -38,12 +39,6 @@ fn marks_in(order: Order, scheme: Scheme, seed: u64) -> List<List<u8>> {
   }
 
   marks
-}
-
-fn reloaded(index: Index) -> Index {
-  var loader = Loader.new(), cursor = Cursor.new()
-  while cursor.next(index) is some(location) { loader.add(cursor.mark, location) }
-  loader.finish()
 }
 
 // Where leaves are cut depends on the order of the changes, so the two needn't be the same size.

@@ -1,6 +1,8 @@
-import shelfmark { Cursor, Index, Loader, OutOfOrder }
+import shelfmark { Cursor, Loader, OutOfOrder }
+import ./support/indexes { index_of }
 import ./support/marks { Mark, near }
 import ./support/pair { Changes, Pair }
+import ./support/scans { scan }
 
 test "a loaded index agrees with a sorted list" (before: Changes, after: Changes, probe: Mark) {
   shelf = Pair.after(before).shelf
@@ -12,12 +14,7 @@ test "a loaded index agrees with a sorted list" (before: Changes, after: Changes
   for mark in near(probe.bytes()) { expect pair.index.get(mark) == shelf.get(mark) }
 
   for change in after { pair.apply(change) }
-  var cursor = Cursor.new()
-  for book in pair.shelf.books {
-    expect cursor.next(pair.index) == book.location and cursor.mark == book.mark
-  }
-
-  expect cursor.next(pair.index) is none
+  expect scan(pair.index).books == pair.shelf.books
 }
 
 test "a mark that's out of order is refused, and loading carries on" {
@@ -41,16 +38,10 @@ expect "{OutOfOrder { position: 2, is_repeat: true }}"
 expect "{OutOfOrder { position: 2, is_repeat: false }}"
   == "the mark at position 2 sorts before the previous one"
 
-fn loaded(marks: [Str]) -> Index {
-  var loader = Loader.new()
-  for i, mark in marks { loader.add(mark, u32(i)) }
-  loader.finish()
-}
-
 test "a cursor outlives a reload" {
-  var index = loaded(["A", "B", "C"]), cursor = Cursor.new()
-  expect cursor.next(index) == 0
-  index = loaded(["0 arrived behind", "A", "AB"])
-  expect cursor.next(index) == 2 and cursor.mark == "AB".bytes
+  var index = index_of(["A", "B", "C"], is_loaded: true), cursor = Cursor.new()
+  expect cursor.next(index) == 1
+  index = index_of(["0 arrived behind", "A", "AB"], is_loaded: true)
+  expect cursor.next(index) == 3 and cursor.mark == "AB".bytes
   expect cursor.next(index) is none
 }

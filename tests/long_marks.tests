@@ -3,16 +3,9 @@
 import random
 import shelfmark { Cursor, Index, Range }
 import tasks
+import ./support/indexes { index_of }
 import ./support/plain { Shelf }
-
-fn scan(index: Index, range: Range, forward: Bool = true) -> List<u32> {
-  var cursor = Cursor.new(range), locations = List<u32>()
-  while (if forward { cursor.next(index) } else { cursor.previous(index) }) is some(location) {
-    locations.push(location)
-  }
-
-  locations
-}
+import ./support/scans { scan }
 
 fn jump(index: Index, range: Range, number: Int) -> u32? {
   var cursor = Cursor.new(range)
@@ -21,16 +14,16 @@ fn jump(index: Index, range: Range, number: Int) -> u32? {
 
 test "a range's edge can be as near to a long mark as it likes" {
   (long, nearly) = ("M".repeat(1 << 20), "M".repeat((1 << 20) - 1))
-  var index = Index.new(), cursor = Cursor.new(Range.prefix("M"))
-  for i, mark in ["A1", "A2", long[..], "Z"] { index.put(mark, u32(i + 1)) }
+  index = index_of(["A1", "A2", long, "Z"])
+  var cursor = Cursor.new(Range.prefix("M"))
   expect cursor.next(index) == 3 and cursor.mark == long.bytes and cursor.next(index) is none
 
   for range in [Range.between("A2", long), Range.half_open("A2", nearly + "N")] {
-    expect scan(index, range) == [2, 3] and jump(index, range, 1) == 3
+    expect scan(index, range).locations() == [2, 3] and jump(index, range, 1) == 3
   }
 
   for range in [Range.half_open("A2", long), Range.between("A2", nearly)] {
-    expect scan(index, range) == [2] and jump(index, range, 1) is none
+    expect scan(index, range).locations() == [2] and jump(index, range, 1) is none
   }
 }
 
@@ -67,9 +60,9 @@ test "calls cover just their range, and copy no long mark from outside it" (seed
     books = shelf.books.filter(book => first <= book.mark and book.mark < end)
     locations = books.map(book => book.location)
     limits = limits_for(books.map(book => book.mark) + [first, end, sought])
-    expect tasks.isolated(limits: limits, () => scan(index, range)) == locations
-    expect tasks.isolated(limits: limits, () => scan(index, range, forward: false))
-      == locations.reversed()
+    expect tasks.isolated(limits: limits, () => scan(index, range)).books == books
+    expect tasks.isolated(limits: limits, () => scan(index, range, forward: false)).books
+      == books.reversed()
     for number in 0..=shelf.books.size {
       expect tasks.isolated(limits: limits, () => jump(index, range, number))
         == locations.get(number)
@@ -89,7 +82,7 @@ test "calls cover just their range, and copy no long mark from outside it" (seed
 
     var rest = copy index
     expect rest.remove_range(range) == books.size
-    expect scan(rest, Range.all())
+    expect scan(rest).locations()
       == shelf.books.map(book => book.location).filter(location => not locations.has(location))
   }
 }

@@ -1,23 +1,12 @@
 // Worked examples of relabelling a book.
 
 import shelfmark { Cursor, Full, Index, Range, Taken }
-import ./stretches { eight_books }
-
-fn walk(edit cursor: Cursor, index: Index) -> List<u32> {
-  var locations = List<u32>()
-  while cursor.next(index) is some(location) { locations.push(location) }
-  locations
-}
-
-fn scan(index: Index, range: Range = Range.all()) -> List<u32> {
-  var cursor = Cursor.new(range)
-  walk(edit cursor, index)
-}
+import ./support/indexes { eight_books, eight_marks, index_of }
+import ./support/scans { scan, scan_on }
 
 fn expect_eight_books(index: Index) {
-  marks = ["", "QA", "QA76", "QA76 K53", "QA76 K53 c2", "QA9", "QB44", "R"]
-  for i, mark in marks { expect index.get(mark) == u32(i + 1) }
-  expect index.size() == 8 and scan(index) == [1, 2, 3, 4, 5, 6, 7, 8]
+  for i, mark in eight_marks { expect index.get(mark) == u32(i + 1) }
+  expect index.size() == 8 and scan(index).locations() == [1, 2, 3, 4, 5, 6, 7, 8]
 }
 
 test "a relabelled book is found, counted and scanned under its new mark" {
@@ -25,21 +14,21 @@ test "a relabelled book is found, counted and scanned under its new mark" {
   expect index.relabel("QA9", "QC1") == 6
   expect index.get("QA9") is none and index.get("QC1") == 6 and index.size() == 8
   expect index.count(Range.prefix("QA")) == 4 and index.position("QC1") == 6
-  expect scan(index) == [1, 2, 3, 4, 5, 7, 6, 8]
+  expect scan(index).locations() == [1, 2, 3, 4, 5, 7, 6, 8]
 }
 
 test "either mark can be a prefix of the other" {
   var index = eight_books(each(false, true))
   expect index.relabel("QA76", "QA76 K53 c1") == 3
-  expect scan(index, Range.prefix("QA76")) == [4, 3, 5]
+  expect scan(index, Range.prefix("QA76")).locations() == [4, 3, 5]
   expect index.relabel("QA76 K53 c2", "QA76") == 5
-  expect scan(index, Range.prefix("QA76")) == [5, 4, 3]
+  expect scan(index, Range.prefix("QA76")).locations() == [5, 4, 3]
 }
 
 test "either mark can be empty" {
   var index = eight_books(each(false, true)), cursor = Cursor.new()
   expect index.relabel("", "S") == 1 and index.relabel("R", "") == 8
-  expect scan(index) == [8, 2, 3, 4, 5, 6, 7, 1]
+  expect scan(index).locations() == [8, 2, 3, 4, 5, 6, 7, 1]
   expect cursor.jump(index, 7) == 1 and cursor.mark == "S".bytes
 }
 
@@ -63,7 +52,7 @@ test "a cursor meets a new mark that's ahead of it, and not one that's behind" {
   for _ in 0..3 { _ = cursor.next(index) }
   expect cursor.mark == "QA76".bytes
   expect index.relabel("QA76", "QB1") == 3 and index.relabel("R", "A") == 8
-  expect walk(edit cursor, index) == [4, 5, 6, 3, 7]
+  expect scan_on(cursor, index).locations() == [4, 5, 6, 3, 7]
 }
 
 // This is README.md's example.
@@ -74,16 +63,14 @@ fn add_suffix(edit index: Index, range: Range, suffix: [u8]) {
 }
 
 test "a whole shelf is relabelled, each book once" {
-  var index = Index.new()
-  for i, mark in ["QA1", "QA2", "QB1"] { index.put(mark, u32(i + 1)) }
+  var index = index_of(["QA1", "QA2", "QB1"])
   add_suffix(edit index, Range.prefix("QA"), " x")
   for i, mark in ["QA1 x", "QA2 x", "QB1"] { expect index.get(mark) == u32(i + 1) }
   expect index.size() == 3
 }
 
 test "that's so even if one book's new mark is another's old one" {
-  var index = Index.new()
-  for i, mark in ["QA1", "QA1 x", "QA1 x x"] { index.put(mark, u32(i + 1)) }
+  var index = index_of(["QA1", "QA1 x", "QA1 x x"])
   add_suffix(edit index, Range.prefix("QA"), " x")
   for i, mark in ["QA1 x", "QA1 x x", "QA1 x x x"] { expect index.get(mark) == u32(i + 1) }
   expect index.size() == 3
@@ -107,7 +94,7 @@ fn full_index() -> Index {
 test "in a full index, a new mark can take the room of the old one" {
   var index = full_index()
   expect index.relabel("a".repeat(200), "e".repeat(200)) == 1
-  expect scan(index) == [2, 3, 4, 1]
+  expect scan(index).locations() == [2, 3, 4, 1]
 }
 
 test "a book keeps its old mark if there's no room for the new one" {
@@ -115,7 +102,7 @@ test "a book keeps its old mark if there's no room for the new one" {
   (old_mark, new_mark, before) = ("a".repeat(200), "e".repeat(400), index.memory())
   expect index.relabel(old_mark, new_mark) fails Full { max_bytes: 1000 }
   expect index.get(old_mark) == 1 and index.get(new_mark) is none
-  expect scan(index) == [1, 2, 3, 4] and index.memory() == before
+  expect scan(index).locations() == [1, 2, 3, 4] and index.memory() == before
 }
 
 test "room doesn't matter if the book isn't there, or the new mark is the same or taken" {

@@ -4,13 +4,7 @@ import random
 import shelfmark { Cursor, Full, Index, Range }
 import ./support/marks { similar_marks }
 import ./support/pair { Pair }
-import ./support/plain { Book }
-
-fn all_books(index: Index) -> List<Book> {
-  var cursor = Cursor.new(), books = List<Book>()
-  while cursor.next(index) is some(location) { books.push(Book { mark: cursor.mark, location }) }
-  books
-}
+import ./support/scans { scan }
 
 // Half of the marks have books, so any of the four outcomes can come up.
 test "a crowded index agrees with a sorted list as its books are relabelled" (seed: u64) {
@@ -20,7 +14,7 @@ test "a crowded index agrees with a sorted list as its books are relabelled" (se
   for i, mark in marks[..marks.size / 2] { pair.put(mark, u32(i)) }
   for mark in marks { pair.relabel(mark, marks[rng.below(marks.size)]) }
 
-  expect all_books(pair.index) == pair.shelf.books
+  expect scan(pair.index).books == pair.shelf.books
   for number, book in pair.shelf.books {
     expect pair.index.get(book.mark) == book.location and pair.index.position(book.mark) == number
     expect cursor.jump(pair.index, number) == book.location and cursor.mark == book.mark
@@ -41,19 +35,19 @@ test "a relabelling has room just when its arrival would, and harms no book" (se
   }
 
   for new_mark in marks.filter(mark => index.get(mark) is none).first_items(30) {
-    before = all_books(index)
+    before = scan(index).books
     book = rng.choice(before) else return
     var twin = copy index
     twin.remove(book.mark)
     _ = twin.put(new_mark, book.location) catch Full(_) {
       expect index.relabel(book.mark, new_mark) fails Full { .. }
-      expect all_books(index) == before
+      expect scan(index).books == before
       continue
     }
 
     expect index.relabel(book.mark, new_mark) == book.location
-    after = all_books(index)
-    expect after == all_books(twin) and index.memory() == twin.memory()
+    after = scan(index).books
+    expect after == scan(twin).books and index.memory() == twin.memory()
     expect after.filter(other => other.mark != new_mark) == before.filter(other => other != book)
   }
 }

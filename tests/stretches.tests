@@ -1,22 +1,7 @@
 // Worked examples of counting, numbering and withdrawing stretches of shelf.
 
-import shelfmark { Cursor, Index, Loader, Range }
-
-// Each mark's location is one more than its number.
-fn shelved(marks: [List<u8>], is_loaded: Bool) -> Index {
-  var loader = Loader.new(), filled = Index.new()
-  for i, mark in marks {
-    loader.add(mark, u32(i + 1))
-    filled.put(mark, u32(i + 1))
-  }
-
-  if is_loaded { loader.finish() } else { filled }
-}
-
-pub fn eight_books(is_loaded: Bool) -> Index {
-  marks = ["", "QA", "QA76", "QA76 K53", "QA76 K53 c2", "QA9", "QB44", "R"]
-  shelved(marks.map(mark => copy mark.bytes), is_loaded)
-}
+import shelfmark { Cursor, Index, Range }
+import ./support/indexes { eight_books, index_of }
 
 test "any kind of range can be counted" {
   index = eight_books(each(false, true))
@@ -84,7 +69,7 @@ test "withdrawing a range leaves a mark that extends its last, and leaves a copy
 }
 
 test "the highest byte is counted and withdrawn like any other" {
-  var index = shelved([[0xfe], [0xff], [0xff, 0], [0xff, 0xff]], each(false, true))
+  var index = index_of([[0xfe], [0xff], [0xff, 0], [0xff, 0xff]], each(false, true))
   expect index.count(Range.prefix([0xff])) == 3 and index.position([0xff, 0xff, 0xff]) == 4
   expect index.remove_range(Range.between([0xff], [0xff])) == 1
   expect index.remove_range(Range.prefix([0xff])) == 2
