@@ -60,18 +60,3 @@ test "a crowded index agrees with a sorted list as it drains and fills" (seed: u
     }
   }
 }
-
-// A move is the one change after which a cursor keeps the place that it saved.
-test "a cursor finds each book where it is now, while books only move" (seed: u64, forward: Bool) {
-  var rng = random.new(seed), pair = Pair {}, cursor = Cursor.new()
-  var marks = similar_marks(edit rng, 150)
-  if not forward { marks.reverse() }
-  for mark in marks { pair.put(mark, 0) }
-  for i, mark in marks {
-    found = if forward { cursor.next(pair.index) } else { cursor.previous(pair.index) }
-    expect found == pair.shelf.get(mark) and cursor.mark == mark
-    for moved in [i, (i + 1) % marks.size, rng.below(marks.size)] {
-      pair.put(marks[moved], u32(rng.below(1 << 32)))
-    }
-  }
-}

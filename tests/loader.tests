@@ -1,5 +1,6 @@
-import shelfmark { Cursor, Loader, OutOfOrder }
-import ./support/indexes { index_of }
+// Loading sorted marks in bulk.
+
+import shelfmark { Loader, OutOfOrder }
 import ./support/marks { Mark, near }
 import ./support/pair { Changes, Pair }
 import ./support/scans { scan }
@@ -37,11 +38,3 @@ expect "{OutOfOrder { position: 2, is_repeat: true }}"
 
 expect "{OutOfOrder { position: 2, is_repeat: false }}"
   == "the mark at position 2 sorts before the previous one"
-
-test "a cursor outlives a reload" {
-  var index = index_of(["A", "B", "C"], is_loaded: true), cursor = Cursor.new()
-  expect cursor.next(index) == 1
-  index = index_of(["0 arrived behind", "A", "AB"], is_loaded: true)
-  expect cursor.next(index) == 3 and cursor.mark == "AB".bytes
-  expect cursor.next(index) is none
-}

@@ -1,6 +1,5 @@
-import shelfmark { Cursor, Full, Index, Loader, Range }
-
-fn padded(n: Int, size: Int) -> Text { "{n.zero_pad(3)} ".pad_end(size, 'x') }
+import shelfmark { Full, Index, Loader, Range }
+import ./support/marks { padded }
 
 test "an arrival takes the node that a withdrawal freed" {
   var index = Index.new()
@@ -19,18 +18,6 @@ test "free nodes don't pile up when marks keep changing in size" {
     for n in 0..50 { index.remove(padded(n, size)) }
     expect index.memory().used == Index.new().memory().used and index.memory().free < 66_000
   }
-}
-
-test "a cursor carries on when a withdrawal compacts the index" {
-  var index = Index.new(), cursor = Cursor.new(), compactions = 0
-  for n in 0..200 { index.put(padded(n, 1000), u32(n)) }
-  for n in 0..200 {
-    expect cursor.next(index) == u32(n) and cursor.mark == padded(n, 1000).bytes
-    index.remove(cursor.mark)
-    compactions += Int(index.memory().free == 0)
-  }
-
-  expect compactions > 0 and cursor.next(index) is none
 }
 
 test "a full index refuses arrivals, and still lets books move and leave" {

@@ -57,3 +57,6 @@ pub fn similar_marks(edit rng: random.Rng, count: Size) -> List<List<u8>> {
   marks.dedup()
   marks
 }
+
+// A mark of this size, which starts with a number.
+pub fn padded(n: Int, size: Int) -> Text { "{n.zero_pad(3)} ".pad_end(size, 'x') }

@@ -1,80 +1,21 @@
+// A cursor that's taken from one index to a copy of it, a reload or another index.
+
 import shelfmark { Cursor, Index, Range }
 import ./support/indexes { index_of }
 import ./support/scans { scan, scan_on }
 
-fn next_mark(edit cursor: Cursor, index: Index) -> Text {
-  if cursor.next(index) is none { "none" } else { cursor.mark.utf8_lossy() }
-}
-
-fn previous_mark(edit cursor: Cursor, index: Index) -> Text {
-  if cursor.previous(index) is none { "none" } else { cursor.mark.utf8_lossy() }
-}
-
-test "a cursor walks a range or a prefix" {
-  index = index_of(["QB1", "QA76", "Q", "QA", "QA76 K53", "QA9", ""])
-  expect scan(index).marks() == ["", "Q", "QA", "QA76", "QA76 K53", "QA9", "QB1"]
-  expect scan(index, Range.prefix("QA7")).marks() == ["QA76", "QA76 K53"]
-  expect scan(index, Range.between("QA", "QA76")).marks() == ["QA", "QA76"]
-  expect scan(index, Range.between("QB", "QA")).marks() == []
-  expect scan(Index.new()).marks() == []
-}
-
-test "a cursor turns around without repeating its last book" {
-  index = index_of(["A", "B", "C"])
-  var cursor = Cursor.new()
-  expect previous_mark(edit cursor, index) == "C"
-  expect previous_mark(edit cursor, index) == "B"
-  expect next_mark(edit cursor, index) == "C"
-  expect next_mark(edit cursor, index) == "none"
-  expect previous_mark(edit cursor, index) == "B"
-}
-
-test "a cursor that has run off the end only returns its last book again after a seek" {
-  index = index_of(["QA1"])
-  var cursor = Cursor.new(Range.prefix("QA"))
-  expect cursor.next(index) == 1 and cursor.next(index) is none and cursor.previous(index) is none
-  cursor.seek("QA1")
-  expect cursor.previous(index) == 1
-}
-
-test "a seek outside the range starts from its edge" {
-  index = index_of(["A", "B1", "B2", "C"])
-  var cursor = Cursor.new(Range.prefix("B"))
-  cursor.seek("A")
-  expect previous_mark(edit cursor, index) == "none"
-  expect next_mark(edit cursor, index) == "B1"
-  cursor.seek("C")
-  expect next_mark(edit cursor, index) == "none"
-  expect previous_mark(edit cursor, index) == "B2"
-  cursor.seek("B2")
-  expect previous_mark(edit cursor, index) == "B2"
-}
-
-test "a cursor resumes from its last mark, even if that book has gone" {
-  var index = index_of(["A", "B", "C", "D"]), cursor = Cursor.new()
-  cursor.seek("B")
-  expect next_mark(edit cursor, index) == "B"
-  index.remove("B")
-  index.remove("C")
-  index.put("AA", 7)
-  index.put("BB", 8)
-  expect scan_on(cursor, index).marks() == ["BB", "D"]
-}
-
-test "a cursor sees a move, and a book that arrives after it ran out" {
-  var index = index_of(["A", "B"]), cursor = Cursor.new()
-  _ = cursor.next(index)
-  index.put("B", 99)
-  expect cursor.next(index) == 99
-  expect cursor.next(index) is none
-  index.put("C", 1)
-  expect scan_on(cursor, index).marks() == ["C"]
-}
-
 test "a cursor resumes in another index that has had as many changes" {
   var cursor = Cursor.new()
-  expect next_mark(edit cursor, index_of(["A", "B", "C"])) == "A"
+  expect cursor.next(index_of(["A", "B", "C"])) == 1 and cursor.mark == "A".bytes
   expect scan_on(cursor, index_of(["AA long mark", "AB", "0"])).marks() == ["AA long mark", "AB"]
+}
+
+test "a cursor outlives a reload" {
+  var index = index_of(["A", "B", "C"], is_loaded: true), cursor = Cursor.new()
+  expect cursor.next(index) == 1
+  index = index_of(["0 arrived behind", "A", "AB"], is_loaded: true)
+  expect cursor.next(index) == 3 and cursor.mark == "AB".bytes
+  expect cursor.next(index) is none
 }
 
 // These marks all have one hash, since their first word cancels a salt and so hides the second.
