@@ -1,9 +1,141 @@
-// What README.md says about `max_bytes`, and the memory to allow for it.
+// Full indexes and loaders: what they refuse, how far they pass `max_bytes`, and the memory that
+// README.md says to allow for it.
 
 import random
-import shelfmark { Full, Index, Range }
+import shelfmark { Full, Index, Loader, Range, Taken }
 import tasks
-import ./support/marks { similar_marks }
+import ./support/indexes { index_of }
+import ./support/marks { padded, similar_marks }
+import ./support/scans { scan }
+
+test "a full index refuses arrivals, and still lets books move and leave" {
+  var index = Index.new(max_bytes: 1000)
+  for n in 0..4 { index.put(padded(n, 200), 1) }
+  before = index.memory()
+  expect index.put(padded(4, 200), 1) fails Full { max_bytes: 1000 }
+  expect index.size() == 4 and index.get(padded(4, 200)) is none and index.memory() == before
+  expect index.put(padded(3, 200), 2) == 1 and index.remove(padded(0, 200)) == 1
+  expect index.put(padded(4, 200), 1) is none
+}
+
+test "a full index lets a range leave, and arrivals take its room" {
+  var index = Index.new(max_bytes: 1000)
+  for n in 0..4 { index.put(padded(n, 200), 1) }
+  expect index.put(padded(4, 200), 1) fails Full { max_bytes: 1000 }
+  expect index.remove_range(Range.half_open("001", "003")) == 2
+  for n in 4..6 { expect index.put(padded(n, 200), 1) is none }
+}
+
+expect "{Full { max_bytes: 9 }}" == "the index has no room for the mark within max_bytes (9)"
+
+test "a full index can refuse a shorter mark, or a book that has just left" {
+  var index = Index.new(max_bytes: 10_000)
+  for n in 0..769 { index.put("QA{n} K53", u32(n)) }
+  expect index.relabel("QA16 K53", "QA16 K5") fails Full { max_bytes: 10_000 }
+  expect index.remove("QA16 K53") == 16
+  expect index.put("QA16 K53", 16) fails Full { max_bytes: 10_000 }
+}
+
+// It has "aaa…" to "ddd…" at 1 to 4, and no room for a fifth mark of that size.
+fn full_index() -> Index {
+  marks = ["a", "b", "c", "d"].map(letter => letter.repeat(200))
+  var index = index_of(marks.map(mark => mark.bytes), max_bytes: 1000)
+  expect index.put("e".repeat(200), 5) fails Full { max_bytes: 1000 }
+  index
+}
+
+test "in a full index, a new mark can take the room of the old one" {
+  var index = full_index()
+  expect index.relabel("a".repeat(200), "e".repeat(200)) == 1
+  expect scan(index).locations() == [2, 3, 4, 1]
+}
+
+test "a book keeps its old mark if there's no room for the new one" {
+  var index = full_index()
+  (old_mark, new_mark, before) = ("a".repeat(200), "e".repeat(400), index.memory())
+  expect index.relabel(old_mark, new_mark) fails Full { max_bytes: 1000 }
+  expect index.get(old_mark) == 1 and index.get(new_mark) is none
+  expect scan(index).locations() == [1, 2, 3, 4] and index.memory() == before
+}
+
+test "room doesn't matter if the book isn't there, or the new mark is the same or taken" {
+  // The long mark's node takes the index past its limit. With "a2" in its leaf, "a" frees little.
+  var index = Index.new(max_bytes: 1000)
+  index.put("a", 1)
+  index.put("a2", 3)
+  long = "b".repeat(1000 - index.memory().used)
+  index.put(long, 2)
+  expect index.relabel("a", "c") fails Full { max_bytes: 1000 }
+  expect index.relabel("c", long + "c") is none and index.relabel("a", "a") == 1
+  expect index.relabel("a", long) fails Taken { location: 2 }
+}
+
+// The index is filled until it refuses marks, so that only some relabellings have room.
+test "a relabelling has room just when its arrival would, and harms no book" (seed: u64) {
+  var rng = random.new(seed), index = Index.new(max_bytes: rng.between(100, 3000))
+  var marks = similar_marks(edit rng, 200)
+  rng.shuffle(edit marks)
+  for i, mark in marks {
+    _ = index.put(mark, u32(i)) catch Full(_) { none }
+  }
+
+  for new_mark in marks.filter(mark => index.get(mark) is none).first_items(30) {
+    before = scan(index).books
+    book = rng.choice(before) else return
+    var twin = copy index
+    twin.remove(book.mark)
+    _ = twin.put(new_mark, book.location) catch Full(_) {
+      expect index.relabel(book.mark, new_mark) fails Full { .. }
+      expect scan(index).books == before
+      continue
+    }
+
+    expect index.relabel(book.mark, new_mark) == book.location
+    after = scan(index).books
+    expect after == scan(twin).books and index.memory() == twin.memory()
+    expect after.filter(other => other.mark != new_mark) == before.filter(other => other != book)
+  }
+}
+
+test "a loader keeps to its limit, and passes it on" {
+  var loader = Loader.new(max_bytes: 1000)
+  for n in 0..4 { loader.add(padded(n, 200), 1) }
+  expect loader.add(padded(4, 200), 1) fails Full { max_bytes: 1000 }
+  loader.add("004", 2)
+  var index = loader.finish()
+  expect index.size() == 5 and index.get("004") == 2
+  expect index.put(padded(5, 200), 1) fails Full { max_bytes: 1000 }
+}
+
+// A chain of prefixes is the hardest case, since each mark takes a node for just one more byte.
+test "a loader stops near its limit, whatever the marks are like" {
+  (max_bytes, kind) = (each(2000, 20_000), each(0..4))
+  var loader = Loader.new(max_bytes)
+  for n in 0..max_bytes {
+    mark = match kind {
+      0 => n.zero_pad(5)
+      1 => n.zero_pad(5).pad_end(300, 'x')
+      2 => "x".repeat(n)
+      else => "x".repeat(n) + "a"
+    }
+
+    loader.add(mark, 1) catch Full(_) { break }
+  }
+
+  // The mark that's refused can have some 600 bytes.
+  expect max_bytes - 600 <= loader.finish().memory().used <= max_bytes + 100
+}
+
+test "a loader stops near its limit when many large nodes are unfinished" {
+  var loader = Loader.new(max_bytes: 100_000)
+  for n in 0..1000 {
+    // Each level has 49 leaves and then the next level, so its node is of the largest kind.
+    mark = concat(["z".repeat(n / 49), [u8(n % 49)], "x".repeat(111)])
+    loader.add(mark, 1) catch Full(_) { break }
+  }
+
+  expect 99_000 <= loader.finish().memory().used <= 102_000
+}
 
 const few_nodes = 8 << 10
 
@@ -45,14 +177,6 @@ test "an arrival that takes a whole leaf apart needs only a few KiB" {
   before = index.memory().used
   index.put("x".repeat(400), 1)
   expect index.memory().used <= before + 400 + few_nodes
-}
-
-test "a full index can refuse a shorter mark, or a book that has just left" {
-  var index = Index.new(max_bytes: 10_000)
-  for n in 0..769 { index.put("QA{n} K53", u32(n)) }
-  expect index.relabel("QA16 K53", "QA16 K5") fails Full { max_bytes: 10_000 }
-  expect index.remove("QA16 K53") == 16
-  expect index.put("QA16 K53", 16) fails Full { max_bytes: 10_000 }
 }
 
 // A task's limit counts the room that lists keep to grow into, so it's the larger allowance.

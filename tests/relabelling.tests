@@ -1,7 +1,10 @@
-// Worked examples of relabelling a book.
+// Relabelling books. limit.tests has relabellings in a full index.
 
-import shelfmark { Cursor, Full, Index, Range, Taken }
+import random
+import shelfmark { Cursor, Index, Range, Taken }
 import ./support/indexes { eight_books, eight_marks, index_of }
+import ./support/marks { similar_marks }
+import ./support/pair { Pair }
 import ./support/scans { scan, scan_on }
 
 fn expect_eight_books(index: Index) {
@@ -83,36 +86,21 @@ test "relabelling a book leaves a copy of the index alone" {
   expect other.get("QB44") == 7 and other.get("B") is none and other.position("QA") == 1
 }
 
-// It has "aaa…" to "ddd…" at 1 to 4, and no room for a fifth mark of that size.
-fn full_index() -> Index {
-  var index = Index.new(max_bytes: 1000)
-  for i, letter in ["a", "b", "c", "d"] { index.put(letter.repeat(200), u32(i + 1)) }
-  expect index.put("e".repeat(200), 5) fails Full { max_bytes: 1000 }
-  index
-}
+// Half of the marks have books, so any of the four outcomes can come up.
+test "a crowded index agrees with a sorted list as its books are relabelled" (seed: u64) {
+  var rng = random.new(seed), pair = Pair {}, cursor = Cursor.new()
+  var marks = similar_marks(edit rng, 300)
+  rng.shuffle(edit marks)
+  for i, mark in marks[..marks.size / 2] { pair.put(mark, u32(i)) }
+  for mark in marks { pair.relabel(mark, marks[rng.below(marks.size)]) }
 
-test "in a full index, a new mark can take the room of the old one" {
-  var index = full_index()
-  expect index.relabel("a".repeat(200), "e".repeat(200)) == 1
-  expect scan(index).locations() == [2, 3, 4, 1]
-}
+  expect scan(pair.index).books == pair.shelf.books
+  for number, book in pair.shelf.books {
+    expect pair.index.get(book.mark) == book.location and pair.index.position(book.mark) == number
+    expect cursor.jump(pair.index, number) == book.location and cursor.mark == book.mark
+  }
 
-test "a book keeps its old mark if there's no room for the new one" {
-  var index = full_index()
-  (old_mark, new_mark, before) = ("a".repeat(200), "e".repeat(400), index.memory())
-  expect index.relabel(old_mark, new_mark) fails Full { max_bytes: 1000 }
-  expect index.get(old_mark) == 1 and index.get(new_mark) is none
-  expect scan(index).locations() == [1, 2, 3, 4] and index.memory() == before
-}
-
-test "room doesn't matter if the book isn't there, or the new mark is the same or taken" {
-  // The long mark's node takes the index past its limit. With "a2" in its leaf, "a" frees little.
-  var index = Index.new(max_bytes: 1000)
-  index.put("a", 1)
-  index.put("a2", 3)
-  long = "b".repeat(1000 - index.memory().used)
-  index.put(long, 2)
-  expect index.relabel("a", "c") fails Full { max_bytes: 1000 }
-  expect index.relabel("c", long + "c") is none and index.relabel("a", "a") == 1
-  expect index.relabel("a", long) fails Taken { location: 2 }
+  prefix = marks[0][..marks[0].size / 2]
+  under = pair.shelf.books.count(book => book.mark.starts_with(prefix))
+  expect pair.index.count(Range.prefix(prefix)) == under
 }
