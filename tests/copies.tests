@@ -10,6 +10,14 @@ test "a cursor resumes in another index that has had as many changes" {
   expect scan_on(cursor, index_of(["AA long mark", "AB", "0"])).marks() == ["AA long mark", "AB"]
 }
 
+test "a cursor sees each copy's own moves as it goes back and forth between them" {
+  var index = index_of(["A", "B", "C", "D"]), other = copy index, cursor = Cursor.new()
+  other.put("B", 20)
+  index.put("C", 30)
+  expect cursor.next(index) == 1 and cursor.next(other) == 20 and cursor.next(index) == 30
+  expect cursor.previous(index) == 2 and cursor.next(other) == 3
+}
+
 test "a cursor outlives a reload" {
   var index = index_of(["A", "B", "C"], is_loaded: true), cursor = Cursor.new()
   expect cursor.next(index) == 1

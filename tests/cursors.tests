@@ -78,6 +78,16 @@ test "a cursor sees a move, and a book that arrives after it ran out" {
   expect scan_on(cursor, index).marks() == ["C"]
 }
 
+test "a cursor and its copy each resume from their own mark" {
+  var index = index_of(["A", "B", "C", "D"]), cursor = Cursor.new()
+  expect cursor.next(index) == 1 and cursor.next(index) == 2
+  var other = copy cursor
+  expect cursor.next(index) == 3 and cursor.next(index) == 4
+  index.remove("C")
+  index.compact()
+  expect other.next(index) == 4 and cursor.previous(index) == 2
+}
+
 test "a cursor carries on when a withdrawal compacts the index" {
   var index = Index.new(), cursor = Cursor.new(), compactions = 0
   for n in 0..200 { index.put(padded(n, 1000), u32(n)) }

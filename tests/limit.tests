@@ -2,7 +2,7 @@
 // README.md says to allow for it.
 
 import random
-import shelfmark { Full, Index, Loader, Range, Taken }
+import shelfmark { Full, Index, Loader, OutOfOrder, Range, Taken }
 import tasks
 import ./support/indexes { index_of }
 import ./support/marks { padded, similar_marks }
@@ -95,6 +95,25 @@ test "a relabelling has room just when its arrival would, and harms no book" (se
     expect after == scan(twin).books and index.memory() == twin.memory()
     expect after.filter(other => other.mark != new_mark) == before.filter(other => other != book)
   }
+}
+
+test "an index or a loader that's limited to 0 bytes takes no book" {
+  var index = Index.new(max_bytes: 0), loader = Loader.new(max_bytes: 0)
+  for mark in ["A", ""] { expect index.put(mark, 1) fails Full { max_bytes: 0 } }
+  expect index.remove("") is none and index.remove_range(Range.all()) == 0
+  expect index.relabel("A", "B") is none
+  expect loader.add("", 1) fails Full { max_bytes: 0 }
+  expect loader.finish().size() == 0
+}
+
+test "a loader looks at a mark's order before its room, and forgets a mark that it refused" {
+  var loader = Loader.new(max_bytes: 1000)
+  loader.add("B", 1)
+  expect loader.add("A".repeat(2000), 2) fails OutOfOrder { position: 1, is_repeat: false }
+  expect loader.add("D".repeat(2000), 3) fails Full { max_bytes: 1000 }
+  loader.add("C", 4)
+  expect loader.add("C", 5) fails OutOfOrder { position: 2, is_repeat: true }
+  expect scan(loader.finish()).locations() == [1, 4]
 }
 
 test "a loader keeps to its limit, and passes it on" {

@@ -32,3 +32,15 @@ test "the highest byte is counted and withdrawn like any other" {
   expect index.remove_range(Range.prefix([0xff])) == 2
   expect index.size() == 1 and index.get([0xfe]) == 1
 }
+
+test "a reversed or empty range has nothing to withdraw, or to step or jump to" {
+  var index = index_of(["A", "B", "C", "D"])
+  (reversed, before) = (Range.between("C", "B"), index.memory())
+  expect index.remove_range(reversed) == 0 and index.remove_range(Range.half_open("B", "B")) == 0
+  expect index.size() == 4 and index.memory() == before
+
+  var cursor = Cursor.new(reversed)
+  cursor.seek("B")
+  expect cursor.next(index) is none and cursor.previous(index) is none
+  expect cursor.jump(index, 0) is none and cursor.mark == "B".bytes
+}

@@ -79,6 +79,24 @@ test "that's so even if one book's new mark is another's old one" {
   expect index.size() == 3
 }
 
+test "adding a suffix stops at a mark that's taken, and what was relabelled stays so" {
+  var index = index_of(["QA1", "QA1 c2", "QA1 x"])
+  expect add_suffix(edit index, Range.between("QA1", "QA1 c2"), " x") fails Taken { location: 3 }
+  expect scan(index).marks() == ["QA1", "QA1 c2 x", "QA1 x"]
+  expect scan(index).locations() == [1, 2, 3]
+}
+
+test "the least and the greatest location go with their books, in and out of long marks" {
+  var index = Index.new(), cursor = Cursor.new()
+  index.put("A", 0)
+  index.put("B".repeat(300), 4_294_967_295)
+  expect index.relabel("A", "C".repeat(300)) == 0
+  expect index.relabel("B".repeat(300), "A") == 4_294_967_295
+  index.compact()
+  expect cursor.next(index) == 4_294_967_295 and cursor.next(index) == 0
+  expect cursor.next(index) is none
+}
+
 test "relabelling a book leaves a copy of the index alone" {
   var index = eight_books(each(false, true))
   other = copy index
