@@ -23,6 +23,14 @@ fn main() {
 }
 ```
 
+It prints:
+
+```text
+QA76 K53 leaves bin 112
+QA76 K53 c2 leaves bin 113
+QA9 H37 leaves bin 455
+```
+
 demo/main.stet is a longer example. Build and run it with `stet build demo/main.stet -o tmp/demo && tmp/demo`.
 
 | Call | What it does |
@@ -76,10 +84,16 @@ fn main() {
   var index = Index.new(), cursor = Cursor.new()
   for i, mark in ["QA1", "QA2", "QB1"] { index.put(mark, u32(i + 1)) }
   add_suffix(edit index, Range.prefix("QA"), " x")
-
-  // This prints "QA1 x" at 1, "QA2 x" at 2 and "QB1" at 3.
   while cursor.next(index) is some(bin) { Console.print("{cursor.mark.utf8_lossy()} at {bin}") }
 }
+```
+
+It prints:
+
+```text
+QA1 x at 1
+QA2 x at 2
+QB1 at 3
 ```
 
 It goes from the last mark to the first, so that a book that's already at "QA1 x" has moved on before "QA1" needs that mark. If the new marks come before the old ones, collect them with `next`. A refusal, as `Taken` or `Full`, stops the loop, and the books that were already relabelled stay so.
@@ -105,6 +119,21 @@ fn divide(index: Index, range: Range, robot_count: Size) -> List<Range> {
 
   shares
 }
+
+fn main() {
+  var index = Index.new()
+  for n in 1..=5 { index.put("QA{n}", u32(n)) }
+  for share in divide(index, Range.prefix("QA"), 2) {
+    Console.print("{index.count(share)} books from {share.start.utf8_lossy()}")
+  }
+}
+```
+
+It prints:
+
+```text
+2 books from QA1
+3 books from QA3
 ```
 
 These are shares of the books that are there now. One that arrives later may fall between two.
