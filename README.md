@@ -207,7 +207,7 @@ Two gaps apply to all the rules below. The proofs are about calls that return, s
 
 **Only tested:**
 - That `put`, `remove`, `relabel`, `remove_range`, `compact` and a loader put those pieces together rightly, so that the tree stays sound and counted, and has just the `size` books that it should. Lookups, scans, counts, positions, jumps, range withdrawals, loading and cursors that outlive changes are compared with a plain sorted list, over generated changes, and at five million marks by test/five_million.sh, which also checks that a range of a million leaves five times as fast. tree/tree.tests checks soundness and the totals after each change of a generated run, and now and then tries the proofs' own definitions of both.
-- That a relabelled book is under its new mark alone, and that no other book's mark or location changes. Relabellings are among those generated changes, and test/relabelled.stet makes a million.
+- That a relabelled book is under its new mark alone, and that no other book's mark or location changes. Relabellings are among those generated changes, and test/numbered.stet makes a million.
 - That a relabelling is refused as `Full` just when its arrival would be. In nearly full indexes, it's compared with a `remove` and a `put` on a copy, and tree/tree.tests compares the bytes that it expects to free with a real withdrawal.
 - That a long mark or a near limit doesn't slow a call. test/long_mark.stet and test/near_limit.stet time them, and tests/long_marks.tests leaves scans and jumps too little memory to copy a mark from outside their range.
 - The figures under "The byte limit", by tests/limit.tests and test/reloaded.stet. The peak on Linux, and reloads at other limits and of other marks, were measured by hand.
