@@ -16,6 +16,9 @@ pub type Link = u32
 pub const link_size = 4
 const link_scale = unit_size / 2
 
+// Where a link is stored, as an offset into the arena. Whoever moves a block sets the link there.
+pub type Site = Size
+
 const max_units = 1 << 32
 const max_class = 464
 
@@ -116,10 +119,9 @@ pub fn Arena.free(edit self, at: Size, size: Size) {
 // back, by a negative change, before it frees the block.
 pub inline fn Arena.count_as_free(edit self, change: Int) { @free_size += change }
 
-// Returns the link that's stored at `at`.
-pub inline fn Arena.link_at(self, at: Size) -> Link { @bytes.load_le32(at) }
+pub inline fn Arena.link_at(self, site: Site) -> Link { @bytes.load_le32(site) }
 
-pub fn Arena.set_link(edit self, at: Size, link: Link) { @bytes.store_le32(at, link) }
+pub fn Arena.set_link(edit self, site: Site, link: Link) { @bytes.store_le32(site, link) }
 
 pub fn link_to(block: Size) -> Link { u32(block / link_scale) }
 

@@ -84,7 +84,7 @@ fn Tree.insert_or_make_room(
   if turn.node.count(@nodes) == 1 {
     // Writing the node again merges it with the new one, unless it has a location.
     upper = Draft.open(edit @nodes, turn.node)
-    @write_draft(stop.link, upper)
+    @write_draft(stop.site, upper)
   }
 
   false
@@ -95,7 +95,7 @@ fn Tree.insert_or_make_room(
 fn Tree.insert_at_node(edit self, stop: Stop, mark: [u8], location: u32) -> Bool {
   rest = mark[stop.depth..]
   matched = stop.node.path(@nodes).common_prefix(rest).size
-  if matched == 0 and stop.link != root_link {
+  if matched == 0 and stop.site != root_site {
     // The node's branch covers the mark's byte, but the node is for another.
     parent = @parent_of(stop, mark)
     next = Int(parent.node.slot_for(@nodes, rest[0])) + 1
@@ -124,7 +124,7 @@ fn Tree.insert_at_node(edit self, stop: Stop, mark: [u8], location: u32) -> Bool
     draft.add(branch)
   }
 
-  @write_draft(stop.link, draft)
+  @write_draft(stop.site, draft)
   true
 }
 
@@ -146,5 +146,5 @@ fn Tree.add_branch(edit self, parent: Stop, branch: Branch) {
 
   var draft = Draft.open(edit @nodes, parent.node)
   draft.add(branch)
-  @write_draft(parent.link, draft)
+  @write_draft(parent.site, draft)
 }

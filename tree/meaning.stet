@@ -34,7 +34,7 @@ pub spec fn Tree.halt_below(self, node: Node, mark: [u8], depth: Int) -> Halt {
 }
 
 pub spec fn Tree.top(self) -> Node {
-  Node.of(if @nodes.bytes.size < 4 { 0 } else { @nodes.bytes.load_le32(root_link) })
+  Node.of(if @nodes.bytes.size < 4 { 0 } else { @nodes.bytes.load_le32(root_site) })
 }
 
 pub spec fn Tree.shape(self, node: Node) -> Shape { node.shape(@nodes) }

@@ -21,7 +21,7 @@
 part shape, proofs/branching
 
 import masks
-import ./arena { Arena, Block, Link, link_size, link_to, reach, target_of }
+import ./arena { Arena, Block, Link, Site, link_size, link_to, reach, target_of }
 import ./leaf { is_leaf }
 import ./words { common_with, word_size }
 
@@ -293,11 +293,11 @@ fn Node.key_at(self, arena: Arena, slot: Size) -> Size {
 }
 
 // Returns where a slot's link is stored.
-pub inline fn Node.link_at(self, arena: Arena, slot: Size) -> Size {
+pub inline fn Node.site_of(self, arena: Arena, slot: Size) -> Site {
   @at + (@bytes(arena)[links_field] + slot) * link_size
 }
 
-fn Node.location_at(self, arena: Arena) -> Size { @link_at(arena, @kind(arena).capacity) }
+fn Node.location_at(self, arena: Arena) -> Size { @site_of(arena, @kind(arena).capacity) }
 
 fn Node.long_path_at(self, arena: Arena) -> Size {
   @location_at(arena) + Int(@has_location(arena)) * location_size
@@ -330,7 +330,7 @@ pub inline fn Node.set_child(self, edit arena: Arena, slot: Size, child: Link) {
     relinked(self, old arena, arena, slot, child)
   }
 
-  arena.set_link(@link_at(arena, slot), child)
+  arena.set_link(@site_of(arena, slot), child)
 }
 
 // Replaces the branch at a slot with one whose key is still in order.
@@ -443,7 +443,7 @@ pub fn Node.try_remove(self, edit arena: Arena, slot: Size) -> Bool {
 
 fn Node.move_slots(self, edit arena: Arena, source: Size, target: Size, count: Size) {
   arena.bytes.copy_items(@key_at(arena, source), @key_at(arena, target), count)
-  arena.bytes.copy_items(@link_at(arena, source), @link_at(arena, target), count * link_size)
+  arena.bytes.copy_items(@site_of(arena, source), @site_of(arena, target), count * link_size)
 }
 
 // Adds `change` to the table's slots, for the bytes from this slot's key on.

@@ -39,7 +39,7 @@ pub fn Tree.remove_stretch(edit self, first: Size, count: Size) {
 fn Tree.is_untidy_at(self, position: Size) -> Bool {
   claim never allocates
 
-  root = Node.of(@nodes.link_at(root_link))
+  root = Node.of(@nodes.link_at(root_site))
   var node = root, left = position
   while left > 0 or not node.has_location(@nodes) {
     (slot, within) = @branch_at(node, left)
@@ -56,9 +56,9 @@ fn Tree.is_untidy_at(self, position: Size) -> Bool {
 
 // Writes each node that loses some of its books again, from the root down.
 fn Tree.cut_out(edit self, whole: Stretch) {
-  var pending: List<(Size, Stretch)> = [(root_link, whole)]
-  while pending.pop() is some((link, stretch)) {
-    var draft = Draft.open(edit @nodes, Node.of(@nodes.link_at(link)))
+  var pending: List<(Site, Stretch)> = [(root_site, whole)]
+  while pending.pop() is some((site, stretch)) {
+    var draft = Draft.open(edit @nodes, Node.of(@nodes.link_at(site)))
     var edges = @trim(edit draft, stretch)
 
     // A node that's left with one child merges with it, and so has to lose its books too.
@@ -70,11 +70,11 @@ fn Tree.cut_out(edit self, whole: Stretch) {
     // Only the root can be left with no books.
     draft.total -= stretch.size()
     if draft.total == 0 { draft.path.clear() }
-    @write_draft(link, draft)
+    @write_draft(site, draft)
 
-    written = Node.of(@nodes.link_at(link))
+    written = Node.of(@nodes.link_at(site))
     for edge in edges {
-      pending.push((written.link_at(@nodes, edge.slot), edge.stretch))
+      pending.push((written.site_of(@nodes, edge.slot), edge.stretch))
     }
   }
 }

@@ -3,7 +3,7 @@
 part arrivals, withdrawals, forecast, numbering, stretches, meaning, ranking
 part proofs/descending, proofs/counting, proofs/jumping
 
-import ./arena { Arena, Link, block_size }
+import ./arena { Arena, Link, Site, block_size }
 import ./draft { Draft }
 import ./leaf { Book, Leaf, Spot, agree, is_leaf, leaf_size, max_count, max_tails, tag_of }
 import ./node { Branch, Kind, Node, Shape, has_at, smallest_kind }
@@ -12,7 +12,7 @@ import ./version { Change, Version }
 import ./words { hash_of, starts_alike, word_size }
 
 // The link to the root is stored at the start of the nodes' arena.
-pub const root_link = 0
+pub const root_site: Site = 0
 
 // A small tree may have this many free bytes without being compacted.
 const free_allowance = 64 << 10
@@ -43,7 +43,7 @@ pub fn Tree.new() -> Tree {
 
 // The tree that's already laid out in these arenas, with `size` marks.
 pub fn Tree.of(take nodes: Arena, take leaves: Arena, root: Link, size: Size) -> Tree {
-  nodes.set_link(root_link, root)
+  nodes.set_link(root_site, root)
   version = Version.of(nodes.blocks(), leaves.blocks())
   Tree { nodes, leaves, size, version }
 }
@@ -63,7 +63,7 @@ pub type Ending = leaf(Leaf, Turn) | exact | astray
 // The last node on the way to a mark.
 pub data Stop {
   node: Node,
-  link: Size,   // Where the link to the node is stored.
+  site: Site,   // Where the link to the node is stored.
   depth: Size,  // How much of the mark led to the node.
   ending: Ending,
 }
@@ -79,7 +79,7 @@ const quick_depth = 56
 pub inline fn Tree.descend(self, mark: [u8]) -> Stop {
   claim if @is_sound() { @is_stop(mark, result) }
 
-  var link: Size = root_link, node = Node.of(@nodes.link_at(root_link)), depth: Size = 0
+  var site = root_site, node = Node.of(@nodes.link_at(root_site)), depth: Size = 0
   var paths = [u8(0); quick_depth + word_size]
   limit = min(mark.size, quick_depth + 1)
   loop {
@@ -105,10 +105,10 @@ pub inline fn Tree.descend(self, mark: [u8]) -> Stop {
     if is_leaf(child) {
       Leaf.of(child).prefetch(@leaves)
       if not starts_alike(paths, mark, end) { break }
-      return Stop { node, link, depth, ending: :leaf(Leaf.of(child), turn) }
+      return Stop { node, site, depth, ending: :leaf(Leaf.of(child), turn) }
     }
 
-    (link, node, depth) = (node.link_at(@nodes, turn.slot), Node.of(child), end)
+    (site, node, depth) = (node.site_of(@nodes, turn.slot), Node.of(child), end)
     node.prefetch(@nodes)
   }
 
@@ -118,25 +118,25 @@ pub inline fn Tree.descend(self, mark: [u8]) -> Stop {
 simd fn Tree.descend_carefully(self, mark: [u8]) -> Stop {
   claim if @is_sound() { @is_stop(mark, result) }
 
-  var link: Size = root_link, node = Node.of(@nodes.link_at(root_link)), depth: Size = 0
+  var site = root_site, node = Node.of(@nodes.link_at(root_site)), depth: Size = 0
   loop {
     invariant if @is_sound() { @is_midway(mark, Halt { node, depth }) }
 
     proof if @is_sound() { reaches_sound(self, mark, depth, node) }
     end = node.follow_path(@nodes, mark, depth)
-      else return Stop { node, link, depth, ending: :astray }
-    if end == mark.size { return Stop { node, link, depth, ending: :exact } }
-    if node.is_tip(@nodes) { return Stop { node, link, depth, ending: :astray } }
+      else return Stop { node, site, depth, ending: :astray }
+    if end == mark.size { return Stop { node, site, depth, ending: :exact } }
+    if node.is_tip(@nodes) { return Stop { node, site, depth, ending: :astray } }
 
     turn = Turn { node, slot: node.slot_for(@nodes, mark[end]), depth: end }
     proof if @is_sound() { goes_on(self, mark, turn) }
     child = node.child(@nodes, turn.slot)
     if is_leaf(child) {
       Leaf.of(child).prefetch(@leaves)
-      return Stop { node, link, depth, ending: :leaf(Leaf.of(child), turn) }
+      return Stop { node, site, depth, ending: :leaf(Leaf.of(child), turn) }
     }
 
-    (link, node, depth) = (node.link_at(@nodes, turn.slot), Node.of(child), end)
+    (site, node, depth) = (node.site_of(@nodes, turn.slot), Node.of(child), end)
     node.prefetch(@nodes)
   }
 }
@@ -162,7 +162,7 @@ pub simd fn Tree.get(self, mark: [u8]) -> u32? {
 // Adds `change` to the total of each node on the way to a book that's in the tree. Reshaping keeps
 // the totals as they are, so this comes after a book is added, and before one is taken out.
 simd fn Tree.recount(edit self, mark: [u8], change: Int) {
-  var child = @nodes.link_at(root_link), depth: Size = 0
+  var child = @nodes.link_at(root_site), depth: Size = 0
   while not is_leaf(child) {
     node = Node.of(child)
     node.set_total(edit @nodes, node.total(@nodes) + change)
@@ -172,10 +172,10 @@ simd fn Tree.recount(edit self, mark: [u8], change: Int) {
   }
 }
 
-fn Tree.write_draft(edit self, link: Size, take draft: Draft) {
+fn Tree.write_draft(edit self, site: Site, take draft: Draft) {
   draft.collapse(edit @nodes)
   written = draft.write(edit @nodes)
-  @nodes.set_link(link, written)
+  @nodes.set_link(site, written)
 }
 
 // A free block only serves its own size class, so free blocks pile up if books leave for good, or
@@ -198,7 +198,7 @@ pub fn Tree.compact(edit self) {
   leaves.bytes.reserve_exact(@leaves.used_size())
 
   // The nodes on the way down, each with its next slot, and new links to their earlier children.
-  var open: List<(Node, Size)> = [(Node.of(@nodes.link_at(root_link)), 0)], links = List<Link>()
+  var open: List<(Node, Size)> = [(Node.of(@nodes.link_at(root_site)), 0)], links = List<Link>()
   while open.pop() is some((node, slot)) {
     if slot < node.count(@nodes) {
       open.push((node, slot + 1))
@@ -218,7 +218,7 @@ pub fn Tree.compact(edit self) {
     }
   }
 
-  nodes.set_link(root_link, links[0])
+  nodes.set_link(root_site, links[0])
   @nodes = nodes
   @leaves = leaves
   @version.record(:compacted, [])

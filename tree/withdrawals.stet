@@ -39,7 +39,7 @@ pub simd fn Tree.remove(edit self, mark: [u8]) -> u32? {
       @recount(mark, -1)
       var draft = Draft.open(edit @nodes, stop.node)
       draft.location = none
-      @write_draft(stop.link, draft)
+      @write_draft(stop.site, draft)
       @tidy(mark)
     }
     :astray => return none
@@ -61,7 +61,7 @@ fn Tree.remove_branch(edit self, parent: Stop, slot: Size) {
 
   var draft = Draft.open(edit @nodes, parent.node)
   draft.branches.remove(slot)
-  @write_draft(parent.link, draft)
+  @write_draft(parent.site, draft)
 }
 
 // After a mark has left, joins up what has become too small on the way to it, from the bottom up.
@@ -71,10 +71,10 @@ fn Tree.tidy(edit self, mark: [u8]) {
     if stop.ending is :leaf(_, turn) and @join_leaves(stop, turn) { continue }
 
     is_empty = stop.node.is_tip(@nodes) and not stop.node.has_location(@nodes)
-    if stop.link == root_link {
+    if stop.site == root_site {
       if is_empty {
         stop.node.free(edit @nodes)
-        @write_draft(root_link, Draft { path: [], total: 0 })
+        @write_draft(root_site, Draft { path: [], total: 0 })
       }
 
       return
@@ -125,7 +125,7 @@ fn Tree.replace_with_leaf(edit self, stop: Stop, mark: [u8]) -> Bool {
   }
 
   if draft.location is none { @pile.raise(draft.path) }
-  @nodes.set_link(stop.link, @pile.store(edit @leaves, @pile.count()).child)
+  @nodes.set_link(stop.site, @pile.store(edit @leaves, @pile.count()).child)
   true
 }
 

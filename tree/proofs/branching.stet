@@ -11,11 +11,11 @@ spec fn only_edits_branches(before: [u8], after: [u8], kind: Kind) -> Bool {
 }
 
 spec fn has_branch(bytes: [u8], kind: Kind, slot: Int, branch: Branch) -> Bool {
-  link = kind.links_offset() + slot * link_size
+  site = kind.links_offset() + slot * link_size
   0 <= slot
-    and link + link_size <= bytes.size
+    and site + link_size <= bytes.size
     and bytes[keys_offset + kind.table_size + slot] == branch.key
-    and bytes.load_le32(link) == branch.child
+    and bytes.load_le32(site) == branch.child
 }
 
 // The lowest byte that a slot covers.
@@ -86,12 +86,12 @@ proof fn edited(node: Node, before: Arena, after: Arena, branches: [Branch]) {
 
 proof fn relinked(node: Node, before: Arena, after: Arena, slot: Int, child: Link) {
   spec branches = node.branches(before)
-  spec link = node.at + (node.byte_in(before, links_field) + slot) * link_size
+  spec site = node.at + (node.byte_in(before, links_field) + slot) * link_size
 
   require 0 <= slot < branches.size, after.bytes.size == before.bytes.size
-  require node.number_in(after, link - node.at) == child
+  require node.number_in(after, site - node.at) == child
   require every at in 0..before.bytes.size {
-    link <= at < link + link_size or after.bytes[at] == before.bytes[at]
+    site <= at < site + link_size or after.bytes[at] == before.bytes[at]
   }
 
   claim node.was_given(before, after, branches.with_item_at(slot, Branch {
@@ -121,8 +121,8 @@ proof fn relocated(node: Node, before: Arena, after: Arena, location: u32) {
   prove node.links_end_in(after) == end, node.count_in(after) == node.count_in(before)
   prove node.path_in(after) == node.path_in(before)
   prove every slot in 0..node.count_in(before) {
-    link = (node.byte_in(before, links_field) + slot) * link_size
-    node.number_in(after, link) == node.number_in(before, link)
+    site = (node.byte_in(before, links_field) + slot) * link_size
+    node.number_in(after, site) == node.number_in(before, site)
   }
 
   prove node.shape(after).keys == node.shape(before).keys
