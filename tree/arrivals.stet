@@ -95,7 +95,7 @@ fn Tree.insert_or_make_room(
 fn Tree.insert_at_node(edit self, stop: Stop, mark: [u8], location: u32) -> Bool {
   rest = mark[stop.depth..]
   matched = stop.node.path(@nodes).common_prefix(rest).size
-  if matched == 0 and stop.site != root_site {
+  if matched == 0 and not stop.is_at_root() {
     // The node's branch covers the mark's byte, but the node is for another.
     parent = @parent_of(stop, mark)
     next = Int(parent.node.slot_for(@nodes, rest[0])) + 1

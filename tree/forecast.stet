@@ -34,7 +34,7 @@ pub simd fn Tree.used_size_without(self, mark: [u8]) -> Int {
   }
 
   // A node that fits in a leaf becomes one, which may then be joined to others in its parent.
-  while stop.site != root_site {
+  while not stop.is_at_root() {
     raised = sketch.as_leaf() else break
     parent = @parent_of(stop, mark)
     above = Sketch.of(self, parent.node, parent.node.slot_for(@nodes, mark[stop.depth]))

@@ -6,7 +6,7 @@ part of tree
 pub simd fn Tree.position(self, mark: [u8]) -> Size {
   claim if @is_counted() { result == @rank(mark) }
 
-  var node = Node.of(@nodes.link_at(root_site)), depth: Size = 0, passed: Size = 0
+  var node = @root(), depth: Size = 0, passed: Size = 0
   loop {
     invariant if @is_counted() {
       @is_sound_below(node)
@@ -64,7 +64,7 @@ pub simd fn Tree.book_at(self, position: Size, end: [u8]? = none) -> (List<u8>, 
   }
 
   // `left` is how many of the node's books come before that one.
-  var node = Node.of(@nodes.link_at(root_site)), left = position, mark = List<u8>()
+  var node = @root(), left = position, mark = List<u8>()
 
   // What `end` has after the mark, for as long as it starts with the mark.
   var end_rest = end

@@ -39,7 +39,7 @@ pub fn Tree.remove_stretch(edit self, first: Size, count: Size) {
 fn Tree.is_untidy_at(self, position: Size) -> Bool {
   claim never allocates
 
-  root = Node.of(@nodes.link_at(root_site))
+  root = @root()
   var node = root, left = position
   while left > 0 or not node.has_location(@nodes) {
     (slot, within) = @branch_at(node, left)
@@ -58,7 +58,7 @@ fn Tree.is_untidy_at(self, position: Size) -> Bool {
 fn Tree.cut_out(edit self, whole: Stretch) {
   var pending: List<(Site, Stretch)> = [(root_site, whole)]
   while pending.pop() is some((site, stretch)) {
-    var draft = Draft.open(edit @nodes, Node.of(@nodes.link_at(site)))
+    var draft = Draft.open(edit @nodes, @node_at(site))
     var edges = @trim(edit draft, stretch)
 
     // A node that's left with one child merges with it, and so has to lose its books too.
@@ -72,7 +72,7 @@ fn Tree.cut_out(edit self, whole: Stretch) {
     if draft.total == 0 { draft.path.clear() }
     @write_draft(site, draft)
 
-    written = Node.of(@nodes.link_at(site))
+    written = @node_at(site)
     for edge in edges {
       pending.push((written.site_of(@nodes, edge.slot), edge.stretch))
     }

@@ -12,7 +12,7 @@ import ./version { Change, Version }
 import ./words { hash_of, starts_alike, word_size }
 
 // The link to the root is stored at the start of the nodes' arena.
-pub const root_site: Site = 0
+const root_site: Site = 0
 
 // A small tree may have this many free bytes without being compacted.
 const free_allowance = 64 << 10
@@ -48,6 +48,14 @@ pub fn Tree.of(take nodes: Arena, take leaves: Arena, root: Link, size: Size) ->
   Tree { nodes, leaves, size, version }
 }
 
+pub inline fn Tree.root(self) -> Node {
+  claim result == @top()
+
+  @node_at(root_site)
+}
+
+inline fn Tree.node_at(self, site: Site) -> Node { Node.of(@nodes.link_at(site)) }
+
 pub fn Tree.used_size(self) -> Int { @nodes.used_size() + @leaves.used_size() }
 pub fn Tree.free_size(self) -> Int { @nodes.free_size + @leaves.free_size }
 
@@ -68,6 +76,8 @@ pub data Stop {
   ending: Ending,
 }
 
+fn Stop.is_at_root(self) -> Bool { @site == root_site }
+
 // The quick part of a descent goes this many bytes into a mark.
 const quick_depth = 56
 
@@ -79,7 +89,7 @@ const quick_depth = 56
 pub inline fn Tree.descend(self, mark: [u8]) -> Stop {
   claim if @is_sound() { @is_stop(mark, result) }
 
-  var site = root_site, node = Node.of(@nodes.link_at(root_site)), depth: Size = 0
+  var site = root_site, node = @root(), depth: Size = 0
   var paths = [u8(0); quick_depth + word_size]
   limit = min(mark.size, quick_depth + 1)
   loop {
@@ -118,7 +128,7 @@ pub inline fn Tree.descend(self, mark: [u8]) -> Stop {
 simd fn Tree.descend_carefully(self, mark: [u8]) -> Stop {
   claim if @is_sound() { @is_stop(mark, result) }
 
-  var site = root_site, node = Node.of(@nodes.link_at(root_site)), depth: Size = 0
+  var site = root_site, node = @root(), depth: Size = 0
   loop {
     invariant if @is_sound() { @is_midway(mark, Halt { node, depth }) }
 
@@ -162,13 +172,14 @@ pub simd fn Tree.get(self, mark: [u8]) -> u32? {
 // Adds `change` to the total of each node on the way to a book that's in the tree. Reshaping keeps
 // the totals as they are, so this comes after a book is added, and before one is taken out.
 simd fn Tree.recount(edit self, mark: [u8], change: Int) {
-  var child = @nodes.link_at(root_site), depth: Size = 0
-  while not is_leaf(child) {
-    node = Node.of(child)
+  var node = @root(), depth: Size = 0
+  loop {
     node.set_total(edit @nodes, node.total(@nodes) + change)
     depth += node.path(@nodes).size
     if depth == mark.size { return }
     child = node.child(@nodes, node.slot_for(@nodes, mark[depth]))
+    if is_leaf(child) { return }
+    node = Node.of(child)
   }
 }
 
@@ -198,7 +209,7 @@ pub fn Tree.compact(edit self) {
   leaves.bytes.reserve_exact(@leaves.used_size())
 
   // The nodes on the way down, each with its next slot, and new links to their earlier children.
-  var open: List<(Node, Size)> = [(Node.of(@nodes.link_at(root_site)), 0)], links = List<Link>()
+  var open: List<(Node, Size)> = [(@root(), 0)], links = List<Link>()
   while open.pop() is some((node, slot)) {
     if slot < node.count(@nodes) {
       open.push((node, slot + 1))

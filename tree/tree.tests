@@ -3,8 +3,6 @@ import /tests/support/marks { Mark, Run, similar_marks }
 import ./builder { Builder }
 import ./node { Kind }
 
-fn Tree.root(self) -> Node { Node.of(@nodes.link_at(root_site)) }
-
 // Every node, with the mark that ends where its path does.
 fn Tree.all_nodes(self) -> List<(Node, List<u8>)> {
   var pending: List<(Node, List<u8>)> = [(@root(), [])], all = List<(Node, List<u8>)>()

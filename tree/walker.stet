@@ -15,7 +15,7 @@ import ./leaf { Book, Leaf, Slot, agree, is_leaf, spot_parts }
 import ./node { Node, Shape, has_at }
 import ./tree {
   Halt, Stop, Tree, Turn, goes_on, located_at_stop, located_in_leaf, passes_alike, reaches_alike,
-  reaches_child, root_site,
+  reaches_child,
 }
 
 pub table Direction | step: Int {
@@ -52,7 +52,7 @@ pub fn Walker.rewind(edit self, tree: Tree, range: Range, direction: Direction) 
 
   @mark.clear()
   @trail.clear()
-  root = Node.of(tree.nodes.link_at(root_site))
+  root = tree.root()
   if starts_past(tree, range, @mark, root, direction) {
     proof if tree.is_sound() { runs_out_at_root(tree, range, direction) }
     return none
@@ -321,7 +321,7 @@ inline fn Walker.retrace(edit self, tree: Tree) {
   }
 
   @trail.reserve(16)
-  var node = Node.of(tree.nodes.link_at(root_site)), depth: Size = 0
+  var node = tree.root(), depth: Size = 0
   loop {
     invariant if applies {
       tree.reaches(@mark, depth, node)

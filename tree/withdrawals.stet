@@ -71,7 +71,7 @@ fn Tree.tidy(edit self, mark: [u8]) {
     if stop.ending is :leaf(_, turn) and @join_leaves(stop, turn) { continue }
 
     is_empty = stop.node.is_tip(@nodes) and not stop.node.has_location(@nodes)
-    if stop.site == root_site {
+    if stop.is_at_root() {
       if is_empty {
         stop.node.free(edit @nodes)
         @write_draft(root_site, Draft { path: [], total: 0 })
