@@ -15,7 +15,7 @@ pub simd fn Tree.put(edit self, mark: [u8], location: u32) -> u32? {
 
     stop = @descend(mark)
     proof if is_there { located_at_stop(self, mark, stop) }
-    tag = tag_of(hash_of(mark))
+    tag = tag_of(mark)
     if stop.ending is :leaf(found, turn) {
       view = found.view(@leaves)
       if view.find(mark, turn.depth, tag) is some(slot) {
@@ -135,7 +135,7 @@ fn Tree.new_branch(edit self, mark: [u8], depth: Size, location: u32) -> Branch 
     return Branch { key: rest[0], child: Node.store(edit @nodes, rest, location, 0, []).link() }
   }
 
-  @pile.push(mark, depth, tag_of(hash_of(mark)), location)
+  @pile.push(mark, depth, tag_of(mark), location)
   @pile.store(edit @leaves, 1)
 }
 

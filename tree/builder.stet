@@ -10,7 +10,6 @@ import ./leaf { leaf_size, max_count, max_tails, tag_of }
 import ./node { Branch, Node, node_size }
 import ./pile { Pile }
 import ./tree { Tree }
-import ./words { hash_of }
 
 // Leaves get this full where there's a choice, so that the first arrivals don't split them all.
 const usual_count = max_count * 7 / 8
@@ -69,7 +68,7 @@ pub inline fn Builder.add(edit self, mark: [u8], shared: Size, location: u32) {
   }
 
   if shared == @lowest.depth { @last_group = @pile.count() }
-  @pile.push(mark, shared, tag_of(hash_of(mark)), location)
+  @pile.push(mark, shared, tag_of(mark), location)
   if @pile.exceeds(usual_count, usual_tails) { @relieve_pile() }
 }
 

@@ -17,7 +17,7 @@ pub simd fn Tree.used_size_without(self, mark: [u8]) -> Int {
   match stop.ending {
     :leaf(found, turn) => {
       view = found.view(@leaves)
-      slot = view.find(mark, turn.depth, tag_of(hash_of(mark))) else return @used_size()
+      slot = view.find(mark, turn.depth, tag_of(mark)) else return @used_size()
       sketch.leaf = Filling { count: view.count - 1, tails: view.tails_without(slot) }
       if view.count > 1 and not @needs_tidying(turn, sketch.leaf.size()) {
         return @used_size() + sketch.growth()

@@ -15,7 +15,7 @@ part packing, proofs/reading, proofs/editing
 
 import masks
 import ./arena { Arena, Block, Link, block_size, link_to, reach, target_of, unit_size }
-import ./words { common_with, word_size }
+import ./words { common_with, hash_of, word_size }
 
 // A vector's worth of marks, and as many bytes of tails as `starts` can count.
 pub const max_count = 64
@@ -49,7 +49,8 @@ pub inline fn Leaf.prefetch(self, arena: Arena) {
   for line in 0..11 { arena.bytes.prefetch(@at + 64 * line) }
 }
 
-pub inline fn tag_of(hash: u64) -> u8 { u8(hash >> 56) }
+// The byte of a whole mark's hash by which a leaf finds it.
+pub inline fn tag_of(mark: [u8]) -> u8 { u8(hash_of(mark) >> 56) }
 
 // What a leaf keeps about a mark, apart from its record. `shared` counts from the root.
 pub data Entry { shared: Size, tail_size: Size, tag: u8 }

@@ -1,5 +1,4 @@
 import /tests/support/marks { Mark, near }
-import ./words { hash_of }
 
 // Each mark here starts with this, which the nodes above a leaf would hold.
 const lead = "QA7"
@@ -24,7 +23,7 @@ fn fits(marks: [List<u8>]) -> Bool {
 }
 
 // Tests give marks few tags, so that they often collide.
-fn weak_tag(mark: [u8]) -> u8 { tag_of(hash_of(mark)) % 3 }
+fn weak_tag(mark: [u8]) -> u8 { tag_of(mark) % 3 }
 
 fn location_of(mark: [u8]) -> u32 { u32.wrap(hash_of(mark)) }
 

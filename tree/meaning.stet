@@ -46,7 +46,7 @@ pub spec fn Tree.has_right_tags(self) -> Bool {
   opaque
 
   every mark: [u8] {
-    if @book_of(mark) is some(book) { book.tag == tag_of(hash_of(mark)) }
+    if @book_of(mark) is some(book) { book.tag == tag_of(mark) }
   }
 }
 

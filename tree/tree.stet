@@ -9,7 +9,7 @@ import ./leaf { Book, Leaf, Spot, agree, is_leaf, leaf_size, max_count, max_tail
 import ./node { Branch, Kind, Node, Shape, has_at, smallest_kind }
 import ./pile { Pile }
 import ./version { Change, Version }
-import ./words { hash_of, starts_alike, word_size }
+import ./words { starts_alike, word_size }
 
 // The link to the root is stored at the start of the nodes' arena.
 const root_site: Site = 0
@@ -162,7 +162,7 @@ pub simd fn Tree.get(self, mark: [u8]) -> u32? {
   match stop.ending {
     :leaf(found, turn) => {
       view = found.view(@leaves)
-      view.location(try view.find(mark, turn.depth, tag_of(hash_of(mark))))
+      view.location(try view.find(mark, turn.depth, tag_of(mark)))
     }
     :exact => stop.node.location(@nodes)
     :astray => none

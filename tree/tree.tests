@@ -69,7 +69,7 @@ fn Tree.expect_sound_leaf(self, turn: Turn, above: [u8]) {
     view.spell_tail(slot, edit mark, turn.depth)
     expect earlier < mark and earlier.common_prefix(mark).size == turn.depth + view.shared(slot)
     expect turn.node.slot_for(@nodes, mark[turn.depth]) == turn.slot
-    expect view.tag(slot) == tag_of(hash_of(mark))
+    expect view.tag(slot) == tag_of(mark)
   }
 }
 

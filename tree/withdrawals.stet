@@ -16,7 +16,7 @@ pub simd fn Tree.remove(edit self, mark: [u8]) -> u32? {
 
   stop = @descend(mark)
   proof if @is_sound() { located_at_stop(self, mark, stop) }
-  tag = tag_of(hash_of(mark))
+  tag = tag_of(mark)
   var location: u32 = 0
   match stop.ending {
     :leaf(found, turn) => {
@@ -117,7 +117,7 @@ fn Tree.replace_with_leaf(edit self, stop: Stop, mark: [u8]) -> Bool {
   draft = Draft.open(edit @nodes, node)
   if draft.location is some(location) {
     own_mark = concat([mark[..stop.depth], draft.path])
-    @pile.push(own_mark, stop.depth, tag_of(hash_of(own_mark)), location)
+    @pile.push(own_mark, stop.depth, tag_of(own_mark), location)
   }
 
   if draft.branches is [only] {

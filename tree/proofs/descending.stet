@@ -125,7 +125,7 @@ pub proof fn located_at_stop(tree: Tree, mark: [u8], stop: Stop) {
         or any book in found.books(tree.leaves) { book.rest == mark[turn.depth..] })
       and (every book in found.books(tree.leaves) {
         if book.rest == mark[turn.depth..] {
-          book.tag == tag_of(hash_of(mark)) and tree.location_of(mark) == book.location
+          book.tag == tag_of(mark) and tree.location_of(mark) == book.location
         }
       })
     :exact => tree.location_of(mark) == tree.shape(stop.node).location
