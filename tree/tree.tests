@@ -1,89 +1,8 @@
 import random
-import /tests/support/marks { Mark, Run, similar_marks }
+import /tests/support/marks { Mark, Run, in_order, lone, similar_marks }
+import /tests/support/trees { add_to, all_nodes, built_from, expect_sound }
 import ./builder { Builder }
 import ./node { Kind }
-
-// Every node, with the mark that ends where its path does.
-fn Tree.all_nodes(self) -> List<(Node, List<u8>)> {
-  var pending: List<(Node, List<u8>)> = [(@root(), [])], all = List<(Node, List<u8>)>()
-  while pending.pop() is some((node, above)) {
-    mark = concat([above, node.path(@nodes)])
-    for slot in 0..node.count(@nodes) {
-      child = node.child(@nodes, slot)
-      if not is_leaf(child) { pending.push((Node.of(child), mark)) }
-    }
-
-    all.push((node, mark))
-  }
-
-  all
-}
-
-// Checks that no chain is left uncompressed, that no node is too large for its branches, that each
-// branch covers its marks, that the totals add up, and that the nodes and leaves are exactly the
-// blocks in use.
-fn Tree.expect_sound(self) {
-  var marks = 0, nodes = copy @nodes, leaves = copy @leaves
-  var node_blocks = List<(Int, Int)>(), leaf_blocks = List<(Int, Int)>()
-  for (node, mark) in @all_nodes() {
-    count = node.count(@nodes)
-    var total = Int(node.has_location(@nodes))
-    for slot in 0..count {
-      branch = node.branch(@nodes, slot)
-      expect slot == 0 or node.branch(@nodes, slot - 1).key < branch.key
-      if is_leaf(branch.child) {
-        found = Leaf.of(branch.child)
-        @expect_sound_leaf(Turn { node, slot, depth: mark.size }, mark)
-        marks += found.view(@leaves).count
-        total += found.view(@leaves).count
-        leaf_blocks.push((found.at, found.view(@leaves).size()))
-        found.free(edit leaves)
-      } else {
-        expect Node.of(branch.child).path(@nodes)[0] == branch.key
-        expect node.slot_for(@nodes, branch.key) == slot
-        total += Node.of(branch.child).total(@nodes)
-      }
-    }
-
-    expect node.total(@nodes) == total
-    expect node.kind(@nodes).min_count <= count <= node.kind(@nodes).capacity
-    expect node.has_location(@nodes) or count >= 2 or node.leads_to_leaf(@nodes, 0) or @size == 0
-    marks += Int(node.has_location(@nodes))
-    node_blocks.push((node.at, node.size(@nodes)))
-    nodes.free(node.at, node.size(@nodes))
-  }
-
-  expect marks == @size
-  expect nodes.used_size() == arena.unit_size and leaves.used_size() == arena.unit_size
-  expect_apart(node_blocks)
-  expect_apart(leaf_blocks)
-}
-
-// The leaf's marks rise, its branch covers them, and each has the tag of its whole mark.
-fn Tree.expect_sound_leaf(self, turn: Turn, above: [u8]) {
-  view = Leaf.of(turn.node.child(@nodes, turn.slot)).view(@leaves)
-  expect view.count > 0
-  var mark = copy above
-  for slot in 0..view.count {
-    earlier = copy mark
-    view.spell_tail(slot, edit mark, turn.depth)
-    expect earlier < mark and earlier.common_prefix(mark).size == turn.depth + view.shared(slot)
-    expect turn.node.slot_for(@nodes, mark[turn.depth]) == turn.slot
-    expect view.tag(slot) == tag_of(mark)
-  }
-}
-
-// Each block is given by its start and its size.
-fn expect_apart(blocks: [(Int, Int)]) {
-  var end = arena.unit_size
-  for (start, size) in blocks.sorted() {
-    expect start >= end
-    end = start + size
-  }
-}
-
-// A mark that's too long to share a leaf with another. It's too long for any if `size` is 300.
-fn lone(start: [u8], size: Size = 300) -> List<u8> { concat([start, List.filled(size, u8('x'))]) }
 
 fn numbered(n: Int, size: Size) -> List<u8> { lone(['Q', u8.wrap(n * 7)], size) }
 
@@ -98,7 +17,7 @@ test "a node grows through the four sizes" {
 
   expect changes == [(2, :node4), (5, :node16), (17, :node48), (49, :node256)]
   for n in 1..=256 { expect tree.get(numbered(n, size)) == u32(n) }
-  tree.expect_sound()
+  expect_sound(tree)
 }
 
 test "what marks share is kept once, as a path" {
@@ -109,7 +28,7 @@ test "what marks share is kept once, as a path" {
   expect tree.root().path(tree.nodes) == "QA76.73 "
   _ = tree.put("QA9", 3)
   expect tree.root().path(tree.nodes) == "QA"
-  tree.expect_sound()
+  expect_sound(tree)
 }
 
 test "a full leaf goes under the path that its marks share, and is cut there" {
@@ -118,14 +37,14 @@ test "a full leaf goes under the path that its marks share, and is cut there" {
   expect tree.root().path(tree.nodes).is_empty() and tree.root().count(tree.nodes) == 1
   _ = tree.put("QA76.64", 1)
   expect tree.root().path(tree.nodes) == "QA76." and tree.root().count(tree.nodes) == 2
-  tree.expect_sound()
+  expect_sound(tree)
 }
 
 test "a mark that falls between a node and a leaf joins the leaf" {
   var tree = Tree.new()
   for mark in [lone("A"), copy "C".bytes, copy "B".bytes] { _ = tree.put(mark, 1) }
   expect tree.root().count(tree.nodes) == 2 and tree.get("B") == 1
-  tree.expect_sound()
+  expect_sound(tree)
 }
 
 test "a full leaf is cut beside a long mark, and not in half" {
@@ -133,7 +52,7 @@ test "a full leaf is cut beside a long mark, and not in half" {
   for n in 0..20 { _ = tree.put(numbered(n, 10)[1..], 1) }
   _ = tree.put(lone([255], 250), 1)
   expect Leaf.of(tree.root().child(tree.nodes, 0)).view(tree.leaves).count >= 19
-  tree.expect_sound()
+  expect_sound(tree)
 }
 
 test "a mark that differs only in a path isn't found, at any depth" {
@@ -161,7 +80,7 @@ test "a node shrinks back through the four sizes" {
     kind = tree.root().kind(tree.nodes)
     if changes.last()?.1 != kind { changes.push((n, kind)) }
     expect tree.remove(numbered(n, 300)) == u32(n)
-    tree.expect_sound()
+    expect_sound(tree)
   }
 
   expect changes == [(256, :node256), (40, :node48), (12, :node16), (3, :node4), (1, :tip)]
@@ -173,7 +92,7 @@ test "a node that's left with one child merges with it" {
   for mark in [lone("QA76.73 K53"), lone("QA76.73 M12"), copy extra.bytes] { _ = tree.put(mark, 1) }
   _ = tree.remove(extra)
   expect tree.root().path(tree.nodes) == "QA76.73 "
-  tree.expect_sound()
+  expect_sound(tree)
 }
 
 test "leaves join up as books leave, and the nodes above them go" {
@@ -189,7 +108,7 @@ test "leaves join up as books leave, and the nodes above them go" {
     if not stays.has(n) { expect tree.remove(marks[n]) == u32(n) }
   }
 
-  tree.expect_sound()
+  expect_sound(tree)
   for n in stays { expect tree.get(marks[n]) == u32(n) }
   expect tree.root().count(tree.nodes) == 1 and tree.root().leads_to_leaf(tree.nodes, 0)
 }
@@ -199,8 +118,8 @@ test "the leaves on both sides of a stretch that leaves are moved up and joined"
   for n in 0..2000 { _ = tree.put("QA{n}", 1) }
   (before, after) = (each(0, 1, 20), each(0, 1, 20))
   tree.remove_stretch(before, 2000 - before - after)
-  tree.expect_sound()
-  expect tree.all_nodes().size == 1 and tree.root().count(tree.nodes) <= 1
+  expect_sound(tree)
+  expect all_nodes(tree).size == 1 and tree.root().count(tree.nodes) <= 1
 }
 
 test "leaves are joined when long marks leave them nearly empty" {
@@ -212,7 +131,7 @@ test "leaves are joined when long marks leave them nearly empty" {
   expect tree.root().count(tree.nodes) == 2
   for start in ["A", "B"] { expect tree.remove(lone(start, 200)) == 1 }
   expect tree.root().count(tree.nodes) == 1
-  tree.expect_sound()
+  expect_sound(tree)
 }
 
 test "a chain of prefixes goes back into a leaf once that has room" {
@@ -221,7 +140,7 @@ test "a chain of prefixes goes back into a leaf once that has room" {
   expect not tree.root().leads_to_leaf(tree.nodes, 0)
   for size in 41..=80 { expect tree.remove(lone("", size)) == 1 }
   expect tree.root().leads_to_leaf(tree.nodes, 0)
-  tree.expect_sound()
+  expect_sound(tree)
 }
 
 test "books that come and go reuse the same nodes" {
@@ -248,18 +167,17 @@ test "the tree stays sound as it fills and drains" (seed: u64, widest: u8, longe
       }
     }
 
-    tree.expect_sound()
+    expect_sound(tree)
     var packed = copy tree
     packed.compact()
-    packed.expect_sound()
+    expect_sound(packed)
     expect packed.free_size() == 0 and packed.used_size() == tree.used_size()
   }
 }
 
 test "the tree stays sound, with the right books, as stretches leave" (seed: u64, run: Run) {
   var rng = random.new(seed), tree = Tree.new()
-  var marks = (similar_marks(edit rng, 200) + run.marks().map(mark => lone(mark, 120))).sorted()
-  marks.dedup()
+  marks = in_order(similar_marks(edit rng, 200) + run.marks().map(mark => lone(mark, 120)))
   for i, mark in marks { _ = tree.put(mark, u32(i)) }
 
   var stayed = List.filled_by(marks.size, i => i)
@@ -268,7 +186,7 @@ test "the tree stays sound, with the right books, as stretches leave" (seed: u64
     count = rng.between(1, stayed.size - first)
     tree.remove_stretch(first, count)
     stayed.remove_range(first, first + count)
-    tree.expect_sound()
+    expect_sound(tree)
     expect tree.size == stayed.size and stayed.all(i => tree.get(marks[i]) == u32(i))
   }
 
@@ -283,15 +201,11 @@ fn Tree.remove_as_forecast(edit self, mark: [u8]) {
 }
 
 test "a forecast finds the bytes that a withdrawal leaves in use" (seed: u64, run: Run, size: u8) {
-  var rng = random.new(seed), builder = Builder.new()
-  var marks = (similar_marks(edit rng, 200) + run.marks().map(mark => lone(mark, size))).sorted()
-  marks.dedup()
-  for mark in marks {
-    builder.add(mark, builder.latest.common_prefix(mark).size, 1)
-  }
+  var rng = random.new(seed)
+  var marks = in_order(similar_marks(edit rng, 200) + run.marks().map(mark => lone(mark, size)))
 
   // It's drained as it was loaded, and again after being filled a book at a time.
-  var tree = builder.finish()
+  var tree = built_from(marks)
   for is_filled in [false, true] {
     if is_filled {
       for mark in marks { _ = tree.put(mark, 1) }
@@ -343,16 +257,11 @@ test "a forecast is right for every book, whatever has come and gone" (
 }
 
 test "a built tree is sound, and already compact" (singles: List<Mark>, run: Run) {
-  var marks = (singles.map(mark => mark.bytes()) + run.marks()).sorted()
-  marks.dedup()
-  var builder = Builder.new()
-  for mark in marks {
-    builder.add(mark, builder.latest.common_prefix(mark).size, 1)
-  }
-
-  built = builder.finish()
-  built.expect_sound()
-  expect built.free_size() == 0 and marks.all(mark => built.get(mark) == 1)
+  marks = in_order(singles.map(mark => mark.bytes()) + run.marks())
+  built = built_from(marks)
+  expect_sound(built)
+  expect built.free_size() == 0
+  for i, mark in marks { expect built.get(mark) == u32(i) }
 
   var packed = copy built
   packed.compact()
@@ -361,10 +270,9 @@ test "a built tree is sound, and already compact" (singles: List<Mark>, run: Run
 
 test "a builder always knows the size of the tree that it would finish" (seed: u64, run: Run) {
   var rng = random.new(seed), builder = Builder.new()
-  var marks = (similar_marks(edit rng, 100) + run.marks().map(mark => lone(mark, 120))).sorted()
-  marks.dedup()
+  marks = in_order(similar_marks(edit rng, 100) + run.marks().map(mark => lone(mark, 120)))
   for mark in marks[rng.below(2)..] {
-    builder.add(mark, builder.latest.common_prefix(mark).size, 1)
+    add_to(edit builder, mark, 1)
 
     // The count includes a root of 48 bytes, even if that will be left out.
     expect builder.used_size() - (copy builder).finish().used_size() is 0 | 48
@@ -386,22 +294,16 @@ fn Tree.expect_as_supposed(self, nodes: [Node], marks: [List<u8>]) {
 
 test "a loaded tree is as the proofs suppose, as it drains and fills" (seed: u64) {
   set_time_limit(120s)
-  var rng = random.new(seed), builder = Builder.new()
-  var marks = similar_marks(edit rng, 120)
-  for i, mark in marks {
-    builder.add(mark, builder.latest.common_prefix(mark).size, u32(i))
-  }
-
-  var tree = builder.finish()
+  var rng = random.new(seed), marks = similar_marks(edit rng, 120), tree = built_from(marks)
   for arrives in [false, true] {
     rng.shuffle(edit marks)
     for i, mark in marks {
       if i % 60 == 0 {
-        tree.expect_as_supposed(tree.all_nodes().map(pair => pair.0), [mark])
+        tree.expect_as_supposed(all_nodes(tree).map(pair => pair.0), [mark])
       }
 
       _ = if arrives { tree.put(mark, u32(i)) } else { tree.remove(mark) }
-      tree.expect_sound()
+      expect_sound(tree)
     }
   }
 }

@@ -1,4 +1,4 @@
-import /tests/support/marks { Mark, Run, near }
+import /tests/support/marks { Mark, Run, in_order, near }
 
 // The mark that was just found, if any, and all those beyond it.
 fn Walker.rest(edit self, tree: Tree, first: u32?, direction: Direction) -> List<List<u8>> {
@@ -13,8 +13,7 @@ fn Walker.rest(edit self, tree: Tree, first: u32?, direction: Direction) -> List
 }
 
 test "a walk from any target finds the marks beyond it" (singles: List<Mark>, run: Run, aim: Mark) {
-  var marks = (singles.map(mark => mark.bytes()) + run.marks()).sorted()
-  marks.dedup()
+  marks = in_order(singles.map(mark => mark.bytes()) + run.marks())
   var tree = Tree.new(), walker = Walker.new()
   for i, mark in marks { _ = tree.put(mark, u32(i)) }
 

@@ -53,10 +53,20 @@ pub fn similar_marks(edit rng: random.Rng, count: Size) -> List<List<u8>> {
     marks.push(concat([earlier[..max(earlier.size - rng.below(6), 0)], ending]))
   }
 
-  marks.sort()
-  marks.dedup()
-  marks
+  in_order(marks)
 }
 
 // A mark of this size, which starts with a number.
 pub fn padded(n: Int, size: Int) -> Text { "{n.zero_pad(3)} ".pad_end(size, 'x') }
+
+// A mark that's too long to share a leaf with another. It's too long for any if `size` is 300.
+pub fn lone(start: [u8], size: Size = 300) -> List<u8> {
+  concat([start, List.filled(size, u8('x'))])
+}
+
+// The marks as a loader needs them: rising, and with no repeats.
+pub fn in_order(take marks: List<List<u8>>) -> List<List<u8>> {
+  marks.sort()
+  marks.dedup()
+  marks
+}
