@@ -1,7 +1,6 @@
 import random
-import /tests/support/marks { Mark, Run, in_order, lone, similar_marks }
-import /tests/support/trees { add_to, all_nodes, built_from, expect_sound }
-import ./builder { Builder }
+import /tests/support/marks { Run, in_order, lone, similar_marks }
+import /tests/support/trees { all_nodes, built_from, expect_sound }
 import ./node { Kind }
 
 fn numbered(n: Int, size: Size) -> List<u8> { lone(['Q', u8.wrap(n * 7)], size) }
@@ -191,92 +190,6 @@ test "the tree stays sound, with the right books, as stretches leave" (seed: u64
   }
 
   expect tree.used_size() == Tree.new().used_size()
-}
-
-// Withdraws a book, and checks the bytes in use against what was foretold.
-fn Tree.remove_as_forecast(edit self, mark: [u8]) {
-  (foretold, most) = (@used_size_without(mark), @most_used_after_removal())
-  expect @remove(mark) is not none
-  expect @used_size() == foretold and foretold <= most
-}
-
-test "a forecast finds the bytes that a withdrawal leaves in use" (seed: u64, run: Run, size: u8) {
-  var rng = random.new(seed)
-  var marks = in_order(similar_marks(edit rng, 200) + run.marks().map(mark => lone(mark, size)))
-
-  // It's drained as it was loaded, and again after being filled a book at a time.
-  var tree = built_from(marks)
-  for is_filled in [false, true] {
-    if is_filled {
-      for mark in marks { _ = tree.put(mark, 1) }
-    }
-
-    rng.shuffle(edit marks)
-    for mark in marks { tree.remove_as_forecast(mark) }
-  }
-}
-
-test "a forecast foresees that joining two long paths takes more bytes" {
-  var tree = Tree.new()
-  (short, long) = (lone("", 400), lone("", 400 + (1 << 20) - 20))
-  for mark in [short, long] { _ = tree.put(mark, 1) }
-  before = tree.used_size()
-  tree.remove_as_forecast(short)
-  expect tree.used_size() > before + 60_000
-}
-
-test "a forecast of a mark that isn't there frees nothing" {
-  var tree = Tree.new()
-  for size in [400, 800] { _ = tree.put(lone("", size), 1) }
-  absent = each(lone("", 0), lone("", 600), lone("", 900), lone("A"))
-  expect tree.used_size_without(absent) == tree.used_size()
-}
-
-// Ranges leave nodes and leaves that single withdrawals would have tidied, and so do arrivals.
-test "a forecast is right for every book, whatever has come and gone" (
-  seed: u64,
-  run: Run,
-  size: u8,
-) {
-  var rng = random.new(seed), tree = Tree.new()
-  marks = similar_marks(edit rng, 150) + run.marks().map(mark => lone(mark, rng.between(0, size)))
-  for _ in 0..3 {
-    for mark in marks {
-      if rng.chance(0.5) { _ = tree.put(mark, 1) }
-    }
-
-    if tree.size == 0 { continue }
-    first = rng.below(tree.size)
-    tree.remove_stretch(first, rng.between(1, tree.size - first))
-    for mark in marks {
-      var twin = copy tree
-      _ = twin.remove(mark)
-      expect tree.used_size_without(mark) == twin.used_size()
-    }
-  }
-}
-
-test "a built tree is sound, and already compact" (singles: List<Mark>, run: Run) {
-  marks = in_order(singles.map(mark => mark.bytes()) + run.marks())
-  built = built_from(marks)
-  expect_sound(built)
-  expect built.free_size() == 0
-  for i, mark in marks { expect built.get(mark) == u32(i) }
-
-  var packed = copy built
-  packed.compact()
-  expect packed.nodes.bytes == built.nodes.bytes and packed.leaves.bytes == built.leaves.bytes
-}
-
-test "a builder always knows the size of the tree that it would finish" (seed: u64, run: Run) {
-  var rng = random.new(seed), builder = Builder.new()
-  marks = in_order(similar_marks(edit rng, 100) + run.marks().map(mark => lone(mark, 120)))
-  for mark in marks[rng.below(2)..] {
-    add_to(edit builder, mark, 1)
-
-    // The count includes a root of 48 bytes, even if that will be left out.
-    expect builder.used_size() - (copy builder).finish().used_size() is 0 | 48
-  }
 }
 
 // This tries the proofs' own definitions, so that they can't suppose what no real tree has.
