@@ -47,12 +47,6 @@ pub simd fn Tree.used_size_without(self, mark: [u8]) -> Int {
   @used_size() + sketch.growth()
 }
 
-fn Filling.size(self) -> Size { leaf_size(@count, @tails) }
-
-fn Filling.used_size(self) -> Size {
-  if @count == 0 { 0 } else { block_size(@size()) }
-}
-
 // A node as a withdrawal would leave it. `leaf` stands for the branches from `first` to `last`,
 // unless it's empty, and the others are as they were.
 data Sketch {

@@ -5,7 +5,8 @@ part proofs/descending, proofs/counting, proofs/jumping
 
 import ./arena { Arena, Link, Site, block_size }
 import ./draft { Draft }
-import ./leaf { Book, Leaf, Spot, agree, is_leaf, leaf_size, max_count, max_tails, tag_of }
+import ./filling { Filling }
+import ./leaf { Book, Leaf, Spot, agree, is_leaf, max_tails, tag_of }
 import ./node { Branch, Kind, Node, Shape, has_at, smallest_kind }
 import ./pile { Pile }
 import ./version { Change, Version }

@@ -135,26 +135,9 @@ fn Tree.fits_in_leaf(self, node: Node) -> Bool {
   @filling_at(node, 0).raised(node.path(@nodes).size, node.has_location(@nodes)).is_roomy()
 }
 
-// How full a leaf is. If it has no books, there's no leaf.
-data Filling { count: Size = 0, tails: Size = 0 }
-
 // It's empty if the node has no leaf in this slot.
 inline fn Tree.filling_at(self, node: Node, slot: Int) -> Filling {
   if not node.leads_to_leaf(@nodes, slot) { return Filling {} }
   view = Leaf.of(node.child(@nodes, slot)).view(@leaves)
   Filling { count: view.count, tails: view.tails() }
-}
-
-// Whether the leaf has enough room left that it won't soon be cut again.
-fn Filling.is_roomy(self) -> Bool { @count <= max_count * 3 / 4 and @tails <= max_tails * 3 / 4 }
-
-fn Filling.joined(self, other: Filling) -> Filling {
-  Filling { count: @count + other.count, tails: @tails + other.tails }
-}
-
-fn Filling.can_join(self, other: Filling) -> Bool { other.count > 0 and @joined(other).is_roomy() }
-
-// The leaf once it has taken in its node's path and book.
-fn Filling.raised(self, path_size: Size, has_location: Bool) -> Filling {
-  Filling { count: @count + Int(has_location), tails: @tails + path_size }
 }
