@@ -5,7 +5,7 @@
 
 import ./arena { Arena, Link }
 import ./leaf { is_leaf }
-import ./node { Branch, Node }
+import ./node { Branch, Node, is_chain }
 
 // A path can be as long as a mark, so a draft isn't kept from one change to the next.
 pub data Draft { path: List<u8>, location: u32? = none, total: Size, branches: List<Branch> = [] }
@@ -23,9 +23,9 @@ pub fn Draft.open(edit arena: Arena, opened: Node) -> Draft {
   draft
 }
 
-// Whether the draft only leads to one other node.
 pub fn Draft.is_chain(self) -> Bool {
-  @location is none and @branches.size == 1 and not is_leaf(@branches[0].child)
+  has_leaf = @branches.first() is some(first) and is_leaf(first.child)
+  is_chain(@branches.size, @location is not none, has_leaf)
 }
 
 // If the draft is a chain, merges it with the node that it leads to.

@@ -84,7 +84,7 @@ fn Sketch.growth(self) -> Int {
 
 fn Sketch.is_empty(self) -> Bool { @count == 0 and not @has_location }
 
-fn Sketch.is_chain(self) -> Bool { @count == 1 and @leaf.count == 0 and not @has_location }
+fn Sketch.is_chain(self) -> Bool { is_chain(@count, @has_location, not @leaf.is_empty()) }
 
 // The leaf that the node would be replaced with, if any. An empty node leaves an empty one.
 fn Sketch.as_leaf(self) -> Filling? {
@@ -131,7 +131,7 @@ fn Sketch.extend_to(edit self, slot: Size, other: Filling) {
 
 fn Sketch.remove_branch(edit self) {
   @count -= 1
-  if @count < @kind.min_count { @kind = smallest_kind(@count) }
+  if not @kind.can_stay(@count, @has_location) { @kind = smallest_kind(@count) }
 }
 
 // Merges the node with its only child.

@@ -47,6 +47,17 @@ pub inline fn Kind.node_size(self, path_size: Size, has_location: Bool) -> Size 
   @long_path_offset(has_location) + (if @is_long(path_size) { path_size } else { 0 })
 }
 
+// Whether a node that's left with `count` branches can stay in its block. If not, it's written
+// again, as the smallest kind. That's also where a chain is noticed, so any that may be one can't.
+pub inline fn Kind.can_stay(self, count: Size, has_location: Bool) -> Bool {
+  count >= @min_count and not is_chain(count, has_location, has_leaf: false)
+}
+
+// Whether a node only leads to one other node, and so has to be merged with it.
+pub inline fn is_chain(count: Size, has_location: Bool, has_leaf: Bool) -> Bool {
+  count == 1 and not has_location and not has_leaf
+}
+
 // Each field's offset in the node. The first is counted in links.
 const links_field = 0
 const last_slot_field = 1
@@ -433,7 +444,7 @@ pub fn Node.try_remove(self, edit arena: Arena, slot: Size) -> Bool {
   }
 
   left = @count(arena) - 1
-  if left < @kind(arena).min_count or (left == 1 and not @has_location(arena)) { return false }
+  if not @kind(arena).can_stay(left, @has_location(arena)) { return false }
 
   @renumber(edit arena, max(slot, 1), -1)
   @move_slots(edit arena, slot + 1, slot, left - slot)

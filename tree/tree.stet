@@ -7,7 +7,7 @@ import ./arena { Arena, Link, Site, block_size }
 import ./draft { Draft }
 import ./filling { Filling }
 import ./leaf { Book, Leaf, Spot, agree, is_leaf, max_tails, tag_of }
-import ./node { Branch, Kind, Node, Shape, has_at, smallest_kind }
+import ./node { Branch, Kind, Node, Shape, has_at, is_chain, smallest_kind }
 import ./pile { Pile }
 import ./version { Change, Version }
 import ./words { starts_alike, word_size }
