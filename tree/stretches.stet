@@ -35,23 +35,23 @@ pub fn Tree.remove_stretch(edit self, first: Size, count: Size) {
   @finish_change(:removed_stretch, concat([u64(first).le_bytes(), u64(count).le_bytes()]))
 }
 
-// Whether `tidy` would change anything for the book at a position. It reads no paths.
+// Whether `tidy` would change anything for the book at a position. It goes down by the totals to
+// the node where `tidy` would start, and so needs no mark.
 fn Tree.is_untidy_at(self, position: Size) -> Bool {
   claim never allocates
 
-  root = @root()
-  var node = root, left = position
+  var node = @root(), left = position, leaf_slot: Size? = none
   while left > 0 or not node.has_location(@nodes) {
     (slot, within) = @branch_at(node, left)
     if node.leads_to_leaf(@nodes, slot) {
-      if @joinable_pair(node, slot) is not none { return true }
+      leaf_slot = slot
       break
     }
 
     (node, left) = (Node.of(node.child(@nodes, slot)), within)
   }
 
-  node != root and @fits_in_leaf(node)
+  @next_tidying(@outline(node, leaf_slot), node == @root()) is not none
 }
 
 // Writes each node that loses some of its books again, from the root down.

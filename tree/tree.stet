@@ -1,6 +1,6 @@
 // The radix tree's lookups and changes. Nothing here recurses, so a tree can be of any depth.
 
-part arrivals, withdrawals, forecast, numbering, stretches, meaning, ranking
+part arrivals, withdrawals, tidying, forecast, numbering, stretches, meaning, ranking
 part proofs/descending, proofs/counting, proofs/jumping
 
 import ./arena { Arena, Link, Site, block_size }
