@@ -28,7 +28,8 @@ pub fn Draft.is_chain(self) -> Bool {
   is_chain(@branches.size, @location is not none, has_leaf)
 }
 
-// If the draft is a chain, merges it with the node that it leads to.
+// If the draft is a chain, merges it with the node that it leads to. `Sketch.collapse` mirrors
+// this.
 pub fn Draft.collapse(edit self, edit arena: Arena) {
   if not @is_chain() { return }
 

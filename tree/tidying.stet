@@ -1,7 +1,9 @@
 // Decides what to tidy on the way to a mark, once books have left.
 //
-// `next_tidying` is the whole rule, and only looks at sizes. `Tree.tidy` (withdrawals.stet) does
-// what it says, and `Tree.is_untidy_at` (stretches.stet) only asks whether it says anything.
+// `next_tidying` is the whole rule, and only looks at sizes. It has three callers:
+// - `Tree.tidy` (withdrawals.stet) does what it says.
+// - `Sketch.tidy` (forecast.stet) works out what that would free.
+// - `Tree.is_untidy_at` (stretches.stet) only asks whether there's anything to do.
 
 part of tree
 

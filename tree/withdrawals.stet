@@ -1,4 +1,7 @@
-// Removing marks, which joins leaves and paths again. forecast.stet has to take the same steps.
+// Removing marks, which joins leaves and paths again.
+//
+// tidying.stet decides what's joined. forecast.stet mirrors what each step here does to the sizes
+// of blocks, and has to change with it.
 
 part of tree
 
