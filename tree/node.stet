@@ -185,7 +185,7 @@ pub inline fn Node.count(self, arena: Arena) -> Size {
 
 pub fn Node.size(self, arena: Arena) -> Size {
   is_long = arena.bytes[@at + path_size_field] == long_path
-  @long_path_at(arena) + (if is_long { @path(arena).size } else { 0 }) - @at
+  @long_path_at(arena) + (if is_long { @path_size(arena) } else { 0 }) - @at
 }
 
 pub fn Node.free(self, edit arena: Arena) { arena.free(@at, @size(arena)) }
@@ -203,6 +203,12 @@ pub fn Node.path(self, arena: Arena) -> [u8] {
   size = arena.bytes[@at + path_size_field]
   if size != long_path { return arena.bytes[@at + path_field..][..size] }
   arena.bytes[@long_path_at(arena)..][..Int(arena.bytes.load_le64(@at + path_field))]
+}
+
+// This is quicker than `path(arena).size`, since it needn't find where a long path is.
+pub inline fn Node.path_size(self, arena: Arena) -> Size {
+  size = @bytes(arena)[path_size_field]
+  if size == long_path { Int(@bytes(arena).load_le64(path_field)) } else { size }
 }
 
 // If the mark follows the whole path from `depth` on, returns the depth at which the path ends.

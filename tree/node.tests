@@ -22,7 +22,7 @@ test "a node reads back as it was written" {
   branches = spread(each(0, 1, 4, 5, 16, 17, 48, 49, 256))
   node = Node.store(edit arena, path, location, 1 << 30, branches)
   expect node.path(arena) == path and node.location(arena) == location
-  expect node.total(arena) == 1 << 30
+  expect node.path_size(arena) == path.size and node.total(arena) == 1 << 30
   expect_branches(arena, node, branches)
   arena.free(node.at, node.size(arena))
   expect arena.used_size() == Arena.new().used_size()

@@ -60,7 +60,7 @@ inline fn Tree.outline(self, node: Node, slot: Size?) -> Outline {
   (count, first) = (node.count(@nodes), slot else 0)
   Outline {
     node,
-    path_size: node.path(@nodes).size,
+    path_size: node.path_size(@nodes),
     has_location: node.has_location(@nodes),
     count,
     leaf: if slot is not none or count == 1 { @filling_at(node, first) } else { Filling {} },

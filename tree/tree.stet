@@ -176,7 +176,7 @@ simd fn Tree.recount(edit self, mark: [u8], change: Int) {
   var node = @root(), depth: Size = 0
   loop {
     node.set_total(edit @nodes, node.total(@nodes) + change)
-    depth += node.path(@nodes).size
+    depth += node.path_size(@nodes)
     if depth == mark.size { return }
     child = node.child(@nodes, node.slot_for(@nodes, mark[depth]))
     if is_leaf(child) { return }
