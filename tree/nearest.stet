@@ -56,6 +56,11 @@ pub spec fn Walker.is_at(self, tree: Tree, mark: [u8]) -> Bool {
   }
 }
 
+// The walker is at its mark, and `found` is what the tree has for that.
+spec fn Walker.has_reached(self, tree: Tree, found: u32?) -> Bool {
+  found == tree.location_of(@mark) and @is_at(tree, @mark)
+}
+
 spec fn is_place(tree: Tree, mark: [u8], place: Place) -> Bool {
   books = place.leaf.books(tree.leaves)
   takes_leaf(tree, mark, place.turn, place.leaf)
@@ -85,6 +90,12 @@ spec fn can_enter(tree: Tree, mark: [u8], trail: [Turn], turn: Turn) -> Bool {
     and tree.passes(mark, turn.depth, turn.node)
     and turn.slot < tree.shape(turn.node).children.size
     and is_trail(tree, mark, trail, turn.node, turn.depth)
+}
+
+// The node's path comes next after the mark, and the trail leads there.
+spec fn can_enter_node(tree: Tree, mark: [u8], trail: [Turn], node: Node) -> Bool {
+  own = mark + tree.shape(node).path
+  tree.reaches(mark, mark.size, node) and is_trail(tree, own, trail, node, own.size)
 }
 
 // Whether `other` starts as the mark does, up to a turn, and then goes along that branch.

@@ -45,20 +45,16 @@ pub fn Walker.rewind(edit self, tree: Tree, range: Range, direction: Direction) 
   spec way = Way { direction, base: none, inclusive: false }
 
   claim if tree.is_sound() { @has_found(tree, range, way, result) } by {
-    if result is not none or not runs_out(tree, range, way) {
+    if result is none and ends_before(tree, range, tree.shape(tree.top()).path, direction) {
+      runs_out_at_root(tree, range, direction)
+    } else {
       nearest_of_all(tree, result, @mark, direction)
     }
   }
 
   @mark.clear()
   @trail.clear()
-  root = tree.root()
-  if starts_past(tree, range, @mark, root, direction) {
-    proof if tree.is_sound() { runs_out_at_root(tree, range, direction) }
-    return none
-  }
-
-  @enter_node(tree, root, direction)
+  @enter_node(tree, range, tree.root(), direction)
 }
 
 // Finds the nearest mark beyond `target`. If `inclusive` is true, that can be the target itself.
@@ -129,13 +125,16 @@ pub simd fn Walker.seek(
     :astray => if is_forward == (target[stop.depth..] < stop.node.path(tree.nodes)) {
       @mark.truncate(stop.depth)
       proof if tree.is_sound() { reaches_alike(tree, target, @mark, stop.depth, stop.node) }
-      if starts_past(tree, range, @mark, stop.node, direction) {
-        proof if tree.is_sound() { runs_out_at_stray(tree, range, target, stop, direction) }
-        return none
+      spec lead = @mark + tree.shape(stop.node).path
+      found = @enter_node(tree, range, stop.node, direction)
+      proof if tree.is_sound() {
+        if found is none and ends_before(tree, range, lead, direction) {
+          runs_out_at_stray(tree, range, target, stop, direction)
+        } else {
+          nearest_to_stray(tree, target, stop, @mark, direction)
+        }
       }
 
-      found = @enter_node(tree, stop.node, direction)
-      proof if tree.is_sound() { nearest_to_stray(tree, target, stop, @mark, direction) }
       return found
     }
   }
@@ -283,13 +282,15 @@ fn Walker.leave_node(
   }
 
   turn = Turn { node, slot: 0, depth: @mark.size }
-  if leads_past(tree, range, @mark, turn, direction) {
-    proof if applies { runs_out_below(tree, range, base, turn) }
-    return none
+  found = @enter_branch(tree, range, turn, direction)
+  proof if applies {
+    if found is none {
+      runs_out_below(tree, range, base, turn)
+    } else {
+      nearest_below(tree, base, node, @mark)
+    }
   }
 
-  found = @enter(tree, turn, direction)
-  proof if applies { nearest_below(tree, base, node, @mark) }
   found
 }
 
@@ -394,7 +395,11 @@ fn Walker.pass(edit self, tree: Tree, range: Range, turn: Turn, direction: Direc
     and goes_beyond(tree.shape(turn.node), turn.slot, direction)
 
   claim if applies { @has_found(tree, range, past(base, direction), result) } by {
-    if result is not none { nearest_beside(tree, base, turn, @mark, direction) }
+    if result is none {
+      runs_out_beside(tree, range, base, turn, direction)
+    } else {
+      nearest_beside(tree, base, turn, @mark, direction)
+    }
   }
 
   @mark.truncate(turn.depth)
@@ -405,31 +410,7 @@ fn Walker.pass(edit self, tree: Tree, range: Range, turn: Turn, direction: Direc
 
   slot = turn.slot + direction.step
   if slot < 0 { return @stop_at(tree, turn.node) }
-  if leads_past(tree, range, @mark, Turn { ..turn, slot }, direction) {
-    proof if applies { runs_out_beside(tree, range, base, turn, direction) }
-    return none
-  }
-
-  @enter(tree, Turn { ..turn, slot }, direction)
-}
-
-// Whether a turn's branch leads to a node that starts past the range. `own` ends at the turn.
-inline fn leads_past(
-  tree: Tree,
-  range: Range,
-  own: [u8],
-  turn: Turn,
-  direction: Direction,
-) -> Bool {
-  spec applies = own.size == turn.depth
-    and tree.passes(own, turn.depth, turn.node)
-    and turn.slot < tree.shape(turn.node).children.size
-
-  claim if applies and result { ends_before_branch(tree, range, own, turn, direction) }
-
-  proof if applies { reaches_child(tree, own, turn) }
-  child = turn.node.child(tree.nodes, turn.slot)
-  not is_leaf(child) and starts_past(tree, range, own, Node.of(child), direction)
+  @enter_branch(tree, range, Turn { ..turn, slot }, direction)
 }
 
 // Whether the paths to a node's first mark already put that past the range. `start` leads to the
@@ -487,86 +468,132 @@ fn Walker.stop_at(edit self, tree: Tree, node: Node) -> u32? {
   node.location(tree.nodes)
 }
 
-// Finds the first mark of a node, whose path comes next in the walker's mark.
-fn Walker.enter_node(edit self, tree: Tree, node: Node, direction: Direction) -> u32? {
+// Finds the first mark along a turn's branch. The walker's mark has to end at the turn's depth.
+simd fn Walker.enter_branch(
+  edit self,
+  tree: Tree,
+  range: Range,
+  turn: Turn,
+  direction: Direction,
+) -> u32? {
   spec start = old @mark
-  spec applies = tree.reaches(start, start.size, node) and (old @trail).is_empty()
+  spec applies = can_enter(tree, start, old @trail, turn)
 
   claim if applies {
-    begins_node(tree, @mark, start, node, direction)
-      and result == tree.location_of(@mark)
-      and (result is not none or tree.shape(node).is_empty())
-      and @is_at(tree, @mark)
+    if result is none {
+      ends_before_branch(tree, range, start, turn, direction)
+    } else {
+      begins_branch(tree, @mark, start, turn, direction) and @has_reached(tree, result)
+    }
   }
 
-  turn = @open(tree, node, direction) else return @stop_at(tree, node)
-  spec own = @mark
-  found = @enter(tree, turn, direction)
-  proof if applies { begins_with_branch(tree, @mark, start, own, turn, direction) }
+  proof if applies { reaches_child(tree, start, turn) }
+  child = turn.node.child(tree.nodes, turn.slot)
+  if is_leaf(child) { return @enter_leaf(tree, Leaf.of(child), turn, direction) }
+
+  node = Node.of(child)
+  proof if applies {
+    trail_grows(tree, start, start + tree.shape(node).path, @trail, turn, node)
+  }
+
+  @trail.push(turn)
+  found = @enter_node(tree, range, node, direction)
+  proof if applies and found is not none {
+    begins_with_child(tree, @mark, start, turn, node, direction)
+  }
+
   found
 }
 
-// Finds the first mark along a turn's branch. The walker's mark has to end at the turn's depth.
-simd fn Walker.enter(edit self, tree: Tree, first: Turn, direction: Direction) -> u32? {
-  spec applies = can_enter(tree, old @mark, old @trail, first)
+// Finds the first mark of a node, whose path comes next in the walker's mark. It finds nothing if
+// the paths to that mark lead past the range. Every way into a node comes through here.
+simd fn Walker.enter_node(
+  edit self,
+  tree: Tree,
+  range: Range,
+  top: Node,
+  direction: Direction,
+) -> u32? {
+  spec start = old @mark
+  spec applies = can_enter_node(tree, start, old @trail, top)
 
   claim if applies {
-    begins_branch(tree, @mark, old @mark, first, direction)
-      and result is not none
-      and result == tree.location_of(@mark)
-      and @is_at(tree, @mark)
+    (result is none and ends_before(tree, range, start + tree.shape(top).path, direction))
+      or (begins_node(tree, @mark, start, top, direction)
+        and (result is not none or tree.shape(top).is_empty())
+        and @has_reached(tree, result))
   }
 
-  var turn = first
+  if starts_past(tree, range, @mark, top, direction) { return none }
+
+  var node = top
   loop {
-    invariant if applies { can_enter(tree, @mark, @trail, turn) }
+    invariant if applies {
+      can_enter_node(tree, @mark, @trail, node) and (node == top or not tree.shape(node).is_empty())
+    }
+
     invariant every found: [u8] {
-      if applies and begins_branch(tree, found, @mark, turn, direction) {
-        begins_branch(tree, found, old @mark, first, direction)
+      if applies and begins_node(tree, found, @mark, node, direction) {
+        begins_node(tree, found, start, top, direction)
       }
     }
 
-    spec start = @mark
-    spec trail = @trail
-    proof if applies { reaches_child(tree, start, turn) }
-    child = turn.node.child(tree.nodes, turn.slot)
+    spec above = @mark
+    turn = @open(tree, node, direction) else return @stop_at(tree, node)
+    spec own = @mark
+    proof if applies { reaches_child(tree, own, turn) }
+    child = node.child(tree.nodes, turn.slot)
     if is_leaf(child) {
-      leaf = Leaf.of(child)
-      leaf.prefetch(tree.leaves)
-      view = leaf.view(tree.leaves)
-      slot = if direction == :forward { 0 } else { view.count - 1 }
-      view.spell(slot, edit @mark, turn.depth, known: 0)
-      @place = Place { leaf, slot, turn }
-      proof if applies {
-        begins_with_leaf(tree, @mark, start, trail, Place { leaf, slot, turn }, direction)
-      }
+      location = @enter_leaf(tree, Leaf.of(child), turn, direction)
+      proof if applies { begins_with_branch(tree, @mark, above, own, turn, direction) }
+      return location
+    }
 
-      return view.location(slot)
+    node = Node.of(child)
+    proof if applies {
+      trail_grows(tree, own, own + tree.shape(node).path, @trail, turn, node)
     }
 
     @trail.push(turn)
-    node = Node.of(child)
-    next = @open(tree, node, direction)
-    proof if applies { trail_grows(tree, start, @mark, trail, turn, node) }
     prove every found: [u8] {
-      if applies
-          and (if next is some(lower) {
-            begins_branch(tree, found, @mark, lower, direction)
-          } else {
-            found == @mark
-          }) {
-        begins_branch(tree, found, start, turn, direction)
+      if applies and begins_node(tree, found, own, node, direction) {
+        begins_node(tree, found, above, turn.node, direction)
       }
     } by {
-      if next is some(lower) {
-        begins_with_branch(tree, found, start, @mark, lower, direction)
-      }
-
-      begins_with_child(tree, found, start, turn, node, direction)
+      begins_with_child(tree, found, own, turn, node, direction)
+      begins_with_branch(tree, found, above, own, turn, direction)
     }
-
-    turn = next else return @stop_at(tree, node)
   }
+}
+
+// Finds the first mark of the leaf that a turn leads to. The walker's mark has to end at the turn.
+inline fn Walker.enter_leaf(
+  edit self,
+  tree: Tree,
+  leaf: Leaf,
+  turn: Turn,
+  direction: Direction,
+) -> u32 {
+  spec start = old @mark
+  spec applies = can_enter(tree, start, old @trail, turn)
+    and is_leaf(tree.child_of(turn))
+    and Leaf.of(tree.child_of(turn)) == leaf
+
+  claim if applies {
+    begins_branch(tree, @mark, start, turn, direction) and @has_reached(tree, result)
+  }
+
+  proof if applies { reaches_child(tree, start, turn) }
+  leaf.prefetch(tree.leaves)
+  view = leaf.view(tree.leaves)
+  slot = if direction == :forward { 0 } else { view.count - 1 }
+  view.spell(slot, edit @mark, turn.depth, known: 0)
+  @place = Place { leaf, slot, turn }
+  proof if applies {
+    begins_with_leaf(tree, @mark, start, @trail, Place { leaf, slot, turn }, direction)
+  }
+
+  view.location(slot)
 }
 
 // Adds a node's path to the mark. Returns the branch that leads to the node's first mark, or none
