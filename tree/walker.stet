@@ -69,12 +69,8 @@ pub simd fn Walker.seek(
   spec way = Way { direction, base: target, inclusive }
 
   claim if tree.is_sound() { @has_found(tree, range, way, result) } by {
-    if result is none
-        and runs_out(tree, range, past(target, direction))
-        and not (inclusive and tree.location_of(target) is not none) {
-      runs_out_from_base(tree, range, way, target)
-    } else if not is_nearest(tree, way, result, @mark) {
-      nearest_from_base(tree, way, target, result, @mark)
+    if not @has_found(tree, range, way, result) {
+      found_from_base(self, tree, range, way, target, result)
     }
   }
 
@@ -82,65 +78,107 @@ pub simd fn Walker.seek(
   proof if tree.is_sound() { located_at_stop(tree, target, stop) }
   @start_from(target)
   @trail.clear()
-  is_forward = direction == :forward
   match stop.ending {
-    :leaf(leaf, turn) => {
-      view = leaf.view(tree.leaves)
-      spot = view.search(target, turn.depth)
-      slot = if spot.is_exact and inclusive {
-        spot.slot
-      } else if is_forward {
-        spot.slot + Int(spot.is_exact)
-      } else {
-        spot.slot - 1
-      }
+    :leaf(leaf, turn) => @seek_in_leaf(tree, range, target, leaf, turn, direction, inclusive)
+    :exact if inclusive and stop.node.has_location(tree.nodes) => @stop_at(tree, stop.node)
+    :exact => @leave_node(tree, range, stop.node, direction)
+    :astray => @seek_from_stray(tree, range, target, stop, direction)
+  }
+}
 
-      proof if tree.is_sound() { spot_parts(view, target[turn.depth..], spot) }
+// Finishes a seek whose target leads to a leaf. The walker's mark has to be the target.
+inline fn Walker.seek_in_leaf(
+  edit self,
+  tree: Tree,
+  range: Range,
+  target: [u8],
+  leaf: Leaf,
+  turn: Turn,
+  direction: Direction,
+  inclusive: Bool,
+) -> u32? {
+  spec way = Way { direction, base: target, inclusive }
+  spec applies = tree.is_sound()
+    and old @mark == target
+    and (old @trail).is_empty()
+    and takes_leaf(tree, target, turn, leaf)
 
-      if not 0 <= slot < view.count {
-        proof if tree.is_sound() { ends_with_leaf(tree, way, target, turn, leaf, slot) }
-        return @leave_leaf(tree, range, turn, direction)
-      }
+  claim if applies { @has_found(tree, range, way, result) }
 
-      // A scan that starts near the leaf's end will soon need the next one.
-      if not 0 <= slot + short_scan * direction.step < view.count {
-        prefetch_next(tree, turn, direction)
-      }
+  proof if applies { located_in_leaf(tree, target, turn) }
+  view = leaf.view(tree.leaves)
+  spot = view.search(target, turn.depth)
+  slot = if spot.is_exact and inclusive {
+    spot.slot
+  } else if direction == :forward {
+    spot.slot + Int(spot.is_exact)
+  } else {
+    spot.slot - 1
+  }
 
-      // The marks from the spot on have nothing before their tails that the target doesn't.
-      known = if slot < spot.slot { spot.shared } else { view.shared(slot) }
-      view.spell(slot, edit @mark, turn.depth, known)
-      @place = Place { leaf, slot, turn }
-      proof if tree.is_sound() {
-        nearest_in_leaf(tree, way, target, @trail, Place { leaf, slot, turn }, @mark)
-      }
+  proof if applies { spot_parts(view, target[turn.depth..], spot) }
 
-      return view.location(slot)
-    }
-    :exact => {
-      if inclusive and stop.node.has_location(tree.nodes) { return @stop_at(tree, stop.node) }
-      return @leave_node(tree, range, stop.node, direction)
-    }
-    // Every mark under the node is on the same side of the target.
-    :astray => if is_forward == (target[stop.depth..] < stop.node.path(tree.nodes)) {
-      @mark.truncate(stop.depth)
-      proof if tree.is_sound() { reaches_alike(tree, target, @mark, stop.depth, stop.node) }
-      spec lead = @mark + tree.shape(stop.node).path
-      found = @enter_node(tree, range, stop.node, direction)
-      proof if tree.is_sound() {
-        if found is none and ends_before(tree, range, lead, direction) {
-          runs_out_at_stray(tree, range, target, stop, direction)
-        } else {
-          nearest_to_stray(tree, target, stop, @mark, direction)
-        }
-      }
+  if not 0 <= slot < view.count {
+    proof if applies { ends_with_leaf(tree, way, target, turn, leaf, slot) }
+    found = @leave_leaf(tree, range, turn, direction)
+    proof if applies { found_from_base(self, tree, range, way, target, found) }
+    return found
+  }
 
-      return found
+  // A scan that starts near the leaf's end will soon need the next one.
+  if not 0 <= slot + short_scan * direction.step < view.count {
+    prefetch_next(tree, turn, direction)
+  }
+
+  // The marks from the spot on have nothing before their tails that the target doesn't.
+  known = if slot < spot.slot { spot.shared } else { view.shared(slot) }
+  view.spell(slot, edit @mark, turn.depth, known)
+  @place = Place { leaf, slot, turn }
+  proof if applies {
+    nearest_in_leaf(tree, way, target, @trail, Place { leaf, slot, turn }, @mark)
+  }
+
+  view.location(slot)
+}
+
+// Finishes a seek whose target leaves the tree at a node. The walker's mark has to be the target.
+inline fn Walker.seek_from_stray(
+  edit self,
+  tree: Tree,
+  range: Range,
+  target: [u8],
+  stop: Stop,
+  direction: Direction,
+) -> u32? {
+  spec applies = tree.is_sound()
+    and old @mark == target
+    and (old @trail).is_empty()
+    and tree.is_stop(target, stop)
+    and stop.ending == :astray
+
+  claim if applies { @has_found(tree, range, past(target, direction), result) }
+
+  // Every mark under the node is on the same side of the target.
+  proof if applies { located_at_stop(tree, target, stop) }
+  is_ahead = (direction == :forward) == (target[stop.depth..] < stop.node.path(tree.nodes))
+  if not is_ahead {
+    proof if applies { ends_with_stray(tree, target, stop, direction) }
+    return @climb(tree, range, direction)
+  }
+
+  @mark.truncate(stop.depth)
+  proof if applies { reaches_alike(tree, target, @mark, stop.depth, stop.node) }
+  spec lead = @mark + tree.shape(stop.node).path
+  found = @enter_node(tree, range, stop.node, direction)
+  proof if applies {
+    if found is none and ends_before(tree, range, lead, direction) {
+      runs_out_at_stray(tree, range, target, stop, direction)
+    } else {
+      nearest_to_stray(tree, target, stop, @mark, direction)
     }
   }
 
-  proof if tree.is_sound() { ends_with_stray(tree, target, stop, direction) }
-  @climb(tree, range, direction)
+  found
 }
 
 // Finds the mark beyond `current`, which is the last one that the walker found.

@@ -14,6 +14,31 @@ proof fn nearest_from_base(tree: Tree, way: Way, base: [u8], found: u32?, mark: 
   claim is_nearest(tree, way, found, mark)
 }
 
+// The same, for a walker that may have stopped at the end of its range.
+proof fn found_from_base(
+  walker: Walker,
+  tree: Tree,
+  range: Range,
+  way: Way,
+  base: [u8],
+  found: u32?,
+) {
+  require way.base == base, base.size <= 1 << 48
+  require if way.inclusive and tree.location_of(base) is not none {
+    walker.mark == base and walker.has_reached(tree, found)
+  } else {
+    walker.has_found(tree, range, past(base, way.direction), found)
+  }
+
+  claim walker.has_found(tree, range, way, found)
+
+  if found is none and runs_out(tree, range, past(base, way.direction)) {
+    runs_out_from_base(tree, range, way, base)
+  } else {
+    nearest_from_base(tree, way, base, found, walker.mark)
+  }
+}
+
 // The books under a node are all on the same side of a mark that strays from it.
 proof fn beside_stray(tree: Tree, other: [u8], target: [u8], stop: Stop) {
   spec path = tree.shape(stop.node).path
