@@ -130,7 +130,12 @@ pub fn Cursor.jump(edit self, index: Index, number: Int) -> Location? {
 
   first = index.position(@range.start)
   if not 0 <= number < index.size() - first { return none }
-  (mark, location) = try index.tree.book_at(first + number, @range.end)
+  (mark, location) = if @range.end is some(end) {
+    try index.tree.book_unless_past(first + number, end)
+  } else {
+    index.tree.book_at(first + number)
+  }
+
   prove every scan: [List<u8>] {
     if index.tree.numbers(scan) { scan.get(first + number) == mark }
   } by {

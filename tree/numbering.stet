@@ -51,85 +51,6 @@ pub simd fn Tree.position(self, mark: [u8]) -> Size {
   }
 }
 
-// The mark and the location of the book at a position. If the paths to it already reach `end`, this
-// returns none and doesn't copy them, since they can be of any length.
-pub simd fn Tree.book_at(self, position: Size, end: [u8]? = none) -> (List<u8>, u32)? {
-  require position < @size
-  claim if @is_counted() {
-    if result is some((found, location)) {
-      @rank(found) == position and @location_of(found) == location
-    } else {
-      end is some(edge) and @rank(edge) <= position
-    }
-  }
-
-  // `left` is how many of the node's books come before that one.
-  var node = @root(), left = position, mark = List<u8>()
-
-  // What `end` has after the mark, for as long as it starts with the mark.
-  var end_rest = end
-  proof if end is some(edge) { ranks_first(self, node, edge, 0) }
-  loop {
-    invariant if @is_counted() { @ranks_from(mark, node, position - left) }
-    invariant if @is_counted() and end_rest is some(rest) {
-      end is some(edge)
-        and edge == mark + rest
-        and (@shape(node).path < rest or @rank(edge) <= position - left)
-    }
-
-    path = node.path(@nodes)
-    if end_rest is some(rest) {
-      if rest <= path { return none }
-      end_rest = rest.strip_prefix(path)
-    }
-
-    spec start = mark
-    mark.extend(path)
-    spec own = mark
-    proof if @is_counted() { ranks_own(self, start, own, node, position - left) }
-    if left == 0 and node.location(@nodes) is some(location) { return (mark, location) }
-
-    (slot, within) = @branch_at(node, left)
-    spec turn = Turn { node, slot, depth: own.size }
-    proof if @is_counted() { ranks_child(self, start, own, turn, position - left) }
-    child = node.child(@nodes, slot)
-    if is_leaf(child) {
-      view = Leaf.of(child).view(@leaves)
-      view.spell(within, edit mark, mark.size, known: 0)
-      proof if @is_counted() {
-        ranks_book(self, start, own, mark, turn, within, position - left)
-      }
-
-      return (mark, view.location(within))
-    }
-
-    proof if @is_counted() and end_rest is not none and end is some(edge) {
-      ranks_before_child(self, start, own, edge, turn, position - left)
-    }
-
-    (node, left) = (Node.of(child), within)
-  }
-}
-
-// Finds one of a node's books, other than its own, by how many come before it. Returns the slot of
-// its branch, and how many of that branch's come before it.
-fn Tree.branch_at(self, node: Node, number: Size) -> (Size, Size) {
-  claim if node.is_sound(@nodes) {
-    result.0 < @shape(node).children.size
-      and number == @total_before(node, result.0) + result.1
-      and result.1 < @total_of(@shape(node).children[result.0])
-  }
-
-  var left: Size = number - Int(node.has_location(@nodes))
-  for slot in 0..node.count(@nodes) {
-    count = @count_under(node.child(@nodes, slot))
-    if left < count { return (slot, left) }
-    left -= count
-  }
-
-  panic("a node has fewer books than its total")
-}
-
 // How many of a node's books come before a slot's. Its own comes before all its branches.
 fn Tree.count_before(self, node: Node, slot: Size) -> Size {
   spec applies = node.is_sound(@nodes) and @adds_up_at(node) and slot <= @shape(node).children.size

@@ -1,4 +1,5 @@
-// What the nodes' totals mean. The claims in numbering.stet are stated in these terms.
+// What the nodes' totals mean. The claims in numbering.stet and jumps.stet are stated in these
+// terms.
 
 part of tree
 
@@ -50,6 +51,11 @@ spec fn Tree.total_of(self, child: Link) -> Int {
 
 // How many books the totals put before a mark. proofs/counting.stet shows that they're right.
 pub spec fn Tree.rank(self, mark: [u8]) -> Int { @rank_below(@top(), mark, 0) }
+
+// Whether the book with this mark and location is the one at a position.
+pub spec fn Tree.has_at_position(self, position: Int, mark: [u8], location: u32) -> Bool {
+  @rank(mark) == position and @location_of(mark) == location
+}
 
 spec fn Tree.rank_below(self, node: Node, mark: [u8], depth: Int) -> Int {
   decreases max(mark.size - depth - @shape(node).path.size, 0)

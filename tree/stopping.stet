@@ -39,9 +39,11 @@ fn starts_past(tree: Tree, range: Range, start: [u8], top: Node, direction: Dire
       ends_at_path(tree, range, edge, above, rest, tree.shape(node).path, direction)
     }
 
-    path = node.path(tree.nodes)
-    if rest <= path { return is_forward }
-    rest = rest.strip_prefix(path) else return not is_forward
+    match side_of(node.path(tree.nodes), rest) {
+      :before => return not is_forward
+      :at_or_after => return is_forward
+      :undecided(later) => rest = later
+    }
 
     slot = slot_of_first(tree, node, direction) else return false
     child = node.child(tree.nodes, slot)

@@ -29,7 +29,7 @@ pub fn Tree.remove_stretch(edit self, first: Size, count: Size) {
   // Whatever has become too small is on the way to one of the two books beside the gap. Their marks
   // can be of any length, so one is only spelled if there's something to tidy.
   for position in max(first - 1, 0)..min(first + 1, @size) {
-    if @is_untidy_at(position) and @book_at(position) is some((mark, _)) { @tidy(mark) }
+    if @is_untidy_at(position) { @tidy(@book_at(position).0) }
   }
 
   @finish_change(:removed_stretch, concat([u64(first).le_bytes(), u64(count).le_bytes()]))

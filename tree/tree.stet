@@ -1,6 +1,6 @@
 // The radix tree's lookups and changes. Nothing here recurses, so a tree can be of any depth.
 
-part arrivals, withdrawals, tidying, forecast, numbering, stretches, meaning, ranking
+part arrivals, withdrawals, tidying, forecast, numbering, jumps, stretches, meaning, ranking
 part proofs/descending, proofs/counting, proofs/jumping
 
 import ./arena { Arena, Link, Site, block_size }
@@ -9,6 +9,7 @@ import ./filling { Filling }
 import ./leaf { Book, Leaf, Spot, agree, is_leaf, max_tails, tag_of }
 import ./node { Branch, Kind, Node, Shape, has_at, is_chain, smallest_kind }
 import ./pile { Pile }
+import ./sides { side_of }
 import ./version { Change, Version }
 import ./words { starts_alike, word_size }
 

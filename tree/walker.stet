@@ -15,6 +15,7 @@ part proofs/stopping
 import ../range { Range }
 import ./leaf { Book, Leaf, Slot, agree, is_leaf, spot_parts }
 import ./node { Node, Shape, has_at }
+import ./sides { side_of }
 import ./tree {
   Halt, Stop, Tree, Turn, goes_on, located_at_stop, located_in_leaf, passes_alike, reaches_alike,
   reaches_child,

@@ -15,6 +15,63 @@ spec fn Tree.ranks_from(self, start: [u8], node: Node, passed: Int) -> Bool {
     })
 }
 
+// How many books come before those of the finder's node.
+spec fn Finder.passed(self) -> Int { @position - @left }
+
+// The finder's count is right, and a mark that doesn't go past its node's path ranks no later.
+spec fn Finder.is_midway(self, tree: Tree) -> Bool {
+  opaque
+
+  tree.ranks_from(@mark, @node, @passed())
+    and (every other: [u8] {
+      if agree(other, @mark, @mark.size) and other[@mark.size..] <= tree.shape(@node).path {
+        tree.rank(other) <= @passed()
+      }
+    })
+}
+
+proof fn midway_at_root(tree: Tree, finder: Finder) {
+  require tree.is_counted(), finder.node == tree.top(), finder.mark.is_empty(), finder.passed() == 0
+  claim finder.is_midway(tree)
+
+  prove every other: [u8] {
+    if other <= tree.shape(finder.node).path { tree.rank(other) == 0 }
+  } by {
+    ranks_first(tree, finder.node, other, 0)
+  }
+}
+
+proof fn midway_here(tree: Tree, finder: Finder, end: [u8]) {
+  spec depth = finder.mark.size
+
+  require finder.is_midway(tree)
+
+  claim tree.ranks_from(finder.mark, finder.node, finder.passed()), finder.node.is_sound(tree.nodes)
+  claim if agree(end, finder.mark, depth) and end[depth..] <= tree.shape(finder.node).path {
+    tree.rank(end) <= finder.passed()
+  }
+}
+
+proof fn midway_at_child(tree: Tree, above: Finder, below: Finder, turn: Turn) {
+  spec own = below.mark
+
+  require tree.ranks_from(above.mark, turn.node, above.passed()),
+    own == above.mark + tree.shape(turn.node).path
+  require turn.depth == own.size, turn.slot < tree.shape(turn.node).children.size
+  require tree.leads_to(turn, below.node), tree.ranks_from(own, below.node, below.passed())
+  require below.passed() == above.passed() + tree.total_before(turn.node, turn.slot)
+
+  claim below.is_midway(tree)
+
+  prove every other: [u8] {
+    if agree(other, own, own.size) and other[own.size..] <= tree.shape(below.node).path {
+      tree.rank(other) <= below.passed()
+    }
+  } by {
+    ranks_before_child(tree, above.mark, own, other, turn, above.passed())
+  }
+}
+
 // `own` is the mark that ends where the node's path does.
 proof fn ranks_own(tree: Tree, start: [u8], own: [u8], node: Node, passed: Int) {
   require tree.ranks_from(start, node, passed),
