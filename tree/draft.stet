@@ -24,7 +24,7 @@ pub fn Draft.open(edit arena: Arena, opened: Node) -> Draft {
 }
 
 pub fn Draft.is_chain(self) -> Bool {
-  has_leaf = @branches.first() is some(first) and is_leaf(first.child)
+  has_leaf = @branches is [only] and is_leaf(only.child)
   is_chain(@branches.size, @location is not none, has_leaf)
 }
 

@@ -185,7 +185,7 @@ pub inline fn Node.count(self, arena: Arena) -> Size {
 
 pub fn Node.size(self, arena: Arena) -> Size {
   is_long = arena.bytes[@at + path_size_field] == long_path
-  @long_path_at(arena) + (if is_long { @path_size(arena) } else { 0 }) - @at
+  @long_path_at(arena) + (if is_long { @path(arena).size } else { 0 }) - @at
 }
 
 pub fn Node.free(self, edit arena: Arena) { arena.free(@at, @size(arena)) }
