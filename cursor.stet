@@ -96,6 +96,10 @@ pub fn Cursor.next(edit self, index: Index) -> Location? {
 }
 
 // The same as `next`, in the other direction.
+//
+// It's `simd` because a step back in a leaf gathers the mark from earlier tails, with vectors. A
+// step forward only copies one tail, so `next` would gain nothing, and would pay to test the
+// processor.
 pub simd fn Cursor.previous(edit self, index: Index) -> Location? {
   claim @keeps_to_range(old self, result)
   claim if index.tree.is_sound() and (old self).suits(index.tree) {

@@ -1,4 +1,4 @@
-// The stretch of shelf that a cursor walks through.
+// The stretch of shelf that a cursor, a count or a range withdrawal covers.
 
 import ./tree/words { common_size }
 

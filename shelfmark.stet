@@ -19,7 +19,7 @@ pub type Range = range.Range
 // Where a book is, such as the number of its bin.
 pub type Location = u32
 
-// Links reach 32 GiB. Free nodes can take as much again as those in use, and one change can copy a
+// Links reach 32 GiB. Free blocks can take as much again as those in use, and one change can copy a
 // node that's nearly as large as the index. So below this limit, a withdrawal always has room.
 pub const most_bytes = 4 << 30
 
@@ -174,8 +174,9 @@ pub data Memory { used: Int, free: Int }
 
 pub fn Index.memory(self) -> Memory { Memory { used: @tree.used_size(), free: @tree.free_size() } }
 
-// Gives back the freed nodes' memory, and lays the others out in order, which suits scans. It
-// copies the whole index. Arrivals and withdrawals do this too, once over half of it is free.
+// Gives back the memory that nodes and leaves have freed, and lays the rest out in order, which
+// suits scans. It copies the whole index. Arrivals and withdrawals do this too, once over half of
+// it is free.
 pub fn Index.compact(edit self) {
   claim @size() == (old self).size(), @memory().free == 0, @is_newer_than(old self)
 

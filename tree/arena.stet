@@ -1,4 +1,5 @@
-// One list of bytes that holds a tree's nodes, as blocks of varying size.
+// One list of bytes that holds blocks of varying size. A tree has one for its nodes, and another
+// for its leaves.
 //
 // Blocks refer to each other by links of four bytes, and carry no allocator header. A freed block
 // goes on the free list of its size class, and the next block of that class takes its place.
@@ -20,7 +21,9 @@ const link_scale = unit_size / 2
 pub type Site = Size
 
 const max_units = 1 << 32
-const max_class = 464
+
+// The class of `max_units`. The first 32 classes reach 2^5 units, and each doubling adds 16.
+const max_class = 32 + 16 * (32 - 5)
 
 type Units = Int where 1 <= it <= max_units
 type SizeClass = Int where 1 <= it <= max_class

@@ -15,6 +15,8 @@ test "a link reaches the last unit of 32 GiB" {
   expect target_of(arena.link_at(0)) == (32 << 30) - unit_size
 }
 
+expect class_of(max_units) == max_class
+
 type BlockSize = Int where 1 <= it <= 1200
 type Step = store(BlockSize) | free(u8)
 

@@ -44,9 +44,15 @@ pub fn Leaf.link(self) -> Link {
   link_to(@at) | leaf_flag
 }
 
-// Fetches all the lines of even a full leaf at once, and not one after another.
+const line_size = 64
+
+// A full leaf has 706 bytes, so these 11 cache lines hold all of it but the very end.
+const prefetched_lines = leaf_size(max_count, max_tails) / line_size
+
+// Fetches a leaf's lines at once, and not one after another. It can't go by the leaf's size, since
+// reading that would be the first wait.
 pub inline fn Leaf.prefetch(self, arena: Arena) {
-  for line in 0..11 { arena.bytes.prefetch(@at + 64 * line) }
+  for line in 0..prefetched_lines { arena.bytes.prefetch(@at + line_size * line) }
 }
 
 // The byte of a whole mark's hash by which a leaf finds it.
@@ -431,6 +437,10 @@ inline fn View.row_of(self, slot: Slot, first: Size) -> [u8] {
   @bytes[@record_at(slot) - @shared(slot) + first..][..row_size]
 }
 
+// Most tails fit in one vector of this size, which every processor has. Copying all of it and then
+// cutting it down is quicker than a copy whose size varies.
+const short_tail = 16
+
 // Changes `mark` to a slot's, given that it already has all the bytes before the tail.
 pub inline fn View.spell_tail(self, slot: Slot, edit mark: List<u8>, depth: Size) {
   spec kept = depth + @shared(slot)
@@ -444,7 +454,7 @@ pub inline fn View.spell_tail(self, slot: Slot, edit mark: List<u8>, depth: Size
   (start, size) = (depth + @shared(slot), @tail_size(slot))
   tail = @bytes[@record_at(slot)..]
   mark.truncate(start)
-  if size <= 16 { mark.extend(tail[..16]) } else { mark.extend(tail[..size]) }
+  if size <= short_tail { mark.extend(tail[..short_tail]) } else { mark.extend(tail[..size]) }
   mark.truncate(start + size)
 }
 

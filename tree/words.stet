@@ -78,6 +78,8 @@ pub inline fn add_rest(edit list: List<u8>, mark: [u8], at: Size) {
   size = mark.size - at
   if size > 2 * word_size { return list.extend(mark[at..]) }
 
+  // Most tails are this short. Storing two whole words and cutting off what's spare is quicker than
+  // a copy whose size varies.
   end = list.size + size
   list.put_le64(word_at(mark, at))
   list.put_le64(word_at(mark, min(at + word_size, mark.size)))
@@ -91,6 +93,9 @@ pub inline fn starts_alike(padded: [u8], mark: [u8], size: Size) -> Bool {
   if size > 2 * word_size { return padded[..size] == mark[..size] }
   first = common_with(padded, 0, mark, 0)
   second = common_with(padded, word_size, mark, min(word_size, mark.size))
+
+  // The second word only counts if all of the first matched. The division is 1 then and otherwise
+  // 0, which saves a branch.
   first + first / word_size * second >= size
 }
 
