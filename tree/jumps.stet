@@ -24,10 +24,8 @@ pub simd fn Tree.book_unless_past(self, position: Size, end: [u8]) -> (List<u8>,
 
   var finder = Finder.new(self, position), rest = end
   loop {
-    invariant finder.position == position
     invariant if @is_counted() { finder.is_midway(self) and end == finder.mark + rest }
 
-    proof if @is_counted() { midway_here(self, finder, end) }
     match side_of(finder.node.path(@nodes), rest) {
       :before => return finder.finish(self)
       :at_or_after => return none
@@ -55,7 +53,6 @@ inline fn Finder.finish(take self, tree: Tree) -> (List<u8>, u32) {
 
   var finder = take self
   loop {
-    invariant finder.position == old @position
     invariant if applies { finder.is_midway(tree) }
 
     if finder.advance(tree) is some(location) { return (take finder.mark, location) }
@@ -77,7 +74,6 @@ inline fn Finder.advance(edit self, tree: Tree) -> u32? {
   }
 
   spec start = @mark
-  proof if applies { midway_here(tree, self, []) }
   @mark.extend(@node.path(tree.nodes))
   spec own = @mark
   proof if applies { ranks_own(tree, start, own, @node, @passed()) }

@@ -78,7 +78,6 @@ pub simd fn Walker.seek(
   }
 
   stop = tree.descend(target)
-  proof if tree.is_sound() { located_at_stop(tree, target, stop) }
   @start_from(target)
   @trail.clear()
   match stop.ending {

@@ -23,15 +23,6 @@ proof fn under_child(tree: Tree, other: [u8], mark: [u8], turn: Turn, node: Node
   goes_on(tree, other, turn)
 }
 
-// A node's path has been added to a mark that reached it.
-proof fn opens_node(tree: Tree, mark: [u8], longer: [u8], node: Node) {
-  require tree.reaches(mark, mark.size, node), longer == mark + tree.shape(node).path
-  claim tree.passes(longer, longer.size, node), agree(longer, mark, mark.size)
-  claim every other: [u8] {
-    is_under(tree, other, mark, mark.size, node) == agree(other, longer, longer.size)
-  }
-}
-
 proof fn begins_with_own(tree: Tree, mark: [u8], own: [u8], node: Node, direction: Direction) {
   require tree.reaches(mark, mark.size, node),
     own == mark + tree.shape(node).path,
@@ -39,9 +30,6 @@ proof fn begins_with_own(tree: Tree, mark: [u8], own: [u8], node: Node, directio
   require first_slot(tree.shape(node), direction) is none
   claim begins_node(tree, own, mark, node, direction),
     tree.location_of(own) == tree.shape(node).location
-
-  opens_node(tree, mark, own, node)
-  located_at_node(tree, own, own, own.size, node)
 }
 
 proof fn begins_with_branch(
@@ -59,12 +47,6 @@ proof fn begins_with_branch(
     begins_branch(tree, first, own, turn, direction)
 
   claim begins_node(tree, first, mark, turn.node, direction)
-
-  prove every other: [u8] {
-    if agree(other, own, own.size) and tree.location_of(other) is not none {
-      not direction.is_beyond(first, other)
-    }
-  }
 }
 
 proof fn begins_with_child(

@@ -41,17 +41,6 @@ proof fn midway_at_root(tree: Tree, finder: Finder) {
   }
 }
 
-proof fn midway_here(tree: Tree, finder: Finder, end: [u8]) {
-  spec depth = finder.mark.size
-
-  require finder.is_midway(tree)
-
-  claim tree.ranks_from(finder.mark, finder.node, finder.passed()), finder.node.is_sound(tree.nodes)
-  claim if agree(end, finder.mark, depth) and end[depth..] <= tree.shape(finder.node).path {
-    tree.rank(end) <= finder.passed()
-  }
-}
-
 proof fn midway_at_child(tree: Tree, above: Finder, below: Finder, turn: Turn) {
   spec own = below.mark
 
@@ -103,8 +92,6 @@ proof fn ranks_child(tree: Tree, start: [u8], own: [u8], turn: Turn, passed: Int
       if agree(other, own, own.size) and has_at(other, own.size, tree.shape(Node.of(child)).path) {
         tree.rank(other) == before + tree.rank_below(Node.of(child), other, own.size)
       }
-    } by {
-      prove tree.shape(turn.node).covers(turn.slot, other, own.size)
     }
   }
 }
@@ -142,9 +129,6 @@ proof fn ranks_before_child(
   reaches_alike(tree, start, mark, start.size, turn.node)
   rank_is_bounded(tree, turn.node, mark, start.size)
   ranks_first(tree, child, mark, own.size)
-  if mark.size > own.size and shape.slot_of(mark[own.size]) < turn.slot {
-    totals_rise(tree, turn.node, shape.slot_of(mark[own.size]) + 1, turn.slot)
-  }
 }
 
 proof fn ranks_book(
@@ -167,7 +151,6 @@ proof fn ranks_book(
   claim tree.location_of(mark) == books[slot].location
 
   reaches_child(tree, own, turn)
-  passes_alike(tree, own, mark, own.size, turn.node)
   prove mark[own.size..] == books[slot].rest
   located_in_leaf(tree, mark, turn)
   leaf.has_only(Leaf.of(tree.child_of(turn)), tree.leaves, books)

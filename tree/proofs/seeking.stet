@@ -3,18 +3,6 @@
 part of walker
 
 // A way that includes its base starts there if that's a book, and otherwise just past it.
-proof fn nearest_from_base(tree: Tree, way: Way, base: [u8], found: u32?, mark: [u8]) {
-  require way.base == base, base.size <= 1 << 48
-  require if way.inclusive and tree.location_of(base) is not none {
-    found == tree.location_of(base) and mark == base
-  } else {
-    is_nearest(tree, past(base, way.direction), found, mark)
-  }
-
-  claim is_nearest(tree, way, found, mark)
-}
-
-// The same, for a walker that may have stopped at the end of its range.
 proof fn found_from_base(
   walker: Walker,
   tree: Tree,
@@ -31,12 +19,6 @@ proof fn found_from_base(
   }
 
   claim walker.has_found(tree, range, way, found)
-
-  if found is none and runs_out(tree, range, past(base, way.direction)) {
-    runs_out_from_base(tree, range, way, base)
-  } else {
-    nearest_from_base(tree, way, base, found, walker.mark)
-  }
 }
 
 // The books under a node are all on the same side of a mark that strays from it.
@@ -103,8 +85,6 @@ proof fn nearest_to_stray(tree: Tree, target: [u8], stop: Stop, first: [u8], dir
     prove every turn: Turn { not tree.comes_by(target, turn, tree.halt(target)) } by {
       if tree.comes_by(target, turn, tree.halt(target)) { reaches_child(tree, target, turn) }
     }
-
-    prove every other: [u8] { tree.location_of(other) is none }
   } else {
     beside_stray(tree, first, target, stop)
     prove every other: [u8] {

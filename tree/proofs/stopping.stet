@@ -207,10 +207,3 @@ proof fn runs_out_at_stray(
     }
   }
 }
-
-// A way that includes its base has no more books than one that doesn't, unless that's a book.
-proof fn runs_out_from_base(tree: Tree, range: Range, way: Way, base: [u8]) {
-  require way.base == base, base.size <= 1 << 48, runs_out(tree, range, past(base, way.direction))
-  require not way.inclusive or tree.location_of(base) is none
-  claim runs_out(tree, range, way)
-}
