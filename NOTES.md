@@ -15,8 +15,6 @@ There are none.
 9. A call doesn't pay for the length of a mark that it neither returns nor changes, unless it splits or joins that mark's path, or compacts the index. A relabelling costs about as much as the calls that it replaces, however full the index is.
 
 ## Other rules that a user would notice
-- The empty string is a mark like any other.
-- A cursor sees a book that arrives ahead of its last mark, and not one that arrives behind.
 - A cursor's own mark and its range's edges count as a step's arguments. So each step from a very long mark reads it, even one that finds nothing.
 - A cursor can be used with a copy of its index, or a reloaded one, and resumes from its last mark there too. It tells such indexes apart by a 128-bit digest of their contents and changes, made of two SipHashes. A cursor could skip books if two had the same one, which takes a search of some 2^64 tries to arrange. Within one index, it doesn't rely on that.
 - No book has a negative number, so a jump to one returns none.
