@@ -5,7 +5,7 @@ import random
 import shelfmark { Full, Index, Loader, OutOfOrder, Range }
 import tasks
 import ./support/indexes { reloaded }
-import ./support/marks { padded }
+import ./support/marks { padded, sorted_unique }
 
 test "an arrival takes the node that a withdrawal freed" {
   var index = Index.new()
@@ -60,8 +60,7 @@ type Order = rising | falling | shuffled
 fn marks_in(order: Order, scheme: Scheme, seed: u64) -> List<List<u8>> {
   var rng = random.new(seed), marks = List<List<u8>>()
   for n in 0..1500 { marks.push(scheme.mark(n, edit rng)) }
-  marks.sort()
-  marks.dedup()
+  marks = sorted_unique(marks)
   match order {
     :rising => {}
     :falling => marks.reverse()

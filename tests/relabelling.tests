@@ -2,7 +2,7 @@
 
 import random
 import shelfmark { Cursor, Index, Range, Taken }
-import ./support/indexes { eight_books, eight_marks, index_of }
+import ./support/indexes { eight_books, eight_marks }
 import ./support/marks { similar_marks }
 import ./support/pair { Pair }
 import ./support/scans { scan, scan_on }

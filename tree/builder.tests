@@ -1,9 +1,9 @@
 import random
-import /tests/support/marks { Mark, Run, in_order, lone, similar_marks }
+import /tests/support/marks { Mark, Run, lone, similar_marks, sorted_unique }
 import /tests/support/trees { add_to, built_from, expect_sound }
 
 test "a built tree is sound, and already compact" (singles: List<Mark>, run: Run) {
-  marks = in_order(singles.map(mark => mark.bytes()) + run.marks())
+  marks = sorted_unique(singles.map(mark => mark.bytes()) + run.marks())
   built = built_from(marks)
   expect_sound(built)
   expect built.free_size() == 0
@@ -16,7 +16,7 @@ test "a built tree is sound, and already compact" (singles: List<Mark>, run: Run
 
 test "a builder always knows the size of the tree that it would finish" (seed: u64, run: Run) {
   var rng = random.new(seed), builder = Builder.new()
-  marks = in_order(similar_marks(edit rng, 100) + run.marks().map(mark => lone(mark, 120)))
+  marks = sorted_unique(similar_marks(edit rng, 100) + run.marks().map(mark => lone(mark, 120)))
   for mark in marks[rng.below(2)..] {
     add_to(edit builder, mark, 1)
 

@@ -1,7 +1,7 @@
 // Compares each forecast with the withdrawal itself.
 
 import random
-import /tests/support/marks { Run, in_order, lone, similar_marks }
+import /tests/support/marks { Run, lone, similar_marks, sorted_unique }
 import /tests/support/trees { built_from }
 
 // Withdraws a book, and checks the bytes in use against what was foretold.
@@ -13,7 +13,8 @@ fn Tree.remove_as_forecast(edit self, mark: [u8]) {
 
 test "a forecast finds the bytes that a withdrawal leaves in use" (seed: u64, run: Run, size: u8) {
   var rng = random.new(seed)
-  var marks = in_order(similar_marks(edit rng, 200) + run.marks().map(mark => lone(mark, size)))
+  var marks =
+    sorted_unique(similar_marks(edit rng, 200) + run.marks().map(mark => lone(mark, size)))
 
   // It's drained as it was loaded, and again after being filled a book at a time.
   var tree = built_from(marks)

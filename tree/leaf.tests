@@ -1,12 +1,11 @@
-import /tests/support/marks { Mark, near }
+import /tests/support/marks { Mark, near, sorted_unique }
 
 // Each mark here starts with this, which the nodes above a leaf would hold.
 const lead = "QA7"
 
 // Sorted marks that fit in one leaf.
 fn fitting(generated: [Mark]) -> List<List<u8>> {
-  var marks = generated.map(mark => concat([lead, mark.bytes()])).sorted()
-  marks.dedup()
+  var marks = sorted_unique(generated.map(mark => concat([lead, mark.bytes()])))
   marks.retain(mark => lead.size < mark.size <= lead.size + max_tails)
   if marks.is_empty() { marks.push(concat([lead, "6"])) }
   while not fits(marks) { _ = marks.pop() }

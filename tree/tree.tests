@@ -1,5 +1,5 @@
 import random
-import /tests/support/marks { Run, in_order, lone, similar_marks }
+import /tests/support/marks { Run, lone, similar_marks, sorted_unique }
 import /tests/support/trees { all_nodes, built_from, expect_sound }
 import ./node { Kind }
 
@@ -176,7 +176,7 @@ test "the tree stays sound as it fills and drains" (seed: u64, widest: u8, longe
 
 test "the tree stays sound, with the right books, as stretches leave" (seed: u64, run: Run) {
   var rng = random.new(seed), tree = Tree.new()
-  marks = in_order(similar_marks(edit rng, 200) + run.marks().map(mark => lone(mark, 120)))
+  marks = sorted_unique(similar_marks(edit rng, 200) + run.marks().map(mark => lone(mark, 120)))
   for i, mark in marks { _ = tree.put(mark, u32(i)) }
 
   var stayed = List.filled_by(marks.size, i => i)

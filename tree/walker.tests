@@ -1,4 +1,4 @@
-import /tests/support/marks { Mark, Run, in_order, near }
+import /tests/support/marks { Mark, Run, near, sorted_unique }
 
 // The mark that was just found, if any, and all those beyond it.
 fn Walker.rest(edit self, tree: Tree, first: u32?, direction: Direction) -> List<List<u8>> {
@@ -13,7 +13,7 @@ fn Walker.rest(edit self, tree: Tree, first: u32?, direction: Direction) -> List
 }
 
 test "a walk from any target finds the marks beyond it" (singles: List<Mark>, run: Run, aim: Mark) {
-  marks = in_order(singles.map(mark => mark.bytes()) + run.marks())
+  marks = sorted_unique(singles.map(mark => mark.bytes()) + run.marks())
   var tree = Tree.new(), walker = Walker.new()
   for i, mark in marks { _ = tree.put(mark, u32(i)) }
 

@@ -53,7 +53,7 @@ pub fn similar_marks(edit rng: random.Rng, count: Size) -> List<List<u8>> {
     marks.push(concat([earlier[..max(earlier.size - rng.below(6), 0)], ending]))
   }
 
-  in_order(marks)
+  sorted_unique(marks)
 }
 
 // A mark of this size, which starts with a number.
@@ -65,7 +65,7 @@ pub fn lone(start: [u8], size: Size = 300) -> List<u8> {
 }
 
 // The marks as a loader needs them: rising, and with no repeats.
-pub fn in_order(take marks: List<List<u8>>) -> List<List<u8>> {
+pub fn sorted_unique(take marks: List<List<u8>>) -> List<List<u8>> {
   marks.sort()
   marks.dedup()
   marks
